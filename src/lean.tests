@@ -1,0 +1,61 @@
+import vectors { vec3 }
+import ./plain
+
+const tolerance = 0.001  // degrees
+
+fn expect_agreement(triangles: [Triangle], direction: Vector) {
+  surface = Surface.new(triangles)
+  measured = triangles.filter(triangle => plain.area(triangle) > 0.0)
+  leans = surface.leans(direction)
+  expect leans.size == measured.size
+
+  var area = 0.0, least = 90.0
+  for i, triangle in measured {
+    expected = plain.lean(triangle, direction)
+    expect (F64(leans[i]) - expected).abs() <= tolerance
+    area += plain.area(triangle)
+    least = min(least, expected)
+  }
+
+  fit = surface.fit(direction)
+  expect (fit.overhang - plain.overhang(measured, direction)).abs() <= tolerance * area
+  expect (fit.least_lean - least).abs() <= tolerance
+}
+
+test "an overhang counts as its angle times its area" {
+  walls = [95.0, 110.0, 80.0].map(tilt => plain.facing(plain.toward(tilt, 30.0)))
+  fit = Surface.new(walls).fit(vec3(0.0, 0.0, 1.0))
+  expect fit.overhang.is_near((5.0 + 20.0) * 1.5, 0.001)
+  expect fit.least_lean.is_near(-20.0, 0.001)
+}
+
+test "a parallel wall has no overhang at all" {
+  wall = Triangle { a: vec3(0, 0, 0), b: vec3(3, 7, 0), c: vec3(3, 7, 5) }
+  expect Surface.new([wall]).fit(vec3(0.0, 0.0, 1.0)) == Fit { overhang: 0.0, least_lean: 0.0 }
+}
+
+test "SIMD agrees with the plain version on any finite triangles" (
+  triangles: List<Triangle>,
+  tilt: u8,
+  bearing: u16,
+) {
+  finite = triangles.filter(t => t.a.is_finite() and t.b.is_finite() and t.c.is_finite())
+  expect_agreement(finite, plain.toward(F64(tilt), F64(bearing)))
+}
+
+test "SIMD agrees with the plain version at every tenth of a degree" {
+  triangles = List.filled_by(3600, i => plain.facing(plain.toward(F64(i) / 10.0, 40.0)))
+  expect_agreement(triangles, plain.toward(each(0.0, 12.345), 40.0))
+}
+
+test "SIMD agrees with the plain version where the sine is nearly 1" {
+  pole = each(37.0, 217.0)
+  triangles = List.filled_by(200, i => plain.facing(plain.toward(pole + F64(i) / 1000.0, 40.0)))
+  expect_agreement(triangles, plain.toward(37.0, 40.0))
+}
+
+test "spare lanes in the last block change nothing" {
+  size = each(0..=2 * lanes + 1)
+  triangles = List.filled_by(size, i => plain.facing(plain.toward(20.0 + 3.0 * F64(i), 0.0)))
+  expect_agreement(triangles, plain.toward(10.0, 70.0))
+}

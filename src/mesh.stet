@@ -1,0 +1,31 @@
+// Points and triangles. Lengths are in millimeters.
+import vectors { Vec3, vec3 }
+
+// A position as mesh files store it. Geometry is worked out in F64, where no product of a few
+// finite F32s can overflow.
+pub type Point = Vec3<F32>
+pub type Vector = Vec3<F64>
+
+// The corners run counterclockwise, seen from outside the tooth.
+pub data Triangle { a: Point, b: Point, c: Point }
+
+// Returns the vector that points out of the tooth, and whose length is the triangle's area.
+pub fn Triangle.area_vector(self) -> Vector {
+  a = @a.to_f64()
+  (@b.to_f64() - a).cross(@c.to_f64() - a) * 0.5
+}
+
+pub fn Triangle.area(self) -> F64 { @area_vector().length() }
+
+// Returns the outward unit normal, or none if the corners are in a line.
+pub fn Triangle.normal(self) -> Vector? { @area_vector().normalize() }
+
+pub fn Triangle.center(self) -> Vector { (@a.to_f64() + @b.to_f64() + @c.to_f64()) / 3.0 }
+
+test "a triangle's area, normal and center" {
+  floor = Triangle { a: vec3(0, 0, 1), b: vec3(3, 0, 1), c: vec3(0, 6, 1) }
+  expect floor.area() == 9.0
+  expect floor.normal() == vec3(0.0, 0.0, 1.0)
+  expect floor.center() == vec3(1.0, 2.0, 1.0)
+  expect Triangle { ..floor, c: vec3(6, 0, 1) }.normal() is none
+}
