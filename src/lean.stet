@@ -19,7 +19,7 @@ pub type Surface { blocks: List<Block>, size: Size }
 pub data Fit {
   overhang: F64,    // the sum of each overhang's angle times its area
   least_lean: F64,  // the lean of the worst triangle
-}
+} where overhang >= 0.0  // This rules out a NaN, which no other Fit could beat.
 
 pub fn Surface.new(triangles: [Triangle]) -> Surface {
   var blocks = List<Block>(), size = 0
