@@ -1,0 +1,107 @@
+// The closed line where the crown ends, and which triangles are below it.
+//
+// A real rim rises and dips around the tooth, so no plane divides the mesh. Each triangle is
+// compared with the part of the rim that's nearest to it.
+import math { pi }
+import ./mesh { Point, Triangle, Vector }
+
+// Heights closer than this, in millimeters, differ only by how the files were rounded.
+const level_tolerance = 0.001
+
+// The least share that a rim encloses of what a circle of its length would. Shuffled points enclose
+// almost nothing, and even an oval that's ten times as long as it's wide encloses a quarter.
+const min_roundness = 0.05
+
+pub table Problem | message: Str {
+  too_few_points  | "a rim needs at least 3 points"
+  not_a_loop      | "the rim's points have to go around the tooth, in order"
+  along_the_axis  | "the rim is over 60 degrees from level, so give the tooth's axis with --axis"
+}
+
+data Segment { start: Vector, span: Vector }
+
+// A run of segments and a sphere that holds them, so that a distant run can be skipped.
+data Arc { segments: List<Segment>, center: Vector, radius: F64 }
+
+pub type Rim {
+  pub readonly up: Vector,  // the unit normal of the loop, on the side of the crown
+  pub readonly area: F64,   // what the loop encloses, seen from above
+  lowest: F64,
+  highest: F64,
+  arcs: List<Arc>,
+}
+
+fn Arc.new(segments: [Segment]) -> Arc {
+  center = segments[segments.size / 2].start
+  var radius = 0.0
+  for segment in segments {
+    end = segment.start + segment.span
+    radius = max(radius, max((segment.start - center).length(), (end - center).length()))
+  }
+
+  Arc { segments: copy segments, center, radius }
+}
+
+// The points may run either way around. `axis` is a unit vector that says which side is up.
+pub fn Rim.new(points: [Point], axis: Vector) -> Rim {
+  if points.size < 3 { fail Problem.too_few_points }
+  segments = List.filled_by(points.size, i => {
+    start = points[i].to_f64()
+    Segment { start, span: points[(i + 1) % points.size].to_f64() - start }
+  })
+
+  var enclosed = Vector.zero(), length = 0.0
+  for segment in segments {
+    enclosed += (segment.start - segments[0].start).cross(segment.span) * 0.5
+    length += segment.span.length()
+  }
+
+  area = enclosed.length()
+  if area <= min_roundness * length * length / (4.0 * pi) { fail Problem.not_a_loop }
+  up = enclosed / area.copysign(enclosed.dot(axis))
+  if up.dot(axis) < 0.5 { fail Problem.along_the_axis }
+
+  var lowest = F64.infinity(), highest = -F64.infinity()
+  for segment in segments {
+    lowest = min(lowest, segment.start.dot(up))
+    highest = max(highest, segment.start.dot(up))
+  }
+
+  arcs = segments.chunks(segments.size.isqrt()).map(run => Arc.new(run))
+  Rim { up, area, lowest, highest, arcs }
+}
+
+// Returns the shortest vector from the segment to the point.
+fn Segment.offset_to(self, point: Vector) -> Vector {
+  from_start = point - @start
+  along = from_start.dot(@span)
+  if along <= 0.0 { return from_start }  // This also covers a point that was repeated in the rim.
+  from_start - @span * min(along / @span.length_squared(), 1.0)
+}
+
+// Returns the shortest vector from the rim to the point.
+fn Rim.offset_to(self, point: Vector) -> Vector {
+  close = @arcs.min_by(arc => (point - arc.center).length_squared()) else panic("a rim has arcs")
+  var shortest = point - close.center
+  for arc in @arcs {
+    if (point - arc.center).length() - arc.radius > shortest.length() { continue }
+    for segment in arc.segments {
+      offset = segment.offset_to(point)
+      if offset.length_squared() < shortest.length_squared() { shortest = offset }
+    }
+  }
+
+  shortest
+}
+
+// A triangle is where its center is. If that's level with the rim, it's above if it faces up, as a
+// flat shoulder does, and otherwise below, as a flat base is.
+pub fn Rim.is_below(self, triangle: Triangle) -> Bool {
+  center = triangle.center()
+  if center.dot(@up) > @highest + level_tolerance { return false }
+  if center.dot(@up) < @lowest - level_tolerance { return true }
+
+  height = @offset_to(center).dot(@up)
+  if height.abs() > level_tolerance { return height < 0.0 }
+  triangle.area_vector().dot(@up) <= 0.0
+}

@@ -1,0 +1,71 @@
+import vectors { vec3 }
+import ./plain
+
+const z_axis = vec3(0.0, 0.0, 1.0)
+
+// A point on a wall of radius 4, at some height over a rim that rises and dips by 1.
+fn by_saddle(degrees: F64, height: F64) -> Vector {
+  around = degrees.to_radians()
+  vec3(4.0 * around.cos(), 4.0 * around.sin(), (2.0 * around).cos() + height)
+}
+
+fn saddle() -> List<Point> {
+  List.filled_by(120, i => by_saddle(3.0 * F64(i), 0.0).to_f32())
+}
+
+fn square() -> List<Point> { [vec3(0, 0, 2), vec3(5, 0, 2), vec3(5, 5, 2), vec3(0, 5, 2)] }
+
+test "below follows a rim that rises and dips, whichever way its points run" {
+  rim = Rim.new(if each(true, false) { saddle() } else { saddle().reversed() }, z_axis)
+  for degrees in 0..360 by 7 {
+    outward = plain.toward(90.0, F64(degrees))
+    for height in [-5.0, -0.5, -0.02, 0.02, 0.5, 5.0] {
+      expect rim.is_below(plain.facing(outward, by_saddle(F64(degrees), height))) == (height < 0.0)
+    }
+  }
+}
+
+test "for an upper tooth, below is toward its root" {
+  rim = Rim.new(saddle(), -z_axis)
+  expect rim.is_below(plain.facing(z_axis, by_saddle(10.0, 0.5)))
+  expect not rim.is_below(plain.facing(z_axis, by_saddle(10.0, -0.5)))
+}
+
+test "level with the rim, a shoulder is above it and a base is below it" {
+  rim = Rim.new(square(), z_axis)
+  center = vec3(1.0, 1.0, each(1.9995, 2.0, 2.0005))
+  expect not rim.is_below(plain.facing(z_axis, center))
+  expect rim.is_below(plain.facing(-z_axis, center))
+}
+
+test "a rim may repeat its first point" {
+  rim = Rim.new(square() + [square()[0]], z_axis)
+  expect rim.area == 25.0
+  expect rim.offset_to(vec3(-1.0, -1.0, 2.0)) == vec3(-1.0, -1.0, 0.0)
+}
+
+test "skipping distant arcs finds the same distance as walking the whole rim" (
+  x: i8,
+  y: i8,
+  z: i8,
+) {
+  point = vec3(F64(x), F64(y), F64(z) / 4.0) / 20.0
+  points = saddle()
+  var walked = F64.infinity()
+  for i, start in points {
+    end = points[(i + 1) % points.size].to_f64()
+    for step in 0..50 {
+      walked = min(walked, (point - start.to_f64().mix(end, F64(step) / 50.0)).length())
+    }
+  }
+
+  expect walked - 0.003 <= Rim.new(points, z_axis).offset_to(point).length() <= walked + 1e-9
+}
+
+test "a rim that can't end a crown is refused" {
+  expect Rim.new(square()[..2], z_axis) fails :too_few_points
+  expect Rim.new([vec3(1, 1, 1), vec3(1, 1, 1), vec3(1, 1, 1)], z_axis) fails :not_a_loop
+  expect Rim.new([vec3(0, 0, 0), vec3(1, 1, 0), vec3(2, 2, 0)], z_axis) fails :not_a_loop
+  expect Rim.new(List.filled_by(120, i => saddle()[i * 47 % 120]), z_axis) fails :not_a_loop
+  expect Rim.new(square(), vec3(0.0, 1.0, 0.0)) fails :along_the_axis
+}
