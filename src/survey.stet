@@ -1,0 +1,86 @@
+// Surveys a tooth: chooses the direction from what's above the rim, and classes every triangle.
+import parallel
+import ./classes { Class, MaxTaper, class_of_lean }
+import ./lean { Surface }
+import ./mesh { Triangle }
+import ./rim { Rim }
+import ./search { Cone, Search, find_direction }
+
+pub table Problem | message: Str {
+  nothing_above   | "the mesh has no surface above the rim"
+  inside_out      | "the triangles above the rim face into the tooth, so flip the mesh's normals"
+}
+
+pub data Survey {
+  search: Search,
+  classes: List<Class>,  // one for each triangle of the mesh
+}
+
+// The area vectors of a surface that caps the rim add up to the rim's own, whatever its shape. If
+// they point the other way, every good wall would look like an overhang.
+fn check_covers(above: [Triangle], rim: Rim) {
+  if above.all(triangle => triangle.normal() is none) { fail Problem.nothing_above }
+
+  var covered = 0.0
+  for triangle in above { covered += triangle.area_vector().dot(rim.up) }
+  if covered < -rim.area / 2.0 { fail Problem.inside_out }
+}
+
+// `leans` has an item for each triangle that's above the rim and has an area, in order.
+fn classify(
+  triangles: [Triangle],
+  is_below: [Bool],
+  leans: [F32],
+  max_taper: MaxTaper,
+) -> List<Class> {
+  require is_below.size == triangles.size
+
+  claim result.size == triangles.size
+  claim every i in 0..result.size { (result[i] == :below_rim) == is_below[i] }
+
+  var found = List<Class>(), measured = 0
+  for i, triangle in triangles {
+    if is_below[i] {
+      found.push(:below_rim)
+    } else if triangle.normal() is none {
+      found.push(:no_area)
+    } else {
+      found.push(class_of_lean(F64(leans[measured]), max_taper))
+      measured += 1
+    }
+  }
+
+  found
+}
+
+pub fn Survey.new(triangles: [Triangle], rim: Rim, cone: Cone, max_taper: MaxTaper) -> Survey {
+  // The search sees the triangles that aren't below the rim, and nothing else of the mesh.
+  claim if succeeds {
+    identical(
+      result.search,
+      find_direction(Surface.new(triangles.filter(triangle => not rim.is_below(triangle))), cone),
+    )
+  }
+
+  // Each triangle has one class, and only those below the rim are left unjudged.
+  claim if succeeds { result.classes.size == triangles.size }
+  claim if succeeds {
+    every i in 0..triangles.size {
+      (result.classes[i] == :below_rim) == rim.is_below(triangles[i])
+    }
+  }
+
+  is_below = parallel.map(triangles, triangle => rim.is_below(triangle))
+  var above = List<Triangle>()
+  for i, triangle in triangles {
+    invariant identical(above, triangles[..i].filter(each => not rim.is_below(each)))
+
+    if not is_below[i] { above.push(triangle) }
+  }
+
+  check_covers(above, rim)
+  surface = Surface.new(above)
+  search = find_direction(surface, cone)
+  leans = surface.leans(search.direction())
+  Survey { search, classes: classify(triangles, is_below, leans, max_taper) }
+}

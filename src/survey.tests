@@ -1,0 +1,73 @@
+import vectors { vec3 }
+import ./plain
+import ./sample { Tooth }
+
+const z_axis = vec3(0.0, 0.0, 1.0)
+const tooth = Tooth { detail: 32 }
+
+fn survey_of(triangles: [Triangle], of: Tooth = tooth) -> Survey {
+  Survey(triangles, Rim(of.rim(), z_axis), Cone { axis: z_axis, max_tilt: 15.0 }, 10.0)
+}
+
+test "a well prepared tooth is seated along its own axis, though its root overhangs" {
+  good = Tooth { lean: each(0.0, 8.0, -13.0), is_flawed: false, detail: 32 }
+  survey = survey_of(good.triangles(), good)
+  expect plain.degrees_between(survey.search.direction(), plain.toward(good.lean, 0.0)) < 0.01
+  expect survey.search.best.fit.overhang == 0.0
+  expect not survey.classes.has(:overhang) and not survey.classes.has(:tapered_wall)
+
+  // The mesh starts with the base, a fan and a row of pairs, and then the root's four rows.
+  below = 32 * (1 + 2 + 4 * 2)
+  expect survey.classes[..below].all(class => class == :below_rim)
+  expect not survey.classes[below..].has(:below_rim)
+}
+
+test "each triangle gets the class that its plain lean calls for" {
+  // Triangles with no area, here and there, mustn't shift the classes of the others.
+  var triangles = tooth.triangles()
+  speck = Triangle { a: vec3(0, 0, 5), b: vec3(0, 0, 5), c: vec3(1, 0, 5) }
+  for at in [0, 500, 900] { triangles.insert(at, speck) }
+
+  survey = survey_of(triangles)
+  expect Class.all.all(class => survey.classes.has(class))
+  expect survey.classes.count(class => class == :no_area) == 3
+  for i, class in survey.classes {
+    angle = plain.lean(triangles[i], survey.search.direction())
+    expect match class {
+      :overhang => angle < -0.009
+      :good_wall => -0.011 < angle < 10.001
+      :tapered_wall => 9.999 < angle < 45.001
+      :top => 44.999 < angle
+      :no_area => triangles[i] == speck
+      :below_rim => triangles[i].center().dot(plain.toward(tooth.lean, 0.0)) < 0.6
+    }
+  }
+}
+
+type Clutter { at: u16, tilt: u8, bearing: u16, depth: u8 }
+
+test "adding and removing triangles below the rim changes no trial" (clutter: List<Clutter>) {
+  small = Tooth { detail: 16 }
+  whole = survey_of(small.triangles(), small)
+  var changed = List<Triangle>()
+  for i, triangle in small.triangles() {
+    if whole.classes[i] != :below_rim { changed.push(triangle) }
+  }
+
+  for piece in clutter {
+    normal = plain.toward(F64(piece.tilt), F64(piece.bearing))
+    junk = plain.facing(normal, vec3(1.0, 2.0, -1.0 - F64(piece.depth)))
+    changed.insert(Int(piece.at) % changed.size, junk)
+  }
+
+  search = survey_of(changed, small).search
+  expect search.best == whole.search.best
+  expect search.tried == whole.search.tried
+}
+
+test "a mesh that can't be surveyed is refused" {
+  expect survey_of([]) fails :nothing_above
+  expect survey_of(tooth.triangles()[..100]) fails :nothing_above
+  expect survey_of(tooth.triangles()
+    .map(t => Triangle { a: t.a, b: t.c, c: t.b })) fails :inside_out
+}
