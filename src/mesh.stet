@@ -9,6 +9,8 @@ pub type Vector = Vec3<F64>
 // The corners run counterclockwise, seen from outside the tooth.
 pub data Triangle { a: Point, b: Point, c: Point }
 
+pub fn Triangle.corners(self) -> [Point; 3] { [@a, @b, @c] }
+
 // Returns the vector that points out of the tooth, and whose length is the triangle's area.
 pub fn Triangle.area_vector(self) -> Vector {
   a = @a.to_f64()
@@ -21,6 +23,11 @@ pub fn Triangle.area(self) -> F64 { @area_vector().length() }
 pub fn Triangle.normal(self) -> Vector? { @area_vector().normalize() }
 
 pub fn Triangle.center(self) -> Vector { (@a.to_f64() + @b.to_f64() + @c.to_f64()) / 3.0 }
+
+// Appends three little-endian floats, which is how STL and PLY files both store a point.
+pub fn put_point(edit bytes: List<u8>, point: Point) {
+  for coordinate in [point.x, point.y, point.z] { bytes.put_le32(coordinate.bits()) }
+}
 
 test "a triangle's area, normal and center" {
   floor = Triangle { a: vec3(0, 0, 1), b: vec3(3, 0, 1), c: vec3(0, 6, 1) }

@@ -1,0 +1,44 @@
+// What the readers of mesh and rim files share.
+import vectors { vec3 }
+import ./mesh { Point }
+
+pub table Problem | message: Str {
+  bad_point       | "expected a point, as three finite numbers"
+  bad_stl_size    | "its size isn't that of a binary STL file with that many triangles"
+  bad_stl_line    | "this isn't the line that comes next in an STL file"
+  cut_short       | "the file ends too soon"
+  second_loop     | "a rim file can hold only one loop"
+}
+
+pub data Error { problem: Problem, line: Int? = none }
+
+pub fn Error.message(self) -> Text {
+  if @line is some(line) { "line {line}: {@problem.message}" } else { @problem.message }
+}
+
+// Passes on the words of each line that has any, and adds the line's number to a failure.
+// Whatever follows a # is a comment.
+pub fn each_line(text: [u8], handle: fn([[u8]]) fails Problem) {
+  byte_order_mark: [u8; 3] = [0xef, 0xbb, 0xbf]
+  var words = List<[u8]>(), number = 0
+  for line in (text.strip_prefix(byte_order_mark) else text).split('\n') {
+    number += 1
+    words.clear()
+    for word in line.cut('#').0.words() { words.push(word) }
+    if words.is_empty() { continue }
+    handle(words) catch problem { fail Error { problem, line: number } }
+  }
+}
+
+pub fn finite_point(x: F32, y: F32, z: F32) -> Point {
+  point = vec3(x, y, z)
+  if not point.is_finite() { fail Problem.bad_point }
+  point
+}
+
+fn parse_coordinate(word: [u8]) -> F32 { word.to_f32() else fail Problem.bad_point }
+
+pub fn parse_point(words: [[u8]]) -> Point {
+  [x, y, z] = words else fail Problem.bad_point
+  finite_point(parse_coordinate(x), parse_coordinate(y), parse_coordinate(z))
+}
