@@ -1,0 +1,31 @@
+import vectors { vec3 }
+import ./rim { Rim }
+import ./sample { Tooth }
+import ./search { Cone }
+
+expect fixed(-1e-9, 2) == "0.00"
+expect fixed(-0.26, 1) == "-0.3"
+
+test "the model has every triangle, in order, in the color of its class" {
+  tooth = Tooth { detail: 32 }
+  triangles = tooth.triangles()
+  axis = vec3(0.0, 0.0, 1.0)
+  surveyed = Survey(triangles, Rim(tooth.rim(), axis), Cone { axis, max_tilt: 15.0 }, 10.0)
+  var model = List<u8>()
+  write_model(triangles, surveyed, piece => model.extend(piece))
+  expect model.size > piece_size
+
+  (header, some(body)) = model.cut_bytes("end_header\n") else panic("there's no header")
+  expect header.contains("element vertex {3 * triangles.size}\n")
+  expect header.contains("element face {triangles.size}\n")
+  expect body.size == triangles.size * (3 * 15 + 13)
+  for i, triangle in triangles {
+    face = body[triangles.size * 45 + i * 13..]
+    expect face[0] == 3
+    for k, corner in [triangle.a, triangle.b, triangle.c] {
+      vertex = body[Int(face.load_le32(1 + 4 * k)) * 15..]
+      expect vertex[..12].load_le32s(F32.from_bits) == [corner.x, corner.y, corner.z]
+      expect vertex[12..15] == surveyed.classes[i].rgb
+    }
+  }
+}
