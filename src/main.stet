@@ -5,7 +5,9 @@ import system
 import ./axis { Axis }
 import ./classes { MaxTaper }
 import ./mesh { Triangle }
+import ./obj
 import ./output
+import ./reading
 import ./rim { Rim }
 import ./rim_file
 import ./sample
@@ -52,9 +54,15 @@ fn bad_file(file: cli.File, message: Str) -> BadInput {
   BadInput { message: "{file.text()}: {message}" }
 }
 
+fn parse_mesh(name: Str, bytes: [u8]) -> List<Triangle> {
+  if name.ends_with_no_case_ascii(".stl") { return stl.read(bytes) }
+  if name.ends_with_no_case_ascii(".obj") { return obj.read(bytes) }
+  fail reading.Error { problem: :unknown_format }
+}
+
 fn read_mesh(file: cli.File) -> List<Triangle> {
   bytes = read_input(file)
-  stl.read(bytes) catch e { fail bad_file(file, e.message()) }
+  parse_mesh(file.text(), bytes) catch e { fail bad_file(file, e.message()) }
 }
 
 fn read_rim(file: cli.File, tooth_axis: Axis) -> Rim {

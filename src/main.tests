@@ -63,6 +63,17 @@ test "tilting clears the overhang, and the options are obeyed" with scenarios {
   })
 }
 
+test "a tooth gives the same report in every format" with scenarios {
+  with_tool(() => {
+    expected = run_command("find in.stl rim -o out.ply")
+    vertices = square.lines().map(line => "v {line}\n").join("")
+    write_file("IN.OBJ", "{vertices}v 2 0 10\nf 1 2 5\nf 2 3 5\nf 3 4 5\nf 4 1 5\n")
+    expect run_command("find IN.OBJ rim -o out.ply") == expected
+    expect run_command("find rim rim -o out.ply")
+      == refusal("rim: a mesh's name has to end in .stl or .obj")
+  })
+}
+
 test "the sample can be surveyed, and never replaces a file" with scenarios {
   with_tool(() => {
     expect run_command("sample -o demo --detail 16") == CommandResult {}

@@ -6,6 +6,10 @@ pub table Problem | message: Str {
   bad_point       | "expected a point, as three finite numbers"
   bad_stl_size    | "its size isn't that of a binary STL file with that many triangles"
   bad_stl_line    | "this isn't the line that comes next in an STL file"
+  bad_face        | "a face needs at least 3 corners, each a vertex that came before it"
+  concave_face    | "a face is too concave to split, so export the mesh as triangles"
+  not_text        | "it isn't a text file"
+  unknown_format  | "a mesh's name has to end in .stl or .obj"
   cut_short       | "the file ends too soon"
   second_loop     | "a rim file can hold only one loop"
 }
