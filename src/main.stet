@@ -7,6 +7,7 @@ import ./classes { MaxTaper }
 import ./mesh { Triangle }
 import ./obj
 import ./output
+import ./ply
 import ./reading
 import ./rim { Rim }
 import ./rim_file
@@ -57,6 +58,7 @@ fn bad_file(file: cli.File, message: Str) -> BadInput {
 fn parse_mesh(name: Str, bytes: [u8]) -> List<Triangle> {
   if name.ends_with_no_case_ascii(".stl") { return stl.read(bytes) }
   if name.ends_with_no_case_ascii(".obj") { return obj.read(bytes) }
+  if name.ends_with_no_case_ascii(".ply") { return ply.read(bytes) }
   fail reading.Error { problem: :unknown_format }
 }
 

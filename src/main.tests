@@ -69,8 +69,10 @@ test "a tooth gives the same report in every format" with scenarios {
     vertices = square.lines().map(line => "v {line}\n").join("")
     write_file("IN.OBJ", "{vertices}v 2 0 10\nf 1 2 5\nf 2 3 5\nf 3 4 5\nf 4 1 5\n")
     expect run_command("find IN.OBJ rim -o out.ply") == expected
+    expect run_command("find out.ply rim -o again.ply") == expected
+    expect read_file_bytes("again.ply") == read_file_bytes("out.ply")
     expect run_command("find rim rim -o out.ply")
-      == refusal("rim: a mesh's name has to end in .stl or .obj")
+      == refusal("rim: a mesh's name has to end in .stl, .obj or .ply")
   })
 }
 

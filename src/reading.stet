@@ -8,8 +8,11 @@ pub table Problem | message: Str {
   bad_stl_line    | "this isn't the line that comes next in an STL file"
   bad_face        | "a face needs at least 3 corners, each a vertex that came before it"
   concave_face    | "a face is too concave to split, so export the mesh as triangles"
+  bad_ply_header  | "its header isn't that of a PLY mesh"
+  bad_number      | "it has a number, a size or an index that isn't valid"
+  extra_data      | "it holds more than its header says"
   not_text        | "it isn't a text file"
-  unknown_format  | "a mesh's name has to end in .stl or .obj"
+  unknown_format  | "a mesh's name has to end in .stl, .obj or .ply"
   cut_short       | "the file ends too soon"
   second_loop     | "a rim file can hold only one loop"
 }
