@@ -88,6 +88,7 @@ fn find(mesh_file: cli.File, rim_source: cli.File, options: Find) {
 
   io.save_with(out, add => output.write_model(triangles, surveyed, add))
   io.write_stdout(output.report(triangles, surveyed))
+  if output.warning(surveyed) is some(text) { io.print_error("crownseat: warning: {text}") }
 }
 
 // Never replaces a file, since a real scan could have the same name.

@@ -76,6 +76,17 @@ test "a tooth gives the same report in every format" with scenarios {
   })
 }
 
+test "a rim that's beside the tooth gets a warning" with scenarios {
+  with_tool(() => {
+    write_file("beside", "9 1 0\n7 1 0\n7 -1 0\n9 -1 0\n")
+    run = run_command("find in.stl beside -o out.ply")
+    expect run.exit_code == 0
+    expect run.stderr.starts_with(
+      "crownseat: warning: 40.59 mm² of the surface above the rim is far"
+    )
+  })
+}
+
 test "the sample can be surveyed, and never replaces a file" with scenarios {
   with_tool(() => {
     expect run_command("sample -o demo --detail 16") == CommandResult {}

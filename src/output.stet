@@ -47,6 +47,12 @@ pub fn report(triangles: [Triangle], survey: Survey) -> Text {
   text
 }
 
+pub fn warning(survey: Survey) -> Text? {
+  if survey.stray_area == 0.0 { return none }
+  "{fixed(survey.stray_area, 2)} mm² of the surface above the rim is far outside it, and was counted. "
+    + "Trim off other teeth and gum, and check that the rim belongs to this mesh."
+}
+
 fn model_header(size: Size, direction: Vector) -> Text {
   """
     ply

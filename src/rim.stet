@@ -26,6 +26,8 @@ data Arc { segments: List<Segment>, center: Vector, radius: F64 }
 pub type Rim {
   pub readonly up: Vector,  // the unit normal of the loop, on the side of the crown
   pub readonly area: F64,   // what the loop encloses, seen from above
+  center: Vector,
+  radius: F64,
   lowest: F64,
   highest: F64,
   arcs: List<Arc>,
@@ -61,14 +63,18 @@ pub fn Rim.new(points: [Point], axis: Vector) -> Rim {
   up = enclosed / area.copysign(enclosed.dot(axis))
   if up.dot(axis) < 0.5 { fail Problem.along_the_axis }
 
-  var lowest = F64.infinity(), highest = -F64.infinity()
+  var center = Vector.zero()
+  for segment in segments { center += segment.start / F64(segments.size) }
+
+  var radius = 0.0, lowest = F64.infinity(), highest = -F64.infinity()
   for segment in segments {
+    radius = max(radius, (segment.start - center).length())
     lowest = min(lowest, segment.start.dot(up))
     highest = max(highest, segment.start.dot(up))
   }
 
   arcs = segments.chunks(segments.size.isqrt()).map(run => Arc.new(run))
-  Rim { up, area, lowest, highest, arcs }
+  Rim { up, area, center, radius, lowest, highest, arcs }
 }
 
 // Returns the shortest vector from the segment to the point.
@@ -104,4 +110,9 @@ pub fn Rim.is_below(self, triangle: Triangle) -> Bool {
   height = @offset_to(center).dot(@up)
   if height.abs() > level_tolerance { return height < 0.0 }
   triangle.area_vector().dot(@up) <= 0.0
+}
+
+// Whether the triangle, seen from above, is too far outside the rim to be part of the same tooth.
+pub fn Rim.is_far_from(self, triangle: Triangle) -> Bool {
+  (triangle.center() - @center).cross(@up).length() > 2.0 * @radius
 }

@@ -14,6 +14,7 @@ pub table Problem | message: Str {
 pub data Survey {
   search: Search,
   classes: List<Class>,  // one for each triangle of the mesh
+  stray_area: F64,       // how much of the surface above the rim is far outside it
 }
 
 // The area vectors of a surface that caps the rim add up to the rim's own, whatever its shape. If
@@ -24,6 +25,15 @@ fn check_covers(above: [Triangle], rim: Rim) {
   var covered = 0.0
   for triangle in above { covered += triangle.area_vector().dot(rim.up) }
   if covered < -rim.area / 2.0 { fail Problem.inside_out }
+}
+
+fn stray_area(above: [Triangle], rim: Rim) -> F64 {
+  var area = 0.0
+  for triangle in above {
+    if rim.is_far_from(triangle) { area += triangle.area() }
+  }
+
+  area
 }
 
 // `leans` has an item for each triangle that's above the rim and has an area, in order.
@@ -82,5 +92,9 @@ pub fn Survey.new(triangles: [Triangle], rim: Rim, cone: Cone, max_taper: MaxTap
   surface = Surface.new(above)
   search = find_direction(surface, cone)
   leans = surface.leans(search.direction())
-  Survey { search, classes: classify(triangles, is_below, leans, max_taper) }
+  Survey {
+    search,
+    classes: classify(triangles, is_below, leans, max_taper),
+    stray_area: stray_area(above, rim),
+  }
 }

@@ -65,6 +65,13 @@ test "adding and removing triangles below the rim changes no trial" (clutter: Li
   expect search.tried == whole.search.tried
 }
 
+test "a neighbor is noticed where it stands above the rim, and gum below it isn't" {
+  height = each(-3.0, 3.0)
+  neighbor = plain.facing(z_axis, vec3(0.0, 13.0, height))
+  stray = survey_of(tooth.triangles() + [neighbor]).stray_area
+  expect stray == if height > 0.0 { plain.area(neighbor) } else { 0.0 }
+}
+
 test "a mesh that can't be surveyed is refused" {
   expect survey_of([]) fails :nothing_above
   expect survey_of(tooth.triangles()[..100]) fails :nothing_above
