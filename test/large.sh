@@ -1,0 +1,27 @@
+#!/bin/sh
+# Surveys a tooth of a million triangles, which is more than a scan of one tooth has. The built
+# program's vector code has to find what it finds on a coarse mesh of the same tooth.
+set -eu
+
+"$PROGRAM" sample -o coarse
+"$PROGRAM" sample -o fine --detail 720
+"$PROGRAM" find coarse/tooth.stl coarse/rim.pts -o coarse.ply > coarse.txt
+"$PROGRAM" find fine/tooth.stl fine/rim.pts -o fine.ply > fine.txt
+
+# The two directions are within 0.2 degrees, whose cosine is 0.999994.
+awk -F '[ ,]+' '
+  $1 == "Direction" && NR == FNR { x = $2; y = $3; z = $4 }
+  $1 == "Direction" && NR != FNR { cosine = x * $2 + y * $3 + z * $4 }
+  END { exit !(cosine > 0.999994) }
+' coarse.txt fine.txt
+
+# The classes add up to the mesh. Each triangle takes 50 bytes of an STL file.
+triangles=$(( ($(wc -c < fine/tooth.stl) - 84) / 50 ))
+classed=$(tail -n 6 fine.txt | tr -d , | awk '{ sum += $(NF - 1) } END { print sum }')
+test "$triangles" -gt 1000000
+test "$classed" -eq "$triangles"
+
+# The model is the same mesh, so surveying it again changes nothing.
+"$PROGRAM" find fine.ply fine/rim.pts -o again.ply > again.txt
+cmp fine.txt again.txt
+cmp fine.ply again.ply
