@@ -1,7 +1,7 @@
 # Notes
 
 ## Open questions
-- **May the mesh hold more than one tooth?** The spec says "a tooth mesh", and that every triangle that isn't below the rim gets a class. So gum or a neighboring tooth that stands higher than the rim counts as part of the tooth, and has to be trimmed off first.
+- **May the mesh hold more than one tooth?** The spec says "a tooth mesh", and that every triangle that isn't below the rim gets a class. So gum or a neighboring tooth that stands higher than the rim counts as part of the tooth, and has to be trimmed off first. The command warns if it counted surface more than twice the rim's radius from the rim's middle.
 - **What is the tilt measured from, and what are the limits?** The spec gives no numbers. The tilt is measured from an axis that the designer gives, +Z by default, and may be 15° by default. A wall tapers too much above 10° by default, which is 20° between opposite walls.
 - **Does a deep overhang count for more than a shallow one?** It does here: the overhang of a direction is the sum of each overhanging triangle's angle times its area.
 
@@ -11,4 +11,17 @@
 3. Nothing below the rim changes the direction that I get.
 4. Every other triangle gets exactly one class, and a surface that would catch the crown is never shown as safe.
 5. The SIMD angles agree with a plain version within 0.001°.
-6. A damaged file is refused and never half read, and my input files are never overwritten.
+6. A file that breaks its format is refused and never half read, and my input files are never overwritten.
+
+## Other rules
+- A triangle is below the rim if its center is lower than the nearest point of the rim, measured along the normal of the rim's loop. Triangles that the rim crosses aren't split.
+- A triangle that's level with the rim, within 0.001 mm, is above it if it faces up, and otherwise below.
+- A lean under -0.01° is an overhang, one up to the taper limit is a good wall, one up to 45° has too much taper, and the rest is top or shoulder. A lean from -0.01° to 0° still counts in the total overhang.
+- A triangle with no area has a class of its own, and doesn't affect the choice.
+- Only a triangle's own lean is judged. A good wall in the shadow of an overhang stays blue.
+- Of directions with equal overhang, the one whose worst lean is greatest wins, and then the one tried first.
+- The order of a triangle's corners says which way it faces. Stored normals are ignored, and a mesh that's inside out above the rim is refused, as is one with no surface there.
+- A rim is refused if it has under 3 points, encloses almost nothing for its length (as shuffled points do), or is over 60° from square to the axis.
+- A face with more than 3 corners is split into a fan. If every fan would fold over, the file is refused.
+- OBJ files and rim files without BEGIN and END record no length, so one that's cut short may pass for whole. So may a text PLY file that's cut inside its last number.
+- The model has the mesh's triangles in their order, each with three vertices of its own. It replaces an earlier model, but `sample` never replaces a file.
