@@ -22,7 +22,7 @@ Finds a direction from which a dental crown can slide onto a prepared tooth, and
     No area          black            0        0.00
     Below the rim    gray         9,440      171.13
 
-The direction points away from the tooth, so the crown goes on against it. A triangle's *lean* is its angle to that direction: 0° for a parallel wall, and negative for an overhang. The overhang is the sum of each such angle times its triangle's area. `find` sweeps the permitted directions and then refines the best, in about a thousand trials. A million triangles take about a quarter of a second on four cores.
+The direction points away from the tooth, so the crown goes on against it. A triangle's *lean* is its angle to that direction: 0° for a parallel wall, and negative for an overhang. The overhang is the sum of each such angle times its triangle's area. `find` sweeps the permitted directions and then refines the best, in about a thousand trials. A million triangles take under a second.
 
 ## Your own tooth
 - **The mesh** is one tooth in millimeters, as .stl, .obj or .ply, text or binary. Trim off neighbors and gum that stand above the rim.
