@@ -3,17 +3,41 @@
 // A direction is a unit vector along which the crown comes off. A triangle's lean is its angle to
 // that direction, in degrees: 0 for a parallel wall, 90 for a surface that faces the crown, and
 // negative for an overhang.
+//
+// Only a triangle that overhangs, or has the least lean, affects a direction's Fit. A lean's sine
+// changes by no more than the direction moves, so measuring one direction rules out most triangles
+// for all those near it. The rest keep their lanes and their order, and so each Fit is the same, to
+// the last bit, as if nothing had been ruled out.
+import masks
 import math { pi }
+import parallel
 import vectors { Vec3 }
 import ./mesh { Triangle, Vector }
 
 const lanes = 16
 
-// Unit normals and areas, with one triangle in each lane.
+// A triangle is only ruled out by this much of a sine, which is several times a lean's error.
+const margin = 1e-4
+
+// More directions than this are split into clusters, which each rule out triangles for themselves.
+const max_cluster = 48
+
+// Unit normals and areas, with one triangle in each lane. An empty lane's x is NaN, which is never
+// less than anything, and so changes neither part of a Fit.
 data Block { x: [F32; lanes], y: [F32; lanes], z: [F32; lanes], area: [F64; lanes] }
 
-// The triangles of a mesh that have an area, in their order.
-pub type Surface { blocks: List<Block>, size: Size }
+const empty_block = Block {
+  x: [F32.nan(); lanes],
+  y: [F32(0); lanes],
+  z: [F32(0); lanes],
+  area: [0.0; lanes],
+}
+
+// The directions that are at most `radius` from `center`, in a straight line.
+pub data Cap { center: Vector, radius: F64 }
+
+// Triangles that have an area. They're kept in strips that each fit a core's cache.
+pub type Surface { strips: List<List<Block>> }
 
 // How well a crown would slide along one direction.
 pub data Fit {
@@ -21,22 +45,29 @@ pub data Fit {
   least_lean: F64,  // the lean of the worst triangle
 } where overhang >= 0.0  // This rules out a NaN, which no other Fit could beat.
 
+fn Cap.around(center: Vector, directions: [Vector]) -> Cap {
+  var squared = 0.0
+  for direction in directions {
+    squared = max(squared, (direction - center).length_squared())
+  }
+
+  Cap { center, radius: squared.sqrt() }
+}
+
+pub fn Cap.holds(self, other: Cap) -> Bool {
+  (other.center - @center).length() + other.radius <= @radius
+}
+
 pub fn Surface.new(triangles: [Triangle]) -> Surface {
-  var blocks = List<Block>(), size = 0
+  var strips = List<List<Block>>(), size = 0
   for triangle in triangles {
     normal = (triangle.normal() else continue).to_f32()
+    if size % (256 * lanes) == 0 { strips.push([]) }
+    edit blocks = strips[strips.size - 1]
     lane = size % lanes
-    if lane == 0 {
-      // Spare lanes repeat a real normal with no area, so they change neither part of a Fit.
-      blocks.push(Block {
-        x: [normal.x; lanes],
-        y: [normal.y; lanes],
-        z: [normal.z; lanes],
-        area: [0.0; lanes],
-      })
-    }
+    if lane == 0 { blocks.push(empty_block) }
 
-    edit block = blocks[size / lanes]
+    edit block = blocks[blocks.size - 1]
     block.x[lane] = normal.x
     block.y[lane] = normal.y
     block.z[lane] = normal.z
@@ -44,10 +75,11 @@ pub fn Surface.new(triangles: [Triangle]) -> Surface {
     size += 1
   }
 
-  Surface { blocks, size }
+  Surface { strips }
 }
 
-// Returns the arcsine in radians, for a sine from 0 to 0.5. The coefficients are those of Cephes.
+// Returns the arcsine in radians, for a sine from -0.5 to 0.5. The coefficients are those of
+// Cephes.
 inline fn small_arcsine(sine: F32, squared: F32) -> F32 {
   var series = squared.mul_add(4.2163199048e-2, 2.4181311049e-2)
   series = series.mul_add(squared, 4.5470025998e-2)
@@ -56,9 +88,13 @@ inline fn small_arcsine(sine: F32, squared: F32) -> F32 {
   (series * squared).mul_add(sine, sine)
 }
 
+inline fn sine_of(x: F32, y: F32, z: F32, direction: Vec3<F32>) -> F32 {
+  x.mul_add(direction.x, y.mul_add(direction.y, z * direction.z))
+}
+
 // Returns the lean of one lane's normal. Each `if` only chooses a value, so that it vectorizes.
 inline fn lean_of(x: F32, y: F32, z: F32, direction: Vec3<F32>) -> F32 {
-  sine = x.mul_add(direction.x, y.mul_add(direction.y, z * direction.z))
+  sine = sine_of(x, y, z, direction)
 
   // Near 90 degrees the sine hardly changes, and an F32 of it would be off by 0.03 degrees. There
   // the angle comes from the chord between the normal and the nearer end of the direction.
@@ -76,29 +112,114 @@ inline fn lean_of(x: F32, y: F32, z: F32, direction: Vec3<F32>) -> F32 {
   (if is_small { degrees } else { from_chord }).copysign(sine)
 }
 
-// Returns the lean of each triangle that has an area.
+// Returns the lean of each triangle that has an area, and then some NaNs.
 pub simd fn Surface.leans(self, direction: Vector) -> List<F32> {
   along = direction.to_f32()
   var leans = List<F32>()
-  for block in @blocks {
-    var row = [F32(0); lanes]
-    for k in 0..lanes { row[k] = lean_of(block.x[k], block.y[k], block.z[k], along) }
-    leans.extend(row)
+  for blocks in @strips {
+    for block in blocks {
+      var row = [F32(0); lanes]
+      for k in 0..lanes { row[k] = lean_of(block.x[k], block.y[k], block.z[k], along) }
+      leans.extend(row)
+    }
   }
 
-  leans.truncate(@size)
   leans
 }
 
-pub simd fn Surface.fit(self, direction: Vector) -> Fit {
-  along = direction.to_f32()
-  var overhang = [0.0; lanes], least = [F32(90); lanes]
-  for block in @blocks {
-    var depth = [F32(0); lanes]
+// Returns a sine above which a triangle neither overhangs nor leans less than `least_lean`. It
+// relies on the sine of a positive angle being less than its radians.
+inline fn cutoff_for(least_lean: F64) -> F64 { max(least_lean, 0.0) * (pi / 180) + margin }
+
+// Gathers triangles into fewer blocks. Each lane fills up by itself, to its own height.
+type Packer { blocks: List<Block> = [], heights: [Size; lanes] = [0; lanes] }
+
+// Adds the triangles whose lean from `center` has a sine under `cutoff`.
+simd fn Packer.add(edit self, blocks: [Block], center: Vec3<F32>, cutoff: F32) {
+  for run in blocks.chunks(64) {
+    // Each lane has a bit for each block of the run.
+    var kept = [u64(0); lanes], bit: u64 = 1
+    for block in run {
+      for k in 0..lanes {
+        kept[k] |= if sine_of(block.x[k], block.y[k], block.z[k], center) < cutoff {
+          bit
+        } else {
+          0
+        }
+      }
+
+      bit = bit <<% 1
+    }
+
+    var tallest = 0
+    for k in 0..lanes { tallest = max(tallest, @heights[k] + kept[k].count_ones()) }
+    @blocks.grow_to(tallest, empty_block)
+    edit packed = @blocks[..]
     for k in 0..lanes {
-      lean = lean_of(block.x[k], block.y[k], block.z[k], along)
-      least[k] = if lean < least[k] { lean } else { least[k] }
-      depth[k] = if lean < 0.0 { -lean } else { 0.0 }
+      var left = kept[k], height = @heights[k]
+      while left != 0 {
+        block = run[masks.first_set_bit(left)]
+        edit to = packed[height]
+        (to.x[k], to.y[k], to.z[k], to.area[k]) =
+          (block.x[k], block.y[k], block.z[k], block.area[k])
+        left = masks.clear_first_set_bit(left)
+        height += 1
+      }
+
+      @heights[k] = height
+    }
+  }
+}
+
+fn Packer.clear(edit self) {
+  @blocks.clear()
+  @heights = [0; lanes]
+}
+
+// Returns a part of the surface that has the same Fit as the whole for each direction in `cap`.
+// `known_lean` is that of any one of its triangles at the cap's center, which is a unit vector. The
+// less it is, the more are ruled out.
+pub fn Surface.within(self, cap: Cap, known_lean: F64) -> Surface {
+  // This is the most that the known triangle's sine can be anywhere in the cap.
+  known_sine = known_lean.to_radians().sin() + cap.radius
+  cutoff = F32(max(known_sine, 0.0) + cap.radius + margin)
+  runs = @strips.chunks(max(@strips.size / 8, 1)).list()
+  strips = parallel.map(runs, run => {
+    var packer = Packer {}
+    packer.blocks.reserve(run.sum(blocks => blocks.size))
+    for blocks in run { packer.add(blocks, cap.center.to_f32(), cutoff) }
+    take packer.blocks
+  })
+
+  Surface { strips }
+}
+
+// A Fit that's being added up.
+data Tally { along: Vec3<F32>, overhang: [F64; lanes] = [0.0; lanes], least_lean: F32 = 90.0 }
+
+simd fn Tally.add(edit self, blocks: [Block]) {
+  along = @along
+  cutoff = F32(cutoff_for(F64(@least_lean)))
+
+  // The short formula is exact up to a sine of 0.5, and gives at least 30 degrees for any above it.
+  short_from = if cutoff <= 0.5 { F32(-0.5) } else { F32(2) }
+  var overhang = @overhang, least = [@least_lean; lanes]
+  for block in blocks {
+    var sine = [F32(0); lanes], lean = [F32(0); lanes], depth = [F32(0); lanes]
+    for k in 0..lanes { sine[k] = sine_of(block.x[k], block.y[k], block.z[k], along) }
+    if masks.bitmask_x16(k => sine[k] < cutoff) == 0 { continue }
+
+    if masks.bitmask_x16(k => sine[k] < short_from) == 0 {
+      for k in 0..lanes {
+        lean[k] = small_arcsine(sine[k], sine[k] * sine[k]) * F32(180 / pi)
+      }
+    } else {
+      for k in 0..lanes { lean[k] = lean_of(block.x[k], block.y[k], block.z[k], along) }
+    }
+
+    for k in 0..lanes {
+      least[k] = if lean[k] < least[k] { lean[k] } else { least[k] }
+      depth[k] = if lean[k] < 0.0 { -lean[k] } else { 0.0 }
     }
 
     for k in 0..lanes {
@@ -106,11 +227,66 @@ pub simd fn Surface.fit(self, direction: Vector) -> Fit {
     }
   }
 
-  var fit = Fit { overhang: 0.0, least_lean: 90.0 }
-  for k in 0..lanes {
-    fit.overhang += overhang[k]
-    fit.least_lean = min(fit.least_lean, F64(least[k]))
+  @overhang = overhang
+  for lean in least {
+    @least_lean = if lean < @least_lean { lean } else { @least_lean }
+  }
+}
+
+fn Tally.fit(self) -> Fit {
+  var overhang = 0.0
+  for part in @overhang { overhang += part }
+  Fit { overhang, least_lean: F64(@least_lean) }
+}
+
+pub fn Surface.fit(self, direction: Vector) -> Fit {
+  var tally = Tally { along: direction.to_f32() }
+  for blocks in @strips { tally.add(blocks) }
+  tally.fit()
+}
+
+// Narrows one strip at a time, so that what's left of it stays in the cache for every direction.
+fn Surface.cluster_fits(self, directions: [Vector]) -> List<Fit> {
+  (low, high) = bounds(directions)
+  cap = Cap.around((low + high) * 0.5, directions)
+  var tallies = directions.map(direction => Tally { along: direction.to_f32() }), packer = Packer {}
+  for blocks in @strips {
+    var least_lean = F32(0)
+    for tally in tallies { least_lean = max(least_lean, tally.least_lean) }
+    packer.clear()
+    packer.add(blocks, cap.center.to_f32(), F32(cutoff_for(F64(least_lean)) + cap.radius))
+    for edit tally in tallies { tally.add(packer.blocks) }
   }
 
-  fit
+  tallies.map(tally => tally.fit())
+}
+
+fn bounds(directions: [Vector]) -> (Vector, Vector) {
+  var low = directions[0], high = directions[0]
+  for direction in directions { (low, high) = (low.min(direction), high.max(direction)) }
+  (low, high)
+}
+
+// Halves the directions at `indexes` across their widest side, until each part is small.
+fn clusters(directions: [Vector], take indexes: List<Int>) -> List<List<Int>> {
+  if indexes.size <= max_cluster { return [indexes] }
+  (low, high) = bounds(indexes.map(i => directions[i]))
+  widest = (high - low).dominant_axis()
+  middle = (low + high).component(widest) * 0.5
+  lower = indexes.filter(i => directions[i].component(widest) < middle)
+  upper = indexes.filter(i => not (directions[i].component(widest) < middle))
+  if lower.is_empty() or upper.is_empty() { return [indexes] }
+  clusters(directions, lower) + clusters(directions, upper)
+}
+
+pub fn Surface.fits(self, directions: [Vector]) -> List<Fit> {
+  if directions.size <= max_cluster { return parallel.map(directions, each => @fit(each)) }
+
+  parts = clusters(directions, List.filled_by(directions.size, i => i))
+  var fits = List.filled(directions.size, Fit { overhang: 0.0, least_lean: 90.0 })
+  for p, found in parallel.map(parts, part => @cluster_fits(part.map(i => directions[i]))) {
+    for i, fit in found { fits[parts[p][i]] = fit }
+  }
+
+  fits
 }

@@ -1,12 +1,13 @@
 import vectors { vec3 }
 import ./plain
+import ./unskipped
 
 const tolerance = 0.001  // degrees
 
 fn expect_agreement(triangles: [Triangle], direction: Vector) {
   surface = Surface.new(triangles)
   measured = triangles.filter(triangle => plain.area(triangle) > 0.0)
-  leans = surface.leans(direction)
+  leans = surface.leans(direction).filter(lean => not lean.is_nan())
   expect leans.size == measured.size
 
   var area = 0.0, least = 90.0
@@ -58,4 +59,18 @@ test "spare lanes in the last block change nothing" {
   size = each(0..=2 * lanes + 1)
   triangles = List.filled_by(size, i => plain.facing(plain.toward(20.0 + 3.0 * F64(i), 0.0)))
   expect_agreement(triangles, plain.toward(10.0, 70.0))
+}
+
+test "ruling triangles out changes no bit of a Fit" (size: u8, degrees: u8) {
+  triangles = unskipped.any_walls(size)
+  radius = F64(degrees % 10).powi(2) / 2.0
+  directions =
+    List.filled_by(2 * max_cluster, i => plain.toward(radius * F64(i % 8) / 7.0, F64(i * 29)))
+  expected = directions.map(direction => unskipped.fit(triangles, direction))
+  surface = Surface.new(triangles)
+  expect surface.fits(directions) == expected
+
+  cap = Cap.around(directions[0], directions)
+  near = surface.within(cap, expected[0].least_lean)
+  expect directions.map(direction => near.fit(direction)) == expected
 }

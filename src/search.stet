@@ -1,9 +1,8 @@
 // Looks for the direction with the least overhang: first all over the permitted cone, and then in
 // ever smaller circles around the best direction so far.
 import math { tau }
-import parallel
 import vectors { Vec2, vec2 }
-import ./lean { Fit, Surface }
+import ./lean { Cap, Fit, Surface }
 import ./mesh { Vector }
 
 const sweep_rings = 12
@@ -12,6 +11,9 @@ const shrink = 0.8
 const finest_step = 0.0005  // degrees
 const max_circles = 200
 const golden_angle = 2.399963229728653  // Turning each circle by this never repeats a bearing.
+
+// A Focus is this many times as wide as its first circle, so that the next ones have room to move.
+const room = 3.0
 
 pub type MaxTilt = F64 where 0.0 <= it <= 90.0, "has to be from 0 to 90 degrees"
 
@@ -22,6 +24,9 @@ pub data Cone { axis: Vector, max_tilt: MaxTilt }
 pub data Tilt { degrees: F64, bearing: F64 }
 
 pub data Trial { tilt: Tilt, fit: Fit }
+
+// The part of the surface that matters to the permitted directions in `cap`.
+data Focus { cap: Cap, surface: Surface }
 
 pub type Search {
   pub readonly cone: Cone,
@@ -60,19 +65,17 @@ fn is_better(fit: Fit, than: Fit) -> Bool {
     or (fit.overhang == than.overhang and fit.least_lean > than.least_lean)
 }
 
-fn Cone.measure(self, surface: Surface, point: Vec2<F64>) -> Trial {
-  tilt = @nearest_tilt(point)
-  Trial { tilt, fit: surface.fit(@direction(tilt)) }
-}
-
 // Returns whether any of the points was better than the best so far.
 fn Search.try_all(edit self, surface: Surface, points: [Vec2<F64>]) -> Bool {
   // Every point is recorded, so `tried` can't leave out a better direction.
-  claim @tried.size == old @tried.size + points.size
+  tested claim @tried.size == old @tried.size + points.size
 
   cone = @cone
+  tilts = points.map(point => cone.nearest_tilt(point))
+  fits = surface.fits(tilts.map(tilt => cone.direction(tilt)))
   var has_improved = false
-  for trial in parallel.map(points, point => cone.measure(surface, point)) {
+  for i, tilt in tilts {
+    trial = Trial { tilt, fit: fits[i] }
     if is_better(trial.fit, @best.fit) {
       @best = trial
       has_improved = true
@@ -84,6 +87,27 @@ fn Search.try_all(edit self, surface: Surface, points: [Vec2<F64>]) -> Bool {
   has_improved
 }
 
+// Returns the directions within `degrees` of the best one. No two are further apart than they are
+// on the map, and bringing a point into the cone doesn't take it further from one that's inside.
+fn Search.around_best(self, degrees: F64) -> Cap {
+  Cap { center: @direction(), radius: degrees.to_radians() }
+}
+
+fn Search.focus(self, surface: Surface, degrees: F64) -> Focus {
+  cap = @around_best(degrees)
+  Focus { cap, surface: surface.within(cap, @best.fit.least_lean) }
+}
+
+// Makes `near` hold the next circle, and narrows it once it's much larger than that needs.
+fn Search.refocus(self, edit near: Focus, whole: Surface, step: F64) {
+  roomy = @around_best(room * step)
+  if not near.cap.holds(@around_best(step)) {
+    near = @focus(whole, room * step)
+  } else if near.cap.radius > 4.0 * roomy.radius and near.cap.holds(roomy) {
+    near = @focus(near.surface, room * step)
+  }
+}
+
 fn circle(center: Vec2<F64>, radius: F64, size: Size, turn: F64) -> List<Vec2<F64>> {
   List.filled_by(size, i => center + on_map(radius, turn + tau * F64(i) / F64(size)))
 }
@@ -93,20 +117,26 @@ pub fn find_direction(surface: Surface, cone: Cone) -> Search {
   claim identical(result.cone, cone)
 
   middle = vec2(0.0, 0.0)
-  on_axis = cone.measure(surface, middle)
+  no_tilt = cone.nearest_tilt(middle)
+  on_axis = Trial { tilt: no_tilt, fit: surface.fit(cone.direction(no_tilt)) }
   var search = Search { cone, best: on_axis, tried: [on_axis] }
   if cone.max_tilt == 0.0 { return search }
 
-  var step = cone.max_tilt / F64(sweep_rings)
+  var step = cone.max_tilt / F64(sweep_rings), sweep = List<Vec2<F64>>()
   for ring in 1..=sweep_rings {
-    _ = search.try_all(surface, circle(middle, step * F64(ring), 6 * ring, 0.0))
+    sweep.append(circle(middle, step * F64(ring), 6 * ring, 0.0))
   }
 
+  in_cone = search.focus(surface, cone.max_tilt).surface
+  _ = search.try_all(in_cone, sweep)
+
+  var near = search.focus(in_cone, room * step)
   for round in 0..max_circles {
     if step < finest_step { break }
+    search.refocus(edit near, in_cone, step)
     center = on_map(search.best.tilt.degrees, search.best.tilt.bearing)
     points = circle(center, step, circle_size, golden_angle * F64(round))
-    if not search.try_all(surface, points) { step *= shrink }
+    if not search.try_all(near.surface, points) { step *= shrink }
   }
 
   search

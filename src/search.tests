@@ -1,6 +1,7 @@
 import vectors { vec3 }
 import ./mesh { Triangle }
 import ./plain
+import ./unskipped
 
 const up = vec3(0.0, 0.0, 1.0)
 
@@ -79,5 +80,13 @@ test "refining does as well as a grid with ten times the trials" {
     for bearing in 0..360 by 2 {
       expect best <= surface.fit(plain.toward(F64(ring) / 4.0, F64(bearing))).overhang + 0.001
     }
+  }
+}
+
+test "each trial has the Fit of the whole surface" (size: u8, limit: WholeTilt) {
+  triangles = unskipped.any_walls(size % 50)
+  search = search_in(triangles, F64(limit))
+  for trial in search.tried {
+    expect trial.fit == unskipped.fit(triangles, search.cone.direction(trial.tilt))
   }
 }
