@@ -12,7 +12,7 @@ pub data Triangle { a: Point, b: Point, c: Point }
 pub fn Triangle.corners(self) -> [Point; 3] { [@a, @b, @c] }
 
 // Returns the vector that points out of the tooth, and whose length is the triangle's area.
-pub fn Triangle.area_vector(self) -> Vector {
+pub inline fn Triangle.area_vector(self) -> Vector {
   a = @a.to_f64()
   (@b.to_f64() - a).cross(@c.to_f64() - a) * 0.5
 }
@@ -22,7 +22,7 @@ pub fn Triangle.area(self) -> F64 { @area_vector().length() }
 // Returns the outward unit normal, or none if the corners are in a line.
 pub fn Triangle.normal(self) -> Vector? { @area_vector().normalize() }
 
-pub fn Triangle.center(self) -> Vector { (@a.to_f64() + @b.to_f64() + @c.to_f64()) / 3.0 }
+pub inline fn Triangle.center(self) -> Vector { (@a.to_f64() + @b.to_f64() + @c.to_f64()) / 3.0 }
 
 // Appends three little-endian floats, which is how STL and PLY files both store a point.
 pub fn put_point(edit bytes: List<u8>, point: Point) {

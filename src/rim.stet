@@ -6,7 +6,7 @@ import math { pi }
 import ./mesh { Point, Triangle, Vector }
 
 // Heights closer than this, in millimeters, differ only by how the files were rounded.
-const level_tolerance = 0.001
+pub const level_tolerance = 0.001
 
 // The least share that a rim encloses of what a circle of its length would. Shuffled points enclose
 // almost nothing, and even an oval that's ten times as long as it's wide encloses a quarter.
@@ -26,10 +26,10 @@ data Arc { segments: List<Segment>, center: Vector, radius: F64 }
 pub type Rim {
   pub readonly up: Vector,  // the unit normal of the loop, on the side of the crown
   pub readonly area: F64,   // what the loop encloses, seen from above
-  center: Vector,
-  radius: F64,
-  lowest: F64,
-  highest: F64,
+  pub readonly center: Vector,
+  pub readonly radius: F64,
+  pub readonly lowest: F64,
+  pub readonly highest: F64,
   arcs: List<Arc>,
 }
 
@@ -75,6 +75,10 @@ pub fn Rim.new(points: [Point], axis: Vector) -> Rim {
 
   arcs = segments.chunks(segments.size.isqrt()).map(run => Arc.new(run))
   Rim { up, area, center, radius, lowest, highest, arcs }
+}
+
+pub fn Rim.points(self) -> List<Vector> {
+  @arcs.flat_map(arc => arc.segments.map(segment => segment.start))
 }
 
 // Returns the shortest vector from the segment to the point.

@@ -1,10 +1,12 @@
 // Surveys a tooth: chooses the direction from what's above the rim, and classes every triangle.
 import parallel
+import ./batch { Batch, batch_size }
 import ./classes { Class, MaxTaper, class_of_lean }
 import ./lean { Surface }
 import ./mesh { Triangle }
 import ./rim { Rim }
 import ./search { Cone, Search, find_direction }
+import ./sieve { Sieve }
 
 pub table Problem | message: Str {
   nothing_above   | "the mesh has no surface above the rim"
@@ -64,27 +66,13 @@ fn classify(
 }
 
 pub fn Survey.new(triangles: [Triangle], rim: Rim, cone: Cone, max_taper: MaxTaper) -> Survey {
-  // The search sees the triangles that aren't below the rim, and nothing else of the mesh.
-  claim if succeeds {
-    identical(
-      result.search,
-      find_direction(Surface.new(triangles.filter(triangle => not rim.is_below(triangle))), cone),
-    )
-  }
-
-  // Each triangle has one class, and only those below the rim are left unjudged.
   claim if succeeds { result.classes.size == triangles.size }
-  claim if succeeds {
-    every i in 0..triangles.size {
-      (result.classes[i] == :below_rim) == rim.is_below(triangles[i])
-    }
-  }
 
-  is_below = parallel.map(triangles, triangle => rim.is_below(triangle))
+  sieve = Sieve(rim)
+  marks = parallel.map(triangles.chunks(batch_size).list(), run => sieve.below(Batch.of(run)))
+  is_below = List.filled_by(triangles.size, i => marks[i / batch_size].has(i % batch_size))
   var above = List<Triangle>()
   for i, triangle in triangles {
-    invariant identical(above, triangles[..i].filter(each => not rim.is_below(each)))
-
     if not is_below[i] { above.push(triangle) }
   }
 

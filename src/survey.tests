@@ -44,6 +44,16 @@ test "each triangle gets the class that its plain lean calls for" {
   }
 }
 
+test "the search sees what isn't below the rim, and only that is judged" {
+  triangles = tooth.triangles()
+  rim = Rim(tooth.rim(), z_axis)
+  survey = survey_of(triangles)
+  above = Surface.new(triangles.filter(triangle => not rim.is_below(triangle)))
+  expect survey.search.tried == find_direction(above, survey.search.cone).tried
+  expect survey.classes.map(class => class == :below_rim)
+    == triangles.map(each => rim.is_below(each))
+}
+
 type Clutter { at: u16, tilt: u8, bearing: u16, depth: u8 }
 
 test "adding and removing triangles below the rim changes no trial" (clutter: List<Clutter>) {

@@ -1,0 +1,67 @@
+// A run of a mesh's triangles, laid out for SIMD.
+import vectors { vec3 }
+import ./mesh { Point, Triangle }
+
+pub const lanes = 16
+
+// How many triangles are worked on at once. So few stay in a core's nearest caches.
+pub const batch_size = 1024
+
+pub type Lane = Int where 0 <= it < lanes
+
+// One triangle in each lane, with a row for each coordinate of each corner.
+pub data Bundle { rows: [[F32; lanes]; 9] }
+
+// The last bundle's spare lanes hold triangles with no area.
+pub type Batch { pub readonly bundles: List<Bundle>, pub readonly size: Size }
+
+// A yes or no for each triangle of a run, with a bit for each lane of each bundle.
+pub data Marks { bits: List<u16> = [] }
+
+pub inline fn Marks.has(self, i: Size) -> Bool { (@bits[i / lanes] >> (i % lanes)) & 1 == 1 }
+
+pub inline fn Marks.add(edit self, i: Size, is_marked: Bool) {
+  @bits[i / lanes] |= u16(is_marked) << (i % lanes)
+}
+
+pub inline fn Bundle.corner(self, corner: Int, k: Lane) -> Point {
+  require 0 <= corner < 3
+
+  vec3(@rows[3 * corner][k], @rows[3 * corner + 1][k], @rows[3 * corner + 2][k])
+}
+
+pub inline fn Bundle.triangle(self, k: Lane) -> Triangle {
+  Triangle { a: @corner(0, k), b: @corner(1, k), c: @corner(2, k) }
+}
+
+inline fn Bundle.put(edit self, k: Lane, triangle: Triangle) {
+  (@rows[0][k], @rows[1][k], @rows[2][k]) = (triangle.a.x, triangle.a.y, triangle.a.z)
+  (@rows[3][k], @rows[4][k], @rows[5][k]) = (triangle.b.x, triangle.b.y, triangle.b.z)
+  (@rows[6][k], @rows[7][k], @rows[8][k]) = (triangle.c.x, triangle.c.y, triangle.c.z)
+}
+
+pub inline fn Batch.filled_by(size: Size, triangle_at: fn(Size) -> Triangle) -> Batch {
+  var bundles = List.filled(size.ceil_div(lanes), Bundle { rows: [[F32(0); lanes]; 9] })
+  for b, edit bundle in bundles {
+    for k in 0..min(lanes, size - b * lanes) { bundle.put(k, triangle_at(b * lanes + k)) }
+  }
+
+  Batch { bundles, size }
+}
+
+pub fn Batch.of(triangles: [Triangle]) -> Batch {
+  Batch.filled_by(triangles.size, i => triangles[i])
+}
+
+pub inline fn Batch.triangle(self, i: Size) -> Triangle { @bundles[i / lanes].triangle(i % lanes) }
+
+// Returns a bit for each lane of a bundle that holds one of the batch's triangles.
+pub inline fn Batch.used_lanes(self, bundle: Size) -> u16 {
+  u16((1 << (@size - bundle * lanes).clamp(0, lanes)) - 1)
+}
+
+test "a batch holds its triangles in order" (triangles: List<Triangle>) {
+  finite = triangles.filter(each => each.corners().all(corner => corner.is_finite()))
+  batch = Batch.of(finite)
+  expect List.filled_by(batch.size, i => batch.triangle(i)) == finite
+}

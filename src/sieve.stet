@@ -1,0 +1,260 @@
+// Tells which triangles are below the rim, as `Rim.is_below` does, but with SIMD.
+//
+// Most triangles are higher or lower than the whole rim. Most of the rest are higher or lower than
+// every arc that may hold their nearest point, and the others are compared with each segment of
+// those arcs. That's done in F32, so whatever rounding could sway is left to `Rim.is_below`.
+import masks
+import vectors { Vec3, vec3 }
+import ./batch { Batch, Marks, lanes }
+import ./mesh { Vector }
+import ./rim { Rim, level_tolerance }
+
+const max_arcs = 32
+
+// Positions here are measured from the rim's center, in units of its radius, with Z up.
+type Place = Vec3<F32>
+
+data Segment { start: Place, span: Place, inverse: F32 }  // 1 over the span's squared length
+
+// One segment in each lane.
+data SegmentRow { start: [[F32; lanes]; 3], span: [[F32; lanes]; 3], inverse: [F32; lanes] }
+
+data Arc { chord: Segment, lowest: F32, highest: F32 }
+
+pub type Sieve {
+  pub readonly rim: Rim,
+  axes: [Vector; 3],
+  tolerance: F32,
+  arcs: List<Arc> where it.size <= max_arcs,
+  bulge: F32,  // the furthest that any arc strays from its chord
+  rows: List<SegmentRow>,
+  rows_per_arc: Size,
+}
+
+fn Segment.new(start: Place, end: Place) -> Segment {
+  span = end - start
+  squared = span.length_squared()
+  Segment { start, span, inverse: if squared > 1e-20 { 1.0 / squared } else { 0.0 } }
+}
+
+inline fn dot(a: Place, b: Place) -> F32 { a.x.mul_add(b.x, a.y.mul_add(b.y, a.z * b.z)) }
+
+// Returns the shortest vector from the segment to the place.
+inline fn Segment.offset_to(self, place: Place) -> Place {
+  from_start = place - @start
+  along = dot(from_start, @span) * @inverse
+  after_start = if along > 0.0 { along } else { 0.0 }
+  back = if after_start < 1.0 { -after_start } else { -1.0 }
+  vec3(
+    back.mul_add(@span.x, from_start.x),
+    back.mul_add(@span.y, from_start.y),
+    back.mul_add(@span.z, from_start.z),
+  )
+}
+
+// Spare lanes repeat the last segment.
+fn SegmentRow.of(segments: [Segment]) -> SegmentRow {
+  zeros = [F32(0); lanes]
+  var row = SegmentRow { start: [zeros; 3], span: [zeros; 3], inverse: zeros }
+  for k in 0..lanes {
+    Segment { start, span, inverse } = segments[min(k, segments.size - 1)]
+    (row.start[0][k], row.start[1][k], row.start[2][k]) = (start.x, start.y, start.z)
+    (row.span[0][k], row.span[1][k], row.span[2][k]) = (span.x, span.y, span.z)
+    row.inverse[k] = inverse
+  }
+
+  row
+}
+
+inline fn at_lane(rows: [[F32; lanes]; 3], k: batch.Lane) -> Place {
+  vec3(rows[0][k], rows[1][k], rows[2][k])
+}
+
+inline fn place_of(point: Vector, center: Vector, axes: [Vector; 3]) -> Place {
+  offset = point - center
+  vec3(offset.dot(axes[0]), offset.dot(axes[1]), offset.dot(axes[2])).to_f32()
+}
+
+// Returns several times what rounding can add to a distance or a height from this place.
+inline fn slack_at(place: Place) -> F32 {
+  (1.0 + place.x.abs() + place.y.abs() + place.z.abs()) * 4e-6
+}
+
+pub fn Sieve.new(take rim: Rim) -> Sieve {
+  east = rim.up.unit_perpendicular() else panic("up is a unit vector")
+  axes = [east / rim.radius, rim.up.cross(east) / rim.radius, rim.up / rim.radius]
+  var places = rim.points().map(point => place_of(point, rim.center, axes))
+  places.push(places[0])
+  segments = List.filled_by(places.size - 1, i => Segment(places[i], places[i + 1]))
+
+  rows_per_arc = segments.size.ceil_div(lanes * max_arcs)
+  var arcs = List<Arc>(), bulge = F32(0)
+  for first in 0..segments.size by rows_per_arc * lanes {
+    run = places[first..].first_items(rows_per_arc * lanes + 1)
+    var arc = Arc { chord: Segment(run[0], run[run.size - 1]), lowest: run[0].z, highest: run[0].z }
+    for place in run {
+      (arc.lowest, arc.highest) = (min(arc.lowest, place.z), max(arc.highest, place.z))
+      bulge = max(bulge, arc.chord.offset_to(place).length())
+    }
+
+    arcs.push(arc)
+  }
+
+  tolerance = F32(level_tolerance / rim.radius)
+  rows = segments.chunks(lanes).map(run => SegmentRow.of(run))
+  Sieve { rim, axes, tolerance, arcs, bulge, rows, rows_per_arc }
+}
+
+// The triangles of a batch that are between the rim's lowest and highest points.
+data Band { size: Size, indexes: List<Size>, x: List<F32>, y: List<F32>, z: List<F32> }
+
+// A triangle of the band that needs a closer look, with a bit for each arc that may be nearest.
+data Doubt { at: Size, arcs: u32 }
+
+simd fn Sieve.by_whole_rim(self, batch: Batch, edit below: Marks) -> Band {
+  room = batch.bundles.size * lanes
+  var indexes = List<Size>.filled(room, 0), size: Size = 0
+  var xs = List.filled(room, F32(0)), ys = List.filled(room, F32(0)), zs = List.filled(room, F32(0))
+  (up, origin, axes) = (@rim.up, @rim.center, @axes)
+  (floor, ceiling) = (@rim.lowest - level_tolerance, @rim.highest + level_tolerance)
+  for b, bundle in batch.bundles {
+    var height = [0.0; lanes], x = [F32(0); lanes], y = [F32(0); lanes], z = [F32(0); lanes]
+    for k in 0..lanes {
+      center = bundle.triangle(k).center()
+      place = place_of(center, origin, axes)
+      (height[k], x[k], y[k], z[k]) = (center.dot(up), place.x, place.y, place.z)
+    }
+
+    used = batch.used_lanes(b)
+    below.bits[b] = used & masks.bitmask_x16(k => height[k] < floor)
+    between = used & masks.bitmask_x16(k => not (height[k] > ceiling)) & ~below.bits[b]
+    if between == 0 { continue }
+
+    // Every lane is stored, and the next one overwrites it unless it's in the band.
+    for k in 0..lanes {
+      (indexes[size], xs[size], ys[size], zs[size]) = (b * lanes + k, x[k], y[k], z[k])
+      size += Int((between >> k) & 1)
+    }
+  }
+
+  Band { size, indexes, x: xs, y: ys, z: zs }
+}
+
+simd fn Sieve.by_arcs(self, band: Band, edit below: Marks) -> List<Doubt> {
+  var doubts = List.filled(band.size + 1, Doubt { at: 0, arcs: 0 }), doubt_count: Size = 0
+  var squared = [[F32(0); lanes]; max_arcs]
+  for first in 0..band.size by lanes {
+    (xs, ys, zs) = (band.x[first..][..lanes], band.y[first..][..lanes], band.z[first..][..lanes])
+    var x = [F32(0); lanes], y = [F32(0); lanes], z = [F32(0); lanes]
+    for k in 0..lanes { (x[k], y[k], z[k]) = (xs[k], ys[k], zs[k]) }
+
+    var nearest = [F32.infinity(); lanes]
+    for a, arc in @arcs {
+      for k in 0..lanes {
+        offset = arc.chord.offset_to(vec3(x[k], y[k], z[k]))
+        distance = dot(offset, offset)
+        squared[a][k] = distance
+        nearest[k] = if distance < nearest[k] { distance } else { nearest[k] }
+      }
+    }
+
+    // An arc may be nearer or further than its chord, but only by the bulge.
+    var limit = [F32(0); lanes], leeway = [F32(0); lanes]
+    for k in 0..lanes {
+      slack = slack_at(vec3(x[k], y[k], z[k]))
+      reach = nearest[k].sqrt() + 2.0 * (@bulge + slack)
+      (limit[k], leeway[k]) = (reach * reach, @tolerance + slack)
+    }
+
+    var arcs = [u32(0); lanes], lowest = [F32.infinity(); lanes], highest = [-F32.infinity(); lanes]
+    for a, arc in @arcs {
+      bit = u32(1) << a
+      for k in 0..lanes {
+        is_far = squared[a][k] > limit[k]
+        (low, high) = (lowest[k], highest[k])
+        arcs[k] |= if is_far { 0 } else { bit }
+        lowest[k] = if is_far { low } else if arc.lowest < low { arc.lowest } else { low }
+        highest[k] = if is_far { high } else if arc.highest > high { arc.highest } else { high }
+      }
+    }
+
+    under = masks.bitmask_x16(k => z[k] < lowest[k] - leeway[k])
+    unsure = ~(under | masks.bitmask_x16(k => z[k] > highest[k] + leeway[k]))
+    for k in 0..min(lanes, band.size - first) {
+      below.add(band.indexes[first + k], (under >> k) & 1 == 1)
+      doubts[doubt_count] = Doubt { at: first + k, arcs: arcs[k] }
+      doubt_count += Int((unsure >> k) & 1)
+    }
+  }
+
+  doubts.truncate(doubt_count)
+  doubts
+}
+
+// Returns the indexes of the triangles that are still in doubt.
+simd fn Sieve.by_segments(self, band: Band, doubts: [Doubt], edit below: Marks) -> List<Size> {
+  var left = List<Size>()
+  for doubt in doubts {
+    place = vec3(band.x[doubt.at], band.y[doubt.at], band.z[doubt.at])
+    slack = slack_at(place)
+    leeway = @tolerance + slack
+
+    // The squared distances to the nearest segments that the place may not be above, or below.
+    var not_above = [F32.infinity(); lanes], not_below = [F32.infinity(); lanes]
+    var arcs = u64(doubt.arcs)
+    while arcs != 0 {
+      for row in @rows[masks.first_set_bit(arcs) * @rows_per_arc..].first_items(@rows_per_arc) {
+        for k in 0..lanes {
+          segment = Segment {
+            start: at_lane(row.start, k),
+            span: at_lane(row.span, k),
+            inverse: row.inverse[k],
+          }
+
+          offset = segment.offset_to(place)
+          not_above[k] = if offset.z > leeway {
+            not_above[k]
+          } else {
+            lesser(dot(offset, offset), not_above[k])
+          }
+
+          not_below[k] = if offset.z < -leeway {
+            not_below[k]
+          } else {
+            lesser(dot(offset, offset), not_below[k])
+          }
+        }
+      }
+
+      arcs = masks.clear_first_set_bit(arcs)
+    }
+
+    // If either is clearly the further, the nearest segment isn't of that kind.
+    lead = least_of(not_below).sqrt() - least_of(not_above).sqrt()
+    below.add(band.indexes[doubt.at], lead > slack)
+    if not (lead.abs() > slack) { left.push(band.indexes[doubt.at]) }
+  }
+
+  left
+}
+
+inline fn lesser(a: F32, b: F32) -> F32 {
+  if a < b { a } else { b }
+}
+
+inline fn least_of(row: [F32; lanes]) -> F32 {
+  var eight = [F32(0); 8], four = [F32(0); 4]
+  for k in 0..8 { eight[k] = lesser(row[k], row[k + 8]) }
+  for k in 0..4 { four[k] = lesser(eight[k], eight[k + 4]) }
+  lesser(lesser(four[0], four[2]), lesser(four[1], four[3]))
+}
+
+// Marks the triangles that are below the rim.
+pub fn Sieve.below(self, batch: Batch) -> Marks {
+  var below = Marks { bits: List.filled(batch.bundles.size, 0) }
+  band = @by_whole_rim(batch, edit below)
+  doubts = @by_arcs(band, edit below)
+  for i in @by_segments(band, doubts, edit below) { below.add(i, @rim.is_below(batch.triangle(i))) }
+
+  below
+}
