@@ -17,7 +17,7 @@ pub table Class | label: Str        | color: Str | rgb: [u8; 3] {
   below_rim     | "Below the rim"   | "gray"     | [130, 130, 130]
 }
 
-pub fn class_of_lean(lean: F64, max_taper: MaxTaper) -> Class {
+pub inline fn class_of_lean(lean: F64, max_taper: MaxTaper) -> Class {
   // Every lean is in exactly one of these ranges.
   claim if not lean.is_nan() {
     (result == :overhang) == (lean < -0.01)
@@ -33,6 +33,15 @@ pub fn class_of_lean(lean: F64, max_taper: MaxTaper) -> Class {
   if lean > steepest_top { return :top }
   if lean > max_taper { return :tapered_wall }
   if lean >= -parallel_tolerance { :good_wall } else { :overhang }
+}
+
+pub inline fn class_of(is_below_rim: Bool, area: F64, lean: F64, max_taper: MaxTaper) -> Class {
+  // Only a triangle that's below the rim, or has no area, is left unjudged.
+  claim (result == :below_rim) == is_below_rim
+  claim if not is_below_rim and area > 0.0 { result == class_of_lean(lean, max_taper) }
+
+  judged = class_of_lean(lean, max_taper)
+  if is_below_rim { :below_rim } else if area > 0.0 { judged } else { :no_area }
 }
 
 expect class_of_lean(-0.011, 10.0) == :overhang

@@ -12,9 +12,8 @@ import masks
 import math { pi }
 import parallel
 import vectors { Vec3 }
-import ./mesh { Triangle, Vector }
-
-const lanes = 16
+import ./batch { Batch, Bundle, Marks, lanes }
+import ./mesh { Vector }
 
 // A triangle is only ruled out by this much of a sine, which is several times a lean's error.
 const margin = 1e-4
@@ -58,24 +57,17 @@ pub fn Cap.holds(self, other: Cap) -> Bool {
   (other.center - @center).length() + other.radius <= @radius
 }
 
-pub fn Surface.new(triangles: [Triangle]) -> Surface {
-  var strips = List<List<Block>>(), size = 0
-  for triangle in triangles {
-    normal = (triangle.normal() else continue).to_f32()
-    if size % (256 * lanes) == 0 { strips.push([]) }
-    edit blocks = strips[strips.size - 1]
-    lane = size % lanes
-    if lane == 0 { blocks.push(empty_block) }
-
-    edit block = blocks[blocks.size - 1]
-    block.x[lane] = normal.x
-    block.y[lane] = normal.y
-    block.z[lane] = normal.z
-    block.area[lane] = triangle.area()
-    size += 1
+// A triangle with no area leaves its lane empty.
+inline fn Block.of(bundle: Bundle) -> Block {
+  var block = empty_block
+  for k in 0..lanes {
+    vector = bundle.triangle(k).area_vector()
+    area = vector.length()
+    normal = (vector * (1.0 / area)).to_f32()
+    (block.x[k], block.y[k], block.z[k], block.area[k]) = (normal.x, normal.y, normal.z, area)
   }
 
-  Surface { strips }
+  block
 }
 
 // Returns the arcsine in radians, for a sine from -0.5 to 0.5. The coefficients are those of
@@ -112,19 +104,15 @@ inline fn lean_of(x: F32, y: F32, z: F32, direction: Vec3<F32>) -> F32 {
   (if is_small { degrees } else { from_chord }).copysign(sine)
 }
 
-// Returns the lean of each triangle that has an area, and then some NaNs.
-pub simd fn Surface.leans(self, direction: Vector) -> List<F32> {
-  along = direction.to_f32()
-  var leans = List<F32>()
-  for blocks in @strips {
-    for block in blocks {
-      var row = [F32(0); lanes]
-      for k in 0..lanes { row[k] = lean_of(block.x[k], block.y[k], block.z[k], along) }
-      leans.extend(row)
-    }
-  }
+// The lean and the area of each triangle of a bundle. One with no area has a lean of NaN.
+pub data Measures { lean: [F32; lanes], area: [F64; lanes] }
 
-  leans
+pub inline fn measure(bundle: Bundle, direction: Vector) -> Measures {
+  block = Block.of(bundle)
+  along = direction.to_f32()
+  var lean = [F32(0); lanes]
+  for k in 0..lanes { lean[k] = lean_of(block.x[k], block.y[k], block.z[k], along) }
+  Measures { lean, area: block.area }
 }
 
 // Returns a sine above which a triangle neither overhangs nor leans less than `least_lean`. It
@@ -176,13 +164,83 @@ fn Packer.clear(edit self) {
   @heights = [0; lanes]
 }
 
+// Returns a sine at the cap's center, above which a triangle doesn't matter anywhere in the cap.
+// `known_lean` is that of any one of the surface's triangles there, or else 90. The less it is, the
+// more are ruled out. The center has to be a unit vector.
+fn Cap.cutoff(self, known_lean: F64) -> F32 {
+  most_known_sine = known_lean.to_radians().sin() + @radius
+  F32(max(most_known_sine, 0.0) + @radius + margin)
+}
+
+// What matters in a cap, of one run of a surface's triangles.
+pub type Strip {
+  center: Vec3<F32>,
+  cutoff: F32,
+  packer: Packer = Packer {},
+  pub readonly size: Size = 0,  // how many triangles had an area, whether they matter or not
+}
+
+pub fn Strip.new(cap: Cap, known_lean: F64, most_triangles: Size) -> Strip {
+  var strip = Strip { center: cap.center.to_f32(), cutoff: cap.cutoff(known_lean) }
+  strip.packer.blocks.reserve(most_triangles.ceil_div(lanes))
+  strip
+}
+
+// Deals out the batch's triangles to the lanes in turn, but for those that are `left_out`.
+pub simd fn Strip.add(edit self, batch: Batch, left_out: Marks) {
+  var blocks = List.filled(batch.bundles.size + 2, empty_block)
+  start = @size % lanes
+  var at: Size = start
+  for b, bundle in batch.bundles {
+    if left_out.bits[b] == 0xffff { continue }
+    block = Block.of(bundle)
+    wanted = masks.bitmask_x16(k => block.area[k] > 0.0) & ~left_out.bits[b]
+
+    // Every lane is stored, and the next one overwrites it unless it's wanted.
+    for k in 0..lanes {
+      edit to = blocks[at / lanes]
+      lane = at % lanes
+      (to.x[lane], to.y[lane], to.z[lane], to.area[lane]) =
+        (block.x[k], block.y[k], block.z[k], block.area[k])
+      at += Int((wanted >> k) & 1)
+    }
+  }
+
+  blocks[at / lanes].x[at % lanes] = F32.nan()
+  @size += at - start
+  @packer.add(blocks[..at.ceil_div(lanes)], @center, @cutoff)
+}
+
+simd fn turn_lanes(edit blocks: [Block], by_lanes: batch.Lane) {
+  for edit block in blocks {
+    before = copy block
+    for k in 0..lanes {
+      from = (k + lanes - by_lanes) & (lanes - 1)
+      (block.x[k], block.y[k], block.z[k]) = (before.x[from], before.y[from], before.z[from])
+    }
+
+    for k in 0..lanes {
+      block.area[k] = before.area[(k + lanes - by_lanes) & (lanes - 1)]
+    }
+  }
+}
+
+// Turns each strip's lanes, so that the dealing goes on where the last strip left off.
+pub fn Surface.join(take parts: List<Strip>) -> Surface {
+  var strips = List<List<Block>>(), turns = List<batch.Lane>(), size: Size = 0
+  for part in take parts {
+    turns.push(size % lanes)
+    size += part.size
+    strips.push(take part.packer.blocks)
+  }
+
+  strips.parallel_each((i, edit blocks) => turn_lanes(edit blocks, turns[i]))
+  Surface { strips }
+}
+
 // Returns a part of the surface that has the same Fit as the whole for each direction in `cap`.
-// `known_lean` is that of any one of its triangles at the cap's center, which is a unit vector. The
-// less it is, the more are ruled out.
 pub fn Surface.within(self, cap: Cap, known_lean: F64) -> Surface {
-  // This is the most that the known triangle's sine can be anywhere in the cap.
-  known_sine = known_lean.to_radians().sin() + cap.radius
-  cutoff = F32(max(known_sine, 0.0) + cap.radius + margin)
+  cutoff = cap.cutoff(known_lean)
   runs = @strips.chunks(max(@strips.size / 8, 1)).list()
   strips = parallel.map(runs, run => {
     var packer = Packer {}

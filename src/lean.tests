@@ -1,13 +1,15 @@
 import vectors { vec3 }
+import ./mesh { Triangle }
 import ./plain
 import ./unskipped
+import ./whole
 
 const tolerance = 0.001  // degrees
 
 fn expect_agreement(triangles: [Triangle], direction: Vector) {
-  surface = Surface.new(triangles)
+  surface = whole.surface(triangles)
   measured = triangles.filter(triangle => plain.area(triangle) > 0.0)
-  leans = surface.leans(direction).filter(lean => not lean.is_nan())
+  leans = whole.leans(triangles, direction)
   expect leans.size == measured.size
 
   var area = 0.0, least = 90.0
@@ -25,14 +27,14 @@ fn expect_agreement(triangles: [Triangle], direction: Vector) {
 
 test "an overhang counts as its angle times its area" {
   walls = [95.0, 110.0, 80.0].map(tilt => plain.facing(plain.toward(tilt, 30.0)))
-  fit = Surface.new(walls).fit(vec3(0.0, 0.0, 1.0))
+  fit = whole.surface(walls).fit(vec3(0.0, 0.0, 1.0))
   expect fit.overhang.is_near((5.0 + 20.0) * 1.5, 0.001)
   expect fit.least_lean.is_near(-20.0, 0.001)
 }
 
 test "a parallel wall has no overhang at all" {
   wall = Triangle { a: vec3(0, 0, 0), b: vec3(3, 7, 0), c: vec3(3, 7, 5) }
-  expect Surface.new([wall]).fit(vec3(0.0, 0.0, 1.0)) == Fit { overhang: 0.0, least_lean: 0.0 }
+  expect whole.surface([wall]).fit(vec3(0.0, 0.0, 1.0)) == Fit { overhang: 0.0, least_lean: 0.0 }
 }
 
 test "SIMD agrees with the plain version on any finite triangles" (
@@ -67,10 +69,24 @@ test "ruling triangles out changes no bit of a Fit" (size: u8, degrees: u8) {
   directions =
     List.filled_by(2 * max_cluster, i => plain.toward(radius * F64(i % 8) / 7.0, F64(i * 29)))
   expected = directions.map(direction => unskipped.fit(triangles, direction))
-  surface = Surface.new(triangles)
+  surface = whole.surface(triangles)
   expect surface.fits(directions) == expected
 
   cap = Cap.around(directions[0], directions)
   near = surface.within(cap, expected[0].least_lean)
   expect directions.map(direction => near.fit(direction)) == expected
+}
+
+test "a block has the very normals and areas that its triangles do" (triangles: List<Triangle>) {
+  finite = triangles.filter(t => t.a.is_finite() and t.b.is_finite() and t.c.is_finite())
+  blocks = Batch.of(finite).bundles.map(bundle => Block.of(bundle))
+  for i, triangle in finite {
+    (block, k) = (blocks[i / lanes], i % lanes)
+    expect block.area[k] == triangle.area()
+    if triangle.normal() is some(normal) {
+      expect vec3(block.x[k], block.y[k], block.z[k]) == normal.to_f32()
+    } else {
+      expect block.x[k].is_nan()
+    }
+  }
 }

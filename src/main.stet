@@ -1,8 +1,10 @@
 // The command line and the files. Everything else is computed without them.
 import cli
 import io
+import parallel
 import system
 import ./axis { Axis }
+import ./batch { Batch }
 import ./classes { MaxTaper }
 import ./mesh { Triangle }
 import ./obj
@@ -14,7 +16,7 @@ import ./rim_file
 import ./sample
 import ./search { Cone, MaxTilt }
 import ./stl
-import ./survey { Survey }
+import ./survey { Plan, Survey }
 
 // Finds a direction from which a crown can slide onto a prepared tooth, and colors the overhangs.
 type Command =
@@ -82,12 +84,28 @@ fn find(mesh_file: cli.File, rim_source: cli.File, options: Find) {
   }
 
   cone = Cone { axis: options.axis.unit, max_tilt: options.max_tilt }
-  surveyed = Survey(triangles, margin, cone, options.max_taper) catch problem {
+  plan = Plan(margin, cone, triangles.size, (first, size) => Batch.of(triangles[first..][..size]))
+  patches = parallel.map(plan.patch_starts(), start => {
+    plan.measure(start, (first, size) => Batch.of(triangles[first..][..size]))
+  })
+
+  surveyed = Survey(plan, patches, options.max_taper) catch problem {
     fail bad_file(mesh_file, problem.message)
   }
 
-  io.save_with(out, add => output.write_model(triangles, surveyed, add))
-  io.write_stdout(output.report(triangles, surveyed))
+  model = output.Model(surveyed)
+  var totals = List<output.Totals>()
+  io.save_with(
+    out,
+    add => for start in 0..model.size() by 1 << 18 {
+      end = min(start + (1 << 18), model.size())
+      totals.push(
+        model.write_piece(start, end, (first, size) => Batch.of(triangles[first..][..size]), add)
+      )
+    },
+  )
+
+  io.write_stdout(output.report(surveyed, output.Totals.sum(totals)))
   if output.warning(surveyed) is some(text) { io.print_error("crownseat: warning: {text}") }
 }
 

@@ -1,9 +1,33 @@
 // What a survey gives the designer: a colored model, and a few lines of text.
+import ./batch { Batch, batch_size, lanes }
 import ./classes { Class }
-import ./mesh { Triangle, Vector }
-import ./survey { Survey }
+import ./mesh { Vector }
+import ./survey { Survey, Verdicts }
 
-const piece_size = 1 << 16
+const vertex_size = 15
+const triangle_size = 3 * vertex_size
+const face_size = 13
+
+// Whole bundles are written, so a piece of the model has this much room to spill over at each end.
+const spill = (lanes + 1) * triangle_size
+
+// How many triangles each class has, and their area.
+pub type Totals {
+  counts: [Size; Class.all.size] = [0; Class.all.size],
+  areas: [F64; Class.all.size] = [0.0; Class.all.size],
+}
+
+pub fn Totals.sum(parts: [Totals]) -> Totals {
+  var sum = Totals {}
+  for part in parts {
+    for i in 0..Class.all.size {
+      sum.counts[i] += part.counts[i]
+      sum.areas[i] += part.areas[i]
+    }
+  }
+
+  sum
+}
 
 // Rounding first keeps a tiny negative number from printing as -0.000.
 fn fixed(number: F64, places: Int) -> Text {
@@ -16,9 +40,7 @@ fn direction_text(direction: Vector) -> Text {
   "{fixed(direction.x, 6)},{fixed(direction.y, 6)},{fixed(direction.z, 6)}"
 }
 
-pub fn report(triangles: [Triangle], survey: Survey) -> Text {
-  require survey.classes.size == triangles.size
-
+pub fn report(survey: Survey, totals: Totals) -> Text {
   search = survey.search
   fit = search.best.fit
   var text = """
@@ -32,16 +54,10 @@ pub fn report(triangles: [Triangle], survey: Survey) -> Text {
 
     """
 
-  var counts = List.filled(Class.all.size, 0), areas = List.filled(Class.all.size, 0.0)
-  for i, class in survey.classes {
-    counts[Int(class)] += 1
-    areas[Int(class)] += triangles[i].area()
-  }
-
   for i, class in Class.all {
-    count = counts[i].with_commas().pad_start(11)
+    count = totals.counts[i].with_commas().pad_start(11)
     text.add("{class.label.pad_end(16)} {class.color.pad_end(6)} {count} ")
-    text.add("{fixed(areas[i], 2).pad_start(11)}\n")
+    text.add("{fixed(totals.areas[i], 2).pad_start(11)}\n")
   }
 
   text
@@ -72,32 +88,101 @@ fn model_header(size: Size, direction: Vector) -> Text {
     """
 }
 
-// Writes a binary PLY file, a piece at a time. Many viewers only show the colors of vertices, so
-// each triangle has three of its own, and the colors stay crisp.
-pub fn write_model<E>(triangles: [Triangle], survey: Survey, add: fn([u8]) fails E) {
-  require survey.classes.size == triangles.size
+// A binary PLY file, whose pieces can be made in any order. Many viewers only show the colors of
+// vertices, so each triangle has three of its own, and the colors stay crisp.
+pub type Model { survey: read Survey, header: Text }
 
-  var piece = model_header(triangles.size, survey.search.direction()).into_bytes()
-  for i, triangle in triangles {
-    for corner in triangle.corners() {
-      mesh.put_point(edit piece, corner)
-      piece.extend(survey.classes[i].rgb)
-    }
-
-    flush_if_full(edit piece, add)
-  }
-
-  for i in 0..triangles.size {
-    piece.push(3)
-    for corner in 0..3 { piece.put_le32(u32(3 * i + corner)) }
-    flush_if_full(edit piece, add)
-  }
-
-  add(piece)
+pub fn Model.new(survey: Survey) -> Model {
+  Model { survey, header: model_header(survey.mesh_size, survey.search.direction()) }
 }
 
-fn flush_if_full<E>(edit piece: List<u8>, add: fn([u8]) fails E) {
-  if piece.size < piece_size { return }
-  add(piece)
-  piece.clear()
+pub fn Model.size(self) -> Size {
+  @header.size + @survey.mesh_size * (triangle_size + face_size)
+}
+
+// Returns how many of the mesh's records begin in the first `bytes` bytes of their section.
+fn Model.begun_in(self, bytes: Int, record_size: Size) -> Size {
+  bytes.ceil_div(record_size).clamp(0, @survey.mesh_size)
+}
+
+// Passes `write` the model's bytes from `start` to `end`, and returns the totals of the triangles
+// that begin in them.
+pub fn Model.write_piece<E>(
+  self,
+  start: Size,
+  end: Size,
+  load: fn(Size, Size) -> Batch fails E,
+  write: fn([u8]) fails E,
+) -> Totals {
+  require start <= end <= @size()
+
+  var buffer = List<u8>.filled(end - start + 2 * spill, 0), totals = Totals {}
+  origin = start - spill
+  if start < @header.size {
+    head = @header.bytes[start..min(end, @header.size)]
+    buffer[spill..][..head.size].copy_from(head)
+  }
+
+  vertices_at = @header.size
+  faces_at = vertices_at + @survey.mesh_size * triangle_size
+  if start < faces_at {
+    own = @begun_in(start - vertices_at, triangle_size)
+    last = @begun_in(end - vertices_at, triangle_size)
+    for first in max(own - 1, 0) / lanes * lanes..last by batch_size {
+      triangles = load(first, min(batch_size, last - first))
+      verdicts = @survey.judge(first, triangles)
+      put_vertices(edit buffer[vertices_at + first * triangle_size - origin..], triangles, verdicts)
+      totals.add(verdicts, max(own - first, 0), triangles.size)
+    }
+  }
+
+  if end > faces_at {
+    first = max(@begun_in(start - faces_at, face_size) - 1, 0)
+    last = @begun_in(end - faces_at, face_size)
+    put_faces(
+      edit buffer[faces_at + first * face_size - origin..][..(last - first) * face_size],
+      first,
+    )
+  }
+
+  write(buffer[spill..][..end - start])
+  totals
+}
+
+fn Totals.add(edit self, verdicts: [Verdicts], from: Size, to: Size) {
+  for i in from..to {
+    class = Int(verdicts[i / lanes].class[i % lanes])
+    @counts[class] += 1
+    @areas[class] += verdicts[i / lanes].area[i % lanes]
+  }
+}
+
+const colors = Class.all.map(class => concat([class.rgb, [0]]).load_le32(0))
+
+// Each color is stored with a fourth byte, which whatever comes next overwrites.
+fn put_vertices(edit out: [u8], triangles: Batch, verdicts: [Verdicts]) {
+  for b, bundle in triangles.bundles {
+    edit room = out[b * lanes * triangle_size..][..lanes * triangle_size + 1]
+    for k in 0..lanes {
+      color = colors[Int(verdicts[b].class[k])]
+      for corner in 0..3 {
+        at = k * triangle_size + corner * vertex_size
+        for axis in 0..3 {
+          room.store_le32(at + 4 * axis, bundle.rows[3 * corner + axis][k].bits())
+        }
+
+        room.store_le32(at + 12, color)
+      }
+    }
+  }
+}
+
+fn put_faces(edit out: [u8], first: Size) {
+  for i in 0..out.size / face_size {
+    edit face = out[i * face_size..][..face_size]
+    face[0] = 3
+    for corner in 0..3 {
+      face.store_le32(1 + 4 * corner, u32(3 * (first + i) + corner))
+    }
+  }
 }

@@ -2,6 +2,7 @@ import vectors { vec3 }
 import ./rim { Rim }
 import ./sample { Tooth }
 import ./search { Cone }
+import ./whole
 
 expect fixed(-1e-9, 2) == "0.00"
 expect fixed(-0.26, 1) == "-0.3"
@@ -10,10 +11,34 @@ test "the model has every triangle, in order, in the color of its class" {
   tooth = Tooth { detail: 32 }
   triangles = tooth.triangles()
   axis = vec3(0.0, 0.0, 1.0)
-  surveyed = Survey(triangles, Rim(tooth.rim(), axis), Cone { axis, max_tilt: 15.0 }, 10.0)
-  var model = List<u8>()
-  write_model(triangles, surveyed, piece => model.extend(piece))
-  expect model.size > piece_size
+  surveyed = whole.surveyed(triangles, Rim(tooth.rim(), axis), Cone { axis, max_tilt: 15.0 })
+  found = whole.classes(surveyed, triangles)
+
+  // The pieces end inside the header, inside vertices and faces, and nowhere.
+  pieces = Model(surveyed)
+  piece_size = each(199, 4096, pieces.size())
+  var model = List<u8>(), parts = List<Totals>()
+  for start in 0..pieces.size() by piece_size {
+    parts.push(
+      pieces.write_piece(
+        start,
+        min(start + piece_size, pieces.size()),
+        (first, size) => Batch.of(triangles[first..][..size]),
+        piece => model.extend(piece),
+      )
+    )
+  }
+
+  var counts = [0; Class.all.size], areas = [0.0; Class.all.size]
+  for i, class in found {
+    counts[Int(class)] += 1
+    areas[Int(class)] += triangles[i].area()
+  }
+
+  totals = Totals.sum(parts)
+  for i, count in counts {
+    expect totals.counts[i] == count and totals.areas[i].is_near(areas[i], 1e-10)
+  }
 
   (header, some(body)) = model.cut_bytes("end_header\n") else panic("there's no header")
   expect header.contains("element vertex {3 * triangles.size}\n")
@@ -25,7 +50,7 @@ test "the model has every triangle, in order, in the color of its class" {
     for k, corner in [triangle.a, triangle.b, triangle.c] {
       vertex = body[Int(face.load_le32(1 + 4 * k)) * 15..]
       expect vertex[..12].load_le32s(F32.from_bits) == [corner.x, corner.y, corner.z]
-      expect vertex[12..15] == surveyed.classes[i].rgb
+      expect vertex[12..15] == found[i].rgb
     }
   }
 }

@@ -117,6 +117,6 @@ pub fn Rim.is_below(self, triangle: Triangle) -> Bool {
 }
 
 // Whether the triangle, seen from above, is too far outside the rim to be part of the same tooth.
-pub fn Rim.is_far_from(self, triangle: Triangle) -> Bool {
+pub inline fn Rim.is_far_from(self, triangle: Triangle) -> Bool {
   (triangle.center() - @center).cross(@up).length() > 2.0 * @radius
 }

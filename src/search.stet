@@ -44,6 +44,8 @@ pub fn Cone.direction(self, tilt: Tilt) -> Vector {
   @axis * angle.cos() + sideways * angle.sin()
 }
 
+pub fn Cone.cap(self) -> Cap { Cap { center: @axis, radius: @max_tilt.to_radians() } }
+
 // The search moves on a flat map of the cone, where a point's distance from the middle is its tilt.
 fn on_map(degrees: F64, bearing: F64) -> Vec2<F64> { vec2(bearing.cos(), bearing.sin()) * degrees }
 
@@ -127,13 +129,12 @@ pub fn find_direction(surface: Surface, cone: Cone) -> Search {
     sweep.append(circle(middle, step * F64(ring), 6 * ring, 0.0))
   }
 
-  in_cone = search.focus(surface, cone.max_tilt).surface
-  _ = search.try_all(in_cone, sweep)
+  _ = search.try_all(surface, sweep)
 
-  var near = search.focus(in_cone, room * step)
+  var near = search.focus(surface, room * step)
   for round in 0..max_circles {
     if step < finest_step { break }
-    search.refocus(edit near, in_cone, step)
+    search.refocus(edit near, surface, step)
     center = on_map(search.best.tilt.degrees, search.best.tilt.bearing)
     points = circle(center, step, circle_size, golden_angle * F64(round))
     if not search.try_all(near.surface, points) { step *= shrink }

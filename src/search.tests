@@ -2,6 +2,7 @@ import vectors { vec3 }
 import ./mesh { Triangle }
 import ./plain
 import ./unskipped
+import ./whole
 
 const up = vec3(0.0, 0.0, 1.0)
 
@@ -14,7 +15,7 @@ fn walls_around(axis: Vector, taper: F64) -> List<Triangle> {
 }
 
 fn search_in(triangles: [Triangle], max_tilt: MaxTilt, axis: Vector = up) -> Search {
-  find_direction(Surface.new(triangles), Cone { axis, max_tilt })
+  find_direction(whole.surface(triangles), Cone { axis, max_tilt })
 }
 
 test "it finds the middle of tapered walls, and the only way along parallel ones" {
@@ -74,7 +75,7 @@ test "refining does as well as a grid with ten times the trials" {
     plain.facing(plain.toward(90.0 - lean, bearing))
   })
 
-  surface = Surface.new(triangles)
+  surface = whole.surface(triangles)
   best = search_in(triangles, 15.0).best.fit.overhang
   for ring in 0..=60 {
     for bearing in 0..360 by 2 {

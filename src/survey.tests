@@ -1,25 +1,28 @@
 import vectors { vec3 }
+import ./mesh { Triangle }
 import ./plain
 import ./sample { Tooth }
+import ./whole
 
 const z_axis = vec3(0.0, 0.0, 1.0)
 const tooth = Tooth { detail: 32 }
 
 fn survey_of(triangles: [Triangle], of: Tooth = tooth) -> Survey {
-  Survey(triangles, Rim(of.rim(), z_axis), Cone { axis: z_axis, max_tilt: 15.0 }, 10.0)
+  whole.surveyed(triangles, Rim(of.rim(), z_axis), Cone { axis: z_axis, max_tilt: 15.0 })
 }
 
 test "a well prepared tooth is seated along its own axis, though its root overhangs" {
   good = Tooth { lean: each(0.0, 8.0, -13.0), is_flawed: false, detail: 32 }
   survey = survey_of(good.triangles(), good)
+  found = whole.classes(survey, good.triangles())
   expect plain.degrees_between(survey.search.direction(), plain.toward(good.lean, 0.0)) < 0.01
   expect survey.search.best.fit.overhang == 0.0
-  expect not survey.classes.has(:overhang) and not survey.classes.has(:tapered_wall)
+  expect not found.has(:overhang) and not found.has(:tapered_wall)
 
   // The mesh starts with the base, a fan and a row of pairs, and then the root's four rows.
   below = 32 * (1 + 2 + 4 * 2)
-  expect survey.classes[..below].all(class => class == :below_rim)
-  expect not survey.classes[below..].has(:below_rim)
+  expect found[..below].all(class => class == :below_rim)
+  expect not found[below..].has(:below_rim)
 }
 
 test "each triangle gets the class that its plain lean calls for" {
@@ -29,9 +32,10 @@ test "each triangle gets the class that its plain lean calls for" {
   for at in [0, 500, 900] { triangles.insert(at, speck) }
 
   survey = survey_of(triangles)
-  expect Class.all.all(class => survey.classes.has(class))
-  expect survey.classes.count(class => class == :no_area) == 3
-  for i, class in survey.classes {
+  found = whole.classes(survey, triangles)
+  expect Class.all.all(class => found.has(class))
+  expect found.count(class => class == :no_area) == 3
+  for i, class in found {
     angle = plain.lean(triangles[i], survey.search.direction())
     expect match class {
       :overhang => angle < -0.009
@@ -48,20 +52,21 @@ test "the search sees what isn't below the rim, and only that is judged" {
   triangles = tooth.triangles()
   rim = Rim(tooth.rim(), z_axis)
   survey = survey_of(triangles)
-  above = Surface.new(triangles.filter(triangle => not rim.is_below(triangle)))
+  found = whole.classes(survey, triangles)
+  above = whole.surface(triangles.filter(triangle => not rim.is_below(triangle)))
   expect survey.search.tried == find_direction(above, survey.search.cone).tried
-  expect survey.classes.map(class => class == :below_rim)
-    == triangles.map(each => rim.is_below(each))
+  expect found.map(class => class == :below_rim) == triangles.map(each => rim.is_below(each))
 }
 
 type Clutter { at: u16, tilt: u8, bearing: u16, depth: u8 }
 
 test "adding and removing triangles below the rim changes no trial" (clutter: List<Clutter>) {
   small = Tooth { detail: 16 }
-  whole = survey_of(small.triangles(), small)
+  original = survey_of(small.triangles(), small)
+  found = whole.classes(original, small.triangles())
   var changed = List<Triangle>()
   for i, triangle in small.triangles() {
-    if whole.classes[i] != :below_rim { changed.push(triangle) }
+    if found[i] != :below_rim { changed.push(triangle) }
   }
 
   for piece in clutter {
@@ -71,8 +76,8 @@ test "adding and removing triangles below the rim changes no trial" (clutter: Li
   }
 
   search = survey_of(changed, small).search
-  expect search.best == whole.search.best
-  expect search.tried == whole.search.tried
+  expect search.best == original.search.best
+  expect search.tried == original.search.tried
 }
 
 test "a neighbor is noticed where it stands above the rim, and gum below it isn't" {

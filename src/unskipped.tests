@@ -2,12 +2,13 @@
 // or a tie between two directions could go the other way.
 import random
 import sim
-import ./lean { Fit, Surface }
+import ./lean { Fit }
 import ./mesh { Triangle, Vector }
 import ./plain
+import ./whole
 
 pub fn fit(triangles: [Triangle], direction: Vector) -> Fit {
-  leans = Surface.new(triangles).leans(direction)
+  leans = whole.leans(triangles, direction)
   var lanes = [0.0; 16], least_lean = 90.0
   for i, triangle in triangles.filter(each => each.normal() is not none) {
     least_lean = min(least_lean, F64(leans[i]))

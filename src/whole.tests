@@ -1,0 +1,40 @@
+// Surveys a mesh that's one list of triangles, with patches small enough that a test has several.
+import ./batch { Batch, Marks, lanes }
+import ./classes { Class }
+import ./lean { Cap, Strip, Surface }
+import ./mesh { Triangle, Vector }
+import ./rim { Rim }
+import ./search { Cone }
+import ./survey { Plan, Survey }
+
+// Returns a surface from which nothing has been ruled out.
+pub fn surface(triangles: [Triangle]) -> Surface {
+  Surface.join(triangles.chunks(37).map(run => {
+    var strip = Strip(Cap { center: Vector.zero(), radius: 2.0 }, 90.0, run.size)
+    strip.add(Batch.of(run), Marks { bits: List.filled(run.size.ceil_div(lanes), 0) })
+    strip
+  }))
+}
+
+// Returns the lean of each triangle that has an area.
+pub fn leans(triangles: [Triangle], direction: Vector) -> List<F32> {
+  all = Batch.of(triangles).bundles
+    .flat_map(bundle => copy lean.measure(bundle, direction).lean[..])
+  all.filter(each => not each.is_nan())
+}
+
+pub fn surveyed(triangles: [Triangle], rim: Rim, cone: Cone, patch_size: Size = 160) -> Survey {
+  plan =
+    Plan(rim, cone, triangles.size, (at, size) => Batch.of(triangles[at..][..size]), patch_size)
+  patches = plan.patch_starts().map(start => {
+    plan.measure(start, (at, size) => Batch.of(triangles[at..][..size]))
+  })
+
+  Survey(plan, patches, 10.0)
+}
+
+pub fn classes(survey: Survey, triangles: [Triangle]) -> List<Class> {
+  var all = survey.judge(0, Batch.of(triangles)).flat_map(verdicts => copy verdicts.class[..])
+  all.truncate(triangles.size)
+  all
+}
