@@ -14,6 +14,7 @@ import ./reading
 import ./rim { Rim }
 import ./rim_file
 import ./sample
+import ./saving
 import ./search { Cone, MaxTilt }
 import ./stl
 import ./survey { Plan, Survey }
@@ -94,18 +95,11 @@ fn find(mesh_file: cli.File, rim_source: cli.File, options: Find) {
   }
 
   model = output.Model(surveyed)
-  var totals = List<output.Totals>()
-  io.save_with(
-    out,
-    add => for start in 0..model.size() by 1 << 18 {
-      end = min(start + (1 << 18), model.size())
-      totals.push(
-        model.write_piece(start, end, (first, size) => Batch.of(triangles[first..][..size]), add)
-      )
-    },
-  )
+  totals = saving.save(out, model.size(), (start, end) => {
+    model.piece(start, end, (first, size) => Batch.of(triangles[first..][..size]))
+  })
 
-  io.write_stdout(output.report(surveyed, output.Totals.sum(totals)))
+  io.write_stdout(output.report(surveyed, totals))
   if output.warning(surveyed) is some(text) { io.print_error("crownseat: warning: {text}") }
 }
 

@@ -105,15 +105,17 @@ fn Model.begun_in(self, bytes: Int, record_size: Size) -> Size {
   bytes.ceil_div(record_size).clamp(0, @survey.mesh_size)
 }
 
-// Passes `write` the model's bytes from `start` to `end`, and returns the totals of the triangles
-// that begin in them.
-pub fn Model.write_piece<E>(
+// Some bytes of the model, and the totals of the triangles that begin in them.
+pub type Piece { buffer: List<u8>, pub readonly totals: Totals }
+
+pub fn Piece.bytes(self) -> [u8] { @buffer[spill..@buffer.size - spill] }
+
+pub fn Model.piece<E>(
   self,
   start: Size,
   end: Size,
   load: fn(Size, Size) -> Batch fails E,
-  write: fn([u8]) fails E,
-) -> Totals {
+) -> Piece {
   require start <= end <= @size()
 
   var buffer = List<u8>.filled(end - start + 2 * spill, 0), totals = Totals {}
@@ -145,8 +147,7 @@ pub fn Model.write_piece<E>(
     )
   }
 
-  write(buffer[spill..][..end - start])
-  totals
+  Piece { buffer, totals }
 }
 
 fn Totals.add(edit self, verdicts: [Verdicts], from: Size, to: Size) {

@@ -19,14 +19,10 @@ test "the model has every triangle, in order, in the color of its class" {
   piece_size = each(199, 4096, pieces.size())
   var model = List<u8>(), parts = List<Totals>()
   for start in 0..pieces.size() by piece_size {
-    parts.push(
-      pieces.write_piece(
-        start,
-        min(start + piece_size, pieces.size()),
-        (first, size) => Batch.of(triangles[first..][..size]),
-        piece => model.extend(piece),
-      )
-    )
+    end = min(start + piece_size, pieces.size())
+    piece = pieces.piece(start, end, (first, size) => Batch.of(triangles[first..][..size]))
+    model.extend(piece.bytes())
+    parts.push(piece.totals)
   }
 
   var counts = [0; Class.all.size], areas = [0.0; Class.all.size]

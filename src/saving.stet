@@ -1,0 +1,80 @@
+// Saves the model, whose pieces are made and written on all cores. As with `io.save`, a crash or a
+// failure leaves the old file or the whole new one.
+import cores
+import file_changes { SaveOptions }
+import file_details
+import io
+import system { Disk, FileId }
+import unix { FileInfo }
+import ./output { Piece, Totals }
+
+// The system copies a piece fastest if it starts at a multiple of a large power of two.
+const usual_piece_size = 1 << 18
+
+// `make(start, end)` returns those bytes of the file.
+pub fn save<E: Copy>(
+  path: Path,
+  size: Size,
+  piece_size: Size = usual_piece_size,
+  make: concurrent fn(Size, Size) -> Piece fails E | io.Error,
+) -> Totals {
+  starts = List.filled_by(size.ceil_div(piece_size), i => i * piece_size)
+  if place_of_plain_file(path) is some((folder, name)) {
+    var parts: List<Totals>? = none, has_begun = false
+    _ = file_changes.with_uncommitted_file_in(
+      folder,
+      name,
+      SaveOptions { mode: 0o666 },
+      pending => {
+        has_begun = true
+        file = pending.file
+
+        // This only saves time. If there's no room, the writes will say so.
+        _ = Disk.reserve(file, 0, size)
+        parts = cores.map(starts, start => {
+          piece = make(start, min(start + piece_size, size))
+          write_at(file, start, piece.bytes(), path)
+          piece.totals
+        })
+
+        pending.commit()
+      },
+    ) catch io.Error(failure) {
+      if has_begun { fail io.error(path, failure.reason) }
+    }
+
+    if parts is some(all) { return Totals.sum(all) }
+  }
+
+  // This knows about links and devices, and explains why a file can't be made.
+  var parts = List<Totals>()
+  io.save_with(
+    path,
+    add => for start in starts {
+      piece = make(start, min(start + piece_size, size))
+      add(piece.bytes())
+      parts.push(piece.totals)
+    },
+  )
+
+  Totals.sum(parts)
+}
+
+// Returns the path's folder and its name there, if that's an ordinary file or a place for one.
+fn place_of_plain_file(path: Path) -> (io.Folder, Text)? {
+  stat = io.stat_no_follow(path) catch _ { return none }
+  if stat is some(found) and found.kind != :file { return none }
+  name = try (try path.name()).bytes.utf8()
+  text = path.display()
+  is_special =
+    text.starts_with("/sys/") or (text.starts_with("/dev/") and not text.starts_with("/dev/shm/"))
+  if is_special or not text.ends_with(name) { return none }
+
+  :ok(handle) = FileInfo.open_parent(path, :manage) else return none
+  folder = file_details.folder_of(io.File.of(handle, "")) catch _ { return none }
+  (folder, name)
+}
+
+fn write_at(file: FileId, at: Size, bytes: [u8], path: Path) {
+  if Disk.write_at(file, at, bytes) is :failed(reason) { fail io.error(path, reason) }
+}

@@ -1,0 +1,32 @@
+import vectors { vec3 }
+import server/scenarios { check_all_or_nothing, read_file_bytes, run_command, write_file }
+import ./batch { Batch }
+import ./output { Model }
+import ./plain
+import ./rim { Rim }
+import ./search { Cone }
+import ./whole
+
+// Saves a small model to `out`, from several cores at once. Exits with 1 if it reads back wrongly.
+fn save_in_three_pieces() -> u8 {
+  axis = vec3(0.0, 0.0, 1.0)
+  triangles = List.filled_by(5, i => plain.facing(plain.toward(20.0 * F64(i), 0.0), axis * 2.0))
+  margin = Rim([vec3(0, 0, 0), vec3(3, 0, 0), vec3(0, 3, 0)], axis)
+  surveyed = whole.surveyed(triangles, margin, Cone { axis, max_tilt: 0.0 })
+  model = Model(surveyed)
+  _ = save("out", model.size(), 200, (start, end) => {
+    model.piece(start, end, (first, size) => Batch.of(triangles[first..][..size]))
+  })
+
+  in_one = model.piece(0, model.size(), (first, size) => Batch.of(triangles[first..][..size]))
+  if io.read("out") == in_one.bytes() { 0 } else { 1 }
+}
+
+test "whatever fails, the file is the old one or all of the pieces" with scenarios {
+  scenarios.run(() => save_in_three_pieces() catch _ { 3 }, autostart: false, () => {
+    expect run_command("").exit_code == 0
+    expect read_file_bytes("out") is some(bytes) and bytes.size > 400
+    write_file("out", "an earlier model")
+    check_all_or_nothing("")
+  })
+}
