@@ -55,6 +55,20 @@ pub fn Batch.of(triangles: [Triangle]) -> Batch {
 
 pub inline fn Batch.triangle(self, i: Size) -> Triangle { @bundles[i / lanes].triangle(i % lanes) }
 
+pub simd fn Batch.is_finite(self) -> Bool {
+  // Zero times anything else is NaN.
+  var zeros = [F32(0); lanes]
+  for bundle in @bundles {
+    for k in 0..lanes {
+      var zero = F32(0)
+      for row in 0..9 { zero = bundle.rows[row][k].mul_add(0.0, zero) }
+      zeros[k] += zero
+    }
+  }
+
+  zeros.all(zero => zero == 0.0)
+}
+
 // Returns a bit for each lane of a bundle that holds one of the batch's triangles.
 pub inline fn Batch.used_lanes(self, bundle: Size) -> u16 {
   u16((1 << (@size - bundle * lanes).clamp(0, lanes)) - 1)

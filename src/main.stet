@@ -1,12 +1,12 @@
 // The command line and the files. Everything else is computed without them.
 import cli
+import cores
 import io
-import parallel
 import system
 import ./axis { Axis }
-import ./batch { Batch }
 import ./classes { MaxTaper }
 import ./mesh { Triangle }
+import ./mesh_file { Mesh, NeedsPlainReader }
 import ./obj
 import ./output
 import ./ply
@@ -76,27 +76,43 @@ fn read_rim(file: cli.File, tooth_axis: Axis) -> Rim {
   Rim(points, tooth_axis.unit) catch problem { fail bad_file(file, problem.message) }
 }
 
-fn find(mesh_file: cli.File, rim_source: cli.File, options: Find) {
+fn find(mesh_source: cli.File, rim_source: cli.File, options: Find) {
   margin = read_rim(rim_source, options.axis)
-  triangles = read_mesh(mesh_file)
+  {
+    opened = mesh_file.open(mesh_source.path(), mesh_source.text())
+    return find_in(opened, margin, mesh_source, rim_source, options)
+  } catch NeedsPlainReader(_) {}
+
+  find_in(
+    Mesh.of(read_mesh(mesh_source)),
+    margin,
+    mesh_source,
+    rim_source,
+    options,
+  ) catch NeedsPlainReader(_) {
+    panic("a list of triangles needs no reader")
+  }
+}
+
+fn find_in(tooth: Mesh, margin: Rim, mesh_source: cli.File, rim_source: cli.File, options: Find) {
+  cone = Cone { axis: options.axis.unit, max_tilt: options.max_tilt }
+  plan = Plan(margin, cone, tooth.size, (first, size) => tooth.batch(first, size))
+  patches = cores.map(plan.patch_starts(), start => {
+    plan.measure(start, (first, size) => tooth.batch(first, size))
+  })
+
   out = options.out.path()
-  if io.is_same_file(out, mesh_file.path()) or io.is_same_file(out, rim_source.path()) {
+  if io.is_same_file(out, mesh_source.path()) or io.is_same_file(out, rim_source.path()) {
     fail BadInput { message: "--out is one of the inputs" }
   }
 
-  cone = Cone { axis: options.axis.unit, max_tilt: options.max_tilt }
-  plan = Plan(margin, cone, triangles.size, (first, size) => Batch.of(triangles[first..][..size]))
-  patches = parallel.map(plan.patch_starts(), start => {
-    plan.measure(start, (first, size) => Batch.of(triangles[first..][..size]))
-  })
-
   surveyed = Survey(plan, patches, options.max_taper) catch problem {
-    fail bad_file(mesh_file, problem.message)
+    fail bad_file(mesh_source, problem.message)
   }
 
   model = output.Model(surveyed)
   totals = saving.save(out, model.size(), (start, end) => {
-    model.piece(start, end, (first, size) => Batch.of(triangles[first..][..size]))
+    model.piece(start, end, (first, size) => tooth.batch(first, size))
   })
 
   io.write_stdout(output.report(surveyed, totals))
@@ -120,7 +136,7 @@ fn main() -> u8 {
   command = cli.read<Command>("crownseat") catch e { return cli.report(e) }
   {
     match command {
-      :find(mesh_file, rim_source, options) => find(mesh_file, rim_source, options)
+      :find(mesh_source, rim_source, options) => find(mesh_source, rim_source, options)
       :sample(options) => write_sample(options)
     }
   } catch e {

@@ -29,6 +29,14 @@ pub fn put_point(edit bytes: List<u8>, point: Point) {
   for coordinate in [point.x, point.y, point.z] { bytes.put_le32(coordinate.bits()) }
 }
 
+pub inline fn load_point(bytes: [u8], at: Size) -> Point {
+  vec3(
+    F32.from_bits(bytes.load_le32(at)),
+    F32.from_bits(bytes.load_le32(at + 4)),
+    F32.from_bits(bytes.load_le32(at + 8)),
+  )
+}
+
 test "a triangle's area, normal and center" {
   floor = Triangle { a: vec3(0, 0, 1), b: vec3(3, 0, 1), c: vec3(0, 6, 1) }
   expect floor.area() == 9.0

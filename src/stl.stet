@@ -1,16 +1,22 @@
 // Reads STL files, binary or text, and writes binary ones. Stored normals are often zero or stale,
 // so only the order of the corners says which way a triangle faces.
-import ./mesh { Point, Triangle }
+import ./batch { Batch }
+import ./mesh { Point, Triangle, load_point }
 import ./reading { Error, Problem }
 
 const title_size = 80
-const header_size = title_size + 4
-const record_size = 50
+pub const header_size = title_size + 4
+pub const record_size = 50
+
+// Returns how many triangles a binary file has, or none if it isn't one. Many binary files also
+// begin with "solid", so their size is what tells them apart.
+pub fn record_count(head: [u8], file_size: Int) -> Size? {
+  count = Int(try head.le32(title_size))
+  if file_size == header_size + count * record_size { count } else { none }
+}
 
 pub fn read(bytes: [u8]) -> List<Triangle> {
-  // Many binary files also begin with "solid", so their size is what tells them apart.
-  if bytes.le32(title_size) is some(count)
-      and bytes.size == header_size + Int(count) * record_size {
+  if record_count(bytes, bytes.size) is not none {
     return read_records(bytes[header_size..]) catch problem { fail Error { problem } }
   }
 
@@ -20,17 +26,24 @@ pub fn read(bytes: [u8]) -> List<Triangle> {
 }
 
 fn point_at(record: [u8], at: Size) -> Point {
-  reading.finite_point(
-    F32.from_bits(record.load_le32(at)),
-    F32.from_bits(record.load_le32(at + 4)),
-    F32.from_bits(record.load_le32(at + 8)),
-  )
+  point = load_point(record, at)
+  reading.finite_point(point.x, point.y, point.z)
 }
 
 fn read_records(records: [u8]) -> List<Triangle> {
   records.chunks(record_size).map(record => {
     Triangle { a: point_at(record, 12), b: point_at(record, 24), c: point_at(record, 36) }
   })
+}
+
+// Returns none if a corner isn't finite.
+pub fn batch_of(records: [u8]) -> Batch? {
+  triangles = Batch.filled_by(records.size / record_size, i => {
+    record = records[i * record_size..][..record_size]
+    Triangle { a: load_point(record, 12), b: load_point(record, 24), c: load_point(record, 36) }
+  })
+
+  if triangles.is_finite() { triangles } else { none }
 }
 
 // The words that begin the lines of one triangle.
