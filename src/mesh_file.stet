@@ -2,11 +2,22 @@
 //
 // The usual kinds of file are read here, on all cores and without being held whole. Anything else,
 // including any damage, is left to the plain readers, which say what's wrong.
+import cores
 import io
+import parallel
 import system { Disk }
 import ./batch { Batch }
-import ./mesh { Triangle }
+import ./mesh { Point, Triangle }
+import ./obj
+import ./ply
+import ./reading
+import ./runs { Runs }
+import ./scanning
 import ./stl
+import ./indexed { Face, Vertices, page_size }
+
+// How far a line, or the lines of an STL file's triangle, may run on past a core's share of a text.
+const overlap = 4096
 
 // The file is unusual or damaged, can't be read, or has changed since it was opened.
 pub type NeedsPlainReader {}
@@ -17,6 +28,8 @@ type Source { file: io.File, stat: io.Stat }
 type Layout =
   | listed(List<Triangle>)
   | stl_records(Source)  // Reading them twice is quicker than keeping them.
+  | ply_faces(Source, ply.Layout, Vertices)
+  | faces(Runs<Face>, Vertices)
 
 pub type Mesh { pub readonly size: Size, layout: Layout }
 
@@ -35,9 +48,9 @@ fn Source.open(path: Path) -> Source {
   }
 }
 
-fn Source.read(self, at: Size, size: Size) -> List<u8> {
-  var bytes = List<u8>.filled(size, 0)
-  if Disk.read_at(@file.handle, at, edit bytes) != :ok(size)
+fn Source.read(self, at: Size, size: Size, spare: Size = 0) -> List<u8> {
+  var bytes = List<u8>.filled(size + spare, 0)
+  if Disk.read_at(@file.handle, at, edit bytes[..size]) != :ok(size)
       or Disk.stat_file(@file.handle) != :ok(@stat) {
     fail NeedsPlainReader {}
   }
@@ -45,7 +58,8 @@ fn Source.read(self, at: Size, size: Size) -> List<u8> {
   bytes
 }
 
-pub fn open(path: Path, name: Str) -> Mesh {
+// Each core takes `stride` bytes of a text file at a time.
+pub fn open(path: Path, name: Str, stride: Size = 1 << 17) -> Mesh {
   source = Source.open(path)
   head = source.read(0, min(source.stat.size, 4096))
   if name.ends_with_no_case_ascii(".stl")
@@ -53,7 +67,66 @@ pub fn open(path: Path, name: Str) -> Mesh {
     return Mesh { size, layout: :stl_records(source) }
   }
 
+  if name.ends_with_no_case_ascii(".ply") { return open_ply(source, head) }
+  if name.ends_with_no_case_ascii(".obj") { return open_obj(source, stride) }
   fail NeedsPlainReader {}
+}
+
+fn Source.read_records(self, section: ply.Section, first: Size, count: Size) -> List<u8> {
+  @read(section.start_of(first), count * section.record_size)
+}
+
+fn open_ply(take source: Source, head: [u8]) -> Mesh {
+  layout = ply.Layout.of_file(head, source.stat.size) else fail NeedsPlainReader {}
+  count = layout.vertices.count
+  pages = cores.map(starts_by(page_size, count), first => {
+    records = source.read_records(layout.vertices, first, min(page_size, count - first))
+    layout.points_of(records) else fail NeedsPlainReader {}
+  })
+
+  Mesh { size: layout.faces.count, layout: :ply_faces(source, layout, Vertices(pages)) }
+}
+
+// Returns the text from `start` to `end` and a little beyond, as whole lines with a cursor's
+// padding. The first line may have begun earlier.
+fn Source.read_lines(self, start: Size, end: Size) -> List<u8> {
+  size = min(end + overlap, @stat.size) - start
+  var text = @read(start, size, scanning.padding)
+  if text[..size].has(0) { fail NeedsPlainReader {} }
+  if start + size < @stat.size {
+    last = text[end - start..size].find_last('\n') else fail NeedsPlainReader {}
+    text.truncate(end - start + last + scanning.padding)
+  }
+
+  text[text.size - scanning.padding..].fill('\n')
+  text
+}
+
+fn starts_by(step: Size, size: Size) -> List<Size> {
+  List.filled_by(size.ceil_div(step), i => i * step)
+}
+
+fn open_obj(source: Source, stride: Size) -> Mesh {
+  // A line belongs to the share that has the newline before it.
+  excerpts = cores.map(starts_by(stride, source.stat.size), start => {
+    end = min(start + stride, source.stat.size)
+    text = source.read_lines(start, end)
+    first = if start == 0 { reading.text_start(text) } else { text.find_or_end('\n') + 1 }
+    obj.scan(text, first, end - start + 1) else fail NeedsPlainReader {}
+  })
+
+  var points = Runs<Point>(), faces = Runs<Face>()
+  for excerpt in take excerpts {
+    if excerpt.needs > points.size() { fail NeedsPlainReader {} }
+    points.push(take excerpt.points)
+    faces.push(take excerpt.faces)
+  }
+
+  pages = parallel.map(starts_by(page_size, points.size()), first => {
+    points.part(first, min(page_size, points.size() - first))
+  })
+
+  Mesh { size: faces.size(), layout: :faces(faces, Vertices(pages)) }
 }
 
 pub fn Mesh.batch(self, first: Size, size: Size) -> Batch {
@@ -65,5 +138,10 @@ pub fn Mesh.batch(self, first: Size, size: Size) -> Batch {
       records = source.read(stl.header_size + first * stl.record_size, size * stl.record_size)
       stl.batch_of(records) else fail NeedsPlainReader {}
     }
+    :ply_faces(source, layout, points) => {
+      records = source.read_records(layout.faces, first, size)
+      layout.batch_of(records, points) else fail NeedsPlainReader {}
+    }
+    :faces(faces, points) => points.batch_of(faces.part(first, size))
   }
 }

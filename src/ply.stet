@@ -1,7 +1,10 @@
 // Reads the vertices and faces of a PLY file, as text or binary, and passes over all else in it.
+import vectors { vec3 }
+import ./batch { Batch }
 import ./faces { Builder }
-import ./mesh { Triangle }
+import ./mesh { Point, Triangle }
 import ./reading { Error, Problem }
+import ./indexed { Vertices }
 
 type Format = ascii | binary_little_endian | binary_big_endian
 
@@ -142,13 +145,17 @@ fn Body.read_element(edit self, element: Element, edit builder: Builder) {
   }
 }
 
-pub fn read(bytes: [u8]) -> List<Triangle> {
+// Returns the header, and whatever comes after it.
+fn split(bytes: [u8]) -> (Header, [u8]) {
   if not bytes.starts_with("ply") { fail Error { problem: :bad_ply_header } }
   (header_text, some(rest)) = bytes.cut_bytes("\nend_header")
     else fail Error { problem: :cut_short }
   (_, some(numbers)) = rest.cut('\n') else fail Error { problem: :cut_short }
-  header = parse_header(header_text)
+  (parse_header(header_text), numbers)
+}
 
+pub fn read(bytes: [u8]) -> List<Triangle> {
+  (header, numbers) = split(bytes)
   var body = Body { format: header.format, bytes: numbers }, builder = Builder {}
   for element in header.elements {
     body.read_element(element, edit builder) catch problem { fail Error { problem } }
@@ -156,4 +163,94 @@ pub fn read(bytes: [u8]) -> List<Triangle> {
 
   if numbers.skip(body.at, blank) < numbers.size { fail Error { problem: :extra_data } }
   take builder.triangles
+}
+
+// Records of one size, and where they start in a file.
+pub data Section { at: Size, count: Size, record_size: Size }
+
+// The usual binary file: little-endian vertices with floats for positions, and then triangles.
+pub type Layout {
+  pub readonly vertices: Section,
+  pub readonly faces: Section,
+  position_at: [Size; 3],
+  corners_at: Size,
+}
+
+// A list is taken to hold three items, which `Layout.batch_of` checks.
+fn Property.size(self) -> Size {
+  if @count is some(count) { count.size + 3 * @scalar.size } else { @scalar.size }
+}
+
+// Returns where the one property with that role is in a record, if it's of the usual type.
+fn Element.offset_of(self, role: Role, count: Scalar?, scalars: [Scalar]) -> Size? {
+  [found] = @properties.filter(property => property.role == role) else return none
+  if found.count != count or not scalars.has(found.scalar) { return none }
+  @properties[..try @properties.find(found)].sum(property => property.size())
+}
+
+fn Element.section_at(self, at: Size, file_size: Size) -> Section? {
+  if @properties.any(property => property.count is not none and property.role == :unused) {
+    return none
+  }
+
+  record_size = @properties.sum(property => property.size())
+  if record_size == 0 or @size > (file_size - at) / record_size { return none }
+  Section { at, count: @size, record_size }
+}
+
+pub fn Section.start_of(self, record: Size) -> Size { @at + record * @record_size }
+
+// Returns none for any other kind of file. `head` is the start of the file.
+pub fn Layout.of_file(head: [u8], file_size: Size) -> Layout? {
+  (header, numbers) = split(head) catch _ { return none }
+  [vertex, face] = header.elements else return none
+  if header.format != :binary_little_endian or vertex.name != "vertex" or face.name != "face" {
+    return none
+  }
+
+  vertex_section = try vertex.section_at(head.size - numbers.size, file_size)
+  face_section = try face.section_at(vertex_section.start_of(vertex.size), file_size)
+  if face_section.start_of(face.size) != file_size { return none }
+  Layout {
+    vertices: vertex_section,
+    faces: face_section,
+    position_at: [
+      try vertex.offset_of(:x, none, [:float32]),
+      try vertex.offset_of(:y, none, [:float32]),
+      try vertex.offset_of(:z, none, [:float32]),
+    ],
+    corners_at: try face.offset_of(:corners, :uint8, [:int32, :uint32]),
+  }
+}
+
+// Returns none if a point isn't finite.
+pub fn Layout.points_of(self, records: [u8]) -> List<Point>? {
+  size = @vertices.record_size
+  [x, y, z] = @position_at
+  points = List.filled_by(records.size / size, i => {
+    record = records[i * size..][..size]
+    vec3(
+      F32.from_bits(record.load_le32(x)),
+      F32.from_bits(record.load_le32(y)),
+      F32.from_bits(record.load_le32(z)),
+    )
+  })
+
+  if points.all(point => point.is_finite()) { points } else { none }
+}
+
+// Returns none unless each face is a triangle of those vertices.
+pub fn Layout.batch_of(self, records: [u8], points: Vertices) -> Batch? {
+  size = @faces.record_size
+  var is_valid = true
+  corners = List.filled_by(records.size / size, i => {
+    list = records[i * size + @corners_at..][..13]
+    face = [list.load_le32(1), list.load_le32(5), list.load_le32(9)]
+
+    // An index of 2^31 or more may be a negative one.
+    is_valid &= (list[0] == 3) & (max(face[0], max(face[1], face[2])) < min(points.size, 1 << 31))
+    face
+  })
+
+  if is_valid { points.batch_of(corners) } else { none }
 }

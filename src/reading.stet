@@ -23,12 +23,17 @@ pub fn Error.message(self) -> Text {
   if @line is some(line) { "line {line}: {@problem.message}" } else { @problem.message }
 }
 
+// Returns the size of the byte-order mark, if there is one.
+pub fn text_start(text: [u8]) -> Size {
+  byte_order_mark: [u8; 3] = [0xef, 0xbb, 0xbf]
+  if text.starts_with(byte_order_mark) { byte_order_mark.size } else { 0 }
+}
+
 // Passes on the words of each line that has any, and adds the line's number to a failure.
 // Whatever follows a # is a comment.
 pub fn each_line(text: [u8], handle: fn([[u8]]) fails Problem) {
-  byte_order_mark: [u8; 3] = [0xef, 0xbb, 0xbf]
   var words = List<[u8]>(), number = 0
-  for line in (text.strip_prefix(byte_order_mark) else text).split('\n') {
+  for line in text[text_start(text)..].split('\n') {
     number += 1
     words.clear()
     for word in line.cut('#').0.words() { words.push(word) }

@@ -1,0 +1,34 @@
+// A list that different cores made a run of each, and that's never joined into one.
+
+pub type Runs<T> { runs: List<List<T>>, ends: List<Size> }
+
+pub fn Runs.new<T>() -> Runs<T> { Runs { runs: [], ends: [] } }
+
+pub fn Runs.size(self) -> Size { @ends.last() else 0 }
+
+pub fn Runs.push(edit self, take run: List<T>) {
+  @ends.push(@size() + run.size)
+  @runs.push(run)
+}
+
+pub fn Runs.part<T: Copy>(self, first: Size, size: Size) -> List<T> {
+  var items = List<T>(), at = @ends.partition_point(end => end <= first)
+  items.reserve(size)
+  while items.size < size {
+    run = @runs[at]
+    items.extend(run[first + items.size - (@ends[at] - run.size)..].first_items(size - items.size))
+    at += 1
+  }
+
+  items
+}
+
+test "a part is that of the joined list" (lists: List<List<u8>>, from: u8, size: u8) {
+  var runs = Runs<u8>()
+  for list in lists { runs.push(list) }
+  joined = lists.flatten()
+  first = min(Int(from % 8), joined.size)
+  expected = joined[first..].first_items(size)
+  expect runs.size() == joined.size
+  expect runs.part(first, expected.size) == expected
+}
