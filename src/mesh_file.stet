@@ -26,7 +26,7 @@ pub type NeedsPlainReader {}
 type Source { file: io.File, stat: io.Stat }
 
 type Layout =
-  | listed(List<Triangle>)
+  | listed(Runs<Triangle>)
   | stl_records(Source)  // Reading them twice is quicker than keeping them.
   | ply_faces(Source, ply.Layout, Vertices)
   | faces(Runs<Face>, Vertices)
@@ -34,7 +34,9 @@ type Layout =
 pub type Mesh { pub readonly size: Size, layout: Layout }
 
 pub fn Mesh.of(take triangles: List<Triangle>) -> Mesh {
-  Mesh { size: triangles.size, layout: :listed(triangles) }
+  var runs = Runs<Triangle>()
+  runs.push(triangles)
+  Mesh { size: runs.size(), layout: :listed(runs) }
 }
 
 fn Source.open(path: Path) -> Source {
@@ -62,8 +64,8 @@ fn Source.read(self, at: Size, size: Size, spare: Size = 0) -> List<u8> {
 pub fn open(path: Path, name: Str, stride: Size = 1 << 17) -> Mesh {
   source = Source.open(path)
   head = source.read(0, min(source.stat.size, 4096))
-  if name.ends_with_no_case_ascii(".stl")
-      and stl.record_count(head, source.stat.size) is some(size) {
+  if name.ends_with_no_case_ascii(".stl") {
+    size = stl.record_count(head, source.stat.size) else return open_text_stl(source, stride)
     return Mesh { size, layout: :stl_records(source) }
   }
 
@@ -106,6 +108,35 @@ fn starts_by(step: Size, size: Size) -> List<Size> {
   List.filled_by(size.ceil_div(step), i => i * step)
 }
 
+fn open_text_stl(source: Source, stride: Size) -> Mesh {
+  excerpts = cores.map(starts_by(stride, source.stat.size), start => {
+    end = min(start + stride, source.stat.size)
+    text = source.read_lines(start, end)
+    from = if start == 0 {
+      stl.first_facet(text) else fail NeedsPlainReader {}
+    } else {
+      stl.next_facet(text, end - start) else return none
+    }
+
+    excerpt = stl.scan(text, from, end - start) else fail NeedsPlainReader {}
+
+    // The copy has no room to spare.
+    some(stl.Excerpt { ..excerpt, triangles: copy excerpt.triangles[..] })
+  })
+
+  // Each share has to go on exactly where the last one stopped.
+  var triangles = Runs<Triangle>(), reached: Size? = none, has_ended = false
+  for i, found in take excerpts {
+    excerpt = take found else continue
+    if has_ended or (i > 0 and reached != i * stride + excerpt.from) { fail NeedsPlainReader {} }
+    (reached, has_ended) = (i * stride + excerpt.to, excerpt.is_last)
+    triangles.push(take excerpt.triangles)
+  }
+
+  if not has_ended or reached != source.stat.size { fail NeedsPlainReader {} }
+  Mesh { size: triangles.size(), layout: :listed(triangles) }
+}
+
 fn open_obj(source: Source, stride: Size) -> Mesh {
   // A line belongs to the share that has the newline before it.
   excerpts = cores.map(starts_by(stride, source.stat.size), start => {
@@ -133,7 +164,7 @@ pub fn Mesh.batch(self, first: Size, size: Size) -> Batch {
   require first + size <= @size
 
   match @layout {
-    :listed(triangles) => Batch.of(triangles[first..][..size])
+    :listed(triangles) => Batch.of(triangles.part(first, size))
     :stl_records(source) => {
       records = source.read(stl.header_size + first * stl.record_size, size * stl.record_size)
       stl.batch_of(records) else fail NeedsPlainReader {}

@@ -155,3 +155,40 @@ test "an unusual or damaged OBJ file is left to the plain reader" {
   text = "v 0 0 0\nv 1 0 0\nv 0 1 0\n{line}\nv 0 0 1\n"
   expect triangles_in("a.obj", text, each(9, 1000)) is none
 }
+
+fn stl_text(triangles: [Triangle]) -> Text {
+  var lines: List<Text> = ["solid tooth 36"]
+  for triangle in triangles {
+    if Sim.below(8) == 0 { lines.append(["endsolid", "", "solid"]) }
+    lines.append(["facet normal 0 0 {"0".repeat(sim.one_of([1, 70]))}", "outer loop"])
+    for corner in triangle.corners() { lines.push("vertex" + point_text(corner)) }
+    lines.append(["endloop", "endfacet"])
+  }
+
+  lines.push("endsolid tooth 36")
+  lines.join(sim.one_of(["\n", "\r\n", " \n\n\t  "])) + sim.one_of(["", "\n"])
+}
+
+test "a text STL file gives what the plain reader does" (size: u8, is_upper: Bool) {
+  text = stl_text(tooth[..size % 4])
+  expect_agreement(
+    "a.stl",
+    if is_upper { text.upper_ascii() } else { text },
+    each => stl.read(each),
+  )
+}
+
+test "an unusual or damaged text STL file is left to the plain reader" {
+  facet = "facet\nouter\nvertex 0 0 0\nvertex 1 0 0\nvertex 0 1 0\nendloop\nendfacet\n"
+  text = each(
+    "solid\n# a comment\n{facet}endsolid",
+    "solid\n{facet}{facet}",
+    "solid\n{facet}endsolid\n{facet}",
+    "solid\n{facet}endsolid\nsolid\n",
+    "solid\n{facet}endsolid\n{" ".repeat(2 * overlap)}more",
+    "solid\n{facet}{facet.replace("0\nendloop", "0 endloop")}endsolid",
+    "{" ".repeat(80)}solid\n{facet}endsolid",
+  )
+
+  expect triangles_in("a.stl", text, each(50, 1000)) is none
+}

@@ -3,6 +3,7 @@
 import ./batch { Batch }
 import ./mesh { Point, Triangle, load_point }
 import ./reading { Error, Problem }
+import ./scanning { Cursor }
 
 const title_size = 80
 pub const header_size = title_size + 4
@@ -20,9 +21,12 @@ pub fn read(bytes: [u8]) -> List<Triangle> {
     return read_records(bytes[header_size..]) catch problem { fail Error { problem } }
   }
 
-  is_text = not bytes.has(0) and bytes.first_items(title_size).lower_ascii().contains("solid")
-  if not is_text { fail Error { problem: :bad_stl_size } }
+  if bytes.has(0) or not is_titled_solid(bytes) { fail Error { problem: :bad_stl_size } }
   read_text(bytes)
+}
+
+fn is_titled_solid(bytes: [u8]) -> Bool {
+  bytes.first_items(title_size).lower_ascii().contains("solid")
 }
 
 fn point_at(record: [u8], at: Size) -> Point {
@@ -72,6 +76,74 @@ fn read_text(text: [u8]) -> List<Triangle> {
 
   if is_in_solid { fail Error { problem: :cut_short } }
   triangles
+}
+
+// Some triangles of a text file. The offsets let a reader check that none were passed over.
+pub data Excerpt {
+  triangles: List<Triangle> = [],
+  from: Size,
+  to: Size = 0,           // where the next triangle begins, or else the text ends
+  is_last: Bool = false,  // whether the text ended after a whole solid
+}
+
+// Passes over the next line that isn't blank, if it begins with the keyword.
+inline fn take_line(edit cursor: Cursor, keyword: Str) -> Bool {
+  cursor.skip_spaces()
+  if not cursor.take_keyword(keyword) { return false }
+  cursor.skip_line()
+  true
+}
+
+// Reads a triangle from after its first line.
+inline fn take_triangle(edit cursor: Cursor) -> Triangle? {
+  if not take_line(edit cursor, "outer") { return none }
+  var corners = [Point.zero(); 3]
+  for edit corner in corners {
+    cursor.skip_spaces()
+    if not cursor.take_keyword("vertex") { return none }
+    corner = cursor.take_point()
+    cursor.skip_blanks()
+    if not corner.is_finite() or cursor.byte() != '\n' { return none }
+  }
+
+  if not (take_line(edit cursor, "endloop") and take_line(edit cursor, "endfacet")) { return none }
+  Triangle { a: corners[0], b: corners[1], c: corners[2] }
+}
+
+// Returns where the first triangle begins, in a file's first share, if the file is text.
+pub fn first_facet(text: [u8]) -> Size? {
+  var cursor = Cursor(text, reading.text_start(text))
+  if not is_titled_solid(text) or not take_line(edit cursor, "solid") { return none }
+  cursor.skip_spaces()
+  cursor.at
+}
+
+// Returns where a triangle seems to begin, after the text's first byte and by `end`.
+pub fn next_facet(text: [u8], end: Size) -> Size? {
+  for at in 1..=end {
+    var cursor = Cursor(text, at)
+    if text[at - 1].is_space() and cursor.take_keyword("facet") { return at }
+  }
+
+  none
+}
+
+// Reads the triangles that begin from `from` to `end`. Returns none unless they're valid.
+pub simd fn scan(text: [u8], from: Size, end: Size) -> Excerpt? {
+  var excerpt = Excerpt { from }, cursor = Cursor(text, from)
+  loop {
+    excerpt.to = cursor.at
+    if take_line(edit cursor, "facet") {
+      if excerpt.to > end { return excerpt }
+      excerpt.triangles.push(try take_triangle(edit cursor))
+    } else if not take_line(edit cursor, "endsolid") {
+      return none
+    } else if not take_line(edit cursor, "solid") {
+      return Excerpt { ..excerpt, to: cursor.at, is_last: true }
+    }
+
+    cursor.skip_spaces()
+  }
 }
 
 pub fn write(triangles: [Triangle]) -> List<u8> {
