@@ -18,6 +18,25 @@ pub type Batch { pub readonly bundles: List<Bundle>, pub readonly size: Size }
 // A yes or no for each triangle of a run, with a bit for each lane of each bundle.
 pub data Marks { bits: List<u16> = [] }
 
+// Returns `b` if either is NaN, which takes one instruction where `min` takes several.
+pub inline fn lesser(a: F32, b: F32) -> F32 {
+  if a < b { a } else { b }
+}
+
+pub inline fn least_of(row: [F32; lanes]) -> F32 {
+  var eight = [F32(0); 8], four = [F32(0); 4]
+  for k in 0..8 { eight[k] = lesser(row[k], row[k + 8]) }
+  for k in 0..4 { four[k] = lesser(eight[k], eight[k + 4]) }
+  lesser(lesser(four[0], four[2]), lesser(four[1], four[3]))
+}
+
+pub inline fn sum_of(row: [F32; lanes]) -> F32 {
+  var eight = [F32(0); 8], four = [F32(0); 4]
+  for k in 0..8 { eight[k] = row[k] + row[k + 8] }
+  for k in 0..4 { four[k] = eight[k] + eight[k + 4] }
+  (four[0] + four[2]) + (four[1] + four[3])
+}
+
 pub inline fn Marks.has(self, i: Size) -> Bool { (@bits[i / lanes] >> (i % lanes)) & 1 == 1 }
 
 pub inline fn Marks.add(edit self, i: Size, is_marked: Bool) {

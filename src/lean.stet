@@ -8,18 +8,20 @@
 // changes by no more than the direction moves, so measuring one direction rules out most triangles
 // for all those near it. The rest keep their lanes and their order, and so each Fit is the same, to
 // the last bit, as if nothing had been ruled out.
+import hint
 import masks
 import math { pi }
 import parallel
 import vectors { Vec3 }
-import ./batch { Batch, Bundle, Marks, lanes }
+import ./batch { Batch, Bundle, Marks, lanes, least_of, lesser, sum_of }
 import ./mesh { Vector }
 
 // A triangle is only ruled out by this much of a sine, which is several times a lean's error.
 const margin = 1e-4
 
-// More directions than this are split into clusters, which each rule out triangles for themselves.
-const max_cluster = 48
+// So many blocks are measured side by side, since each step has to wait for the one before it. A
+// surface's strips hold whole groups.
+const group_size = 4
 
 // Unit normals and areas, with one triangle in each lane. An empty lane's x is NaN, which is never
 // less than anything, and so changes neither part of a Fit.
@@ -43,15 +45,6 @@ pub data Fit {
   overhang: F64,    // the sum of each overhang's angle times its area
   least_lean: F64,  // the lean of the worst triangle
 } where overhang >= 0.0  // This rules out a NaN, which no other Fit could beat.
-
-fn Cap.around(center: Vector, directions: [Vector]) -> Cap {
-  var squared = 0.0
-  for direction in directions {
-    squared = max(squared, (direction - center).length_squared())
-  }
-
-  Cap { center, radius: squared.sqrt() }
-}
 
 pub fn Cap.holds(self, other: Cap) -> Bool {
   (other.center - @center).length() + other.radius <= @radius
@@ -117,7 +110,9 @@ pub inline fn measure(bundle: Bundle, direction: Vector) -> Measures {
 
 // Returns a sine above which a triangle neither overhangs nor leans less than `least_lean`. It
 // relies on the sine of a positive angle being less than its radians.
-inline fn cutoff_for(least_lean: F64) -> F64 { max(least_lean, 0.0) * (pi / 180) + margin }
+inline fn cutoff_for(least_lean: F32) -> F32 {
+  (if least_lean > 0.0 { least_lean } else { 0.0 }) * F32(pi / 180) + F32(margin)
+}
 
 // Gathers triangles into fewer blocks. Each lane fills up by itself, to its own height.
 type Packer { blocks: List<Block> = [], heights: [Size; lanes] = [0; lanes] }
@@ -141,7 +136,7 @@ simd fn Packer.add(edit self, blocks: [Block], center: Vec3<F32>, cutoff: F32) {
 
     var tallest = 0
     for k in 0..lanes { tallest = max(tallest, @heights[k] + kept[k].count_ones()) }
-    @blocks.grow_to(tallest, empty_block)
+    @blocks.grow_to(tallest.round_up(group_size), empty_block)
     edit packed = @blocks[..]
     for k in 0..lanes {
       var left = kept[k], height = @heights[k]
@@ -157,11 +152,6 @@ simd fn Packer.add(edit self, blocks: [Block], center: Vec3<F32>, cutoff: F32) {
       @heights[k] = height
     }
   }
-}
-
-fn Packer.clear(edit self) {
-  @blocks.clear()
-  @heights = [0; lanes]
 }
 
 // Returns a sine at the cap's center, above which a triangle doesn't matter anywhere in the cap.
@@ -186,27 +176,40 @@ pub fn Strip.new(cap: Cap, known_lean: F64, most_triangles: Size) -> Strip {
   strip
 }
 
-// Deals out the batch's triangles to the lanes in turn, but for those that are `left_out`.
-pub simd fn Strip.add(edit self, batch: Batch, left_out: Marks) {
-  var blocks = List.filled(batch.bundles.size + 2, empty_block)
-  start = @size % lanes
-  var at: Size = start
+// Fills in a block for each bundle, and a bit for each triangle that has an area and isn't left
+// out.
+simd fn blocks_of(batch: Batch, left_out: Marks, edit blocks: [Block], edit wanted: [u16]) {
   for b, bundle in batch.bundles {
     if left_out.bits[b] == 0xffff { continue }
     block = Block.of(bundle)
-    wanted = masks.bitmask_x16(k => block.area[k] > 0.0) & ~left_out.bits[b]
+    wanted[b] = masks.bitmask_x16(k => block.area[k] > 0.0) & ~left_out.bits[b]
+    blocks[b] = block
+  }
+}
 
-    // Every lane is stored, and the next one overwrites it unless it's wanted.
-    for k in 0..lanes {
+// Deals out the batch's triangles to the lanes in turn, but for those that are `left_out`.
+pub fn Strip.add(edit self, batch: Batch, left_out: Marks) {
+  // The triangles move down in place, from the second block on.
+  var blocks = List.filled(batch.bundles.size + 1, empty_block)
+  var wanted = List.filled(batch.bundles.size, u16(0))
+  blocks_of(batch, left_out, edit blocks[1..], edit wanted)
+  start = @size % lanes
+  var at: Size = start
+  for b, bits in wanted {
+    var left = u64(bits)
+    while left != 0 {
+      k = masks.first_set_bit(left) % lanes
+      (x, y, z, area) =
+        (blocks[b + 1].x[k], blocks[b + 1].y[k], blocks[b + 1].z[k], blocks[b + 1].area[k])
       edit to = blocks[at / lanes]
       lane = at % lanes
-      (to.x[lane], to.y[lane], to.z[lane], to.area[lane]) =
-        (block.x[k], block.y[k], block.z[k], block.area[k])
-      at += Int((wanted >> k) & 1)
+      (to.x[lane], to.y[lane], to.z[lane], to.area[lane]) = (x, y, z, area)
+      left = masks.clear_first_set_bit(left)
+      at += 1
     }
   }
 
-  blocks[at / lanes].x[at % lanes] = F32.nan()
+  blocks[at / lanes].x[at % lanes..].fill(F32.nan())
   @size += at - start
   @packer.add(blocks[..at.ceil_div(lanes)], @center, @cutoff)
 }
@@ -252,99 +255,198 @@ pub fn Surface.within(self, cap: Cap, known_lean: F64) -> Surface {
   Surface { strips }
 }
 
-// A Fit that's being added up.
-data Tally { along: Vec3<F32>, overhang: [F64; lanes] = [0.0; lanes], least_lean: F32 = 90.0 }
+// A Fit that's being added up, lane by lane.
+data Tally {
+  along: Vec3<F32>,
+  leans_by_area: [F64; lanes] = [0.0; lanes],  // of the overhangs, and so never positive
+  least_lean: [F32; lanes] = [F32(90); lanes],
+}
+
+// This is the same as `lean_of` up to a sine of 0.5. Above that it's too small, but over 29
+// degrees.
+inline fn gentle_lean(sine: F32) -> F32 { small_arcsine(sine, sine * sine) * F32(180 / pi) }
+
+// Is `lean_of` for a sine under -0.5, and otherwise `gentle_lean`.
+inline fn steep_lean(x: F32, y: F32, z: F32, direction: Vec3<F32>, sine: F32) -> F32 {
+  (dx, dy, dz) = (x + direction.x, y + direction.y, z + direction.z)
+  half_chord_squared = dx.mul_add(dx, dy.mul_add(dy, dz * dz)) * 0.25
+  half_chord = half_chord_squared.sqrt()
+  is_steep = sine < -0.5
+  squared = if is_steep { half_chord_squared } else { sine * sine }
+  degrees = small_arcsine(if is_steep { half_chord } else { sine }, squared) * F32(180 / pi)
+  from_chord = degrees.mul_add(2.0, -90.0)
+  if is_steep { from_chord } else { degrees }
+}
 
 simd fn Tally.add(edit self, blocks: [Block]) {
   along = @along
-  cutoff = F32(cutoff_for(F64(@least_lean)))
-
-  // The short formula is exact up to a sine of 0.5, and gives at least 30 degrees for any above it.
-  short_from = if cutoff <= 0.5 { F32(-0.5) } else { F32(2) }
-  var overhang = @overhang, least = [@least_lean; lanes]
-  for block in blocks {
-    var sine = [F32(0); lanes], lean = [F32(0); lanes], depth = [F32(0); lanes]
-    for k in 0..lanes { sine[k] = sine_of(block.x[k], block.y[k], block.z[k], along) }
-    if masks.bitmask_x16(k => sine[k] < cutoff) == 0 { continue }
-
-    if masks.bitmask_x16(k => sine[k] < short_from) == 0 {
+  var total = @leans_by_area, least = @least_lean, cutoff = [F32(0); lanes]
+  for k in 0..lanes { cutoff[k] = cutoff_for(least[k]) }
+  for first in 0..blocks.size by group_size {
+    group = blocks[first..][..group_size]
+    var sine = [[F32(0); lanes]; group_size], lowest = [F32(1); lanes]
+    for g in 0..group_size {
       for k in 0..lanes {
-        lean[k] = small_arcsine(sine[k], sine[k] * sine[k]) * F32(180 / pi)
+        sine[g][k] = sine_of(group[g].x[k], group[g].y[k], group[g].z[k], along)
+        lowest[k] = lesser(sine[g][k], lowest[k])
+      }
+    }
+
+    if masks.bitmask_x16(k => lowest[k] < cutoff[k]) == 0 { continue }
+    var lean = [[F32(0); lanes]; group_size]
+    if masks.bitmask_x16(k => lowest[k] < -0.5) == 0 {
+      for k in 0..lanes {
+        for g in 0..group_size { lean[g][k] = gentle_lean(sine[g][k]) }
       }
     } else {
-      for k in 0..lanes { lean[k] = lean_of(block.x[k], block.y[k], block.z[k], along) }
+      for k in 0..lanes {
+        for g in 0..group_size {
+          lean[g][k] = steep_lean(group[g].x[k], group[g].y[k], group[g].z[k], along, sine[g][k])
+        }
+      }
     }
 
-    for k in 0..lanes {
-      least[k] = if lean[k] < least[k] { lean[k] } else { least[k] }
-      depth[k] = if lean[k] < 0.0 { -lean[k] } else { 0.0 }
-    }
+    for g in 0..group_size {
+      var under = [F32(0); lanes]
+      for k in 0..lanes {
+        (least[k], under[k]) = (lesser(lean[g][k], least[k]), lesser(lean[g][k], 0.0))
+      }
 
-    for k in 0..lanes {
-      overhang[k] = F64(depth[k]).mul_add(block.area[k], overhang[k])
+      for k in 0..lanes { total[k] = F64(under[k]).mul_add(group[g].area[k], total[k]) }
     }
   }
 
-  @overhang = overhang
-  for lean in least {
-    @least_lean = if lean < @least_lean { lean } else { @least_lean }
-  }
+  (@leans_by_area, @least_lean) = (total, least)
 }
 
-fn Tally.fit(self) -> Fit {
-  var overhang = 0.0
-  for part in @overhang { overhang += part }
-  Fit { overhang, least_lean: F64(@least_lean) }
-}
-
-pub fn Surface.fit(self, direction: Vector) -> Fit {
-  var tally = Tally { along: direction.to_f32() }
-  for blocks in @strips { tally.add(blocks) }
-  tally.fit()
-}
-
-// Narrows one strip at a time, so that what's left of it stays in the cache for every direction.
-fn Surface.cluster_fits(self, directions: [Vector]) -> List<Fit> {
-  (low, high) = bounds(directions)
-  cap = Cap.around((low + high) * 0.5, directions)
-  var tallies = directions.map(direction => Tally { along: direction.to_f32() }), packer = Packer {}
+simd fn Surface.least_lean(self, along: Vec3<F32>) -> F32 {
+  var least = [F32(90); lanes]
   for blocks in @strips {
-    var least_lean = F32(0)
-    for tally in tallies { least_lean = max(least_lean, tally.least_lean) }
-    packer.clear()
-    packer.add(blocks, cap.center.to_f32(), F32(cutoff_for(F64(least_lean)) + cap.radius))
-    for edit tally in tallies { tally.add(packer.blocks) }
+    for block in blocks {
+      for k in 0..lanes {
+        least[k] = lesser(lean_of(block.x[k], block.y[k], block.z[k], along), least[k])
+      }
+    }
   }
 
-  tallies.map(tally => tally.fit())
+  least_of(least)
 }
 
-fn bounds(directions: [Vector]) -> (Vector, Vector) {
-  var low = directions[0], high = directions[0]
-  for direction in directions { (low, high) = (low.min(direction), high.max(direction)) }
-  (low, high)
+fn Surface.fit_of(self, tally: Tally) -> Fit {
+  var overhang = 0.0
+  for part in tally.leans_by_area { overhang -= part }
+
+  // Only a surface with no walls has a least lean that `gentle_lean` may have got wrong.
+  least = least_of(tally.least_lean)
+  Fit { overhang, least_lean: F64(if least < 29.0 { least } else { @least_lean(tally.along) }) }
 }
 
-// Halves the directions at `indexes` across their widest side, until each part is small.
-fn clusters(directions: [Vector], take indexes: List<Int>) -> List<List<Int>> {
-  if indexes.size <= max_cluster { return [indexes] }
-  (low, high) = bounds(indexes.map(i => directions[i]))
-  widest = (high - low).dominant_axis()
-  middle = (low + high).component(widest) * 0.5
-  lower = indexes.filter(i => directions[i].component(widest) < middle)
-  upper = indexes.filter(i => not (directions[i].component(widest) < middle))
-  if lower.is_empty() or upper.is_empty() { return [indexes] }
-  clusters(directions, lower) + clusters(directions, upper)
+// Takes one strip at a time, so that it stays in the cache for every direction.
+fn Surface.few_fits(self, directions: [Vector]) -> List<Fit> {
+  var tallies = directions.map(direction => Tally { along: direction.to_f32() })
+  for blocks in @strips {
+    for edit tally in tallies { tally.add(blocks) }
+  }
+
+  tallies.map(tally => @fit_of(tally))
 }
+
+pub fn Surface.fit(self, direction: Vector) -> Fit { @few_fits([direction])[0] }
 
 pub fn Surface.fits(self, directions: [Vector]) -> List<Fit> {
-  if directions.size <= max_cluster { return parallel.map(directions, each => @fit(each)) }
+  shares = directions.chunks(max(directions.size.ceil_div(4), 1)).list()
+  parallel.map(shares, share => @few_fits(share)).flatten()
+}
 
-  parts = clusters(directions, List.filled_by(directions.size, i => i))
-  var fits = List.filled(directions.size, Fit { overhang: 0.0, least_lean: 90.0 })
-  for p, found in parallel.map(parts, part => @cluster_fits(part.map(i => directions[i]))) {
-    for i, fit in found { fits[parts[p][i]] = fit }
+// A measure of one direction that takes each lean's sine for its angle.
+data Rough { sines_by_area: F64 = 0.0, least_sine: F32 = 1.0 }
+
+// So many directions share each load of a block.
+const rough_group = 4
+
+// A run of so many blocks stays in the nearest cache, and an F32 can add it up.
+const rough_run = 96
+
+// Counting less of a vast area keeps a sum finite, and only makes it more hopeful.
+simd fn round_areas(run: [Block], edit areas: [[F32; lanes]]) {
+  hint.no_inline()
+  for b, block in run {
+    var row = [F32(0); lanes]
+    for k in 0..lanes { row[k] = lesser(F32(block.area[k]), 1e9) }
+    areas[b] = row
+  }
+}
+
+// A Rough for each direction of a group, lane by lane.
+data RoughRows { total: [[F32; lanes]; rough_group], least: [[F32; lanes]; rough_group] }
+
+// Adding up the lanes here would cost this function its version for AVX-512.
+simd fn rough_rows(
+  run: [Block],
+  areas: [[F32; lanes]],
+  group: [Vec3<F32>; rough_group],
+) -> RoughRows {
+  require areas.size >= run.size
+
+  hint.no_inline()
+  var total = [[F32(0); lanes]; rough_group], least = [[F32(1); lanes]; rough_group]
+  for b, block in run {
+    for d in 0..rough_group {
+      for k in 0..lanes {
+        sine = sine_of(block.x[k], block.y[k], block.z[k], group[d])
+        total[d][k] = lesser(sine, 0.0).mul_add(areas[b][k], total[d][k])
+        least[d][k] = lesser(sine, least[d][k])
+      }
+    }
   }
 
-  fits
+  RoughRows { total, least }
+}
+
+simd fn rough_measures(blocks: [Block], groups: [[Vec3<F32>; rough_group]]) -> List<Rough> {
+  var roughs = List.filled(groups.size * rough_group, Rough {})
+  var areas = [[F32(0); lanes]; rough_run]
+  for run in blocks.chunks(rough_run) {
+    round_areas(run, edit areas)
+    for g, group in groups {
+      rows = rough_rows(run, areas, group)
+      for d in 0..rough_group {
+        rough = Rough {
+          sines_by_area: F64(sum_of(rows.total[d])),
+          least_sine: least_of(rows.least[d]),
+        }
+
+        roughs[g * rough_group + d].add(rough)
+      }
+    }
+  }
+
+  roughs
+}
+
+inline fn Rough.add(edit self, other: Rough) {
+  @sines_by_area += other.sines_by_area
+  @least_sine = lesser(other.least_sine, @least_sine)
+}
+
+// Returns a Fit for each direction that's at least as good as its true one, in both parts, and a
+// third of the work. That's because a sine is never larger than its angle.
+pub fn Surface.hopeful_fits(self, directions: [Vector]) -> List<Fit> {
+  groups = directions.chunks(rough_group).map(few => {
+    var group = [few[0].to_f32(); rough_group]
+    for d, direction in few { group[d] = direction.to_f32() }
+    group
+  })
+
+  parts = parallel.map(@strips, blocks => rough_measures(blocks, groups))
+  List.filled_by(directions.size, i => {
+    var rough = Rough {}
+    for part in parts { rough.add(part[i]) }
+
+    // The sum may have been rounded up, by a share of itself or by F32's least steps.
+    Fit {
+      overhang: max(-rough.sines_by_area.to_degrees() * (1.0 - 2e-5) - 1e-20, 0.0),
+      least_lean: min(F64(rough.least_sine) + margin, 1.0).asin().to_degrees(),
+    }
+  })
 }

@@ -21,6 +21,8 @@ fn expect_agreement(triangles: [Triangle], direction: Vector) {
   }
 
   fit = surface.fit(direction)
+  hopeful = surface.hopeful_fits([direction])[0]
+  expect hopeful.overhang <= fit.overhang and hopeful.least_lean >= fit.least_lean
   expect (fit.overhang - plain.overhang(measured, direction)).abs() <= tolerance * area
   expect (fit.least_lean - least).abs() <= tolerance
 }
@@ -66,13 +68,12 @@ test "spare lanes in the last block change nothing" {
 test "ruling triangles out changes no bit of a Fit" (size: u8, degrees: u8) {
   triangles = unskipped.any_walls(size)
   radius = F64(degrees % 10).powi(2) / 2.0
-  directions =
-    List.filled_by(2 * max_cluster, i => plain.toward(radius * F64(i % 8) / 7.0, F64(i * 29)))
+  directions = List.filled_by(50, i => plain.toward(radius * F64(i % 8) / 7.0, F64(i * 29)))
   expected = directions.map(direction => unskipped.fit(triangles, direction))
   surface = whole.surface(triangles)
   expect surface.fits(directions) == expected
 
-  cap = Cap.around(directions[0], directions)
+  cap = Cap { center: directions[0], radius: radius.to_radians() }
   near = surface.within(cap, expected[0].least_lean)
   expect directions.map(direction => near.fit(direction)) == expected
 }
@@ -89,4 +90,11 @@ test "a block has the very normals and areas that its triangles do" (triangles: 
       expect block.x[k].is_nan()
     }
   }
+}
+
+test "a hopeful Fit is close for a shallow overhang" {
+  walls = List.filled_by(2000, i => plain.facing(plain.toward(92.0, F64(i))))
+  hopeful = whole.surface(walls).hopeful_fits([vec3(0.0, 0.0, 1.0)])[0]
+  expect 0.999 * 6000.0 < hopeful.overhang < 6000.0
+  expect -2.0 < hopeful.least_lean < -1.99
 }

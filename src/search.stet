@@ -13,7 +13,7 @@ const max_circles = 200
 const golden_angle = 2.399963229728653  // Turning each circle by this never repeats a bearing.
 
 // A Focus is this many times as wide as its first circle, so that the next ones have room to move.
-const room = 3.0
+const room = 2.2
 
 pub type MaxTilt = F64 where 0.0 <= it <= 90.0, "has to be from 0 to 90 degrees"
 
@@ -23,6 +23,7 @@ pub data Cone { axis: Vector, max_tilt: MaxTilt }
 // A direction, as its angle from the cone's axis, and the way that it tilts in radians around it.
 pub data Tilt { degrees: F64, bearing: F64 }
 
+// The Fit is exact, unless even a hopeful one showed that another direction is better.
 pub data Trial { tilt: Tilt, fit: Fit }
 
 // The part of the surface that matters to the permitted directions in `cap`.
@@ -67,6 +68,25 @@ fn is_better(fit: Fit, than: Fit) -> Bool {
     or (fit.overhang == than.overhang and fit.least_lean > than.least_lean)
 }
 
+// Measures each direction roughly, and then exactly if it might beat both `best` and the others.
+fn screened_fits(surface: Surface, directions: [Vector], best: Fit) -> List<Fit> {
+  var fits = surface.hopeful_fits(directions), bar = best
+
+  // The most hopeful few go first, since they raise the bar for the rest.
+  var order = List.filled_by(fits.size, i => i).filter(i => not is_better(best, fits[i]))
+  order.sort_with((i, j) => is_better(fits[i], fits[j]))
+  first = order.first_items(4)
+  for turn in [first, order[first.size..]] {
+    hopeful = turn.filter(i => not is_better(bar, fits[i]))
+    for k, fit in surface.fits(hopeful.map(i => directions[i])) {
+      fits[hopeful[k]] = fit
+      if is_better(fit, bar) { bar = fit }
+    }
+  }
+
+  fits
+}
+
 // Returns whether any of the points was better than the best so far.
 fn Search.try_all(edit self, surface: Surface, points: [Vec2<F64>]) -> Bool {
   // Every point is recorded, so `tried` can't leave out a better direction.
@@ -74,7 +94,15 @@ fn Search.try_all(edit self, surface: Surface, points: [Vec2<F64>]) -> Bool {
 
   cone = @cone
   tilts = points.map(point => cone.nearest_tilt(point))
-  fits = surface.fits(tilts.map(tilt => cone.direction(tilt)))
+  directions = tilts.map(tilt => cone.direction(tilt))
+
+  // The directions of one circle are too alike for a rough measure to tell apart.
+  fits = if points.size > circle_size {
+    screened_fits(surface, directions, @best.fit)
+  } else {
+    surface.fits(directions)
+  }
+
   var has_improved = false
   for i, tilt in tilts {
     trial = Trial { tilt, fit: fits[i] }
@@ -105,7 +133,7 @@ fn Search.refocus(self, edit near: Focus, whole: Surface, step: F64) {
   roomy = @around_best(room * step)
   if not near.cap.holds(@around_best(step)) {
     near = @focus(whole, room * step)
-  } else if near.cap.radius > 4.0 * roomy.radius and near.cap.holds(roomy) {
+  } else if near.cap.radius > 2.5 * roomy.radius and near.cap.holds(roomy) {
     near = @focus(near.surface, room * step)
   }
 }

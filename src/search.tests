@@ -84,10 +84,24 @@ test "refining does as well as a grid with ten times the trials" {
   }
 }
 
-test "each trial has the Fit of the whole surface" (size: u8, limit: WholeTilt) {
+test "no trial is recorded as worse than it is, and the first of the best is chosen" (
+  size: u8,
+  limit: WholeTilt,
+) {
   triangles = unskipped.any_walls(size % 50)
   search = search_in(triangles, F64(limit))
+  var best = search.tried[0]
   for trial in search.tried {
+    exact = unskipped.fit(triangles, search.cone.direction(trial.tilt))
+    expect trial.fit.overhang <= exact.overhang and trial.fit.least_lean >= exact.least_lean
+    if is_better(exact, best.fit) { best = Trial { ..trial, fit: exact } }
+  }
+
+  expect search.best == best
+  expect search.tried[0].fit == unskipped.fit(triangles, up)
+
+  // The circles follow the sweep's 468 trials, and are all measured exactly.
+  for trial in search.tried[min(469, search.tried.size)..] {
     expect trial.fit == unskipped.fit(triangles, search.cone.direction(trial.tilt))
   }
 }

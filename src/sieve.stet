@@ -5,7 +5,7 @@
 // those arcs. That's done in F32, so whatever rounding could sway is left to `Rim.is_below`.
 import masks
 import vectors { Vec3, vec3 }
-import ./batch { Batch, Marks, lanes }
+import ./batch { Batch, Marks, lanes, least_of, lesser }
 import ./mesh { Vector }
 import ./rim { Rim, level_tolerance }
 
@@ -236,17 +236,6 @@ simd fn Sieve.by_segments(self, band: Band, doubts: [Doubt], edit below: Marks) 
   }
 
   left
-}
-
-inline fn lesser(a: F32, b: F32) -> F32 {
-  if a < b { a } else { b }
-}
-
-inline fn least_of(row: [F32; lanes]) -> F32 {
-  var eight = [F32(0); 8], four = [F32(0); 4]
-  for k in 0..8 { eight[k] = lesser(row[k], row[k + 8]) }
-  for k in 0..4 { four[k] = lesser(eight[k], eight[k + 4]) }
-  lesser(lesser(four[0], four[2]), lesser(four[1], four[3]))
 }
 
 // Marks the triangles that are below the rim.

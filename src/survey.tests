@@ -54,7 +54,9 @@ test "the search sees what isn't below the rim, and only that is judged" {
   survey = survey_of(triangles)
   found = whole.classes(survey, triangles)
   above = whole.surface(triangles.filter(triangle => not rim.is_below(triangle)))
-  expect survey.search.tried == find_direction(above, survey.search.cone).tried
+  expected = find_direction(above, survey.search.cone)
+  expect survey.search.best == expected.best
+  expect survey.search.tried.map(trial => trial.tilt) == expected.tried.map(trial => trial.tilt)
   expect found.map(class => class == :below_rim) == triangles.map(each => rim.is_below(each))
 }
 
@@ -77,7 +79,7 @@ test "adding and removing triangles below the rim changes no trial" (clutter: Li
 
   search = survey_of(changed, small).search
   expect search.best == original.search.best
-  expect search.tried == original.search.tried
+  expect search.tried.map(trial => trial.tilt) == original.search.tried.map(trial => trial.tilt)
 }
 
 test "a neighbor is noticed where it stands above the rim, and gum below it isn't" {
