@@ -1,6 +1,6 @@
 // A run of a mesh's triangles, laid out for SIMD.
 import vectors { vec3 }
-import ./mesh { Point, Triangle }
+import ./mesh { Point, Triangle, load_point }
 
 pub const lanes = 16
 
@@ -59,13 +59,64 @@ inline fn Bundle.put(edit self, k: Lane, triangle: Triangle) {
   (@rows[6][k], @rows[7][k], @rows[8][k]) = (triangle.c.x, triangle.c.y, triangle.c.z)
 }
 
+// Returns the rows as columns. Each round zips the first half of the rows with the second.
+pub inline fn transposed<T: Plain>(rows: [[T; lanes]; lanes]) -> [[T; lanes]; lanes] {
+  zipped(zipped(zipped(zipped(rows))))
+}
+
+inline fn zipped<T: Plain>(rows: [[T; lanes]; lanes]) -> [[T; lanes]; lanes] {
+  var out = rows
+  for r in 0..lanes {
+    for k in 0..lanes {
+      from = r % 2 * 8 + k / 2
+      out[r][k] = if k % 2 == 0 { rows[r / 2][from] } else { rows[r / 2 + 8][from] }
+    }
+  }
+
+  out
+}
+
+fn empty_bundles(triangles: Size) -> List<Bundle> {
+  List.filled(triangles.ceil_div(lanes), Bundle { rows: [[F32(0); lanes]; 9] })
+}
+
 pub inline fn Batch.filled_by(size: Size, triangle_at: fn(Size) -> Triangle) -> Batch {
-  var bundles = List.filled(size.ceil_div(lanes), Bundle { rows: [[F32(0); lanes]; 9] })
-  for b, edit bundle in bundles {
-    for k in 0..min(lanes, size - b * lanes) { bundle.put(k, triangle_at(b * lanes + k)) }
+  var bundles = empty_bundles(size)
+  for i in 0..size { bundles[i / lanes].put(i % lanes, triangle_at(i)) }
+  Batch { bundles, size }
+}
+
+// Takes a triangle from each record, which has its corners as nine little-endian floats at
+// `offset`.
+pub fn Batch.of_records(records: [u8], record_size: Size, offset: Size) -> Batch {
+  require record_size <= 4 * lanes
+
+  size = records.size / record_size
+  var bundles = empty_bundles(size)
+
+  // A whole row is loaded for each triangle, which those at the very end have no room for.
+  whole = max(records.size - offset - 4 * lanes + record_size, 0) / record_size / lanes
+  load_bundles(edit bundles[..whole], records, record_size, offset)
+  for i in whole * lanes..size {
+    corners = records[i * record_size + offset..]
+    (a, b, c) = (load_point(corners, 0), load_point(corners, 12), load_point(corners, 24))
+    bundles[i / lanes].put(i % lanes, Triangle { a, b, c })
   }
 
   Batch { bundles, size }
+}
+
+simd fn load_bundles(edit bundles: [Bundle], records: [u8], record_size: Size, offset: Size) {
+  for b, edit bundle in bundles {
+    var triangles = [[F32(0); lanes]; lanes]
+    for t in 0..lanes {
+      row = records[(b * lanes + t) * record_size + offset..][..4 * lanes]
+      for k in 0..lanes { triangles[t][k] = F32.from_bits(row.load_le32(4 * k)) }
+    }
+
+    columns = transposed(triangles)
+    for r in 0..9 { bundle.rows[r] = columns[r] }
+  }
 }
 
 pub fn Batch.of(triangles: [Triangle]) -> Batch {
@@ -88,10 +139,11 @@ pub simd fn Batch.is_finite(self) -> Bool {
   zeros.all(zero => zero == 0.0)
 }
 
+// Returns a bit for each lane that comes before lane `end`, which may be out of range.
+pub inline fn lanes_before(end: Int) -> u16 { u16((1 << end.clamp(0, lanes)) - 1) }
+
 // Returns a bit for each lane of a bundle that holds one of the batch's triangles.
-pub inline fn Batch.used_lanes(self, bundle: Size) -> u16 {
-  u16((1 << (@size - bundle * lanes).clamp(0, lanes)) - 1)
-}
+pub inline fn Batch.used_lanes(self, bundle: Size) -> u16 { lanes_before(@size - bundle * lanes) }
 
 test "a batch holds its triangles in order" (triangles: List<Triangle>) {
   finite = triangles.filter(each => each.corners().all(corner => corner.is_finite()))

@@ -17,7 +17,7 @@ pub table Class | label: Str        | color: Str | rgb: [u8; 3] {
   below_rim     | "Below the rim"   | "gray"     | [130, 130, 130]
 }
 
-pub inline fn class_of_lean(lean: F64, max_taper: MaxTaper) -> Class {
+pub fn class_of_lean(lean: F64, max_taper: MaxTaper) -> Class {
   // Every lean is in exactly one of these ranges.
   claim if not lean.is_nan() {
     (result == :overhang) == (lean < -0.01)
@@ -35,13 +35,31 @@ pub inline fn class_of_lean(lean: F64, max_taper: MaxTaper) -> Class {
   if lean >= -parallel_tolerance { :good_wall } else { :overhang }
 }
 
-pub inline fn class_of(is_below_rim: Bool, area: F64, lean: F64, max_taper: MaxTaper) -> Class {
-  // Only a triangle that's below the rim, or has no area, is left unjudged.
-  claim (result == :below_rim) == is_below_rim
-  claim if not is_below_rim and area > 0.0 { result == class_of_lean(lean, max_taper) }
+// A class's position in `Class.all`. Choosing among numbers vectorizes, and among cases doesn't.
+pub type Position = u32
 
-  judged = class_of_lean(lean, max_taper)
-  if is_below_rim { :below_rim } else if area > 0.0 { judged } else { :no_area }
+pub inline fn position_of(
+  is_below_rim: Bool,
+  area: F64,
+  lean: F64,
+  max_taper: MaxTaper,
+) -> Position {
+  // Only a triangle that's below the rim, or has no area, is left unjudged.
+  claim (Int(result) == Int(Class.below_rim)) == is_below_rim
+  claim if not is_below_rim {
+    Int(result) == Int(if area > 0.0 { class_of_lean(lean, max_taper) } else { Class.no_area })
+  }
+
+  steep = if lean >= -parallel_tolerance {
+    u32(Int(Class.good_wall))
+  } else {
+    u32(Int(Class.overhang))
+  }
+
+  wall = if lean > max_taper { u32(Int(Class.tapered_wall)) } else { steep }
+  judged = if lean > steepest_top { u32(Int(Class.top)) } else { wall }
+  above = if area > 0.0 { judged } else { u32(Int(Class.no_area)) }
+  if is_below_rim { u32(Int(Class.below_rim)) } else { above }
 }
 
 expect class_of_lean(-0.011, 10.0) == :overhang

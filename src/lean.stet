@@ -247,7 +247,6 @@ pub fn Surface.within(self, cap: Cap, known_lean: F64) -> Surface {
   runs = @strips.chunks(max(@strips.size / 8, 1)).list()
   strips = parallel.map(runs, run => {
     var packer = Packer {}
-    packer.blocks.reserve(run.sum(blocks => blocks.size))
     for blocks in run { packer.add(blocks, cap.center.to_f32(), cutoff) }
     take packer.blocks
   })

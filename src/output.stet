@@ -1,4 +1,6 @@
 // What a survey gives the designer: a colored model, and a few lines of text.
+import arrays
+import masks
 import ./batch { Batch, batch_size, lanes }
 import ./classes { Class }
 import ./mesh { Vector }
@@ -9,7 +11,7 @@ const triangle_size = 3 * vertex_size
 const face_size = 13
 
 // Whole bundles are written, so a piece of the model has this much room to spill over at each end.
-const spill = (lanes + 1) * triangle_size
+const spill = (lanes + 2) * triangle_size
 
 // How many triangles each class has, and their area.
 pub type Totals {
@@ -150,30 +152,64 @@ pub fn Model.piece<E>(
   Piece { buffer, totals }
 }
 
-fn Totals.add(edit self, verdicts: [Verdicts], from: Size, to: Size) {
-  for i in from..to {
-    class = Int(verdicts[i / lanes].class[i % lanes])
-    @counts[class] += 1
-    @areas[class] += verdicts[i / lanes].area[i % lanes]
+// Adds the triangles from `from` up to `to`.
+simd fn Totals.add(edit self, verdicts: [Verdicts], from: Size, to: Size) {
+  for class in 0..Class.all.size {
+    var areas = [0.0; lanes], count = 0
+    for b, bundle in verdicts {
+      found = masks.bitmask_x16(k => bundle.class[k] == u32(class))
+        & batch.lanes_before(to - b * lanes)
+        & ~batch.lanes_before(from - b * lanes)
+      for k in 0..lanes {
+        areas[k] += if (found >> k) & 1 == 1 { bundle.area[k] } else { 0.0 }
+      }
+
+      count += found.count_ones()
+    }
+
+    @counts[class] += count
+    for area in areas { @areas[class] += area }
   }
 }
 
-const colors = Class.all.map(class => concat([class.rgb, [0]]).load_le32(0))
+const colors: [u32; 8] = arrays.filled_by(i => if Class.all.get(i) is some(class) {
+  concat([class.rgb, [0]]).load_le32(0)
+} else {
+  0
+})
 
-// Each color is stored with a fourth byte, which whatever comes next overwrites.
-fn put_vertices(edit out: [u8], triangles: Batch, verdicts: [Verdicts]) {
+// Each triangle is stored as a whole row, and whatever comes next overwrites the end of that.
+simd fn put_vertices(edit out: [u8], triangles: Batch, verdicts: [Verdicts]) {
   for b, bundle in triangles.bundles {
-    edit room = out[b * lanes * triangle_size..][..lanes * triangle_size + 1]
+    // A triangle's 45 bytes are its first 12 words. Each color moves what follows it back a byte.
+    var words = [[u32(0); lanes]; lanes]
     for k in 0..lanes {
-      color = colors[Int(verdicts[b].class[k])]
+      color = colors[verdicts[b].class[k] % 8]
       for corner in 0..3 {
-        at = k * triangle_size + corner * vertex_size
         for axis in 0..3 {
-          room.store_le32(at + 4 * axis, bundle.rows[3 * corner + axis][k].bits())
+          words[4 * corner + axis][k] = bundle.rows[3 * corner + axis][k].bits()
         }
 
-        room.store_le32(at + 12, color)
+        words[4 * corner + 3][k] = color
       }
+    }
+
+    var packed = copy words
+    for k in 0..lanes {
+      packed[3][k] = words[3][k] | (words[4][k] <<% 24)
+      for w in 4..7 { packed[w][k] = (words[w][k] >> 8) | (words[w + 1][k] <<% 24) }
+      packed[7][k] = (words[7][k] >> 8) | (words[8][k] <<% 16)
+      for w in 8..11 {
+        packed[w][k] = (words[w][k] >> 16) | (words[w + 1][k] <<% 16)
+      }
+
+      packed[11][k] = words[11][k] >> 16
+    }
+
+    rows = batch.transposed(packed)
+    edit room = out[b * lanes * triangle_size..][..(lanes - 1) * triangle_size + 4 * lanes]
+    for t in 0..lanes {
+      for k in 0..lanes { room.store_le32(t * triangle_size + 4 * k, rows[t][k]) }
     }
   }
 }

@@ -42,11 +42,7 @@ fn read_records(records: [u8]) -> List<Triangle> {
 
 // Returns none if a corner isn't finite.
 pub fn batch_of(records: [u8]) -> Batch? {
-  triangles = Batch.filled_by(records.size / record_size, i => {
-    record = records[i * record_size..][..record_size]
-    Triangle { a: load_point(record, 12), b: load_point(record, 24), c: load_point(record, 36) }
-  })
-
+  triangles = Batch.of_records(records, record_size, offset: 12)
   if triangles.is_finite() { triangles } else { none }
 }
 

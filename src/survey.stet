@@ -4,7 +4,7 @@
 // of it can be measured on different cores.
 import masks
 import ./batch { Batch, Marks, batch_size, lanes }
-import ./classes { Class, MaxTaper, class_of }
+import ./classes { MaxTaper, Position, position_of }
 import ./lean { Strip, Surface }
 import ./rim { Rim }
 import ./search { Cone, Search, find_direction }
@@ -117,7 +117,7 @@ pub fn Survey.new(plan: Plan, take patches: List<Patch>, max_taper: MaxTaper) ->
 }
 
 // The class and the area of each triangle of a bundle.
-pub data Verdicts { class: [Class; lanes], area: [F64; lanes] }
+pub data Verdicts { class: [Position; lanes], area: [F64; lanes] }
 
 // `first` is where the batch starts in the mesh.
 pub simd fn Survey.judge(self, first: Size, triangles: Batch) -> List<Verdicts> {
@@ -132,10 +132,10 @@ pub simd fn Survey.judge(self, first: Size, triangles: Batch) -> List<Verdicts> 
   for b, bundle in triangles.bundles {
     below = @below.bits[first / lanes + b]
     measures = lean.measure(bundle, direction)
-    var class = [Class.no_area; lanes]
+    var class = [Position(0); lanes]
     for k in 0..lanes {
       class[k] =
-        class_of((below >> k) & 1 == 1, measures.area[k], F64(measures.lean[k]), @max_taper)
+        position_of((below >> k) & 1 == 1, measures.area[k], F64(measures.lean[k]), @max_taper)
     }
 
     verdicts.push(Verdicts { class, area: measures.area })

@@ -33,7 +33,7 @@ test "each triangle gets the class that its plain lean calls for" {
 
   survey = survey_of(triangles)
   found = whole.classes(survey, triangles)
-  expect Class.all.all(class => found.has(class))
+  expect classes.Class.all.all(class => found.has(class))
   expect found.count(class => class == :no_area) == 3
   for i, class in found {
     angle = plain.lean(triangles[i], survey.search.direction())

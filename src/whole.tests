@@ -34,7 +34,8 @@ pub fn surveyed(triangles: [Triangle], rim: Rim, cone: Cone, patch_size: Size = 
 }
 
 pub fn classes(survey: Survey, triangles: [Triangle]) -> List<Class> {
-  var all = survey.judge(0, Batch.of(triangles)).flat_map(verdicts => copy verdicts.class[..])
+  var all = survey.judge(0, Batch.of(triangles))
+    .flat_map(verdicts => verdicts.class.map(position => Class.all[position]))
   all.truncate(triangles.size)
   all
 }
