@@ -404,7 +404,7 @@ simd fn rough_rows(
 
 simd fn rough_measures(blocks: [Block], groups: [[Vec3<F32>; rough_group]]) -> List<Rough> {
   var roughs = List.filled(groups.size * rough_group, Rough {})
-  var areas = [[F32(0); lanes]; rough_run]
+  var areas = List.filled(rough_run, [F32(0); lanes])
   for run in blocks.chunks(rough_run) {
     round_areas(run, edit areas)
     for g, group in groups {

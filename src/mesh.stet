@@ -29,6 +29,10 @@ pub fn put_point(edit bytes: List<u8>, point: Point) {
   for coordinate in [point.x, point.y, point.z] { bytes.put_le32(coordinate.bits()) }
 }
 
+pub inline fn point_at(numbers: [F32], at: Size) -> Point {
+  vec3(numbers[at], numbers[at + 1], numbers[at + 2])
+}
+
 pub inline fn load_point(bytes: [u8], at: Size) -> Point {
   vec3(
     F32.from_bits(bytes.load_le32(at)),

@@ -112,16 +112,7 @@ fn open_text_stl(source: Source, stride: Size) -> Mesh {
   excerpts = cores.map(starts_by(stride, source.stat.size), start => {
     end = min(start + stride, source.stat.size)
     text = source.read_lines(start, end)
-    from = if start == 0 {
-      stl.first_facet(text) else fail NeedsPlainReader {}
-    } else {
-      stl.next_facet(text, end - start) else return none
-    }
-
-    excerpt = stl.scan(text, from, end - start) else fail NeedsPlainReader {}
-
-    // The copy has no room to spare.
-    some(stl.Excerpt { ..excerpt, triangles: copy excerpt.triangles[..] })
+    stl.scan(text, end - start, is_first: start == 0) catch _ { fail NeedsPlainReader {} }
   })
 
   // Each share has to go on exactly where the last one stopped.

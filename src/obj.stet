@@ -2,7 +2,7 @@
 import ./faces { Builder }
 import ./mesh { Point, Triangle }
 import ./reading { Error, Problem }
-import ./scanning { Cursor }
+import ./scanning { Words }
 import ./indexed { Face }
 
 // A corner is written as 7, 7/2, 7//3 or 7/2/3. It counts from 1, or back from -1.
@@ -29,48 +29,56 @@ pub fn read(text: [u8]) -> List<Triangle> {
 
 // The vertices and triangles of some lines of a file.
 pub data Excerpt {
-  points: List<Point> = [],
-  faces: List<Face> = [],
-  needs: Int = 0,  // how many vertices have to come before these lines
+  points: List<Point>,
+  faces: List<Face>,
+  needs: Int,  // how many vertices have to come before these lines
 }
 
-// Returns the corner's number, or 0 unless it's up to 8 digits.
-inline fn take_corner(edit cursor: Cursor) -> u32 {
-  cursor.skip_blanks()
-  (number, _) = cursor.take_digits()
-  if cursor.byte() == '/' {
-    while cursor.byte() > '#' { cursor.at += 1 }
+// Returns the corner's number, or 0 unless it's up to 8 digits and no comment follows it.
+inline fn take_corner(edit words: Words) -> u32 {
+  (number, size) = words.leading_digits()
+  if size == 0 { return 0 }
+  var end = size
+  if words.byte(end) == '/' {
+    while words.byte(end) > '#' { end += 1 }
   }
 
-  if cursor.is_at_space() { u32(number) } else { 0 }
+  is_whole_word = words.byte(end).is_space()
+  words.skip()
+  if is_whole_word { number } else { 0 }
 }
 
 // Reads the lines that begin from `start` up to `end`. Returns none unless they're valid, and each
 // face is a triangle that counts its vertices from the first.
-pub simd fn scan(text: [u8], start: Size, end: Size) -> Excerpt? {
-  var excerpt = Excerpt {}, cursor = Cursor(text, start)
-  while cursor.at < end {
-    cursor.skip_blanks()
-    kind = cursor.byte()
-    if (kind == 'v' or kind == 'f')
-        and (text[cursor.at + 1].is_space() or text[cursor.at + 1] == '#') {
-      cursor.at += 1
+pub fn scan(text: [u8], start: Size, end: Size) -> Excerpt? {
+  var words = Words(text, start), line = start
+  var coordinates = List<u32>(), found = List<Face>(), needs = 0
+  coordinates.reserve(text.size / 8)
+  found.reserve(text.size / 12)
+  while line < end and not words.is_at_end() {
+    kind = words.byte(0)
+    if (kind == 'v' or kind == 'f') and (words.byte(1).is_space() or words.byte(1) == '#') {
+      if words.byte(1) == '#' { return none }
+      words.skip()
       if kind == 'v' {
-        point = cursor.take_point()
-        if not point.is_finite() { return none }
-        excerpt.points.push(point)
+        if not words.take_three(edit coordinates) { return none }
       } else {
-        (a, b, c) = (take_corner(edit cursor), take_corner(edit cursor), take_corner(edit cursor))
-        cursor.skip_blanks()
-        if min(a, min(b, c)) == 0 or cursor.byte() != '\n' { return none }
-        excerpt.needs = max(excerpt.needs, Int(max(a, max(b, c))) - excerpt.points.size)
-        excerpt.faces.push([a - 1, b - 1, c - 1])
+        (a, b, c) = (take_corner(edit words), take_corner(edit words), take_corner(edit words))
+        if min(a, min(b, c)) == 0 or not words.is_at_newline() { return none }
+        needs = max(needs, Int(max(a, max(b, c))) - coordinates.size / 3)
+        found.push([a - 1, b - 1, c - 1])
       }
     }
 
-    cursor.skip_line()
-    cursor.at += 1
+    words.skip_line()
+    line = words.offset() + 1
+    words.skip()
   }
 
-  excerpt
+  numbers = try scanning.numbers_at(text, coordinates)
+  Excerpt {
+    points: List.filled_by(numbers.size / 3, i => mesh.point_at(numbers, 3 * i)),
+    faces: List.filled_by(found.size, i => found[i]),  // This has no room to spare.
+    needs,
+  }
 }

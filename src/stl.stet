@@ -3,7 +3,7 @@
 import ./batch { Batch }
 import ./mesh { Point, Triangle, load_point }
 import ./reading { Error, Problem }
-import ./scanning { Cursor }
+import ./scanning { Words }
 
 const title_size = 80
 pub const header_size = title_size + 4
@@ -76,70 +76,69 @@ fn read_text(text: [u8]) -> List<Triangle> {
 
 // Some triangles of a text file. The offsets let a reader check that none were passed over.
 pub data Excerpt {
-  triangles: List<Triangle> = [],
+  triangles: List<Triangle>,
   from: Size,
-  to: Size = 0,           // where the next triangle begins, or else the text ends
-  is_last: Bool = false,  // whether the text ended after a whole solid
+  to: Size,       // where the next triangle begins, or else the text ends
+  is_last: Bool,  // whether the text ended after a whole solid
 }
 
-// Passes over the next line that isn't blank, if it begins with the keyword.
-inline fn take_line(edit cursor: Cursor, keyword: Str) -> Bool {
-  cursor.skip_spaces()
-  if not cursor.take_keyword(keyword) { return false }
-  cursor.skip_line()
+// Passes over the line and any blank ones after it, if it begins with the keyword.
+inline fn take_line(edit words: Words, keyword: Str) -> Bool {
+  if not words.is_at(keyword) { return false }
+  words.skip_line()
+  words.skip_newlines()
   true
 }
 
-// Reads a triangle from after its first line.
-inline fn take_triangle(edit cursor: Cursor) -> Triangle? {
-  if not take_line(edit cursor, "outer") { return none }
-  var corners = [Point.zero(); 3]
-  for edit corner in corners {
-    cursor.skip_spaces()
-    if not cursor.take_keyword("vertex") { return none }
-    corner = cursor.take_point()
-    cursor.skip_blanks()
-    if not corner.is_finite() or cursor.byte() != '\n' { return none }
+// Passes over a triangle from its second line, and notes where its coordinates are.
+inline fn take_triangle(edit words: Words, edit coordinates: List<u32>) -> Bool {
+  if not take_line(edit words, "outer") { return false }
+  for _ in 0..3 {
+    if not words.is_at("vertex") { return false }
+    words.skip()
+    if not (words.take_three(edit coordinates) and words.is_at_newline()) { return false }
+    words.skip_newlines()
   }
 
-  if not (take_line(edit cursor, "endloop") and take_line(edit cursor, "endfacet")) { return none }
-  Triangle { a: corners[0], b: corners[1], c: corners[2] }
+  take_line(edit words, "endloop") and take_line(edit words, "endfacet")
 }
 
-// Returns where the first triangle begins, in a file's first share, if the file is text.
-pub fn first_facet(text: [u8]) -> Size? {
-  var cursor = Cursor(text, reading.text_start(text))
-  if not is_titled_solid(text) or not take_line(edit cursor, "solid") { return none }
-  cursor.skip_spaces()
-  cursor.at
-}
-
-// Returns where a triangle seems to begin, after the text's first byte and by `end`.
-pub fn next_facet(text: [u8], end: Size) -> Size? {
-  for at in 1..=end {
-    var cursor = Cursor(text, at)
-    if text[at - 1].is_space() and cursor.take_keyword("facet") { return at }
-  }
-
-  none
-}
-
-// Reads the triangles that begin from `from` to `end`. Returns none unless they're valid.
-pub simd fn scan(text: [u8], from: Size, end: Size) -> Excerpt? {
-  var excerpt = Excerpt { from }, cursor = Cursor(text, from)
-  loop {
-    excerpt.to = cursor.at
-    if take_line(edit cursor, "facet") {
-      if excerpt.to > end { return excerpt }
-      excerpt.triangles.push(try take_triangle(edit cursor))
-    } else if not take_line(edit cursor, "endsolid") {
-      return none
-    } else if not take_line(edit cursor, "solid") {
-      return Excerpt { ..excerpt, to: cursor.at, is_last: true }
+// Reads the triangles that begin by `end`, in a share of a text file. Unless it's the first share,
+// that starts at the first one after its first byte, and there may be none.
+pub fn scan(text: [u8], end: Size, is_first: Bool) -> Excerpt? {
+  var words = Words(text, if is_first { reading.text_start(text) } else { 0 })
+  if is_first {
+    words.skip_newlines()
+    if not (is_titled_solid(text) and take_line(edit words, "solid")) { fail Problem.bad_stl_line }
+  } else {
+    while words.offset() == 0 or not words.is_at("facet") {
+      if words.is_at_end() { return none }
+      words.skip()
     }
 
-    cursor.skip_spaces()
+    if words.offset() > end { return none }
   }
+
+  from = words.offset()
+  var coordinates = List<u32>(), is_last = false
+  coordinates.reserve(text.size / 16)
+  while not is_last and not (words.offset() > end and words.is_at("facet")) {
+    if take_line(edit words, "facet") {
+      if not take_triangle(edit words, edit coordinates) { fail Problem.bad_stl_line }
+    } else {
+      if not take_line(edit words, "endsolid") { fail Problem.bad_stl_line }
+      is_last = not take_line(edit words, "solid")
+    }
+  }
+
+  numbers = scanning.numbers_at(text, coordinates) else fail Problem.bad_point
+  triangles = List.filled_by(numbers.size / 9, i => Triangle {
+    a: mesh.point_at(numbers, 9 * i),
+    b: mesh.point_at(numbers, 9 * i + 3),
+    c: mesh.point_at(numbers, 9 * i + 6),
+  })
+
+  Excerpt { triangles, from, to: words.offset(), is_last }
 }
 
 pub fn write(triangles: [Triangle]) -> List<u8> {
