@@ -36,7 +36,7 @@ pub fn class_of_lean(lean: F64, max_taper: MaxTaper) -> Class {
 }
 
 // A class's position in `Class.all`. Choosing among numbers vectorizes, and among cases doesn't.
-pub type Position = u32
+pub type Position = u32 where it < 6
 
 pub inline fn position_of(
   is_below_rim: Bool,

@@ -1,4 +1,5 @@
-// The command line and the files. Everything else is computed without them.
+// The command line, and the steps of each command. Only this module, mesh_file and saving use
+// files.
 import cli
 import cores
 import io
@@ -76,25 +77,23 @@ fn read_rim(file: cli.File, tooth_axis: Axis) -> Rim {
   Rim(points, tooth_axis.unit) catch problem { fail bad_file(file, problem.message) }
 }
 
-fn find(mesh_source: cli.File, rim_source: cli.File, options: Find) {
-  margin = read_rim(rim_source, options.axis)
+// The files that `find` reads.
+data Inputs { mesh: cli.File, rim: cli.File }
+
+fn find(inputs: Inputs, options: Find) {
+  margin = read_rim(inputs.rim, options.axis)
   {
-    opened = mesh_file.open(mesh_source.path(), mesh_source.text())
-    return find_in(opened, margin, mesh_source, rim_source, options)
+    return find_in(mesh_file.open(inputs.mesh.path(), inputs.mesh.text()), margin, inputs, options)
   } catch NeedsPlainReader(_) {}
 
-  find_in(
-    Mesh.of(read_mesh(mesh_source)),
-    margin,
-    mesh_source,
-    rim_source,
-    options,
-  ) catch NeedsPlainReader(_) {
+  // Nothing has been saved or printed yet, so it's safe to start again.
+  listed = Mesh.of(read_mesh(inputs.mesh))
+  find_in(listed, margin, inputs, options) catch NeedsPlainReader(_) {
     panic("a list of triangles needs no reader")
   }
 }
 
-fn find_in(tooth: Mesh, margin: Rim, mesh_source: cli.File, rim_source: cli.File, options: Find) {
+fn find_in(tooth: Mesh, margin: Rim, inputs: Inputs, options: Find) {
   cone = Cone { axis: options.axis.unit, max_tilt: options.max_tilt }
   plan = Plan(margin, cone, tooth.size, (first, size) => tooth.batch(first, size))
   patches = cores.map(plan.patch_starts(), start => {
@@ -102,12 +101,12 @@ fn find_in(tooth: Mesh, margin: Rim, mesh_source: cli.File, rim_source: cli.File
   })
 
   out = options.out.path()
-  if io.is_same_file(out, mesh_source.path()) or io.is_same_file(out, rim_source.path()) {
+  if io.is_same_file(out, inputs.mesh.path()) or io.is_same_file(out, inputs.rim.path()) {
     fail BadInput { message: "--out is one of the inputs" }
   }
 
   surveyed = Survey(plan, patches, options.max_taper) catch problem {
-    fail bad_file(mesh_source, problem.message)
+    fail bad_file(inputs.mesh, problem.message)
   }
 
   model = output.Model(surveyed)
@@ -136,7 +135,8 @@ fn main() -> u8 {
   command = cli.read<Command>("crownseat") catch e { return cli.report(e) }
   {
     match command {
-      :find(mesh_source, rim_source, options) => find(mesh_source, rim_source, options)
+      :find(mesh_source, rim_source, options) =>
+        find(Inputs { mesh: mesh_source, rim: rim_source }, options)
       :sample(options) => write_sample(options)
     }
   } catch e {

@@ -1,5 +1,4 @@
 // What a survey gives the designer: a colored model, and a few lines of text.
-import arrays
 import masks
 import ./batch { Batch, batch_size, lanes }
 import ./classes { Class }
@@ -172,11 +171,14 @@ simd fn Totals.add(edit self, verdicts: [Verdicts], from: Size, to: Size) {
   }
 }
 
-const colors: [u32; 8] = arrays.filled_by(i => if Class.all.get(i) is some(class) {
-  concat([class.rgb, [0]]).load_le32(0)
-} else {
-  0
-})
+// Each class's color as a word. The table has the size of a vector, so that a shuffle can read it.
+const colors = color_words()
+
+fn color_words() -> [u32; 8] {
+  var words = [u32(0); 8]
+  for i, class in Class.all { words[i] = concat([class.rgb, [0]]).load_le32(0) }
+  words
+}
 
 // Each triangle is stored as a whole row, and whatever comes next overwrites the end of that.
 simd fn put_vertices(edit out: [u8], triangles: Batch, verdicts: [Verdicts]) {
@@ -184,7 +186,7 @@ simd fn put_vertices(edit out: [u8], triangles: Batch, verdicts: [Verdicts]) {
     // A triangle's 45 bytes are its first 12 words. Each color moves what follows it back a byte.
     var words = [[u32(0); lanes]; lanes]
     for k in 0..lanes {
-      color = colors[verdicts[b].class[k] % 8]
+      color = colors[verdicts[b].class[k]]
       for corner in 0..3 {
         for axis in 0..3 {
           words[4 * corner + axis][k] = bundle.rows[3 * corner + axis][k].bits()

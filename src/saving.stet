@@ -11,6 +11,9 @@ import ./output { Piece, Totals }
 // The system copies a piece fastest if it starts at a multiple of a large power of two.
 const usual_piece_size = 1 << 18
 
+// These give a new file the permissions that `io.save` would.
+const usual_options = SaveOptions { mode: 0o666 }
+
 // `make(start, end)` returns those bytes of the file.
 pub fn save<E: Copy>(
   path: Path,
@@ -19,13 +22,10 @@ pub fn save<E: Copy>(
   make: concurrent fn(Size, Size) -> Piece fails E | io.Error,
 ) -> Totals {
   starts = List.filled_by(size.ceil_div(piece_size), i => i * piece_size)
+  var parts = List<Totals>(), has_begun = false
   if place_of_plain_file(path) is some((folder, name)) {
-    var parts: List<Totals>? = none, has_begun = false
-    _ = file_changes.with_uncommitted_file_in(
-      folder,
-      name,
-      SaveOptions { mode: 0o666 },
-      pending => {
+    {
+      file_changes.with_uncommitted_file_in(folder, name, usual_options, pending => {
         has_begun = true
         file = pending.file
 
@@ -38,24 +38,22 @@ pub fn save<E: Copy>(
         })
 
         pending.commit()
-      },
-    ) catch io.Error(failure) {
+      })
+
+      return Totals.sum(parts)
+    } catch io.Error(failure) {
       if has_begun { fail io.error(path, failure.reason) }
     }
-
-    if parts is some(all) { return Totals.sum(all) }
   }
 
   // This knows about links and devices, and explains why a file can't be made.
-  var parts = List<Totals>()
-  io.save_with(
-    path,
-    add => for start in starts {
+  io.save_with(path, add => {
+    for start in starts {
       piece = make(start, min(start + piece_size, size))
       add(piece.bytes())
       parts.push(piece.totals)
-    },
-  )
+    }
+  })
 
   Totals.sum(parts)
 }

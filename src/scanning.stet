@@ -15,6 +15,8 @@ pub type Words { text: [u8], starts: List<u32>, at: Size, end: Size }
 
 // Returns where each word starts, up to and including the padding's first newline.
 simd fn word_starts(text: [u8], from: Size) -> List<u32> {
+  require text.size <= u32.max_value()
+
   var starts = List.filled(text.size / 4, u32(0)), count: Size = 0, follows_space: u64 = 1
   for first in from..=text.size - padding by 64 {
     bytes = text[first..][..64]
@@ -33,7 +35,7 @@ simd fn word_starts(text: [u8], from: Size) -> List<u32> {
     loop {
       edit room = starts[to..][..12]
       for k in 0..12 {
-        room[k] = u32(first) +% u32(left.trailing_zeros())
+        room[k] = u32(first + left.trailing_zeros())
         left &= left -% 1
       }
 
@@ -168,8 +170,8 @@ simd fn read_usual_numbers(text: [u8], starts: [u32], edit numbers: [F32]) {
         digit[k] = (four & 255) -% 48
         is_digit[k] = if digit[k] < 10 { live[k] } else { 0 }
         is_point = if four & 255 == 46 { live[k] & ~has_point[k] } else { 0 }
-        count[k] +%= is_digit[k]
-        places[k] +%= is_digit[k] & has_point[k]
+        count[k] += is_digit[k]
+        places[k] += is_digit[k] & has_point[k]
         has_point[k] |= is_point
         live[k] = is_digit[k] | is_point
       }
@@ -184,7 +186,7 @@ simd fn read_usual_numbers(text: [u8], starts: [u32], edit numbers: [F32]) {
     var power = [i32(0); lanes], is_usual = [u32(0); lanes]
     for k in 0..lanes {
       (exponent, is_whole_word) = exponent_of(tail[k], beyond[k])
-      power[k] = exponent -% i32.wrap(places[k])
+      power[k] = exponent -% i32(places[k])
       is_in_range = (power[k] >= -max_power) & (power[k] <= max_power)
       is_usual[k] = u32(is_whole_word & is_in_range & (live[k] == 0) & (count[k] != 0))
     }
