@@ -90,7 +90,7 @@ fn screened_fits(surface: Surface, directions: [Vector], best: Fit) -> List<Fit>
 // Returns whether any of the points was better than the best so far.
 fn Search.try_all(edit self, surface: Surface, points: [Vec2<F64>]) -> Bool {
   // Every point is recorded, so `tried` can't leave out a better direction.
-  tested claim @tried.size == old @tried.size + points.size
+  claim @tried.size == old @tried.size + points.size
 
   cone = @cone
   tilts = points.map(point => cone.nearest_tilt(point))
