@@ -1,6 +1,7 @@
 # Notes
 
 ## Open questions
+- **Must every trial measure every triangle afresh?** The spec says that it "measures the lean of every triangle". Here SIMD measures every triangle above the rim against a range of directions first, and a trial passes over those that can neither overhang nor be the worst wall anywhere in that range. The sweep's trials are measured by sines, and by angles only where they might win. The same directions are tried, and the answer is that of measuring everything, to the last bit.
 - **May the mesh hold more than one tooth?** The spec says "a tooth mesh", and that every triangle that isn't below the rim gets a class. So gum or a neighboring tooth that stands higher than the rim counts as part of the tooth, and has to be trimmed off first. The command warns if it counted surface more than twice the rim's radius from the rim's middle.
 - **What is the tilt measured from, and what are the limits?** The spec gives no numbers. The tilt is measured from an axis that the designer gives, +Z by default, and may be 15° by default. A wall tapers too much above 10° by default, which is 20° between opposite walls.
 - **Does a deep overhang count for more than a shallow one?** It does here: the overhang of a direction is the sum of each overhanging triangle's angle times its area.
@@ -24,4 +25,5 @@
 - A rim is refused if it has under 3 points, encloses almost nothing for its length (as shuffled points do), or is over 60° from square to the axis.
 - A face with more than 3 corners is split into a fan. If every fan would fold over, the file is refused.
 - OBJ files and rim files without BEGIN and END record no length, so one that's cut short may pass for whole. So may a text PLY file that's cut inside its last number.
+- A binary mesh file may be read more than once. If its size or modification time changes meanwhile, `find` starts again, and reads it whole.
 - The model has the mesh's triangles in their order, each with three vertices of its own. It replaces an earlier model, but `sample` never replaces a file.

@@ -22,7 +22,7 @@ Finds a direction from which a dental crown can slide onto a prepared tooth, and
     No area          black            0        0.00
     Below the rim    gray         9,440      171.13
 
-The direction points away from the tooth, so the crown goes on against it. A triangle's *lean* is its angle to that direction: 0° for a parallel wall, and negative for an overhang. The overhang is the sum of each such angle times its triangle's area. `find` sweeps the permitted directions and then refines the best, in about a thousand trials. A million triangles take under a second.
+The direction points away from the tooth, so the crown goes on against it. A triangle's *lean* is its angle to that direction: 0° for a parallel wall, and negative for an overhang. The overhang is the sum of each such angle times its triangle's area. `find` sweeps the permitted directions and then refines the best, in about a thousand trials.
 
 ## Your own tooth
 - **The mesh** is one tooth in millimeters, as .stl, .obj or .ply, text or binary. Trim off neighbors and gum that stand above the rim.
@@ -36,14 +36,20 @@ The direction points away from the tooth, so the crown goes on against it. A tri
 
 It exits with 0 if it wrote the model, even with overhangs, with 2 for a bad option or input, and with 3 if it couldn't write.
 
+## Speed
+On four cores, a tooth of 150,000 to 500,000 triangles takes about 25 ms and 13 MB, and a third of that time is the disk's. A million triangles take about a tenth of a second. These figures are for made-up teeth: `bench/make_batch.py` writes 50 of them, and `bench/time_batch.py` times programs on them and compares their output.
+
+STL files, little-endian PLY files of triangles and OBJ files of triangles are usually read on all cores. Anything else, such as a text PLY file, a file with quads or a pipe, is read whole on one core, and takes two or three times as long.
+
 ## What's proved
 - The chosen tilt is within the permitted one. Turning that tilt into the printed vector is only tested.
-- No recorded trial has less overhang than the chosen one. That a trial's overhang is measured correctly is only tested, and so is how well refining does. A direction that wasn't tried may be better.
-- The search is given only the triangles that aren't below the rim, so the others can't affect it. Which triangles are below the rim is only tested.
-- Each triangle has exactly one class, and it's "below the rim" for just those triangles.
-- A lean gets the class of its range, and one under -0.01° is always an overhang. Pairing each triangle with its own lean is only tested.
+- No trial is recorded with less overhang than the chosen one. A trial of the sweep that clearly loses is recorded with a low estimate. That the chosen one's figure is right, and that no other's is too high, is only tested, and so is how well refining does. A direction that wasn't tried may be better.
+- A triangle is classed "below the rim" just if it was marked so. Any other that has an area gets the class of its lean's range, and a lean under -0.01° is always an overhang. Marking the triangles, and pairing each with its own mark, area and lean, is only tested.
 
 ## What's only tested
+- Nothing below the rim affects the direction, and the SIMD code finds the same triangles below it as a plain version does.
+- The model has each triangle once, in the color of one class.
 - SIMD angles agree with a plain version within 0.001°, on generated triangles and at every tenth of a degree.
-- Reading each format, refusing damaged files, and the contents of the model and the report.
+- Passing over the triangles that can't overhang or be the worst wall changes no bit of a trial's result.
+- Reading each format, where the fast readers give what the plain ones do, refusing damaged files, and the contents of the report.
 - An input is never overwritten, and a crash or a failing disk leaves the old model or the whole new one.

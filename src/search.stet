@@ -34,7 +34,7 @@ pub type Search {
   pub readonly best: Trial,
   pub readonly tried: List<Trial>,
 }
-  // The best direction is within the permitted tilt, and no trial has less overhang.
+  // The best direction is within the permitted tilt, and no trial is recorded with less overhang.
   claim 0.0 <= @best.tilt.degrees <= @cone.max_tilt
   claim every trial in @tried { @best.fit.overhang <= trial.fit.overhang }
 
