@@ -1,14 +1,17 @@
+import sim
 import vectors { vec3 }
 import ./mesh { Triangle }
 import ./plain
 import ./sample { Tooth }
+import ./search { MaxTilt }
+import ./unskipped
 import ./whole
 
 const z_axis = vec3(0.0, 0.0, 1.0)
 const tooth = Tooth { detail: 32 }
 
-fn survey_of(triangles: [Triangle], of: Tooth = tooth) -> Survey {
-  whole.surveyed(triangles, Rim(of.rim(), z_axis), Cone { axis: z_axis, max_tilt: 15.0 })
+fn survey_of(triangles: [Triangle], of: Tooth = tooth, max_tilt: MaxTilt = 15.0) -> Survey {
+  whole.surveyed(triangles, Rim(of.rim(), z_axis), Cone { axis: z_axis, max_tilt })
 }
 
 test "a well prepared tooth is seated along its own axis, though its root overhangs" {
@@ -23,6 +26,39 @@ test "a well prepared tooth is seated along its own axis, though its root overha
   below = 32 * (1 + 2 + 4 * 2)
   expect found[..below].all(class => class == :below_rim)
   expect not found[below..].has(:below_rim)
+}
+
+// A wide cone rules out no wall, whatever is known about the others, so it hides mistakes in that.
+test "in a narrow cone, the root moves nothing and the worst wall isn't ruled out" {
+  good = Tooth { lean: 1.0, is_flawed: false, detail: 32 }
+  rim = Rim(good.rim(), z_axis)
+  search = survey_of(good.triangles(), good, each(1.5, 2.0, 4.0)).search
+  leans = good.triangles()
+    .filter(triangle => not rim.is_below(triangle))
+    .map(triangle => plain.lean(triangle, search.direction()))
+  expect plain.degrees_between(search.direction(), plain.toward(1.0, 0.0)) < 0.01
+  expect leans.min_by(lean => lean) is some(least)
+    and (search.best.fit.least_lean - least).abs() <= 0.001
+}
+
+fn lifted(triangle: Triangle, height: F32) -> Triangle {
+  up = vec3(0, 0, height)
+  Triangle { a: triangle.a + up, b: triangle.b + up, c: triangle.c + up }
+}
+
+test "in any cone, a survey finds what measuring all that's above the rim does" (size: u8) {
+  above = unskipped.any_walls(1 + Int(size)).map(wall => lifted(wall, 5.0))
+  var triangles = copy above
+  for wall in unskipped.any_walls(Sim.below(200)) {
+    triangles.insert(Sim.below(triangles.size + 1), lifted(wall, -5.0))
+  }
+
+  // The rim is so wide that walls which all face down don't count as a mesh that's inside out.
+  rim = Rim([vec3(50, 0, 0), vec3(0, 50, 0), vec3(-50, -50, 0)], z_axis)
+  cone = Cone { axis: z_axis, max_tilt: sim.one_of([0.0, 0.1, 1.0, 2.0, 5.0, 15.0, 90.0]) }
+  search = whole.surveyed(triangles, rim, cone).search
+  expect search.best == find_direction(whole.surface(above), cone).best
+  expect search.best.fit == unskipped.fit(above, search.direction())
 }
 
 test "each triangle gets the class that its plain lean calls for" {
