@@ -14,6 +14,7 @@ pub data Bundle { rows: [[F32; lanes]; 9] }
 
 // The last bundle's spare lanes hold triangles with no area.
 pub type Batch { pub readonly bundles: List<Bundle>, pub readonly size: Size }
+  claim @size <= @bundles.size * lanes < @size + lanes
 
 // A yes or no for each triangle of a run, with a bit for each lane of each bundle.
 pub data Marks { bits: List<u16> = [] }
@@ -39,7 +40,17 @@ pub inline fn sum_of(row: [F32; lanes]) -> F32 {
 
 pub inline fn Marks.has(self, i: Size) -> Bool { (@bits[i / lanes] >> (i % lanes)) & 1 == 1 }
 
+// Is `has`, for any number.
+pub spec fn Marks.is_set(self, i: Int) -> Bool {
+  0 <= i < @bits.size * lanes and has_bit(@bits[i / lanes], i % lanes)
+}
+
 pub inline fn Marks.add(edit self, i: Size, is_marked: Bool) {
+  claim @bits.size == old @bits.size
+  claim every j in 0..@bits.size * lanes {
+    @is_set(j) == ((old self).is_set(j) or (j == i and is_marked))
+  }
+
   @bits[i / lanes] |= u16(is_marked) << (i % lanes)
 }
 
@@ -124,6 +135,17 @@ pub fn Batch.of(triangles: [Triangle]) -> Batch {
 }
 
 pub inline fn Batch.triangle(self, i: Size) -> Triangle { @bundles[i / lanes].triangle(i % lanes) }
+
+pub spec fn Batch.triangles(self) -> [Triangle] {
+  opaque
+
+  claim result.size == @size
+  claim every i in 0..@size {
+    identical(result[i], @bundles[i / lanes].triangle(i % lanes))
+  }
+
+  range_list(0, @size).map(i => @bundles[i / lanes].triangle(i % lanes))
+}
 
 pub simd fn Batch.is_finite(self) -> Bool {
   // Zero times anything else is NaN.
