@@ -54,6 +54,20 @@ pub inline fn Marks.add(edit self, i: Size, is_marked: Bool) {
   @bits[i / lanes] |= u16(is_marked) << (i % lanes)
 }
 
+pub fn Marks.extend(edit self, more: Marks) {
+  claim @bits.size == old @bits.size + more.bits.size
+  claim every i in 0..@bits.size * lanes {
+    @is_set(i)
+      == if i < old @bits.size * lanes {
+        (old self).is_set(i)
+      } else {
+        more.is_set(i - old @bits.size * lanes)
+      }
+  }
+
+  @bits.extend(more.bits)
+}
+
 pub inline fn Bundle.corner(self, corner: Int, k: Lane) -> Point {
   require 0 <= corner < 3
 

@@ -9,8 +9,8 @@ import masks
 import math { pi }
 import parallel
 import vectors { Vec3 }
-import ./batch { Batch, Bundle, Marks, lanes, least_of, lesser, sum_of }
-import ./mesh { Vector }
+import ./batch { Batch, Bundle, Lane, Marks, lanes, least_of, lesser, sum_of }
+import ./mesh { Triangle, Vector }
 
 // A triangle is only ruled out by this much of a sine, which is several times a lean's error.
 const margin = 1e-4
@@ -39,14 +39,37 @@ pub data Fit {
   least_lean: F64,  // the lean of the worst triangle
 } where overhang >= 0.0  // This rules out a NaN, which no other Fit could beat.
 
+// What one lane of a block holds.
+data Facet { x: F32, y: F32, z: F32, area: F64 }
+
+inline fn Facet.of(triangle: Triangle) -> Facet {
+  vector = triangle.area_vector()
+  area = vector.length()
+  normal = (vector * (1.0 / area)).to_f32()
+  Facet { x: normal.x, y: normal.y, z: normal.z, area }
+}
+
+inline fn Block.facet(self, k: Lane) -> Facet {
+  Facet { x: @x[k], y: @y[k], z: @z[k], area: @area[k] }
+}
+
+// Is `Facet.of`, with its arithmetic kept out of the prover's way.
+spec fn facet_of(triangle: Triangle) -> Facet {
+  opaque
+
+  Facet.of(triangle)
+}
+
 // A triangle with no area leaves its lane empty.
 inline fn Block.of(bundle: Bundle) -> Block {
+  claim every k in 0..lanes { identical(result.facet(k), facet_of(bundle.triangle(k))) }
+
   var block = empty_block
   for k in 0..lanes {
-    vector = bundle.triangle(k).area_vector()
-    area = vector.length()
-    normal = (vector * (1.0 / area)).to_f32()
-    (block.x[k], block.y[k], block.z[k], block.area[k]) = (normal.x, normal.y, normal.z, area)
+    invariant every j in 0..k { identical(block.facet(j), facet_of(bundle.triangle(j))) }
+
+    Facet { x, y, z, area } = Facet.of(bundle.triangle(k))
+    (block.x[k], block.y[k], block.z[k], block.area[k]) = (x, y, z, area)
   }
 
   block
@@ -89,10 +112,32 @@ inline fn lean_of(x: F32, y: F32, z: F32, direction: Vec3<F32>) -> F32 {
 // The lean and the area of each triangle of a bundle. One with no area has a lean of NaN.
 pub data Measures { lean: [F32; lanes], area: [F64; lanes] }
 
+pub spec fn area_of(triangle: Triangle) -> F64 { facet_of(triangle).area }
+
+pub spec fn degrees_of(triangle: Triangle, direction: Vector) -> F32 {
+  opaque
+
+  facet = facet_of(triangle)
+  lean_of(facet.x, facet.y, facet.z, direction.to_f32())
+}
+
 pub inline fn measure(bundle: Bundle, direction: Vector) -> Measures {
+  claim every k in 0..lanes { identical(result.area[k], area_of(bundle.triangle(k))) }
+  claim every k in 0..lanes {
+    identical(result.lean[k], degrees_of(bundle.triangle(k), direction))
+  }
+
   block = Block.of(bundle)
   along = direction.to_f32()
   var lean = [F32(0); lanes]
-  for k in 0..lanes { lean[k] = lean_of(block.x[k], block.y[k], block.z[k], along) }
+  for k in 0..lanes {
+    invariant every j in 0..k {
+      identical(lean[j], degrees_of(bundle.triangle(j), direction))
+    }
+
+    lean[k] = lean_of(block.x[k], block.y[k], block.z[k], along)
+    prove identical(lean[k], degrees_of(bundle.triangle(k), direction))
+  }
+
   Measures { lean, area: block.area }
 }

@@ -1,7 +1,6 @@
 // The command line, and the steps of each command. Only this module, mesh_file and saving use
 // files.
 import cli
-import cores
 import io
 import system
 import ./axis { Axis }
@@ -17,8 +16,9 @@ import ./rim_file
 import ./sample
 import ./saving
 import ./search { Cone, MaxTilt }
+import ./sieve { Sieve }
 import ./stl
-import ./survey { Plan, Survey }
+import ./survey { Survey }
 
 // Finds a direction from which a crown can slide onto a prepared tooth, and colors the overhangs.
 type Command =
@@ -95,18 +95,13 @@ fn find(inputs: Inputs, options: Find) {
 
 fn find_in(tooth: Mesh, margin: Rim, inputs: Inputs, options: Find) {
   cone = Cone { axis: options.axis.unit, max_tilt: options.max_tilt }
-  plan = Plan(margin, cone, tooth.size, (first, size) => tooth.batch(first, size))
-  patches = cores.map(plan.patch_starts(), start => {
-    plan.measure(start, (first, size) => tooth.batch(first, size))
-  })
+  surveyed = Survey(tooth, Sieve(margin), cone, options.max_taper) catch survey.Problem(problem) {
+    fail bad_file(inputs.mesh, problem.message)
+  }
 
   out = options.out.path()
   if io.is_same_file(out, inputs.mesh.path()) or io.is_same_file(out, inputs.rim.path()) {
     fail BadInput { message: "--out is one of the inputs" }
-  }
-
-  surveyed = Survey(plan, patches, options.max_taper) catch problem {
-    fail bad_file(inputs.mesh, problem.message)
   }
 
   model = output.Model(surveyed)

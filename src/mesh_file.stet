@@ -151,6 +151,16 @@ fn open_obj(source: Source, stride: Size) -> Mesh {
   Mesh { size: faces.size(), layout: :faces(faces, Vertices(pages)) }
 }
 
+// Whether every batch that has been read so far came from this list. A proof can't know that a file
+// stays as it is, so this is the condition of the claims about a whole mesh.
+pub spec fn Mesh.holds(self, triangles: [Triangle]) -> Bool {
+  triangles.size == @size
+    and every Mesh.batch(_, first, size) returned batch {
+      first + size <= triangles.size
+        and identical(batch.triangles(), triangles[first..first + size])
+    }
+}
+
 pub fn Mesh.batch(self, first: Size, size: Size) -> Batch {
   require first + size <= @size
 

@@ -1,11 +1,14 @@
 // Surveys a tooth: chooses the direction from what's above the rim, and classes every triangle.
 //
-// The mesh is never needed whole. `load(first, size)` returns a batch of its triangles, and patches
-// of it can be measured on different cores.
+// The mesh is never needed whole. It's read a batch at a time, and patches of it are measured on
+// different cores.
+import cores
 import masks
 import ./batch { Batch, Marks, batch_size, lanes }
-import ./classes { MaxTaper, Position, position_of }
+import ./classes { Class, MaxTaper, Position, class_of_lean, position_of }
 import ./lean { Strip, Surface }
+import ./mesh { Triangle }
+import ./mesh_file { Mesh }
 import ./rim { Rim }
 import ./search { Cone, Search, find_direction }
 import ./sieve { Sieve }
@@ -18,16 +21,14 @@ pub table Problem | message: Str {
 }
 
 // What's needed to measure any patch of a mesh.
-pub type Plan {
-  sieve: Sieve,
+type Plan {
+  sieve: read Sieve,
   cone: Cone,
-  mesh_size: Size,
-  patch_size: Size where it > 0 and it % lanes == 0,
   known_lean: F64 = 90.0,  // from the axis, of some triangle that's above the rim
 }
 
 // What a run of the mesh's triangles adds to a survey.
-pub type Patch { strip: Strip, below: Marks = Marks {}, covered: F64 = 0.0, stray_area: F64 = 0.0 }
+type Patch { strip: Strip, below: Marks = Marks {}, covered: F64 = 0.0, stray_area: F64 = 0.0 }
 
 pub type Survey {
   pub readonly search: Search,
@@ -37,19 +38,25 @@ pub type Survey {
   max_taper: MaxTaper,
 }
 
+// The one class of the triangle that's at `index` in the mesh.
+pub spec fn Survey.class_of(self, index: Int, triangle: Triangle) -> Class {
+  if @below.is_set(index) { return :below_rim }
+  if not (lean.area_of(triangle) > 0.0) { return :no_area }
+  class_of_lean(F64(lean.degrees_of(triangle, @search.direction())), @max_taper)
+}
+
+spec fn are_marks_of(marks: Marks, triangles: [Triangle], sieve: Sieve) -> Bool {
+  triangles.size <= marks.bits.size * lanes < triangles.size + lanes
+    and every i in 0..triangles.size { marks.is_set(i) == sieve.is_below(triangles[i]) }
+}
+
 // Looks at a few triangles first, since one steep wall rules out all that face the crown.
-pub fn Plan.new<E>(
-  take rim: Rim,
-  cone: Cone,
-  mesh_size: Size,
-  load: fn(Size, Size) -> Batch fails E,
-  patch_size: Size = 8 * batch_size,
-) -> Plan {
-  var plan = Plan { sieve: Sieve(rim), cone, mesh_size, patch_size }
+fn Plan.new(sieve: Sieve, cone: Cone, tooth: Mesh) -> Plan {
+  var plan = Plan { sieve, cone }
   var sample = Strip(cone.cap(), plan.known_lean, 0)
   for i in 0..sample_count {
-    first = mesh_size * i / sample_count
-    few = load(first, min(lanes, mesh_size - first))
+    first = tooth.size * i / sample_count
+    few = tooth.batch(first, min(lanes, tooth.size - first))
     sample.add(few, plan.sieve.below(few))
   }
 
@@ -57,20 +64,28 @@ pub fn Plan.new<E>(
   plan
 }
 
-// Returns the index of each patch's first triangle.
-pub fn Plan.patch_starts(self) -> List<Size> {
-  List.filled_by(@mesh_size.ceil_div(@patch_size), i => i * @patch_size)
-}
+fn Plan.measure(self, tooth: Mesh, span: Span) -> Patch {
+  require span.start <= span.end <= tooth.size
 
-pub fn Plan.measure<E>(self, start: Size, load: fn(Size, Size) -> Batch fails E) -> Patch {
-  end = min(start + @patch_size, @mesh_size)
-  var patch = Patch { strip: Strip(@cone.cap(), @known_lean, end - start) }
-  for first in start..end by batch_size {
-    triangles = load(first, min(batch_size, end - first))
+  claim every all: List<Triangle> {
+    if succeeds and tooth.holds(all) { @is_patch_of(result, span, all) }
+  }
+
+  Span { start, end } = span
+  var patch = Patch { strip: Strip(@cone.cap(), @known_lean, end - start) }, first = start
+  while first < end {
+    invariant start <= first <= end, first == end or (first - start) % lanes == 0
+    invariant every all: List<Triangle> {
+      if tooth.holds(all) { are_marks_of(patch.below, all[start..first], @sieve) }
+    }
+
+    size = min(batch_size, end - first)
+    triangles = tooth.batch(first, size)
     below = @sieve.below(triangles)
     patch.strip.add(triangles, below)
     patch.add_areas(triangles, below, @sieve.rim)
-    patch.below.bits.extend(below.bits)
+    patch.below.extend(below)
+    first += size
   }
 
   patch
@@ -96,13 +111,116 @@ simd fn Patch.add_areas(edit self, triangles: Batch, below: Marks, rim: Rim) {
   for part in covered { @covered += part }
 }
 
-// `patches` has one for each of the plan's starts, in order.
-pub fn Survey.new(plan: Plan, take patches: List<Patch>, max_taper: MaxTaper) -> Survey {
+pub fn Survey.new(
+  tooth: Mesh,
+  sieve: Sieve,
+  cone: Cone,
+  max_taper: MaxTaper,
+  patch_size: Size = 8 * batch_size,
+) -> Survey {
+  require patch_size > 0 and patch_size % lanes == 0
+
+  claim if succeeds {
+    result.mesh_size == tooth.size and identical(result.max_taper, max_taper)
+  }
+
+  // A triangle of the mesh is classed below the rim just if it is below the rim.
+  claim every all: List<Triangle> {
+    if succeeds and tooth.holds(all) {
+      every i in 0..all.size {
+        (result.class_of(i, all[i]) == :below_rim) == sieve.is_below(all[i])
+      }
+    }
+  }
+
+  plan = Plan(sieve, cone, tooth)
+  spans = spans_of(tooth.size, patch_size)
+  Survey.join(plan, plan.measure_all(tooth, spans), spans, tooth.size, max_taper)
+}
+
+fn Plan.measure_all(self, tooth: Mesh, spans: [Span]) -> List<Patch> {
+  claim if succeeds { result.size == spans.size }
+  claim every all: List<Triangle> {
+    if succeeds and tooth.holds(all) {
+      every i in 0..spans.size { @is_patch_of(result[i], spans[i], all) }
+    }
+  }
+
+  cores.map(spans, span => @measure(tooth, span))
+}
+
+spec fn Plan.is_patch_of(self, patch: Patch, span: Span, all: [Triangle]) -> Bool {
+  opaque
+
+  span.start <= span.end <= all.size
+    and are_marks_of(patch.below, all[span.start..span.end], @sieve)
+}
+
+data Span { start: Size, end: Size }
+
+// Whether the spans follow each other from 0 to `size`, and each starts a bundle.
+spec fn is_tiled(size: Int, spans: [Span]) -> Bool {
+  size == end_of(spans, spans.size) and every i in 0..spans.size {
+    spans[i].start == end_of(spans, i)
+      and spans[i].start % lanes == 0
+      and spans[i].start <= spans[i].end <= size
+  }
+}
+
+spec fn end_of(spans: [Span], count: Int) -> Int {
+  if 0 < count <= spans.size { spans[count - 1].end } else { 0 }
+}
+
+spec fn Plan.are_patches_of(self, patches: [Patch], spans: [Span], all: [Triangle]) -> Bool {
+  patches.size == spans.size
+    and is_tiled(all.size, spans)
+    and every i in 0..spans.size { @is_patch_of(patches[i], spans[i], all) }
+}
+
+fn spans_of(size: Size, span_size: Size) -> List<Span> {
+  proved require span_size % lanes == 0
+  claim is_tiled(size, result)
+
+  var spans = List<Span>(), start: Size = 0
+  while start < size {
+    invariant is_tiled(start, spans), start <= size, start == size or start % lanes == 0
+
+    end = min(start + span_size, size)
+    spans.push(Span { start, end })
+    start = end
+  }
+
+  spans
+}
+
+fn Survey.join(
+  plan: Plan,
+  take patches: List<Patch>,
+  spans: [Span],
+  mesh_size: Size,
+  max_taper: MaxTaper,
+) -> Survey {
+  claim if succeeds {
+    result.mesh_size == mesh_size and identical(result.max_taper, max_taper)
+  }
+
+  claim every all: List<Triangle> {
+    if succeeds and plan.are_patches_of(patches, spans, all) {
+      are_marks_of(result.below, all, plan.sieve)
+    }
+  }
+
   if patches.all(patch => patch.strip.size == 0) { fail Problem.nothing_above }
 
   var strips = List<Strip>(), below = Marks {}, covered = 0.0, stray_area = 0.0
-  for patch in take patches {
-    below.bits.extend(patch.below.bits)
+  for i, patch in take patches {
+    invariant every all: List<Triangle> {
+      if plan.are_patches_of(old patches, spans, all) {
+        are_marks_of(below, all[..end_of(spans, i)], plan.sieve)
+      }
+    }
+
+    below.extend(patch.below)
     covered += patch.covered
     stray_area += patch.stray_area
     strips.push(take patch.strip)
@@ -113,7 +231,7 @@ pub fn Survey.new(plan: Plan, take patches: List<Patch>, max_taper: MaxTaper) ->
   if covered < -plan.sieve.rim.area / 2.0 { fail Problem.inside_out }
 
   search = find_direction(Surface.join(strips), plan.cone)
-  Survey { search, mesh_size: plan.mesh_size, stray_area, below, max_taper }
+  Survey { search, mesh_size, stray_area, below, max_taper }
 }
 
 // The class and the area of each triangle of a bundle.
@@ -123,17 +241,36 @@ pub data Verdicts { class: [Position; lanes], area: [F64; lanes] }
 pub simd fn Survey.judge(self, first: Size, triangles: Batch) -> List<Verdicts> {
   require first % lanes == 0
 
-  // Each triangle has one class.
+  // Each triangle gets its one class.
   claim result.size == triangles.bundles.size
+  claim every b in 0..result.size {
+    every k in 0..lanes {
+      Int(result[b].class[k])
+        == Int(@class_of(first + b * lanes + k, triangles.bundles[b].triangle(k)))
+    }
+  }
 
   direction = @search.direction()
   var verdicts = List<Verdicts>()
   verdicts.reserve(triangles.bundles.size)
   for b, bundle in triangles.bundles {
+    invariant verdicts.size == b
+    invariant every done in 0..b {
+      every k in 0..lanes {
+        Int(verdicts[done].class[k])
+          == Int(@class_of(first + done * lanes + k, triangles.bundles[done].triangle(k)))
+      }
+    }
+
     below = @below.bits[first / lanes + b]
     measures = lean.measure(bundle, direction)
     var class = [Position(0); lanes]
     for k in 0..lanes {
+      invariant every j in 0..k {
+        Int(class[j]) == Int(@class_of(first + b * lanes + j, bundle.triangle(j)))
+      }
+
+      prove @below.is_set(first + b * lanes + k) == ((below >> k) & 1 == 1)
       class[k] =
         position_of((below >> k) & 1 == 1, measures.area[k], F64(measures.lean[k]), @max_taper)
     }

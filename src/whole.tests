@@ -3,9 +3,11 @@ import ./batch { Batch, Marks, lanes }
 import ./classes { Class }
 import ./lean { Cap, Strip, Surface }
 import ./mesh { Triangle, Vector }
+import ./mesh_file { Mesh }
 import ./rim { Rim }
 import ./search { Cone }
-import ./survey { Plan, Survey }
+import ./sieve { Sieve }
+import ./survey { Survey }
 
 // Returns a surface from which nothing has been ruled out.
 pub fn surface(triangles: [Triangle]) -> Surface {
@@ -24,13 +26,7 @@ pub fn leans(triangles: [Triangle], direction: Vector) -> List<F32> {
 }
 
 pub fn surveyed(triangles: [Triangle], rim: Rim, cone: Cone, patch_size: Size = 160) -> Survey {
-  plan =
-    Plan(rim, cone, triangles.size, (at, size) => Batch.of(triangles[at..][..size]), patch_size)
-  patches = plan.patch_starts().map(start => {
-    plan.measure(start, (at, size) => Batch.of(triangles[at..][..size]))
-  })
-
-  Survey(plan, patches, 10.0)
+  Survey(Mesh.of(copy triangles), Sieve(rim), cone, 10.0, patch_size)
 }
 
 pub fn classes(survey: Survey, triangles: [Triangle]) -> List<Class> {
