@@ -3,7 +3,7 @@
 // A direction is a unit vector along which the crown comes off. A triangle's lean is its angle to
 // that direction, in degrees: 0 for a parallel wall, 90 for a surface that faces the crown, and
 // negative for an overhang.
-part narrowing, fitting, rough
+part building, narrowing, fitting, rough
 
 import masks
 import math { pi }
@@ -11,6 +11,7 @@ import parallel
 import vectors { Vec3 }
 import ./batch { Batch, Bundle, Lane, Marks, lanes, least_of, lesser, sum_of }
 import ./mesh { Triangle, Vector }
+import ./runs { Runs }
 
 // A triangle is only ruled out by this much of a sine, which is several times a lean's error.
 const margin = 1e-4
@@ -39,8 +40,12 @@ pub data Fit {
   least_lean: F64,  // the lean of the worst triangle
 } where overhang >= 0.0  // This rules out a NaN, which no other Fit could beat.
 
-// What one lane of a block holds.
-data Facet { x: F32, y: F32, z: F32, area: F64 }
+// One triangle's unit normal and area, and the lane of a block that it goes in.
+data Facet { x: F32, y: F32, z: F32, lane: u32 where it < lanes = 0, area: F64 }
+
+inline fn Facet.in_lane(self, k: Lane) -> Facet { Facet { ..self, lane: u32(k) } }
+
+inline fn Facet.sine(self, direction: Vec3<F32>) -> F32 { sine_of(@x, @y, @z, direction) }
 
 inline fn Facet.of(triangle: Triangle) -> Facet {
   vector = triangle.area_vector()
@@ -50,7 +55,12 @@ inline fn Facet.of(triangle: Triangle) -> Facet {
 }
 
 inline fn Block.facet(self, k: Lane) -> Facet {
-  Facet { x: @x[k], y: @y[k], z: @z[k], area: @area[k] }
+  Facet { x: @x[k], y: @y[k], z: @z[k], lane: u32(k), area: @area[k] }
+}
+
+inline fn Block.put(edit self, facet: Facet) {
+  k = facet.lane
+  (@x[k], @y[k], @z[k], @area[k]) = (facet.x, facet.y, facet.z, facet.area)
 }
 
 // Is `Facet.of`, with its arithmetic kept out of the prover's way.
@@ -62,13 +72,17 @@ spec fn facet_of(triangle: Triangle) -> Facet {
 
 // A triangle with no area leaves its lane empty.
 inline fn Block.of(bundle: Bundle) -> Block {
-  claim every k in 0..lanes { identical(result.facet(k), facet_of(bundle.triangle(k))) }
+  claim every k in 0..lanes {
+    identical(result.facet(k), facet_of(bundle.triangle(k)).in_lane(k))
+  }
 
   var block = empty_block
   for k in 0..lanes {
-    invariant every j in 0..k { identical(block.facet(j), facet_of(bundle.triangle(j))) }
+    invariant every j in 0..k {
+      identical(block.facet(j), facet_of(bundle.triangle(j)).in_lane(j))
+    }
 
-    Facet { x, y, z, area } = Facet.of(bundle.triangle(k))
+    Facet { x, y, z, area, .. } = Facet.of(bundle.triangle(k))
     (block.x[k], block.y[k], block.z[k], block.area[k]) = (x, y, z, area)
   }
 

@@ -11,6 +11,12 @@ pub fn Runs.push(edit self, take run: List<T>) {
   @runs.push(run)
 }
 
+pub fn Runs.of<T>(take lists: List<List<T>>) -> Runs<T> {
+  var joined = Runs<T>()
+  for list in take lists { joined.push(list) }
+  joined
+}
+
 pub fn Runs.part<T: Copy>(self, first: Size, size: Size) -> List<T> {
   var items = List<T>(), at = @ends.partition_point(end => end <= first)
   items.reserve(size)

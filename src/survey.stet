@@ -24,7 +24,8 @@ pub table Problem | message: Str {
 type Plan {
   sieve: read Sieve,
   cone: Cone,
-  known_lean: F64 = 90.0,  // from the axis, of some triangle that's above the rim
+  strip_size: Size,
+  known_sine: F32 = 1.0,  // from the axis, of some triangle that's above the rim
 }
 
 // What a run of the mesh's triangles adds to a survey.
@@ -51,16 +52,16 @@ spec fn are_marks_of(marks: Marks, triangles: [Triangle], sieve: Sieve) -> Bool 
 }
 
 // Looks at a few triangles first, since one steep wall rules out all that face the crown.
-fn Plan.new(sieve: Sieve, cone: Cone, tooth: Mesh) -> Plan {
-  var plan = Plan { sieve, cone }
-  var sample = Strip(cone.cap(), plan.known_lean, 0)
+fn Plan.new(sieve: Sieve, cone: Cone, strip_size: Size, tooth: Mesh) -> Plan {
+  var plan = Plan { sieve, cone, strip_size }
+  var sample = Strip(cone.cap(), plan.known_sine, 0)
   for i in 0..sample_count {
     first = tooth.size * i / sample_count
     few = tooth.batch(first, min(lanes, tooth.size - first))
     sample.add(few, plan.sieve.below(few))
   }
 
-  plan.known_lean = Surface.join([sample]).fit(cone.axis).least_lean
+  plan.known_sine = sample.least_sine
   plan
 }
 
@@ -72,7 +73,7 @@ fn Plan.measure(self, tooth: Mesh, span: Span) -> Patch {
   }
 
   Span { start, end } = span
-  var patch = Patch { strip: Strip(@cone.cap(), @known_lean, end - start) }, first = start
+  var patch = Patch { strip: Strip(@cone.cap(), @known_sine, end - start) }, first = start
   while first < end {
     invariant start <= first <= end, first == end or (first - start) % lanes == 0
     invariant every all: List<Triangle> {
@@ -133,7 +134,8 @@ pub fn Survey.new(
     }
   }
 
-  plan = Plan(sieve, cone, tooth)
+  // About half of a patch is usually kept.
+  plan = Plan(sieve, cone, patch_size / 2, tooth)
   spans = spans_of(tooth.size, patch_size)
   Survey.join(plan, plan.measure_all(tooth, spans), spans, tooth.size, max_taper)
 }
@@ -230,7 +232,7 @@ fn Survey.join(
   // they point the other way, every good wall would look like an overhang.
   if covered < -plan.sieve.rim.area / 2.0 { fail Problem.inside_out }
 
-  search = find_direction(Surface.join(strips), plan.cone)
+  search = find_direction(Surface.join(strips, plan.cone.cap(), plan.strip_size), plan.cone)
   Survey { search, mesh_size, stray_area, below, max_taper }
 }
 

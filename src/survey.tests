@@ -100,7 +100,8 @@ type Clutter { at: u16, tilt: u8, bearing: u16, depth: u8 }
 
 test "adding and removing triangles below the rim changes no trial" (clutter: List<Clutter>) {
   small = Tooth { detail: 16 }
-  original = survey_of(small.triangles(), small)
+  max_tilt = sim.one_of([2.0, 15.0])
+  original = survey_of(small.triangles(), small, max_tilt)
   found = whole.classes(original, small.triangles())
   var changed = List<Triangle>()
   for i, triangle in small.triangles() {
@@ -113,9 +114,9 @@ test "adding and removing triangles below the rim changes no trial" (clutter: Li
     changed.insert(Int(piece.at) % changed.size, junk)
   }
 
-  search = survey_of(changed, small).search
+  search = survey_of(changed, small, max_tilt).search
   expect search.best == original.search.best
-  expect search.tried.map(trial => trial.tilt) == original.search.tried.map(trial => trial.tilt)
+  expect search.tried == original.search.tried
 }
 
 test "a neighbor is noticed where it stands above the rim, and gum below it isn't" {

@@ -11,11 +11,14 @@ import ./survey { Survey }
 
 // Returns a surface from which nothing has been ruled out.
 pub fn surface(triangles: [Triangle]) -> Surface {
-  Surface.join(triangles.chunks(37).map(run => {
-    var strip = Strip(Cap { center: Vector.zero(), radius: 2.0 }, 90.0, run.size)
+  everywhere = Cap { center: Vector.zero(), radius: 2.0 }
+  strips = triangles.chunks(37).map(run => {
+    var strip = Strip(everywhere, 1.0, run.size)
     strip.add(Batch.of(run), Marks { bits: List.filled(run.size.ceil_div(lanes), 0) })
     strip
-  }))
+  })
+
+  Surface.join(strips, everywhere, 37)
 }
 
 // Returns the lean of each triangle that has an area.
