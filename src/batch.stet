@@ -45,6 +45,12 @@ pub spec fn Marks.is_set(self, i: Int) -> Bool {
   0 <= i < @bits.size * lanes and has_bit(@bits[i / lanes], i % lanes)
 }
 
+pub spec fn Marks.unmarked(self, triangles: [Triangle]) -> [Triangle] {
+  last = triangles.last() else return []
+  earlier = @unmarked(triangles[..triangles.size - 1])
+  if @is_set(triangles.size - 1) { earlier } else { earlier + [last] }
+}
+
 pub inline fn Marks.add(edit self, i: Size, is_marked: Bool) {
   claim @bits.size == old @bits.size
   claim every j in 0..@bits.size * lanes {
@@ -176,7 +182,11 @@ pub simd fn Batch.is_finite(self) -> Bool {
 }
 
 // Returns a bit for each lane that comes before lane `end`, which may be out of range.
-pub inline fn lanes_before(end: Int) -> u16 { u16((1 << end.clamp(0, lanes)) - 1) }
+pub inline fn lanes_before(end: Int) -> u16 {
+  claim every k in 0..lanes { has_bit(result, k) == (k < end) }
+
+  u16((1 << end.clamp(0, lanes)) - 1)
+}
 
 // Returns a bit for each lane of a bundle that holds one of the batch's triangles.
 pub inline fn Batch.used_lanes(self, bundle: Size) -> u16 { lanes_before(@size - bundle * lanes) }

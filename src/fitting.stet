@@ -59,12 +59,14 @@ simd fn Tally.add(edit self, blocks: [Block]) {
     }
 
     for g in 0..group_size {
-      var under = [F32(0); lanes]
+      var negative = [F32(0); lanes]
       for k in 0..lanes {
-        (least[k], under[k]) = (lesser(lean[g][k], least[k]), lesser(lean[g][k], 0.0))
+        (least[k], negative[k]) = (lesser(lean[g][k], least[k]), lesser(lean[g][k], 0.0))
       }
 
-      for k in 0..lanes { total[k] = F64(under[k]).mul_add(group[g].area[k], total[k]) }
+      for k in 0..lanes {
+        total[k] = F64(negative[k]).mul_add(group[g].area[k], total[k])
+      }
     }
   }
 

@@ -1,26 +1,46 @@
 // A list that different cores made a run of each, and that's never joined into one.
 
-pub type Runs<T> { runs: List<List<T>>, ends: List<Size> }
+pub type Runs<T> { runs: List<List<T>>, ends: List<Size>, pub readonly joined: ProofOnly<List<T>> }
+  claim @ends.size == @runs.size and @joined.size == (@ends.last() else 0)
+  claim every i, run in @runs {
+    run.size <= @ends[i] <= @joined.size and identical(run, @joined[@ends[i] - run.size..@ends[i]])
+  }
 
-pub fn Runs.new<T>() -> Runs<T> { Runs { runs: [], ends: [] } }
+pub fn Runs.new<T>() -> Runs<T> { Runs { runs: [], ends: [], joined: proof_only([]) } }
 
 pub fn Runs.size(self) -> Size { @ends.last() else 0 }
 
 pub fn Runs.push(edit self, take run: List<T>) {
+  claim identical(@joined, old @joined + run)
+
   @ends.push(@size() + run.size)
+  @joined = proof_only(@joined + run)
   @runs.push(run)
 }
 
 pub fn Runs.of<T>(take lists: List<List<T>>) -> Runs<T> {
-  var joined = Runs<T>()
-  for list in take lists { joined.push(list) }
-  joined
+  claim identical(result.joined, lists.flat_map(list => list))
+
+  var all = Runs<T>()
+  for i, list in take lists {
+    invariant identical(all.joined, (old lists)[..i].flat_map(each => each))
+
+    all.push(list)
+  }
+
+  all
 }
 
 pub fn Runs.part<T: Copy>(self, first: Size, size: Size) -> List<T> {
+  claim size == 0
+    or (first + size <= @joined.size and identical(result, @joined[first..first + size]))
+
   var items = List<T>(), at = @ends.partition_point(end => end <= first)
   items.reserve(size)
   while items.size < size {
+    invariant items.size <= size, items.size == 0 or first + items.size <= @joined.size
+    invariant every i in 0..items.size { identical(items[i], @joined[first + i]) }
+
     run = @runs[at]
     items.extend(run[first + items.size - (@ends[at] - run.size)..].first_items(size - items.size))
     at += 1
