@@ -30,7 +30,7 @@ pub type Rim {
   pub readonly radius: F64,
   pub readonly lowest: F64,
   pub readonly highest: F64,
-  arcs: List<Arc>,
+  arcs: List<Arc> where it.size > 0,
 }
 
 fn Arc.new(segments: [Segment]) -> Arc {

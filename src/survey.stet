@@ -2,6 +2,8 @@
 //
 // The mesh is never needed whole. It's read a batch at a time, and patches of it are measured on
 // different cores.
+part patch_proofs
+
 import cores
 import masks
 import ./batch { Batch, Marks, batch_size, lanes }
@@ -14,6 +16,7 @@ import ./search { Cone, Search, find_direction }
 import ./sieve { Sieve }
 
 const sample_count = 8
+pub const usual_patch_size = 8 * batch_size
 
 pub table Problem | message: Str {
   nothing_above   | "the mesh has no surface above the rim"
@@ -28,6 +31,9 @@ type Plan {
   known_sine: F32 = 1.0,  // from the axis, of some triangle that's above the rim
 }
 
+// The indexes of a run of the mesh's triangles.
+data Span { start: Size, end: Size }
+
 // What a run of the mesh's triangles adds to a survey.
 type Patch { strip: Strip, below: Marks = Marks {}, covered: F64 = 0.0, stray_area: F64 = 0.0 }
 
@@ -37,6 +43,7 @@ pub type Survey {
   pub readonly stray_area: F64,  // how much of the surface above the rim is far outside it
   below: Marks,
   max_taper: MaxTaper,
+  surface: ProofOnly<Surface>,
 }
 
 // The one class of the triangle that's at `index` in the mesh.
@@ -46,19 +53,72 @@ pub spec fn Survey.class_of(self, index: Int, triangle: Triangle) -> Class {
   class_of_lean(F64(lean.degrees_of(triangle, @search.direction())), @max_taper)
 }
 
-spec fn are_marks_of(marks: Marks, triangles: [Triangle], sieve: Sieve) -> Bool {
-  triangles.size <= marks.bits.size * lanes < triangles.size + lanes
-    and every i in 0..triangles.size { marks.is_set(i) == sieve.is_below(triangles[i]) }
+pub spec fn above_rim(triangles: [Triangle], sieve: Sieve) -> [Triangle] {
+  triangles.filter(triangle => not sieve.is_below(triangle))
+}
+
+// Whether the search saw these triangles, and nothing else of the mesh.
+pub spec fn Survey.has_searched(self, triangles: [Triangle], cone: Cone, patch_size: Size) -> Bool {
+  @surface.is_made_of(triangles, cone.cap(), patch_size / 2)
+    and known_search(@surface, cone) is some(search)
+    and identical(@search, search)
+}
+
+// To a proof, this is none if the call would panic.
+fn known_search(surface: Surface, cone: Cone) -> Search? { find_direction(surface, cone) }
+
+// Two meshes that are alike above the rim get the same direction, and the same trials, to the last
+// bit. Any number of triangles may be below the rim, anywhere in either.
+pub proof fn nothing_below_the_rim_matters(
+  a: Survey,
+  mesh_a: [Triangle],
+  b: Survey,
+  mesh_b: [Triangle],
+  sieve: Sieve,
+  cone: Cone,
+) {
+  require a.has_searched(above_rim(mesh_a, sieve), cone, usual_patch_size)
+  require b.has_searched(above_rim(mesh_b, sieve), cone, usual_patch_size)
+  require identical(above_rim(mesh_a, sieve), above_rim(mesh_b, sieve))
+  claim identical(a.search, b.search)
+
+  lean.one_surface(a.surface, b.surface, above_rim(mesh_a, sieve), cone.cap(), usual_patch_size / 2)
 }
 
 // Looks at a few triangles first, since one steep wall rules out all that face the crown.
 fn Plan.new(sieve: Sieve, cone: Cone, strip_size: Size, tooth: Mesh) -> Plan {
+  claim if succeeds {
+    identical(result, Plan { sieve, cone, strip_size, known_sine: result.known_sine })
+  }
+
+  claim every all: List<Triangle> {
+    if succeeds and tooth.holds(all) { is_known_sine(result.known_sine, all, sieve, cone) }
+  }
+
   var plan = Plan { sieve, cone, strip_size }
   var sample = Strip(cone.cap(), plan.known_sine, 0)
   for i in 0..sample_count {
+    invariant sample.is_for(cone.cap(), 1.0)
+    invariant every all: List<Triangle> {
+      if tooth.holds(all) { is_known_sine(sample.least_sine, all, sieve, cone) }
+    }
+
     first = tooth.size * i / sample_count
-    few = tooth.batch(first, min(lanes, tooth.size - first))
-    sample.add(few, plan.sieve.below(few))
+    size = min(lanes, tooth.size - first)
+    few = tooth.batch(first, size)
+    spec above = above_rim(few.triangles(), sieve)
+    prove every all: List<Triangle> {
+      if tooth.holds(all) {
+        is_known_sine(lean.least_sine_of(above, cone.axis.to_f32()), all, sieve, cone)
+      }
+    } by {
+      known_from_part(all, first, first + size, sieve, cone)
+    }
+
+    proof lean.least_sine_of_both(sample.triangles, above, cone.axis.to_f32())
+    below = plan.sieve.below(few)
+    proof unmarked_are_above(below, few.triangles(), sieve)
+    sample.add(few, below)
   }
 
   plan.known_sine = sample.least_sine
@@ -80,9 +140,29 @@ fn Plan.measure(self, tooth: Mesh, span: Span) -> Patch {
       if tooth.holds(all) { are_marks_of(patch.below, all[start..first], @sieve) }
     }
 
+    invariant every all: List<Triangle> {
+      if tooth.holds(all) {
+        identical(patch.strip.triangles, above_rim(all[start..first], @sieve))
+      }
+    }
+
+    invariant patch.strip.is_for(@cone.cap(), @known_sine)
+
     size = min(batch_size, end - first)
     triangles = tooth.batch(first, size)
     below = @sieve.below(triangles)
+    proof unmarked_are_above(below, triangles.triangles(), @sieve)
+    prove every all: List<Triangle> {
+      if tooth.holds(all) {
+        identical(
+          above_rim(all[start..first + size], @sieve),
+          patch.strip.triangles + above_rim(triangles.triangles(), @sieve),
+        )
+      }
+    } by {
+      above_in_two(all, start, first, first + size, @sieve)
+    }
+
     patch.strip.add(triangles, below)
     patch.add_areas(triangles, below, @sieve.rim)
     patch.below.extend(below)
@@ -117,12 +197,19 @@ pub fn Survey.new(
   sieve: Sieve,
   cone: Cone,
   max_taper: MaxTaper,
-  patch_size: Size = 8 * batch_size,
+  patch_size: Size = usual_patch_size,
 ) -> Survey {
   require patch_size > 0 and patch_size % lanes == 0
 
   claim if succeeds {
     result.mesh_size == tooth.size and identical(result.max_taper, max_taper)
+  }
+
+  // The search sees the triangles that aren't below the rim, and nothing else of the mesh.
+  claim every all: List<Triangle> {
+    if succeeds and tooth.holds(all) {
+      result.has_searched(above_rim(all, sieve), cone, patch_size)
+    }
   }
 
   // A triangle of the mesh is classed below the rim just if it is below the rim.
@@ -149,34 +236,6 @@ fn Plan.measure_all(self, tooth: Mesh, spans: [Span]) -> List<Patch> {
   }
 
   cores.map(spans, span => @measure(tooth, span))
-}
-
-spec fn Plan.is_patch_of(self, patch: Patch, span: Span, all: [Triangle]) -> Bool {
-  opaque
-
-  span.start <= span.end <= all.size
-    and are_marks_of(patch.below, all[span.start..span.end], @sieve)
-}
-
-data Span { start: Size, end: Size }
-
-// Whether the spans follow each other from 0 to `size`, and each starts a bundle.
-spec fn is_tiled(size: Int, spans: [Span]) -> Bool {
-  size == end_of(spans, spans.size) and every i in 0..spans.size {
-    spans[i].start == end_of(spans, i)
-      and spans[i].start % lanes == 0
-      and spans[i].start <= spans[i].end <= size
-  }
-}
-
-spec fn end_of(spans: [Span], count: Int) -> Int {
-  if 0 < count <= spans.size { spans[count - 1].end } else { 0 }
-}
-
-spec fn Plan.are_patches_of(self, patches: [Patch], spans: [Span], all: [Triangle]) -> Bool {
-  patches.size == spans.size
-    and is_tiled(all.size, spans)
-    and every i in 0..spans.size { @is_patch_of(patches[i], spans[i], all) }
 }
 
 fn spans_of(size: Size, span_size: Size) -> List<Span> {
@@ -212,6 +271,18 @@ fn Survey.join(
     }
   }
 
+  claim every all: List<Triangle> {
+    if succeeds
+        and plan.are_patches_of(patches, spans, all)
+        and is_known_sine(plan.known_sine, all, plan.sieve, plan.cone) {
+      result.surface.is_made_of(above_rim(all, plan.sieve), plan.cone.cap(), plan.strip_size)
+    }
+  }
+
+  claim if succeeds {
+    known_search(result.surface, plan.cone) is some(found) and identical(result.search, found)
+  }
+
   if patches.all(patch => patch.strip.size == 0) { fail Problem.nothing_above }
 
   var strips = List<Strip>(), below = Marks {}, covered = 0.0, stray_area = 0.0
@@ -220,6 +291,24 @@ fn Survey.join(
       if plan.are_patches_of(old patches, spans, all) {
         are_marks_of(below, all[..end_of(spans, i)], plan.sieve)
       }
+    }
+
+    invariant every all: List<Triangle> {
+      if plan.are_patches_of(old patches, spans, all) {
+        identical(lean.triangles_of(strips), above_rim(all[..end_of(spans, i)], plan.sieve))
+          and strips.all(strip => strip.is_for(plan.cone.cap(), plan.known_sine))
+      }
+    }
+
+    prove every all: List<Triangle> {
+      if plan.are_patches_of(old patches, spans, all) {
+        identical(
+          above_rim(all[..end_of(spans, i + 1)], plan.sieve),
+          lean.triangles_of(strips) + patch.strip.triangles,
+        )
+      }
+    } by {
+      above_in_two(all, 0, end_of(spans, i), end_of(spans, i + 1), plan.sieve)
     }
 
     below.extend(patch.below)
@@ -232,8 +321,9 @@ fn Survey.join(
   // they point the other way, every good wall would look like an overhang.
   if covered < -plan.sieve.rim.area / 2.0 { fail Problem.inside_out }
 
-  search = find_direction(Surface.join(strips, plan.cone.cap(), plan.strip_size), plan.cone)
-  Survey { search, mesh_size, stray_area, below, max_taper }
+  surface = Surface.join(strips, plan.cone.cap(), plan.strip_size)
+  search = find_direction(surface, plan.cone)
+  Survey { search, mesh_size, stray_area, below, max_taper, surface: proof_only(surface) }
 }
 
 // The class and the area of each triangle of a bundle.
