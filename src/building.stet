@@ -15,6 +15,7 @@ pub type Strip {
 }
   claim @size == facets_of(@triangles).size
   claim identical(@kept, under(facets_of(@triangles), @center, @cutoff))
+  claim are_units(facets_of(@triangles))
   claim identical(@least_sine, least_sine_of(@triangles, @center))
 
 pub fn Strip.new(cap: Cap, known_sine: F32, most_triangles: Size) -> Strip {
@@ -55,6 +56,12 @@ inline fn Strip.deal(edit self, bundle: Bundle, chosen: u16, edit row: [Facet; l
     has_bit(wanted, k) == (has_bit(chosen, k) and block.area[k] > 0.0)
   }
 
+  units = masks.bitmask_x16(k => block.facet(k).is_unit())
+  if wanted & ~units != 0 { panic("a finite triangle with an area has a unit normal") }
+  prove every k in 0..lanes {
+    if has_bit(wanted, k) { has_bit(units, k) }
+  }
+
   sine = block.sines(wanted, @center)
 
   // Every lane is stored, and the next one overwrites it unless it's kept.
@@ -64,6 +71,7 @@ inline fn Strip.deal(edit self, bundle: Bundle, chosen: u16, edit row: [Facet; l
 
     invariant count <= k and size == facets_of(done).size
     invariant identical(@kept + row[..count], under(facets_of(done), @center, @cutoff))
+    invariant are_units(facets_of(done))
     invariant identical(least, least_sine_of(done, @center))
 
     proof one_more(done, bundle.triangle(k), @center, @cutoff)
@@ -164,7 +172,10 @@ pub fn Surface.join(take parts: List<Strip>, cap: Cap, strip_size: Size) -> Surf
     cutoff_rises(cap, least, known)
   }
 
-  Surface { strips: strips_of(settle_all(parts, center, cap.cutoff(least)), strip_size) }
+  Surface {
+    strips: strips_of(settle_all(parts, center, cap.cutoff(least)), strip_size),
+    caps: [cap],
+  }
 }
 
 fn settle_all(take parts: List<Strip>, center: Vec3<F32>, cutoff: F32) -> Runs<Facet> {

@@ -12,6 +12,10 @@ spec fn facets_of(triangles: [Triangle]) -> [Facet] {
   }
 }
 
+spec fn are_units(facets: [Facet]) -> Bool {
+  every facet in facets { facet.is_unit() }
+}
+
 spec fn turned(facets: [Facet], turn: Lane) -> [Facet] {
   facets.map(facet => facet.in_lane((turn + facet.lane) % lanes))
 }
@@ -61,7 +65,7 @@ spec fn is_strip_of(strip: [Block], facets: [Facet], first: Int, strip_size: Siz
 fn known_pack(facets: [Facet]) -> List<Block>? { pack(facets) }
 
 pub spec fn Surface.is_made_of(self, triangles: [Triangle], cap: Cap, strip_size: Size) -> Bool {
-  are_strips_of(@strips, what_matters(triangles, cap), strip_size)
+  identical(@caps, [cap]) and are_strips_of(@strips, what_matters(triangles, cap), strip_size)
 }
 
 // The triangles decide every bit of the surface that's made of them.

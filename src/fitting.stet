@@ -97,6 +97,8 @@ fn Surface.fit_of(self, tally: Tally) -> Fit {
 
 // Takes one strip at a time, so that it stays in the cache for every direction.
 fn Surface.few_fits(self, directions: [Vector]) -> List<Fit> {
+  require directions.all(direction => @covers(direction.to_f32()))
+
   var tallies = directions.map(direction => Tally { along: direction.to_f32() })
   for blocks in @strips {
     for edit tally in tallies { tally.add(blocks) }

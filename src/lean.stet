@@ -3,12 +3,12 @@
 // A direction is a unit vector along which the crown comes off. A triangle's lean is its angle to
 // that direction, in degrees: 0 for a parallel wall, 90 for a surface that faces the crown, and
 // negative for an overhang.
-part building, contents, narrowing, fitting, rough
+part building, narrowing, fitting, rough, contents, cap_proofs
 
 import masks
 import math { pi }
 import parallel
-import vectors { Vec3 }
+import vectors { Vec3, vec3 }
 import ./batch { Batch, Bundle, Lane, Marks, lanes, least_of, lesser, sum_of }
 import ./mesh { Triangle, Vector }
 import ./runs { Runs }
@@ -32,7 +32,12 @@ const empty_block = Block {
 }
 
 // Triangles that have an area. They're kept in strips that each fit a core's cache.
-pub type Surface { strips: List<List<Block>> }
+pub type Surface {
+  strips: List<List<Block>>,
+  caps: List<Cap>,  // It only has the triangles that matter to a direction that's in all of these.
+}
+
+fn Surface.covers(self, direction: Vec3<F32>) -> Bool { @caps.all(cap => cap.has(direction)) }
 
 // How well a crown would slide along one direction.
 pub data Fit {
@@ -46,6 +51,16 @@ data Facet { x: F32, y: F32, z: F32, lane: u32 where it < lanes = 0, area: F64 }
 inline fn Facet.in_lane(self, k: Lane) -> Facet { Facet { ..self, lane: u32(k) } }
 
 inline fn Facet.sine(self, direction: Vec3<F32>) -> F32 { sine_of(@x, @y, @z, direction) }
+
+inline fn is_in_unit_cube(vector: Vec3<F32>) -> Bool {
+  (vector.x.abs() <= 1.0) & (vector.y.abs() <= 1.0) & (vector.z.abs() <= 1.0)
+}
+
+// Whether the normal is no longer than rounding can make a unit vector.
+inline fn Facet.is_unit(self) -> Bool {
+  normal = vec3(@x, @y, @z)
+  is_in_unit_cube(normal) & (@sine(normal) <= 1.000001)
+}
 
 inline fn Facet.of(triangle: Triangle) -> Facet {
   vector = triangle.area_vector()

@@ -98,3 +98,10 @@ test "a hopeful Fit is close for a shallow overhang" {
   expect 0.999 * 6000.0 < hopeful.overhang < 6000.0
   expect -2.0 < hopeful.least_lean < -1.99
 }
+
+test "a narrowed surface covers its cap up to the edge, and no further" {
+  cap = Cap { center: plain.toward(0.0, 0.0), radius: 2.0.to_radians() }
+  near = whole.surface([plain.facing(plain.toward(84.0, 0.0))]).within(cap, 6.0)
+  expect near.fit(plain.toward(2.0, 180.0)).least_lean.is_near(4.0, 0.001)
+  expect not near.covers(plain.toward(2.01, 180.0).to_f32())
+}

@@ -13,6 +13,14 @@ pub fn Cap.holds(self, other: Cap) -> Bool {
   (other.center - @center).length() + other.radius <= @radius
 }
 
+// This allows for rounding the direction and the center to F32.
+fn Cap.has(self, direction: Vec3<F32>) -> Bool {
+  center = @center.to_f32()
+  is_in_unit_cube(center)
+    and is_in_unit_cube(direction)
+    and (center.to_f64() - direction.to_f64()).length() <= @radius + 1e-6
+}
+
 // Gathers triangles into fewer blocks. Each lane fills up by itself, to its own height.
 type Packer { blocks: List<Block> = [], heights: [Size; lanes] = [0; lanes] }
 
@@ -57,7 +65,9 @@ simd fn Packer.add(edit self, blocks: [Block], center: Vec3<F32>, cutoff: F32) {
 // `known_sine` is that of any one of the surface's triangles there, or else 1. The less it is, the
 // more are ruled out.
 fn Cap.cutoff(self, known_sine: F32) -> F32 {
-  most_known_sine = max(F64(known_sine), -2.0) + @radius
+  // No sine is near these limits, which only give the proofs a range.
+  sine = if known_sine < -4.0 { -4.0 } else { lesser(known_sine, 4.0) }
+  most_known_sine = F64(sine) + @radius
   F32(max(most_known_sine, 0.0) + @radius + margin)
 }
 
@@ -71,5 +81,5 @@ pub fn Surface.within(self, cap: Cap, known_lean: F64) -> Surface {
     take packer.blocks
   })
 
-  Surface { strips }
+  Surface { strips, caps: (copy @caps) + [cap] }
 }

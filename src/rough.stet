@@ -73,6 +73,8 @@ inline fn Rough.add(edit self, other: Rough) {
 // Returns a Fit for each direction that's at least as good as its true one, in both parts, and a
 // third of the work. That's because a sine is never larger than its angle.
 pub fn Surface.hopeful_fits(self, directions: [Vector]) -> List<Fit> {
+  require directions.all(direction => @covers(direction.to_f32()))
+
   groups = directions.chunks(rough_group).map(few => {
     var group = [few[0].to_f32(); rough_group]
     for d, direction in few { group[d] = direction.to_f32() }
