@@ -4,15 +4,18 @@ part of lean
 // Returns a sine above which a triangle neither overhangs nor leans less than `least_lean`. It
 // relies on the sine of a positive angle being less than its radians.
 inline fn cutoff_for(least_lean: F32) -> F32 {
+  claim if least_lean <= 90.0 { result >= 0.0 }
+
   (if least_lean > 0.0 { least_lean } else { 0.0 }) * F32(pi / 180) + F32(margin)
 }
 
 // A Fit that's being added up, lane by lane.
-data Tally {
+type Tally {
   along: Vec3<F32>,
   leans_by_area: [F64; lanes] = [0.0; lanes],  // of the overhangs, and so never positive
   least_lean: [F32; lanes] = [F32(90); lanes],
 }
+  claim every least in @least_lean { least <= 90.0 }
 
 // This is the same as `lean_of` up to a sine of 0.5. Above that it's too small, but over 29
 // degrees.
@@ -30,47 +33,144 @@ inline fn steep_lean(x: F32, y: F32, z: F32, direction: Vec3<F32>, sine: F32) ->
   if is_steep { from_chord } else { degrees }
 }
 
-simd fn Tally.add(edit self, blocks: [Block]) {
-  along = @along
-  var total = @leans_by_area, least = @least_lean, cutoff = [F32(0); lanes]
-  for k in 0..lanes { cutoff[k] = cutoff_for(least[k]) }
-  for first in 0..blocks.size by group_size {
-    group = blocks[first..][..group_size]
-    var sine = [[F32(0); lanes]; group_size], lowest = [F32(1); lanes]
-    for g in 0..group_size {
-      for k in 0..lanes {
-        sine[g][k] = sine_of(group[g].x[k], group[g].y[k], group[g].z[k], along)
-        lowest[k] = lesser(sine[g][k], lowest[k])
-      }
+// A number for each triangle of a group of blocks.
+type GroupRows = [[F32; lanes]; group_size]
+
+// Also returns the lowest sine of each lane.
+inline fn sines_of(group: [Block], along: Vec3<F32>) -> (GroupRows, [F32; lanes]) {
+  require group.size == group_size
+  claim every g in 0..group_size {
+    every k in 0..lanes {
+      identical(result.0[g][k], group[g].facet(k).sine(along))
+        and not (result.0[g][k] < result.1[k])
     }
+  }
 
-    if masks.bitmask_x16(k => lowest[k] < cutoff[k]) == 0 { continue }
-    var lean = [[F32(0); lanes]; group_size]
-    if masks.bitmask_x16(k => lowest[k] < -0.5) == 0 {
-      for k in 0..lanes {
-        for g in 0..group_size { lean[g][k] = gentle_lean(sine[g][k]) }
-      }
-    } else {
-      for k in 0..lanes {
-        for g in 0..group_size {
-          lean[g][k] = steep_lean(group[g].x[k], group[g].y[k], group[g].z[k], along, sine[g][k])
-        }
-      }
+  claim every k in 0..lanes { result.1[k] <= 1.0 }
+
+  var sine = [[F32(0); lanes]; group_size], lowest = [F32(1); lanes]
+  for g in 0..group_size {
+    for k in 0..lanes {
+      sine[g][k] = sine_of(group[g].x[k], group[g].y[k], group[g].z[k], along)
+      lowest[k] = lesser(sine[g][k], lowest[k])
     }
+  }
 
-    for g in 0..group_size {
-      var negative = [F32(0); lanes]
-      for k in 0..lanes {
-        (least[k], negative[k]) = (lesser(lean[g][k], least[k]), lesser(lean[g][k], 0.0))
-      }
+  (sine, lowest)
+}
 
-      for k in 0..lanes {
-        total[k] = F64(negative[k]).mul_add(group[g].area[k], total[k])
+inline fn leans_of(
+  group: [Block],
+  along: Vec3<F32>,
+  sine: GroupRows,
+  is_gentle: Bool,
+) -> GroupRows {
+  require group.size == group_size
+  claim every g in 0..group_size {
+    every k in 0..lanes {
+      identical(
+        result[g][k],
+        if is_gentle {
+          gentle_lean(sine[g][k])
+        } else {
+          steep_lean(group[g].x[k], group[g].y[k], group[g].z[k], along, sine[g][k])
+        },
+      )
+    }
+  }
+
+  var lean = [[F32(0); lanes]; group_size]
+  if is_gentle {
+    for k in 0..lanes {
+      for g in 0..group_size { lean[g][k] = gentle_lean(sine[g][k]) }
+    }
+  } else {
+    for k in 0..lanes {
+      for g in 0..group_size {
+        lean[g][k] = steep_lean(group[g].x[k], group[g].y[k], group[g].z[k], along, sine[g][k])
       }
     }
   }
 
+  lean
+}
+
+inline fn add_overhangs(
+  edit total: [F64; lanes],
+  sine: [F32; lanes],
+  lean: [F32; lanes],
+  area: [F64; lanes],
+) {
+  claim every k in 0..lanes {
+    identical(
+      total[k],
+      if sine[k] < 0.0 { F64(lean[k]).mul_add(area[k], (old total)[k]) } else { (old total)[k] },
+    )
+  }
+
+  for k in 0..lanes {
+    added = F64(lean[k]).mul_add(area[k], total[k])
+    total[k] = if sine[k] < 0.0 { added } else { total[k] }
+  }
+}
+
+simd fn Tally.add(edit self, blocks: [Block]) {
+  claim identical(@along, old @along)
+    and has_added(old @leans_by_area, @leans_by_area, blocks, @along)
+
+  along = @along
+  var total = @leans_by_area, least = @least_lean, cutoff = [F32(0); lanes], first: Size = 0
+  for k in 0..lanes { cutoff[k] = cutoff_for(least[k]) }
+  prove every k in 0..lanes { cutoff[k] >= 0.0 }
+  while first < blocks.size {
+    invariant first <= blocks.size and has_added(@leans_by_area, total, blocks[..first], along)
+    invariant every k in 0..lanes { least[k] <= 90.0 }
+
+    group = blocks[first..][..group_size]
+    spec before = total
+    add_group(edit total, edit least, group, along, cutoff)
+    proof added_both(@leans_by_area, before, total, blocks[..first], group, along)
+    prove identical(blocks[..first] + group, blocks[..first + group_size])
+    first += group_size
+  }
+
   (@leans_by_area, @least_lean) = (total, least)
+}
+
+// Passes over a group if none of its sines is under its lane's `cutoff`.
+inline fn add_group(
+  edit total: [F64; lanes],
+  edit least: [F32; lanes],
+  group: [Block],
+  along: Vec3<F32>,
+  cutoff: [F32; lanes],
+) {
+  require group.size == group_size
+  proved require every k in 0..lanes { cutoff[k] >= 0.0 and least[k] <= 90.0 }
+  claim has_added(old total, total, group, along)
+  claim every k in 0..lanes { least[k] <= 90.0 }
+
+  (sine, lowest) = sines_of(group, along)
+  if masks.bitmask_x16(k => lowest[k] < cutoff[k]) == 0 {
+    prove every k in 0..lanes { lowest[k] >= 0.0 }
+    prove every k in 0..lanes { overhangs_in(group, k, along).size == 0 } by {
+      no_overhangs(group, k, along)
+    }
+
+    return
+  }
+
+  is_gentle = masks.bitmask_x16(k => lowest[k] < -0.5) == 0
+  prove every k in 0..lanes { not is_gentle or lowest[k] >= -0.5 }
+  lean = leans_of(group, along, sine, is_gentle)
+  for g in 0..group_size {
+    invariant has_added(old total, total, group[..g], along)
+    invariant every k in 0..lanes { least[k] <= 90.0 }
+
+    prove every k in 0..lanes { identical(lean[g][k], group[g].facet(k).lean(along)) }
+    for k in 0..lanes { least[k] = lesser(lean[g][k], least[k]) }
+    add_overhangs(edit total, sine[g], lean[g], group[g].area)
+  }
 }
 
 simd fn Surface.least_lean(self, along: Vec3<F32>) -> F32 {
@@ -86,9 +186,25 @@ simd fn Surface.least_lean(self, along: Vec3<F32>) -> F32 {
   least_of(least)
 }
 
+spec fn Surface.has_overhang(self, fit: Fit, direction: Vector) -> Bool {
+  identical(fit.overhang, overhang_of_strips(@strips, direction.to_f32(), lanes))
+}
+
 fn Surface.fit_of(self, tally: Tally) -> Fit {
+  claim every direction: Vector {
+    if tally.has_weighed(@strips, direction) { @has_overhang(result, direction) }
+  }
+
   var overhang = 0.0
-  for part in tally.leans_by_area { overhang -= part }
+  for k, part in tally.leans_by_area {
+    invariant every direction: Vector {
+      if tally.has_weighed(@strips, direction) {
+        identical(overhang, overhang_of_strips(@strips, tally.along, k))
+      }
+    }
+
+    overhang -= part
+  }
 
   // Only a surface with no walls has a least lean that `gentle_lean` may have got wrong.
   least = least_of(tally.least_lean)
@@ -98,10 +214,25 @@ fn Surface.fit_of(self, tally: Tally) -> Fit {
 // Takes one strip at a time, so that it stays in the cache for every direction.
 fn Surface.few_fits(self, directions: [Vector]) -> List<Fit> {
   require directions.all(direction => @covers(direction.to_f32()))
+  claim result.size == directions.size
+  claim every i, direction in directions { @has_overhang(result[i], direction) }
 
   var tallies = directions.map(direction => Tally { along: direction.to_f32() })
-  for blocks in @strips {
-    for edit tally in tallies { tally.add(blocks) }
+  for s, blocks in @strips {
+    invariant tallies.size == directions.size
+    invariant every i, direction in directions { tallies[i].has_weighed(@strips[..s], direction) }
+
+    for t in 0..directions.size {
+      invariant tallies.size == directions.size
+      invariant every i in 0..t { tallies[i].has_weighed(@strips[..s + 1], directions[i]) }
+      invariant every i in t..directions.size {
+        tallies[i].has_weighed(@strips[..s], directions[i])
+      }
+
+      spec before = tallies[t]
+      tallies[t].add(blocks)
+      proof one_more_strip(before, tallies[t], @strips, s, directions[t])
+    }
   }
 
   tallies.map(tally => @fit_of(tally))

@@ -1,0 +1,117 @@
+// What a direction's overhang is, as a plain sum.
+part of lean
+
+// Adds each facet's lean times its area to `start`, in order.
+spec fn weigh(start: F64, facets: [Facet], along: Vec3<F32>) -> F64 {
+  last = facets.last() else return start
+  F64(last.lean(along)).mul_add(last.area, weigh(start, facets[..facets.size - 1], along))
+}
+
+spec fn Facet.lean(self, along: Vec3<F32>) -> F32 {
+  opaque
+
+  steep_lean(@x, @y, @z, along, @sine(along))
+}
+
+spec fn overhangs_in(blocks: [Block], k: Lane, along: Vec3<F32>) -> [Facet] {
+  last = blocks.last() else return []
+  earlier = overhangs_in(blocks[..blocks.size - 1], k, along)
+  if last.facet(k).sine(along) < 0.0 { earlier + [last.facet(k)] } else { earlier }
+}
+
+spec fn overhangs_in_all(strips: [List<Block>], k: Lane, along: Vec3<F32>) -> [Facet] {
+  last = strips.last() else return []
+  overhangs_in_all(strips[..strips.size - 1], k, along) + overhangs_in(last, k, along)
+}
+
+// Returns the overhang of the lanes before `end`.
+spec fn overhang_of_strips(strips: [List<Block>], along: Vec3<F32>, end: Int) -> F64 {
+  if not (0 < end <= lanes) { return 0.0 }
+  overhang_of_strips(strips, along, end - 1)
+    - weigh(0.0, overhangs_in_all(strips, end - 1, along), along)
+}
+
+spec fn Tally.has_weighed(self, strips: [List<Block>], direction: Vector) -> Bool {
+  identical(@along, direction.to_f32()) and every k in 0..lanes {
+    identical(@leans_by_area[k], weigh(0.0, overhangs_in_all(strips, k, @along), @along))
+  }
+}
+
+spec fn has_added(
+  before: [F64; lanes],
+  after: [F64; lanes],
+  blocks: [Block],
+  along: Vec3<F32>,
+) -> Bool {
+  every k in 0..lanes {
+    identical(after[k], weigh(before[k], overhangs_in(blocks, k, along), along))
+  }
+}
+
+proof fn weigh_both(start: F64, a: [Facet], b: [Facet], along: Vec3<F32>) {
+  claim identical(weigh(start, a + b, along), weigh(weigh(start, a, along), b, along))
+
+  if b.size > 0 { weigh_both(start, a, b[..b.size - 1], along) }
+}
+
+proof fn overhangs_in_both(a: [Block], b: [Block], k: Lane, along: Vec3<F32>) {
+  claim identical(
+    overhangs_in(a + b, k, along),
+    overhangs_in(a, k, along) + overhangs_in(b, k, along),
+  )
+
+  if b.size > 0 { overhangs_in_both(a, b[..b.size - 1], k, along) }
+}
+
+proof fn no_overhangs(blocks: [Block], k: Lane, along: Vec3<F32>) {
+  require every block in blocks { not (block.facet(k).sine(along) < 0.0) }
+  claim overhangs_in(blocks, k, along).size == 0
+}
+
+proof fn added_both(
+  start: [F64; lanes],
+  middle: [F64; lanes],
+  end: [F64; lanes],
+  a: [Block],
+  b: [Block],
+  along: Vec3<F32>,
+) {
+  require has_added(start, middle, a, along), has_added(middle, end, b, along)
+  claim has_added(start, end, a + b, along)
+
+  prove every k in 0..lanes {
+    identical(end[k], weigh(start[k], overhangs_in(a + b, k, along), along))
+  } by {
+    overhangs_in_both(a, b, k, along)
+    weigh_both(start[k], overhangs_in(a, k, along), overhangs_in(b, k, along), along)
+  }
+}
+
+proof fn one_more_strip(
+  before: Tally,
+  after: Tally,
+  strips: [List<Block>],
+  s: Size,
+  direction: Vector,
+) {
+  require s < strips.size,
+    before.has_weighed(strips[..s], direction),
+    identical(after.along, before.along)
+  require has_added(before.leans_by_area, after.leans_by_area, strips[s], before.along)
+  claim after.has_weighed(strips[..s + 1], direction)
+
+  along = before.along
+  prove every k in 0..lanes {
+    identical(
+      after.leans_by_area[k],
+      weigh(0.0, overhangs_in_all(strips[..s + 1], k, along), along),
+    )
+  } by {
+    weigh_both(
+      0.0,
+      overhangs_in_all(strips[..s], k, along),
+      overhangs_in(strips[s], k, along),
+      along,
+    )
+  }
+}
