@@ -133,14 +133,25 @@ fn height_of(facets: [Facet]) -> Size {
 }
 
 fn pack(facets: [Facet]) -> List<Block> {
-  var blocks = List.filled(height_of(facets).round_up(group_size), empty_block)
-  var heights = [Size(0); lanes]
-  for facet in facets {
-    blocks[heights[facet.lane]].put(facet)
-    heights[facet.lane] += 1
+  claim every along: Vec3<F32> {
+    every k in 0..lanes {
+      identical(overhangs_in(result, k, along), overhangs_among(facets, k, along))
+    }
   }
 
-  blocks
+  var packer = Packer {}
+  packer.make_room(height_of(facets))
+  for i, facet in facets {
+    invariant every along: Vec3<F32> {
+      every k in 0..lanes {
+        identical(overhangs_in(packer.blocks, k, along), overhangs_among(facets[..i], k, along))
+      }
+    }
+
+    packer.put(facet)
+  }
+
+  take packer.blocks
 }
 
 // Rules out all that the worst wall allows, turns each part's lanes so that the dealing goes on

@@ -97,20 +97,26 @@ inline fn leans_of(
 
 inline fn add_overhangs(
   edit total: [F64; lanes],
+  block: Block,
   sine: [F32; lanes],
   lean: [F32; lanes],
-  area: [F64; lanes],
 ) {
   claim every k in 0..lanes {
+    before = (old total)[k]
     identical(
       total[k],
-      if sine[k] < 0.0 { F64(lean[k]).mul_add(area[k], (old total)[k]) } else { (old total)[k] },
+      if sine[k] < 0.0 and not block.x[k].is_nan() {
+        F64(lean[k]).mul_add(block.area[k], before)
+      } else {
+        before
+      },
     )
   }
 
+  // An empty lane's sine is NaN too, but the prover can't follow a NaN through `mul_add`.
   for k in 0..lanes {
-    added = F64(lean[k]).mul_add(area[k], total[k])
-    total[k] = if sine[k] < 0.0 { added } else { total[k] }
+    added = F64(lean[k]).mul_add(block.area[k], total[k])
+    total[k] = if (sine[k] < 0.0) & (not block.x[k].is_nan()) { added } else { total[k] }
   }
 }
 
@@ -169,7 +175,7 @@ inline fn add_group(
 
     prove every k in 0..lanes { identical(lean[g][k], group[g].facet(k).lean(along)) }
     for k in 0..lanes { least[k] = lesser(lean[g][k], least[k]) }
-    add_overhangs(edit total, sine[g], lean[g], group[g].area)
+    add_overhangs(edit total, group[g], sine[g], lean[g])
   }
 }
 

@@ -3,7 +3,7 @@
 // A direction is a unit vector along which the crown comes off. A triangle's lean is its angle to
 // that direction, in degrees: 0 for a parallel wall, 90 for a surface that faces the crown, and
 // negative for an overhang.
-part building, narrowing, fitting, rough, contents, overhangs, cap_proofs
+part building, narrowing, fitting, rough, contents, overhangs, cap_proofs, packer_proofs
 
 import masks
 import math { pi }

@@ -23,41 +23,154 @@ fn Cap.has(self, direction: Vec3<F32>) -> Bool {
 
 // Gathers triangles into fewer blocks. Each lane fills up by itself, to its own height.
 type Packer { blocks: List<Block> = [], heights: [Size; lanes] = [0; lanes] }
+  claim every k in 0..lanes {
+    @heights[k] <= @blocks.size
+      and every row in @heights[k]..@blocks.size { @blocks[row].x[k].is_nan() }
+  }
+
+inline fn Packer.make_room(edit self, height: Size) {
+  claim every along: Vec3<F32> {
+    every k in 0..lanes {
+      identical(overhangs_in(@blocks, k, along), overhangs_in(old @blocks, k, along))
+    }
+  }
+
+  spec before = @blocks
+  @blocks.grow_to(height.round_up(group_size), empty_block)
+  prove identical(@blocks[..before.size], before)
+  prove every along: Vec3<F32> {
+    every k in 0..lanes {
+      identical(overhangs_in(@blocks, k, along), overhangs_in(before, k, along))
+    }
+  } by {
+    empty_from(@blocks, before.size, k, along)
+  }
+}
+
+inline fn Packer.put(edit self, facet: Facet) {
+  claim every along: Vec3<F32> {
+    every k in 0..lanes {
+      identical(
+        overhangs_in(@blocks, k, along),
+        overhangs_in(old @blocks, k, along) + overhangs_among([facet], k, along),
+      )
+    }
+  }
+
+  spec before = @blocks
+  row = @heights[facet.lane]
+  @blocks[row].put(facet)
+  @heights[facet.lane] = row + 1
+  prove every along: Vec3<F32> {
+    every k in 0..lanes {
+      identical(
+        overhangs_in(@blocks, k, along),
+        overhangs_in(before, k, along) + overhangs_among([facet], k, along),
+      )
+    }
+  } by {
+    one_put(before, @blocks, row, facet, k, along)
+  }
+}
+
+// Returns a bit for each of a lane's blocks, which is set if its sine is under `cutoff`.
+inline fn bits_under(run: [Block], center: Vec3<F32>, cutoff: F32) -> [u64; lanes] {
+  require run.size <= 64
+  claim every k in 0..lanes { are_bits_under(result[k], run, k, center, cutoff) }
+
+  var kept = [u64(0); lanes]
+  for row, block in run {
+    invariant every k in 0..lanes { are_bits_under(kept[k], run[..row], k, center, cutoff) }
+
+    bit = u64(1) << row
+    spec before = kept
+    for k in 0..lanes {
+      kept[k] |= if block.facet(k).sine(center) < cutoff { bit } else { 0 }
+    }
+
+    prove every k in 0..lanes { are_bits_under(kept[k], run[..row + 1], k, center, cutoff) } by {
+      one_bit(before[k], row)
+    }
+  }
+
+  kept
+}
+
+inline fn Packer.add_lane(edit self, run: [Block], k: Lane, kept: u64) {
+  claim every along: Vec3<F32> {
+    if has_every_overhang(kept, run, k, along) {
+      has_added_lane(old @blocks, @blocks, run, k, along)
+    }
+  }
+
+  var left = kept
+  spec var from = 0
+  while left != 0 {
+    invariant 0 <= from <= run.size
+    invariant every row in 0..64 { has_bit(left, row) == (row >= from and has_bit(kept, row)) }
+    invariant every along: Vec3<F32> {
+      if has_every_overhang(kept, run, k, along) {
+        has_added_lane(old @blocks, @blocks, run[..from], k, along)
+      }
+    }
+
+    next = masks.first_set_bit(left)
+    proof none_passed_over(kept, run, from, min(next, run.size), k)
+    @put(run[next].facet(k))
+    left = masks.clear_first_set_bit(left)
+    spec from = next + 1
+  }
+
+  proof none_passed_over(kept, run, from, run.size, k)
+}
+
+inline fn Packer.add_run(edit self, run: [Block], center: Vec3<F32>, cutoff: F32) {
+  claim every along: Vec3<F32> {
+    if spares_overhangs(run, center, cutoff, along) {
+      has_added_lanes(old @blocks, @blocks, run, lanes, along)
+    }
+  }
+
+  kept = bits_under(run, center, cutoff)
+  var tallest: Size = 0
+  for k in 0..lanes { tallest = max(tallest, @heights[k] + kept[k].count_ones()) }
+  @make_room(tallest)
+  for k in 0..lanes {
+    invariant every along: Vec3<F32> {
+      if spares_overhangs(run, center, cutoff, along) {
+        has_added_lanes(old @blocks, @blocks, run, k, along)
+      }
+    }
+
+    prove every along: Vec3<F32> {
+      if spares_overhangs(run, center, cutoff, along) { has_every_overhang(kept[k], run, k, along) }
+    }
+
+    @add_lane(run, k, kept[k])
+  }
+}
 
 // Adds the triangles whose lean from `center` has a sine under `cutoff`.
 simd fn Packer.add(edit self, blocks: [Block], center: Vec3<F32>, cutoff: F32) {
-  for run in blocks.chunks(64) {
-    // Each lane has a bit for each block of the run.
-    var kept = [u64(0); lanes], bit: u64 = 1
-    for block in run {
-      for k in 0..lanes {
-        kept[k] |= if sine_of(block.x[k], block.y[k], block.z[k], center) < cutoff {
-          bit
-        } else {
-          0
-        }
-      }
+  claim every along: Vec3<F32> {
+    if spares_overhangs(blocks, center, cutoff, along) {
+      has_added_lanes(old @blocks, @blocks, blocks, lanes, along)
+    }
+  }
 
-      bit = bit <<% 1
+  var first: Size = 0
+  while first < blocks.size {
+    invariant first <= blocks.size
+    invariant every along: Vec3<F32> {
+      if spares_overhangs(blocks, center, cutoff, along) {
+        has_added_lanes(old @blocks, @blocks, blocks[..first], lanes, along)
+      }
     }
 
-    var tallest = 0
-    for k in 0..lanes { tallest = max(tallest, @heights[k] + kept[k].count_ones()) }
-    @blocks.grow_to(tallest.round_up(group_size), empty_block)
-    edit packed = @blocks[..]
-    for k in 0..lanes {
-      var left = kept[k], height = @heights[k]
-      while left != 0 {
-        block = run[masks.first_set_bit(left)]
-        edit to = packed[height]
-        (to.x[k], to.y[k], to.z[k], to.area[k]) =
-          (block.x[k], block.y[k], block.z[k], block.area[k])
-        left = masks.clear_first_set_bit(left)
-        height += 1
-      }
-
-      @heights[k] = height
-    }
+    end = min(first + 64, blocks.size)
+    proof next_run(blocks, first, end, center, cutoff)
+    @add_run(blocks[first..end], center, cutoff)
+    first = end
   }
 }
 

@@ -13,10 +13,16 @@ spec fn Facet.lean(self, along: Vec3<F32>) -> F32 {
   steep_lean(@x, @y, @z, along, @sine(along))
 }
 
+spec fn Facet.overhangs(self, along: Vec3<F32>) -> Bool { not @x.is_nan() and @sine(along) < 0.0 }
+
+spec fn overhangs_among(facets: [Facet], k: Lane, along: Vec3<F32>) -> [Facet] {
+  facets.filter(facet => facet.lane == k and facet.overhangs(along))
+}
+
 spec fn overhangs_in(blocks: [Block], k: Lane, along: Vec3<F32>) -> [Facet] {
   last = blocks.last() else return []
   earlier = overhangs_in(blocks[..blocks.size - 1], k, along)
-  if last.facet(k).sine(along) < 0.0 { earlier + [last.facet(k)] } else { earlier }
+  if last.facet(k).overhangs(along) { earlier + [last.facet(k)] } else { earlier }
 }
 
 spec fn overhangs_in_all(strips: [List<Block>], k: Lane, along: Vec3<F32>) -> [Facet] {
@@ -64,7 +70,7 @@ proof fn overhangs_in_both(a: [Block], b: [Block], k: Lane, along: Vec3<F32>) {
 }
 
 proof fn no_overhangs(blocks: [Block], k: Lane, along: Vec3<F32>) {
-  require every block in blocks { not (block.facet(k).sine(along) < 0.0) }
+  require every block in blocks { not block.facet(k).overhangs(along) }
   claim overhangs_in(blocks, k, along).size == 0
 }
 
