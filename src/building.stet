@@ -183,10 +183,23 @@ pub fn Surface.join(take parts: List<Strip>, cap: Cap, strip_size: Size) -> Surf
     cutoff_rises(cap, least, known)
   }
 
-  Surface {
-    strips: strips_of(settle_all(parts, center, cap.cutoff(least)), strip_size),
-    caps: [cap],
+  cutoff = cap.cutoff(least)
+  spec is_whole = have_kept_enough(parts, center, cutoff)
+  strips = strips_of(settle_all(parts, center, cutoff), strip_size)
+  proof units_in_parts(old parts)
+  prove every along: Vec3<F32> {
+    if is_whole and cap.has(along) { has_overhangs_of(strips, facets_of(all), along) }
+  } by {
+    prove are_units(facets_of(all))
+    prove are_strips_of(
+      strips,
+      under(facets_of(all), cap.center.to_f32(), cap.cutoff(least)),
+      strip_size,
+    )
+    new_strips(strips, facets_of(all), cap, least, strip_size, along)
   }
+
+  Surface { strips, caps: [cap], source: proof_only(if is_whole { all } else { none }) }
 }
 
 fn settle_all(take parts: List<Strip>, center: Vec3<F32>, cutoff: F32) -> Runs<Facet> {

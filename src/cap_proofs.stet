@@ -23,6 +23,17 @@ pub proof fn ruled_out_is_harmless(
   cutoff_leaves_room(cap, known.sine(center))
 }
 
+// Whatever sine was taken as known, no overhang is ruled out.
+proof fn overhang_is_kept(facet: Facet, cap: Cap, known_sine: F32, direction: Vec3<F32>) {
+  require cap.has(direction)
+  claim if facet.is_unit() and facet.overhangs(direction) {
+    facet.sine(cap.center.to_f32()) < cap.cutoff(known_sine)
+  }
+
+  cutoff_leaves_room(cap, known_sine)
+  if facet.is_unit() { sine_moves_little(facet, cap, direction) }
+}
+
 proof fn cutoff_leaves_room(cap: Cap, known_sine: F32) {
   claim cap.radius + 9e-5 <= F64(cap.cutoff(known_sine)) <= 9.0
   claim if known_sine.abs() <= 4.0 {

@@ -65,7 +65,10 @@ spec fn is_strip_of(strip: [Block], facets: [Facet], first: Int, strip_size: Siz
 fn known_pack(facets: [Facet]) -> List<Block>? { pack(facets) }
 
 pub spec fn Surface.is_made_of(self, triangles: [Triangle], cap: Cap, strip_size: Size) -> Bool {
-  identical(@caps, [cap]) and are_strips_of(@strips, what_matters(triangles, cap), strip_size)
+  @source is some(source)
+    and identical(source, triangles)
+    and identical(@caps, [cap])
+    and are_strips_of(@strips, what_matters(triangles, cap), strip_size)
 }
 
 // The triangles decide every bit of the surface that's made of them.

@@ -221,7 +221,7 @@ fn Surface.fit_of(self, tally: Tally) -> Fit {
 fn Surface.few_fits(self, directions: [Vector]) -> List<Fit> {
   require directions.all(direction => @covers(direction.to_f32()))
   claim result.size == directions.size
-  claim every i, direction in directions { @has_overhang(result[i], direction) }
+  claim every i, direction in directions { @is_exact(result[i], direction) }
 
   var tallies = directions.map(direction => Tally { along: direction.to_f32() })
   for s, blocks in @strips {
@@ -241,12 +241,41 @@ fn Surface.few_fits(self, directions: [Vector]) -> List<Fit> {
     }
   }
 
+  proof if @source is some(triangles) {
+    prove every direction in directions {
+      identical(
+        overhang_of_strips(@strips, direction.to_f32(), lanes),
+        overhang_of(triangles, direction),
+      )
+    } by {
+      same_overhang(@strips, facets_of(triangles), direction.to_f32(), lanes)
+    }
+  }
+
   tallies.map(tally => @fit_of(tally))
 }
 
-pub fn Surface.fit(self, direction: Vector) -> Fit { @few_fits([direction])[0] }
+pub fn Surface.fit(self, direction: Vector) -> Fit {
+  claim @is_exact(result, direction)
+
+  @few_fits([direction])[0]
+}
 
 pub fn Surface.fits(self, directions: [Vector]) -> List<Fit> {
-  shares = directions.chunks(max(directions.size.ceil_div(4), 1)).list()
-  parallel.map(shares, share => @few_fits(share)).flatten()
+  claim result.size == directions.size
+  claim every i, direction in directions { @is_exact(result[i], direction) }
+
+  starts = share_starts(directions.size, directions.size.ceil_div(4))
+  shares = parallel.filled_by(starts.size - 1, i => @few_fits(directions[starts[i]..starts[i + 1]]))
+  var fits = List<Fit>()
+  for s, share in shares {
+    invariant fits.size == starts[s]
+    invariant every i, fit in fits { @is_exact(fit, directions[i]) }
+
+    prove share.size == starts[s + 1] - starts[s]
+    prove every i, fit in share { @is_exact(fit, directions[starts[s] + i]) }
+    fits.extend(share)
+  }
+
+  fits
 }

@@ -3,7 +3,15 @@
 // A direction is a unit vector along which the crown comes off. A triangle's lean is its angle to
 // that direction, in degrees: 0 for a parallel wall, 90 for a surface that faces the crown, and
 // negative for an overhang.
-part building, narrowing, fitting, rough, contents, overhangs, cap_proofs, packer_proofs
+part building
+part narrowing
+part fitting
+part rough
+part contents
+part overhangs
+part cap_proofs
+part packer_proofs
+part surface_proofs
 
 import masks
 import math { pi }
@@ -35,9 +43,26 @@ const empty_block = Block {
 pub type Surface {
   strips: List<List<Block>>,
   caps: List<Cap>,  // It only has the triangles that matter to a direction that's in all of these.
+  // what it was made of, before any were ruled out
+  pub readonly source: ProofOnly<List<Triangle>?>,
+}
+  // Ruling triangles out has lost no overhang, for any direction that it covers.
+  claim if @source is some(triangles) {
+    are_units(facets_of(triangles)) and every along: Vec3<F32> {
+      if are_around(@caps, along) { has_overhangs_of(@strips, facets_of(triangles), along) }
+    }
+  }
+
+// Whether the Fit has the overhang that comes of measuring every triangle, to the last bit.
+pub spec fn Surface.is_exact(self, fit: Fit, direction: Vector) -> Bool {
+  if @source is some(triangles) { identical(fit.overhang, overhang_of(triangles, direction)) }
 }
 
-fn Surface.covers(self, direction: Vec3<F32>) -> Bool { @caps.all(cap => cap.has(direction)) }
+fn Surface.covers(self, direction: Vec3<F32>) -> Bool {
+  claim result == are_around(@caps, direction)
+
+  @caps.all(cap => cap.has(direction))
+}
 
 // How well a crown would slide along one direction.
 pub data Fit {

@@ -184,15 +184,61 @@ fn Cap.cutoff(self, known_sine: F32) -> F32 {
   F32(max(most_known_sine, 0.0) + @radius + margin)
 }
 
-// Returns a part of the surface that has the same Fit as the whole for each direction in `cap`.
-pub fn Surface.within(self, cap: Cap, known_lean: F64) -> Surface {
-  cutoff = cap.cutoff(F32(known_lean.to_radians().sin()))
-  shares = @strips.chunks(max(@strips.size / 8, 1)).list()
-  strips = parallel.map(shares, run => {
-    var packer = Packer {}
-    for blocks in run { packer.add(blocks, cap.center.to_f32(), cutoff) }
-    take packer.blocks
-  })
+fn narrowed(strips: [List<Block>], center: Vec3<F32>, cutoff: F32) -> List<Block> {
+  claim is_narrowed(result, strips, center, cutoff)
 
-  Surface { strips, caps: (copy @caps) + [cap] }
+  var packer = Packer {}
+  for s, blocks in strips {
+    invariant is_narrowed(packer.blocks, strips[..s], center, cutoff)
+
+    packer.add(blocks, center, cutoff)
+  }
+
+  take packer.blocks
+}
+
+// Returns where each share of `size` items starts, and then `size`.
+fn share_starts(size: Size, share_size: Size) -> List<Size> {
+  claim are_starts(result, size)
+
+  var starts: List<Size> = [0], start: Size = 0
+  while start < size {
+    invariant are_starts(starts, start) and start <= size
+
+    start = min(start + max(share_size, 1), size)
+    starts.push(start)
+  }
+
+  starts
+}
+
+// Returns a part of the surface that has the same Fit as the whole for each direction in `cap`.
+// `known_lean` is that of any one of its triangles, at the cap's center.
+pub fn Surface.within(self, cap: Cap, known_lean: F64) -> Surface {
+  claim identical(result.source, @source)
+
+  known_sine = F32(known_lean.to_radians().sin())
+  (center, cutoff) = (cap.center.to_f32(), cap.cutoff(known_sine))
+  starts = share_starts(@strips.size, @strips.size / 8)
+  strips = parallel.filled_by(
+    starts.size - 1,
+    i => narrowed(@strips[starts[i]..starts[i + 1]], center, cutoff),
+  )
+  prove every i, strip in strips {
+    is_narrowed(strip, @strips[starts[i]..starts[i + 1]], center, cutoff)
+  }
+
+  proof if @source is some(triangles) {
+    prove every along: Vec3<F32> {
+      if are_around(@caps, along) and cap.has(along) {
+        has_overhangs_of(strips, facets_of(triangles), along)
+      }
+    } by {
+      prove has_overhangs_of(@strips, facets_of(triangles), along)
+      prove are_starts(starts, @strips.size) and strips.size == starts.size - 1
+      narrowed_strips(strips, @strips, starts, facets_of(triangles), cap, known_sine, along)
+    }
+  }
+
+  Surface { strips, caps: (copy @caps) + [cap], source: @source }
 }

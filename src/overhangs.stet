@@ -1,6 +1,20 @@
 // What a direction's overhang is, as a plain sum.
 part of lean
 
+// The sum of each overhanging triangle's angle times its area. Rounding depends on the order, which
+// is a lane at a time.
+pub spec fn overhang_of(triangles: [Triangle], direction: Vector) -> F64 {
+  opaque
+
+  overhang_of_lanes(facets_of(triangles), direction.to_f32(), lanes)
+}
+
+spec fn overhang_of_lanes(facets: [Facet], along: Vec3<F32>, end: Int) -> F64 {
+  if not (0 < end <= lanes) { return 0.0 }
+  overhang_of_lanes(facets, along, end - 1)
+    - weigh(0.0, overhangs_among(facets, end - 1, along), along)
+}
+
 // Adds each facet's lean times its area to `start`, in order.
 spec fn weigh(start: F64, facets: [Facet], along: Vec3<F32>) -> F64 {
   last = facets.last() else return start
