@@ -68,7 +68,7 @@ fn Surface.covers(self, direction: Vec3<F32>) -> Bool {
 pub data Fit {
   overhang: F64,    // the sum of each overhang's angle times its area
   least_lean: F64,  // the lean of the worst triangle
-} where overhang >= 0.0  // This rules out a NaN, which no other Fit could beat.
+} where overhang >= 0.0 and not least_lean.is_nan()  // No other Fit could beat a NaN.
 
 // One triangle's unit normal and area, and the lane of a block that it goes in.
 data Facet { x: F32, y: F32, z: F32, lane: u32 where it < lanes = 0, area: F64 }

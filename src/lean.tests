@@ -1,3 +1,4 @@
+import sim
 import vectors { vec3 }
 import ./mesh { Triangle }
 import ./plain
@@ -90,6 +91,32 @@ test "a block has the very normals and areas that its triangles do" (triangles: 
       expect block.x[k].is_nan()
     }
   }
+}
+
+test "each of many directions gets its own hopeful Fit, which is never worse than its true one" (
+  size: u8,
+) {
+  // The largest have strips of several runs.
+  surface = whole.surface(
+    unskipped.any_walls(Int(size) * sim.one_of([1, 1, 15])),
+    strip_size: sim.one_of([37, 4096]),
+  )
+  directions =
+    List.filled_by(1 + Sim.below(11), _ => plain.toward(F64(Sim.below(91)), F64(Sim.below(360))))
+  for i, hopeful in surface.hopeful_fits(directions) {
+    fit = surface.fit(directions[i])
+    expect hopeful == surface.hopeful_fits([directions[i]])[0]
+    expect hopeful.overhang <= fit.overhang and hopeful.least_lean >= fit.least_lean
+  }
+}
+
+test "a hopeful Fit isn't too high where sines and angles agree, and only rounding differs" {
+  (tilt, scale) = (90.0 + each(1e-5, 1e-3, 0.05), F32(each(1e-22, 1e-9, 1.0, 1e4, 1e30)))
+  wall = plain.facing(plain.toward(tilt, 0.0))
+  scaled = Triangle { a: wall.a * scale, b: wall.b * scale, c: wall.c * scale }
+  surface = whole.surface(List.filled(4000, scaled), strip_size: 4096)
+  up = vec3(0.0, 0.0, 1.0)
+  expect surface.hopeful_fits([up])[0].overhang <= surface.fit(up).overhang
 }
 
 test "a hopeful Fit is close for a shallow overhang" {

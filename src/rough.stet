@@ -70,10 +70,36 @@ inline fn Rough.add(edit self, other: Rough) {
   @least_sine = lesser(other.least_sine, @least_sine)
 }
 
+// Whether `hopeful_fits` gave this Fit for this direction.
+pub spec fn Surface.is_estimate(self, fit: Fit, direction: Vector) -> Bool {
+  opaque
+
+  any asked: List<Vector> {
+    any i in 0..asked.size { identical(asked[i], direction) and @has_hoped(asked, i, fit) }
+  }
+}
+
+spec fn Surface.has_hoped(self, asked: List<Vector>, i: Int, fit: Fit) -> Bool {
+  @known_hopes(asked) is some(fits) and 0 <= i < fits.size and identical(fits[i], fit)
+}
+
+// To a proof, this is none if the call would panic.
+fn Surface.known_hopes(self, directions: [Vector]) -> List<Fit>? { @fits_by_sines(directions) }
+
 // Returns a Fit for each direction that's at least as good as its true one, in both parts, and a
 // third of the work. That's because a sine is never larger than its angle.
 pub fn Surface.hopeful_fits(self, directions: [Vector]) -> List<Fit> {
   require directions.all(direction => @covers(direction.to_f32()))
+  claim result.size == directions.size
+  claim every i, direction in directions { @is_estimate(result[i], direction) }
+
+  fits = @fits_by_sines(directions)
+  prove every i, fit in fits { @has_hoped(directions, i, fit) }
+  fits
+}
+
+fn Surface.fits_by_sines(self, directions: [Vector]) -> List<Fit> {
+  claim result.size == directions.size
 
   groups = directions.chunks(rough_group).map(few => {
     var group = [few[0].to_f32(); rough_group]

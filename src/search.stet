@@ -3,7 +3,7 @@
 import math { tau }
 import vectors { Vec2, vec2 }
 import ./lean { Cap, Fit, Surface }
-import ./mesh { Vector }
+import ./mesh { Triangle, Vector }
 
 const sweep_rings = 12
 const circle_size = 12
@@ -24,7 +24,7 @@ pub data Cone { axis: Vector, max_tilt: MaxTilt }
 pub data Tilt { degrees: F64, bearing: F64 }
 
 // The Fit is exact, unless even a hopeful one showed that another direction is better.
-pub data Trial { tilt: Tilt, fit: Fit }
+pub data Trial { tilt: Tilt, direction: Vector, fit: Fit }
 
 // The part of the surface that matters to the permitted directions in `cap`.
 data Focus { cap: Cap, surface: Surface }
@@ -33,10 +33,43 @@ pub type Search {
   pub readonly cone: Cone,
   pub readonly best: Trial,
   pub readonly tried: List<Trial>,
+  pub readonly surface: ProofOnly<Surface>,
 }
-  // The best direction is within the permitted tilt, and no trial is recorded with less overhang.
+  // The best trial's tilt is permitted, and its direction comes from that tilt.
   claim 0.0 <= @best.tilt.degrees <= @cone.max_tilt
+  claim @cone.has_aimed(@best.tilt, @best.direction)
+  // It's one of the trials, and none is recorded as better.
+  claim any trial in @tried { identical(trial, @best) }
   claim every trial in @tried { @best.fit.overhang <= trial.fit.overhang }
+  claim every trial in @tried { not is_better(trial.fit, @best.fit) }
+  // Its overhang is exact. So is every other trial's, unless its own estimate has already lost.
+  claim @surface.is_exact(@best.fit, @best.direction)
+  claim every trial in @tried {
+    @surface.is_exact(trial.fit, trial.direction)
+      or (@surface.is_estimate(trial.fit, trial.direction) and is_better(@best.fit, trial.fit))
+  }
+
+// Over all of the triangles, no direction that was tried has less overhang than the chosen one.
+// - That an estimate is never too high is only tested.
+pub proof fn no_trial_has_less_overhang(search: Search, triangles: [Triangle], i: Size) {
+  require search.surface.source is some(source) and identical(source, triangles)
+  require i < search.tried.size
+
+  spec trial = search.tried[i]
+  spec overhang = lean.overhang_of(triangles, trial.direction)
+  claim lean.overhang_of(triangles, search.best.direction) <= overhang
+    or (search.surface.is_estimate(trial.fit, trial.direction)
+      and not (trial.fit.overhang <= overhang))
+}
+
+spec fn Cone.has_aimed(self, tilt: Tilt, direction: Vector) -> Bool {
+  opaque
+
+  @known_direction(tilt) is some(aimed) and identical(direction, aimed)
+}
+
+// To a proof, this is none if the call would panic.
+fn Cone.known_direction(self, tilt: Tilt) -> Vector? { @direction(tilt) }
 
 pub fn Cone.direction(self, tilt: Tilt) -> Vector {
   east = @axis.unit_perpendicular() else panic("the axis is a unit vector")
@@ -70,31 +103,80 @@ fn is_better(fit: Fit, than: Fit) -> Bool {
 
 // Measures each direction roughly, and then exactly if it might beat both `best` and the others.
 fn screened_fits(surface: Surface, directions: [Vector], best: Fit) -> List<Fit> {
+  claim result.size == directions.size
+  claim every i, fit in result {
+    surface.is_exact(fit, directions[i])
+      or (surface.is_estimate(fit, directions[i])
+        and (is_better(best, fit) or any other in result { is_better(other, fit) }))
+  }
+
   var fits = surface.hopeful_fits(directions), bar = best
 
   // The most hopeful few go first, since they raise the bar for the rest.
-  var order = List.filled_by(fits.size, i => i).filter(i => not is_better(best, fits[i]))
-  order.sort_with((i, j) => is_better(fits[i], fits[j]))
-  first = order.first_items(4)
-  for turn in [first, order[first.size..]] {
-    hopeful = turn.filter(i => not is_better(bar, fits[i]))
-    for k, fit in surface.fits(hopeful.map(i => directions[i])) {
-      fits[hopeful[k]] = fit
-      if is_better(fit, bar) { bar = fit }
-    }
+  first = most_hopeful(fits, best)
+  remeasure(edit fits, first, surface, directions)
+  for i in first {
+    invariant identical(bar, best)
+      or any j in first { 0 <= j < fits.size and identical(bar, fits[j]) }
+
+    if is_better(fits[i], bar) { bar = fits[i] }
   }
 
+  rest = unbeaten(fits, bar).filter(i => not first.has(i))
+  prove every i in 0..fits.size {
+    rest.has(i) == (not is_better(bar, fits[i]) and not first.has(i))
+  }
+
+  remeasure(edit fits, rest, surface, directions)
   fits
+}
+
+// Returns the indexes of the Fits that `bar` isn't better than.
+fn unbeaten(fits: [Fit], bar: Fit) -> List<Int> {
+  claim every i in 0..fits.size { result.has(i) == not is_better(bar, fits[i]) }
+
+  List.filled_by(fits.size, i => i).filter(i => not is_better(bar, fits[i]))
+}
+
+fn most_hopeful(fits: [Fit], bar: Fit) -> List<Int> {
+  var order = unbeaten(fits, bar)
+  order.sort_with((i, j) => is_better(fits[i], fits[j]))
+  order.truncate(4)
+  order
+}
+
+fn remeasure(edit fits: [Fit], chosen: [Int], surface: Surface, directions: [Vector]) {
+  require fits.size == directions.size
+  claim every i, fit in fits {
+    if chosen.has(i) { surface.is_exact(fit, directions[i]) } else { identical(fit, (old fits)[i]) }
+  }
+
+  for k, exact in surface.fits(chosen.map(i => directions[i])) {
+    invariant every i, fit in fits {
+      if chosen[..k].has(i) {
+        surface.is_exact(fit, directions[i])
+      } else {
+        identical(fit, (old fits)[i])
+      }
+    }
+
+    fits[chosen[k]] = exact
+  }
 }
 
 // Returns whether any of the points was better than the best so far.
 fn Search.try_all(edit self, surface: Surface, points: [Vec2<F64>]) -> Bool {
+  proved require identical(surface.source, @surface.source)
+  proved require points.size <= circle_size or identical(surface, @surface)
+
   // Every point is recorded, so `tried` can't leave out a better direction.
   claim @tried.size == old @tried.size + points.size
+  claim every i, trial in old @tried { identical(@tried[i], trial) }
 
   cone = @cone
   tilts = points.map(point => cone.nearest_tilt(point))
   directions = tilts.map(tilt => cone.direction(tilt))
+  prove every i, tilt in tilts { cone.has_aimed(tilt, directions[i]) }
 
   // The directions of one circle are too alike for a rough measure to tell apart.
   fits = if points.size > circle_size {
@@ -103,17 +185,38 @@ fn Search.try_all(edit self, surface: Surface, points: [Vec2<F64>]) -> Bool {
     surface.fits(directions)
   }
 
-  var has_improved = false
-  for i, tilt in tilts {
-    trial = Trial { tilt, fit: fits[i] }
-    if is_better(trial.fit, @best.fit) {
-      @best = trial
-      has_improved = true
-    }
+  @record(List.filled_by(tilts.size, i => Trial {
+    tilt: tilts[i],
+    direction: directions[i],
+    fit: fits[i],
+  }))
+}
 
-    @tried.push(trial)
+fn Search.record(edit self, trials: [Trial]) -> Bool {
+  proved require every trial in trials {
+    0.0 <= trial.tilt.degrees <= @cone.max_tilt and @cone.has_aimed(trial.tilt, trial.direction)
   }
 
+  proved require every trial in trials {
+    @surface.is_exact(trial.fit, trial.direction)
+      or (@surface.is_estimate(trial.fit, trial.direction)
+        and (is_better(@best.fit, trial.fit)
+          or any other in trials { is_better(other.fit, trial.fit) }))
+  }
+
+  claim identical(@tried, old @tried + trials)
+
+  var best = @best, has_improved = false
+  for i, trial in trials {
+    invariant identical(best, @best)
+      or (is_better(best.fit, @best.fit) and any j in 0..i { identical(trials[j], best) })
+    invariant every j in 0..i { not is_better(trials[j].fit, best.fit) }
+
+    if is_better(trial.fit, best.fit) { (best, has_improved) = (trial, true) }
+  }
+
+  @best = best
+  @tried.extend(trials)
   has_improved
 }
 
@@ -124,12 +227,17 @@ fn Search.around_best(self, degrees: F64) -> Cap {
 }
 
 fn Search.focus(self, surface: Surface, degrees: F64) -> Focus {
+  claim identical(result.surface.source, surface.source)
+
   cap = @around_best(degrees)
   Focus { cap, surface: surface.within(cap, @best.fit.least_lean) }
 }
 
 // Makes `near` hold the next circle, and narrows it once it's much larger than that needs.
 fn Search.refocus(self, edit near: Focus, whole: Surface, step: F64) {
+  proved require identical(near.surface.source, whole.source)
+  claim identical(near.surface.source, whole.source)
+
   roomy = @around_best(room * step)
   if not near.cap.holds(@around_best(step)) {
     near = @focus(whole, room * step)
@@ -144,12 +252,14 @@ fn circle(center: Vec2<F64>, radius: F64, size: Size, turn: F64) -> List<Vec2<F6
 
 // The axis is always the first trial.
 pub fn find_direction(surface: Surface, cone: Cone) -> Search {
-  claim identical(result.cone, cone)
+  claim identical(result.cone, cone) and identical(result.surface, surface)
+  claim result.tried.first() is some(trial) and surface.is_exact(trial.fit, trial.direction)
 
   middle = vec2(0.0, 0.0)
   no_tilt = cone.nearest_tilt(middle)
-  on_axis = Trial { tilt: no_tilt, fit: surface.fit(cone.direction(no_tilt)) }
-  var search = Search { cone, best: on_axis, tried: [on_axis] }
+  direction = cone.direction(no_tilt)
+  on_axis = Trial { tilt: no_tilt, direction, fit: surface.fit(direction) }
+  var search = Search { cone, best: on_axis, tried: [on_axis], surface: proof_only(surface) }
   if cone.max_tilt == 0.0 { return search }
 
   var step = cone.max_tilt / F64(sweep_rings), sweep = List<Vec2<F64>>()
@@ -161,6 +271,10 @@ pub fn find_direction(surface: Surface, cone: Cone) -> Search {
 
   var near = search.focus(surface, room * step)
   for round in 0..max_circles {
+    invariant identical(search.cone, cone) and identical(search.surface, surface)
+    invariant identical(near.surface.source, surface.source)
+    invariant search.tried.first() is some(trial) and identical(trial, on_axis)
+
     if step < finest_step { break }
     search.refocus(edit near, surface, step)
     center = on_map(search.best.tilt.degrees, search.best.tilt.bearing)
@@ -171,4 +285,4 @@ pub fn find_direction(surface: Surface, cone: Cone) -> Search {
   search
 }
 
-pub fn Search.direction(self) -> Vector { @cone.direction(@best.tilt) }
+pub fn Search.direction(self) -> Vector { @best.direction }

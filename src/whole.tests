@@ -10,7 +10,7 @@ import ./sieve { Sieve }
 import ./survey { Survey }
 
 // Returns a surface from which nothing has been ruled out.
-pub fn surface(triangles: [Triangle]) -> Surface {
+pub fn surface(triangles: [Triangle], strip_size: Size = 37) -> Surface {
   everywhere = Cap { center: Vector.zero(), radius: 2.0 }
   strips = triangles.chunks(37).map(run => {
     var strip = Strip(everywhere, 1.0, run.size)
@@ -18,7 +18,7 @@ pub fn surface(triangles: [Triangle]) -> Surface {
     strip
   })
 
-  Surface.join(strips, everywhere, 37)
+  Surface.join(strips, everywhere, strip_size)
 }
 
 // Returns the lean of each triangle that has an area.
