@@ -94,6 +94,16 @@ fn find(inputs: Inputs, options: Find) {
 }
 
 fn find_in(tooth: Mesh, margin: Rim, inputs: Inputs, options: Find) {
+  // The vector that's printed is within the tilt that the options permit.
+  claim before io.write_stdout(report) {
+    any output.direction_text(_) returned printed {
+      report.starts_with("Direction   {printed}\n") and output.is_permitted(printed, Cone {
+        axis: options.axis.unit,
+        max_tilt: options.max_tilt,
+      })
+    }
+  }
+
   cone = Cone { axis: options.axis.unit, max_tilt: options.max_tilt }
   surveyed = Survey(tooth, Sieve(margin), cone, options.max_taper) catch survey.Problem(problem) {
     fail bad_file(inputs.mesh, problem.message)

@@ -1,13 +1,18 @@
 // What a survey gives the designer: a colored model, and a few lines of text.
 import masks
+import ./axis { Axis }
 import ./batch { Batch, batch_size, lanes }
 import ./classes { Class }
 import ./mesh { Vector }
+import ./search { Cone, Search, Tilt }
 import ./survey { Survey, Verdicts }
 
 const vertex_size = 15
 const triangle_size = 3 * vertex_size
 const face_size = 13
+
+// Rounding a unit vector to six decimals turns it by less than this, in degrees.
+const most_rounding = 0.00005
 
 // Whole bundles are written, so a piece of the model has this much room to spill over at each end.
 const spill = (lanes + 2) * triangle_size
@@ -37,15 +42,44 @@ fn fixed(number: F64, places: Int) -> Text {
   (number.round_to(places) + 0.0).to_fixed(places)
 }
 
-fn direction_text(direction: Vector) -> Text {
-  "{fixed(direction.x, 6)},{fixed(direction.y, 6)},{fixed(direction.z, 6)}"
+// Whether the text, read back, is within the permitted tilt. A cone that's narrower than rounding
+// may have no direction that six decimals can spell.
+pub fn is_permitted(text: Str, cone: Cone) -> Bool {
+  printed = Axis.read(text) else return false
+  degrees = printed.unit.cross(cone.axis).length().atan2(printed.unit.dot(cone.axis)).to_degrees()
+  degrees <= cone.max_tilt or degrees <= 0.00005
+}
+
+fn vector_text(vector: Vector) -> Text {
+  "{fixed(vector.x, 6)},{fixed(vector.y, 6)},{fixed(vector.z, 6)}"
+}
+
+// Rounding could take a direction on the cone's edge outside it, and then it's moved in a little.
+fn direction_text(search: Search) -> Text {
+  claim is_permitted(result, search.cone)
+
+  nearest = vector_text(search.direction())
+  if is_permitted(nearest, search.cone) { return nearest }
+
+  tilt = search.best.tilt
+  less = Tilt { ..tilt, degrees: max(tilt.degrees - most_rounding, 0.0) }
+  inner = vector_text(search.cone.direction(less))
+  if not is_permitted(inner, search.cone) { panic("a permitted tilt gives a permitted direction") }
+  inner
 }
 
 pub fn report(survey: Survey, totals: Totals) -> Text {
+  claim any direction_text(_) returned printed {
+    is_permitted(printed, survey.search.cone) and result.starts_with("Direction   {printed}\n")
+  }
+
+  "Direction   {direction_text(survey.search)}\n" + figures(survey, totals)
+}
+
+fn figures(survey: Survey, totals: Totals) -> Text {
   search = survey.search
   fit = search.best.fit
   var text = """
-    Direction   {direction_text(search.direction())}
     Tilt        {fixed(search.best.tilt.degrees, 2)}° of {search.cone.max_tilt}° permitted
     Overhang    {fixed(fit.overhang, 3)} mm²·° ({fixed(search.tried[0].fit.overhang, 3)} with no tilt)
     Least lean  {fixed(fit.least_lean, 2)}°
@@ -70,11 +104,11 @@ pub fn warning(survey: Survey) -> Text? {
     + "Trim off other teeth and gum, and check that the rim belongs to this mesh."
 }
 
-fn model_header(size: Size, direction: Vector) -> Text {
+fn model_header(size: Size, search: Search) -> Text {
   """
     ply
     format binary_little_endian 1.0
-    comment crownseat direction {direction_text(direction)}
+    comment crownseat direction {direction_text(search)}
     element vertex {3 * size}
     property float x
     property float y
@@ -94,7 +128,7 @@ fn model_header(size: Size, direction: Vector) -> Text {
 pub type Model { survey: read Survey, header: Text }
 
 pub fn Model.new(survey: Survey) -> Model {
-  Model { survey, header: model_header(survey.mesh_size, survey.search.direction()) }
+  Model { survey, header: model_header(survey.mesh_size, survey.search) }
 }
 
 pub fn Model.size(self) -> Size {

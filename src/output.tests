@@ -1,7 +1,9 @@
+import sim
 import vectors { vec3 }
+import ./plain
 import ./rim { Rim }
 import ./sample { Tooth }
-import ./search { Cone }
+import ./search { find_direction }
 import ./whole
 
 expect fixed(-1e-9, 2) == "0.00"
@@ -50,3 +52,23 @@ test "the model has every triangle, in order, in the color of its class" {
     }
   }
 }
+
+test "the printed vector is the chosen one, and stays in the cone when that's on its edge" (
+  axis_tilt: u8,
+  bearing: u16,
+) {
+  axis = plain.toward(F64(axis_tilt), 200.0)
+  max_tilt = sim.one_of([0.0, 1e-5, 5e-5, 1e-4, 0.5, 3.0, 15.0, 45.0, 90.0])
+  wall = plain.facing(plain.toward(F64(axis_tilt) + 170.0, 200.0 + F64(bearing % 20)))
+  search = find_direction(whole.surface([wall]), Cone { axis, max_tilt })
+  expect plain.degrees_between(search.direction(), axis).is_near(max_tilt, 0.001)
+
+  [x, y, z] = direction_text(search).split(',').filter_map(part => part.to_float())
+    else panic("a vector has three numbers")
+  expect plain.degrees_between(vec3(x, y, z), axis) <= max(max_tilt, 0.00005)
+  expect (vec3(x, y, z) - search.direction()).length() < 2e-6
+}
+
+expect is_permitted("0.052335,0,0.998630", Cone { axis: vec3(0.0, 0.0, 1.0), max_tilt: 3.0 })
+expect not is_permitted("0.052337,0,0.998630", Cone { axis: vec3(0.0, 0.0, 1.0), max_tilt: 3.0 })
+expect not is_permitted("0,0,-1", Cone { axis: vec3(0.0, 0.0, 1.0), max_tilt: 90.0 })

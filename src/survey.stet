@@ -43,7 +43,6 @@ pub type Survey {
   pub readonly stray_area: F64,  // how much of the surface above the rim is far outside it
   below: Marks,
   max_taper: MaxTaper,
-  surface: ProofOnly<Surface>,
 }
 
 // The one class of the triangle that's at `index` in the mesh.
@@ -59,8 +58,8 @@ pub spec fn above_rim(triangles: [Triangle], sieve: Sieve) -> [Triangle] {
 
 // Whether the search saw these triangles, and nothing else of the mesh.
 pub spec fn Survey.has_searched(self, triangles: [Triangle], cone: Cone, patch_size: Size) -> Bool {
-  @surface.is_made_of(triangles, cone.cap(), patch_size / 2)
-    and known_search(@surface, cone) is some(search)
+  @search.surface.is_made_of(triangles, cone.cap(), patch_size / 2)
+    and known_search(@search.surface, cone) is some(search)
     and identical(@search, search)
 }
 
@@ -82,7 +81,13 @@ pub proof fn nothing_below_the_rim_matters(
   require identical(above_rim(mesh_a, sieve), above_rim(mesh_b, sieve))
   claim identical(a.search, b.search)
 
-  lean.one_surface(a.surface, b.surface, above_rim(mesh_a, sieve), cone.cap(), usual_patch_size / 2)
+  lean.one_surface(
+    a.search.surface,
+    b.search.surface,
+    above_rim(mesh_a, sieve),
+    cone.cap(),
+    usual_patch_size / 2,
+  )
 }
 
 // Looks at a few triangles first, since one steep wall rules out all that face the crown.
@@ -205,6 +210,15 @@ pub fn Survey.new(
     result.mesh_size == tooth.size and identical(result.max_taper, max_taper)
   }
 
+  claim if succeeds { identical(result.search.cone, cone) }
+
+  // The search's claims about overhangs are about all of the triangles that aren't below the rim.
+  claim every all: List<Triangle> {
+    if succeeds and tooth.holds(all) {
+      result.search.surface.source is some(source) and identical(source, above_rim(all, sieve))
+    }
+  }
+
   // The search sees the triangles that aren't below the rim, and nothing else of the mesh.
   claim every all: List<Triangle> {
     if succeeds and tooth.holds(all) {
@@ -275,13 +289,16 @@ fn Survey.join(
     if succeeds
         and plan.are_patches_of(patches, spans, all)
         and is_known_sine(plan.known_sine, all, plan.sieve, plan.cone) {
-      result.surface.is_made_of(above_rim(all, plan.sieve), plan.cone.cap(), plan.strip_size)
+      result.search.surface.is_made_of(above_rim(all, plan.sieve), plan.cone.cap(), plan.strip_size)
     }
   }
 
   claim if succeeds {
-    known_search(result.surface, plan.cone) is some(found) and identical(result.search, found)
+    known_search(result.search.surface, plan.cone) is some(found)
+      and identical(result.search, found)
   }
+
+  claim if succeeds { identical(result.search.cone, plan.cone) }
 
   if patches.all(patch => patch.strip.size == 0) { fail Problem.nothing_above }
 
@@ -323,7 +340,7 @@ fn Survey.join(
 
   surface = Surface.join(strips, plan.cone.cap(), plan.strip_size)
   search = find_direction(surface, plan.cone)
-  Survey { search, mesh_size, stray_area, below, max_taper, surface: proof_only(surface) }
+  Survey { search, mesh_size, stray_area, below, max_taper }
 }
 
 // The class and the area of each triangle of a bundle.
