@@ -81,6 +81,13 @@ fn read_rim(file: cli.File, tooth_axis: Axis) -> Rim {
 data Inputs { mesh: cli.File, rim: cli.File }
 
 fn find(inputs: Inputs, options: Find) {
+  // The model is all that's written, and only to a path that isn't one of the inputs.
+  claim never uses files except [files.read, saving.save]
+  claim before saving.save(path, _, _, _) {
+    io.is_same_file(path, inputs.mesh.path()) returned false
+      and io.is_same_file(path, inputs.rim.path()) returned false
+  }
+
   margin = read_rim(inputs.rim, options.axis)
   {
     return find_in(mesh_file.open(inputs.mesh.path(), inputs.mesh.text()), margin, inputs, options)
@@ -93,7 +100,22 @@ fn find(inputs: Inputs, options: Find) {
   }
 }
 
+spec fn is_survey_of(surveyed: Survey, tooth: Mesh, margin: Rim, options: Find) -> Bool {
+  cone = Cone { axis: options.axis.unit, max_tilt: options.max_tilt }
+  any Sieve.new(given) returned made {
+    identical(given, margin) and every all: List<Triangle> {
+      if tooth.holds(all) {
+        surveyed.has_searched(survey.above_rim(all, made), cone, survey.usual_patch_size)
+      }
+    }
+  }
+}
+
 fn find_in(tooth: Mesh, margin: Rim, inputs: Inputs, options: Find) {
+  // The report and the model come from a search of what's above this rim.
+  claim before output.report(surveyed, _) { is_survey_of(surveyed, tooth, margin, options) }
+  claim before output.Model.new(surveyed) { is_survey_of(surveyed, tooth, margin, options) }
+
   // The vector that's printed is within the tilt that the options permit.
   claim before io.write_stdout(report) {
     any output.direction_text(_) returned printed {
