@@ -137,10 +137,7 @@ fn find_in(tooth: Mesh, margin: Rim, inputs: Inputs, options: Find) {
   }
 
   model = output.Model(surveyed)
-  totals = saving.save(out, model.size(), (start, end) => {
-    model.piece(start, end, (first, size) => tooth.batch(first, size))
-  })
-
+  totals = saving.save(out, model.size(), (start, end) => model.piece(start, end, tooth))
   io.write_stdout(output.report(surveyed, totals))
   if output.warning(surveyed) is some(text) { io.print_error("crownseat: warning: {text}") }
 }

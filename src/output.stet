@@ -1,9 +1,12 @@
 // What a survey gives the designer: a colored model, and a few lines of text.
+part count_proofs
+
 import masks
 import ./axis { Axis }
 import ./batch { Batch, batch_size, lanes }
 import ./classes { Class }
-import ./mesh { Vector }
+import ./mesh { Triangle, Vector }
+import ./mesh_file { Mesh }
 import ./search { Cone, Search, Tilt }
 import ./survey { Survey, Verdicts }
 
@@ -145,13 +148,25 @@ pub type Piece { buffer: List<u8>, pub readonly totals: Totals }
 
 pub fn Piece.bytes(self) -> [u8] { @buffer[spill..@buffer.size - spill] }
 
-pub fn Model.piece<E>(
-  self,
-  start: Size,
-  end: Size,
-  load: fn(Size, Size) -> Batch fails E,
-) -> Piece {
+// Returns how many of the triangles from `from` up to `to` have the class at this position.
+spec fn count_in_class(survey: Survey, all: [Triangle], from: Int, to: Int, class: Int) -> Int {
+  range_list(from, to)
+    .count(i => all.get(i) is some(triangle) and Int(survey.class_of(i, triangle)) == class)
+}
+
+pub fn Model.piece(self, start: Size, end: Size, tooth: Mesh) -> Piece {
   require start <= end <= @size()
+
+  // Each triangle that begins in the piece is counted once, in its own class.
+  claim every all: List<Triangle> {
+    if succeeds and tooth.holds(all) {
+      from = @begun_in(start - @header.size, triangle_size)
+      to = @begun_in(end - @header.size, triangle_size)
+      every class in 0..Class.all.size {
+        result.totals.counts[class] == count_in_class(@survey, all, from, to, class)
+      }
+    }
+  }
 
   var buffer = List<u8>.filled(end - start + 2 * spill, 0), totals = Totals {}
   origin = start - spill
@@ -165,11 +180,29 @@ pub fn Model.piece<E>(
   if start < faces_at {
     own = @begun_in(start - vertices_at, triangle_size)
     last = @begun_in(end - vertices_at, triangle_size)
-    for first in max(own - 1, 0) / lanes * lanes..last by batch_size {
-      triangles = load(first, min(batch_size, last - first))
+    var first = max(own - 1, 0) / lanes * lanes
+    while first < last {
+      invariant 0 <= first <= last
+      invariant every all: List<Triangle> {
+        if tooth.holds(all) {
+          every class in 0..Class.all.size {
+            totals.counts[class] == count_in_class(@survey, all, own, first, class)
+          }
+        }
+      }
+
+      size = min(batch_size, last - first)
+      triangles = tooth.batch(first, size)
       verdicts = @survey.judge(first, triangles)
       put_vertices(edit buffer[vertices_at + first * triangle_size - origin..], triangles, verdicts)
-      totals.add(verdicts, max(own - first, 0), triangles.size)
+      prove every all: List<Triangle> {
+        if tooth.holds(all) { are_counts_of(verdicts, @survey, all, own, first, size) }
+      } by {
+        counted_verdicts(verdicts, @survey, all, triangles, own, first, size)
+      }
+
+      totals.add(verdicts, max(own - first, 0), size)
+      first += size
     }
   }
 
@@ -187,9 +220,27 @@ pub fn Model.piece<E>(
 
 // Adds the triangles from `from` up to `to`.
 simd fn Totals.add(edit self, verdicts: [Verdicts], from: Size, to: Size) {
+  claim every class in 0..Class.all.size {
+    @counts[class]
+      == (old @counts)[class]
+        + count_verdicts(verdicts, from, min(to, verdicts.size * lanes), class)
+  }
+
   for class in 0..Class.all.size {
+    invariant every other in 0..Class.all.size {
+      @counts[other]
+        == (old @counts)[other]
+          + if other < class {
+            count_verdicts(verdicts, from, min(to, verdicts.size * lanes), other)
+          } else {
+            0
+          }
+    }
+
     var areas = [0.0; lanes], count = 0
     for b, bundle in verdicts {
+      invariant count == count_verdicts(verdicts, from, min(to, b * lanes), class)
+
       found = masks.bitmask_x16(k => bundle.class[k] == u32(class))
         & batch.lanes_before(to - b * lanes)
         & ~batch.lanes_before(from - b * lanes)
@@ -197,6 +248,12 @@ simd fn Totals.add(edit self, verdicts: [Verdicts], from: Size, to: Size) {
         areas[k] += if (found >> k) & 1 == 1 { bundle.area[k] } else { 0.0 }
       }
 
+      prove every k in 0..lanes {
+        has_bit(found, k) == (from <= b * lanes + k < to and Int(bundle.class[k]) == class)
+      }
+
+      proof counted_lanes(verdicts, from, to, class, b, found, lanes)
+      proof ones_of_word(found)
       count += found.count_ones()
     }
 

@@ -17,12 +17,12 @@ test "the model has every triangle, in order, in the color of its class" {
   found = whole.classes(surveyed, triangles)
 
   // The pieces end inside the header, inside vertices and faces, and nowhere.
-  pieces = Model(surveyed)
+  (pieces, listed) = (Model(surveyed), Mesh.of(triangles))
   piece_size = each(199, 4096, pieces.size())
   var model = List<u8>(), parts = List<Totals>()
   for start in 0..pieces.size() by piece_size {
     end = min(start + piece_size, pieces.size())
-    piece = pieces.piece(start, end, (first, size) => Batch.of(triangles[first..][..size]))
+    piece = pieces.piece(start, end, listed)
     model.extend(piece.bytes())
     parts.push(piece.totals)
   }

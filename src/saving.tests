@@ -1,6 +1,6 @@
 import vectors { vec3 }
 import server/scenarios { check_all_or_nothing, read_file_bytes, run_command, write_file }
-import ./batch { Batch }
+import ./mesh_file { Mesh }
 import ./output { Model }
 import ./plain
 import ./rim { Rim }
@@ -13,12 +13,10 @@ fn save_in_three_pieces() -> u8 {
   triangles = List.filled_by(5, i => plain.facing(plain.toward(20.0 * F64(i), 0.0), axis * 2.0))
   margin = Rim([vec3(0, 0, 0), vec3(3, 0, 0), vec3(0, 3, 0)], axis)
   surveyed = whole.surveyed(triangles, margin, Cone { axis, max_tilt: 0.0 })
-  model = Model(surveyed)
-  _ = save("out", model.size(), 200, (start, end) => {
-    model.piece(start, end, (first, size) => Batch.of(triangles[first..][..size]))
-  })
+  (model, listed) = (Model(surveyed), Mesh.of(triangles))
+  _ = save("out", model.size(), 200, (start, end) => { model.piece(start, end, listed) })
 
-  in_one = model.piece(0, model.size(), (first, size) => Batch.of(triangles[first..][..size]))
+  in_one = model.piece(0, model.size(), listed)
   if io.read("out") == in_one.bytes() { 0 } else { 1 }
 }
 

@@ -83,6 +83,8 @@ inline fn slack_at(place: Place) -> F32 {
 }
 
 pub fn Sieve.new(take rim: Rim) -> Sieve {
+  claim identical(result.rim, rim)
+
   east = rim.up.unit_perpendicular() else panic("up is a unit vector")
   axes = [east / rim.radius, rim.up.cross(east) / rim.radius, rim.up / rim.radius]
   var places = rim.points().map(point => place_of(point, rim.center, axes))
