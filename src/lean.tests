@@ -111,7 +111,8 @@ test "each of many directions gets its own hopeful Fit, which is never worse tha
 }
 
 test "a hopeful Fit isn't too high where sines and angles agree, and only rounding differs" {
-  (tilt, scale) = (90.0 + each(1e-5, 1e-3, 0.05), F32(each(1e-22, 1e-9, 1.0, 1e4, 1e30)))
+  (tilt, scale) =
+    (90.0 + each(1e-5, 1e-3, 0.05), F32(each(1e-21, 3e-21, 1e-20, 1e-19, 1e-9, 1.0, 1e4, 1e30)))
   wall = plain.facing(plain.toward(tilt, 0.0))
   scaled = Triangle { a: wall.a * scale, b: wall.b * scale, c: wall.c * scale }
   surface = whole.surface(List.filled(4000, scaled), strip_size: 4096)

@@ -63,6 +63,20 @@ test "tilting clears the overhang, and the options are obeyed" with scenarios {
   })
 }
 
+test "the report and the model name one direction, which rounding leaves in the cone"
+    with scenarios {
+  with_tool(() => {
+    for limit in 1..=5 {
+      report = run_command("find in.stl rim -o out.ply --max-tilt {limit}").stdout
+      printed = report.lines()[0].trim_prefix("Direction   ")
+      [x, y, z] = printed.split(',').filter_map(part => part.to_float())
+        else panic("a vector has three numbers")
+      expect F64(limit) - 0.001 < x.hypot(y).atan2(z).to_degrees() <= F64(limit)
+      expect read_file_bytes("out.ply") is some(model) and model.contains("direction {printed}\n")
+    }
+  })
+}
+
 test "a tooth gives the same report in every format" with scenarios {
   with_tool(() => {
     expected = run_command("find in.stl rim -o out.ply")

@@ -47,6 +47,24 @@ test "it agrees with the plain version close to all kinds of rim" (seed: u16) {
   expect_agreement(points, triangles)
 }
 
+test "it agrees with the plain version along a rim's one long, steep segment" {
+  // The rim climbs for five sixths of the way around. Its drop is at either end of an arc, or
+  // inside.
+  (size, drop_at, climb) = (48, each(0, 15, 16, 20, 47), each(3.0, -3.0))
+  points = List.filled_by(size, i => {
+    share = F64((i + size - drop_at - 1) % size) / F64(size)
+    (plain.toward(90.0, 300.0 * share) * 4.0 + z_axis * climb * share).to_f32()
+  })
+
+  expect Rim(points, z_axis) succeeds
+  (start, end) = (points[drop_at].to_f64(), points[(drop_at + 1) % size].to_f64())
+  triangles = List.filled_by(40, i => {
+    plain.facing(z_axis, start.mix(end, F64(i) / 40.0) + z_axis * (0.1 * F64(i % 2) - 0.05))
+  })
+
+  expect_agreement(points, triangles)
+}
+
 test "a triangle that's as near to a higher part of the rim as to a lower one" {
   ramp: List<Point> = [vec3(-4, -4, -1), vec3(4, -4, 1), vec3(4, 4, -1), vec3(-4, 4, 1)]
   nudge = each(0.0, 1e-6, -1e-6, 1e-3)
