@@ -132,6 +132,7 @@ fn height_of(facets: [Facet]) -> Size {
   tallest
 }
 
+// Stacks each facet in its lane.
 fn pack(facets: [Facet]) -> List<Block> {
   claim every along: Vec3<F32> {
     every k in 0..lanes {

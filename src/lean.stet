@@ -9,9 +9,10 @@ part fitting
 part rough
 part contents
 part overhangs
-part cap_proofs
-part packer_proofs
-part surface_proofs
+part proofs/caps
+part proofs/dealing
+part proofs/packing
+part proofs/surfaces
 
 import masks
 import math { pi }
@@ -42,8 +43,9 @@ const empty_block = Block {
 // Triangles that have an area. They're kept in strips that each fit a core's cache.
 pub type Surface {
   strips: List<List<Block>>,
-  caps: List<Cap>,  // It only has the triangles that matter to a direction that's in all of these.
-  // what it was made of, before any were ruled out
+  // It only has the triangles that matter to a direction that's in all of these.
+  caps: List<Cap>,
+  // All that it was made of, or none if too many were ruled out, which a survey proves they aren't.
   pub readonly source: ProofOnly<List<Triangle>?>,
 }
   // Ruling triangles out has lost no overhang, for any direction that it covers.

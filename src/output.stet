@@ -1,5 +1,5 @@
 // What a survey gives the designer: a colored model, and a few lines of text.
-part count_proofs
+part proofs/counts
 
 import masks
 import ./axis { Axis }

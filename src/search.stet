@@ -192,6 +192,7 @@ fn Search.try_all(edit self, surface: Surface, points: [Vec2<F64>]) -> Bool {
   }))
 }
 
+// Returns whether any of the trials was better than the best so far.
 fn Search.record(edit self, trials: [Trial]) -> Bool {
   proved require every trial in trials {
     0.0 <= trial.tilt.degrees <= @cone.max_tilt and @cone.has_aimed(trial.tilt, trial.direction)

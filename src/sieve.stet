@@ -3,7 +3,7 @@
 // Most triangles are higher or lower than the whole rim. Most of the rest are higher or lower than
 // every arc that may hold their nearest point, and the others are compared with each segment of
 // those arcs. That's done in F32, so whatever rounding could sway is left to `Rim.is_below`.
-part one_lane
+part one_lane, proofs/stages
 
 import masks
 import vectors { Vec3, vec3 }

@@ -2,7 +2,7 @@
 //
 // The mesh is never needed whole. It's read a batch at a time, and patches of it are measured on
 // different cores.
-part patch_proofs
+part proofs/patches
 
 import cores
 import masks
