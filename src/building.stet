@@ -37,7 +37,6 @@ pub simd fn Strip.add(edit self, batch: Batch, left_out: Marks) {
       @triangles,
       old @triangles + left_out.unmarked(batch.triangles()[..min(b * lanes, batch.size)]),
     )
-    invariant identical(@center, old @center) and identical(@cutoff, old @cutoff)
 
     chosen = batch.used_lanes(b) & ~left_out.bits[b]
     proof unmarked_lanes(batch, left_out, b, chosen, lanes)
@@ -112,7 +111,6 @@ simd fn settle(edit facets: List<Facet>, center: Vec3<F32>, cutoff: F32, turn: L
 
   var count: Size = 0
   for i in 0..facets.size {
-    invariant count <= i and facets.size == old facets.size
     invariant every j in i..facets.size { identical(facets[j], (old facets)[j]) }
     invariant identical(facets[..count], turned(under((old facets)[..i], center, cutoff), turn))
 
@@ -191,12 +189,6 @@ pub fn Surface.join(take parts: List<Strip>, cap: Cap, strip_size: Size) -> Surf
   prove every along: Vec3<F32> {
     if is_whole and cap.has(along) { has_overhangs_of(strips, facets_of(all), along) }
   } by {
-    prove are_units(facets_of(all))
-    prove are_strips_of(
-      strips,
-      under(facets_of(all), cap.center.to_f32(), cap.cutoff(least)),
-      strip_size,
-    )
     new_strips(strips, facets_of(all), cap, least, strip_size, along)
   }
 
@@ -212,7 +204,6 @@ fn settle_all(take parts: List<Strip>, center: Vec3<F32>, cutoff: F32) -> Runs<F
   for i, part in take parts {
     invariant lists.size == i and turns.size == i
     invariant size == facets_of(triangles_of((old parts)[..i])).size
-    invariant every j in 0..i { identical(lists[j], (old parts)[j].kept) }
     invariant every j in 0..i { turns[j] == turn_after((old parts)[..j]) }
 
     proof facets_of_both(triangles_of((old parts)[..i]), part.triangles)
@@ -223,10 +214,6 @@ fn settle_all(take parts: List<Strip>, center: Vec3<F32>, cutoff: F32) -> Runs<F
 
   lists.parallel_each((i, edit list) => {
     invariant lists.size == turns.size
-    invariant every j in i..lists.size { identical(lists[j], (old parts)[j].kept) }
-    invariant every j in 0..i {
-      identical(lists[j], turned(under((old parts)[j].kept, center, cutoff), turns[j]))
-    }
 
     settle(edit list, center, cutoff, turns[i])
   })

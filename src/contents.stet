@@ -81,7 +81,4 @@ pub proof fn one_surface(
 ) {
   require a.is_made_of(triangles, cap, strip_size), b.is_made_of(triangles, cap, strip_size)
   claim identical(a, b)
-
-  prove every i in 0..a.strips.size { identical(a.strips[i], b.strips[i]) }
-  prove identical(a.strips, b.strips)
 }

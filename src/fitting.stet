@@ -127,16 +127,11 @@ simd fn Tally.add(edit self, blocks: [Block]) {
   along = @along
   var total = @leans_by_area, least = @least_lean, cutoff = [F32(0); lanes], first: Size = 0
   for k in 0..lanes { cutoff[k] = cutoff_for(least[k]) }
-  prove every k in 0..lanes { cutoff[k] >= 0.0 }
   while first < blocks.size {
-    invariant first <= blocks.size and has_added(@leans_by_area, total, blocks[..first], along)
-    invariant every k in 0..lanes { least[k] <= 90.0 }
-
     group = blocks[first..][..group_size]
     spec before = total
     add_group(edit total, edit least, group, along, cutoff)
     proof added_both(@leans_by_area, before, total, blocks[..first], group, along)
-    prove identical(blocks[..first] + group, blocks[..first + group_size])
     first += group_size
   }
 
@@ -225,11 +220,7 @@ fn Surface.few_fits(self, directions: [Vector]) -> List<Fit> {
 
   var tallies = directions.map(direction => Tally { along: direction.to_f32() })
   for s, blocks in @strips {
-    invariant tallies.size == directions.size
-    invariant every i, direction in directions { tallies[i].has_weighed(@strips[..s], direction) }
-
     for t in 0..directions.size {
-      invariant tallies.size == directions.size
       invariant every i in 0..t { tallies[i].has_weighed(@strips[..s + 1], directions[i]) }
       invariant every i in t..directions.size {
         tallies[i].has_weighed(@strips[..s], directions[i])
@@ -272,8 +263,6 @@ pub fn Surface.fits(self, directions: [Vector]) -> List<Fit> {
     invariant fits.size == starts[s]
     invariant every i, fit in fits { @is_exact(fit, directions[i]) }
 
-    prove share.size == starts[s + 1] - starts[s]
-    prove every i, fit in share { @is_exact(fit, directions[starts[s] + i]) }
     fits.extend(share)
   }
 

@@ -120,10 +120,6 @@ inline fn Block.of(bundle: Bundle) -> Block {
 
   var block = empty_block
   for k in 0..lanes {
-    invariant every j in 0..k {
-      identical(block.facet(j), facet_of(bundle.triangle(j)).in_lane(j))
-    }
-
     Facet { x, y, z, area, .. } = Facet.of(bundle.triangle(k))
     (block.x[k], block.y[k], block.z[k], block.area[k]) = (x, y, z, area)
   }
@@ -186,14 +182,7 @@ pub inline fn measure(bundle: Bundle, direction: Vector) -> Measures {
   block = Block.of(bundle)
   along = direction.to_f32()
   var lean = [F32(0); lanes]
-  for k in 0..lanes {
-    invariant every j in 0..k {
-      identical(lean[j], degrees_of(bundle.triangle(j), direction))
-    }
-
-    lean[k] = lean_of(block.x[k], block.y[k], block.z[k], along)
-    prove identical(lean[k], degrees_of(bundle.triangle(k), direction))
-  }
+  for k in 0..lanes { lean[k] = lean_of(block.x[k], block.y[k], block.z[k], along) }
 
   Measures { lean, area: block.area }
 }

@@ -37,7 +37,6 @@ inline fn Packer.make_room(edit self, height: Size) {
 
   spec before = @blocks
   @blocks.grow_to(height.round_up(group_size), empty_block)
-  prove identical(@blocks[..before.size], before)
   prove every along: Vec3<F32> {
     every k in 0..lanes {
       identical(overhangs_in(@blocks, k, along), overhangs_in(before, k, along))
@@ -80,16 +79,9 @@ inline fn bits_under(run: [Block], center: Vec3<F32>, cutoff: F32) -> [u64; lane
 
   var kept = [u64(0); lanes]
   for row, block in run {
-    invariant every k in 0..lanes { are_bits_under(kept[k], run[..row], k, center, cutoff) }
-
     bit = u64(1) << row
-    spec before = kept
     for k in 0..lanes {
       kept[k] |= if block.facet(k).sine(center) < cutoff { bit } else { 0 }
-    }
-
-    prove every k in 0..lanes { are_bits_under(kept[k], run[..row + 1], k, center, cutoff) } by {
-      one_bit(before[k], row)
     }
   }
 
@@ -142,10 +134,6 @@ inline fn Packer.add_run(edit self, run: [Block], center: Vec3<F32>, cutoff: F32
       }
     }
 
-    prove every along: Vec3<F32> {
-      if spares_overhangs(run, center, cutoff, along) { has_every_overhang(kept[k], run, k, along) }
-    }
-
     @add_lane(run, k, kept[k])
   }
 }
@@ -160,13 +148,6 @@ simd fn Packer.add(edit self, blocks: [Block], center: Vec3<F32>, cutoff: F32) {
 
   var first: Size = 0
   while first < blocks.size {
-    invariant first <= blocks.size
-    invariant every along: Vec3<F32> {
-      if spares_overhangs(blocks, center, cutoff, along) {
-        has_added_lanes(old @blocks, @blocks, blocks[..first], lanes, along)
-      }
-    }
-
     end = min(first + 64, blocks.size)
     proof next_run(blocks, first, end, center, cutoff)
     @add_run(blocks[first..end], center, cutoff)
@@ -188,11 +169,7 @@ fn narrowed(strips: [List<Block>], center: Vec3<F32>, cutoff: F32) -> List<Block
   claim is_narrowed(result, strips, center, cutoff)
 
   var packer = Packer {}
-  for s, blocks in strips {
-    invariant is_narrowed(packer.blocks, strips[..s], center, cutoff)
-
-    packer.add(blocks, center, cutoff)
-  }
+  for blocks in strips { packer.add(blocks, center, cutoff) }
 
   take packer.blocks
 }
@@ -203,8 +180,6 @@ fn share_starts(size: Size, share_size: Size) -> List<Size> {
 
   var starts: List<Size> = [0], start: Size = 0
   while start < size {
-    invariant are_starts(starts, start) and start <= size
-
     start = min(start + max(share_size, 1), size)
     starts.push(start)
   }
@@ -224,9 +199,6 @@ pub fn Surface.within(self, cap: Cap, known_lean: F64) -> Surface {
     starts.size - 1,
     i => narrowed(@strips[starts[i]..starts[i + 1]], center, cutoff),
   )
-  prove every i, strip in strips {
-    is_narrowed(strip, @strips[starts[i]..starts[i + 1]], center, cutoff)
-  }
 
   proof if @source is some(triangles) {
     prove every along: Vec3<F32> {
@@ -234,8 +206,6 @@ pub fn Surface.within(self, cap: Cap, known_lean: F64) -> Surface {
         has_overhangs_of(strips, facets_of(triangles), along)
       }
     } by {
-      prove has_overhangs_of(@strips, facets_of(triangles), along)
-      prove are_starts(starts, @strips.size) and strips.size == starts.size - 1
       narrowed_strips(strips, @strips, starts, facets_of(triangles), cap, known_sine, along)
     }
   }

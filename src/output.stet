@@ -182,7 +182,6 @@ pub fn Model.piece(self, start: Size, end: Size, tooth: Mesh) -> Piece {
     last = @begun_in(end - vertices_at, triangle_size)
     var first = max(own - 1, 0) / lanes * lanes
     while first < last {
-      invariant 0 <= first <= last
       invariant every all: List<Triangle> {
         if tooth.holds(all) {
           every class in 0..Class.all.size {
@@ -227,16 +226,6 @@ simd fn Totals.add(edit self, verdicts: [Verdicts], from: Size, to: Size) {
   }
 
   for class in 0..Class.all.size {
-    invariant every other in 0..Class.all.size {
-      @counts[other]
-        == (old @counts)[other]
-          + if other < class {
-            count_verdicts(verdicts, from, min(to, verdicts.size * lanes), other)
-          } else {
-            0
-          }
-    }
-
     var areas = [0.0; lanes], count = 0
     for b, bundle in verdicts {
       invariant count == count_verdicts(verdicts, from, min(to, b * lanes), class)
@@ -248,12 +237,7 @@ simd fn Totals.add(edit self, verdicts: [Verdicts], from: Size, to: Size) {
         areas[k] += if (found >> k) & 1 == 1 { bundle.area[k] } else { 0.0 }
       }
 
-      prove every k in 0..lanes {
-        has_bit(found, k) == (from <= b * lanes + k < to and Int(bundle.class[k]) == class)
-      }
-
       proof counted_lanes(verdicts, from, to, class, b, found, lanes)
-      proof ones_of_word(found)
       count += found.count_ones()
     }
 

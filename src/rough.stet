@@ -94,7 +94,6 @@ pub fn Surface.hopeful_fits(self, directions: [Vector]) -> List<Fit> {
   claim every i, direction in directions { @is_estimate(result[i], direction) }
 
   fits = @fits_by_sines(directions)
-  prove every i, fit in fits { @has_hoped(directions, i, fit) }
   fits
 }
 

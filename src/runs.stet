@@ -22,11 +22,7 @@ pub fn Runs.of<T>(take lists: List<List<T>>) -> Runs<T> {
   claim identical(result.joined, lists.flat_map(list => list))
 
   var all = Runs<T>()
-  for i, list in take lists {
-    invariant identical(all.joined, (old lists)[..i].flat_map(each => each))
-
-    all.push(list)
-  }
+  for list in take lists { all.push(list) }
 
   all
 }
@@ -39,7 +35,6 @@ pub fn Runs.part<T: Copy>(self, first: Size, size: Size) -> List<T> {
   items.reserve(size)
   while items.size < size {
     invariant items.size <= size, items.size == 0 or first + items.size <= @joined.size
-    invariant every i in 0..items.size { identical(items[i], @joined[first + i]) }
 
     run = @runs[at]
     items.extend(run[first + items.size - (@ends[at] - run.size)..].first_items(size - items.size))

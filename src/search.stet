@@ -123,10 +123,6 @@ fn screened_fits(surface: Surface, directions: [Vector], best: Fit) -> List<Fit>
   }
 
   rest = unbeaten(fits, bar).filter(i => not first.has(i))
-  prove every i in 0..fits.size {
-    rest.has(i) == (not is_better(bar, fits[i]) and not first.has(i))
-  }
-
   remeasure(edit fits, rest, surface, directions)
   fits
 }
@@ -272,10 +268,6 @@ pub fn find_direction(surface: Surface, cone: Cone) -> Search {
 
   var near = search.focus(surface, room * step)
   for round in 0..max_circles {
-    invariant identical(search.cone, cone) and identical(search.surface, surface)
-    invariant identical(near.surface.source, surface.source)
-    invariant search.tried.first() is some(trial) and identical(trial, on_axis)
-
     if step < finest_step { break }
     search.refocus(edit near, surface, step)
     center = on_map(search.best.tilt.degrees, search.best.tilt.bearing)

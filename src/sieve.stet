@@ -136,10 +136,6 @@ inline fn Sieve.locate(self, bundle: Bundle) -> Located {
   (floor, ceiling) = (@rim.lowest - level_tolerance, @rim.highest + level_tolerance)
   var height = [0.0; lanes], x = [F32(0); lanes], y = [F32(0); lanes], z = [F32(0); lanes]
   for k in 0..lanes {
-    invariant every j in 0..k {
-      identical(vec3(x[j], y[j], z[j]), @place(bundle.triangle(j)))
-    }
-
     invariant every j in 0..k { identical(height[j], @height(bundle.triangle(j))) }
 
     center = bundle.triangle(k).center()
@@ -161,7 +157,6 @@ simd fn Sieve.by_whole_rim(self, batch: Batch, edit below: Marks) -> Band {
   var indexes = List<Size>.filled(room, 0), size: Size = 0
   var xs = List.filled(room, F32(0)), ys = List.filled(room, F32(0)), zs = List.filled(room, F32(0))
   for b, bundle in batch.bundles {
-    invariant below.bits.size == batch.bundles.size
     invariant every i in 0..min(b * lanes, batch.size) {
       below.is_set(i) == @is_under_all(batch.triangles()[i])
     }
@@ -172,13 +167,8 @@ simd fn Sieve.by_whole_rim(self, batch: Batch, edit below: Marks) -> Band {
     used = batch.used_lanes(b)
     below.bits[b] = used & under
     between = used & in_band
-    prove every k in 0..lanes { has_bit(used, k) == (b * lanes + k < batch.size) }
     prove every k in 0..lanes {
       has_bit(between, k) == (has_bit(used, k) and has_bit(in_band, k))
-    }
-
-    prove every k in 0..lanes {
-      has_bit(below.bits[b], k) == (has_bit(used, k) and has_bit(under, k))
     }
 
     prove every i in b * lanes..min(b * lanes + lanes, batch.size) {
@@ -287,8 +277,6 @@ simd fn Sieve.by_arcs(self, band: Band, edit below: Marks) -> List<Doubt> {
   var doubts = List.filled(band.size + 1, Doubt { at: 0, arcs: 0 }), doubt_count: Size = 0
   var squared = [[F32(0); lanes]; max_arcs]
   for row in 0..band.size.ceil_div(lanes) {
-    invariant below.bits.size == old below.bits.size
-    invariant @has_marked_by_arcs(band, min(row * lanes, band.size), old below, below)
     invariant @are_doubts_of(band, min(row * lanes, band.size), doubts, doubt_count)
 
     first = row * lanes
@@ -298,7 +286,6 @@ simd fn Sieve.by_arcs(self, band: Band, edit below: Marks) -> List<Doubt> {
 
     Comparison { under, unsure, arcs } = @compare_with_arcs(x, y, z, edit squared)
     for k in 0..min(lanes, band.size - first) {
-      invariant below.bits.size == old below.bits.size
       invariant @has_marked_by_arcs(band, first + k, old below, below)
       invariant @are_doubts_of(band, first + k, doubts, doubt_count)
 
@@ -419,14 +406,12 @@ pub fn Sieve.below(self, batch: Batch) -> Marks {
   }
 
   for done, i in left {
-    invariant below.bits.size == batch.bundles.size
     invariant every j in 0..batch.size {
       below.is_set(j)
         == (after_segments.is_set(j)
           or (left[..done].has(j) and @is_under_rim(batch.triangles()[j])))
     }
 
-    prove i >= batch.size or identical(batch.triangle(i), batch.triangles()[i])
     below.add(i, @rim.is_below(batch.triangle(i)))
   }
 

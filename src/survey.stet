@@ -157,17 +157,6 @@ fn Plan.measure(self, tooth: Mesh, span: Span) -> Patch {
     triangles = tooth.batch(first, size)
     below = @sieve.below(triangles)
     proof unmarked_are_above(below, triangles.triangles(), @sieve)
-    prove every all: List<Triangle> {
-      if tooth.holds(all) {
-        identical(
-          above_rim(all[start..first + size], @sieve),
-          patch.strip.triangles + above_rim(triangles.triangles(), @sieve),
-        )
-      }
-    } by {
-      above_in_two(all, start, first, first + size, @sieve)
-    }
-
     patch.strip.add(triangles, below)
     patch.add_areas(triangles, below, @sieve.rim)
     patch.below.extend(below)
@@ -258,8 +247,6 @@ fn spans_of(size: Size, span_size: Size) -> List<Span> {
 
   var spans = List<Span>(), start: Size = 0
   while start < size {
-    invariant is_tiled(start, spans), start <= size, start == size or start % lanes == 0
-
     end = min(start + span_size, size)
     spans.push(Span { start, end })
     start = end
@@ -363,23 +350,10 @@ pub simd fn Survey.judge(self, first: Size, triangles: Batch) -> List<Verdicts> 
   var verdicts = List<Verdicts>()
   verdicts.reserve(triangles.bundles.size)
   for b, bundle in triangles.bundles {
-    invariant verdicts.size == b
-    invariant every done in 0..b {
-      every k in 0..lanes {
-        Int(verdicts[done].class[k])
-          == Int(@class_of(first + done * lanes + k, triangles.bundles[done].triangle(k)))
-      }
-    }
-
     below = @below.bits[first / lanes + b]
     measures = lean.measure(bundle, direction)
     var class = [Position(0); lanes]
     for k in 0..lanes {
-      invariant every j in 0..k {
-        Int(class[j]) == Int(@class_of(first + b * lanes + j, bundle.triangle(j)))
-      }
-
-      prove @below.is_set(first + b * lanes + k) == ((below >> k) & 1 == 1)
       class[k] =
         position_of((below >> k) & 1 == 1, measures.area[k], F64(measures.lean[k]), @max_taper)
     }

@@ -55,7 +55,7 @@ proof fn sine_moves_little(facet: Facet, cap: Cap, direction: Vec3<F32>) {
   prove (change - normal.dot(step)).abs() <= 2e-6
 }
 
-// This is the Cauchy-Schwarz inequality, by way of Lagrange's identity.
+// This is the Cauchy-Schwarz inequality.
 proof fn dot_is_at_most_length(unit: Vector, step: Vector) {
   require unit.x.abs() <= 1.0, unit.y.abs() <= 1.0, unit.z.abs() <= 1.0
   require step.x.abs() <= 2.0, step.y.abs() <= 2.0, step.z.abs() <= 2.0
@@ -64,14 +64,10 @@ proof fn dot_is_at_most_length(unit: Vector, step: Vector) {
 
   (dot, cross) = (unit.dot(step), unit.cross(step))
   prove cross.dot(cross) >= 0.0
-  prove (dot * dot + cross.dot(cross) - unit.dot(unit) * step.dot(step)).abs() <= 5e-13
-  scaled_square(unit.dot(unit), step.dot(step))
-  roots_in_order(dot, step.length())
-}
 
-proof fn scaled_square(scale: F64, square: F64) {
-  require 0.0 <= scale <= 1.000002, 0.0 <= square <= 13.0
-  claim scale * square <= square.sqrt() * square.sqrt() * 1.000002 + 1e-12
+  // This is Lagrange's identity, but for rounding.
+  prove (dot * dot + cross.dot(cross) - unit.dot(unit) * step.dot(step)).abs() <= 5e-13
+  roots_in_order(dot, step.length())
 }
 
 proof fn roots_in_order(small: F64, large: F64) {

@@ -23,10 +23,6 @@ spec fn are_counts_of(
   }
 }
 
-proof fn ones_of_word(word: u16) {
-  claim word.count_ones() == count_ones(word, lanes) by { unfold count_ones(word, lanes) 17 }
-}
-
 proof fn counted_lanes(
   verdicts: [Verdicts],
   from: Size,
@@ -72,7 +68,6 @@ proof fn counted_verdicts(
   if size > 0 {
     counted_verdicts(verdicts, survey, all, triangles, own, first, size - 1)
     (b, k, i) = ((size - 1) / lanes, (size - 1) % lanes, first + size - 1)
-    prove identical(all[i], triangles.triangles()[size - 1])
     prove Int(verdicts[b].class[k]) == Int(survey.class_of(i, all[i]))
   }
 }

@@ -7,19 +7,13 @@ pub proof fn least_sine_of_both(a: [Triangle], b: [Triangle], direction: Vec3<F3
     lesser(least_sine_of(b, direction), least_sine_of(a, direction)),
   )
 
-  if b.size > 0 {
-    least_sine_of_both(a, b[..b.size - 1], direction)
-    prove identical((a + b)[..a.size + b.size - 1], a + b[..b.size - 1])
-  }
+  if b.size > 0 { least_sine_of_both(a, b[..b.size - 1], direction) }
 }
 
 proof fn facets_of_both(a: [Triangle], b: [Triangle]) {
   claim identical(facets_of(a + b), facets_of(a) + turned(facets_of(b), facets_of(a).size % lanes))
 
-  if b.size > 0 {
-    facets_of_both(a, b[..b.size - 1])
-    prove identical((a + b)[..a.size + b.size - 1], a + b[..b.size - 1])
-  }
+  if b.size > 0 { facets_of_both(a, b[..b.size - 1]) }
 }
 
 // Ruling some facets out early changes nothing, if they'd have been ruled out later.
@@ -98,7 +92,6 @@ proof fn settled_parts(
   if end > 0 {
     (earlier, last) = (parts[..end - 1], parts[end - 1])
     settled_parts(parts, lists, center, cutoff, end - 1)
-    prove identical(triangles_of(parts[..end]), triangles_of(earlier) + last.triangles)
     facets_of_both(triangles_of(earlier), last.triangles)
     ruled_out_twice(facets_of(last.triangles), center, last.cutoff, cutoff, turn_after(earlier))
   }

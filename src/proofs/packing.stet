@@ -60,44 +60,18 @@ spec fn has_added_lanes(
   }
 }
 
-proof fn one_bit(bits: u64, row: Int) {
-  require 0 <= row < 64
-  claim every other in 0..64 {
-    has_bit(bits | (u64(1) << row), other) == (has_bit(bits, other) or other == row)
-  }
-}
-
-proof fn none_between(blocks: [Block], from: Int, to: Int, k: Lane, along: Vec3<F32>) {
-  require 0 <= from <= to <= blocks.size
-  require every row in from..to { not blocks[row].facet(k).overhangs(along) }
-  claim identical(overhangs_in(blocks[..to], k, along), overhangs_in(blocks[..from], k, along))
-
-  if from < to { none_between(blocks, from, to - 1, k, along) }
-}
-
 proof fn none_passed_over(bits: u64, run: [Block], from: Int, to: Int, k: Lane) {
   require 0 <= from <= to <= run.size, every row in from..to { not has_bit(bits, row) }
   claim every along: Vec3<F32> {
     if has_every_overhang(bits, run, k, along) {
       identical(overhangs_in(run[..to], k, along), overhangs_in(run[..from], k, along))
     }
-  } by {
-    none_between(run, from, to, k, along)
   }
 }
 
 proof fn empty_from(blocks: [Block], from: Int, k: Lane, along: Vec3<F32>) {
   require 0 <= from <= blocks.size, every row in from..blocks.size { blocks[row].x[k].is_nan() }
   claim identical(overhangs_in(blocks, k, along), overhangs_in(blocks[..from], k, along))
-
-  none_between(blocks, from, blocks.size, k, along)
-}
-
-proof fn same_lane(a: [Block], b: [Block], k: Lane, along: Vec3<F32>) {
-  require a.size == b.size, every row in 0..a.size { identical(a[row].facet(k), b[row].facet(k)) }
-  claim identical(overhangs_in(a, k, along), overhangs_in(b, k, along))
-
-  if a.size > 0 { same_lane(a[..a.size - 1], b[..b.size - 1], k, along) }
 }
 
 proof fn one_put(
@@ -125,9 +99,6 @@ proof fn one_put(
   if k == facet.lane {
     empty_from(before, at, k, along)
     empty_from(after, at + 1, k, along)
-    same_lane(before[..at], after[..at], k, along)
-  } else {
-    same_lane(before, after, k, along)
   }
 }
 
@@ -146,9 +117,5 @@ proof fn next_run(blocks: [Block], first: Int, end: Int, center: Vec3<F32>, cuto
         overhangs_in(blocks[..first], k, along) + overhangs_in(blocks[first..end], k, along),
       )
     }
-  } by {
-    overhangs_in_both(blocks[..first], blocks[first..end], k, along)
   }
-
-  prove identical(blocks[..end], blocks[..first] + blocks[first..end])
 }

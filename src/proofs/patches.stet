@@ -56,10 +56,6 @@ proof fn above_in_two(all: [Triangle], start: Int, middle: Int, end: Int, sieve:
       above_rim(all[start..middle], sieve) + above_rim(all[middle..end], sieve),
     )
   }
-
-  if 0 <= start <= middle <= end <= all.size {
-    prove identical(all[start..end], all[start..middle] + all[middle..end])
-  }
 }
 
 proof fn known_from_part(all: [Triangle], start: Int, end: Int, sieve: Sieve, cone: Cone) {
@@ -73,7 +69,6 @@ proof fn known_from_part(all: [Triangle], start: Int, end: Int, sieve: Sieve, co
   }
 
   if 0 <= start <= end <= all.size {
-    above_in_two(all, 0, start, end, sieve)
     above_in_two(all, 0, end, all.size, sieve)
     axis = cone.axis.to_f32()
     lean.least_sine_of_both(above_rim(all[..start], sieve), above_rim(all[start..end], sieve), axis)

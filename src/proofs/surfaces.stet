@@ -83,11 +83,6 @@ proof fn packed_overhangs(
     first = (count - 1) * strip_size
     packed_overhangs(strips, facets, strip_size, count - 1, k, along)
     prove is_strip_of(strips[count - 1], facets, first, strip_size)
-    prove identical(
-      overhangs_in(strips[count - 1], k, along),
-      overhangs_among(facets[first..end], k, along),
-    )
-    prove identical(facets[..end], facets[..first] + facets[first..end])
   }
 }
 
@@ -105,7 +100,6 @@ proof fn new_strips(
 
   claim has_overhangs_of(strips, facets, along)
 
-  prove strips.size * strip_size >= kept.size
   prove every k in 0..lanes {
     identical(overhangs_in_all(strips, k, along), overhangs_among(facets, k, along))
   } by {
