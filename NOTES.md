@@ -2,6 +2,7 @@
 
 ## Open questions
 - **Must every trial measure every triangle afresh?** The spec says that it "measures the lean of every triangle". Here SIMD measures every triangle above the rim against a range of directions first, and a trial passes over those that can neither overhang nor be the worst wall anywhere in that range. The sweep's trials are measured by sines, and by angles only where they might win. The same directions are tried, and the answer is that of measuring everything, to the last bit.
+- **What should be printed when the permitted tilt is under 0.00005°, as with `--max-tilt 0`?** The direction has six decimals, which can't spell most axes that closely. So there the printed vector may be up to 0.00005° from the axis. The colors use the direction before it's rounded.
 - **May the mesh hold more than one tooth?** The spec says "a tooth mesh", and that every triangle that isn't below the rim gets a class. So gum or a neighboring tooth that stands higher than the rim counts as part of the tooth, and has to be trimmed off first. The command warns if it counted surface more than twice the rim's radius from the rim's middle.
 - **What is the tilt measured from, and what are the limits?** The spec gives no numbers. The tilt is measured from an axis that the designer gives, +Z by default, and may be 15° by default. A wall tapers too much above 10° by default, which is 20° between opposite walls.
 - **Does a deep overhang count for more than a shallow one?** It does here: the overhang of a direction is the sum of each overhanging triangle's angle times its area.
@@ -21,6 +22,7 @@
 - A triangle with no area has a class of its own, and doesn't affect the choice.
 - Only a triangle's own lean is judged. A good wall in the shadow of an overhang stays blue.
 - Of directions with equal overhang, the one whose worst lean is greatest wins, and then the one tried first.
+- If rounding to six decimals would take the direction past the permitted tilt, the vector in the report and the model's header is moved 0.00005° toward the axis first.
 - The order of a triangle's corners says which way it faces. Stored normals are ignored, and a mesh that's inside out above the rim is refused, as is one with no surface there.
 - A rim is refused if it has under 3 points, encloses almost nothing for its length (as shuffled points do), or is over 60° from square to the axis.
 - A face with more than 3 corners is split into a fan. If every fan would fold over, the file is refused.

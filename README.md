@@ -37,19 +37,32 @@ The direction points away from the tooth, so the crown goes on against it. A tri
 It exits with 0 if it wrote the model, even with overhangs, with 2 for a bad option or input, and with 3 if it couldn't write.
 
 ## Speed
-On four cores, a tooth of 150,000 to 500,000 triangles takes about 25 ms and 13 MB, and a third of that time is the disk's. A million triangles take about a tenth of a second. These figures are for made-up teeth: `bench/make_batch.py` writes 50 of them, and `bench/time_batch.py` times programs on them and compares their output.
+On four cores, a tooth of 150,000 to 500,000 triangles takes about 25 ms and 14 MB, and a third of that time is the disk's. A million triangles take about a tenth of a second. These figures are for made-up teeth: `bench/make_batch.py` writes 50 of them, and `bench/time_batch.py` times programs on them and compares their output.
 
 STL files, little-endian PLY files of triangles and OBJ files of triangles are usually read on all cores. Anything else, such as a text PLY file, a file with quads or a pipe, is read whole on one core, and takes two or three times as long.
 
 ## What's proved
-- The chosen tilt is within the permitted one. Turning that tilt into the printed vector is only tested.
-- No trial is recorded with less overhang than the chosen one. A trial of the sweep that clearly loses is recorded with a low estimate. That the chosen one's figure is right, and that no other's is too high, is only tested, and so is how well refining does. A direction that wasn't tried may be better.
-- A triangle is classed "below the rim" just if it was marked so. Any other that has an area gets the class of its lean's range, and a lean under -0.01° is always an overhang. Marking the triangles, and pairing each with its own mark, area and lean, is only tested.
+These are proved of the code that `find` calls, for the runs that finish. They start from the triangles that the readers give, and suppose that each read of the mesh gives the same ones.
+
+- **Nothing below the rim changes the direction.** With the same rim and options, two meshes that have the same triangles above the rim, in the same order, get the same direction and the same trials, to the last bit (`Survey.new`, `nothing_below_the_rim_matters`).
+- **Whether a triangle is below the rim depends on no other triangle.** It is if its center is over 0.001 mm under the rim's lowest height, and isn't if that's as far over the highest (`Sieve.below`, `Sieve.is_below`). Finding those heights, and the answer between them, is only tested.
+- **Each triangle has exactly one class.** It's "below the rim" just if it is below the rim. Any other that has an area gets the class of its own measured lean, and a lean under -0.01° is always an overhang (`Survey.class_of`, `Survey.judge`). Each piece of the model counts each of its triangles once, in that class (`Model.piece`). Adding up the pieces and writing the colors is only tested.
+- **The chosen direction's overhang is exact.** It's the sum over every triangle above the rim, for that direction, and ruling triangles out changes no bit of it (`Search`, `overhang_of`). The formula for an angle is only tested.
+- **No direction that was measured exactly has less overhang.** Every other trial was estimated, and its estimate already loses to the chosen one (`no_trial_has_less_overhang`). How an estimate is worked out, and that it's never too high, is only tested. A direction that wasn't tried may be better.
+- **The cutoff spares the worst wall.** A triangle that's ruled out by a wall's sine has a greater sine than that wall, all over the range of directions (`ruled_out_is_harmless`), and the sweep rules out by the worst wall above the rim. The wall that refining rules out by, and the least lean that's printed, are only tested.
+- **The chosen tilt is within the permitted one** (`Search`). The printed vector is checked as it runs.
+- **`find` writes only the model,** and only after the system has said that its path is neither input (`find`). The saving itself is only tested.
+
+## What's checked as it runs
+If one of these fails, that's a bug, and `find` stops with a panic and no answer.
+- The printed vector is read back from its text, and is within the permitted tilt, or within 0.00005° of the axis. It's proved that no report is printed without this check.
+- Each direction that's tried is in the range for which triangles were ruled out, and no normal is longer than a unit vector. The proofs about ruling out rest on both.
 
 ## What's only tested
-- Nothing below the rim affects the direction, and the SIMD code finds the same triangles below it as a plain version does.
-- The model has each triangle once, in the color of one class.
-- SIMD angles agree with a plain version within 0.001°, on generated triangles and at every tenth of a degree.
-- Passing over the triangles that can't overhang or be the worst wall changes no bit of a trial's result.
-- Reading each format, where the fast readers give what the plain ones do, refusing damaged files, and the contents of the report.
-- An input is never overwritten, and a crash or a failing disk leaves the old model or the whole new one.
+Besides the parts that are named above:
+- SIMD angles agree with a plain version within 0.001°, on generated triangles and at every tenth of a degree. test/angles.py checks the built program too, to 0.001° from -90° to 45°. Above that, the output only shows an angle to two decimals.
+- The SIMD code finds the same triangles below the rim as a plain version does.
+- How well refining does, and which of two directions with equal overhang wins.
+- Reading each format, where the fast readers give what the plain ones do, and refusing damaged files.
+- The model has each triangle once, in its class's color, and the rest of the report is right.
+- A crash or a failing disk leaves the old model or the whole new one, and `sample` never replaces a file.
