@@ -26,3 +26,13 @@ test "a damaged file is refused" {
   expect read("v 1 2\n") fails Error { problem: :bad_point, line: 1 }
   expect read("{vertices}\u{0}\u{0}") fails Error { problem: :not_text, .. }
 }
+
+test "a line that may hold a face is never passed over" {
+  line =
+    each("f1 2 3", "F 1 2 3", "1 2 3", "vn 0 0 1f 1 2 3", "v 0 0 0 f 1 2 3", "surf 0 1 0 1 1 2 3")
+  expect read("{vertices}{line}\n") fails Error { line: 7, .. }
+}
+
+test "a comment ends at a carriage return" {
+  expect read("{vertices}# a wall\rf 1 2 3\n").size == 1
+}

@@ -83,3 +83,13 @@ test "a damaged file is refused" {
 
   panic("it was accepted")
 }
+
+test "a file is refused unless each corner and face is read from its own place" {
+  changed = each(
+    text_file().replace("0 -1 1 9\n2.5 0 1 nan", "0 -1 1\n2.5 0 1 9 9"),
+    text_file().replace("uchar quality", "uchar x"),
+    text_file().replace("element edge", "element tristrips"),
+  )
+
+  expect read(changed) fails Error { .. }
+}

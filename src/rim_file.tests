@@ -19,3 +19,7 @@ test "a rim reads back as it was written" (points: List<Point>) {
   finite = points.filter(point => point.is_finite())
   expect read(write(finite)) == finite
 }
+
+test "a point isn't passed over as a part of the wrapper" {
+  expect read("BEGIN 1 2 3\n4 5 6\nEND\n") fails Error { problem: :bad_point, line: 1 }
+}

@@ -51,3 +51,8 @@ test "a corner that's missing, extra or not finite is refused" {
     ..,
   }
 }
+
+test "a triangle isn't passed over as the end of another's line" {
+  facet = text.lines()[1..8].join(" ")
+  expect read(text.replace("endfacet", "endfacet {facet}")) fails Error { line: 8, .. }
+}
