@@ -2,6 +2,7 @@ import sim
 import system { FakeDisk }
 import tasks
 import vectors { vec3 }
+import ./broken
 import ./reading
 import ./sample { Tooth }
 
@@ -191,4 +192,44 @@ test "an unusual or damaged text STL file is left to the plain reader" {
   )
 
   expect triangles_in("a.stl", text, each(50, 1000)) is none
+}
+
+fn expect_all_or_nothing(
+  name: Str,
+  whole: Str,
+  versions: [Text],
+  read: fn([u8]) -> List<Triangle> fails reading.Error,
+) {
+  expected = read(whole)
+  expect expected.size == 2
+  for text in versions {
+    for found in [some(read(text)) catch _ { none }, triangles_in(name, text)] {
+      if found is some(triangles) and triangles != expected { panic("this was half read:\n{text}") }
+    }
+  }
+}
+
+test "a broken OBJ file is refused or read whole" {
+  color = each("", " 0.9 0.8 0.7")
+  vertices = ["0 0 1", "2 0 1", "0 3 1", "4 4 4", "5 5 5"].map(xyz => "v {xyz}{color}\n").join("")
+  text = "{vertices}vn 0 0 1\nf 1 2 3\nvt 0 1\nf 2/1 4/1 3/1\n"
+  expect_all_or_nothing("a.obj", text, broken.versions_of(text), each => obj.read(each))
+}
+
+test "a broken STL file is refused or read whole" {
+  facet =
+    "facet normal 0 0 1\nouter loop\nvertex 0 0 1\nvertex 2 0 1\nvertex 0 3 1\nendloop\nendfacet\n"
+
+  // The first line stays whole, since a solid's name may be any words.
+  rest = "{facet}{facet}endsolid\n"
+  versions = broken.versions_of(rest).map(text => "solid\n{text}")
+  expect_all_or_nothing("a.stl", "solid\n{rest}", versions, each => stl.read(each))
+}
+
+test "a broken PLY file is refused or read whole" {
+  text = "ply\nformat ascii 1.0\nelement vertex 3\n"
+    + "property float x\nproperty float y\nproperty float z\n"
+    + "element face 2\nproperty list uchar int vertex_indices\nend_header\n"
+    + "0 0 1\n2 0 1\n0 3 1\n3 0 1 2\n3 2 1 0\n"
+  expect_all_or_nothing("a.ply", text, broken.versions_of(text), each => ply.read(each))
 }

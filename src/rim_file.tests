@@ -1,4 +1,5 @@
 import vectors { vec3 }
+import ./broken
 import ./reading { Error }
 
 test "points may have commas, comments, Windows line ends and a wrapper" {
@@ -22,4 +23,12 @@ test "a rim reads back as it was written" (points: List<Point>) {
 
 test "a point isn't passed over as a part of the wrapper" {
   expect read("BEGIN 1 2 3\n4 5 6\nEND\n") fails Error { problem: :bad_point, line: 1 }
+}
+
+test "a broken rim file is refused or read whole" {
+  text = each("1 2 3\n4 5 6\n7 8 9\n", "BEGIN_16\n1 2 3\n4 5 6\n7 8 9\nEND_16\n")
+  for version in broken.versions_of(text) {
+    points = read(version) catch _ { continue }
+    expect points == read(text)
+  }
 }
