@@ -94,7 +94,7 @@ fn open_ply(take source: Source, head: [u8]) -> Mesh {
 fn Source.read_lines(self, start: Size, end: Size) -> List<u8> {
   size = min(end + overlap, @stat.size) - start
   var text = @read(start, size, scanning.padding)
-  if text[..size].has(0) { fail NeedsPlainReader {} }
+  if text[..size].has(0) or scanning.has_lone_return(text[..size]) { fail NeedsPlainReader {} }
   if start + size < @stat.size {
     last = text[end - start..size].find_last('\n') else fail NeedsPlainReader {}
     text.truncate(end - start + last + scanning.padding)

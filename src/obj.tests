@@ -36,3 +36,17 @@ test "a line that may hold a face is never passed over" {
 test "a comment ends at a carriage return" {
   expect read("{vertices}# a wall\rf 1 2 3\n").size == 1
 }
+
+test "what exporters write beside the faces is passed over" {
+  line = each(
+    "o tooth 36",
+    "g",
+    "s off",
+    "usemtl a",
+    "vt 0 1",
+    "l 1 2",
+    "v 1 1 1 1",
+    "v 1 1 1 0 nan 0 1",
+  )
+  expect read("{vertices}{line}\r\r\nf 1 2 3\n") == read("{vertices}f 1 2 3\n")
+}

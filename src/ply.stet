@@ -33,7 +33,7 @@ fn parse_scalar(word: Str) -> Scalar {
 }
 
 fn Element.add_property(edit self, words: [Str]) {
-  @properties.push(match words {
+  property = match words {
     ["list", count, scalar, name] => {
       is_corners = @name == "face" and (name == "vertex_indices" or name == "vertex_index")
       role: Role = if is_corners { :corners } else { :unused }
@@ -50,7 +50,13 @@ fn Element.add_property(edit self, words: [Str]) {
       Property { role, count: none, scalar: parse_scalar(scalar) }
     }
     else => fail Problem.bad_ply_header
-  })
+  }
+
+  if property.role != :unused and @properties.any(other => other.role == property.role) {
+    fail Problem.bad_ply_header
+  }
+
+  @properties.push(property)
 }
 
 fn parse_header(text: [u8]) -> Header {
@@ -65,6 +71,7 @@ fn parse_header(text: [u8]) -> Header {
       ["format", name, "1.0"] => format = Format.from_name(name) else fail Problem.bad_ply_header
       ["element", name, digits] => {
         size = digits.parse_digits(10) else fail Problem.bad_ply_header
+        if name == "tristrips" and size > 0 { fail Problem.ply_strips }
         elements.push(Element { name, size })
       }
       ["property", ..] if not elements.is_empty() =>
@@ -73,12 +80,19 @@ fn parse_header(text: [u8]) -> Header {
     }
   })
 
+  for name in ["vertex", "face"] {
+    if elements.count(element => element.name == name) != 1 {
+      fail Error { problem: :bad_ply_header }
+    }
+  }
+
   Header { format: format else fail Error { problem: :bad_ply_header }, elements }
 }
 
 // The numbers after the header. An F64 holds a number of any PLY type exactly.
 type Body { format: Format, bytes: [u8], at: Size = 0 }
 
+const spaces = ascii_set(" \t")
 const blank = ascii_set(" \t\r\n")
 
 fn Body.next_word(edit self) -> F64 {
@@ -119,6 +133,15 @@ fn Body.next_whole(edit self, scalar: Scalar) -> Int {
   number.to_int(0) else fail Problem.bad_number
 }
 
+// A text file has a line for each record. Otherwise a missing number would shift all that follow.
+fn Body.end_record(self) {
+  if @format == :ascii
+      and @bytes.get(@bytes.skip(@at, spaces)) is some(next)
+      and not blank.has(next) {
+    fail Problem.extra_data
+  }
+}
+
 fn Body.read_element(edit self, element: Element, edit builder: Builder) {
   // Such an element takes no room, so the file's size wouldn't limit the loop below.
   if element.properties.is_empty() and element.size > 0 { fail Problem.bad_ply_header }
@@ -140,6 +163,7 @@ fn Body.read_element(edit self, element: Element, edit builder: Builder) {
       }
     }
 
+    @end_record()
     if element.name == "vertex" { builder.vertices.push(reading.finite_point(x, y, z)) }
     if element.name == "face" { builder.add_face(corners) }
   }
@@ -150,7 +174,8 @@ fn split(bytes: [u8]) -> (Header, [u8]) {
   if not bytes.starts_with("ply") { fail Error { problem: :bad_ply_header } }
   (header_text, some(rest)) = bytes.cut_bytes("\nend_header")
     else fail Error { problem: :cut_short }
-  (_, some(numbers)) = rest.cut('\n') else fail Error { problem: :cut_short }
+  (line_end, some(numbers)) = rest.cut('\n') else fail Error { problem: :cut_short }
+  if not line_end.trim().is_empty() { fail Error { problem: :bad_ply_header } }
   (parse_header(header_text), numbers)
 }
 

@@ -6,6 +6,8 @@ pub table Problem | message: Str {
   bad_point       | "expected a point, as three finite numbers"
   bad_stl_size    | "its size isn't that of a binary STL file with that many triangles"
   bad_stl_line    | "this isn't the line that comes next in an STL file"
+  bad_obj_line    | "this isn't a line of an OBJ mesh"
+  ply_strips      | "it has triangle strips, so export the mesh as triangles"
   bad_face        | "a face needs at least 3 corners, each a vertex that came before it"
   concave_face    | "a face is too concave to split, so export the mesh as triangles"
   bad_ply_header  | "its header isn't that of a PLY mesh"
@@ -30,15 +32,17 @@ pub fn text_start(text: [u8]) -> Size {
 }
 
 // Passes on the words of each line that has any, and adds the line's number to a failure.
-// Whatever follows a # is a comment.
+// Whatever follows a # is a comment. A line ends at LF or CR, but only LFs are counted.
 pub fn each_line(text: [u8], handle: fn([[u8]]) fails Problem) {
   var words = List<[u8]>(), number = 0
   for line in text[text_start(text)..].split('\n') {
     number += 1
-    words.clear()
-    for word in line.cut('#').0.words() { words.push(word) }
-    if words.is_empty() { continue }
-    handle(words) catch problem { fail Error { problem, line: number } }
+    for part in line.split('\r') {
+      words.clear()
+      for word in part.cut('#').0.words() { words.push(word) }
+      if words.is_empty() { continue }
+      handle(words) catch problem { fail Error { problem, line: number } }
+    }
   }
 }
 

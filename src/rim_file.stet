@@ -8,11 +8,13 @@ type Stage = bare | begun | ended
 pub fn read(text: [u8]) -> List<Point> {
   var points = List<Point>(), stage = Stage.bare
   reading.each_line(text.replace(",", " "), words => {
-    is_begin = words[0].starts_with("BEGIN")
+    // A wrapper's line may name the tooth, but a longer one may hold a point.
+    is_short = words.size < 3
+    is_begin = is_short and words[0].starts_with("BEGIN")
     if stage == :ended or (is_begin and not points.is_empty()) { fail Problem.second_loop }
     if is_begin {
       stage = :begun
-    } else if words[0].starts_with("END") {
+    } else if is_short and words[0].starts_with("END") {
       stage = :ended
     } else {
       points.push(reading.parse_point(words))

@@ -10,6 +10,13 @@ import ./batch { lanes }
 // end.
 pub const padding = 128
 
+// Whether a CR without an LF ends a line, which `Words` would take for a space.
+pub simd fn has_lone_return(text: [u8]) -> Bool {
+  var found: u8 = 0
+  for i in 1..text.size { found |= u8((text[i - 1] == '\r') & (text[i] != '\n')) }
+  found != 0
+}
+
 // A place among a text's words. Each newline counts as a word.
 pub type Words { text: [u8], starts: List<u32>, at: Size, end: Size }
 
@@ -66,9 +73,11 @@ pub inline fn Words.is_at_end(self) -> Bool { @at >= @end }
 pub inline fn Words.is_at_newline(self) -> Bool { @byte(0) == '\n' }
 pub inline fn Words.skip(edit self) { @at += 1 }
 
-// Stops at the line's newline.
-pub inline fn Words.skip_line(edit self) {
+// Stops at the line's newline, and returns how many words it passed over.
+pub inline fn Words.skip_line(edit self) -> Int {
+  first = @at
   while not @is_at_newline() { @at += 1 }
+  @at - first
 }
 
 pub inline fn Words.skip_newlines(edit self) {
@@ -91,6 +100,17 @@ pub inline fn Words.take_three(edit self, edit starts: List<u32>) -> Bool {
   }
 
   true
+}
+
+// Passes over the rest of the line's words, notes where they start, and returns their count.
+pub inline fn Words.take_rest(edit self, edit starts: List<u32>) -> Int {
+  first = @at
+  while not @is_at_newline() {
+    starts.push(@starts[@at])
+    @at += 1
+  }
+
+  @at - first
 }
 
 // Returns the value and the count of the digits that the next word begins with, up to 8 of them.

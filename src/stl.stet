@@ -51,6 +51,9 @@ const facet_lines: List<Text> = [
   "facet", "outer", "vertex", "vertex", "vertex", "endloop", "endfacet",
 ]
 
+// The longest of those lines is "facet normal x y z". A longer one could hide a whole triangle.
+const max_line_words = 5
+
 fn read_text(text: [u8]) -> List<Triangle> {
   var triangles = List<Triangle>(), corners = List<Point>(), is_in_solid = false, step = 0
   reading.each_line(text, words => {
@@ -62,6 +65,7 @@ fn read_text(text: [u8]) -> List<Triangle> {
     expected = facet_lines[step]
     if not (is_in_solid and words[0].equals_no_case_ascii(expected)) { fail Problem.bad_stl_line }
     if expected == "vertex" { corners.push(reading.parse_point(words[1..])) }
+    if words.size > max_line_words { fail Problem.bad_stl_line }
     if corners is [a, b, c] {
       triangles.push(Triangle { a, b, c })
       corners.clear()
@@ -83,9 +87,9 @@ pub data Excerpt {
 }
 
 // Passes over the line and any blank ones after it, if it begins with the keyword.
-inline fn take_line(edit words: Words, keyword: Str) -> Bool {
+inline fn take_line(edit words: Words, keyword: Str, has_name: Bool = false) -> Bool {
   if not words.is_at(keyword) { return false }
-  words.skip_line()
+  if words.skip_line() > max_line_words and not has_name { fail Problem.bad_stl_line }
   words.skip_newlines()
   true
 }
@@ -109,7 +113,9 @@ pub fn scan(text: [u8], end: Size, is_first: Bool) -> Excerpt? {
   var words = Words(text, if is_first { reading.text_start(text) } else { 0 })
   if is_first {
     words.skip_newlines()
-    if not (is_titled_solid(text) and take_line(edit words, "solid")) { fail Problem.bad_stl_line }
+    if not (is_titled_solid(text) and take_line(edit words, "solid", has_name: true)) {
+      fail Problem.bad_stl_line
+    }
   } else {
     while words.offset() == 0 or not words.is_at("facet") {
       if words.is_at_end() { return none }
@@ -126,8 +132,8 @@ pub fn scan(text: [u8], end: Size, is_first: Bool) -> Excerpt? {
     if take_line(edit words, "facet") {
       if not take_triangle(edit words, edit coordinates) { fail Problem.bad_stl_line }
     } else {
-      if not take_line(edit words, "endsolid") { fail Problem.bad_stl_line }
-      is_last = not take_line(edit words, "solid")
+      if not take_line(edit words, "endsolid", has_name: true) { fail Problem.bad_stl_line }
+      is_last = not take_line(edit words, "solid", has_name: true)
     }
   }
 
