@@ -69,3 +69,9 @@ test "a rim that can't end a crown is refused" {
   expect Rim.new(List.filled_by(120, i => saddle()[i * 47 % 120]), z_axis) fails :not_a_loop
   expect Rim.new(square(), vec3(0.0, 1.0, 0.0)) fails :along_the_axis
 }
+
+test "a rim with two points swapped, or that goes around twice, is refused" {
+  var swapped = saddle()
+  swapped.swap(0, 40)
+  expect Rim.new(each(swapped, saddle() + saddle()), z_axis) fails :not_a_loop
+}
