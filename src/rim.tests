@@ -1,3 +1,5 @@
+import random
+import sim
 import vectors { vec3 }
 import ./plain
 
@@ -74,4 +76,50 @@ test "a rim with two points swapped, or that goes around twice, is refused" {
   var swapped = saddle()
   swapped.swap(0, 40)
   expect Rim.new(each(swapped, saddle() + saddle()), z_axis) fails :not_a_loop
+}
+
+type Disorder = shuffle | swap | move | reverse_run | repeat_run
+
+test "however its points are ordered, a rim that's accepted follows the tooth once around" (
+  seed: u16,
+  disorder: Disorder,
+) {
+  var rng = random.new(seed)
+  size = sim.one_of([6, 12, 20, 120, 700])
+  var points = List.filled_by(size, i => by_saddle(360.0 * F64(i) / F64(size), 0.0).to_f32())
+  ordered = Rim.new(points, z_axis)
+  (i, j) = (rng.below(size), rng.below(size))
+  match disorder {
+    :shuffle => rng.shuffle(edit points)
+    :swap => points.swap(i, j)
+    :move => {
+      moved = points.remove(i)
+      points.insert(j, moved)
+    }
+    :reverse_run => points[min(i, j)..max(i, j)].reverse()
+    :repeat_run => points.append(copy points[..i + 1])
+  }
+
+  rim = Rim.new(points, z_axis) catch _ { return }
+  expect 0.85 < rim.area / ordered.area < 1.05
+  for at, point in points {
+    middle = point.to_f64().mix(points[(at + 1) % points.size].to_f64(), 0.5)
+    expect ordered.offset_to(middle).length() < 1.0
+  }
+}
+
+test "a rim that's in order is accepted, though it's narrow, dented, stepped or shaky" (seed: u16) {
+  var rng = random.new(seed)
+  size = sim.one_of([12, 100, 800])
+  (width, dent) = (sim.one_of([0.4, 1.0]), sim.one_of([0.0, 0.5]))
+  (step, shake) = (sim.one_of([0.0, 3.0]), sim.one_of([0.0, 0.1]))
+  points = List.filled_by(size + sim.one_of([0, 1]), i => {
+    around = 2.0 * pi * F64(i) / F64(size)
+    radius = 5.0 * (1.0 - dent * around.sin().powi(8))
+    height = (2.0 * around).cos() - if 2.7 < around < 3.6 { step } else { 0.0 }
+    exact = vec3(radius * around.cos(), width * radius * around.sin(), height)
+    (exact + vec3(rng.float(), rng.float(), rng.float()) * shake).to_f32()
+  })
+
+  expect Rim.new(points, z_axis) succeeds
 }
