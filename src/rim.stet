@@ -12,9 +12,15 @@ pub const level_tolerance = 0.001
 // almost nothing, and even an oval that's ten times as long as it's wide encloses a quarter.
 const min_roundness = 0.05
 
+// A rim is checked for crossings at so many evenly spaced places, about 0.1 mm apart on a tooth.
+const station_count = 256
+
+// A shaky line may cross itself, but the loop that it makes has less than this share of its area.
+const max_kink_share = 0.01
+
 pub table Problem | message: Str {
   too_few_points  | "a rim needs at least 3 points"
-  not_a_loop      | "the rim's points have to go around the tooth, in order"
+  not_a_loop      | "the rim's points have to go once around the tooth, in order"
   along_the_axis  | "the rim is over 60 degrees from level, so give the tooth's axis with --axis"
 }
 
@@ -44,6 +50,44 @@ fn Arc.new(segments: [Segment]) -> Arc {
   Arc { segments: copy segments, center, radius }
 }
 
+// Returns places along the segments that are `spacing` apart, as they're seen from above.
+fn stations_along(segments: [Segment], spacing: F64, up: Vector) -> List<Vector> {
+  var stations = List<Vector>(), next = 0.0
+  for segment in segments {
+    length = segment.span.length()
+    while next < length {
+      place = segment.start - segments[0].start + segment.span * (next / length)
+      stations.push(place - up * place.dot(up))
+      next += spacing
+    }
+
+    next -= length
+  }
+
+  stations
+}
+
+// Whether the line meets itself, with a loop of more than `kink_area` on each side of that place.
+fn has_two_loops(stations: [Vector], spacing: F64, kink_area: F64) -> Bool {
+  // Each is twice the area that the line has swept out, up to that station.
+  var swept: List<Vector> = [Vector.zero()]
+  for i, station in stations {
+    swept.push(swept[i] + station.cross(stations[(i + 1) % stations.size]))
+  }
+
+  for j, later in stations {
+    for i, earlier in stations[..j] {
+      if (later - earlier).length_squared() > spacing * spacing { continue }
+      closing = later.cross(earlier)
+      between = swept[j] - swept[i] + closing
+      rest = swept[stations.size] - between
+      if min(between.length(), rest.length()) > 2.0 * kink_area { return true }
+    }
+  }
+
+  false
+}
+
 // The points may run either way around. `axis` is a unit vector that says which side is up.
 pub fn Rim.new(points: [Point], axis: Vector) -> Rim {
   if points.size < 3 { fail Problem.too_few_points }
@@ -62,6 +106,11 @@ pub fn Rim.new(points: [Point], axis: Vector) -> Rim {
   if area <= min_roundness * length * length / (4.0 * pi) { fail Problem.not_a_loop }
   up = enclosed / area.copysign(enclosed.dot(axis))
   if up.dot(axis) < 0.5 { fail Problem.along_the_axis }
+
+  spacing = length / F64(station_count)
+  if has_two_loops(stations_along(segments, spacing, up), spacing, max_kink_share * area) {
+    fail Problem.not_a_loop
+  }
 
   var center = Vector.zero()
   for segment in segments { center += segment.start / F64(segments.size) }
