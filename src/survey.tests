@@ -129,6 +129,35 @@ test "a neighbor is noticed where it stands above the rim, and gum below it isn'
 test "a mesh that can't be surveyed is refused" {
   expect survey_of([]) fails :nothing_above
   expect survey_of(tooth.triangles()[..100]) fails :nothing_above
-  expect survey_of(tooth.triangles()
-    .map(t => Triangle { a: t.a, b: t.c, c: t.b })) fails :inside_out
+  expect survey_of(flipped(tooth.triangles())) fails :inside_out
+}
+
+// Turns an outline of radii and heights around +Z.
+fn turned_on_a_lathe(outline: [(F64, F64)]) -> List<Triangle> {
+  var triangles = List<Triangle>()
+  for at in 1..outline.size {
+    (lower, upper) =
+      (ring(outline[at - 1].0, outline[at - 1].1), ring(outline[at].0, outline[at].1))
+    for i in 0..lower.size {
+      j = (i + 1) % lower.size
+      triangles.push(Triangle { a: lower[i], b: lower[j], c: upper[j] })
+      triangles.push(Triangle { a: lower[i], b: upper[j], c: upper[i] })
+    }
+  }
+
+  triangles
+}
+
+fn ring(radius: F64, height: F64) -> List<mesh.Point> {
+  List.filled_by(12, i => (plain.toward(90.0, 30.0 * F64(i)) * radius + z_axis * height).to_f32())
+}
+
+fn flipped(triangles: [Triangle]) -> List<Triangle> {
+  triangles.map(t => Triangle { a: t.a, b: t.c, c: t.b })
+}
+
+test "a narrow tooth with a flat shoulder is refused when it's inside out" {
+  peg = turned_on_a_lathe([(3.0, 0.0), (2.0, 0.0), (2.3, 5.0), (0.0, 5.0)])
+  cone = Cone { axis: z_axis, max_tilt: 0.0 }
+  expect whole.surveyed(flipped(peg), Rim(ring(3.0, 0.0), z_axis), cone) fails :inside_out
 }
