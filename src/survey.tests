@@ -161,3 +161,19 @@ test "a narrow tooth with a flat shoulder is refused when it's inside out" {
   cone = Cone { axis: z_axis, max_tilt: 0.0 }
   expect whole.surveyed(flipped(peg), Rim(ring(3.0, 0.0), z_axis), cone) fails :inside_out
 }
+
+test "whatever its shape, a tooth is accepted one way out and refused the other" {
+  (foot, slope) = (each(1.2, 2.0, 3.0), each(-0.2, 0.0, 0.3))
+  (flare, height) = (each(-0.4, 0.0, 0.3), each(2.0, 7.0))
+  hole = each(0.0, 0.9, 1.0) * (foot + flare)
+  triangles = turned_on_a_lathe([
+    (0.0, -3.0),
+    (3.0, 0.0),
+    (foot, slope),
+    (foot + flare, height),
+    (hole, height),
+  ])
+  (rim, cone) = (Rim(ring(3.0, 0.0), z_axis), Cone { axis: z_axis, max_tilt: 0.0 })
+  expect whole.surveyed(triangles, rim, cone) succeeds
+  expect whole.surveyed(flipped(triangles), rim, cone) fails :inside_out
+}
