@@ -34,8 +34,14 @@ type Plan {
 // The indexes of a run of the mesh's triangles.
 data Span { start: Size, end: Size }
 
+// Sums over the surface above the rim. Both change their signs if it's turned inside out.
+data Bulk {
+  covered: F64 = 0.0,  // its area, seen from above
+  volume: F64 = 0.0,   // of the space between it and the rim's center
+}
+
 // What a run of the mesh's triangles adds to a survey.
-type Patch { strip: Strip, below: Marks = Marks {}, covered: F64 = 0.0, stray_area: F64 = 0.0 }
+type Patch { strip: Strip, below: Marks = Marks {}, bulk: Bulk = Bulk {}, stray_area: F64 = 0.0 }
 
 pub type Survey {
   pub readonly search: Search,
@@ -167,13 +173,16 @@ fn Plan.measure(self, tooth: Mesh, span: Span) -> Patch {
 }
 
 simd fn Patch.add_areas(edit self, triangles: Batch, below: Marks, rim: Rim) {
-  var covered = [0.0; lanes]
+  var covered = [0.0; lanes], volume = [0.0; lanes]
   for b, bundle in triangles.bundles {
     above = triangles.used_lanes(b) & ~below.bits[b]
     if above == 0 { continue }
     for k in 0..lanes {
-      seen_from_above = bundle.triangle(k).area_vector().dot(rim.up)
+      area = bundle.triangle(k).area_vector()
+      seen_from_above = area.dot(rim.up)
+      prism = area.dot(bundle.corner(0, k).to_f64() - rim.center)
       covered[k] += if (above >> k) & 1 == 1 { seen_from_above } else { 0.0 }
+      volume[k] += if (above >> k) & 1 == 1 { prism * (1.0 / 3.0) } else { 0.0 }
     }
 
     var strays = u64(above & masks.bitmask_x16(k => rim.is_far_from(bundle.triangle(k))))
@@ -183,7 +192,22 @@ simd fn Patch.add_areas(edit self, triangles: Batch, below: Marks, rim: Rim) {
     }
   }
 
-  for part in covered { @covered += part }
+  for k in 0..lanes { @bulk.add(Bulk { covered: covered[k], volume: volume[k] }) }
+}
+
+inline fn Bulk.add(edit self, more: Bulk) {
+  @covered += more.covered
+  @volume += more.volume
+}
+
+// On such a surface, overhangs would look like good walls, and good walls like overhangs.
+fn Bulk.is_inside_out(self, rim: Rim) -> Bool {
+  // The area vectors of a surface that caps the rim add up to the rim's own, whatever its shape.
+  if @covered.abs() > rim.area / 2.0 { return @covered < 0.0 }
+
+  // Its top may be open, or its shoulder below the rim. A scrap that's far smaller than any tooth
+  // on this rim has no inside.
+  @volume < -rim.area * rim.radius / 50.0
 }
 
 pub fn Survey.new(
@@ -289,7 +313,7 @@ fn Survey.join(
 
   if patches.all(patch => patch.strip.size == 0) { fail Problem.nothing_above }
 
-  var strips = List<Strip>(), below = Marks {}, covered = 0.0, stray_area = 0.0
+  var strips = List<Strip>(), below = Marks {}, bulk = Bulk {}, stray_area = 0.0
   for i, patch in take patches {
     invariant every all: List<Triangle> {
       if plan.are_patches_of(old patches, spans, all) {
@@ -316,14 +340,12 @@ fn Survey.join(
     }
 
     below.extend(patch.below)
-    covered += patch.covered
+    bulk.add(patch.bulk)
     stray_area += patch.stray_area
     strips.push(take patch.strip)
   }
 
-  // The area vectors of a surface that caps the rim add up to the rim's own, whatever its shape. If
-  // they point the other way, every good wall would look like an overhang.
-  if covered < -plan.sieve.rim.area / 2.0 { fail Problem.inside_out }
+  if bulk.is_inside_out(plan.sieve.rim) { fail Problem.inside_out }
 
   surface = Surface.join(strips, plan.cone.cap(), plan.strip_size)
   search = find_direction(surface, plan.cone)
