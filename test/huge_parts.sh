@@ -23,3 +23,34 @@ one_face() {
   printf '3 0\n3 3\n2 3\n2 1\n1 1\n1 3\n0 3\n'
 } | one_face > u.obj
 expect_exit 2 u.obj rim
+
+circle() {
+  awk -v n=$size 'BEGIN {
+    for (i = 0; i < n; i++) printf "%.7f %.7f\n", 5 * cos(6.283185 * i / n), 5 * sin(6.283185 * i / n)
+  }'
+}
+
+circle | one_face > disk.obj
+expect_exit 0 disk.obj rim
+
+repeated() { awk -v n=$size -v text="$1" 'BEGIN { for (i = 0; i < n; i++) printf "%s", text }'; }
+facet='facet\nouter\nvertex 0 0 1\nvertex 1 0 1\nvertex 0 1 1\nendloop\nendfacet\n'
+
+repeated "solid\n${facet}endsolid\n" > solids.stl
+expect_exit 0 solids.stl rim
+
+{ printf solid; repeated ' facet name'; printf "\n${facet}endsolid\n"; } > name.stl
+expect_exit 0 name.stl rim
+
+{
+  printf 'ply\nformat ascii 1.0\nelement vertex 3\n'
+  printf 'property float %s\n' x y z
+  printf 'element face 1\nproperty list uchar int vertex_indices\n'
+  repeated 'element other 0\n'
+  repeated 'property float other\n'
+  printf 'end_header\n0 0 1\n1 0 1\n0 1 1\n3 0 1 2\n'
+} > header.ply
+expect_exit 0 header.ply rim
+
+circle | sed 's/$/ 0/' > long_rim
+expect_exit 0 name.stl long_rim
