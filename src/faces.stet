@@ -2,6 +2,9 @@
 import ./mesh { Point, Triangle, Vector }
 import ./reading { Problem }
 
+// Trying a fan takes a step for each corner, so trying them all would take minutes on a huge face.
+const max_fans = 256
+
 pub data Builder { vertices: List<Point> = [], triangles: List<Triangle> = [] }
 
 // Returns the triangle at `step` of the fan that spreads from the corner `apex`.
@@ -38,7 +41,7 @@ pub fn Builder.add_face(edit self, indexes: [Int]) {
   corners = indexes.map(index => @vertices[index])
   var whole = Vector.zero()
   for step in 1..corners.size - 1 { whole += blade(corners, 0, step).area_vector() }
-  for apex in 0..corners.size {
+  for apex in 0..corners.size by corners.size.ceil_div(max_fans) {
     if is_folded(corners, apex, whole) { continue }
     for step in 1..corners.size - 1 { @triangles.push(blade(corners, apex, step)) }
     return
