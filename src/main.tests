@@ -148,3 +148,10 @@ test "whatever fails, the model is the old one or the whole new one" with scenar
     check_all_or_nothing("find in.stl rim -o out.ply --max-tilt 0")
   })
 }
+
+test "the report's tilt isn't rounded up past the permitted one" with scenarios {
+  with_tool(() => {
+    report = run_command("find in.stl rim -o out.ply --max-tilt 2.996").stdout
+    expect report.lines()[1] == "Tilt        2.99° of 2.996° permitted"
+  })
+}
