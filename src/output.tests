@@ -72,3 +72,14 @@ test "the printed vector is the chosen one, and stays in the cone when that's on
 expect is_permitted("0.052335,0,0.998630", Cone { axis: vec3(0.0, 0.0, 1.0), max_tilt: 3.0 })
 expect not is_permitted("0.052337,0,0.998630", Cone { axis: vec3(0.0, 0.0, 1.0), max_tilt: 3.0 })
 expect not is_permitted("0,0,-1", Cone { axis: vec3(0.0, 0.0, 1.0), max_tilt: 90.0 })
+
+test "the report's tilt is the chosen one, and never over the limit beside it" (thousandths: u16) {
+  cone = Cone { axis: vec3(0.0, 0.0, 1.0), max_tilt: F64(thousandths) / 1000.0 }
+  wall = plain.facing(plain.toward(40.0, 0.0), cone.axis * 2.0)
+  rim = Rim([vec3(3, 0, 0), vec3(0, 3, 0), vec3(-3, -3, 0)], cone.axis)
+  surveyed = whole.surveyed([wall], rim, cone)
+  line = report(surveyed, Totals {}).lines()[1].replace("°", "")
+  [tilt, limit] = line.words().filter_map(word => word.to_float()) else panic("it has two numbers")
+  expect limit == cone.max_tilt and tilt <= limit
+  expect tilt.is_near(plain.degrees_between(surveyed.search.direction(), cone.axis), 0.01)
+}
