@@ -79,11 +79,17 @@ pub fn report(survey: Survey, totals: Totals) -> Text {
   "Direction   {direction_text(survey.search)}\n" + figures(survey, totals)
 }
 
+// Rounds down where the nearest hundredth would be over the permitted tilt.
+fn tilt_text(search: Search) -> Text {
+  nearest = search.best.tilt.degrees.round_to(2)
+  fixed(if nearest > search.cone.max_tilt { nearest - 0.01 } else { nearest }, 2)
+}
+
 fn figures(survey: Survey, totals: Totals) -> Text {
   search = survey.search
   fit = search.best.fit
   var text = """
-    Tilt        {fixed(search.best.tilt.degrees, 2)}° of {search.cone.max_tilt}° permitted
+    Tilt        {tilt_text(search)}° of {search.cone.max_tilt}° permitted
     Overhang    {fixed(fit.overhang, 3)} mm²·° ({fixed(search.tried[0].fit.overhang, 3)} with no tilt)
     Least lean  {fixed(fit.least_lean, 2)}°
     Tried       {search.tried.size.with_noun("direction", "directions")}
