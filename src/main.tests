@@ -155,3 +155,33 @@ test "the report's tilt isn't rounded up past the permitted one" with scenarios 
     expect report.lines()[1] == "Tilt        2.99° of 2.996° permitted"
   })
 }
+
+// The sample has a root, which would be surveyed if the rim took the wrong side for its top.
+test "a tooth that's turned gets the same classes, along an axis that's turned with it"
+    with scenarios {
+  (quarters, tooth_axis) = each((1, "0,-1,0"), (2, "0,0,-1"), (3, "0,1,0"))
+  with_tool(() => {
+    expect classes_when_turned(quarters, tooth_axis) == classes_when_turned(0, "0,0,1")
+  })
+}
+
+// Turns the point around +X, with no rounding.
+fn turned(point: mesh.Point, quarters: Int) -> mesh.Point {
+  var moved = point
+  for _ in 0..quarters { (moved.y, moved.z) = (-moved.z, moved.y) }
+  moved
+}
+
+fn classes_when_turned(quarters: Int, tooth_axis: Str) -> Text {
+  tooth = sample.Tooth { detail: 16 }
+  triangles = tooth.triangles().map(t => Triangle {
+    a: turned(t.a, quarters),
+    b: turned(t.b, quarters),
+    c: turned(t.c, quarters),
+  })
+
+  write_file("in.stl", stl.write(triangles))
+  write_file("rim", rim_file.write(tooth.rim().map(point => turned(point, quarters))))
+  report = run_command("find in.stl rim -o out.ply --max-tilt 0 --axis {tooth_axis}").stdout
+  report.cut_text("Class").1 else panic("a report has a table")
+}
