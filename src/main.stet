@@ -102,17 +102,22 @@ fn find(inputs: Inputs, options: Find) {
 
 spec fn is_survey_of(surveyed: Survey, tooth: Mesh, margin: Rim, options: Find) -> Bool {
   cone = Cone { axis: options.axis.unit, max_tilt: options.max_tilt }
-  any Sieve.new(given) returned made {
-    identical(given, margin) and every all: List<Triangle> {
-      if tooth.holds(all) {
-        surveyed.has_searched(survey.above_rim(all, made), cone, survey.usual_patch_size)
+  identical(surveyed.max_taper, options.max_taper)
+    and any Sieve.new(given) returned made {
+      identical(given, margin) and every all: List<Triangle> {
+        if tooth.holds(all) {
+          surveyed.has_searched(survey.above_rim(all, made), cone, survey.usual_patch_size)
+            and every i in 0..all.size {
+              (surveyed.class_of(i, all[i]) == :below_rim) == made.is_below(all[i])
+            }
+        }
       }
     }
-  }
 }
 
 fn find_in(tooth: Mesh, margin: Rim, inputs: Inputs, options: Find) {
-  // The report and the model come from a search of what's above this rim.
+  // The report and the model come from a search of what's above this rim, and their classes from
+  // this rim and this taper limit.
   claim before output.report(surveyed, _) { is_survey_of(surveyed, tooth, margin, options) }
   claim before output.Model.new(surveyed) { is_survey_of(surveyed, tooth, margin, options) }
 

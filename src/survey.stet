@@ -47,8 +47,8 @@ pub type Survey {
   pub readonly search: Search,
   pub readonly mesh_size: Size,
   pub readonly stray_area: F64,  // how much of the surface above the rim is far outside it
+  pub readonly max_taper: MaxTaper,
   below: Marks,
-  max_taper: MaxTaper,
 }
 
 // The one class of the triangle that's at `index` in the mesh.
