@@ -26,7 +26,7 @@ The direction points away from the tooth, so the crown goes on against it. A tri
 
 ## Your own tooth
 - **The mesh** is one tooth in millimeters, as .stl, .obj or .ply, text or binary. Trim off neighbors and gum that stand above the rim.
-- **The rim** is a text file of `x y z` lines that go around the tooth in order. Commas, `#` comments and the `BEGIN` and `END` lines of a .pts file are allowed.
+- **The rim** is a text file of `x y z` lines that go once around the tooth, in order. Commas, `#` comments and the `BEGIN` and `END` lines of a .pts file are allowed.
 
 | Option | Default | |
 |-|-|-|
@@ -42,15 +42,15 @@ On four cores, a tooth of 150,000 to 500,000 triangles takes about 25 ms and 14 
 STL files, little-endian PLY files of triangles and OBJ files of triangles are usually read on all cores. Anything else, such as a text PLY file, a file with quads or a pipe, is read whole on one core, and takes two or three times as long.
 
 ## What's proved
-These are proved of the code that `find` calls, for the runs that finish. They start from the triangles that the readers give, and suppose that each read of the mesh gives the same ones.
+These are proved of the code that `find` calls, for the runs that finish. They start from the triangles that the readers give, and suppose that each read of the mesh gives the same ones. That the right triangles are handed out, and that the rim's top is on the side that `--axis` says, is only tested.
 
 - **Nothing below the rim changes the direction.** With the same rim and options, two meshes that have the same triangles above the rim, in the same order, get the same direction and the same trials, to the last bit (`Survey.new`, `nothing_below_the_rim_matters`).
 - **Whether a triangle is below the rim depends on no other triangle.** It is if its center is over 0.001 mm under the rim's lowest height, and isn't if that's as far over the highest (`Sieve.below`, `Sieve.is_below`). Finding those heights, and the answer between them, is only tested.
-- **Each triangle has exactly one class.** It's "below the rim" just if it is below the rim. Any other that has an area gets the class of its own measured lean, and a lean under -0.01° is always an overhang (`Survey.class_of`, `Survey.judge`). Each piece of the model counts each of its triangles once, in that class (`Model.piece`). Adding up the pieces and writing the colors is only tested.
+- **Each triangle has exactly one class.** It's "below the rim" just if it is below the rim. Any other that has an area gets the class of its own measured lean, by the taper limit that was given, and a lean under -0.01° is always an overhang (`Survey.class_of`, `Survey.judge`). Each piece of the model counts each of its triangles once, in that class (`Model.piece`). Adding up the pieces and writing the colors is only tested.
 - **The chosen direction's overhang is exact.** It's the sum over every triangle above the rim, for that direction, and ruling triangles out changes no bit of it (`Search`, `overhang_of`). The formula for an angle is only tested.
 - **No direction that was measured exactly has less overhang.** Every other trial was estimated, and its estimate already loses to the chosen one (`no_trial_has_less_overhang`). How an estimate is worked out, and that it's never too high, is only tested. A direction that wasn't tried may be better.
 - **The cutoff spares the worst wall.** A triangle that's ruled out by a wall's sine has a greater sine than that wall, all over the range of directions (`ruled_out_is_harmless`), and the sweep rules out by the worst wall above the rim. The wall that refining rules out by, and the least lean that's printed, are only tested.
-- **The chosen tilt is within the permitted one** (`Search`). The printed vector is checked as it runs.
+- **The chosen tilt is within the permitted one** (`Search`). The printed vector is checked as it runs, and the printed tilt is only tested.
 - **`find` writes only the model,** and only after the system has said that its path is neither input (`find`). The saving itself is only tested.
 
 ## What's checked as it runs
@@ -63,6 +63,7 @@ Besides the parts that are named above:
 - SIMD angles agree with a plain version within 0.001°, on generated triangles and at every tenth of a degree. test/angles.py checks the built program too, to 0.001° from -90° to 45°. Above that, the output only shows an angle to two decimals.
 - The SIMD code finds the same triangles below the rim as a plain version does.
 - How well refining does, and which of two directions with equal overhang wins.
+- Refusing a rim that's out of order, or a mesh that's inside out.
 - Reading each format, where the fast readers give what the plain ones do, and refusing damaged files.
 - The model has each triangle once, in its class's color, and the rest of the report is right.
 - A crash or a failing disk leaves the old model or the whole new one, and `sample` never replaces a file.
