@@ -172,7 +172,7 @@ fn turned(point: mesh.Point, quarters: Int) -> mesh.Point {
   moved
 }
 
-fn classes_when_turned(quarters: Int, tooth_axis: Str) -> Text {
+fn write_turned_sample(quarters: Int) {
   tooth = sample.Tooth { detail: 16 }
   triangles = tooth.triangles().map(t => Triangle {
     a: turned(t.a, quarters),
@@ -182,6 +182,18 @@ fn classes_when_turned(quarters: Int, tooth_axis: Str) -> Text {
 
   write_file("in.stl", stl.write(triangles))
   write_file("rim", rim_file.write(tooth.rim().map(point => turned(point, quarters))))
+}
+
+fn classes_when_turned(quarters: Int, tooth_axis: Str) -> Text {
+  write_turned_sample(quarters)
   report = run_command("find in.stl rim -o out.ply --max-tilt 0 --axis {tooth_axis}").stdout
   report.cut_text("Class").1 else panic("a report has a table")
+}
+
+test "a tooth that points down isn't surveyed from its root in silence" with scenarios {
+  with_tool(() => {
+    write_turned_sample(2)
+    run = run_command("find in.stl rim -o out.ply --max-tilt 0")
+    expect run.exit_code == 0 and run.stderr.contains("--axis 0,0,-1")
+  })
 }
