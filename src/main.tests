@@ -197,3 +197,18 @@ test "a tooth that points down isn't surveyed from its root in silence" with sce
     expect run.exit_code == 0 and run.stderr.contains("--axis 0,0,-1")
   })
 }
+
+const axis_note =
+  "crownseat: took the tooth to point along +Z. For one that points down, give --axis 0,0,-1\n"
+
+test "an answer says which axis it took just if none was given, and is otherwise the same"
+    with scenarios {
+  (quarters, options) = (each(0, 2), each("--max-tilt 0", "--max-tilt 2 --max-taper 5"))
+  with_tool(() => {
+    write_turned_sample(quarters)
+    given = run_command("find in.stl rim -o out.ply {options} --axis 0,0,1")
+    expect given.exit_code == 0 and given.stderr == ""
+    expect run_command("find in.stl rim -o out.ply {options}")
+      == CommandResult { stdout: given.stdout, stderr: axis_note }
+  })
+}
