@@ -3,7 +3,6 @@
 ## Open questions
 - **Does "below the rim" mean lower than it, or outside the crown?** Here it means lower than the nearest point of the rim. So surface that's inside the rim but dips under it is gray, and an overhang there is reported as none: in a gutter behind the rim, a deep cavity, or the foot of a wall behind a steeply scalloped rim. A tall triangle that the rim crosses goes by its center too. The alternative is to cut the mesh along the rim and judge all of the crown's side, which needs a connected mesh with the rim lying on it.
 - **Must a direction with no overhang be found whenever there is one?** The spec only asks for the best of those tried. Between two exactly parallel walls, refining can stop early: on a box with a 1 mm² upright facet, that facet was left red at 9 of 100 orientations, though a clear direction was permitted. The alternative is to search along such a valley too, which adds trials and changes some answers.
-- **Should `--axis` be required?** A tooth that points down, with the default axis, has its root surveyed. That may report no overhang, with no warning.
 - **Should the rim have to lie on the mesh, and neighboring triangles have to face the same way?** Neither is checked. A rim that's too high hides the overhangs under it, and an overhang whose triangles alone are flipped is shown as a wall. Checking would need a tolerance for the rim, and would refuse some scans that are usable.
 - **Must every trial measure every triangle afresh?** The spec says that it "measures the lean of every triangle". Here SIMD measures every triangle above the rim against a range of directions first, and a trial passes over those that can neither overhang nor be the worst wall anywhere in that range. The sweep's trials are measured by sines, and by angles only where they might win. The same directions are tried, and the answer is that of measuring everything, to the last bit.
 - **What should be printed when the permitted tilt is under 0.00005°, as with `--max-tilt 0`?** The direction has six decimals, which can't spell most axes that closely. So there the printed vector may be up to 0.00005° from the axis. The colors use the direction before it's rounded.

@@ -30,7 +30,7 @@ The direction points away from the tooth, so the crown goes on against it. A tri
 
 | Option | Default | |
 |-|-|-|
-| `--axis X,Y,Z` | `0,0,1` | The tooth's axis, from root to top. **For a tooth that points down, give `0,0,-1`,** or its root is surveyed instead. |
+| `--axis X,Y,Z` | `0,0,1` | The tooth's axis, from root to top. **For a tooth that points down, give `0,0,-1`,** or its root is surveyed instead. Without this option, `find` reminds you on standard error. |
 | `--max-tilt DEGREES` | 15 | How far the direction may be from the axis, from 0 to 90 |
 | `--max-taper DEGREES` | 10 | How far a wall may lean inward before it's yellow, from 0 to 45 |
 

@@ -29,7 +29,7 @@ Command is cli.Cli
 
 data Find {
   out: cli.File,               // the colored model to write, as PLY
-  axis: Axis = axis.z_axis,    // the tooth's axis, from its root to its top
+  axis: Axis?,                 // the tooth's axis, from its root to its top (0,0,1 by default)
   max_tilt: MaxTilt = 15.0,    // how far the direction may be from the axis
   max_taper: MaxTaper = 10.0,  // how far a wall may lean inward before it's marked
 }
@@ -40,6 +40,8 @@ Find is cli.Cli {
   max_tilt as "--max-tilt DEGREES",
   max_taper as "--max-taper DEGREES"
 }
+
+fn Find.tooth_axis(self) -> Axis { @axis else axis.z_axis }
 
 data Sample {
   out: cli.File,                // the folder for tooth.stl and rim.pts
@@ -88,7 +90,7 @@ fn find(inputs: Inputs, options: Find) {
       and io.is_same_file(path, inputs.rim.path()) returned false
   }
 
-  margin = read_rim(inputs.rim, options.axis)
+  margin = read_rim(inputs.rim, options.tooth_axis())
   {
     return find_in(mesh_file.open(inputs.mesh.path(), inputs.mesh.text()), margin, inputs, options)
   } catch NeedsPlainReader(_) {}
@@ -101,7 +103,7 @@ fn find(inputs: Inputs, options: Find) {
 }
 
 spec fn is_survey_of(surveyed: Survey, tooth: Mesh, margin: Rim, options: Find) -> Bool {
-  cone = Cone { axis: options.axis.unit, max_tilt: options.max_tilt }
+  cone = Cone { axis: options.tooth_axis().unit, max_tilt: options.max_tilt }
   identical(surveyed.max_taper, options.max_taper)
     and any Sieve.new(given) returned made {
       identical(given, margin) and every all: List<Triangle> {
@@ -125,13 +127,13 @@ fn find_in(tooth: Mesh, margin: Rim, inputs: Inputs, options: Find) {
   claim before io.write_stdout(report) {
     any output.direction_text(_) returned printed {
       report.starts_with("Direction   {printed}\n") and output.is_permitted(printed, Cone {
-        axis: options.axis.unit,
+        axis: options.tooth_axis().unit,
         max_tilt: options.max_tilt,
       })
     }
   }
 
-  cone = Cone { axis: options.axis.unit, max_tilt: options.max_tilt }
+  cone = Cone { axis: options.tooth_axis().unit, max_tilt: options.max_tilt }
   surveyed = Survey(tooth, Sieve(margin), cone, options.max_taper) catch survey.Problem(problem) {
     fail bad_file(inputs.mesh, problem.message)
   }
@@ -144,6 +146,12 @@ fn find_in(tooth: Mesh, margin: Rim, inputs: Inputs, options: Find) {
   model = output.Model(surveyed)
   totals = saving.save(out, model.size(), (start, end) => model.piece(start, end, tooth))
   io.write_stdout(output.report(surveyed, totals))
+  if options.axis is none {
+    io.print_error(
+      "crownseat: took the tooth to point along +Z. For one that points down, give --axis 0,0,-1"
+    )
+  }
+
   if output.warning(surveyed) is some(text) { io.print_error("crownseat: warning: {text}") }
 }
 

@@ -46,7 +46,7 @@ test "the report, when no tilt is permitted" with scenarios {
 
       """
     expect run_command("find in.stl rim -o out.ply --max-tilt 0")
-      == CommandResult { stdout: expected }
+      == CommandResult { stdout: expected, stderr: axis_note }
     expect read_file_bytes("out.ply") is some(model) and model.starts_with("ply\n")
   })
 }
@@ -93,7 +93,7 @@ test "a tooth gives the same report in every format" with scenarios {
 test "a rim that's beside the tooth gets a warning" with scenarios {
   with_tool(() => {
     write_file("beside", "9 1 0\n7 1 0\n7 -1 0\n9 -1 0\n")
-    run = run_command("find in.stl beside -o out.ply")
+    run = run_command("find in.stl beside -o out.ply --axis 0,0,1")
     expect run.exit_code == 0
     expect run.stderr.starts_with(
       "crownseat: warning: 40.59 mm² of the surface above the rim is far"
