@@ -2,6 +2,7 @@
 import server/scenarios {
   CommandResult, check_all_or_nothing, read_file, read_file_bytes, run_command, write_file,
 }
+import ./lathe
 
 // A pyramid on a square rim. Its walls lean by 5.7 degrees, but it's sheared so that one overhangs.
 fn pyramid() -> Text {
@@ -19,6 +20,17 @@ const square = "1 1 0\n-1 1 0\n-1 -1 0\n1 -1 0\n"
 
 fn with_tool(scene: fn()) {
   scenarios.run(main, autostart: false, files: [("in.stl", pyramid()), ("rim", square)], scene)
+}
+
+fn write_tooth(triangles: [Triangle], points: [mesh.Point]) {
+  write_file("in.stl", stl.write(triangles))
+  write_file("rim", rim_file.write(points))
+}
+
+// Surveys the tooth along +Z.
+fn find_upright(triangles: [Triangle], points: [mesh.Point]) -> CommandResult {
+  write_tooth(triangles, points)
+  run_command("find in.stl rim -o out.ply --axis 0,0,1 --max-tilt 0")
 }
 
 fn refusal(message: Str, exit_code: u8 = 2) -> CommandResult {
@@ -180,8 +192,7 @@ fn write_turned_sample(quarters: Int) {
     c: turned(t.c, quarters),
   })
 
-  write_file("in.stl", stl.write(triangles))
-  write_file("rim", rim_file.write(tooth.rim().map(point => turned(point, quarters))))
+  write_tooth(triangles, tooth.rim().map(point => turned(point, quarters)))
 }
 
 fn classes_when_turned(quarters: Int, tooth_axis: Str) -> Text {
@@ -210,5 +221,17 @@ test "an answer says which axis it took just if none was given, and is otherwise
     expect given.exit_code == 0 and given.stderr == ""
     expect run_command("find in.stl rim -o out.ply {options}")
       == CommandResult { stdout: given.stdout, stderr: axis_note }
+  })
+}
+
+fn rim_is_off(name: Str, point: Int, distance: Str) -> CommandResult {
+  refusal("{name}: point {point} is {distance} mm away from the mesh, and has to be within 0.25 mm")
+}
+
+test "a rim that's too high is refused" with scenarios {
+  with_tool(() => {
+    expect find_upright(lathe.square_root() + lathe.guttered_crown(), lathe.square(4, 0.5))
+      == rim_is_off("rim", 1, "0.500")
+    expect read_file_bytes("out.ply") is none
   })
 }

@@ -1,5 +1,6 @@
 import sim
 import vectors { vec3 }
+import ./lathe { flipped }
 import ./mesh { Triangle }
 import ./plain
 import ./sample { Tooth }
@@ -134,26 +135,11 @@ test "a mesh that can't be surveyed is refused" {
 
 // Turns an outline of radii and heights around +Z.
 fn turned_on_a_lathe(outline: [(F64, F64)]) -> List<Triangle> {
-  var triangles = List<Triangle>()
-  for at in 1..outline.size {
-    (lower, upper) =
-      (ring(outline[at - 1].0, outline[at - 1].1), ring(outline[at].0, outline[at].1))
-    for i in 0..lower.size {
-      j = (i + 1) % lower.size
-      triangles.push(Triangle { a: lower[i], b: lower[j], c: upper[j] })
-      triangles.push(Triangle { a: lower[i], b: upper[j], c: upper[i] })
-    }
-  }
-
-  triangles
+  lathe.skin(outline.map(((radius, height)) => ring(radius, height)))
 }
 
 fn ring(radius: F64, height: F64) -> List<mesh.Point> {
   List.filled_by(12, i => (plain.toward(90.0, 30.0 * F64(i)) * radius + z_axis * height).to_f32())
-}
-
-fn flipped(triangles: [Triangle]) -> List<Triangle> {
-  triangles.map(t => Triangle { a: t.a, b: t.c, c: t.b })
 }
 
 test "a narrow tooth with a flat shoulder is refused when it's inside out" {

@@ -1,0 +1,44 @@
+// Makes up teeth from rings, which run counterclockwise and are listed from the root to the top.
+import vectors { vec3 }
+import ./mesh { Point, Triangle }
+
+// Joins each ring to the next.
+pub fn skin(rings: [List<Point>]) -> List<Triangle> {
+  var triangles = List<Triangle>()
+  for at in 1..rings.size {
+    (lower, upper) = (rings[at - 1], rings[at])
+    for i in 0..lower.size {
+      j = (i + 1) % lower.size
+      triangles.append(quad([lower[i], lower[j], upper[j], upper[i]]))
+    }
+  }
+
+  triangles
+}
+
+pub fn quad(corners: [Point]) -> List<Triangle> {
+  [a, b, c, d] = corners else panic("a quad has four corners")
+  [Triangle { a, b, c }, Triangle { a, b: c, c: d }]
+}
+
+pub fn flipped(triangles: [Triangle]) -> List<Triangle> {
+  triangles.map(t => Triangle { a: t.a, b: t.c, c: t.b })
+}
+
+pub fn square(half: F32, z: F32) -> List<Point> {
+  [vec3(half, -half, z), vec3(half, half, z), vec3(-half, half, z), vec3(-half, -half, z)]
+}
+
+// Each level has a half width and a height. The top is closed, and the bottom is open.
+pub fn square_tooth(levels: [(F32, F32)]) -> List<Triangle> {
+  rings = levels.map(((half, z)) => square(half, z))
+  skin(rings) + quad(rings[rings.size - 1])
+}
+
+// A closed root, up to the rim `square(4, 0)`.
+pub fn square_root() -> List<Triangle> {
+  flipped(quad(square(3, -3))) + skin([square(3, -3), square(4, 0)])
+}
+
+// Its shoulder dips behind that rim, and the foot of its wall is undercut.
+pub fn guttered_crown() -> List<Triangle> { square_tooth([(4, 0), (2.75, -0.5), (3, 0), (2.5, 5)]) }
