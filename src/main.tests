@@ -1,7 +1,9 @@
 // These tests run the real main on a simulated machine.
+import random
 import server/scenarios {
   CommandResult, check_all_or_nothing, read_file, read_file_bytes, run_command, write_file,
 }
+import vectors { vec3 }
 import ./lathe
 
 // A pyramid on a square rim. Its walls lean by 5.7 degrees, but it's sheared so that one overhangs.
@@ -233,5 +235,34 @@ test "a rim that's too high is refused" with scenarios {
     expect find_upright(lathe.square_root() + lathe.guttered_crown(), lathe.square(4, 0.5))
       == rim_is_off("rim", 1, "0.500")
     expect read_file_bytes("out.ply") is none
+  })
+}
+
+test "a rim is refused just if a point is over 0.25 mm from a box's faces, edges and corners" (
+  seed: u16,
+) with scenarios {
+  var rng = random.new(seed)
+  shake = rng.choice([0.3, 0.45, 2.0]) else 0.0
+  corners = lathe.square(4, F32(4 * rng.below(2)))
+  points = List.filled_by(8, i => {
+    exact = corners[i / 2].mix(corners[(i + 1) / 2 % 4], 0.5)
+    exact + (vec3(rng.float() - 0.5, rng.float() - 0.5, -rng.float() / 2.0) * shake).to_f32()
+  })
+
+  distances = points.map(point => {
+    beyond = point.to_f64().abs() - vec3(4.0, 4.0, 4.0)
+    most = max(beyond.x, max(beyond.y, beyond.z))
+    if most < 0.0 { -most } else { beyond.max(mesh.Vector.zero()).length() }
+  })
+
+  worst = distances.find_max_by(distance => distance) else panic("it has points")
+  with_tool(() => {
+    run = find_upright(lathe.square_tooth([(4, -4), (4, 1), (4, 4)]), points)
+    if distances[worst] <= 0.25 {
+      expect run.exit_code == 0
+    } else {
+      expect run == rim_is_off("rim", worst + 1, max(distances[worst], 0.251).to_fixed(3))
+      expect read_file_bytes("out.ply") is none
+    }
   })
 }
