@@ -104,7 +104,7 @@ fn Source.read_lines(self, start: Size, end: Size) -> List<u8> {
   text
 }
 
-fn starts_by(step: Size, size: Size) -> List<Size> {
+pub fn starts_by(step: Size, size: Size) -> List<Size> {
   List.filled_by(size.ceil_div(step), i => i * step)
 }
 
