@@ -28,6 +28,7 @@
 - If rounding to six decimals would take the direction past the permitted tilt, the vector in the report and the model's header is moved 0.00005° toward the axis first.
 - The order of a triangle's corners says which way it faces. Stored normals are ignored, and a mesh that's inside out above the rim is refused, as is one with no surface there.
 - A rim is refused if it has under 3 points, encloses almost nothing for its length (as shuffled points do), or is over 60° from square to the axis. So is one that, seen from above, meets itself and makes a second loop of over 1% of its area.
+- A rim's distance is measured to the triangles that have an area. Of points that are equally far, the message names the first.
 - A face with more than 3 corners is split into a fan. Up to 256 evenly spaced corners are tried, and if the fan from each would fold over, the file is refused.
 - An OBJ file is refused if it has a statement that isn't known to hold no surface, or anything but a weight or a color after a vertex. So is a PLY file with triangle strips, or a text one with a record that ends inside a line. A name or a comment runs to the end of its line, whatever it holds.
 - OBJ files and rim files without BEGIN and END record no length, so one that's cut short may pass for whole. So may a text PLY file that's cut inside its last number.

@@ -26,7 +26,7 @@ The direction points away from the tooth, so the crown goes on against it. A tri
 
 ## Your own tooth
 - **The mesh** is one tooth in millimeters, as .stl, .obj or .ply, text or binary. Trim off neighbors and gum that stand above the rim.
-- **The rim** is a text file of `x y z` lines that go once around the tooth, in order. Commas, `#` comments and the `BEGIN` and `END` lines of a .pts file are allowed.
+- **The rim** is a text file of `x y z` lines that go once around the tooth, in order. Commas, `#` comments and the `BEGIN` and `END` lines of a .pts file are allowed. Each point has to be within 0.25 mm of the mesh, or the rim is refused.
 
 | Option | Default | |
 |-|-|-|

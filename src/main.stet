@@ -5,6 +5,7 @@ import io
 import system
 import ./axis { Axis }
 import ./classes { MaxTaper }
+import ./locator { Locator }
 import ./mesh { Triangle }
 import ./mesh_file { Mesh, NeedsPlainReader }
 import ./obj
@@ -19,6 +20,7 @@ import ./search { Cone, MaxTilt }
 import ./sieve { Sieve }
 import ./stl
 import ./survey { Survey }
+import ./welded { Welded }
 
 // Finds a direction from which a crown can slide onto a prepared tooth, and colors the overhangs.
 type Command =
@@ -79,6 +81,14 @@ fn read_rim(file: cli.File, tooth_axis: Axis) -> Rim {
   Rim(points, tooth_axis.unit) catch problem { fail bad_file(file, problem.message) }
 }
 
+fn check_rim(tooth: Mesh, margin: Rim, file: cli.File) {
+  whole = Welded(tooth)
+  surface = Locator(whole, margin)
+  if surface.has_surface() and surface.point_off_the_mesh(margin) is some(off) {
+    fail bad_file(file, off.message())
+  }
+}
+
 // The files that `find` reads.
 data Inputs { mesh: cli.File, rim: cli.File }
 
@@ -133,6 +143,7 @@ fn find_in(tooth: Mesh, margin: Rim, inputs: Inputs, options: Find) {
     }
   }
 
+  check_rim(tooth, margin, inputs.rim)
   cone = Cone { axis: options.tooth_axis().unit, max_tilt: options.max_tilt }
   surveyed = Survey(tooth, Sieve(margin), cone, options.max_taper) catch survey.Problem(problem) {
     fail bad_file(inputs.mesh, problem.message)

@@ -104,10 +104,12 @@ test "a tooth gives the same report in every format" with scenarios {
   })
 }
 
-test "a rim that's beside the tooth gets a warning" with scenarios {
+test "a rim that's beside the tooth is refused, or gets a warning if it lies on something"
+    with scenarios {
   with_tool(() => {
-    write_file("beside", "9 1 0\n7 1 0\n7 -1 0\n9 -1 0\n")
-    run = run_command("find in.stl beside -o out.ply --axis 0,0,1")
+    beside = rim_file.read("9 1 0\n7 1 0\n7 -1 0\n9 -1 0\n")
+    expect find_upright(stl.read(pyramid()), beside) == rim_is_off("rim", 1, "7.961")
+    run = find_upright(stl.read(pyramid()) + lathe.quad(beside), beside)
     expect run.exit_code == 0
     expect run.stderr.starts_with(
       "crownseat: warning: 40.59 mm² of the surface above the rim is far"
@@ -133,8 +135,13 @@ test "bad input is refused, and nothing is written" with scenarios {
     expect run_command("find no.stl rim -o out") == refusal("no.stl: no such file or folder")
     expect run_command("find in.stl short -o out")
       == refusal("short: a rim needs at least 3 points")
-    expect run_command("find in.stl high -o out")
-      == refusal("in.stl: the mesh has no surface above the rim")
+    expect run_command("find in.stl high -o out") == rim_is_off("high", 2, "40.125")
+    for triangles in [lathe.skin([lathe.square(0.5, -3), lathe.square(1, 0)]), []] {
+      write_file("root.stl", stl.write(triangles))
+      expect run_command("find root.stl rim -o out")
+        == refusal("root.stl: the mesh has no surface above the rim")
+    }
+
     expect run_command("find cut.stl rim -o out")
       == refusal("cut.stl: line 5: this isn't the line that comes next in an STL file")
     for option in [

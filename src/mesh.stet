@@ -19,6 +19,8 @@ pub inline fn Triangle.area_vector(self) -> Vector {
 
 pub fn Triangle.area(self) -> F64 { @area_vector().length() }
 
+pub inline fn Triangle.has_area(self) -> Bool { @area_vector().length_squared() > 0.0 }
+
 // Returns the outward unit normal, or none if the corners are in a line.
 pub fn Triangle.normal(self) -> Vector? { @area_vector().normalize() }
 

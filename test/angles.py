@@ -12,6 +12,8 @@ import subprocess
 
 TOLERANCE = 0.001
 RED, BLUE, YELLOW, IVORY = (215, 40, 40), (110, 175, 220), (250, 195, 40), (240, 235, 220)
+RIM = [(500, 500, 0), (-500, 500, 0), (-500, -500, 0), (500, -500, 0)]
+ROOT = [[RIM[i], RIM[i - 1], (0, 0, -500)] for i in range(4)]  # It's gray, and the rim lies on it.
 rng = random.Random(1)
 
 
@@ -53,8 +55,8 @@ def plain_lean(triangle, axis):
 def survey(triangles, axis, max_taper=10):
     """Returns the overhang, the least lean and each triangle's color, along the axis itself."""
     with open("mesh.stl", "wb") as file:
-        file.write(bytes(80) + struct.pack("<I", len(triangles)))
-        file.writelines(struct.pack("<12x9f2x", *a, *b, *c) for a, b, c in triangles)
+        file.write(bytes(80) + struct.pack("<I", len(triangles + ROOT)))
+        file.writelines(struct.pack("<12x9f2x", *a, *b, *c) for a, b, c in triangles + ROOT)
 
     options = f"--max-tilt 0 --max-taper {max_taper} --axis {','.join(map(repr, axis))}"
     command = [os.environ["PROGRAM"], *f"find mesh.stl rim -o model.ply {options}".split()]
@@ -94,7 +96,7 @@ def check_limits(max_taper):
 
 
 with open("rim", "w") as rim:
-    rim.write("500 500 0\n-500 500 0\n-500 -500 0\n500 -500 0\n")
+    rim.writelines("%d %d %d\n" % point for point in RIM)
 
 # The formula changes at 0 and 30 degrees, and a sine says least about its angle near 90.
 for step in range(-180, 181):

@@ -9,7 +9,7 @@ expect_exit() {
   test "$code" = "$1" || { echo "$2 with $3 exited with $code, and not $1"; exit 1; }
 }
 
-printf '9 9 0\n-9 9 0\n-9 -9 0\n9 -9 0\n' > rim
+printf '0 0 0.9\n1 0 0.9\n0 1 0.9\n' > rim
 size=200000
 
 # Turns lines of x and y into an OBJ file of one face.
@@ -52,5 +52,5 @@ expect_exit 0 name.stl rim
 } > header.ply
 expect_exit 0 header.ply rim
 
-circle | sed 's/$/ 0/' > long_rim
+circle | awk '{ printf "%.7f %.7f 0.9\n", 0.3 + $1 / 20, 0.3 + $2 / 20 }' > long_rim
 expect_exit 0 name.stl long_rim
