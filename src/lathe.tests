@@ -25,6 +25,10 @@ pub fn flipped(triangles: [Triangle]) -> List<Triangle> {
   triangles.map(t => Triangle { a: t.a, b: t.c, c: t.b })
 }
 
+pub fn moved(triangles: [Triangle], to: fn(Point) -> Point) -> List<Triangle> {
+  triangles.map(t => Triangle { a: to(t.a), b: to(t.b), c: to(t.c) })
+}
+
 pub fn square(half: F32, z: F32) -> List<Point> {
   [vec3(half, -half, z), vec3(half, half, z), vec3(-half, half, z), vec3(-half, -half, z)]
 }
@@ -42,3 +46,8 @@ pub fn square_root() -> List<Triangle> {
 
 // Its shoulder dips behind that rim, and the foot of its wall is undercut.
 pub fn guttered_crown() -> List<Triangle> { square_tooth([(4, 0), (2.75, -0.5), (3, 0), (2.5, 5)]) }
+
+// Gum that stands higher than that rim, and the neck of the tooth.
+pub fn square_gum() -> List<Triangle> {
+  skin([square(5.5, 1), square(5, 0.75), square(4.5, -1), square(3.75, -1), square(4, 0)])
+}

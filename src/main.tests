@@ -195,12 +195,7 @@ fn turned(point: mesh.Point, quarters: Int) -> mesh.Point {
 
 fn write_turned_sample(quarters: Int) {
   tooth = sample.Tooth { detail: 16 }
-  triangles = tooth.triangles().map(t => Triangle {
-    a: turned(t.a, quarters),
-    b: turned(t.b, quarters),
-    c: turned(t.c, quarters),
-  })
-
+  triangles = lathe.moved(tooth.triangles(), point => turned(point, quarters))
   write_tooth(triangles, tooth.rim().map(point => turned(point, quarters)))
 }
 
@@ -271,5 +266,70 @@ test "a rim is refused just if a point is over 0.25 mm from a box's faces, edges
       expect run == rim_is_off("rim", worst + 1, max(distances[worst], 0.251).to_fixed(3))
       expect read_file_bytes("out.ply") is none
     }
+  })
+}
+
+// Returns the report's overhang, and each class's triangles and area.
+fn figures_of(run: CommandResult) -> Text {
+  lines = run.stdout.lines()
+  rows = lines[7..].map(line => line.words().list().last_items(2).join(" "))
+  "{lines[2].words().list()[1]}: {rows.join(", ")}"
+}
+
+test "an undercut in a gutter is judged, though the rim is a little wide" with scenarios {
+  points = lathe.square(each(4, 4.125), 0)
+  with_tool(() => {
+    run = find_upright(lathe.square_root() + lathe.guttered_crown(), points)
+    expect figures_of(run) == "341.557: 8 12.86, 8 110.55, 0 0.00, 10 61.35, 0 0.00, 10 124.54"
+    expect run.stderr == ""
+  })
+}
+
+test "a cavity that's deeper than the rim is judged, in a tooth that points down" with scenarios {
+  triangles = lathe.square_root()
+    + lathe.square_tooth([(4, 0), (3, 0.5), (2.75, 3), (1.5, 3), (1.25, 0), (1.5, -1.5)])
+  with_tool(() => {
+    write_tooth(lathe.moved(triangles, point => turned(point, 2)), lathe.square(4, 0))
+    run = run_command("find in.stl rim -o out.ply --axis 0,0,-1 --max-tilt 0")
+    expect figures_of(run) == "158.282: 8 16.73, 16 90.90, 0 0.00, 18 61.55, 0 0.00, 10 124.54"
+  })
+}
+
+test "gum and a neighbor don't tilt a clean tooth's direction" with scenarios {
+  neighbor =
+    lathe.quad([vec3(5.5, 5.5, 1), vec3(5.5, -5.5, 1), vec3(4.5, -5.5, 6), vec3(4.5, 5.5, 6)])
+  crown = lathe.square_tooth([(4, 0), (3, 0.5), (2.5, 5)])
+  with_tool(() => {
+    write_tooth(lathe.square_gum() + neighbor + crown, lathe.square(4, 0))
+    run = run_command("find in.stl rim -o out.ply --axis 0,0,1")
+    expect run.stdout.starts_with("Direction   0.000000,0.000000,1.000000\n") and run.stderr == ""
+    expect figures_of(run) == "0.000: 0 0.00, 8 99.61, 0 0.00, 10 56.30, 0 0.00, 34 205.43"
+  })
+}
+
+test "a trimmed tooth is judged whole, and loose pieces go by height" with scenarios {
+  high = Triangle { a: vec3(0, 0, 6), b: vec3(1, 0, 6), c: vec3(0, 1, 6) }
+  low = Triangle { a: vec3(0, 0, -2), b: vec3(2, 0, -2), c: vec3(0, 1, -2) }
+  with_tool(() => {
+    run = find_upright(lathe.guttered_crown() + [high, low], lathe.square(4, 0).reversed())
+    expect figures_of(run) == "341.557: 8 12.86, 8 110.55, 0 0.00, 11 61.85, 0 0.00, 1 1.00"
+    expect run.stderr == ""
+  })
+}
+
+test "where a neighbor is fused to the tooth, everything goes by height, with a warning"
+    with scenarios {
+  var crown = lathe.square_tooth([(4, 0), (3, 0.5), (2.75, 3), (2.5, 5)])
+  crown.remove_range(16, 18)
+  bridge = lathe.quad([
+    vec3(2.75, -2.75, 3),
+    vec3(2.75, 2.75, 3),
+    vec3(4.5, 3, 3.5),
+    vec3(4.5, -3, 3.5),
+  ]) + lathe.quad([vec3(4.5, -3, 3.5), vec3(4.5, 3, 3.5), vec3(5.5, 5.5, 1), vec3(5.5, -5.5, 1)])
+  with_tool(() => {
+    run = find_upright(lathe.square_gum() + crown + bridge, lathe.square(4, 0))
+    expect figures_of(run) == "1273.961: 4 33.35, 14 89.53, 4 36.40, 18 79.78, 0 0.00, 20 89.46"
+    expect run.exit_code == 0 and run.stderr.contains("height")
   })
 }
