@@ -5,6 +5,7 @@ import server/scenarios {
 }
 import vectors { vec3 }
 import ./lathe
+import ./made_up
 
 // A pyramid on a square rim. Its walls lean by 5.7 degrees, but it's sheared so that one overhangs.
 fn pyramid() -> Text {
@@ -331,5 +332,36 @@ test "where a neighbor is fused to the tooth, everything goes by height, with a 
     run = find_upright(lathe.square_gum() + crown + bridge, lathe.square(4, 0))
     expect figures_of(run) == "1273.961: 4 33.35, 14 89.53, 4 36.40, 18 79.78, 0 0.00, 20 89.46"
     expect run.exit_code == 0 and run.stderr.contains("height")
+  })
+}
+
+// Returns whether each triangle of the model is gray.
+fn grays_in_model(size: Size) -> List<Bool> {
+  model = read_file_bytes("out.ply") else panic("there's no model")
+  vertices = model.cut_bytes("end_header\n").1 else panic("there's no header")
+  List.filled_by(size, i => vertices[45 * i + 12..][..3] == classes.Class.below_rim.rgb)
+}
+
+test "whatever its shape, the crown's side is judged and the other is gray" (seed: u16)
+    with scenarios {
+  tooth = made_up.any_tooth(seed, is_fused: false)
+  with_tool(() => {
+    run = find_upright(tooth.triangles, tooth.rim)
+    expect run.exit_code == 0 and run.stderr == ""
+    for i, is_gray in grays_in_model(tooth.triangles.size) {
+      expect tooth.sides[i] != if is_gray { :crown } else { :other }
+    }
+  })
+}
+
+test "whatever its shape, a tooth that isn't parted goes by height, with a warning" (seed: u16)
+    with scenarios {
+  tooth = made_up.any_tooth(seed, is_fused: true)
+  margin = Rim(tooth.rim, axis.z_axis.unit)
+  with_tool(() => {
+    run = find_upright(tooth.triangles, tooth.rim)
+    expect run.exit_code == 0 and run.stderr.contains("height")
+    expect grays_in_model(tooth.triangles.size)
+      == tooth.triangles.map(each => margin.is_below(each))
   })
 }

@@ -1,0 +1,97 @@
+// Makes up teeth of many shapes, for which it's known what the crown covers.
+//
+// Each has an upright collar from -1 to 0. The rim runs along its top edge, or across it.
+import random
+import sim
+import vectors { vec3 }
+import ./lathe
+import ./mesh { Point, Triangle }
+import ./plain
+
+pub type Side = crown | other | either
+
+pub data Tooth { triangles: List<Triangle>, sides: List<Side>, rim: List<Point> }
+
+// Outlines have a radius and a height for each ring.
+type Outline = List<(F64, F64)>
+
+fn any_root() -> Outline {
+  match Sim.below(5) {
+    0 => []
+    1 => [(0.0, -6.0), (3.0, -6.0), (4.0, -1.0)]
+    2 => [(7.0, 8.0), (5.5, 1.0), (5.0, -2.0), (4.0, -1.0)]  // Gum, which is higher than the top.
+    3 => [(2.5, 9.0), (6.0, 6.0), (5.5, -2.0), (4.0, -1.0)]  // Neighbors, which lean over the top.
+    else => [(0.0, -0.9), (2.0, -0.9), (3.0, -6.0), (4.0, -1.0)]  // A hollow model.
+  }
+}
+
+fn any_crown() -> Outline {
+  wall: Outline = [(4.0, 0.0), (2.75, sim.one_of([-0.5, 0.0, 0.4])), (3.0, 0.6), (2.5, 5.0)]
+  top: Outline = match Sim.below(3) {
+    0 => []
+    1 => [(0.0, 5.0)]
+    else => [(1.2, 5.0), (1.0, -1.0), (1.2, -5.0), (0.0, -5.0)]
+  }
+
+  wall + top
+}
+
+fn ring(radius: F64, height: F64, around: Size) -> List<Point> {
+  List.filled_by(around, i => {
+    (plain.toward(90.0, 360.0 * F64(i) / F64(around)) * radius + vec3(0.0, 0.0, height)).to_f32()
+  })
+}
+
+fn rings_of(outline: Outline, around: Size, rows: Size) -> List<List<Point>> {
+  List.filled_by((outline.size - 1) * rows + 1, at => {
+    (from, to, t) = (outline[at / rows], outline[at.ceil_div(rows)], F64(at % rows) / F64(rows))
+    ring(from.0 + (to.0 - from.0) * t, from.1 + (to.1 - from.1) * t, around)
+  })
+}
+
+// If it's fused, a strip joins the foot of the collar to the crown's wall.
+pub fn any_tooth(seed: Int, is_fused: Bool) -> Tooth {
+  var rng = random.new(seed)
+  (around, rows) = (sim.one_of([4, 7, 16]), sim.one_of([1, 2, 3]))
+  var root = any_root()
+  if is_fused and root.is_empty() { root = [(4.0, -1.0)] }
+  level = if root.is_empty() { 0.0 } else { sim.one_of([0.0, -0.2, -0.5, -0.8]) }
+
+  crown = rings_of(any_crown(), around, rows)
+  var known = lathe.skin(crown).map(triangle => (triangle, Side.crown))
+  if not root.is_empty() {
+    for triangle in lathe.skin(rings_of(root, around, rows)) { known.push((triangle, :other)) }
+    collar = rings_of([(4.0, -1.0), (4.0, 0.0)], around, rows)
+    for triangle in lathe.skin(collar) {
+      over = triangle.center().z - level
+      known.push(
+        (triangle, if over > 0.1 { :crown } else if over < -0.1 { :other } else { :either })
+      )
+    }
+
+    if is_fused {
+      (foot, wall, outside) = (collar[0], crown[2 * rows], ring(5.0, 0.0, around))
+      strip = lathe.quad([foot[0], foot[1], outside[1], outside[0]])
+        + lathe.quad([outside[0], outside[1], wall[1], wall[0]])
+      for triangle in strip { known.push((triangle, :either)) }
+    }
+  }
+
+  // A scan may have a hole or a repeated triangle anywhere, even under the rim.
+  rng.shuffle(edit known)
+  if not is_fused and Sim.below(2) == 0 { _ = known.pop() }
+  for _ in 0..Sim.below(3) { known.push(known[rng.below(known.size)]) }
+
+  var points = ring(4.0 + sim.one_of([0.0, 0.15]), level, around)
+  if Sim.below(2) == 0 { points.reverse() }
+  scallop = F32(sim.one_of([0.0, 0.02]))
+  Tooth {
+    triangles: lathe.moved(known.map(each => each.0), point => scalloped(point, scallop)),
+    sides: known.map(each => each.1),
+    rim: points.map(point => scalloped(point, scallop)),
+  }
+}
+
+fn scalloped(p: Point, depth: F32) -> Point {
+  vec3(p.x, p.y, p.z + depth * (p.x * p.x - p.y * p.y))
+}
