@@ -74,6 +74,14 @@ pub fn Marks.extend(edit self, more: Marks) {
   @bits.extend(more.bits)
 }
 
+// Returns the marks of the run of `size` triangles that starts at `first`.
+pub fn Marks.part(self, first: Size, size: Size) -> Marks {
+  require first % lanes == 0
+  claim every i in 0..size { result.is_set(i) == @is_set(first + i) }
+
+  Marks { bits: copy @bits[first / lanes..][..size.ceil_div(lanes)] }
+}
+
 pub inline fn Bundle.corner(self, corner: Int, k: Lane) -> Point {
   require 0 <= corner < 3
 

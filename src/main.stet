@@ -5,6 +5,7 @@ import io
 import system
 import ./axis { Axis }
 import ./classes { MaxTaper }
+import ./heights
 import ./locator { Locator }
 import ./mesh { Triangle }
 import ./mesh_file { Mesh, NeedsPlainReader }
@@ -115,12 +116,13 @@ fn find(inputs: Inputs, options: Find) {
 spec fn is_survey_of(surveyed: Survey, tooth: Mesh, margin: Rim, options: Find) -> Bool {
   cone = Cone { axis: options.tooth_axis().unit, max_tilt: options.max_tilt }
   identical(surveyed.max_taper, options.max_taper)
-    and any Sieve.new(given) returned made {
-      identical(given, margin) and every all: List<Triangle> {
+    and any heights.lower_than_rim(_, made) returned below {
+      identical(made.rim, margin) and every all: List<Triangle> {
         if tooth.holds(all) {
-          surveyed.has_searched(survey.above_rim(all, made), cone, survey.usual_patch_size)
+          surveyed.has_searched(survey.above_rim(all, below), cone, survey.usual_patch_size)
+            and heights.are_marks_of(below, all, made)
             and every i in 0..all.size {
-              (surveyed.class_of(i, all[i]) == :below_rim) == made.is_below(all[i])
+              (surveyed.class_of(i, all[i]) == :below_rim) == below.is_set(i)
             }
         }
       }
@@ -145,7 +147,8 @@ fn find_in(tooth: Mesh, margin: Rim, inputs: Inputs, options: Find) {
 
   check_rim(tooth, margin, inputs.rim)
   cone = Cone { axis: options.tooth_axis().unit, max_tilt: options.max_tilt }
-  surveyed = Survey(tooth, Sieve(margin), cone, options.max_taper) catch survey.Problem(problem) {
+  below = heights.lower_than_rim(tooth, Sieve(margin))
+  surveyed = Survey(tooth, below, margin, cone, options.max_taper) catch survey.Problem(problem) {
     fail bad_file(inputs.mesh, problem.message)
   }
 

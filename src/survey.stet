@@ -13,7 +13,7 @@ import ./mesh { Triangle }
 import ./mesh_file { Mesh }
 import ./rim { Rim }
 import ./search { Cone, Search, find_direction }
-import ./sieve { Sieve }
+import ./tiling { Span, end_of, is_tiled, spans_of }
 
 const sample_count = 8
 pub const usual_patch_size = 8 * batch_size
@@ -25,14 +25,12 @@ pub table Problem | message: Str {
 
 // What's needed to measure any patch of a mesh.
 type Plan {
-  sieve: read Sieve,
+  below: read Marks,
+  rim: read Rim,
   cone: Cone,
   strip_size: Size,
   known_sine: F32 = 1.0,  // from the axis, of some triangle that's above the rim
 }
-
-// The indexes of a run of the mesh's triangles.
-data Span { start: Size, end: Size }
 
 // Sums over the surface above the rim. Both change their signs if it's turned inside out.
 data Bulk {
@@ -41,7 +39,7 @@ data Bulk {
 }
 
 // What a run of the mesh's triangles adds to a survey.
-type Patch { strip: Strip, below: Marks = Marks {}, bulk: Bulk = Bulk {}, stray_area: F64 = 0.0 }
+type Patch { strip: Strip, bulk: Bulk = Bulk {}, stray_area: F64 = 0.0 }
 
 pub type Survey {
   pub readonly search: Search,
@@ -58,8 +56,15 @@ pub spec fn Survey.class_of(self, index: Int, triangle: Triangle) -> Class {
   class_of_lean(F64(lean.degrees_of(triangle, @search.direction())), @max_taper)
 }
 
-pub spec fn above_rim(triangles: [Triangle], sieve: Sieve) -> [Triangle] {
-  triangles.filter(triangle => not sieve.is_below(triangle))
+// Returns the triangles from `start` up to `end` that aren't marked as below the rim.
+spec fn above_in(all: [Triangle], below: Marks, start: Int, end: Int) -> [Triangle] {
+  if not (0 <= start < end <= all.size) { return [] }
+  earlier = above_in(all, below, start, end - 1)
+  if below.is_set(end - 1) { earlier } else { earlier + [all[end - 1]] }
+}
+
+pub spec fn above_rim(all: [Triangle], below: Marks) -> [Triangle] {
+  above_in(all, below, 0, all.size)
 }
 
 // Whether the search saw these triangles, and nothing else of the mesh.
@@ -77,59 +82,59 @@ fn known_search(surface: Surface, cone: Cone) -> Search? { find_direction(surfac
 pub proof fn nothing_below_the_rim_matters(
   a: Survey,
   mesh_a: [Triangle],
+  below_a: Marks,
   b: Survey,
   mesh_b: [Triangle],
-  sieve: Sieve,
+  below_b: Marks,
   cone: Cone,
 ) {
-  require a.has_searched(above_rim(mesh_a, sieve), cone, usual_patch_size)
-  require b.has_searched(above_rim(mesh_b, sieve), cone, usual_patch_size)
-  require identical(above_rim(mesh_a, sieve), above_rim(mesh_b, sieve))
+  require a.has_searched(above_rim(mesh_a, below_a), cone, usual_patch_size)
+  require b.has_searched(above_rim(mesh_b, below_b), cone, usual_patch_size)
+  require identical(above_rim(mesh_a, below_a), above_rim(mesh_b, below_b))
   claim identical(a.search, b.search)
 
   lean.one_surface(
     a.search.surface,
     b.search.surface,
-    above_rim(mesh_a, sieve),
+    above_rim(mesh_a, below_a),
     cone.cap(),
     usual_patch_size / 2,
   )
 }
 
 // Looks at a few triangles first, since one steep wall rules out all that face the crown.
-fn Plan.new(sieve: Sieve, cone: Cone, strip_size: Size, tooth: Mesh) -> Plan {
+fn Plan.new(below: Marks, rim: Rim, cone: Cone, strip_size: Size, tooth: Mesh) -> Plan {
   claim if succeeds {
-    identical(result, Plan { sieve, cone, strip_size, known_sine: result.known_sine })
+    identical(result, Plan { below, rim, cone, strip_size, known_sine: result.known_sine })
   }
 
   claim every all: List<Triangle> {
-    if succeeds and tooth.holds(all) { is_known_sine(result.known_sine, all, sieve, cone) }
+    if succeeds and tooth.holds(all) { is_known_sine(result.known_sine, all, below, cone) }
   }
 
-  var plan = Plan { sieve, cone, strip_size }
+  var plan = Plan { below, rim, cone, strip_size }
   var sample = Strip(cone.cap(), plan.known_sine, 0)
   for i in 0..sample_count {
     invariant sample.is_for(cone.cap(), 1.0)
     invariant every all: List<Triangle> {
-      if tooth.holds(all) { is_known_sine(sample.least_sine, all, sieve, cone) }
+      if tooth.holds(all) { is_known_sine(sample.least_sine, all, below, cone) }
     }
 
-    first = tooth.size * i / sample_count
+    first = tooth.size * i / sample_count / lanes * lanes
     size = min(lanes, tooth.size - first)
-    few = tooth.batch(first, size)
-    spec above = above_rim(few.triangles(), sieve)
+    (few, left_out) = (tooth.batch(first, size), below.part(first, size))
+    spec above = left_out.unmarked(few.triangles())
     prove every all: List<Triangle> {
       if tooth.holds(all) {
-        is_known_sine(lean.least_sine_of(above, cone.axis.to_f32()), all, sieve, cone)
+        is_known_sine(lean.least_sine_of(above, cone.axis.to_f32()), all, below, cone)
       }
     } by {
-      known_from_part(all, first, first + size, sieve, cone)
+      unmarked_are_above(left_out, all, below, first, size)
+      known_from_part(all, first, first + size, below, cone)
     }
 
     proof lean.least_sine_of_both(sample.triangles, above, cone.axis.to_f32())
-    below = plan.sieve.below(few)
-    proof unmarked_are_above(below, few.triangles(), sieve)
-    sample.add(few, below)
+    sample.add(few, left_out)
   }
 
   plan.known_sine = sample.least_sine
@@ -148,12 +153,8 @@ fn Plan.measure(self, tooth: Mesh, span: Span) -> Patch {
   while first < end {
     invariant start <= first <= end, first == end or (first - start) % lanes == 0
     invariant every all: List<Triangle> {
-      if tooth.holds(all) { are_marks_of(patch.below, all[start..first], @sieve) }
-    }
-
-    invariant every all: List<Triangle> {
       if tooth.holds(all) {
-        identical(patch.strip.triangles, above_rim(all[start..first], @sieve))
+        identical(patch.strip.triangles, above_in(all, @below, start, first))
       }
     }
 
@@ -161,11 +162,21 @@ fn Plan.measure(self, tooth: Mesh, span: Span) -> Patch {
 
     size = min(batch_size, end - first)
     triangles = tooth.batch(first, size)
-    below = @sieve.below(triangles)
-    proof unmarked_are_above(below, triangles.triangles(), @sieve)
+    below = @below.part(first, size)
+    prove every all: List<Triangle> {
+      if tooth.holds(all) {
+        identical(
+          above_in(all, @below, start, first + size),
+          above_in(all, @below, start, first) + below.unmarked(triangles.triangles()),
+        )
+      }
+    } by {
+      unmarked_are_above(below, all, @below, first, size)
+      above_in_two(all, start, first, first + size, @below)
+    }
+
     patch.strip.add(triangles, below)
-    patch.add_areas(triangles, below, @sieve.rim)
-    patch.below.extend(below)
+    patch.add_areas(triangles, below, @rim)
     first += size
   }
 
@@ -212,7 +223,8 @@ fn Bulk.is_inside_out(self, rim: Rim) -> Bool {
 
 pub fn Survey.new(
   tooth: Mesh,
-  sieve: Sieve,
+  below: Marks,
+  rim: Rim,
   cone: Cone,
   max_taper: MaxTaper,
   patch_size: Size = usual_patch_size,
@@ -228,28 +240,28 @@ pub fn Survey.new(
   // The search's claims about overhangs are about all of the triangles that aren't below the rim.
   claim every all: List<Triangle> {
     if succeeds and tooth.holds(all) {
-      result.search.surface.source is some(source) and identical(source, above_rim(all, sieve))
+      result.search.surface.source is some(source) and identical(source, above_rim(all, below))
     }
   }
 
   // The search sees the triangles that aren't below the rim, and nothing else of the mesh.
   claim every all: List<Triangle> {
     if succeeds and tooth.holds(all) {
-      result.has_searched(above_rim(all, sieve), cone, patch_size)
+      result.has_searched(above_rim(all, below), cone, patch_size)
     }
   }
 
-  // A triangle of the mesh is classed below the rim just if it is below the rim.
+  // A triangle of the mesh is classed below the rim just if it's marked so.
   claim every all: List<Triangle> {
     if succeeds and tooth.holds(all) {
       every i in 0..all.size {
-        (result.class_of(i, all[i]) == :below_rim) == sieve.is_below(all[i])
+        (result.class_of(i, all[i]) == :below_rim) == below.is_set(i)
       }
     }
   }
 
   // About half of a patch is usually kept.
-  plan = Plan(sieve, cone, patch_size / 2, tooth)
+  plan = Plan(below, rim, cone, patch_size / 2, tooth)
   spans = spans_of(tooth.size, patch_size)
   Survey.join(plan, plan.measure_all(tooth, spans), spans, tooth.size, max_taper)
 }
@@ -265,20 +277,6 @@ fn Plan.measure_all(self, tooth: Mesh, spans: [Span]) -> List<Patch> {
   cores.map(spans, span => @measure(tooth, span))
 }
 
-fn spans_of(size: Size, span_size: Size) -> List<Span> {
-  proved require span_size % lanes == 0
-  claim is_tiled(size, result)
-
-  var spans = List<Span>(), start: Size = 0
-  while start < size {
-    end = min(start + span_size, size)
-    spans.push(Span { start, end })
-    start = end
-  }
-
-  spans
-}
-
 fn Survey.join(
   plan: Plan,
   take patches: List<Patch>,
@@ -290,17 +288,13 @@ fn Survey.join(
     result.mesh_size == mesh_size and identical(result.max_taper, max_taper)
   }
 
-  claim every all: List<Triangle> {
-    if succeeds and plan.are_patches_of(patches, spans, all) {
-      are_marks_of(result.below, all, plan.sieve)
-    }
-  }
+  claim if succeeds { identical(result.below, plan.below) }
 
   claim every all: List<Triangle> {
     if succeeds
         and plan.are_patches_of(patches, spans, all)
-        and is_known_sine(plan.known_sine, all, plan.sieve, plan.cone) {
-      result.search.surface.is_made_of(above_rim(all, plan.sieve), plan.cone.cap(), plan.strip_size)
+        and is_known_sine(plan.known_sine, all, plan.below, plan.cone) {
+      result.search.surface.is_made_of(above_rim(all, plan.below), plan.cone.cap(), plan.strip_size)
     }
   }
 
@@ -313,17 +307,11 @@ fn Survey.join(
 
   if patches.all(patch => patch.strip.size == 0) { fail Problem.nothing_above }
 
-  var strips = List<Strip>(), below = Marks {}, bulk = Bulk {}, stray_area = 0.0
+  var strips = List<Strip>(), bulk = Bulk {}, stray_area = 0.0
   for i, patch in take patches {
     invariant every all: List<Triangle> {
       if plan.are_patches_of(old patches, spans, all) {
-        are_marks_of(below, all[..end_of(spans, i)], plan.sieve)
-      }
-    }
-
-    invariant every all: List<Triangle> {
-      if plan.are_patches_of(old patches, spans, all) {
-        identical(lean.triangles_of(strips), above_rim(all[..end_of(spans, i)], plan.sieve))
+        identical(lean.triangles_of(strips), above_in(all, plan.below, 0, end_of(spans, i)))
           and strips.all(strip => strip.is_for(plan.cone.cap(), plan.known_sine))
       }
     }
@@ -331,25 +319,24 @@ fn Survey.join(
     prove every all: List<Triangle> {
       if plan.are_patches_of(old patches, spans, all) {
         identical(
-          above_rim(all[..end_of(spans, i + 1)], plan.sieve),
+          above_in(all, plan.below, 0, end_of(spans, i + 1)),
           lean.triangles_of(strips) + patch.strip.triangles,
         )
       }
     } by {
-      above_in_two(all, 0, end_of(spans, i), end_of(spans, i + 1), plan.sieve)
+      above_in_two(all, 0, end_of(spans, i), end_of(spans, i + 1), plan.below)
     }
 
-    below.extend(patch.below)
     bulk.add(patch.bulk)
     stray_area += patch.stray_area
     strips.push(take patch.strip)
   }
 
-  if bulk.is_inside_out(plan.sieve.rim) { fail Problem.inside_out }
+  if bulk.is_inside_out(plan.rim) { fail Problem.inside_out }
 
   surface = Surface.join(strips, plan.cone.cap(), plan.strip_size)
   search = find_direction(surface, plan.cone)
-  Survey { search, mesh_size, stray_area, below, max_taper }
+  Survey { search, mesh_size, stray_area, below: plan.below, max_taper }
 }
 
 // The class and the area of each triangle of a bundle.

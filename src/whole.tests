@@ -1,6 +1,7 @@
 // Surveys a mesh that's one list of triangles, with patches small enough that a test has several.
 import ./batch { Batch, Marks, lanes }
 import ./classes { Class }
+import ./heights
 import ./lean { Cap, Strip, Surface }
 import ./mesh { Triangle, Vector }
 import ./mesh_file { Mesh }
@@ -29,7 +30,8 @@ pub fn leans(triangles: [Triangle], direction: Vector) -> List<F32> {
 }
 
 pub fn surveyed(triangles: [Triangle], rim: Rim, cone: Cone, patch_size: Size = 160) -> Survey {
-  Survey(Mesh.of(copy triangles), Sieve(rim), cone, 10.0, patch_size)
+  tooth = Mesh.of(copy triangles)
+  Survey(tooth, heights.lower_than_rim(tooth, Sieve(rim)), rim, cone, 10.0, patch_size)
 }
 
 pub fn classes(survey: Survey, triangles: [Triangle]) -> List<Class> {
