@@ -17,13 +17,13 @@ model = os.path.join(folder, "model")
 
 
 def run(mesh, *command):
-    """Returns the milliseconds, the standard error, and all else that was written."""
-    command += ("find", mesh, mesh[:-3] + "pts", "-o", model)
+    """Returns the milliseconds, the standard error, and all that was written."""
+    command += ("find", mesh, mesh[:-3] + "pts", "-o", model, "--axis", "0,0,1")
     start = time.perf_counter()
     child = subprocess.run(command, capture_output=True, check=True)
     taken = time.perf_counter() - start
     with open(model, "rb") as file:
-        written = child.stdout, hashlib.file_digest(file, "sha1").digest()
+        written = child.stdout, child.stderr, hashlib.file_digest(file, "sha1").digest()
     os.remove(model)
     os.sync()
     return 1000 * taken, child.stderr, written

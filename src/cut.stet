@@ -18,8 +18,8 @@ const usual_spacing = 0.05
 const most_stations = 8192.0
 
 // Where the rim runs under a ridge, its nearest surface jumps from one slope to the other. The way
-// over may be so many times the jump, which allows for a ridge as sharp as 30 degrees.
-const max_detour = 4.0
+// over may be so many times the jump, which allows for a ridge as sharp as 15 degrees.
+const max_detour = 8.0
 
 // The rim crosses this half-edge's spoke, perhaps at the very edge.
 pub data Crossing { half: HalfEdge, is_at_edge: Bool }
@@ -159,27 +159,50 @@ fn walk(edges: Edges, from: Station, to: Station, goal: Goal, reach: F64) -> Lis
   }
 }
 
+fn Station.distance_to(self, other: Station) -> F64 { (other.point - @point).length() }
+
 fn Station.stretch_to(self, weights: Weights) -> Stretch {
   Stretch { triangle: @triangle, from: @weights, to: weights }
 }
 
 // Follows the surface from one station to the next, or else crosses a hole. If there's no way, the
 // rim has jumped to some other surface, and the gap that's left keeps it from parting this one.
-fn stretches_between(edges: Edges, from: Station, to: Station, spacing: F64) -> List<Stretch> {
-  for detour in [1.0, max_detour] {
-    reach = (to.point - from.point).length() * detour + spacing
-    if walk(edges, from, to, :station, reach) is some(way) { return way }
-    if walk(edges, from, to, :border, reach) is some(out)
-        and walk(edges, to, from, :border, reach) is some(back) {
-      return out + back
-    }
+fn stretches_between(
+  edges: Edges,
+  surface: Locator,
+  from: Station,
+  to: Station,
+  spacing: F64,
+) -> List<Stretch> {
+  jump = from.distance_to(to)
+  (straight, roundabout) = (jump + spacing, jump * max_detour + spacing)
+  if walk(edges, from, to, :station, straight) is some(way) { return way }
+
+  // It's only a hole if there's no surface between them.
+  middle = Station(surface.nearest(from.point.mix(to.point, 0.5)), edges.welded)
+  if jump > spacing / 8.0 and max(middle.distance_to(from), middle.distance_to(to)) < 0.95 * jump {
+    return stretches_between(edges, surface, from, middle, spacing)
+      + stretches_between(edges, surface, middle, to, spacing)
   }
 
-  []
+  // A way around a hole would cut off some of its border, so that's tried after a way across.
+  over_hole(edges, from, to, straight)
+    else walk(edges, from, to, :station, roundabout)
+    else over_hole(edges, from, to, roundabout)
+    else []
 }
 
-// A spoke is listed each time that it's crossed.
-pub fn crossings(edges: Edges, surface: Locator, margin: Rim) -> List<Crossing> {
+fn over_hole(edges: Edges, from: Station, to: Station, reach: F64) -> List<Stretch>? {
+  (try walk(edges, from, to, :border, reach)) + (try walk(edges, to, from, :border, reach))
+}
+
+pub data Cut {
+  triangles: List<Size>,      // the one that each station is in
+  gaps: List<F64>,            // how far the rim is from each station
+  crossings: List<Crossing>,  // each spoke, as often as it's crossed
+}
+
+pub fn lay(edges: Edges, surface: Locator, margin: Rim) -> Cut {
   points = margin.points()
   segments = List.filled_by(points.size, i => (points[i], points[(i + 1) % points.size]))
   var length = 0.0, places = List<Vector>()
@@ -192,7 +215,7 @@ pub fn crossings(edges: Edges, surface: Locator, margin: Rim) -> List<Crossing> 
 
   stations = parallel.map(places, place => Station(surface.nearest(place), edges.welded))
   ways = parallel.filled_by(stations.size, i => {
-    stretches_between(edges, stations[i], stations[(i + 1) % stations.size], spacing)
+    stretches_between(edges, surface, stations[i], stations[(i + 1) % stations.size], spacing)
   })
 
   var found = List<Crossing>()
@@ -200,5 +223,6 @@ pub fn crossings(edges: Edges, surface: Locator, margin: Rim) -> List<Crossing> 
     for stretch in way { stretch.add_crossings(edges.welded, edit found) }
   }
 
-  found
+  gaps = List.filled_by(places.size, i => (stations[i].point - places[i]).length())
+  Cut { triangles: stations.map(station => station.triangle), gaps, crossings: found }
 }

@@ -43,7 +43,7 @@ test "neighbors are cut apart just if the rim encloses one center and not the ot
 
   welded = Welded(Mesh.of(triangles))
   (edges, margin) = (Edges(welded), Rim(points.map(point => point.to_f32()), vec3(0.0, 0.0, 1.0)))
-  found = crossings(edges, Locator(welded, margin), margin)
+  found = lay(edges, Locator(welded, margin, _ => true), margin).crossings
   for half in 0..edges.size() {
     other = edges.next(half)
     (here, there) = (depths[half / 3], depths[other / 3])

@@ -12,7 +12,7 @@ import ./rim { Rim }
 import ./welded { Welded }
 
 // How far a point of the rim may be from the mesh, in millimeters.
-const max_gap = 0.25
+pub const max_gap = 0.25
 
 const cells_across = 32
 const cell_count = cells_across * cells_across * cells_across
@@ -40,11 +40,11 @@ inline fn widened(bounds: Bounds<F32>) -> Bounds<F64> {
   Bounds { low: bounds.low.to_f64(), high: bounds.high.to_f64() }
 }
 
-// A triangle with no area is no surface, and goes in a spare cell.
-pub fn Locator.new(welded: Welded, rim: Rim) -> Locator {
+// A triangle goes in a spare cell if it isn't wanted, or has no area and so is no surface.
+pub fn Locator.new(welded: Welded, rim: Rim, is_wanted: pure fn(Size) -> Bool) -> Locator {
   keys = parallel.filled_by(welded.faces.size, i => {
     triangle = welded.triangle(i)
-    u16(if triangle.has_area() { cell_of(triangle, rim) } else { cell_count })
+    u16(if is_wanted(i) and triangle.has_area() { cell_of(triangle, rim) } else { cell_count })
   })
 
   cells = Groups(keys.size, cell_count + 1, i => Int(keys[i]))

@@ -20,14 +20,14 @@ test "it finds what trying every triangle does" (x: i8, y: i8, z: i8, extra: Lis
   }
 
   welded = Welded(Mesh.of(triangles))
-  found = Locator(welded, Rim(tooth.rim(), z_axis)).nearest(point)
+  found = Locator(welded, Rim(tooth.rim(), z_axis), _ => true).nearest(point)
   expect (found.point - point).length().is_near(least, 1e-12)
 }
 
 fn off_the_crown(height: F32, extra: [Triangle] = []) -> OffTheMesh? {
   welded = Welded(Mesh.of(lathe.guttered_crown() + extra))
   margin = Rim(lathe.square(4, height), z_axis)
-  Locator(welded, margin).point_off_the_mesh(margin)
+  Locator(welded, margin, _ => true).point_off_the_mesh(margin)
 }
 
 expect off_the_crown(0.25) is none

@@ -5,8 +5,7 @@ import io
 import system
 import ./axis { Axis }
 import ./classes { MaxTaper }
-import ./heights
-import ./locator { Locator }
+import ./locator { OffTheMesh }
 import ./mesh { Triangle }
 import ./mesh_file { Mesh, NeedsPlainReader }
 import ./obj
@@ -18,10 +17,10 @@ import ./rim_file
 import ./sample
 import ./saving
 import ./search { Cone, MaxTilt }
+import ./sides { Sides }
 import ./sieve { Sieve }
 import ./stl
 import ./survey { Survey }
-import ./welded { Welded }
 
 // Finds a direction from which a crown can slide onto a prepared tooth, and colors the overhangs.
 type Command =
@@ -82,14 +81,6 @@ fn read_rim(file: cli.File, tooth_axis: Axis) -> Rim {
   Rim(points, tooth_axis.unit) catch problem { fail bad_file(file, problem.message) }
 }
 
-fn check_rim(tooth: Mesh, margin: Rim, file: cli.File) {
-  whole = Welded(tooth)
-  surface = Locator(whole, margin)
-  if surface.has_surface() and surface.point_off_the_mesh(margin) is some(off) {
-    fail bad_file(file, off.message())
-  }
-}
-
 // The files that `find` reads.
 data Inputs { mesh: cli.File, rim: cli.File }
 
@@ -116,13 +107,13 @@ fn find(inputs: Inputs, options: Find) {
 spec fn is_survey_of(surveyed: Survey, tooth: Mesh, margin: Rim, options: Find) -> Bool {
   cone = Cone { axis: options.tooth_axis().unit, max_tilt: options.max_tilt }
   identical(surveyed.max_taper, options.max_taper)
-    and any heights.lower_than_rim(_, made) returned below {
+    and any Sides.new(_, made) returned found {
       identical(made.rim, margin) and every all: List<Triangle> {
         if tooth.holds(all) {
-          surveyed.has_searched(survey.above_rim(all, below), cone, survey.usual_patch_size)
-            and heights.are_marks_of(below, all, made)
+          surveyed.has_searched(survey.above_rim(all, found.below), cone, survey.usual_patch_size)
             and every i in 0..all.size {
-              (surveyed.class_of(i, all[i]) == :below_rim) == below.is_set(i)
+              (surveyed.class_of(i, all[i]) == :below_rim) == found.below.is_set(i)
+                and (found.is_parted or found.below.is_set(i) == made.is_below(all[i]))
             }
         }
       }
@@ -145,10 +136,14 @@ fn find_in(tooth: Mesh, margin: Rim, inputs: Inputs, options: Find) {
     }
   }
 
-  check_rim(tooth, margin, inputs.rim)
+  found = Sides(tooth, Sieve(margin)) catch OffTheMesh(off) {
+    fail bad_file(inputs.rim, off.message())
+  }
+
   cone = Cone { axis: options.tooth_axis().unit, max_tilt: options.max_tilt }
-  below = heights.lower_than_rim(tooth, Sieve(margin))
-  surveyed = Survey(tooth, below, margin, cone, options.max_taper) catch survey.Problem(problem) {
+  surveyed = Survey(
+    tooth, found.below, margin, cone, options.max_taper,
+  ) catch survey.Problem(problem) {
     fail bad_file(inputs.mesh, problem.message)
   }
 
@@ -166,7 +161,7 @@ fn find_in(tooth: Mesh, margin: Rim, inputs: Inputs, options: Find) {
     )
   }
 
-  if output.warning(surveyed) is some(text) { io.print_error("crownseat: warning: {text}") }
+  for text in output.warnings(surveyed, found) { io.print_error("crownseat: warning: {text}") }
 }
 
 // Never replaces a file, since a real scan could have the same name.

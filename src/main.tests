@@ -6,6 +6,7 @@ import server/scenarios {
 import vectors { vec3 }
 import ./lathe
 import ./made_up
+import ./whole
 
 // A pyramid on a square rim. Its walls lean by 5.7 degrees, but it's sheared so that one overhangs.
 fn pyramid() -> Text {
@@ -360,6 +361,16 @@ test "whatever its shape, a tooth that isn't parted goes by height, with a warni
   margin = Rim(tooth.rim, axis.z_axis.unit)
   with_tool(() => {
     run = find_upright(tooth.triangles, tooth.rim)
+
+    // By height, the undersides of leaning neighbors may outweigh the tooth.
+    _ = whole.surveyed(tooth.triangles, margin, Cone {
+      axis: margin.up,
+      max_tilt: 0.0,
+    }) catch survey.Problem(_) {
+      expect run == refusal("in.stl: {survey.Problem.inside_out.message}")
+      return
+    }
+
     expect run.exit_code == 0 and run.stderr.contains("height")
     expect grays_in_model(tooth.triangles.size)
       == tooth.triangles.map(each => margin.is_below(each))

@@ -8,6 +8,7 @@ import ./classes { Class }
 import ./mesh { Triangle, Vector }
 import ./mesh_file { Mesh }
 import ./search { Cone, Search, Tilt }
+import ./sides { Sides }
 import ./survey { Survey, Verdicts }
 
 const vertex_size = 15
@@ -107,10 +108,23 @@ fn figures(survey: Survey, totals: Totals) -> Text {
   text
 }
 
-pub fn warning(survey: Survey) -> Text? {
-  if survey.stray_area == 0.0 { return none }
-  "{fixed(survey.stray_area, 2)} mm² of the surface above the rim is far outside it, and was counted. "
-    + "Trim off other teeth and gum, and check that the rim belongs to this mesh."
+pub fn warnings(survey: Survey, sides: Sides) -> List<Text> {
+  var texts = List<Text>()
+  if not sides.is_parted {
+    texts.push(
+      "the rim doesn't part the surface, so everything went by height, and an overhang that's lower "
+        + "than the rim is gray. Check for a fused neighbor, or triangles that aren't joined."
+    )
+  }
+
+  if survey.stray_area != 0.0 {
+    texts.push(
+      "{fixed(survey.stray_area, 2)} mm² of the surface above the rim is far outside it, and was counted. "
+        + "Trim off other teeth and gum, and check that the rim belongs to this mesh."
+    )
+  }
+
+  texts
 }
 
 fn model_header(size: Size, search: Search) -> Text {

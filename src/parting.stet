@@ -92,6 +92,8 @@ pub fn Parting.new(edges: Edges, crossings: [Crossing]) -> Parting {
   Parting { region_of, regions, unparted }
 }
 
+pub fn Parting.size(self) -> Size { @region_of.size }
+
 pub inline fn Parting.piece_of(self, triangle: Size) -> Size {
   @regions[@region_of[triangle]].piece
 }

@@ -10,7 +10,7 @@ import ./welded { Welded }
 fn parting_with(extra: [Triangle]) -> Parting {
   welded = Welded(Mesh.of(lathe.square_root() + lathe.guttered_crown() + extra))
   (edges, margin) = (Edges(welded), Rim(lathe.square(4, 0), vec3(0.0, 0.0, 1.0)))
-  Parting(edges, cut.crossings(edges, Locator(welded, margin), margin))
+  Parting(edges, cut.lay(edges, Locator(welded, margin, _ => true), margin).crossings)
 }
 
 test "a tooth has two sides, and what only shares a corner with it is a piece of its own" {

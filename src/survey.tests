@@ -162,4 +162,6 @@ test "whatever its shape, a tooth is accepted one way out and refused the other"
   (rim, cone) = (Rim(ring(3.0, 0.0), z_axis), Cone { axis: z_axis, max_tilt: 0.0 })
   expect whole.surveyed(triangles, rim, cone) succeeds
   expect whole.surveyed(flipped(triangles), rim, cone) fails :inside_out
+  expect whole.surveyed_by_sides(triangles, rim, cone) succeeds
+  expect whole.surveyed_by_sides(flipped(triangles), rim, cone) fails Problem.inside_out
 }

@@ -7,6 +7,7 @@ import ./mesh { Triangle, Vector }
 import ./mesh_file { Mesh }
 import ./rim { Rim }
 import ./search { Cone }
+import ./sides { Sides }
 import ./sieve { Sieve }
 import ./survey { Survey }
 
@@ -29,9 +30,16 @@ pub fn leans(triangles: [Triangle], direction: Vector) -> List<F32> {
   all.filter(each => not each.is_nan())
 }
 
+// Every triangle goes by its height.
 pub fn surveyed(triangles: [Triangle], rim: Rim, cone: Cone, patch_size: Size = 160) -> Survey {
   tooth = Mesh.of(copy triangles)
   Survey(tooth, heights.lower_than_rim(tooth, Sieve(rim)), rim, cone, 10.0, patch_size)
+}
+
+// The rim parts the surface, if it can.
+pub fn surveyed_by_sides(triangles: [Triangle], rim: Rim, cone: Cone) -> Survey {
+  tooth = Mesh.of(copy triangles)
+  Survey(tooth, Sides(tooth, Sieve(rim)).below, rim, cone, 10.0)
 }
 
 pub fn classes(survey: Survey, triangles: [Triangle]) -> List<Class> {

@@ -1,0 +1,109 @@
+import random
+import vectors { vec3 }
+import ./lathe { guttered_crown, square, square_gum, square_root }
+import ./mesh { Point, Triangle }
+import ./plain
+import ./sample { Tooth }
+
+const z_axis = vec3(0.0, 0.0, 1.0)
+
+fn sides_of(triangles: [Triangle], points: [Point]) -> Sides {
+  Sides(Mesh.of(copy triangles), Sieve(Rim(points, z_axis)))
+}
+
+fn expect_parted(gray: [Triangle], judged: [Triangle], points: [Point]) {
+  found = sides_of(gray + judged, points)
+  expect found.is_parted
+  for i in 0..gray.size + judged.size { expect found.below.has(i) == (i < gray.size) }
+}
+
+fn expect_by_height(triangles: [Triangle]) {
+  (found, rim) = (sides_of(triangles, square(4, 0)), Rim(square(4, 0), z_axis))
+  expect not found.is_parted
+  for i, triangle in triangles { expect found.below.has(i) == rim.is_below(triangle) }
+}
+
+// Moves the corners a hair toward the center, so that nothing is joined to it.
+fn loosened(triangle: Triangle) -> Triangle {
+  lathe.moved([triangle], point => point.mix(triangle.center().to_f32(), 0.001))[0]
+}
+
+test "if no triangles are joined, or no piece goes all around, everything goes by height" {
+  tooth = square_root() + guttered_crown()
+  expect_by_height(tooth.map(loosened))
+  east = lathe.moved(tooth.filter(t => t.center().x > 0.0), point => point * 1.001)
+  expect_by_height(east + tooth.filter(t => t.center().x <= 0.0))
+}
+
+test "gum isn't taken for a trimmed crown" {
+  expect_by_height(square_gum() + guttered_crown().map(loosened))
+}
+
+test "a crown that isn't joined to its root is trimmed, though the rim is nearer to the root" {
+  expect_parted(square_root(), lathe.moved(guttered_crown(), point => point * 0.999), square(4, 0))
+}
+
+test "a loose speck that's nearer to the rim than the tooth is leaves the tooth parted" {
+  speck = Triangle { a: vec3(4.2, -1, -0.1), b: vec3(4.2, 1, -0.1), c: vec3(4.2, 0, 0.5) }
+  expect_parted(square_gum(), guttered_crown() + [speck], square(4.15, 0))
+}
+
+test "a loose piece goes by height, though it has more top than the tooth" {
+  opposing = lathe.square_tooth([(3.9, 7), (3.9, 30)])
+  expect_parted(square_gum(), guttered_crown() + opposing, square(4, 0))
+}
+
+test "a crown's side may be all hollow, unless gum could as well be the top" {
+  hollow = lathe.square_tooth([(4, 0), (2, -1)])
+  expect_parted(each(square_root(), []), hollow, square(4, 0))
+  expect_by_height(square_gum() + hollow)
+}
+
+test "a scrap that's only joined through the other side is still the crown's" {
+  tube = lathe.skin([square(4, -4), square(4, 1)])
+  scrap = lathe.quad([vec3(4, -4, 1), vec3(4, 4, 1), vec3(3.5, 3, -4), vec3(3.5, -3, -4)])
+  crown = lathe.square_tooth([(4, 1), (3, 5)])[2..].list()
+  expect_parted(tube, scrap + crown, square(4, 0))
+}
+
+test "a rim of a few points is laid on the surface, though it runs deep under it between them" {
+  tooth = Tooth { detail: 32 }
+  (triangles, step) = (tooth.triangles(), each(2, 4, 8))
+  found = sides_of(triangles, List.filled_by(32 / step, i => tooth.rim()[i * step]))
+  expect found.is_parted
+
+  // The base and the root's first two rows, and all from the wall's third row on.
+  for i in 0..32 * 7 { expect found.below.has(i) }
+  for i in 32 * 19..triangles.size { expect not found.below.has(i) }
+}
+
+test "holes under the rim move no triangle to the other side" (seed: u16) {
+  var rng = random.new(seed)
+  tube = lathe.skin(List.filled_by(9, row => List.filled_by(24, i => {
+    (plain.toward(90.0, 15.0 * F64(i)) * 0.5 + z_axis * (0.08 * F64(row - 4))).to_f32()
+  })))
+
+  // These holes are no wider than the gaps between them, so nothing comes loose.
+  (width, level) = (0.1 + 0.1 * rng.float(), 0.02 * rng.float())
+  holes = List.filled_by(3, i => plain.toward(90.0, 120.0 * F64(i) + 20.0 * rng.float()) * 0.5)
+  triangles = tube.filter(t => holes.all(hole => (t.center() - hole).length() > width))
+  points =
+    List.filled_by(24, i => (plain.toward(90.0, 15.0 * F64(i)) * 0.51 + z_axis * level).to_f32())
+  found = sides_of(triangles, points)
+  expect found.is_parted
+  for i, triangle in triangles {
+    height = triangle.center().z - level
+    if height.abs() > 0.1 { expect found.below.has(i) == (height < 0.0) }
+  }
+}
+
+test "a rim that runs inside a sharp ridge parts it, though the nearest slope changes" {
+  root = lathe.skin([square(2, -5), square(3, -1), square(4, 0)])
+  points: List<Point> = [
+    vec3(3.8, -3.8, -0.1),
+    vec3(3.8, 3.8, -0.18),
+    vec3(-3.8, 3.8, -0.1),
+    vec3(-3.8, -3.8, -0.18),
+  ]
+  expect_parted(root, guttered_crown(), points)
+}
