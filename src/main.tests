@@ -376,3 +376,20 @@ test "whatever its shape, a tooth that isn't parted goes by height, with a warni
       == tooth.triangles.map(each => margin.is_below(each))
   })
 }
+
+fn flipped_warning(edges: Str) -> Text {
+  "crownseat: warning: triangles are flipped against their neighbors along {edges}, so an overhang "
+    + "may be shown as a wall. Repair the mesh's normals.\n"
+}
+
+test "an overhang whose triangles are flipped gets a warning" with scenarios {
+  crown = lathe.guttered_crown()
+  with_tool(() => {
+    run = find_upright(
+      lathe.square_root() + crown[..8] + lathe.flipped(crown[8..10]) + crown[10..],
+      lathe.square(4, 0),
+    )
+    expect figures_of(run) == "256.168: 6 9.64, 8 110.55, 2 3.21, 10 61.35, 0 0.00, 10 124.54"
+    expect run.exit_code == 0 and run.stderr == flipped_warning("4 edges")
+  })
+}
