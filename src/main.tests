@@ -393,3 +393,43 @@ test "an overhang whose triangles are flipped gets a warning" with scenarios {
     expect run.exit_code == 0 and run.stderr == flipped_warning("4 edges")
   })
 }
+
+// Compares the edges of all the triangles by their coordinates.
+fn count_flipped(triangles: [Triangle], grays: [Bool]) -> Int {
+  var by_edge = Map<(Text, Text), List<(Bool, Bool)>>()
+  for i, triangle in triangles {
+    names = triangle.corners().map(p => "{p.x + 0.0} {p.y + 0.0} {p.z + 0.0}")
+    is_judged = not grays[i] and triangle.area() > 0.0
+    for k, from in names {
+      to = names[(k + 1) % 3]
+      by_edge.get_or_insert(if from < to { (from, to) } else { (to, from) }, [])
+        .push((is_judged, from < to))
+    }
+  }
+
+  by_edge.count(
+    (_, users) => users is [(true, one_way), (true, other_way)] and one_way == other_way
+  )
+}
+
+test "whichever triangles are flipped, the warning counts the judged edges that show it" (
+  seed: u16,
+  is_fused: Bool,
+  flips: [u16; 2],
+) with scenarios {
+  var tooth = made_up.any_tooth(seed, is_fused)
+  for flip in flips {
+    edit triangle = tooth.triangles[Int(flip) % tooth.triangles.size]
+    swap(edit triangle.b, edit triangle.c)
+  }
+
+  with_tool(() => {
+    run = find_upright(tooth.triangles, tooth.rim)
+    if run == refusal("in.stl: {survey.Problem.inside_out.message}") { return }
+    count = count_flipped(tooth.triangles, grays_in_model(tooth.triangles.size))
+    expect run.exit_code == 0 and run.stderr.contains("flipped") == (count > 0)
+    if count > 0 {
+      expect run.stderr.contains(flipped_warning(count.with_noun("edge", "edges")))
+    }
+  })
+}
