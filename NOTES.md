@@ -27,6 +27,7 @@
 - Of directions with equal overhang, the one whose worst lean is greatest wins, and then the one tried first.
 - If rounding to six decimals would take the direction past the permitted tilt, the vector in the report and the model's header is moved 0.00005° toward the axis first. Under a permitted tilt of 0.00005°, it may be that far from the axis. The colors use the direction before it's rounded.
 - The order of a triangle's corners says which way it faces. Stored normals are ignored, and a mesh that's inside out above the rim is refused, as is one with no surface there.
+- The warning about flipped triangles counts an edge only if it has just two triangles, which are both judged and have an area.
 - A rim is refused if it has under 3 points, encloses almost nothing for its length (as shuffled points do), or is over 60° from square to the axis. So is one that, seen from above, meets itself and makes a second loop of over 1% of its area.
 - A rim's distance is measured to the triangles that have an area. Of points that are equally far, the message names the first.
 - A face with more than 3 corners is split into a fan. Up to 256 evenly spaced corners are tried, and if the fan from each would fold over, the file is refused.

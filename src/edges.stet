@@ -1,4 +1,5 @@
 // Which triangles share each edge of a mesh.
+import ./batch { Marks }
 import ./welded { Welded }
 
 // One triangle's part in an edge. Number `3 * t + k` runs from corner k of triangle t to the next.
@@ -83,4 +84,18 @@ pub fn Edges.is_any_shared(self) -> Bool {
   }
 
   false
+}
+
+// Counts the edges that have just two triangles, which are both judged and run along it the same
+// way.
+pub fn Edges.count_flipped(self, below: Marks) -> Size {
+  var count: Size = 0
+  for half, other in @following {
+    if other <= half or @ends(half).0 != @ends(other).0 or @next(other) != half { continue }
+    if [half / 3, other / 3].all(t => not below.has(t) and @welded.triangle(t).has_area()) {
+      count += 1
+    }
+  }
+
+  count
 }

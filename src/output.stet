@@ -117,6 +117,14 @@ pub fn warnings(survey: Survey, sides: Sides) -> List<Text> {
     )
   }
 
+  if sides.flipped_edges > 0 {
+    edges = sides.flipped_edges.with_noun("edge", "edges")
+    texts.push(
+      "triangles are flipped against their neighbors along {edges}, so an overhang may be shown "
+        + "as a wall. Repair the mesh's normals."
+    )
+  }
+
   if survey.stray_area != 0.0 {
     texts.push(
       "{fixed(survey.stray_area, 2)} mm² of the surface above the rim is far outside it, and was counted. "

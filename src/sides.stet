@@ -20,6 +20,7 @@ const least_share = 0.1
 pub type Sides {
   pub readonly below: Marks,
   pub readonly is_parted: Bool,  // If not, every triangle went by its height.
+  pub readonly flipped_edges: Size,
 }
 
 // Fails if the rim isn't on the mesh.
@@ -34,7 +35,9 @@ pub fn Sides.new(tooth: Mesh, sieve: Sieve) -> Sides {
   welded = Welded(tooth)
   (edges, surface) = (Edges(welded), Locator(welded, sieve.rim, _ => true))
   outside = outside_the_crown(edges, surface, sieve.rim, lower)
-  Sides { is_parted: outside is not none, below: outside else lower }
+  is_parted = outside is not none
+  below = outside else lower
+  Sides { flipped_edges: edges.count_flipped(below), below, is_parted }
 }
 
 // Returns none if the rim doesn't part the surface. `lower` marks what's lower than the rim.
