@@ -41,7 +41,7 @@ test "neighbors are cut apart just if the rim encloses one center and not the ot
     least
   })
 
-  welded = Welded(Mesh.of(triangles))
+  welded = Welded.of(Mesh.of(triangles))
   (edges, margin) = (Edges(welded), Rim(points.map(point => point.to_f32()), vec3(0.0, 0.0, 1.0)))
   found = lay(edges, Locator(welded, margin, _ => true), margin).crossings
   for half in 0..edges.size() {

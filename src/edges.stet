@@ -1,21 +1,42 @@
 // Which triangles share each edge of a mesh.
+import parallel
 import ./batch { Marks }
 import ./welded { Welded }
 
 // One triangle's part in an edge. Number `3 * t + k` runs from corner k of triangle t to the next.
 pub type HalfEdge = Size
 
+const chains_at_once = 128
 const no_half_edge = u32.max_value()
 
 // The half-edges of each edge form a ring in `following`, in rising order.
-pub type Edges { pub readonly welded: read Welded, following: List<u32> }
+pub type Edges { pub readonly welded: Frozen<Welded>, following: List<u32> }
 
 // Returns the vertex that the half-edge leaves, and the one that it reaches.
 inline fn ends_of(welded: Welded, half: HalfEdge) -> (u32, u32) {
   (welded.faces[half / 3][half % 3], welded.faces[half / 3][(half + 1) % 3])
 }
 
-pub fn Edges.new(welded: Welded) -> Edges {
+// Following many chains side by side brings them into the cache, with their waits overlapping.
+fn fetch_chains(heads: [u32], following: [u32], welded: Welded) {
+  var fronts = heads.filter(head => head != no_half_edge)
+  while not fronts.is_empty() {
+    var count: Size = 0
+    for i in 0..fronts.size {
+      welded.faces.prefetch(fronts[i] / 3)
+      fronts[i] = following[fronts[i]]
+    }
+
+    for i in 0..fronts.size {
+      fronts[count] = fronts[i]
+      count += Int(fronts[i] != no_half_edge)
+    }
+
+    fronts.truncate(count)
+  }
+}
+
+pub fn Edges.new(take welded: Frozen<Welded>) -> Edges {
   // First the half-edges are chained by their lower vertex, in falling order.
   var heads = List.filled(welded.points.size, no_half_edge)
   var following = List.filled(3 * welded.faces.size, no_half_edge)
@@ -29,6 +50,10 @@ pub fn Edges.new(welded: Welded) -> Edges {
   // its latest ring, and that ring's last half-edge.
   var latest = List.filled(welded.points.size, (no_half_edge, no_half_edge))
   for low, head in heads {
+    if low % chains_at_once == 0 {
+      fetch_chains(heads[low..].first_items(chains_at_once), following, welded)
+    }
+
     var half = head
     while half != no_half_edge {
       rest = following[half]
@@ -78,6 +103,21 @@ pub fn Edges.sheets(self, half: HalfEdge) -> List<HalfEdge> {
   @ring(half).filter(other => seen.add(@apex(other)))
 }
 
+// Passes on enough pairs of half-edges to link all those of each edge.
+pub inline fn Edges.each_joint(self, visit: fn(HalfEdge, HalfEdge)) {
+  // They're picked out first, with no branch, since nothing predicts which of a pair is the lower.
+  var picked = [Size(0); 512]
+  for first in 0..@size() by picked.size {
+    var count: Size = 0
+    for half in first..min(first + picked.size, @size()) {
+      picked[count] = half
+      count += Int(@next(half) > half)
+    }
+
+    for half in picked[..count] { visit(half, @next(half)) }
+  }
+}
+
 pub fn Edges.is_any_shared(self) -> Bool {
   for half, other in @following {
     if other / 3 != half / 3 { return true }
@@ -89,13 +129,21 @@ pub fn Edges.is_any_shared(self) -> Bool {
 // Counts the edges that have just two triangles, which are both judged and run along it the same
 // way.
 pub fn Edges.count_flipped(self, below: Marks) -> Size {
-  var count: Size = 0
-  for half, other in @following {
-    if other <= half or @ends(half).0 != @ends(other).0 or @next(other) != half { continue }
-    if [half / 3, other / 3].all(t => not below.has(t) and @welded.triangle(t).has_area()) {
-      count += 1
-    }
-  }
-
-  count
+  parallel.fold(
+    @welded.faces.size,
+    16,
+    Size(0),
+    (edit count, t) => {
+      if below.has(t) { return }
+      for half in 3 * t..3 * t + 3 {
+        other = @next(half)
+        if @ends(half).0 != @ends(other).0 or other <= half or @next(other) != half { continue }
+        if not below.has(other / 3)
+            and [t, other / 3].all(each => @welded.triangle(each).has_area()) {
+          count += 1
+        }
+      }
+    },
+    (edit count, take more) => { count += more },
+  )
 }

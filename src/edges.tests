@@ -4,8 +4,8 @@ import ./mesh_file { Mesh }
 
 fn point(n: u8) -> Point { vec3(F32(n % 5), F32(n % 5 * (n % 5)), 0) }
 
-fn welded_of(faces: [[u8; 3]]) -> Welded {
-  Welded(Mesh.of(faces.map(f => Triangle { a: point(f[0]), b: point(f[1]), c: point(f[2]) })))
+fn welded_of(faces: [[u8; 3]]) -> Frozen<Welded> {
+  Welded.of(Mesh.of(faces.map(f => Triangle { a: point(f[0]), b: point(f[1]), c: point(f[2]) })))
 }
 
 test "a ring has just the half-edges that join the same two points, in order" (

@@ -17,7 +17,7 @@ pub const max_gap = 0.25
 const cells_across = 32
 const cell_count = cells_across * cells_across * cells_across
 
-pub type Locator { welded: read Welded, cells: Groups, filled_cells: List<Size>, tree: bvh.Tree }
+pub type Locator { welded: Frozen<Welded>, cells: Groups, filled_cells: List<Size>, tree: bvh.Tree }
 
 // A point of one of the mesh's triangles.
 pub data Spot { triangle: Size, point: Vector }
@@ -41,7 +41,11 @@ inline fn widened(bounds: Bounds<F32>) -> Bounds<F64> {
 }
 
 // A triangle goes in a spare cell if it isn't wanted, or has no area and so is no surface.
-pub fn Locator.new(welded: Welded, rim: Rim, is_wanted: pure fn(Size) -> Bool) -> Locator {
+pub fn Locator.new(
+  take welded: Frozen<Welded>,
+  rim: Rim,
+  is_wanted: pure fn(Size) -> Bool,
+) -> Locator {
   keys = parallel.filled_by(welded.faces.size, i => {
     triangle = welded.triangle(i)
     u16(if is_wanted(i) and triangle.has_area() { cell_of(triangle, rim) } else { cell_count })

@@ -19,13 +19,13 @@ test "it finds what trying every triangle does" (x: i8, y: i8, z: i8, extra: Lis
     least = min(least, (closest - point).length())
   }
 
-  welded = Welded(Mesh.of(triangles))
+  welded = Welded.of(Mesh.of(triangles))
   found = Locator(welded, Rim(tooth.rim(), z_axis), _ => true).nearest(point)
   expect (found.point - point).length().is_near(least, 1e-12)
 }
 
 fn off_the_crown(height: F32, extra: [Triangle] = []) -> OffTheMesh? {
-  welded = Welded(Mesh.of(lathe.guttered_crown() + extra))
+  welded = Welded.of(Mesh.of(lathe.guttered_crown() + extra))
   margin = Rim(lathe.square(4, height), z_axis)
   Locator(welded, margin, _ => true).point_off_the_mesh(margin)
 }

@@ -9,7 +9,7 @@ import ./edges { Edges, HalfEdge }
 data Region { piece: Size, side: Size }
 
 pub type Parting {
-  region_of: List<Size>,
+  region_of: List<u32>,
   regions: List<Region>,
   unparted: Set<Size>,  // the sides from which there's a way around the rim
 }
@@ -37,15 +37,12 @@ fn Cuts.new(edges: Edges, crossings: [Crossing]) -> Cuts {
 }
 
 // Returns each triangle's set, numbered from 0, and how many sets there are.
-fn numbered(take sets: UnionFind, size: Size) -> (List<Size>, Size) {
-  var labels = sets.labels(size), count: Size = 0
+fn numbered(take sets: UnionFind, size: Size) -> (List<u32>, Size) {
+  var labels = List<u32>.filled(size, 0), count: Size = 0
   for i in 0..size {
-    if labels[i] == i {
-      labels[i] = count
-      count += 1
-    } else {
-      labels[i] = labels[labels[i]]
-    }
+    first = sets.find(i)
+    labels[i] = if first == i { u32(count) } else { labels[first] }
+    count += Int(first == i)
   }
 
   (labels, count)
@@ -54,15 +51,14 @@ fn numbered(take sets: UnionFind, size: Size) -> (List<Size>, Size) {
 pub fn Parting.new(edges: Edges, crossings: [Crossing]) -> Parting {
   cuts = Cuts(edges, crossings)
   var joined = UnionFind(), across = List<(Size, Size)>()
-  for half in 0..edges.size() {
-    other = edges.next(half)
-    if other <= half or cuts.in_forks.has(half) { continue }
+  edges.each_joint((half, other) => {
+    if cuts.in_forks.has(half) { return }
     if cuts.crossed.has(half) == cuts.crossed.has(other) {
       _ = joined.union(half / 3, other / 3)
     } else {
       across.push((half / 3, other / 3))
     }
-  }
+  })
 
   // In `sides`, 2r stands for the side that region r is on, and 2r + 1 for the one that it's not.
   (region_of, count) = numbered(joined, edges.size() / 3)

@@ -8,7 +8,7 @@ import ./welded { Welded }
 
 // The root has 10 triangles, and the crown has 26.
 fn parting_with(extra: [Triangle]) -> Parting {
-  welded = Welded(Mesh.of(lathe.square_root() + lathe.guttered_crown() + extra))
+  welded = Welded.of(Mesh.of(lathe.square_root() + lathe.guttered_crown() + extra))
   (edges, margin) = (Edges(welded), Rim(lathe.square(4, 0), vec3(0.0, 0.0, 1.0)))
   Parting(edges, cut.lay(edges, Locator(welded, margin, _ => true), margin).crossings)
 }

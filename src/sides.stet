@@ -32,8 +32,9 @@ pub fn Sides.new(tooth: Mesh, sieve: Sieve) -> Sides {
   }
 
   lower = heights.lower_than_rim(tooth, sieve)
-  welded = Welded(tooth)
-  (edges, surface) = (Edges(welded), Locator(welded, sieve.rim, _ => true))
+  welded = Welded.of(tooth)
+  (edges, surface) =
+    parallel.both_complete(() => Edges(welded), () => Locator(welded, sieve.rim, _ => true))
   outside = outside_the_crown(edges, surface, sieve.rim, lower)
   is_parted = outside is not none
   below = outside else lower

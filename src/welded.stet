@@ -93,7 +93,7 @@ fn Welder.add(edit self, corners: [Corner]) {
   }
 }
 
-pub fn Welded.new(tooth: Mesh) -> Welded {
+pub fn Welded.of(tooth: Mesh) -> Frozen<Welded> {
   step = 2 * batch_size
   welder = cores.fold(
     starts_by(step, tooth.size),
@@ -103,7 +103,7 @@ pub fn Welded.new(tooth: Mesh) -> Welded {
     (edit so_far, take corners) => so_far.add(corners),
   )
 
-  take welder.welded
+  Frozen.of(take welder.welded)
 }
 
 test "it has the same triangles, and each point once" (steps: List<[i8; 9]>, copies: u8) {
@@ -117,7 +117,7 @@ test "it has the same triangles, and each point once" (steps: List<[i8; 9]>, cop
   })
 
   triangles = few.flat_map(triangle => List.filled(Int(copies), triangle))
-  welded = Welded(Mesh.of(triangles))
+  welded = Welded.of(Mesh.of(triangles))
   expect List.filled_by(welded.faces.size, i => welded.triangle(i)) == triangles
   expect welded.points.all(point => welded.points.count(other => other == point) == 1)
 }
