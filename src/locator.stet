@@ -17,7 +17,13 @@ pub const max_gap = 0.25
 const cells_across = 32
 const cell_count = cells_across * cells_across * cells_across
 
-pub type Locator { welded: Frozen<Welded>, cells: Groups, filled_cells: List<Size>, tree: bvh.Tree }
+pub type Locator {
+  welded: Frozen<Welded>,
+  cells: Groups,
+  filled_cells: List<Size>,
+  boxes: List<Bounds<F64>>,
+  tree: bvh.Tree,
+}
 
 // A point of one of the mesh's triangles.
 pub data Spot { triangle: Size, point: Vector }
@@ -60,22 +66,11 @@ pub fn Locator.new(
     widened(bounds)
   })
 
-  Locator { welded, cells, filled_cells, tree: bvh.new(boxes) }
+  Locator { welded, cells, filled_cells, tree: bvh.new(boxes), boxes }
 }
 
-fn Locator.nearest_in(self, cell: Size, point: Vector) -> Spot {
-  var best = Spot { triangle: 0, point }, least = F64.infinity()
-  for i in @cells.get(cell) {
-    t = @welded.triangle(i)
-    if (widened(bounds_of(t)).closest_point(point) - point).length_squared() >= least { continue }
-    closest = shapes.closest_point_on_triangle(point, t.a.to_f64(), t.b.to_f64(), t.c.to_f64())
-    squared = (closest - point).length_squared()
-    if squared < least {
-      (best, least) = (Spot { triangle: i, point: closest }, squared)
-    }
-  }
-
-  best
+inline fn squared_distance(bounds: Bounds<F64>, point: Vector) -> F64 {
+  (bounds.closest_point(point) - point).length_squared()
 }
 
 pub fn Locator.has_surface(self) -> Bool { not @filled_cells.is_empty() }
@@ -83,9 +78,24 @@ pub fn Locator.has_surface(self) -> Bool { not @filled_cells.is_empty() }
 pub fn Locator.nearest(self, point: Vector) -> Spot {
   require @has_surface()
 
-  found = @tree.nearest(point, F64.infinity(), i => @nearest_in(@filled_cells[i], point).point)
-    else panic("some cell is the nearest")
-  @nearest_in(@filled_cells[found.item], point)
+  var best = Spot { triangle: 0, point }, least = F64.infinity()
+  _ = @tree.nearest(point, F64.infinity(), at => {
+    // One vertex that's very far away makes the tree offer every cell.
+    if squared_distance(@boxes[at], point) >= least { return best.point }
+    for i in @cells.get(@filled_cells[at]) {
+      t = @welded.triangle(i)
+      if squared_distance(widened(bounds_of(t)), point) >= least { continue }
+      closest = shapes.closest_point_on_triangle(point, t.a.to_f64(), t.b.to_f64(), t.c.to_f64())
+      squared = (closest - point).length_squared()
+      if squared < least {
+        (best, least) = (Spot { triangle: i, point: closest }, squared)
+      }
+    }
+
+    best.point
+  })
+
+  best
 }
 
 // The rim's farthest point from the surface, counting from 1.

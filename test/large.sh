@@ -25,3 +25,9 @@ test "$classed" -eq "$triangles"
 "$PROGRAM" find fine.ply fine/rim.pts -o again.ply > again.txt
 cmp fine.txt again.txt
 cmp fine.ply again.ply
+
+# One wild vertex mustn't make each point of the rim try every triangle. This one is in the base.
+printf '\000\000\000\377' | dd of=fine/tooth.stl bs=1 seek=104 conv=notrunc 2> /dev/null
+awk '/ / { for (i = 0; i < 50; i++) print }' fine/rim.pts > dense.pts
+timeout 20 "$PROGRAM" find fine/tooth.stl dense.pts -o wild.ply > wild.txt
+test "$(head -n 5 wild.txt)" = "$(head -n 5 fine.txt)"
