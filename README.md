@@ -25,7 +25,7 @@ Finds a direction from which a dental crown can slide onto a prepared tooth, and
 The direction points away from the tooth, so the crown goes on against it. A triangle's *lean* is its angle to that direction: 0° for a parallel wall, and negative for an overhang. The overhang is the sum of each such angle times its triangle's area. `find` sweeps the permitted directions and then refines the best, in about a thousand trials.
 
 ## Your own tooth
-- **The mesh** is one tooth in millimeters, as .stl, .obj or .ply, text or binary. Trim off neighbors and gum that stand above the rim.
+- **The mesh** is one tooth in millimeters, as .stl, .obj or .ply, text or binary. It may include gum and neighbors.
 - **The rim** is a text file of `x y z` lines that go once around the tooth, in order. Commas, `#` comments and the `BEGIN` and `END` lines of a .pts file are allowed. Each point has to be within 0.25 mm of the mesh, or the rim is refused.
 
 | Option | Default | |
@@ -36,17 +36,27 @@ The direction points away from the tooth, so the crown goes on against it. A tri
 
 It exits with 0 if it wrote the model, even with overhangs, with 2 for a bad option or input, and with 3 if it couldn't write.
 
+## What's judged
+All that the crown covers is judged, however low. The rest is gray, however high, and the report calls it "below the rim".
+
+- **The rim parts the surface that it lies on,** along edges or across triangles. Where it's off the surface, it counts as lying on the nearest. The side with the tooth's top is the crown's, and a mesh that was trimmed at the rim has only that side. A triangle goes by its center, and within 0.1 mm of the rim it may go either way. So may a few at the border of a hole that the rim crosses.
+- **Triangles are joined where they share an edge,** with its ends at exactly equal coordinates.
+- **A loose piece goes by height:** it's gray where it's lower than the nearest point of the rim. So trim off a neighbor that isn't joined to the tooth's gum.
+- **If the rim doesn't part the surface, everything goes by height,** and an overhang in a gutter or a deep cavity is gray. That happens where a neighbor is fused to the tooth, no triangles are joined, or the rim strays onto other surface. Holes elsewhere don't cause it.
+
+`find` warns on standard error if everything went by height, and if judged triangles are flipped against their neighbors, since a flipped overhang is shown as a wall. It can't tell that a whole loose piece is flipped.
+
 ## Speed
-On four cores, a tooth of 150,000 to 500,000 triangles takes about 25 ms and 14 MB, and a third of that time is the disk's. A million triangles take about a tenth of a second. These figures are for made-up teeth: `bench/make_batch.py` writes 50 of them, and `bench/time_batch.py` times programs on them and compares their output.
+On four cores, a tooth of 150,000 to 500,000 triangles takes about 80 ms and 25 MB, of which 50 ms and 11 MB go to finding the crown's side. A million triangles take about 0.2 s and 52 MB, and eight million 2.5 s and 340 MB. Triangles in random order take half as long again. Unjoined ones take up to three times the time and six times the memory. These figures are for made-up teeth: `bench/make_batch.py` writes 50 of them, and `bench/time_batch.py` times programs on them and compares their output.
 
 STL files, little-endian PLY files of triangles and OBJ files of triangles are usually read on all cores. Anything else, such as a text PLY file, a file with quads or a pipe, is read whole on one core, and takes two or three times as long.
 
 ## What's proved
-These are proved of the code that `find` calls, for the runs that finish. They start from the triangles that the readers give, and suppose that each read of the mesh gives the same ones. That the right triangles are handed out, and that the rim's top is on the side that `--axis` says, is only tested.
+These are proved of the code that `find` calls, for the runs that finish. They start from the triangles that the readers give, and suppose that each read of the mesh gives the same ones. That the right triangles are handed out, and that the rim's top is on the side that `--axis` says, is only tested. So is finding the crown's side: "above the rim" here means whatever wasn't made gray.
 
-- **Nothing below the rim changes the direction.** With the same rim and options, two meshes that have the same triangles above the rim, in the same order, get the same direction and the same trials, to the last bit (`Survey.new`, `nothing_below_the_rim_matters`).
-- **Whether a triangle is below the rim depends on no other triangle.** It is if its center is over 0.001 mm under the rim's lowest height, and isn't if that's as far over the highest (`Sieve.below`, `Sieve.is_below`). Finding those heights, and the answer between them, is only tested.
-- **Each triangle has exactly one class.** It's "below the rim" just if it is below the rim. Any other that has an area gets the class of its own measured lean, by the taper limit that was given, and a lean under -0.01° is always an overhang (`Survey.class_of`, `Survey.judge`). Each piece of the model counts each of its triangles once, in that class (`Model.piece`). Adding up the pieces and writing the colors is only tested.
+- **Nothing below the rim changes the direction.** With the same options, two meshes in which the same triangles aren't gray, in the same order, get the same direction and the same trials, to the last bit (`Survey.new`, `nothing_below_the_rim_matters`).
+- **If the surface counts as not parted, each triangle goes by its own height.** It's gray if its center is over 0.001 mm under the rim's lowest height, and isn't if that's as far over the highest (`Sides.new`, `Sieve.is_below`). Finding those heights, and the answer between them, is only tested.
+- **Each triangle has exactly one class.** It's gray just if it was found to be below the rim, and then the search leaves it out. Any other that has an area gets the class of its own measured lean, by the taper limit that was given, and a lean under -0.01° is always an overhang (`Survey.class_of`, `Survey.judge`). Each piece of the model counts each of its triangles once, in that class (`Model.piece`). Adding up the pieces and writing the colors is only tested.
 - **The chosen direction's overhang is exact.** It's the sum over every triangle above the rim, for that direction, and ruling triangles out changes no bit of it (`Search`, `overhang_of`). The formula for an angle is only tested.
 - **No direction that was measured exactly has less overhang.** Every other trial was estimated, and its estimate already loses to the chosen one (`no_trial_has_less_overhang`). How an estimate is worked out, and that it's never too high, is only tested. A direction that wasn't tried may be better.
 - **The cutoff spares the worst wall.** A triangle that's ruled out by a wall's sine has a greater sine than that wall, all over the range of directions (`ruled_out_is_harmless`), and the sweep rules out by the worst wall above the rim. The wall that refining rules out by, and the least lean that's printed, are only tested.
@@ -61,7 +71,9 @@ If one of these fails, that's a bug, and `find` stops with a panic and no answer
 ## What's only tested
 Besides the parts that are named above:
 - SIMD angles agree with a plain version within 0.001°, on generated triangles and at every tenth of a degree. test/angles.py checks the built program too, to 0.001° from -90° to 45°. Above that, the output only shows an angle to two decimals.
-- The SIMD code finds the same triangles below the rim as a plain version does.
+- Which triangles are on the crown's side, which are loose, and whether the rim parts the surface, on generated teeth whose sides are known.
+- The rim's distance from the mesh, the count of flipped edges, and printing the warnings and the line about `--axis`.
+- The SIMD code finds the same triangles lower than the rim as a plain version does.
 - How well refining does, and which of two directions with equal overhang wins.
 - Refusing a rim that's out of order, or a mesh that's inside out.
 - Reading each format, where the fast readers give what the plain ones do, and refusing damaged files.

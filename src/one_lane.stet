@@ -1,5 +1,5 @@
-// What the sieve decides about one triangle, taken by itself. This is what every claim means by
-// "below the rim".
+// What the sieve decides about one triangle, taken by itself. This is what the claims mean by
+// going by height.
 part of sieve
 
 pub spec fn Sieve.is_below(self, triangle: Triangle) -> Bool {

@@ -1,4 +1,4 @@
-// The closed line where the crown ends, and which triangles are below it.
+// The closed line where the crown ends, and which triangles are below it by height.
 //
 // A real rim rises and dips around the tooth, so no plane divides the mesh. Each triangle is
 // compared with the part of the rim that's nearest to it.

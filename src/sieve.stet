@@ -1,4 +1,4 @@
-// Tells which triangles are below the rim, as `Rim.is_below` does, but with SIMD.
+// Tells which triangles are lower than the rim, as `Rim.is_below` does, but with SIMD.
 //
 // Most triangles are higher or lower than the whole rim. Most of the rest are higher or lower than
 // every arc that may hold their nearest point, and the others are compared with each segment of
