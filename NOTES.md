@@ -1,7 +1,7 @@
 # Notes
 
 ## Open questions
-- **Which side has the top, when a neighbor leans over it or it's missing?** Here it's the side with the most area that's higher than the rim and within its outline, seen from above. If neither has a tenth of what the rim encloses, it's the only one that faces up inside the rim or rises above it. If both or neither do, the rim counts as not parting the surface.
+- **Which side has the top, when a neighbor leans over it or it's missing?** Here it's the side with the most area that's higher than the rim and within its outline, seen from above, where area counts for less the further it is from the rim's middle. If only the other side's top faces up, the rim counts as not parting the surface. If neither has a tenth of what the rim encloses, it's the only one that faces up inside the rim or rises above it. If both or neither do, the rim counts as not parting the surface.
 - **What if the rim lies on several pieces that aren't joined?** It's laid on the one with the most top, and the others are loose. If that piece is anywhere over 0.25 mm further from the rim than the nearest one is, as with a tooth in two halves, the rim counts as not parting the surface.
 - **Which side is the inside of a kink on?** A rim may make a loop of up to 1% of its area. Each crossing changes sides, so the inside of such a loop on the crown's side is gray.
 - **Should a refusal mention that everything went by height?** The undersides of a fused neighbor can outweigh the tooth, and the mesh is then refused as inside out. That message doesn't mention the neighbor.

@@ -74,7 +74,7 @@ fn outside_the_crown(edges: Edges, surface: Locator, rim: Rim, lower: Marks) -> 
 data Tally {
   piece: Size,
   raised: F64 = 0.0,   // what's higher than the rim
-  top: F64 = 0.0,      // what's higher than the rim and within its outline
+  top: F64 = 0.0,      // what's higher than the rim and within its outline, the nearer the more
   covered: F64 = 0.0,  // what's within the outline, seen from above, less what faces down
 }
 
@@ -113,7 +113,8 @@ fn tally_sides(welded: Welded, parting: Parting, rim: Rim, lower: Marks) -> Map<
       edit tally = part.get_or_insert(parting.side_of(i), Tally { piece: parting.piece_of(i) })
       tally.raised += raised
       if outline.has(triangle.center()) {
-        tally.top += raised
+        away = (triangle.center() - rim.center) / rim.radius
+        tally.top += raised / (1.0 + away.length_squared())
         tally.covered += area.dot(rim.up)
       }
     }
@@ -146,7 +147,12 @@ fn Division.crown_side(self, piece: Size, rim: Rim) -> Size? {
   least = least_share * rim.area
   own = @by_side.entry_list().filter(side => side.value.piece == piece)
   best = own.max_by(side => side.value.top) else panic("each piece has a side")
-  if best.value.top > least { return best.key }
+  if best.value.top > least {
+    // If another side's top faces up and this one doesn't, either this is a neighbor's or the mesh
+    // is inside out.
+    has_rival = own.any(side => side.value.top > least and side.value.covered > least)
+    return if has_rival and best.value.covered <= least { none } else { best.key }
+  }
 
   // With no top, the crown's side may be a hollow, or else walls that flare, unless the top is on a
   // loose piece. If both sides could be, it's not for us to guess.

@@ -107,3 +107,21 @@ test "a rim that runs inside a sharp ridge parts it, though the nearest slope ch
   ]
   expect_parted(root, guttered_crown(), points)
 }
+
+fn stub_under_neighbor(folds: Size) -> (List<Triangle>, List<Triangle>) {
+  var neighbor = List<Triangle>(), edge: [Point; 2] = [vec3(5.5, 5.5, 1), vec3(5.5, -5.5, 1)]
+  for fold in 0..=folds {
+    (x, z) = (3.5 - 0.1 * F32(fold), F32(4 + 12 * (fold % 2)))
+    neighbor.append(lathe.quad([edge[0], edge[1], vec3(x, -5.5, z), vec3(x, 5.5, z)]))
+    edge = [vec3(x, 5.5, z), vec3(x, -5.5, z)]
+  }
+
+  (square_gum() + neighbor, lathe.square_tooth([(4, 0), (3, 0.2), (3.1, 1.5)]))
+}
+
+test "a neighbor isn't taken for the top, though more of it leans over the rim" {
+  (gray, stub) = stub_under_neighbor(1)
+  expect_parted(gray, stub, square(4, 0))
+  (folded, _) = stub_under_neighbor(9)
+  expect_by_height(folded + stub)
+}
