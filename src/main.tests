@@ -348,8 +348,13 @@ test "whatever its shape, the crown's side is judged and the other is gray" (see
   tooth = made_up.any_tooth(seed, is_fused: false)
   with_tool(() => {
     run = find_upright(tooth.triangles, tooth.rim)
-    expect run.exit_code == 0 and run.stderr == ""
-    for i, is_gray in grays_in_model(tooth.triangles.size) {
+    expect run.exit_code == 0
+
+    // A repeated triangle runs the same way as its copy, which shows at the mesh's border.
+    grays = grays_in_model(tooth.triangles.size)
+    count = count_flipped(tooth.triangles, grays)
+    expect run.stderr == if count == 0 { "" } else { flipped_warning(count.with_noun("edge")) }
+    for i, is_gray in grays {
       expect tooth.sides[i] != if is_gray { :crown } else { :other }
     }
   })
