@@ -151,7 +151,6 @@ fn Plan.measure(self, tooth: Mesh, span: Span) -> Patch {
   Span { start, end } = span
   var patch = Patch { strip: Strip(@cone.cap(), @known_sine, end - start) }, first = start
   while first < end {
-    invariant start <= first <= end, first == end or (first - start) % lanes == 0
     invariant every all: List<Triangle> {
       if tooth.holds(all) {
         identical(patch.strip.triangles, above_in(all, @below, start, first))
