@@ -1,33 +1,37 @@
 # Notes
 
 ## Open questions
-- **Which side has the top, when a neighbor leans over it or it's missing?** Here it's the side with the most area that's higher than the rim and within its outline, seen from above, where area counts for less the further it is from the rim's middle. If only the other side's top faces up, the rim counts as not parting the surface. If neither has a tenth of what the rim encloses, it's the only one that faces up inside the rim or rises above it. If both or neither do, the rim counts as not parting the surface.
-- **What if the rim lies on several pieces that aren't joined?** It's laid on the one with the most top, and the others are loose. If that piece is anywhere over 0.25 mm further from the rim than the nearest one is, as with a tooth in two halves, the rim counts as not parting the surface.
-- **Which side is the inside of a kink on?** A rim may make a loop of up to 1% of its area. Each crossing changes sides, so the inside of such a loop on the crown's side is gray.
-- **Should a refusal mention that everything went by height?** The undersides of a fused neighbor can outweigh the tooth, and the mesh is then refused as inside out. That message doesn't mention the neighbor.
+- **Should a repeated triangle hide a hole?** It shares all its edges with its copy, so by the ticket's words they don't make the verdict unsure, even at a hole's border. Nor does an edge that's shared with a triangle of no area.
 
 ## Rules that must always hold
 1. The direction that I get is never tilted further than I permitted.
 2. No direction that was tried has less overhang than the one that I get.
-3. Nothing gray changes the direction that I get.
-4. Every other triangle gets exactly one class, and a surface that would catch the crown is never shown as safe.
+3. Nothing gray changes the direction that I get, or a depth.
+4. Every other triangle gets exactly one class, and a surface that would catch the crown is never shown as safe. An overhang is always red or pink.
 5. The SIMD angles agree with a plain version within 0.001°.
 6. A file that breaks its format is refused and never half read, and my input files are never overwritten.
 7. Where the rim parts the surface, an overhang on the crown's side, clear of the rim, is never gray. Where it doesn't, I'm told.
+8. With `--allowance`, a judged triangle that's deeper than it, by over 0.004 mm, is always red or purple and in exactly one undercut, and I'm never told `seats`.
+9. `--allowance` never changes the report's first five lines.
 
 ## Other rules
 - Triangles are joined where they share an edge, with its ends at equal coordinates, however many share it. 0 and -0 are equal.
 - A triangle that the rim crosses isn't split, and goes by the side of its center. One whose center is within 0.1 mm of the rim may go either way.
+- The side with the top is the one with the most area that's higher than the rim and within its outline, seen from above, where area counts for less the further it is from the rim's middle. If only the other side's top faces up, the rim counts as not parting the surface. If neither has a tenth of what the rim encloses, it's the only one that faces up inside the rim or rises above it. If both or neither do, the rim counts as not parting the surface.
+- A rim that lies on several unjoined pieces is laid on the one with the most top, and the others are loose. If that piece is anywhere over 0.25 mm further from the rim than the nearest one is, as with a tooth in two halves, the rim counts as not parting the surface.
 - Where the rim runs along an edge at which the surface branches, it parts every branch, and only the one with the top is the crown's.
 - By height, a triangle is below the rim if its center is lower than the nearest point of the rim, measured along the normal of the rim's loop. One that's level with it, within 0.001 mm, is above it if it faces up, and otherwise below.
 - `find` warns if it judged surface that's more than twice the rim's radius from the rim's middle.
 - The best of the directions tried is enough, though one that wasn't tried may have less overhang. A trial may pass over triangles that can't change its result.
 - A lean under -0.01° is an overhang, one up to the taper limit is a good wall, one up to 45° has too much taper, and the rest is top or shoulder. A lean from -0.01° to 0° still counts in the total overhang.
 - A triangle with no area has a class of its own, and doesn't affect the choice.
-- Only a triangle's own lean is judged. A good wall in the shadow of an overhang stays blue.
+- Without `--allowance`, only a triangle's own lean is judged, so a good wall in the shadow of an overhang stays blue.
+- Depths are measured in steps of 1/65,536 mm, so two that differ only by a mesh file's rounding are nearly always equal. The classes, the order of undercuts and the model all use that one number.
+- Red and purple triangles that share an edge are in one undercut, whatever else shares it. A shared corner or a black triangle between them doesn't join them.
+- The count of undercuts has commas, as the other counts do.
 - Of directions with equal overhang, the one whose worst lean is greatest wins, and then the one tried first.
 - If rounding to six decimals would take the direction past the permitted tilt, the vector in the report and the model's header is moved 0.00005° toward the axis first. Under a permitted tilt of 0.00005°, it may be that far from the axis. The colors use the direction before it's rounded.
-- The order of a triangle's corners says which way it faces. Stored normals are ignored, and a mesh that's inside out above the rim is refused, as is one with no surface there.
+- The order of a triangle's corners says which way it faces. Stored normals are ignored, and a mesh that's inside out above the rim is refused, as is one with no surface there. If everything went by height, either refusal says so.
 - The warning about flipped triangles counts an edge only if it has just two triangles, which are both judged and have an area.
 - A rim is refused if it has under 3 points, encloses almost nothing for its length (as shuffled points do), or is over 60° from square to the axis. So is one that, seen from above, meets itself and makes a second loop of over 1% of its area.
 - A rim's distance is measured to the triangles that have an area. Of points that are equally far, the message names the first.
