@@ -29,6 +29,11 @@ pub fn moved(triangles: [Triangle], to: fn(Point) -> Point) -> List<Triangle> {
   triangles.map(t => Triangle { a: to(t.a), b: to(t.b), c: to(t.c) })
 }
 
+// Lifts each triangle by a hair more than the last, so that no two share an edge.
+pub fn unjoined(triangles: [Triangle]) -> List<Triangle> {
+  List.filled_by(triangles.size, i => moved([triangles[i]], p => p + vec3(0, 0, F32(i) * 1e-6))[0])
+}
+
 pub fn square(half: F32, z: F32) -> List<Point> {
   [vec3(half, -half, z), vec3(half, half, z), vec3(-half, half, z), vec3(-half, -half, z)]
 }

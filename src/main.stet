@@ -144,7 +144,7 @@ fn find_in(tooth: Mesh, margin: Rim, inputs: Inputs, options: Find) {
   surveyed = Survey(
     tooth, found.below, margin, cone, options.max_taper,
   ) catch survey.Problem(problem) {
-    fail bad_file(inputs.mesh, problem.message)
+    fail bad_file(inputs.mesh, output.refusal(problem, found))
   }
 
   out = options.out.path()

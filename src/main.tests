@@ -41,6 +41,13 @@ fn refusal(message: Str, exit_code: u8 = 2) -> CommandResult {
   CommandResult { exit_code, stderr: "crownseat: {message}\n" }
 }
 
+fn refusal_by_height(message: Str) -> CommandResult {
+  refusal(
+    "{message}. But the rim doesn't part the surface, so everything went by height, which may be "
+      + "the cause. Check for a fused neighbor, or triangles that aren't joined."
+  )
+}
+
 // By hand: the wall at +X overhangs by atan(1/10) and has an area of sqrt(101), which makes 57.391.
 // The wall at -X leans by atan(3/10), which is 16.7 degrees, and has an area of sqrt(109).
 test "the report, when no tilt is permitted" with scenarios {
@@ -141,7 +148,7 @@ test "bad input is refused, and nothing is written" with scenarios {
     for triangles in [lathe.skin([lathe.square(0.5, -3), lathe.square(1, 0)]), []] {
       write_file("root.stl", stl.write(triangles))
       expect run_command("find root.stl rim -o out")
-        == refusal("root.stl: the mesh has no surface above the rim")
+        == refusal_by_height("root.stl: the mesh has no surface above the rim")
     }
 
     expect run_command("find cut.stl rim -o out")
@@ -336,6 +343,15 @@ test "where a neighbor is fused to the tooth, everything goes by height, with a 
   })
 }
 
+test "an inside-out mesh's refusal mentions height just if everything went by it" with scenarios {
+  joined = lathe.flipped(lathe.square_tooth([(4, 0), (3, 5)]))
+  message = "in.stl: the triangles above the rim face into the tooth, so flip the mesh's normals"
+  with_tool(() => {
+    expect find_upright(joined, lathe.square(4, 0)) == refusal(message)
+    expect find_upright(lathe.unjoined(joined), lathe.square(4, 0)) == refusal_by_height(message)
+  })
+}
+
 // Returns whether each triangle of the model is gray.
 fn grays_in_model(size: Size) -> List<Bool> {
   model = read_file_bytes("out.ply") else panic("there's no model")
@@ -372,7 +388,7 @@ test "whatever its shape, a tooth that isn't parted goes by height, with a warni
       axis: margin.up,
       max_tilt: 0.0,
     }) catch survey.Problem(_) {
-      expect run == refusal("in.stl: {survey.Problem.inside_out.message}")
+      expect run == refusal_by_height("in.stl: {survey.Problem.inside_out.message}")
       return
     }
 
@@ -430,7 +446,8 @@ test "whichever triangles are flipped, the warning counts the judged edges that 
 
   with_tool(() => {
     run = find_upright(tooth.triangles, tooth.rim)
-    if run == refusal("in.stl: {survey.Problem.inside_out.message}") { return }
+    inside_out = "in.stl: {survey.Problem.inside_out.message}"
+    if run == if is_fused { refusal_by_height(inside_out) } else { refusal(inside_out) } { return }
     count = count_flipped(tooth.triangles, grays_in_model(tooth.triangles.size))
     expect run.exit_code == 0 and run.stderr.contains("flipped") == (count > 0)
     if count > 0 {

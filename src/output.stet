@@ -9,7 +9,7 @@ import ./mesh { Triangle, Vector }
 import ./mesh_file { Mesh }
 import ./search { Cone, Search, Tilt }
 import ./sides { Sides }
-import ./survey { Survey, Verdicts }
+import ./survey { Problem, Survey, Verdicts }
 
 const vertex_size = 15
 const triangle_size = 3 * vertex_size
@@ -108,12 +108,19 @@ fn figures(survey: Survey, totals: Totals) -> Text {
   text
 }
 
+const went_by_height = "the rim doesn't part the surface, so everything went by height"
+const height_advice = "Check for a fused neighbor, or triangles that aren't joined."
+
+pub fn refusal(problem: Problem, sides: Sides) -> Text {
+  if sides.is_parted { return problem.message }
+  "{problem.message}. But {went_by_height}, which may be the cause. {height_advice}"
+}
+
 pub fn warnings(survey: Survey, sides: Sides) -> List<Text> {
   var texts = List<Text>()
   if not sides.is_parted {
     texts.push(
-      "the rim doesn't part the surface, so everything went by height, and an overhang that's lower "
-        + "than the rim is gray. Check for a fused neighbor, or triangles that aren't joined."
+      "{went_by_height}, and an overhang that's lower than the rim is gray. {height_advice}"
     )
   }
 
