@@ -95,3 +95,17 @@ pub fn any_tooth(seed: Int, is_fused: Bool) -> Tooth {
 fn scalloped(p: Point, depth: F32) -> Point {
   vec3(p.x, p.y, p.z + depth * (p.x * p.x - p.y * p.y))
 }
+
+// Each coordinate is from -1 to 1.
+pub fn any_offset(edit rng: random.Rng) -> mesh.Vector {
+  vec3(rng.float() - 0.5, rng.float() - 0.5, rng.float() - 0.5) * 2.0
+}
+
+// Returns loose triangles around the origin, which face any way and may pass through each other.
+pub fn scraps(edit rng: random.Rng, count: Size, size: F64) -> List<Triangle> {
+  List.filled_by(count, _ => {
+    center = any_offset(edit rng)
+    corners = List.filled_by(3, _ => (center + any_offset(edit rng) * size).to_f32())
+    Triangle { a: corners[0], b: corners[1], c: corners[2] }
+  })
+}

@@ -39,3 +39,20 @@ pub fn facing(normal: Vector, center: Vector = vec3(0.0, 0.0, 0.0)) -> Triangle 
   v = normal.cross(u)
   Triangle { a: (center + u).to_f32(), b: (center + v).to_f32(), c: (center - u - v).to_f32() }
 }
+
+// Returns how far the line from the point goes before it has met its last triangle, or else 0.
+pub fn cover(triangles: [Triangle], point: Vector, direction: Vector) -> F64 {
+  var last = 0.0
+  for triangle in triangles {
+    c = triangle.c.to_f64()
+    (to_a, to_b, to_point) = (triangle.a.to_f64() - c, triangle.b.to_f64() - c, point - c)
+    whole = to_a.cross(to_b).dot(direction)
+    of_a = to_point.cross(to_b).dot(direction) / whole
+    of_b = to_a.cross(to_point).dot(direction) / whole
+    if of_a >= 0.0 and of_b >= 0.0 and of_a + of_b <= 1.0 {
+      last = max(last, -to_a.cross(to_b).dot(to_point) / whole)
+    }
+  }
+
+  last
+}
