@@ -11,20 +11,24 @@ pub inline fn Ramp.level(base: F64) -> Ramp { Ramp { slope: Place.zero(), base }
 
 pub inline fn Ramp.at(self, place: Place) -> F64 { @slope.dot(place) + @base }
 
+pub inline fn Ramp.negated(self) -> Ramp { Ramp { slope: @slope * -1.0, base: -@base } }
+
 // Returns the same ramp, for places that are measured from `origin`.
 pub inline fn Ramp.from(self, origin: Place) -> Ramp { Ramp { slope: @slope, base: @at(origin) } }
 
 // The corners run counterclockwise. A cell that has been cut away has none.
 pub type Cell { pub readonly corners: List<Place> }
 
-// Returns a square around the origin.
-pub fn Cell.square(half: F64) -> Cell {
-  Cell { corners: [vec2(half, -half), vec2(half, half), vec2(-half, half), vec2(-half, -half)] }
+pub fn Cell.between(low: Place, high: Place) -> Cell {
+  Cell { corners: [vec2(high.x, low.y), high, vec2(low.x, high.y), low] }
 }
 
-inline fn Cell.each_side(self, visit: fn(Place, Place)) {
-  var from = @corners.last() else return
-  for to in @corners {
+// Returns a square around the origin.
+pub fn Cell.square(half: F64) -> Cell { Cell.between(vec2(-half, -half), vec2(half, half)) }
+
+inline fn each_side(corners: [Place], visit: fn(Place, Place)) {
+  var from = corners.last() else return
+  for to in corners {
     visit(from, to)
     from = to
   }
@@ -34,7 +38,7 @@ inline fn Cell.each_side(self, visit: fn(Place, Place)) {
 pub fn Cell.part_over(self, line: Ramp) -> Cell {
   var corners = List<Place>()
   corners.reserve(@corners.size + 1)
-  @each_side((from, to) => {
+  each_side(@corners, (from, to) => {
     (start, end) = (line.at(from), line.at(to))
     if start * end < 0.0 {
       // Starting from the nearer end keeps a very distant one from rounding the answer away.
@@ -53,14 +57,12 @@ pub fn Cell.part_over(self, line: Ramp) -> Cell {
   Cell { corners }
 }
 
-pub fn Cell.part_under(self, line: Ramp) -> Cell {
-  @part_over(Ramp { slope: line.slope * -1.0, base: -line.base })
-}
+pub fn Cell.part_under(self, line: Ramp) -> Cell { @part_over(line.negated()) }
 
 // Is about a long strip's width, and at least a third of any other shape's.
 pub fn Cell.breadth(self) -> F64 {
   var twice_area = 0.0, perimeter = 0.0
-  @each_side((from, to) => {
+  each_side(@corners, (from, to) => {
     twice_area += (from - @corners[0]).cross(to - from)
     perimeter += (to - from).length()
   })
@@ -78,13 +80,14 @@ inline fn share(part: F64, whole: F64) -> F64 {
   if part <= 0.0 { 0.0 } else if part >= whole { 1.0 } else { part / whole }
 }
 
-// Returns the square of the distance from the origin, at height 0, to the space that's over this
-// cell and above the floor.
-pub fn Cell.squared_distance(self, floor: Ramp) -> F64 {
-  // This is the nearest place of the whole plane. If it's outside, the cell's is on a side.
+// Returns the square of the distance from the origin, at height 0, to the space that's over a
+// convex shape and above the floor.
+pub fn squared_distance(corners: [Place], floor: Ramp) -> F64 {
+  // This is the nearest place of the whole plane. If it's outside, the shape's is on a side.
   foot = floor.slope * (-max(floor.base, 0.0) / (1.0 + floor.slope.length_squared()))
   var least = F64.infinity(), has_foot = false
-  @each_side((from, to) => {
+  each_side(corners, (a, b) => {
+    (from, to) = if a.length_squared() < b.length_squared() { (a, b) } else { (b, a) }
     span = to - from
 
     // Counting crossings isn't misled by a side so short that rounding has turned it around.
@@ -113,13 +116,13 @@ test "a line parts a cell, or leaves all of it on one side" {
   expect square.part_over(Ramp.level(1.0)) == square and square.breadth() == 2.0
 
   nothing = square.part_under(Ramp.level(1.0))
-  expect nothing.breadth() == 0.0 and nothing.squared_distance(line) == F64.infinity()
+  expect nothing.breadth() == 0.0 and squared_distance(nothing.corners, line) == F64.infinity()
 }
 
 test "the distance to a column is that of the nearest of many points in it" (numbers: [i8; 5]) {
   [x, y, rise_x, rise_y, base] = numbers.map(n => F64(n) / 64.0) else panic("there are five")
   floor = Ramp { slope: vec2(rise_x, rise_y), base }
-  cell = Cell { corners: Cell.square(1.0).corners.map(corner => corner + vec2(x, y)) }
+  corners = Cell.square(1.0).corners.map(corner => corner + vec2(x, y))
   var least = F64.infinity()
   for i in -50..=50 {
     for j in -50..=50 {
@@ -128,5 +131,5 @@ test "the distance to a column is that of the nearest of many points in it" (num
     }
   }
 
-  expect least - 0.045 <= cell.squared_distance(floor).sqrt() <= least + 1e-12
+  expect least - 0.045 <= squared_distance(corners, floor).sqrt() <= least + 1e-12
 }

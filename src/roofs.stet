@@ -4,9 +4,10 @@
 // sampled. Taking the triangles in a shuffled order keeps the tree of cuts shallow.
 import parallel
 import random
-import vectors { vec2 }
+import vectors { Vec2, Vec3, vec2, vec3 }
 import ./casters { Caster, hair }
 import ./cells { Cell, Place, Ramp }
+import ./mesh { Vector }
 
 // A cell that's narrower than this, in millimeters, may be a crack that rounding in the mesh's file
 // has left between two triangles.
@@ -22,18 +23,38 @@ const least_to_share = 4096  // Fewer casters than this aren't worth another cor
 // The height where no triangle is.
 const ground = Ramp.level(-F64.infinity())
 
-// A cell has the height of its highest triangle.
-pub type Roofs = cell(Ramp) | sliver(Ramp) | fork(Box<Fork>)
+// A box with no top. F32s keep the tree small.
+pub data Column { low: Vec3<F32>, high: Vec2<F32> }
 
-// `lowest` is the least height in any of its cells but the slivers.
-pub data Fork { line: Ramp, under: Roofs, over: Roofs, lowest: F64 }
+const no_column = Column {
+  low: vec3(F32.infinity(), F32.infinity(), F32.infinity()),
+  high: vec2(-F32.infinity(), -F32.infinity()),
+}
 
-data Branch { roofs: Roofs, lowest: F64 }
+// It's a little larger than it has to be, since rounding mustn't leave the point outside.
+inline fn Column.over(point: Vector) -> Column {
+  spare = point.abs() * 2e-7
+  Column { low: (point - spare).to_f32(), high: (point + spare).xy().to_f32() }
+}
 
-fn Branch.join(line: Ramp, take under: Branch, take over: Branch) -> Branch {
-  lowest = min(under.lowest, over.lowest)
-  fork = Fork { line, under: take under.roofs, over: take over.roofs, lowest }
-  Branch { roofs: :fork(Box.of(fork)), lowest }
+inline fn Column.union(self, other: Column) -> Column {
+  Column { low: @low.min(other.low), high: @high.max(other.high) }
+}
+
+// `open` holds all the space that's above these roofs, but for any in cracks.
+pub data Roofs { open: Column, part: Part }
+
+// A cell has the number of its highest caster, if it has any.
+pub type Part = cell(u32?) | fork(Box<Fork>)
+
+pub data Fork { line: Ramp, under: Roofs, over: Roofs }
+
+fn Roofs.join(line: Ramp, take under: Roofs, take over: Roofs) -> Roofs {
+  Roofs { open: under.open.union(over.open), part: :fork(Box.of(Fork { line, under, over })) }
+}
+
+pub inline fn height_of(highest: u32?, all: [Caster]) -> Ramp {
+  if highest is some(i) { all[i].height } else { ground }
 }
 
 // Which sides of a line a shape reaches into. One that lies along it counts as under.
@@ -58,7 +79,7 @@ fn line_above(height: Ramp, roof: Ramp) -> Ramp {
 }
 
 // A cell that's still being cut, with its highest triangle so far, and those that may be higher.
-type Plot { cell: Cell, roof: Ramp, pending: List<u32> }
+type Plot { cell: Cell, highest: u32? = none, roof: Ramp = ground, pending: List<u32> }
 
 fn Plot.may_be_under(self, caster: Caster) -> Bool {
   if caster.corners.all(corner => caster.height.at(corner) <= @roof.at(corner)) { return false }
@@ -71,7 +92,8 @@ fn Plot.may_be_under(self, caster: Caster) -> Bool {
 
 // Keeps the part that's over the line, and returns the rest.
 fn Plot.cut(edit self, line: Ramp, all: [Caster]) -> Plot {
-  var rest = Plot { cell: @cell.part_under(line), roof: @roof, pending: [] }, kept: Size = 0
+  var rest = Plot { cell: @cell.part_under(line), highest: @highest, roof: @roof, pending: [] }
+  var kept: Size = 0
   @cell = @cell.part_over(line)
   for at in 0..@pending.size {
     i = @pending[at]
@@ -107,7 +129,8 @@ fn Plot.halving_line(self, all: [Caster]) -> Ramp? {
 }
 
 // Cuts away whatever the caster isn't the highest over, and adds it to `parts` with its line.
-fn Plot.raise(edit self, caster: Caster, all: [Caster], edit parts: List<(Ramp, Branch)>) {
+fn Plot.raise(edit self, i: u32, all: [Caster], edit parts: List<(Ramp, Roofs)>) {
+  caster = all[i]
   for line in [caster.side(0), caster.side(1), caster.side(2), line_above(caster.height, @roof)] {
     match reach_of(@cell.corners, line) {
       :under => return
@@ -116,45 +139,47 @@ fn Plot.raise(edit self, caster: Caster, all: [Caster], edit parts: List<(Ramp, 
     }
   }
 
-  @roof = caster.height
+  (@highest, @roof) = (i, caster.height)
 }
 
-fn Plot.finished(self) -> Branch {
-  if @cell.breadth() < least_breadth {
-    return Branch { roofs: :sliver(@roof), lowest: F64.infinity() }
+fn Plot.finished(self) -> Roofs {
+  var open = no_column
+  if @cell.breadth() >= least_breadth {
+    for corner in @cell.corners {
+      open = open.union(Column.over(Vec3.of(corner, @roof.at(corner))))
+    }
   }
 
-  var lowest = F64.infinity()
-  for corner in @cell.corners { lowest = min(lowest, @roof.at(corner)) }
-  Branch { roofs: :cell(@roof), lowest }
+  Roofs { open, part: :cell(@highest) }
 }
 
-fn rejoin(take parts: List<(Ramp, Branch)>, take rest: Branch) -> Branch {
-  while parts.pop() is some((line, under)) { rest = Branch.join(line, under, rest) }
+fn rejoin(take parts: List<(Ramp, Roofs)>, take rest: Roofs) -> Roofs {
+  while parts.pop() is some((line, under)) { rest = Roofs.join(line, under, rest) }
   rest
 }
 
-fn divide(take plot: Plot, all: [Caster]) -> Branch {
+fn divide(take plot: Plot, all: [Caster]) -> Roofs {
   if plot.halving_line(all) is some(line) {
     rest = plot.cut(line, all)
     if plot.pending.size < least_to_share {
-      return Branch.join(line, divide(rest, all), divide(plot, all))
+      return Roofs.join(line, divide(rest, all), divide(plot, all))
     }
 
-    (under, over) = parallel.both_complete(() => divide(rest, all), () => divide(plot, all))
-    return Branch.join(line, under, over)
+    (under, over) =
+      parallel.both_complete(() => divide(copy rest, all), () => divide(copy plot, all))
+    return Roofs.join(line, under, over)
   }
 
-  var parts = List<(Ramp, Branch)>()
+  var parts = List<(Ramp, Roofs)>()
   while plot.pending.pop() is some(i) {
-    if plot.may_be_under(all[i]) { plot.raise(all[i], all, edit parts) }
+    if plot.may_be_under(all[i]) { plot.raise(i, all, edit parts) }
   }
 
   rejoin(parts, plot.finished())
 }
 
 // Returns half the width of a square around the origin that holds the casters, with room to spare.
-pub fn reach_around(all: [Caster]) -> F64 {
+fn reach_around(all: [Caster]) -> F64 {
   var farthest = 1.0
   for caster in all {
     for corner in caster.corners { farthest = max(farthest, corner.max_abs_component()) }
@@ -168,30 +193,24 @@ pub fn Roofs.new(all: [Caster]) -> Roofs {
   rng.shuffle(edit pending)
 
   reach = reach_around(all)
-  var plot = Plot { cell: Cell.square(reach), roof: ground, pending }
-  var parts = List<(Ramp, Branch)>()
+  var plot = Plot { cell: Cell.square(min(reach, near_reach)), pending }
+  var parts = List<(Ramp, Roofs)>()
   if reach > near_reach {
     for slope in [vec2(1.0, 0.0), vec2(-1.0, 0.0), vec2(0.0, 1.0), vec2(0.0, -1.0)] {
       line = Ramp { slope, base: near_reach }
       beyond = plot.pending.filter(i => reach_of(all[i].corners, line) != :over)
-      parts.push((line, divide(Plot { cell: plot.cell, roof: ground, pending: beyond }, all)))
+      parts.push((line, divide(Plot { cell: Cell.square(reach), pending: beyond }, all)))
     }
-
-    plot.cell = Cell.square(near_reach)
   }
 
-  whole = rejoin(parts, divide(plot, all))
-  take whole.roofs
+  rejoin(parts, divide(plot, all))
 }
 
-// Returns the height of the highest triangle that's over the place.
-pub fn Roofs.at(self, place: Place) -> Ramp {
-  match self {
-    :cell(height) | :sliver(height) => height
-    :fork(fork) => if fork.line.at(place) > 0.0 {
-      fork.over.at(place)
-    } else {
-      fork.under.at(place)
-    }
+// Returns the number of the highest caster that's over the place.
+pub fn Roofs.at(self, place: Place) -> u32? {
+  match @part {
+    :cell(highest) => highest
+    :fork(fork) if fork.line.at(place) > 0.0 => fork.over.at(place)
+    :fork(fork) => fork.under.at(place)
   }
 }

@@ -17,11 +17,12 @@ test "the roof is the highest of any triangles, even if they cross or one is wil
 
   up = if far > 2.0 { vec3(0.0, 0.0, 1.0) } else { plain.toward(F64(seed), F64(count)) }
   view = View(up)
-  roofs = Roofs(triangles.filter_map(triangle => Caster.of(triangle, view)))
+  all = triangles.filter_map(triangle => Caster.of(triangle, view))
+  roofs = Roofs(all)
   for _ in 0..50 {
     start = made_up.any_offset(edit rng) - up * 20.0
     seen = view.of(start)
-    found = roofs.at(seen.xy()).at(seen.xy()) - seen.z
+    found = height_of(roofs.at(seen.xy()), all).at(seen.xy()) - seen.z
     expect max(found, 0.0).is_near(plain.cover(triangles, start, up), 1e-7)
   }
 }
