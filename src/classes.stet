@@ -8,13 +8,15 @@ const parallel_tolerance = 0.01
 
 pub type MaxTaper = F64 where 0.0 <= it <= steepest_top, "has to be from 0 to 45 degrees"
 
-pub table Class | label: Str        | color: Str | rgb: [u8; 3] {
-  overhang      | "Overhang"        | "red"      | [215, 40, 40]
-  good_wall     | "Good wall"       | "blue"     | [110, 175, 220]
-  tapered_wall  | "Too much taper"  | "yellow"   | [250, 195, 40]
-  top           | "Top or shoulder" | "ivory"    | [240, 235, 220]
-  no_area       | "No area"         | "black"    | [0, 0, 0]
-  below_rim     | "Below the rim"   | "gray"     | [130, 130, 130]
+pub table Class   | label: Str        | color: Str | rgb: [u8; 3] {
+  overhang        | "Overhang"        | "red"      | [215, 40, 40]
+  slight_overhang | "Slight overhang" | "pink"     | [245, 170, 190]
+  in_shadow       | "In shadow"       | "purple"   | [140, 70, 180]
+  good_wall       | "Good wall"       | "blue"     | [110, 175, 220]
+  tapered_wall    | "Too much taper"  | "yellow"   | [250, 195, 40]
+  top             | "Top or shoulder" | "ivory"    | [240, 235, 220]
+  no_area         | "No area"         | "black"    | [0, 0, 0]
+  below_rim       | "Below the rim"   | "gray"     | [130, 130, 130]
 }
 
 pub fn class_of_lean(lean: F64, max_taper: MaxTaper) -> Class {
@@ -35,8 +37,20 @@ pub fn class_of_lean(lean: F64, max_taper: MaxTaper) -> Class {
   if lean >= -parallel_tolerance { :good_wall } else { :overhang }
 }
 
+// Whether it's only given where depths are measured.
+pub inline fn Class.needs_depth(self) -> Bool { self is :slight_overhang | :in_shadow }
+
+// What becomes of a class, once it's known whether the triangle is deeper than the allowance.
+pub table with_depth(class: Class, is_deep: Bool) -> Class {
+  :no_area or :below_rim | _     => class
+  :overhang              | true  => :overhang
+  :overhang              | false => :slight_overhang
+  _                      | true  => :in_shadow
+  _                      | false => class
+}
+
 // A class's position in `Class.all`. Choosing among numbers vectorizes, and among cases doesn't.
-pub type Position = u32 where it < 6
+pub type Position = u32 where it < 8
 
 pub inline fn position_of(
   is_below_rim: Bool,

@@ -5,6 +5,7 @@ import io
 import system
 import ./axis { Axis }
 import ./classes { MaxTaper }
+import ./depths { Allowance, Depths }
 import ./locator { OffTheMesh }
 import ./mesh { Triangle }
 import ./mesh_file { Mesh, NeedsPlainReader }
@@ -21,6 +22,7 @@ import ./sides { Sides }
 import ./sieve { Sieve }
 import ./stl
 import ./survey { Survey }
+import ./welded { Welded }
 
 // Finds a direction from which a crown can slide onto a prepared tooth, and colors the overhangs.
 type Command =
@@ -34,13 +36,15 @@ data Find {
   axis: Axis?,                 // the tooth's axis, from its root to its top (0,0,1 by default)
   max_tilt: MaxTilt = 15.0,    // how far the direction may be from the axis
   max_taper: MaxTaper = 10.0,  // how far a wall may lean inward before it's marked
+  allowance: Allowance?,       // measure undercuts, and forgive this depth (0.01 to 1)
 }
 
 Find is cli.Cli {
   out as "-o --out FILE",
   axis as "--axis X,Y,Z",
   max_tilt as "--max-tilt DEGREES",
-  max_taper as "--max-taper DEGREES"
+  max_taper as "--max-taper DEGREES",
+  allowance as "--allowance MM"
 }
 
 fn Find.tooth_axis(self) -> Axis { @axis else axis.z_axis }
@@ -141,7 +145,7 @@ fn find_in(tooth: Mesh, margin: Rim, inputs: Inputs, options: Find) {
   }
 
   cone = Cone { axis: options.tooth_axis().unit, max_tilt: options.max_tilt }
-  surveyed = Survey(
+  var surveyed = Survey(
     tooth, found.below, margin, cone, options.max_taper,
   ) catch survey.Problem(problem) {
     fail bad_file(inputs.mesh, output.refusal(problem, found))
@@ -150,6 +154,11 @@ fn find_in(tooth: Mesh, margin: Rim, inputs: Inputs, options: Find) {
   out = options.out.path()
   if io.is_same_file(out, inputs.mesh.path()) or io.is_same_file(out, inputs.rim.path()) {
     fail BadInput { message: "--out is one of the inputs" }
+  }
+
+  if options.allowance is some(allowance) {
+    joined = Welded.of(tooth)
+    surveyed.add_depths(Depths(joined, found.below, surveyed.search.direction(), allowance))
   }
 
   model = output.Model(surveyed)

@@ -6,6 +6,7 @@ import server/scenarios {
 import vectors { vec3 }
 import ./lathe
 import ./made_up
+import ./plain
 import ./whole
 
 // A pyramid on a square rim. Its walls lean by 5.7 degrees, but it's sheared so that one overhangs.
@@ -453,5 +454,80 @@ test "whichever triangles are flipped, the warning counts the judged edges that 
     if count > 0 {
       expect run.stderr.contains(flipped_warning(count.with_noun("edge", "edges")))
     }
+  })
+}
+
+test "an allowance is from 0.01 to 1, and anything else is refused with that range" with scenarios {
+  with_tool(() => {
+    for bad in ["0", "0.0099", "1.001", "-0.5", "nan", "inf", "deep", "0,1"] {
+      run = run_command("find in.stl rim -o out.ply --allowance {bad}")
+      expect run.exit_code == 2 and run.stdout == "" and run.stderr.contains("from 0.01 to 1 mm")
+    }
+
+    expect read_file_bytes("out.ply") is none
+    for good in ["0.01", "1"] {
+      expect run_command("find in.stl rim -o out.ply --allowance {good}").exit_code == 0
+    }
+  })
+}
+
+data Face { class: classes.Class, depth: F32 }
+
+// Reads a model that was made with an allowance.
+fn faces_in_model() -> List<Face> {
+  model = read_file_bytes("out.ply") else panic("there's no model")
+  body = model.cut_bytes("end_header\n").1 else panic("there's no header")
+  size = body.size / (45 + 17)
+  List.filled_by(size, i => Face {
+    class: classes.Class.all.first_where(class => body[45 * i + 12..][..3] == class.rgb)
+      else panic("it's no class's color"),
+    depth: F32.from_bits(body.load_le32(45 * size + 17 * i + 13)),
+  })
+}
+
+test "an allowance leaves the first five lines, and colors just what's deeper red or purple" (
+  seed: u16,
+  is_fused: Bool,
+) with scenarios {
+  tooth = made_up.any_tooth(seed, is_fused)
+  allowance = F64(seed % 30 + 1) / 100.0
+  with_tool(() => {
+    write_tooth(tooth.triangles, tooth.rim)
+    without = run_command("find in.stl rim -o out.ply")
+    run = run_command("find in.stl rim -o out.ply --allowance {allowance}")
+    expect (run.exit_code, run.stderr) == (without.exit_code, without.stderr)
+    expect run.stdout.lines().first_items(5) == without.stdout.lines().first_items(5)
+    if without.exit_code != 0 { return }
+
+    direction =
+      Axis.read(run.stdout.lines()[0].trim_prefix("Direction")) else panic("it's a vector")
+    for i, face in faces_in_model() {
+      expect (face.class is :overhang | :in_shadow) == (F64(face.depth) > allowance)
+      if face.class is :no_area | :below_rim {
+        expect face.depth == 0.0
+      } else {
+        lean = plain.lean(tooth.triangles[i], direction.unit)
+        expect if face.class is :overhang | :slight_overhang {
+          lean < -0.009
+        } else {
+          lean > -0.011
+        }
+      }
+    }
+  })
+}
+
+test "nothing gray changes a depth, though it leans over the tooth" with scenarios {
+  crown = lathe.guttered_crown()
+  neighbor =
+    lathe.quad([vec3(5.5, 5.5, 1), vec3(5.5, -5.5, 1), vec3(2.5, -5.5, 7), vec3(2.5, 5.5, 7)])
+  with_tool(() => {
+    seen = [lathe.square_root(), lathe.square_gum() + neighbor].map(gray => {
+      write_tooth(gray + crown, lathe.square(4, 0))
+      expect run_command("find in.stl rim -o out.ply --allowance 0.1").exit_code == 0
+      copy faces_in_model()[gray.size..]
+    })
+
+    expect seen[0] == seen[1] and seen[0].any(face => face.depth > 0.1)
   })
 }

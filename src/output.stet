@@ -13,7 +13,8 @@ import ./survey { Problem, Survey, Verdicts }
 
 const vertex_size = 15
 const triangle_size = 3 * vertex_size
-const face_size = 13
+const corners_size = 13
+const depth_size = 4
 
 // Rounding a unit vector to six decimals turns it by less than this, in degrees.
 const most_rounding = 0.00005
@@ -100,6 +101,7 @@ fn figures(survey: Survey, totals: Totals) -> Text {
     """
 
   for i, class in Class.all {
+    if class.needs_depth() and survey.depths is none { continue }
     count = totals.counts[i].with_commas().pad_start(11)
     text.add("{class.label.pad_end(16)} {class.color.pad_end(6)} {count} ")
     text.add("{fixed(totals.areas[i], 2).pad_start(11)}\n")
@@ -142,11 +144,13 @@ pub fn warnings(survey: Survey, sides: Sides) -> List<Text> {
   texts
 }
 
-fn model_header(size: Size, search: Search) -> Text {
+fn model_header(survey: Survey) -> Text {
+  size = survey.mesh_size
+  quality = if survey.depths is none { "" } else { "\nproperty float quality" }
   """
     ply
     format binary_little_endian 1.0
-    comment crownseat direction {direction_text(search)}
+    comment crownseat direction {direction_text(survey.search)}
     element vertex {3 * size}
     property float x
     property float y
@@ -155,7 +159,7 @@ fn model_header(size: Size, search: Search) -> Text {
     property uchar green
     property uchar blue
     element face {size}
-    property list uchar uint vertex_indices
+    property list uchar uint vertex_indices{quality}
     end_header
 
     """
@@ -165,12 +169,14 @@ fn model_header(size: Size, search: Search) -> Text {
 // vertices, so each triangle has three of its own, and the colors stay crisp.
 pub type Model { survey: read Survey, header: Text }
 
-pub fn Model.new(survey: Survey) -> Model {
-  Model { survey, header: model_header(survey.mesh_size, survey.search) }
+pub fn Model.new(survey: Survey) -> Model { Model { survey, header: model_header(survey) } }
+
+inline fn face_size_of(survey: Survey) -> Size {
+  if survey.depths is none { corners_size } else { corners_size + depth_size }
 }
 
 pub fn Model.size(self) -> Size {
-  @header.size + @survey.mesh_size * (triangle_size + face_size)
+  @header.size + @survey.mesh_size * (triangle_size + face_size_of(@survey))
 }
 
 // Returns how many of the mesh's records begin in the first `bytes` bytes of their section.
@@ -241,11 +247,13 @@ pub fn Model.piece(self, start: Size, end: Size, tooth: Mesh) -> Piece {
   }
 
   if end > faces_at {
+    face_size = face_size_of(@survey)
     first = max(@begun_in(start - faces_at, face_size) - 1, 0)
     last = @begun_in(end - faces_at, face_size)
     put_faces(
       edit buffer[faces_at + first * face_size - origin..][..(last - first) * face_size],
       first,
+      @survey,
     )
   }
 
@@ -326,12 +334,15 @@ simd fn put_vertices(edit out: [u8], triangles: Batch, verdicts: [Verdicts]) {
   }
 }
 
-fn put_faces(edit out: [u8], first: Size) {
+fn put_faces(edit out: [u8], first: Size, survey: Survey) {
+  face_size = face_size_of(survey)
   for i in 0..out.size / face_size {
     edit face = out[i * face_size..][..face_size]
     face[0] = 3
     for corner in 0..3 {
       face.store_le32(1 + 4 * corner, u32(3 * (first + i) + corner))
     }
+
+    if survey.depths is some(depths) { face.store_le32(corners_size, depths.mm[first + i].bits()) }
   }
 }

@@ -1,5 +1,6 @@
 import sim
 import vectors { vec3 }
+import ./depths { Depths }
 import ./plain
 import ./rim { Rim }
 import ./sample { Tooth }
@@ -9,11 +10,17 @@ import ./whole
 expect fixed(-1e-9, 2) == "0.00"
 expect fixed(-0.26, 1) == "-0.3"
 
-test "the model has every triangle, in order, in the color of its class" {
+test "the model has every triangle, in order, in the color of its class and with any depth" {
   tooth = Tooth { detail: 32 }
   triangles = tooth.triangles()
   axis = vec3(0.0, 0.0, 1.0)
-  surveyed = whole.surveyed(triangles, Rim(tooth.rim(), axis), Cone { axis, max_tilt: 15.0 })
+  var surveyed = whole.surveyed(triangles, Rim(tooth.rim(), axis), Cone { axis, max_tilt: 15.0 })
+  (has_depths, face_size) = each((false, 13), (true, 17))
+  mm = List.filled_by(triangles.size, i => F32(i % 7) / 8.0)
+  if has_depths {
+    surveyed.add_depths(Depths { allowance: whole.allowance(0.25), mm })
+  }
+
   found = whole.classes(surveyed, triangles)
 
   // The pieces end inside the header, inside vertices and faces, and nowhere.
@@ -41,9 +48,11 @@ test "the model has every triangle, in order, in the color of its class" {
   (header, some(body)) = model.cut_bytes("end_header\n") else panic("there's no header")
   expect header.contains("element vertex {3 * triangles.size}\n")
   expect header.contains("element face {triangles.size}\n")
-  expect body.size == triangles.size * (3 * 15 + 13)
+  expect body.size == triangles.size * (3 * 15 + face_size)
+  expect header.ends_with("vertex_indices\nproperty float quality\n") == has_depths
   for i, triangle in triangles {
-    face = body[triangles.size * 45 + i * 13..]
+    face = body[triangles.size * 45 + i * face_size..]
+    if has_depths { expect face.load_le32(13) == mm[i].bits() }
     expect face[0] == 3
     for k, corner in [triangle.a, triangle.b, triangle.c] {
       vertex = body[Int(face.load_le32(1 + 4 * k)) * 15..]

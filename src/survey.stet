@@ -7,7 +7,8 @@ part proofs/patches
 import cores
 import masks
 import ./batch { Batch, Marks, batch_size, lanes }
-import ./classes { Class, MaxTaper, Position, class_of_lean, position_of }
+import ./classes { Class, MaxTaper, Position, class_of_lean, position_of, with_depth }
+import ./depths { Depths }
 import ./lean { Strip, Surface }
 import ./mesh { Triangle }
 import ./mesh_file { Mesh }
@@ -46,11 +47,24 @@ pub type Survey {
   pub readonly mesh_size: Size,
   pub readonly stray_area: F64,  // how much of the surface above the rim is far outside it
   pub readonly max_taper: MaxTaper,
+  pub readonly depths: Depths? = none,
   below: Marks,
+}
+
+// From here on, the classes go by depth too.
+pub fn Survey.add_depths(edit self, take measured: Depths) {
+  require measured.mm.size == @mesh_size
+
+  @depths = measured
 }
 
 // The one class of the triangle that's at `index` in the mesh.
 pub spec fn Survey.class_of(self, index: Int, triangle: Triangle) -> Class {
+  by_lean = @class_by_lean(index, triangle)
+  if @depths is some(measured) { with_depth(by_lean, measured.is_deep(index)) } else { by_lean }
+}
+
+spec fn Survey.class_by_lean(self, index: Int, triangle: Triangle) -> Class {
   if @below.is_set(index) { return :below_rim }
   if not (lean.area_of(triangle) > 0.0) { return :no_area }
   class_of_lean(F64(lean.degrees_of(triangle, @search.direction())), @max_taper)
@@ -364,6 +378,13 @@ pub simd fn Survey.judge(self, first: Size, triangles: Batch) -> List<Verdicts> 
     for k in 0..lanes {
       class[k] =
         position_of((below >> k) & 1 == 1, measures.area[k], F64(measures.lean[k]), @max_taper)
+    }
+
+    if @depths is some(measured) {
+      for k in 0..lanes {
+        class[k] =
+          u32(Int(with_depth(Class.all[class[k]], measured.is_deep(first + b * lanes + k))))
+      }
     }
 
     verdicts.push(Verdicts { class, area: measures.area })

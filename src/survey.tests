@@ -70,11 +70,12 @@ test "each triangle gets the class that its plain lean calls for" {
 
   survey = survey_of(triangles)
   found = whole.classes(survey, triangles)
-  expect classes.Class.all.all(class => found.has(class))
+  expect classes.Class.all.all(class => found.has(class) != class.needs_depth())
   expect found.count(class => class == :no_area) == 3
   for i, class in found {
     angle = plain.lean(triangles[i], survey.search.direction())
     expect match class {
+      :slight_overhang | :in_shadow => false
       :overhang => angle < -0.009
       :good_wall => -0.011 < angle < 10.001
       :tapered_wall => 9.999 < angle < 45.001

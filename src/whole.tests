@@ -1,6 +1,7 @@
 // Surveys a mesh that's one list of triangles, with patches small enough that a test has several.
 import ./batch { Batch, Marks, lanes }
 import ./classes { Class }
+import ./depths { Allowance }
 import ./heights
 import ./lean { Cap, Strip, Surface }
 import ./mesh { Triangle, Vector }
@@ -48,3 +49,5 @@ pub fn classes(survey: Survey, triangles: [Triangle]) -> List<Class> {
   all.truncate(triangles.size)
   all
 }
+
+pub fn allowance(mm: F64) -> Allowance { Allowance.read("{mm}") else panic("it's out of range") }
