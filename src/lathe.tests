@@ -34,14 +34,18 @@ pub fn unjoined(triangles: [Triangle]) -> List<Triangle> {
   List.filled_by(triangles.size, i => moved([triangles[i]], p => p + vec3(0, 0, F32(i) * 1e-6))[0])
 }
 
-pub fn square(half: F32, z: F32) -> List<Point> {
-  [vec3(half, -half, z), vec3(half, half, z), vec3(-half, half, z), vec3(-half, -half, z)]
+pub fn oblong(left: F32, right: F32, half: F32, z: F32) -> List<Point> {
+  [vec3(right, -half, z), vec3(right, half, z), vec3(left, half, z), vec3(left, -half, z)]
 }
+
+pub fn square(half: F32, z: F32) -> List<Point> { oblong(-half, half, half, z) }
+
+// Joins rings of four corners, and closes the last.
+pub fn capped(rings: [List<Point>]) -> List<Triangle> { skin(rings) + quad(rings[rings.size - 1]) }
 
 // Each level has a half width and a height. The top is closed, and the bottom is open.
 pub fn square_tooth(levels: [(F32, F32)]) -> List<Triangle> {
-  rings = levels.map(((half, z)) => square(half, z))
-  skin(rings) + quad(rings[rings.size - 1])
+  capped(levels.map(((half, z)) => square(half, z)))
 }
 
 // A closed root, up to the rim `square(4, 0)`.

@@ -6,6 +6,7 @@ import system
 import ./axis { Axis }
 import ./classes { MaxTaper }
 import ./depths { Allowance, Depths }
+import ./edges { Edges }
 import ./locator { OffTheMesh }
 import ./mesh { Triangle }
 import ./mesh_file { Mesh, NeedsPlainReader }
@@ -22,6 +23,7 @@ import ./sides { Sides }
 import ./sieve { Sieve }
 import ./stl
 import ./survey { Survey }
+import ./undercuts { Seating }
 import ./welded { Welded }
 
 // Finds a direction from which a crown can slide onto a prepared tooth, and colors the overhangs.
@@ -156,14 +158,18 @@ fn find_in(tooth: Mesh, margin: Rim, inputs: Inputs, options: Find) {
     fail BadInput { message: "--out is one of the inputs" }
   }
 
+  // The mesh is joined again here, so that a run with no allowance needn't keep it.
+  var ending = ""
   if options.allowance is some(allowance) {
     joined = Welded.of(tooth)
-    surveyed.add_depths(Depths(joined, found.below, surveyed.search.direction(), allowance))
+    measured = Depths(joined, found.below, surveyed.search.direction(), allowance)
+    ending = output.seating_text(Seating(Edges(joined), measured, found, margin))
+    surveyed.add_depths(measured)
   }
 
   model = output.Model(surveyed)
   totals = saving.save(out, model.size(), (start, end) => model.piece(start, end, tooth))
-  io.write_stdout(output.report(surveyed, totals))
+  io.write_stdout(output.report(surveyed, totals) + ending)
   if options.axis is none {
     io.print_error(
       "crownseat: took the tooth to point along +Z. For one that points down, give --axis 0,0,-1"

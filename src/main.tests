@@ -531,3 +531,200 @@ test "nothing gray changes a depth, though it leans over the tooth" with scenari
     expect seen[0] == seen[1] and seen[0].any(face => face.depth > 0.1)
   })
 }
+
+// Each level is a square with a half width, whose side at +X is moved to the second number.
+fn lopsided_tooth(levels: [(F32, F32, F32)]) -> List<Triangle> {
+  rings =
+    [lathe.square(4, 0)] + levels.map(((half, right, z)) => lathe.oblong(-half, right, half, z))
+  lathe.square_root() + lathe.capped(rings)
+}
+
+fn ledged_tooth() -> List<Triangle> {
+  lopsided_tooth([(3, 3, 0.5), (2.7, 2.55, 3.5), (2.6, 2.85, 4.5), (2.5, 2.5, 6.5)])
+}
+
+// Returns the report from the table's first row on.
+fn seating_of(triangles: [Triangle], allowance: F64, options: Str = "--max-tilt 0") -> Text {
+  write_tooth(triangles, lathe.square(4, 0))
+  run = run_command("find in.stl rim -o out.ply {options} --allowance {allowance}")
+  expect run.exit_code == 0
+  run.stdout.cut_text("Triangles         mm²\n").1 else panic("a report has a table")
+}
+
+test "a ledge's undercut takes in the wall that's in its shadow" with scenarios {
+  with_tool(() => {
+    expect seating_of(ledged_tooth(), 0.12) == """
+      Overhang         red              1        2.82
+      Slight overhang  pink             1        2.71
+      In shadow        purple           1        8.19
+      Good wall        blue            21      117.78
+      Too much taper   yellow           0        0.00
+      Top or shoulder  ivory           10       56.30
+      No area          black            0        0.00
+      Below the rim    gray            10      124.54
+
+      Deepest     0.20 mm
+      Undercuts   1
+        0.20 mm deep, 11.01 mm², 2.82 mm from the rim, at 2.65,0.87,3.83
+      Verdict     block out
+
+      """
+  })
+}
+
+test "a ledge whose triangles are flipped is still an undercut" with scenarios {
+  tooth = ledged_tooth()
+  with_tool(() => {
+    expect seating_of(tooth[..26] + lathe.flipped(tooth[26..28]) + tooth[28..], 0.12) == """
+      Overhang         red              0        0.00
+      Slight overhang  pink             0        0.00
+      In shadow        purple           2       11.01
+      Good wall        blue            21      117.78
+      Too much taper   yellow           1        2.71
+      Top or shoulder  ivory           10       56.30
+      No area          black            0        0.00
+      Below the rim    gray            10      124.54
+
+      Deepest     0.20 mm
+      Undercuts   1
+        0.20 mm deep, 11.01 mm², 2.82 mm from the rim, at 2.65,0.87,3.83
+      Verdict     block out
+
+      """
+  })
+}
+
+test "an undercut at the rim decides the verdict, in a tooth that points down" with scenarios {
+  tooth = lathe.square_root() + lathe.capped([
+    lathe.square(4, 0),
+    lathe.oblong(-3.79, 3, 3, 0.05),
+    lathe.oblong(-3.94, 2.95, 2.95, 0.8),
+    lathe.oblong(-2.7, 2.35, 2.7, 3.5),
+    lathe.oblong(-2.6, 2.8, 2.6, 4.5),
+    lathe.square(2.5, 6),
+  ])
+  down = lathe.moved(tooth, point => turned(point, 2))
+  with_tool(() => {
+    expect seating_of(down, 0.03, "--axis 0,0,-1 --max-tilt 0") == """
+      Overhang         red              4       10.36
+      Slight overhang  pink             0        0.00
+      In shadow        purple           3       16.27
+      Good wall        blue            22       86.26
+      Too much taper   yellow           4       24.59
+      Top or shoulder  ivory            9       47.68
+      No area          black            0        0.00
+      Below the rim    gray            10      124.54
+
+      Deepest     0.30 mm
+      Undercuts   2
+        0.30 mm deep, 21.44 mm², 2.11 mm from the rim, at 2.50,-0.87,-3.83
+        0.10 mm deep, 5.20 mm², 0.14 mm from the rim, at -3.84,0.98,-0.30
+      Verdict     undercut at the rim
+
+      """
+  })
+}
+
+test "a leaning tooth seats along the chosen direction, under a gray neighbor" with scenarios {
+  neighbor =
+    lathe.quad([vec3(5.5, 5.5, 1), vec3(5.5, -5.5, 1), vec3(3.5, -5.5, 7), vec3(3.5, 5.5, 7)])
+  crown = lathe.capped([lathe.square(4, 0), lathe.square(3, 0.5), lathe.oblong(-2, 3.5, 2.75, 5)])
+  with_tool(() => {
+    expect seating_of(lathe.square_gum() + neighbor + crown, 0.05, "--max-tilt 15") == """
+      Overhang         red              0        0.00
+      Slight overhang  pink             0        0.00
+      In shadow        purple           0        0.00
+      Good wall        blue             8      104.37
+      Too much taper   yellow           0        0.00
+      Top or shoulder  ivory           10       61.55
+      No area          black            0        0.00
+      Below the rim    gray            34      218.91
+
+      Deepest     0.00 mm
+      Undercuts   0
+      Verdict     seats
+
+      """
+  })
+}
+
+test "the five deepest undercuts are listed, and a sixth still counts" with scenarios {
+  tooth = lopsided_tooth([
+    (3, 3.9, 0.05),
+    (2.98, 3.96, 0.65),
+    (2.95, 3.51, 1.55),
+    (2.93, 3.6, 2.15),
+    (2.9, 3.15, 3.05),
+    (2.88, 3.27, 3.65),
+    (2.85, 2.82, 4.55),
+    (2.83, 2.97, 5.15),
+    (2.8, 2.52, 6.05),
+    (2.78, 2.7, 6.65),
+    (2.75, 2.25, 7.55),
+    (2.73, 2.46, 8.15),
+    (2.7, 2.01, 9.05),
+  ])
+  with_tool(() => {
+    expect seating_of(tooth, 0.012) == """
+      Overhang         red             12       21.20
+      Slight overhang  pink             0        0.00
+      In shadow        purple           3        5.92
+      Good wall        blue            72      156.65
+      Too much taper   yellow          10       28.71
+      Top or shoulder  ivory            9       47.81
+      No area          black            0        0.00
+      Below the rim    gray            10      124.54
+
+      Deepest     0.14 mm
+      Undercuts   6
+        0.14 mm deep, 6.25 mm², 7.42 mm from the rim, at 2.32,0.91,7.75
+        0.12 mm deep, 6.31 mm², 5.90 mm from the rim, at 2.58,0.93,6.25
+        0.10 mm deep, 3.51 mm², 4.88 mm from the rim, at 2.87,0.94,4.75
+        0.08 mm deep, 3.54 mm², 3.35 mm from the rim, at 3.19,0.96,3.25
+        0.06 mm deep, 3.57 mm², 1.81 mm from the rim, at 3.54,0.98,1.75
+      Verdict     undercut at the rim
+
+      """
+  })
+}
+
+test "a slight overhang seats, but a hole in the top makes that unsure" with scenarios {
+  with_tool(() => {
+    expect seating_of(ledged_tooth()[..43], 0.25) == """
+      Overhang         red              0        0.00
+      Slight overhang  pink             2        5.53
+      In shadow        purple           0        0.00
+      Good wall        blue            22      125.97
+      Too much taper   yellow           0        0.00
+      Top or shoulder  ivory            9       43.80
+      No area          black            0        0.00
+      Below the rim    gray            10      124.54
+
+      Deepest     0.20 mm
+      Undercuts   0
+      Verdict     seats (unsure)
+
+      """
+  })
+}
+
+test "under a thin lip, the nearest open point is above it" with scenarios {
+  with_tool(() => {
+    expect seating_of(lopsided_tooth([(3, 3, 0.5), (2.7, 2.7, 4.7), (2.5, 3.6, 5)]), 0.15) == """
+      Overhang         red              1        2.56
+      Slight overhang  pink             1        2.37
+      In shadow        purple           3       27.36
+      Good wall        blue             6       72.00
+      Too much taper   yellow           6        6.02
+      Top or shoulder  ivory            9       58.45
+      No area          black            0        0.00
+      Below the rim    gray            10      124.54
+
+      Deepest     0.80 mm
+      Undercuts   1
+        0.80 mm deep, 29.92 mm², 0.75 mm from the rim, at 2.80,-1.00,3.30
+      Verdict     block out
+
+      """
+  })
+}

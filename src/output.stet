@@ -10,6 +10,9 @@ import ./mesh_file { Mesh }
 import ./search { Cone, Search, Tilt }
 import ./sides { Sides }
 import ./survey { Problem, Survey, Verdicts }
+import ./undercuts { Seating, Undercut }
+
+const most_listed = 5
 
 const vertex_size = 15
 const triangle_size = 3 * vertex_size
@@ -55,8 +58,8 @@ pub fn is_permitted(text: Str, cone: Cone) -> Bool {
   degrees <= cone.max_tilt or degrees <= 0.00005
 }
 
-fn vector_text(vector: Vector) -> Text {
-  "{fixed(vector.x, 6)},{fixed(vector.y, 6)},{fixed(vector.z, 6)}"
+fn vector_text(vector: Vector, places: Int = 6) -> Text {
+  "{fixed(vector.x, places)},{fixed(vector.y, places)},{fixed(vector.z, places)}"
 }
 
 // Rounding could take a direction on the cone's edge outside it, and then it's moved in a little.
@@ -108,6 +111,20 @@ fn figures(survey: Survey, totals: Totals) -> Text {
   }
 
   text
+}
+
+// What follows the table, if there's an allowance.
+pub fn seating_text(seating: Seating) -> Text {
+  var text = "\nDeepest     {fixed(seating.deepest, 2)} mm\n"
+  text.add("Undercuts   {seating.undercuts.size.with_commas()}\n")
+  for undercut in seating.undercuts.first_items(most_listed) {
+    Undercut { depth, area, from_rim, place, .. } = undercut
+    text.add("  {fixed(depth, 2)} mm deep, {fixed(area, 2)} mm², {fixed(from_rim, 2)} mm from ")
+    text.add("the rim, at {vector_text(place, 2)}\n")
+  }
+
+  doubt = if seating.is_sure { "" } else { " (unsure)" }
+  text + "Verdict     {seating.verdict().text}{doubt}\n"
 }
 
 const went_by_height = "the rim doesn't part the surface, so everything went by height"

@@ -153,6 +153,8 @@ fn Rim.offset_to(self, point: Vector) -> Vector {
   shortest
 }
 
+pub fn Rim.distance_to(self, point: Vector) -> F64 { @offset_to(point).length() }
+
 // A triangle is where its center is. If that's level with the rim, it's above if it faces up, as a
 // flat shoulder does, and otherwise below, as a flat base is.
 pub fn Rim.is_below(self, triangle: Triangle) -> Bool {
