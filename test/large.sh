@@ -31,3 +31,12 @@ printf '\000\000\000\377' | dd of=fine/tooth.stl bs=1 seek=104 conv=notrunc 2> /
 awk '/ / { for (i = 0; i < 50; i++) print }' fine/rim.pts > dense.pts
 timeout 20 "$PROGRAM" find fine/tooth.stl dense.pts -o wild.ply > wild.txt
 test "$(head -n 5 wild.txt)" = "$(head -n 5 fine.txt)"
+
+# That vertex is gray, so it changes no depth either. The hollow is as deep as on the coarse mesh.
+"$PROGRAM" find fine.ply fine/rim.pts -o deep.ply --allowance 0.01 > deep.txt
+"$PROGRAM" find fine/tooth.stl fine/rim.pts -o wild.ply --allowance 0.01 > wild.txt
+"$PROGRAM" find coarse/tooth.stl coarse/rim.pts -o coarse.ply --allowance 0.01 > coarse.txt
+test "$(head -n 5 deep.txt)" = "$(head -n 5 fine.txt)"
+test "$(grep -v gray wild.txt)" = "$(grep -v gray deep.txt)"
+test "$(grep Deepest deep.txt)" = "$(grep Deepest coarse.txt)"
+test "$(tail -n 1 deep.txt)" = "Verdict     block out"
