@@ -33,6 +33,8 @@ pub inline fn is_judged(welded: Welded, below: Marks, i: Size) -> Bool {
 }
 
 pub fn Depths.new(welded: Welded, below: Marks, direction: Vector, allowance: Allowance) -> Depths {
+  claim identical(result.allowance, allowance)
+
   var judged = List<Triangle>()
   for i in 0..welded.faces.size {
     if is_judged(welded, below, i) { judged.push(welded.triangle(i)) }
@@ -50,4 +52,8 @@ pub fn Depths.new(welded: Welded, below: Marks, direction: Vector, allowance: Al
 // A bundle's spare lanes come after the mesh's last triangle, and aren't deep.
 pub inline fn Depths.is_deep(self, i: Int) -> Bool {
   @mm.get(i) is some(depth) and F64(depth) > @allowance.mm
+}
+
+pub spec fn Depths.has_deep(self) -> Bool {
+  any i in 0..@mm.size { F64(@mm[i]) > @allowance.mm }
 }

@@ -132,6 +132,14 @@ fn find_in(tooth: Mesh, margin: Rim, inputs: Inputs, options: Find) {
   claim before output.report(surveyed, _) { is_survey_of(surveyed, tooth, margin, options) }
   claim before output.Model.new(surveyed) { is_survey_of(surveyed, tooth, margin, options) }
 
+  // The classes and the verdict come from this allowance, and from the same depths.
+  claim before output.Model.new(surveyed) {
+    identical(surveyed.depths?.allowance, options.allowance)
+      and every Seating.new(_, measured, _, _) returned _ {
+        surveyed.depths is some(used) and identical(used, measured)
+      }
+  }
+
   // The vector that's printed is within the tilt that the options permit.
   claim before io.write_stdout(report) {
     any output.direction_text(_) returned printed {
@@ -158,13 +166,15 @@ fn find_in(tooth: Mesh, margin: Rim, inputs: Inputs, options: Find) {
     fail BadInput { message: "--out is one of the inputs" }
   }
 
-  // The mesh is joined again here, so that a run with no allowance needn't keep it.
   var ending = ""
   if options.allowance is some(allowance) {
+    // The mesh is joined again here, so that a run with no allowance needn't keep it.
     joined = Welded.of(tooth)
     measured = Depths(joined, found.below, surveyed.search.direction(), allowance)
     ending = output.seating_text(Seating(Edges(joined), measured, found, margin))
+    prove is_survey_of(surveyed, tooth, margin, options)
     surveyed.add_depths(measured)
+    prove is_survey_of(surveyed, tooth, margin, options)
   }
 
   model = output.Model(surveyed)

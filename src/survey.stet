@@ -55,6 +55,13 @@ pub type Survey {
 pub fn Survey.add_depths(edit self, take measured: Depths) {
   require measured.mm.size == @mesh_size
 
+  // The search stays as it was, and so does what's gray.
+  claim identical(self, Survey { ..old self, depths: old measured })
+  claim every index: Int, triangle: Triangle {
+    (@class_of(index, triangle) == :below_rim)
+      == ((old self).class_of(index, triangle) == :below_rim)
+  }
+
   @depths = measured
 }
 
@@ -68,6 +75,22 @@ spec fn Survey.class_by_lean(self, index: Int, triangle: Triangle) -> Class {
   if @below.is_set(index) { return :below_rim }
   if not (lean.area_of(triangle) > 0.0) { return :no_area }
   class_of_lean(F64(lean.degrees_of(triangle, @search.direction())), @max_taper)
+}
+
+// A judged triangle is red or purple just if it's deeper than the allowance, and no allowance makes
+// an overhang look like a wall.
+pub proof fn nothing_deep_looks_safe(surveyed: Survey, index: Size, triangle: Triangle) {
+  spec class = surveyed.class_of(index, triangle)
+
+  require surveyed.class_of(index, triangle) != :below_rim and lean.area_of(triangle) > 0.0
+
+  claim if surveyed.depths is some(measured) and index < measured.mm.size {
+    (class is :overhang | :in_shadow) == (F64(measured.mm[index]) > measured.allowance.mm)
+  }
+
+  claim if F64(lean.degrees_of(triangle, surveyed.search.direction())) < -0.01 {
+    class is :overhang | :slight_overhang
+  }
 }
 
 // Returns the triangles from `start` up to `end` that aren't marked as below the rim.
@@ -248,7 +271,9 @@ pub fn Survey.new(
     result.mesh_size == tooth.size and identical(result.max_taper, max_taper)
   }
 
-  claim if succeeds { identical(result.search.cone, cone) }
+  claim if succeeds {
+    identical(result.search.cone, cone) and result.depths is none
+  }
 
   // The search's claims about overhangs are about all of the triangles that aren't below the rim.
   claim every all: List<Triangle> {
@@ -301,7 +326,9 @@ fn Survey.join(
     result.mesh_size == mesh_size and identical(result.max_taper, max_taper)
   }
 
-  claim if succeeds { identical(result.below, plan.below) }
+  claim if succeeds {
+    identical(result.below, plan.below) and result.depths is none
+  }
 
   claim every all: List<Triangle> {
     if succeeds

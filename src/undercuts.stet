@@ -37,6 +37,10 @@ pub type Seating {
 }
 
 pub fn Seating.new(edges: Edges, measured: Depths, found: Sides, rim: Rim) -> Seating {
+  // The crown is said to seat just if no triangle is deeper than the allowance.
+  claim (result.verdict() == :seats) == not measured.has_deep()
+  claim if result.is_sure { found.is_parted }
+
   var undercuts = undercuts_of(edges, measured, rim)
   undercuts.sort_by(undercut => (-undercut.depth, undercut.deepest))
   Seating {
@@ -67,8 +71,12 @@ fn label_joined(edges: Edges, measured: Depths) -> List<Size> {
 }
 
 fn undercuts_of(edges: Edges, measured: Depths, rim: Rim) -> List<Undercut> {
+  claim result.is_empty() == not measured.has_deep()
+
   var deep = List<Size>()
   for i in 0..measured.mm.size {
+    invariant deep.is_empty() == every j in 0..i { not measured.is_deep(j) }
+
     if measured.is_deep(i) { deep.push(i) }
   }
 
@@ -86,7 +94,9 @@ fn undercuts_of(edges: Edges, measured: Depths, rim: Rim) -> List<Undercut> {
 
   labels = label_joined(edges, measured)
   var by_label = Map<Size, Undercut>()
-  for single in singles {
+  for at, single in singles {
+    invariant (by_label.size == 0) == (at == 0)
+
     by_label.get_or_insert(labels[single.deepest], Undercut { ..single, area: 0.0 }).add(single)
   }
 
