@@ -33,21 +33,50 @@ The direction points away from the tooth, so the crown goes on against it. A tri
 | `--axis X,Y,Z` | `0,0,1` | The tooth's axis, from root to top. **For a tooth that points down, give `0,0,-1`,** or its root is surveyed instead. Without this option, `find` reminds you on standard error. |
 | `--max-tilt DEGREES` | 15 | How far the direction may be from the axis, from 0 to 90 |
 | `--max-taper DEGREES` | 10 | How far a wall may lean inward before it's yellow, from 0 to 45 |
+| `--allowance MM` | none | The depth that the crown's cement gap forgives, from 0.01 to 1. With it, `find` measures the undercuts. |
 
-It exits with 0 if it wrote the model, even with overhangs, with 2 for a bad option or input, and with 3 if it couldn't write.
+It exits with 0 if it wrote the model, even with overhangs or undercuts, with 2 for a bad option or input, and with 3 if it couldn't write.
 
 ## What's judged
 All that the crown covers is judged, however low. The rest is gray, however high, and the report calls it "below the rim".
 
 - **The rim parts the surface that it lies on,** along edges or across triangles. Where it's off the surface, it counts as lying on the nearest. The side with the tooth's top is the crown's, and a mesh that was trimmed at the rim has only that side. A triangle goes by its center, and within 0.1 mm of the rim it may go either way. So may a few at the border of a hole that the rim crosses.
+- **A rim may have a kink,** where it crosses itself in a loop of up to 1% of its area. Each crossing changes sides, so the inside of a kink on the crown's side is gray, with no warning.
 - **Triangles are joined where they share an edge,** with its ends at exactly equal coordinates.
 - **A loose piece goes by height:** it's gray where it's lower than the nearest point of the rim. So trim off a neighbor that isn't joined to the tooth's gum.
 - **If the rim doesn't part the surface, everything goes by height,** and an overhang in a gutter or a deep cavity is gray. That happens where a neighbor is fused to the tooth, no triangles are joined, or the rim strays onto other surface. Holes elsewhere don't cause it.
 
-`find` warns on standard error if everything went by height, and if judged triangles are flipped against their neighbors, since a flipped overhang is shown as a wall. It can't tell that a whole loose piece is flipped.
+`find` warns on standard error if everything went by height, and if judged triangles are flipped against their neighbors, since a flipped overhang is shown as a wall. It can't tell that a whole loose piece is flipped. If it refuses a mesh in which everything went by height, the refusal says so.
+
+## Undercuts
+With `--allowance`, `find` also measures depths, along the direction that it would have chosen anyway. A point is *open* if the line from it along that direction meets no judged surface, and gray and black triangles cast no shadow. A triangle's *depth* is the straight distance from its center to the nearest open point.
+
+An overhang that's no deeper than the allowance is pink ("Slight overhang"), and a deeper one stays red. Any other triangle that's deeper is purple ("In shadow"). Each face of the model has its depth as `quality`, which is 0 for gray and black. With `--allowance 0.03`, the sample's report ends:
+
+    Deepest     0.06 mm
+    Undercuts   1
+      0.06 mm deep, 0.56 mm², 2.91 mm from the rim, at 2.56,-3.10,2.31
+    Verdict     block out
+
+Red and purple triangles that are joined by edges make one undercut. It has the depth and the place of its deepest center, and the distance of the center that's nearest to the rim. The five deepest are listed, and of equal depths, the triangle that's first in the mesh wins. "Deepest" covers every judged triangle.
+
+| Verdict | When |
+|-|-|
+| `seats` | There's no undercut. |
+| `undercut at the rim` | Any undercut, listed or not, is 0.5 mm or less from the rim. Blocking it out would leave the margin open. |
+| `block out` | All the undercuts are further from it. |
+
+A hole can make depths too small. So the verdict ends in `(unsure)` if a judged triangle has an edge that no other shares, with its middle over 0.5 mm from the rim, or if everything went by height.
+
+- **Depths are right within 0.004 mm.** They're worked out from the triangles themselves, with no grid, and rounded to 1/65,536 mm.
+- **Only centers are measured,** so on a coarse mesh an undercut's deepest corner is deeper than the report says.
+- **A crack under 0.00001 mm wide counts as closed,** and so does any strip of surface that looks that narrow along the direction. It would take hundreds of those side by side to make a depth too great by the tolerance. A wider crack may be a way out, like any hole.
+- **Noise has a depth too.** On a nearly parallel wall, it's up to five times the noise's standard deviation, so 0.005 mm of noise needs an allowance of 0.03. It can also leave small undercuts around the border of a real one, and each is counted.
 
 ## Speed
 On four cores, a tooth of 150,000 to 500,000 triangles takes about 80 ms and 25 MB, of which 50 ms and 11 MB go to finding the crown's side. A million triangles take about 0.2 s and 52 MB, and eight million 2.5 s and 340 MB. Triangles in random order take half as long again. Unjoined ones take up to three times the time and six times the memory. These figures are for made-up teeth: `bench/make_batch.py` writes 50 of them, and `bench/time_batch.py` times programs on them and compares their output.
+
+With `--allowance`, those teeth take 0.7 s and 140 MB on average, and at most 1.5 s and 250 MB. A million triangles take 2.2 s and 480 MB, and eight million 16 s and 3.5 GB. With 500,000 triangles that are all judged and have 0.005 mm of noise, it takes 2 s and up to 400 MB, or 3 s if the walls are parallel, and 5 s if those have four times the noise. The slowest that was tried, at 7 s, was hollow, with half of its surface 1 to 2 mm deep.
 
 STL files, little-endian PLY files of triangles and OBJ files of triangles are usually read on all cores. Anything else, such as a text PLY file, a file with quads or a pipe, is read whole on one core, and takes two or three times as long.
 
@@ -56,7 +85,9 @@ These are proved of the code that `find` calls, for the runs that finish. They s
 
 - **Nothing below the rim changes the direction.** With the same options, two meshes in which the same triangles aren't gray, in the same order, get the same direction and the same trials, to the last bit (`Survey.new`, `nothing_below_the_rim_matters`).
 - **If the surface counts as not parted, each triangle goes by its own height.** It's gray if its center is over 0.001 mm under the rim's lowest height, and isn't if that's as far over the highest (`Sides.new`, `Sieve.is_below`). Finding those heights, and the answer between them, is only tested.
-- **Each triangle has exactly one class.** It's gray just if it was found to be below the rim, and then the search leaves it out. Any other that has an area gets the class of its own measured lean, by the taper limit that was given, and a lean under -0.01° is always an overhang (`Survey.class_of`, `Survey.judge`). Each piece of the model counts each of its triangles once, in that class (`Model.piece`). Adding up the pieces and writing the colors is only tested.
+- **Each triangle has exactly one class.** It's gray just if it was found to be below the rim, and then the search leaves it out. Any other that has an area gets the class of its own measured lean, by the taper limit that was given, and a lean under -0.01° is always red or pink. With an allowance, its depth counts too, as below (`Survey.class_of`, `Survey.judge`). Each piece of the model counts each of its triangles once, in that class (`Model.piece`). Adding up the pieces and writing the colors is only tested.
+- **A judged triangle is red or purple just if its measured depth is over the allowance that was given,** and the verdict is `seats` just if no measured depth is (`nothing_deep_looks_safe`, `Seating.new`, `find_in`). Measuring the depths, grouping them into undercuts and printing the verdict are only tested.
+- **The allowance changes neither the direction nor the trials** (`find_in`, `Survey.add_depths`). Printing the first five lines from them is only tested.
 - **The chosen direction's overhang is exact.** It's the sum over every triangle above the rim, for that direction, and ruling triangles out changes no bit of it (`Search`, `overhang_of`). The formula for an angle is only tested.
 - **No direction that was measured exactly has less overhang.** Every other trial was estimated, and its estimate already loses to the chosen one (`no_trial_has_less_overhang`). How an estimate is worked out, and that it's never too high, is only tested. A direction that wasn't tried may be better.
 - **The cutoff spares the worst wall.** A triangle that's ruled out by a wall's sine has a greater sine than that wall, all over the range of directions (`ruled_out_is_harmless`), and the sweep rules out by the worst wall above the rim. The wall that refining rules out by, and the least lean that's printed, are only tested.
@@ -72,6 +103,9 @@ If one of these fails, that's a bug, and `find` stops with a panic and no answer
 Besides the parts that are named above:
 - SIMD angles agree with a plain version within 0.001°, on generated triangles and at every tenth of a degree. test/angles.py checks the built program too, to 0.001° from -90° to 45°. Above that, the output only shows an angle to two decimals.
 - Which triangles are on the crown's side, which are loose, and whether the rim parts the surface, on generated teeth whose sides are known.
+- Depths agree with a plain search among triangles that cross, with the known depths of generated teeth however they're turned, and, within the noise, with those of two noisy scans of 500,000 triangles (test/depths.py). Nothing gray changes one.
+- Each red or purple triangle is in exactly one undercut, as a plain version finds them, with its figures and in its order.
+- Choosing between `block out` and `undercut at the rim`, and finding the holes that make a verdict unsure.
 - The rim's distance from the mesh, the count of flipped edges, and printing the warnings and the line about `--axis`.
 - The SIMD code finds the same triangles lower than the rim as a plain version does.
 - How well refining does, and which of two directions with equal overhang wins.
