@@ -1,5 +1,4 @@
 // The space that some triangles shade, and how far a point is from the open space outside it.
-import arrays
 import vectors { Vec3, vec2 }
 import ./casters { Caster, View }
 import ./cells { Cell, Ramp, squared_distance }
@@ -46,7 +45,8 @@ fn Probe.measure(edit self, open: Column, highest: u32?) {
   floor = Ramp { slope: roof.slope, base: roof.at(place) - @point.z }
   if max(floor.base, 0.0).powi(2) >= @least * (1.0 + floor.slope.length_squared()) { return }
   if highest is some(i) {
-    whole = arrays.map(@all[i].corners, corner => corner - place)
+    corners = @all[i].corners
+    whole = [corners[0] - place, corners[1] - place, corners[2] - place]
     if squared_distance(whole, floor) >= @least { return }
   }
 
