@@ -1,7 +1,7 @@
 # Notes
 
 ## Open questions
-- **Should a repeated triangle hide a hole?** It shares all its edges with its copy, so by the ticket's words they don't make the verdict unsure, even at a hole's border. Nor does an edge that's shared with a triangle of no area.
+- **What should `--prefer` do with a direction that's as good, but tilted further than permitted?** The ticket would take it, and rule 1 forbids that. So it's `not taken`, with its true overhang, exit 0 and a warning that gives its tilt. If it has less overhang than the direction that I get, "Tried" doesn't count it either, since that would break rule 2. It could be refused with exit 2 instead.
 
 ## Rules that must always hold
 1. The direction that I get is never tilted further than I permitted.
@@ -12,7 +12,9 @@
 6. A file that breaks its format is refused and never half read, and my input files are never overwritten.
 7. Where the rim parts the surface, an overhang on the crown's side, clear of the rim, is never gray. Where it doesn't, I'm told.
 8. With `--allowance`, a judged triangle that's deeper than it, by over 0.004 mm, is always red or purple and in exactly one undercut, and I'm never told `seats`.
-9. `--allowance` never changes the report's first five lines.
+9. `--allowance` never changes the report's first five lines, or the line about `--prefer`.
+10. I'm told `taken` just if my direction was chosen, and then every figure, color and depth is for that direction.
+11. Naming a direction never leaves me with more overhang than I'd have had without it.
 
 ## Other rules
 - Triangles are joined where they share an edge, with its ends at equal coordinates, however many share it. 0 and -0 are equal.
@@ -29,7 +31,8 @@
 - Depths are measured in steps of 1/65,536 mm, so two that differ only by a mesh file's rounding are nearly always equal. The classes, the order of undercuts and the model all use that one number.
 - Red and purple triangles that share an edge are in one undercut, whatever else shares it. A shared corner or a black triangle between them doesn't join them.
 - The count of undercuts has commas, as the other counts do.
-- Of directions with equal overhang, the one whose worst lean is greatest wins, and then the one tried first.
+- Of directions with equal overhang, the one whose worst lean is greatest wins, and then the one tried first. But a preferred one that's permitted wins any tie.
+- A preferred direction on the edge of the permitted tilt is permitted. Its angle is allowed 0.000000000001° for the rounding of the arithmetic.
 - If rounding to six decimals would take the direction past the permitted tilt, the vector in the report and the model's header is moved 0.00005° toward the axis first. Under a permitted tilt of 0.00005°, it may be that far from the axis. The colors use the direction before it's rounded.
 - The order of a triangle's corners says which way it faces. Stored normals are ignored, and a mesh that's inside out above the rim is refused, as is one with no surface there. If everything went by height, either refusal says so.
 - The warning about flipped triangles counts an edge only if it has just two triangles, which are both judged and have an area.
