@@ -68,6 +68,7 @@ Red and purple triangles that are joined by edges make one undercut. It has the 
 
 A hole can make depths too small. So the verdict ends in `(unsure)` if a judged triangle has an edge that no other shares, with its middle over 0.5 mm from the rim, or if everything went by height.
 
+- **A repeated triangle can hide a hole.** An edge that's shared with a triangle's copy, or with a triangle of no area, doesn't count as a hole, even at the border of one.
 - **Depths are right within 0.004 mm.** They're worked out from the triangles themselves, with no grid, and rounded to 1/65,536 mm.
 - **Only centers are measured,** so on a coarse mesh an undercut's deepest corner is deeper than the report says.
 - **A crack under 0.00001 mm wide counts as closed,** and so does any strip of surface that looks that narrow along the direction. It would take hundreds of those side by side to make a depth too great by the tolerance. A wider crack may be a way out, like any hole.

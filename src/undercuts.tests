@@ -112,6 +112,16 @@ test "a border makes it unsure just if it's judged, and its middle is over 0.5 m
   expect not seating_of(crown + [Triangle { ..scrap, c: vec3(4, 0, 0.751) }], points).is_sure
 }
 
+test "an edge that's shared with a copy, or with a triangle of no area, isn't a hole" {
+  points = lathe.square(4, 0)
+  crown = lathe.square_tooth([(4, 0), (3, 5)])
+  (holed, Triangle { a, b, c }) = (crown[..9], crown[9])
+  lines = [Triangle { a, b, c: b }, Triangle { a: b, b: c, c }, Triangle { a: c, b: a, c: a }]
+  expect not seating_of(holed, points).is_sure
+  expect seating_of(holed + holed, points).is_sure
+  expect seating_of(holed + lines, points).is_sure
+}
+
 test "it's unsure if everything went by height, though there's no hole" {
   // A second skin joins the root to the wall, around the outside of the rim.
   tooth = lathe.square_root() + lathe.square_tooth([(4, 0), (3, 2), (2.5, 5)])
