@@ -1,5 +1,5 @@
 // Looks for the direction with the least overhang: first all over the permitted cone, and then in
-// ever smaller circles around the best direction so far.
+// ever smaller circles around the best direction so far. One that the designer prefers comes last.
 import math { tau }
 import vectors { Vec2, vec2 }
 import ./lean { Cap, Fit, Surface }
@@ -15,6 +15,9 @@ const golden_angle = 2.399963229728653  // Turning each circle by this never rep
 // A Focus is this many times as wide as its first circle, so that the next ones have room to move.
 const room = 2.2
 
+// Working out a direction's tilt adds less than this, in degrees, to one that's on the cone's edge.
+const tilt_rounding = 1e-12
+
 pub type MaxTilt = F64 where 0.0 <= it <= 90.0, "has to be from 0 to 90 degrees"
 
 // The permitted directions, which are those within `max_tilt` degrees of a unit vector.
@@ -26,6 +29,11 @@ pub data Tilt { degrees: F64, bearing: F64 }
 // The Fit is exact, unless even a hopeful one showed that another direction is better.
 pub data Trial { tilt: Tilt, direction: Vector, fit: Fit }
 
+pub type Outcome = taken | more_overhang | too_tilted
+
+// The direction that the designer prefers, and what came of it.
+pub data Preference { trial: Trial, outcome: Outcome }
+
 // The part of the surface that matters to the permitted directions in `cap`.
 data Focus { cap: Cap, surface: Surface }
 
@@ -33,6 +41,7 @@ pub type Search {
   pub readonly cone: Cone,
   pub readonly best: Trial,
   pub readonly tried: List<Trial>,
+  pub readonly preference: Preference? = none,
   pub readonly surface: ProofOnly<Surface>,
 }
   // The best trial's tilt is permitted, and its direction comes from that tilt.
@@ -71,12 +80,29 @@ spec fn Cone.has_aimed(self, tilt: Tilt, direction: Vector) -> Bool {
 // To a proof, this is none if the call would panic.
 fn Cone.known_direction(self, tilt: Tilt) -> Vector? { @direction(tilt) }
 
+// Bearings start here.
+fn Cone.east(self) -> Vector {
+  @axis.unit_perpendicular() else panic("the axis is a unit vector")
+}
+
 pub fn Cone.direction(self, tilt: Tilt) -> Vector {
-  east = @axis.unit_perpendicular() else panic("the axis is a unit vector")
+  east = @east()
   sideways = east * tilt.bearing.cos() + @axis.cross(east) * tilt.bearing.sin()
   angle = tilt.degrees.to_radians()
   @axis * angle.cos() + sideways * angle.sin()
 }
+
+// The direction may be outside the cone.
+fn Cone.tilt_of(self, direction: Vector) -> Tilt {
+  east = @east()
+  degrees = direction.cross(@axis).length().atan2(direction.dot(@axis)).to_degrees()
+  Tilt {
+    degrees: if @max_tilt < degrees <= @max_tilt + tilt_rounding { @max_tilt } else { degrees },
+    bearing: direction.dot(@axis.cross(east)).atan2(direction.dot(east)),
+  }
+}
+
+fn Cone.permits(self, tilt: Tilt) -> Bool { 0.0 <= tilt.degrees <= @max_tilt }
 
 pub fn Cone.cap(self) -> Cap { Cap { center: @axis, radius: @max_tilt.to_radians() } }
 
@@ -275,6 +301,31 @@ pub fn find_direction(surface: Surface, cone: Cone) -> Search {
     if not search.try_all(near.surface, points) { step *= shrink }
   }
 
+  search
+}
+
+// The direction is used as it's given. Aiming it from its tilt could move it by a bit, and then a
+// parallel wall would overhang.
+fn Search.prefer(edit self, surface: Surface, direction: Vector) {
+  trial = Trial { tilt: @cone.tilt_of(direction), direction, fit: surface.fit(direction) }
+  outcome = outcome_of(trial.fit.overhang <= @best.fit.overhang, @cone.permits(trial.tilt))
+  if outcome == :taken { @best = trial }
+
+  // No trial may have less overhang than the chosen one, as one that's too tilted could.
+  if @best.fit.overhang <= trial.fit.overhang { @tried.push(trial) }
+  @preference = Preference { trial, outcome }
+}
+
+table outcome_of(is_as_good: Bool, is_permitted: Bool) -> Outcome {
+  true  | true  => :taken
+  true  | false => :too_tilted
+  false | _     => :more_overhang
+}
+
+// The surface has to cover the preferred direction, as well as the cone.
+pub fn choose_direction(surface: Surface, cone: Cone, preferred: Vector?) -> Search {
+  var search = find_direction(surface, cone)
+  if preferred is some(direction) { search.prefer(surface, direction) }
   search
 }
 

@@ -105,3 +105,49 @@ test "no trial is recorded as worse than it is, and the first of the best is cho
     expect trial.fit == unskipped.fit(triangles, search.cone.direction(trial.tilt))
   }
 }
+
+fn preferring(
+  direction: Vector,
+  triangles: [Triangle],
+  max_tilt: MaxTilt,
+  axis: Vector = up,
+) -> Search {
+  choose_direction(whole.surface(triangles), Cone { axis, max_tilt }, direction)
+}
+
+test "a preferred direction wins a tie, though its least lean is worse" {
+  (walls, mine) = (walls_around(up, 6.0), plain.toward(5.0, 70.0))
+  (without, search) = (search_in(walls, 15.0), preferring(mine, walls, 15.0))
+  expect search.preference == Preference { trial: search.best, outcome: :taken }
+  expect search.direction() == mine and search.tried == without.tried + [search.best]
+  expect search.best.fit.least_lean < without.best.fit.least_lean
+}
+
+test "a preferred direction loses by an overhang that would be printed as 0.000" {
+  walls = [plain.facing(plain.toward(84.0, 180.0))]
+  search = preferring(plain.toward(6.0001, 0.0), walls, 15.0)
+  expect search.preference is some(Preference { trial, outcome: :more_overhang })
+    and trial.fit.overhang < 0.0005
+  expect search.best == search_in(walls, 15.0).best
+}
+
+test "a preferred direction that runs exactly between two parallel walls is taken" {
+  (a, b, c) = (vec3(F32(0), 0, 0), vec3(F32(1), 0, 0), vec3(F32(0), 0, 1))
+  mine = plain.toward(F64(each(-14..15)), 0.0)
+  search = preferring(mine, [Triangle { a, b, c }, Triangle { a, b: c, c: b }], 15.0)
+  expect search.direction() == mine and search.best.fit.overhang == 0.0
+}
+
+test "around any axis, a preferred direction is taken on the cone's edge, and not just past it" (
+  limit: WholeTilt,
+  axis_tilt: u8,
+  bearing: u8,
+) {
+  cone = Cone { axis: plain.toward(F64(axis_tilt), 200.0), max_tilt: F64(limit) }
+  for (beyond, outcome) in [(0.0, Outcome.taken), (1e-10, Outcome.too_tilted)] {
+    mine = cone.direction(Tilt { degrees: cone.max_tilt + beyond, bearing: F64(bearing) })
+    search = preferring(mine, [plain.facing(mine)], cone.max_tilt, cone.axis)
+    expect search.preference?.outcome == outcome
+    expect (cone.direction(search.best.tilt) - search.direction()).length() < 1e-14
+  }
+}
