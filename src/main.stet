@@ -116,7 +116,12 @@ spec fn is_survey_of(surveyed: Survey, tooth: Mesh, margin: Rim, options: Find) 
     and any Sides.new(_, made) returned found {
       identical(made.rim, margin) and every all: List<Triangle> {
         if tooth.holds(all) {
-          surveyed.has_searched(survey.above_rim(all, found.below), cone, survey.usual_patch_size)
+          surveyed.has_searched(
+            survey.above_rim(all, found.below),
+            cone,
+            none,
+            survey.usual_patch_size,
+          )
             and every i in 0..all.size {
               (surveyed.class_of(i, all[i]) == :below_rim) == found.below.is_set(i)
                 and (found.is_parted or found.below.is_set(i) == made.is_below(all[i]))

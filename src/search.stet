@@ -106,6 +106,17 @@ fn Cone.permits(self, tilt: Tilt) -> Bool { 0.0 <= tilt.degrees <= @max_tilt }
 
 pub fn Cone.cap(self) -> Cap { Cap { center: @axis, radius: @max_tilt.to_radians() } }
 
+// Holds the cone and the preferred direction, whose overhang is reported even if it isn't
+// permitted.
+pub fn Cone.cap_with(self, preferred: Vector?) -> Cap {
+  if preferred is some(direction) and not @permits(@tilt_of(direction)) {
+    // Rounding can put opposite unit vectors over 2 apart.
+    return Cap { center: @axis, radius: min((direction - @axis).length(), 2.0) }
+  }
+
+  @cap()
+}
+
 // The search moves on a flat map of the cone, where a point's distance from the middle is its tilt.
 fn on_map(degrees: F64, bearing: F64) -> Vec2<F64> { vec2(bearing.cos(), bearing.sin()) * degrees }
 

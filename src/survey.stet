@@ -9,11 +9,11 @@ import masks
 import ./batch { Batch, Marks, batch_size, lanes }
 import ./classes { Class, MaxTaper, Position, class_of_lean, position_of, with_depth }
 import ./depths { Depths }
-import ./lean { Strip, Surface }
-import ./mesh { Triangle }
+import ./lean { Cap, Strip, Surface }
+import ./mesh { Triangle, Vector }
 import ./mesh_file { Mesh }
 import ./rim { Rim }
-import ./search { Cone, Search, find_direction }
+import ./search { Cone, Search, choose_direction }
 import ./tiling { Span, end_of, is_tiled, spans_of }
 
 const sample_count = 8
@@ -29,6 +29,8 @@ type Plan {
   below: read Marks,
   rim: read Rim,
   cone: Cone,
+  preferred: Vector?,
+  cap: Cap,  // all the directions that may be measured
   strip_size: Size,
   known_sine: F32 = 1.0,  // from the axis, of some triangle that's above the rim
 }
@@ -105,14 +107,22 @@ pub spec fn above_rim(all: [Triangle], below: Marks) -> [Triangle] {
 }
 
 // Whether the search saw these triangles, and nothing else of the mesh.
-pub spec fn Survey.has_searched(self, triangles: [Triangle], cone: Cone, patch_size: Size) -> Bool {
-  @search.surface.is_made_of(triangles, cone.cap(), patch_size / 2)
-    and known_search(@search.surface, cone) is some(search)
+pub spec fn Survey.has_searched(
+  self,
+  triangles: [Triangle],
+  cone: Cone,
+  preferred: Vector?,
+  patch_size: Size,
+) -> Bool {
+  @search.surface.is_made_of(triangles, cone.cap_with(preferred), patch_size / 2)
+    and known_search(@search.surface, cone, preferred) is some(search)
     and identical(@search, search)
 }
 
 // To a proof, this is none if the call would panic.
-fn known_search(surface: Surface, cone: Cone) -> Search? { find_direction(surface, cone) }
+fn known_search(surface: Surface, cone: Cone, preferred: Vector?) -> Search? {
+  choose_direction(surface, cone, preferred)
+}
 
 // Two meshes that are alike above the rim get the same direction, and the same trials, to the last
 // bit. Any number of triangles may be below the rim, anywhere in either.
@@ -124,9 +134,10 @@ pub proof fn nothing_below_the_rim_matters(
   mesh_b: [Triangle],
   below_b: Marks,
   cone: Cone,
+  preferred: Vector?,
 ) {
-  require a.has_searched(above_rim(mesh_a, below_a), cone, usual_patch_size)
-  require b.has_searched(above_rim(mesh_b, below_b), cone, usual_patch_size)
+  require a.has_searched(above_rim(mesh_a, below_a), cone, preferred, usual_patch_size)
+  require b.has_searched(above_rim(mesh_b, below_b), cone, preferred, usual_patch_size)
   require identical(above_rim(mesh_a, below_a), above_rim(mesh_b, below_b))
   claim identical(a.search, b.search)
 
@@ -134,25 +145,40 @@ pub proof fn nothing_below_the_rim_matters(
     a.search.surface,
     b.search.surface,
     above_rim(mesh_a, below_a),
-    cone.cap(),
+    cone.cap_with(preferred),
     usual_patch_size / 2,
   )
 }
 
 // Looks at a few triangles first, since one steep wall rules out all that face the crown.
-fn Plan.new(below: Marks, rim: Rim, cone: Cone, strip_size: Size, tooth: Mesh) -> Plan {
+fn Plan.new(
+  below: Marks,
+  rim: Rim,
+  cone: Cone,
+  preferred: Vector?,
+  strip_size: Size,
+  tooth: Mesh,
+) -> Plan {
   claim if succeeds {
-    identical(result, Plan { below, rim, cone, strip_size, known_sine: result.known_sine })
+    identical(result, Plan {
+      below,
+      rim,
+      cone,
+      preferred,
+      cap: cone.cap_with(preferred),
+      strip_size,
+      known_sine: result.known_sine,
+    })
   }
 
   claim every all: List<Triangle> {
     if succeeds and tooth.holds(all) { is_known_sine(result.known_sine, all, below, cone) }
   }
 
-  var plan = Plan { below, rim, cone, strip_size }
-  var sample = Strip(cone.cap(), plan.known_sine, 0)
+  var plan = Plan { below, rim, cone, preferred, cap: cone.cap_with(preferred), strip_size }
+  var sample = Strip(plan.cap, plan.known_sine, 0)
   for i in 0..sample_count {
-    invariant sample.is_for(cone.cap(), 1.0)
+    invariant sample.is_for(plan.cap, 1.0)
     invariant every all: List<Triangle> {
       if tooth.holds(all) { is_known_sine(sample.least_sine, all, below, cone) }
     }
@@ -186,7 +212,7 @@ fn Plan.measure(self, tooth: Mesh, span: Span) -> Patch {
   }
 
   Span { start, end } = span
-  var patch = Patch { strip: Strip(@cone.cap(), @known_sine, end - start) }, first = start
+  var patch = Patch { strip: Strip(@cap, @known_sine, end - start) }, first = start
   while first < end {
     invariant every all: List<Triangle> {
       if tooth.holds(all) {
@@ -194,7 +220,7 @@ fn Plan.measure(self, tooth: Mesh, span: Span) -> Patch {
       }
     }
 
-    invariant patch.strip.is_for(@cone.cap(), @known_sine)
+    invariant patch.strip.is_for(@cap, @known_sine)
 
     size = min(batch_size, end - first)
     triangles = tooth.batch(first, size)
@@ -263,6 +289,7 @@ pub fn Survey.new(
   rim: Rim,
   cone: Cone,
   max_taper: MaxTaper,
+  preferred: Vector? = none,
   patch_size: Size = usual_patch_size,
 ) -> Survey {
   require patch_size > 0 and patch_size % lanes == 0
@@ -285,7 +312,7 @@ pub fn Survey.new(
   // The search sees the triangles that aren't below the rim, and nothing else of the mesh.
   claim every all: List<Triangle> {
     if succeeds and tooth.holds(all) {
-      result.has_searched(above_rim(all, below), cone, patch_size)
+      result.has_searched(above_rim(all, below), cone, preferred, patch_size)
     }
   }
 
@@ -299,7 +326,7 @@ pub fn Survey.new(
   }
 
   // About half of a patch is usually kept.
-  plan = Plan(below, rim, cone, patch_size / 2, tooth)
+  plan = Plan(below, rim, cone, preferred, patch_size / 2, tooth)
   spans = spans_of(tooth.size, patch_size)
   Survey.join(plan, plan.measure_all(tooth, spans), spans, tooth.size, max_taper)
 }
@@ -334,12 +361,12 @@ fn Survey.join(
     if succeeds
         and plan.are_patches_of(patches, spans, all)
         and is_known_sine(plan.known_sine, all, plan.below, plan.cone) {
-      result.search.surface.is_made_of(above_rim(all, plan.below), plan.cone.cap(), plan.strip_size)
+      result.search.surface.is_made_of(above_rim(all, plan.below), plan.cap, plan.strip_size)
     }
   }
 
   claim if succeeds {
-    known_search(result.search.surface, plan.cone) is some(found)
+    known_search(result.search.surface, plan.cone, plan.preferred) is some(found)
       and identical(result.search, found)
   }
 
@@ -352,7 +379,7 @@ fn Survey.join(
     invariant every all: List<Triangle> {
       if plan.are_patches_of(old patches, spans, all) {
         identical(lean.triangles_of(strips), above_in(all, plan.below, 0, end_of(spans, i)))
-          and strips.all(strip => strip.is_for(plan.cone.cap(), plan.known_sine))
+          and strips.all(strip => strip.is_for(plan.cap, plan.known_sine))
       }
     }
 
@@ -374,8 +401,8 @@ fn Survey.join(
 
   if bulk.is_inside_out(plan.rim) { fail Problem.inside_out }
 
-  surface = Surface.join(strips, plan.cone.cap(), plan.strip_size)
-  search = find_direction(surface, plan.cone)
+  surface = Surface.join(strips, plan.cap, plan.strip_size)
+  search = choose_direction(surface, plan.cone, plan.preferred)
   Survey { search, mesh_size, stray_area, below: plan.below, max_taper }
 }
 

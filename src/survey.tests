@@ -4,7 +4,7 @@ import ./lathe { flipped }
 import ./mesh { Triangle }
 import ./plain
 import ./sample { Tooth }
-import ./search { MaxTilt }
+import ./search { MaxTilt, find_direction }
 import ./unskipped
 import ./whole
 
@@ -60,6 +60,36 @@ test "in any cone, a survey finds what measuring all that's above the rim does" 
   search = whole.surveyed(triangles, rim, cone).search
   expect search.best == find_direction(whole.surface(above), cone).best
   expect search.best.fit == unskipped.fit(above, search.direction())
+}
+
+test "wherever a preferred direction points, it's measured in full and leaves the search as it was" (
+  size: u8,
+  bearing: u16,
+) {
+  above = unskipped.any_walls(1 + Int(size)).map(wall => lifted(wall, 5.0))
+  triangles = unskipped.any_walls(Sim.below(50)).map(wall => lifted(wall, -5.0)) + above
+  rim = Rim([vec3(50, 0, 0), vec3(0, 50, 0), vec3(-50, -50, 0)], z_axis)
+  cone = Cone { axis: z_axis, max_tilt: sim.one_of([0.0, 0.1, 2.0, 15.0, 90.0]) }
+  without = whole.surveyed(triangles, rim, cone).search
+  for tilt in [0.0, 1.0, cone.max_tilt, cone.max_tilt + 1e-6, 40.0, 120.0, 180.0] {
+    preferred = plain.toward(tilt, F64(bearing))
+    search = whole.surveyed(triangles, rim, cone, preferred: preferred).search
+    fit = unskipped.fit(above, preferred)
+    is_taken = tilt <= cone.max_tilt and fit.overhang <= without.best.fit.overhang
+    expect search.preference is some(mine)
+      and mine.trial.fit == fit
+      and (mine.outcome == :taken) == is_taken
+    if is_taken {
+      expect (search.direction(), search.best.fit) == (preferred, fit)
+    } else {
+      expect search.best == without.best
+    }
+
+    var tried = without.tried.map(trial => trial.direction)
+    if is_taken or fit.overhang >= without.best.fit.overhang { tried.push(preferred) }
+    expect search.tried.map(trial => trial.direction) == tried
+    expect search.tried[0] == without.tried[0]
+  }
 }
 
 test "each triangle gets the class that its plain lean calls for" {

@@ -32,9 +32,15 @@ pub fn leans(triangles: [Triangle], direction: Vector) -> List<F32> {
 }
 
 // Every triangle goes by its height.
-pub fn surveyed(triangles: [Triangle], rim: Rim, cone: Cone, patch_size: Size = 160) -> Survey {
+pub fn surveyed(
+  triangles: [Triangle],
+  rim: Rim,
+  cone: Cone,
+  patch_size: Size = 160,
+  preferred: Vector? = none,
+) -> Survey {
   tooth = Mesh.of(copy triangles)
-  Survey(tooth, heights.lower_than_rim(tooth, Sieve(rim)), rim, cone, 10.0, patch_size)
+  Survey(tooth, heights.lower_than_rim(tooth, Sieve(rim)), rim, cone, 10.0, preferred, patch_size)
 }
 
 // The rim parts the surface, if it can.
