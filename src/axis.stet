@@ -1,4 +1,4 @@
-// The tooth's axis, as the designer types it.
+// The tooth's axis, or a preferred direction, as the designer types it.
 import vectors { vec3 }
 import ./mesh { Vector }
 

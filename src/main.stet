@@ -39,6 +39,7 @@ data Find {
   max_tilt: MaxTilt = 15.0,    // how far the direction may be from the axis
   max_taper: MaxTaper = 10.0,  // how far a wall may lean inward before it's marked
   allowance: Allowance?,       // measure undercuts, and forgive this depth (0.01 to 1)
+  prefer: Axis?,               // take this direction if it's permitted and has no more overhang
 }
 
 Find is cli.Cli {
@@ -46,7 +47,8 @@ Find is cli.Cli {
   axis as "--axis X,Y,Z",
   max_tilt as "--max-tilt DEGREES",
   max_taper as "--max-taper DEGREES",
-  allowance as "--allowance MM"
+  allowance as "--allowance MM",
+  prefer as "--prefer X,Y,Z"
 }
 
 fn Find.tooth_axis(self) -> Axis { @axis else axis.z_axis }
@@ -119,7 +121,7 @@ spec fn is_survey_of(surveyed: Survey, tooth: Mesh, margin: Rim, options: Find) 
           surveyed.has_searched(
             survey.above_rim(all, found.below),
             cone,
-            none,
+            options.prefer?.unit,
             survey.usual_patch_size,
           )
             and every i in 0..all.size {
@@ -161,7 +163,12 @@ fn find_in(tooth: Mesh, margin: Rim, inputs: Inputs, options: Find) {
 
   cone = Cone { axis: options.tooth_axis().unit, max_tilt: options.max_tilt }
   var surveyed = Survey(
-    tooth, found.below, margin, cone, options.max_taper,
+    tooth,
+    found.below,
+    margin,
+    cone,
+    options.max_taper,
+    options.prefer?.unit,
   ) catch survey.Problem(problem) {
     fail bad_file(inputs.mesh, output.refusal(problem, found))
   }

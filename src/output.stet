@@ -7,7 +7,7 @@ import ./batch { Batch, batch_size, lanes }
 import ./classes { Class }
 import ./mesh { Triangle, Vector }
 import ./mesh_file { Mesh }
-import ./search { Cone, Search, Tilt }
+import ./search { Cone, Preference, Search, Tilt }
 import ./sides { Sides }
 import ./survey { Problem, Survey, Verdicts }
 import ./undercuts { Seating, Undercut }
@@ -90,6 +90,14 @@ fn tilt_text(search: Search) -> Text {
   fixed(if nearest > search.cone.max_tilt { nearest - 0.01 } else { nearest }, 2)
 }
 
+fn outcome_text(preference: Preference) -> Text {
+  match preference.outcome {
+    :taken => "taken"
+    :more_overhang | :too_tilted =>
+      "not taken, overhang {fixed(preference.trial.fit.overhang, 3)} mm²·°"
+  }
+}
+
 fn figures(survey: Survey, totals: Totals) -> Text {
   search = survey.search
   fit = search.best.fit
@@ -99,10 +107,11 @@ fn figures(survey: Survey, totals: Totals) -> Text {
     Least lean  {fixed(fit.least_lean, 2)}°
     Tried       {search.tried.size.with_noun("direction", "directions")}
 
-    Class            Color    Triangles         mm²
-
     """
 
+  if search.preference is some(preference) { text.add("Preferred   {outcome_text(preference)}\n") }
+
+  text.add("\nClass            Color    Triangles         mm²\n")
   for i, class in Class.all {
     if class.needs_depth() and survey.depths is none { continue }
     count = totals.counts[i].with_commas().pad_start(11)
@@ -158,7 +167,19 @@ pub fn warnings(survey: Survey, sides: Sides) -> List<Text> {
     )
   }
 
+  if survey.search.preference is some(Preference { trial, outcome: :too_tilted }) {
+    texts.push(too_tilted_text(trial.tilt, survey.search.cone))
+  }
+
   texts
+}
+
+// Rounds up where the nearest hundredth would look permitted.
+fn too_tilted_text(tilt: Tilt, cone: Cone) -> Text {
+  nearest = tilt.degrees.round_to(2)
+  degrees = fixed(if nearest <= cone.max_tilt { nearest + 0.01 } else { nearest }, 2)
+  "the preferred direction has no more overhang, but wasn't taken because it's tilted {degrees}°, "
+    + "and --max-tilt permits {cone.max_tilt}°."
 }
 
 fn model_header(survey: Survey) -> Text {
