@@ -956,3 +956,39 @@ test "a preferred direction that ties is counted, and one that's barely too tilt
     expect run.exit_code == 0 and run.stderr == tilt_warning("0.01", "0")
   })
 }
+
+test "the figures, colors and depths are all the preferred direction's, or all the search's" (
+  seed: u16,
+) with scenarios {
+  // A loose roof doesn't overhang, so directions that tie have different depths under it.
+  tooth = tapered_tooth() + lathe.quad(lathe.square(2, 6))
+  var rng = random.new(seed)
+  mine = "{(rng.float() - 0.5) / 3.0},{(rng.float() - 0.5) / 3.0},1"
+  with_tool(() => {
+    lines = report_of(tooth, "--allowance 0.1 --axis 0,0,1 --prefer {mine}").lines()
+    model = read_file_bytes("out.ply")
+    is_taken = lines[5] == "Preferred   taken"
+    alone = if is_taken { "--axis {mine} --max-tilt 0" } else { "--axis 0,0,1" }
+    expected = report_of(tooth, "--allowance 0.1 {alone}").lines()
+    expect read_file_bytes("out.ply") == model
+    expect (lines[0], lines[3], lines[6..]) == (expected[0], expected[3], expected[5..])
+    expect lines[2].cut('(').0 == expected[2].cut('(').0
+    expect report_of(tooth, "--axis 0,0,1 --prefer {mine}").lines()[..6] == lines[..6]
+  })
+}
+
+test "a bridge's second tooth takes the first's direction, though that's on the cone's edge"
+    with scenarios {
+  options = "--axis {each("0,0,1", "1,2,100")} --max-tilt {each(1..=5)}"
+  with_tool(() => {
+    first = report_of(leaning_tooth(), options).lines()
+    direction = first[0].trim_prefix("Direction   ")
+    second = report_of(tapered_tooth(), "{options} --prefer {direction}").lines()
+    expect second[1] == first[1] and second[5] == "Preferred   taken"
+
+    // Six decimals don't make a length of exactly 1, so the last digit may change.
+    mine = Axis.read(direction)?.unit else panic("it's a vector")
+    expect second[0].trim_prefix("Direction   ").split(',').filter_map(part => part.to_float())
+      == [mine.x.round_to(6), mine.y.round_to(6), mine.z.round_to(6)]
+  })
+}

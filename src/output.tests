@@ -4,7 +4,7 @@ import ./depths { Depths }
 import ./plain
 import ./rim { Rim }
 import ./sample { Tooth }
-import ./search { find_direction }
+import ./search { choose_direction, find_direction }
 import ./whole
 
 expect fixed(-1e-9, 2) == "0.00"
@@ -76,6 +76,19 @@ test "the printed vector is the chosen one, and stays in the cone when that's on
     else panic("a vector has three numbers")
   expect plain.degrees_between(vec3(x, y, z), axis) <= max(max_tilt, 0.00005)
   expect (vec3(x, y, z) - search.direction()).length() < 2e-6
+}
+
+test "a preferred direction on the cone's edge is printed within it" (axis_tilt: u8, bearing: u8) {
+  cone = Cone {
+    axis: plain.toward(F64(axis_tilt), 200.0),
+    max_tilt: sim.one_of([1e-4, 3.0, 45.0, 90.0]),
+  }
+
+  mine = cone.direction(Tilt { degrees: cone.max_tilt, bearing: F64(bearing) })
+  search = choose_direction(whole.surface([plain.facing(mine)]), cone, mine)
+  printed = Axis.read(direction_text(search)) else panic("it's a vector")
+  expect plain.degrees_between(printed.unit, cone.axis) <= cone.max_tilt
+  expect (printed.unit - mine).length() < 2e-6
 }
 
 expect is_permitted("0.052335,0,0.998630", Cone { axis: vec3(0.0, 0.0, 1.0), max_tilt: 3.0 })

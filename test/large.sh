@@ -26,6 +26,15 @@ test "$classed" -eq "$triangles"
 cmp fine.txt again.txt
 cmp fine.ply again.ply
 
+# A preferred direction far outside the cone has the overhang that it has as the axis, and changes
+# nothing else.
+"$PROGRAM" find fine.ply fine/rim.pts -o again.ply --axis 1,0,1 --max-tilt 0 > again.txt
+overhang=$(awk 'NR == 3 { print $2 }' again.txt)
+"$PROGRAM" find fine.ply fine/rim.pts -o again.ply --prefer 1,0,1 > again.txt
+test "$(sed -n 6p again.txt)" = "Preferred   not taken, overhang $overhang mm²·°"
+test "$(sed 5,6d again.txt)" = "$(sed 5d fine.txt)"
+cmp fine.ply again.ply
+
 # One wild vertex mustn't make each point of the rim try every triangle. This one is in the base.
 printf '\000\000\000\377' | dd of=fine/tooth.stl bs=1 seek=104 conv=notrunc 2> /dev/null
 awk '/ / { for (i = 0; i < 50; i++) print }' fine/rim.pts > dense.pts
