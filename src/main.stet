@@ -147,6 +147,11 @@ fn find_in(tooth: Mesh, margin: Rim, inputs: Inputs, options: Find) {
       }
   }
 
+  // The depths are measured along the direction that's chosen.
+  claim before output.Model.new(surveyed) {
+    every Depths.new(_, _, along, _) returned _ { identical(along, surveyed.search.direction()) }
+  }
+
   // The vector that's printed is within the tilt that the options permit.
   claim before io.write_stdout(report) {
     any output.direction_text(_) returned printed {
@@ -189,6 +194,7 @@ fn find_in(tooth: Mesh, margin: Rim, inputs: Inputs, options: Find) {
     prove is_survey_of(surveyed, tooth, margin, options)
   }
 
+  prove is_survey_of(surveyed, tooth, margin, options)
   model = output.Model(surveyed)
   totals = saving.save(out, model.size(), (start, end) => model.piece(start, end, tooth))
   io.write_stdout(output.report(surveyed, totals) + ending)

@@ -44,19 +44,31 @@ pub type Search {
   pub readonly preference: Preference? = none,
   pub readonly surface: ProofOnly<Surface>,
 }
-  // The best trial's tilt is permitted, and its direction comes from that tilt.
+  // The best trial's tilt is permitted, and its direction comes from that tilt. A preferred
+  // direction's tilt comes from the direction.
   claim 0.0 <= @best.tilt.degrees <= @cone.max_tilt
-  claim @cone.has_aimed(@best.tilt, @best.direction)
-  // It's one of the trials, and none is recorded as better.
+  claim if is_taken(@preference) {
+    @cone.has_measured(@best.tilt, @best.direction)
+  } else {
+    @cone.has_aimed(@best.tilt, @best.direction)
+  }
+  // It's one of the trials, and none has less overhang. Unless it was preferred, no permitted one
+  // is recorded as better.
   claim any trial in @tried { identical(trial, @best) }
   claim every trial in @tried { @best.fit.overhang <= trial.fit.overhang }
-  claim every trial in @tried { not is_better(trial.fit, @best.fit) }
+  claim is_taken(@preference) or every trial in @tried {
+    not is_better(trial.fit, @best.fit)
+      or identical(@preference, Preference { trial, outcome: :too_tilted })
+  }
   // Its overhang is exact. So is every other trial's, unless its own estimate has already lost.
   claim @surface.is_exact(@best.fit, @best.direction)
   claim every trial in @tried {
     @surface.is_exact(trial.fit, trial.direction)
-      or (@surface.is_estimate(trial.fit, trial.direction) and is_better(@best.fit, trial.fit))
+      or (@surface.is_estimate(trial.fit, trial.direction)
+        and (is_better(@best.fit, trial.fit) or is_taken(@preference)))
   }
+
+spec fn is_taken(preference: Preference?) -> Bool { preference?.outcome == :taken }
 
 // Over all of the triangles, no direction that was tried has less overhang than the chosen one.
 // - That an estimate is never too high is only tested.
@@ -70,6 +82,15 @@ pub proof fn no_trial_has_less_overhang(search: Search, triangles: [Triangle], i
     or (search.surface.is_estimate(trial.fit, trial.direction)
       and not (trial.fit.overhang <= overhang))
 }
+
+spec fn Cone.has_measured(self, tilt: Tilt, direction: Vector) -> Bool {
+  opaque
+
+  @known_tilt(direction) is some(measured) and identical(tilt, measured)
+}
+
+// To a proof, this is none if the call would panic.
+fn Cone.known_tilt(self, direction: Vector) -> Tilt? { @tilt_of(direction) }
 
 spec fn Cone.has_aimed(self, tilt: Tilt, direction: Vector) -> Bool {
   opaque
@@ -92,26 +113,29 @@ pub fn Cone.direction(self, tilt: Tilt) -> Vector {
   @axis * angle.cos() + sideways * angle.sin()
 }
 
+fn Cone.degrees_to(self, direction: Vector) -> F64 {
+  degrees = direction.cross(@axis).length().atan2(direction.dot(@axis)).to_degrees()
+  if @max_tilt < degrees <= @max_tilt + tilt_rounding { @max_tilt } else { degrees }
+}
+
 // The direction may be outside the cone.
 fn Cone.tilt_of(self, direction: Vector) -> Tilt {
   east = @east()
-  degrees = direction.cross(@axis).length().atan2(direction.dot(@axis)).to_degrees()
   Tilt {
-    degrees: if @max_tilt < degrees <= @max_tilt + tilt_rounding { @max_tilt } else { degrees },
+    degrees: @degrees_to(direction),
     bearing: direction.dot(@axis.cross(east)).atan2(direction.dot(east)),
   }
 }
 
-fn Cone.permits(self, tilt: Tilt) -> Bool { 0.0 <= tilt.degrees <= @max_tilt }
+fn Cone.permits(self, direction: Vector) -> Bool { 0.0 <= @degrees_to(direction) <= @max_tilt }
 
 pub fn Cone.cap(self) -> Cap { Cap { center: @axis, radius: @max_tilt.to_radians() } }
 
-// Holds the cone and the preferred direction, whose overhang is reported even if it isn't
-// permitted.
+// A preferred direction's overhang is reported even if it isn't permitted, and then this holds
+// every direction.
 pub fn Cone.cap_with(self, preferred: Vector?) -> Cap {
-  if preferred is some(direction) and not @permits(@tilt_of(direction)) {
-    // Rounding can put opposite unit vectors over 2 apart.
-    return Cap { center: @axis, radius: min((direction - @axis).length(), 2.0) }
+  if preferred is some(direction) and not @permits(direction) {
+    return Cap { center: @axis, radius: 2.0 }
   }
 
   @cap()
@@ -199,6 +223,7 @@ fn remeasure(edit fits: [Fit], chosen: [Int], surface: Surface, directions: [Vec
 
 // Returns whether any of the points was better than the best so far.
 fn Search.try_all(edit self, surface: Surface, points: [Vec2<F64>]) -> Bool {
+  proved require @preference is none
   proved require identical(surface.source, @surface.source)
   proved require points.size <= circle_size or identical(surface, @surface)
 
@@ -227,6 +252,7 @@ fn Search.try_all(edit self, surface: Surface, points: [Vec2<F64>]) -> Bool {
 
 // Returns whether any of the trials was better than the best so far.
 fn Search.record(edit self, trials: [Trial]) -> Bool {
+  proved require @preference is none
   proved require every trial in trials {
     0.0 <= trial.tilt.degrees <= @cone.max_tilt and @cone.has_aimed(trial.tilt, trial.direction)
   }
@@ -288,6 +314,7 @@ fn circle(center: Vec2<F64>, radius: F64, size: Size, turn: F64) -> List<Vec2<F6
 pub fn find_direction(surface: Surface, cone: Cone) -> Search {
   claim identical(result.cone, cone) and identical(result.surface, surface)
   claim result.tried.first() is some(trial) and surface.is_exact(trial.fit, trial.direction)
+  claim result.preference is none
 
   middle = vec2(0.0, 0.0)
   no_tilt = cone.nearest_tilt(middle)
@@ -318,8 +345,10 @@ pub fn find_direction(surface: Surface, cone: Cone) -> Search {
 // The direction is used as it's given. Aiming it from its tilt could move it by a bit, and then a
 // parallel wall would overhang.
 fn Search.prefer(edit self, surface: Surface, direction: Vector) {
+  proved require @preference is none and identical(surface, @surface)
+
   trial = Trial { tilt: @cone.tilt_of(direction), direction, fit: surface.fit(direction) }
-  outcome = outcome_of(trial.fit.overhang <= @best.fit.overhang, @cone.permits(trial.tilt))
+  outcome = outcome_of(trial.fit.overhang <= @best.fit.overhang, @cone.permits(direction))
   if outcome == :taken { @best = trial }
 
   // No trial may have less overhang than the chosen one, as one that's too tilted could.
@@ -335,6 +364,27 @@ table outcome_of(is_as_good: Bool, is_permitted: Bool) -> Outcome {
 
 // The surface has to cover the preferred direction, as well as the cone.
 pub fn choose_direction(surface: Surface, cone: Cone, preferred: Vector?) -> Search {
+  spec without = find_direction(surface, cone)
+
+  claim identical(result.cone, cone) and identical(result.surface, surface)
+  claim if preferred is none { identical(result, without) }
+
+  // Naming a direction never adds overhang, and loses no trial.
+  claim result.best.fit.overhang <= without.best.fit.overhang
+  claim every i, trial in without.tried { identical(result.tried[i], trial) }
+
+  // It's measured exactly, and taken just if it's permitted and as good. Then it's the one that's
+  // chosen, and otherwise the search's is.
+  claim identical(result.preference?.trial.direction, preferred)
+  claim if result.preference is some(Preference { trial, outcome }) {
+    surface.is_exact(trial.fit, trial.direction)
+      and cone.has_measured(trial.tilt, trial.direction)
+      and (outcome == :taken)
+        == (0.0 <= trial.tilt.degrees <= cone.max_tilt
+          and trial.fit.overhang <= without.best.fit.overhang)
+      and identical(result.best, if outcome == :taken { trial } else { without.best })
+  }
+
   var search = find_direction(surface, cone)
   if preferred is some(direction) { search.prefer(surface, direction) }
   search

@@ -34,6 +34,7 @@ type Plan {
   strip_size: Size,
   known_sine: F32 = 1.0,  // from the axis, of some triangle that's above the rim
 }
+  claim identical(@cap.center, @cone.axis)
 
 // Sums over the surface above the rim. Both change their signs if it's turned inside out.
 data Bulk {
@@ -146,6 +147,31 @@ pub proof fn nothing_below_the_rim_matters(
     b.search.surface,
     above_rim(mesh_a, below_a),
     cone.cap_with(preferred),
+    usual_patch_size / 2,
+  )
+}
+
+// Naming a direction never leaves more overhang than a survey without it has.
+// - One that isn't permitted is never taken, but fewer triangles are ruled out for it. That the
+//   search then finds the same direction is only tested.
+pub proof fn preferring_adds_no_overhang(
+  named: Survey,
+  unnamed: Survey,
+  triangles: [Triangle],
+  cone: Cone,
+  preferred: Vector,
+) {
+  require named.has_searched(triangles, cone, preferred, usual_patch_size)
+  require unnamed.has_searched(triangles, cone, none, usual_patch_size)
+  require named.search.preference is some(mine) and 0.0 <= mine.trial.tilt.degrees <= cone.max_tilt
+  claim lean.overhang_of(triangles, named.search.direction())
+    <= lean.overhang_of(triangles, unnamed.search.direction())
+
+  lean.one_surface(
+    named.search.surface,
+    unnamed.search.surface,
+    triangles,
+    cone.cap(),
     usual_patch_size / 2,
   )
 }

@@ -6,7 +6,7 @@ spec fn Plan.is_patch_of(self, patch: Patch, span: Span, all: [Triangle]) -> Boo
 
   span.start <= span.end <= all.size
     and identical(patch.strip.triangles, above_in(all, @below, span.start, span.end))
-    and patch.strip.is_for(@cone.cap(), @known_sine)
+    and patch.strip.is_for(@cap, @known_sine)
 }
 
 spec fn Plan.are_patches_of(self, patches: [Patch], spans: [Span], all: [Triangle]) -> Bool {
