@@ -34,8 +34,21 @@ The direction points away from the tooth, so the crown goes on against it. A tri
 | `--max-tilt DEGREES` | 15 | How far the direction may be from the axis, from 0 to 90 |
 | `--max-taper DEGREES` | 10 | How far a wall may lean inward before it's yellow, from 0 to 45 |
 | `--allowance MM` | none | The depth that the crown's cement gap forgives, from 0.01 to 1. With it, `find` measures the undercuts. |
+| `--prefer X,Y,Z` | none | A direction to take if it's as good as the one that's found. It's written as `--axis` is. |
 
-It exits with 0 if it wrote the model, even with overhangs or undercuts, with 2 for a bad option or input, and with 3 if it couldn't write.
+It exits with 0 if it wrote the model, even with overhangs, undercuts or a preferred direction that wasn't taken, with 2 for a bad option or input, and with 3 if it couldn't write.
+
+## A direction that you prefer
+The two ends of a bridge have to go on along the same line, so give the first tooth's direction to the second with `--prefer`. The search runs as usual, and then your direction is one more trial. If its overhang, before rounding, is no greater than the best one's, it's taken, even with a worse least lean. One of these follows "Tried", where the figure is your direction's overhang:
+
+    Preferred   taken
+    Preferred   not taken, overhang 123.758 mm²·°
+
+The rest of the report, the model and any depths are for the direction that you get. "Tilt" and "with no tilt" still go by the axis.
+
+- **It's never taken if it's tilted further than `--max-tilt` permits.** If that's the only reason, a warning gives its tilt. If it also has less overhang than the direction that you get, "Tried" doesn't count it.
+- **It's scaled to a length of 1,** so the last digits that are printed may differ from yours.
+- **A tooth with some overhang in every direction will seldom take it,** even if it's that tooth's own direction rounded to six decimals. To survey along one direction whatever its overhang, give it as `--axis`, with `--max-tilt 0`.
 
 ## What's judged
 All that the crown covers is judged, however low. The rest is gray, however high, and the report calls it "below the rim".
@@ -79,6 +92,8 @@ On four cores, a tooth of 150,000 to 500,000 triangles takes about 80 ms and 25 
 
 With `--allowance`, those teeth take 0.7 s and 140 MB on average, and at most 1.5 s and 250 MB. A million triangles take 2.2 s and 480 MB, and eight million 16 s and 3.5 GB. With 500,000 triangles that are all judged and have 0.005 mm of noise, it takes 2 s and up to 400 MB, or 3 s if the walls are parallel, and 5 s if those have four times the noise. The slowest that was tried, at 7 s, was hollow, with half of its surface about 1 mm deep.
 
+`--prefer` adds no time that shows. If its direction isn't permitted, it takes up to a fifth more time and memory.
+
 STL files, little-endian PLY files of triangles and OBJ files of triangles are usually read on all cores. Anything else, such as a text PLY file, a file with quads or a pipe, is read whole on one core, and takes two or three times as long.
 
 ## What's proved
@@ -90,9 +105,11 @@ These are proved of the code that `find` calls, for the runs that finish. They s
 - **A judged triangle is red or purple just if its measured depth is over the allowance that was given,** and the verdict is `seats` just if no measured depth is (`nothing_deep_looks_safe`, `Seating.new`, `find_in`). Measuring the depths, grouping them into undercuts and printing the verdict are only tested.
 - **The allowance changes neither the direction nor the trials** (`find_in`, `Survey.add_depths`). Printing the first five lines from them is only tested.
 - **The chosen direction's overhang is exact.** It's the sum over every triangle above the rim, for that direction, and ruling triangles out changes no bit of it (`Search`, `overhang_of`). The formula for an angle is only tested.
-- **No direction that was measured exactly has less overhang.** Every other trial was estimated, and its estimate already loses to the chosen one (`no_trial_has_less_overhang`). How an estimate is worked out, and that it's never too high, is only tested. A direction that wasn't tried may be better.
+- **No direction that was measured exactly has less overhang.** Every other trial was estimated, and even its estimate has no less overhang than the chosen one (`Search`, `no_trial_has_less_overhang`). How an estimate is worked out, and that it's never too high, is only tested. A direction that wasn't tried may be better.
 - **The cutoff spares the worst wall.** A triangle that's ruled out by a wall's sine has a greater sine than that wall, all over the range of directions (`ruled_out_is_harmless`), and the sweep rules out by the worst wall above the rim. The wall that refining rules out by, and the least lean that's printed, are only tested.
-- **The chosen tilt is within the permitted one** (`Search`). The printed vector is checked as it runs, and the printed tilt is only tested.
+- **The chosen tilt is within the permitted one** (`Search`). The printed vector is checked as it runs, and the printed tilt is only tested, as is working out a preferred direction's tilt.
+- **A preferred direction is taken just if its tilt is permitted and its exact overhang is no greater than the search's best.** Then it's the chosen direction, to the last bit, and otherwise the search's is (`choose_direction`). The classes and the depths are measured along the chosen one (`find_in`, `Survey.class_of`). Printing `taken`, the figures and the model's header is only tested.
+- **Naming a permitted direction never leaves more overhang than a run without it has** (`preferring_adds_no_overhang`). One that isn't permitted is never taken, but no triangles are ruled out before the sweep, and that the search then finds the same direction is only tested.
 - **`find` writes only the model,** and only after the system has said that its path is neither input (`find`). The saving itself is only tested.
 
 ## What's checked as it runs
@@ -109,7 +126,7 @@ Besides the parts that are named above:
 - Choosing between `block out` and `undercut at the rim`, and finding the holes that make a verdict unsure.
 - The rim's distance from the mesh, the count of flipped edges, and printing the warnings and the line about `--axis`.
 - The SIMD code finds the same triangles lower than the rim as a plain version does.
-- How well refining does, and which of two directions with equal overhang wins.
+- How well refining does, and which of two directions with equal overhang wins in the search.
 - Refusing a rim that's out of order, or a mesh that's inside out.
 - Reading each format, where the fast readers give what the plain ones do, and refusing damaged files.
 - The model has each triangle once, in its class's color, and the rest of the report is right.
