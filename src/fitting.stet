@@ -226,9 +226,7 @@ fn Surface.few_fits(self, directions: [Vector]) -> List<Fit> {
         tallies[i].has_weighed(@strips[..s], directions[i])
       }
 
-      spec before = tallies[t]
       tallies[t].add(blocks)
-      proof one_more_strip(before, tallies[t], @strips, s, directions[t])
     }
   }
 

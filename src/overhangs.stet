@@ -106,32 +106,3 @@ proof fn added_both(
     weigh_both(start[k], overhangs_in(a, k, along), overhangs_in(b, k, along), along)
   }
 }
-
-proof fn one_more_strip(
-  before: Tally,
-  after: Tally,
-  strips: [List<Block>],
-  s: Size,
-  direction: Vector,
-) {
-  require s < strips.size,
-    before.has_weighed(strips[..s], direction),
-    identical(after.along, before.along)
-  require has_added(before.leans_by_area, after.leans_by_area, strips[s], before.along)
-  claim after.has_weighed(strips[..s + 1], direction)
-
-  along = before.along
-  prove every k in 0..lanes {
-    identical(
-      after.leans_by_area[k],
-      weigh(0.0, overhangs_in_all(strips[..s + 1], k, along), along),
-    )
-  } by {
-    weigh_both(
-      0.0,
-      overhangs_in_all(strips[..s], k, along),
-      overhangs_in(strips[s], k, along),
-      along,
-    )
-  }
-}

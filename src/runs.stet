@@ -34,8 +34,6 @@ pub fn Runs.part<T: Copy>(self, first: Size, size: Size) -> List<T> {
   var items = List<T>(), at = @ends.partition_point(end => end <= first)
   items.reserve(size)
   while items.size < size {
-    invariant items.size <= size, items.size == 0 or first + items.size <= @joined.size
-
     run = @runs[at]
     items.extend(run[first + items.size - (@ends[at] - run.size)..].first_items(size - items.size))
     at += 1

@@ -63,6 +63,8 @@ proof fn dot_is_at_most_length(unit: Vector, step: Vector) {
   claim unit.dot(step).abs() <= step.length() + 1e-5
 
   (dot, cross) = (unit.dot(step), unit.cross(step))
+
+  // This turns the identity below into the inequality.
   prove cross.dot(cross) >= 0.0
 
   // This is Lagrange's identity, but for rounding.
