@@ -97,20 +97,27 @@ With `--allowance`, those teeth take 0.7 s and 140 MB on average, and at most 1.
 STL files, little-endian PLY files of triangles and OBJ files of triangles are usually read on all cores. Anything else, such as a text PLY file, a file with quads or a pipe, is read whole on one core, and takes two or three times as long.
 
 ## What's proved
-These are proved of the code that `find` calls, for the runs that finish. They start from the triangles that the readers give, and suppose that each read of the mesh gives the same ones. That the right triangles are handed out, and that the rim's top is on the side that `--axis` says, is only tested. So is finding the crown's side: "above the rim" here means whatever wasn't made gray.
+The rules below are proved for each run of `find` that gives an answer, supposing that every read of the mesh gives the same triangles. They all rest on four jobs that are only tested:
 
-- **Nothing below the rim changes the direction.** With the same options, two meshes in which the same triangles aren't gray, in the same order, get the same direction and the same trials, to the last bit (`Survey.new`, `nothing_below_the_rim_matters`).
-- **If the surface counts as not parted, each triangle goes by its own height.** It's gray if its center is over 0.001 mm under the rim's lowest height, and isn't if that's as far over the highest (`Sides.new`, `Sieve.is_below`). Finding those heights, and the answer between them, is only tested.
-- **Each triangle has exactly one class.** It's gray just if it was found to be below the rim, and then the search leaves it out. Any other that has an area gets the class of its own measured lean, by the taper limit that was given, and a lean under -0.01° is always red or pink. With an allowance, its depth counts too, as below (`Survey.class_of`, `Survey.judge`). Each piece of the model counts each of its triangles once, in that class (`Model.piece`). Adding up the pieces and writing the colors is only tested.
-- **A judged triangle is red or purple just if its measured depth is over the allowance that was given,** and the verdict is `seats` just if no measured depth is (`nothing_deep_looks_safe`, `Seating.new`, `find_in`). Measuring the depths, grouping them into undercuts and printing the verdict are only tested.
-- **The allowance changes neither the direction nor the trials** (`find_in`, `Survey.add_depths`). Printing the first five lines from them is only tested.
-- **The chosen direction's overhang is exact.** It's the sum over every triangle above the rim, for that direction, and ruling triangles out changes no bit of it (`Search`, `overhang_of`). The formula for an angle is only tested.
-- **No direction that was measured exactly has less overhang.** Every other trial was estimated, and even its estimate has no less overhang than the chosen one (`Search`, `no_trial_has_less_overhang`). How an estimate is worked out, and that it's never too high, is only tested. A direction that wasn't tried may be better.
-- **The cutoff spares the worst wall.** A triangle that's ruled out by a wall's sine has a greater sine than that wall, all over the range of directions (`ruled_out_is_harmless`), and the sweep rules out by the worst wall above the rim. The wall that refining rules out by, and the least lean that's printed, are only tested.
-- **The chosen tilt is within the permitted one** (`Search`). The printed vector is checked as it runs, and the printed tilt is only tested, as is working out a preferred direction's tilt.
-- **A preferred direction is taken just if its tilt is permitted and its exact overhang is no greater than the search's best.** Then it's the chosen direction, to the last bit, and otherwise the search's is (`choose_direction`). The classes and the depths are measured along the chosen one (`find_in`, `Survey.class_of`). Printing `taken`, the figures and the model's header is only tested.
-- **Naming a permitted direction never leaves more overhang than a run without it has** (`preferring_adds_no_overhang`). One that isn't permitted is never taken, but no triangles are ruled out before the sweep, and that the search then finds the same direction is only tested.
-- **`find` writes only the model,** and only after the system has said that its path is neither input (`find`). The saving itself is only tested.
+- Reading the files and the options.
+- Deciding which triangles are gray, which includes finding the crown's side and which way is up. Any part of the mesh can affect that, even one that's below the rim. *Judged* here just means that a triangle has an area and wasn't made gray.
+- The formulas for a lean, an area, a tilt and a depth. The rules are about the numbers that those give.
+- Printing the report and writing the model.
+
+The rules are:
+
+- **Nothing gray changes the direction.** With the same options, two meshes that differ only in their gray triangles get exactly the same direction and the same trials (`Survey.new`, `nothing_below_the_rim_matters`).
+- **When everything goes by height, a triangle that's under the whole rim is gray, and one that's over it isn't.** That's for a center that clears the rim's lowest or highest point by over 0.001 mm (`Sides.new`, `Sieve.is_below`). Finding those points, and the answer between them, is only tested.
+- **Each triangle has exactly one class.** A judged one gets the class of its own lean along the chosen direction, by your taper limit, and of its depth if you gave an allowance. A lean under -0.01° is always red or pink (`Survey.class_of`, `Survey.judge`). Each piece of the model's file counts its triangles once, in their classes (`Model.piece`). Adding up the pieces is only tested.
+- **A judged triangle is red or purple just if its depth is over your allowance,** and the verdict is `seats` just if no depth is (`nothing_deep_looks_safe`, `Seating.new`, `find_in`).
+- **The allowance changes neither the direction nor the trials** (`find_in`, `Survey.add_depths`).
+- **The chosen direction's overhang is the sum over every judged triangle.** The search rules out harmless triangles to save time, and that doesn't change the sum at all (`Search`, `overhang_of`).
+- **No direction that "Tried" counts has less overhang than the chosen one** (`Search`, `no_trial_has_less_overhang`). Some lose on a quick estimate, and it's only tested that an estimate is never too high. So is which directions are tried. One that wasn't tried may have less overhang, and so may a preferred one that's tilted too far.
+- **The first sweep of the permitted directions never rules out the worst wall,** for any of them (`Survey.new`, `ruled_out_is_harmless`). That refining doesn't either is only tested, and so is "Least lean".
+- **The chosen tilt is within the permitted one** (`Search`). That the vector really has that tilt isn't proved, so the printed vector is checked on every run, as below.
+- **A preferred direction is taken just if its tilt is permitted and its overhang is no greater than the search's best.** Then it's exactly the chosen direction, and otherwise the search's is (`choose_direction`). The classes are for the chosen direction, and the code that measures depths is given it too (`Survey.class_of`, `find_in`). That the depths follow it is only tested.
+- **Naming a permitted direction never leaves more overhang than a run without it has** (`preferring_adds_no_overhang`). One that isn't permitted is never taken, but it's only tested that you then get the same direction as without it.
+- **`find` changes files only by saving the model,** and only after the system has said that its path is neither input (`find`).
 
 ## What's checked as it runs
 If one of these fails, that's a bug, and `find` stops with a panic and no answer.
