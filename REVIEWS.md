@@ -71,3 +71,67 @@ Also, NOTES.md promises a warning for judged surface over twice the rim's radius
 - 30,000 damaged, cut or distorted files in five formats, with random axes, tilts and preferred directions. None panicked or was slow.
 - A mesh replaced or rewritten during a run, links to the inputs as `--out`, pipes, odd names and numbers, and the model as its own input.
 - Parallel walls, hollow teeth, two loops in one rim file, a rim of 100,000 points, a tooth 20 m from the origin, and eight million triangles, which took 10 s with `--allowance` and `--prefer`.
+
+## 2027-01-08, at 52ac11b
+This review looked where the first didn't, above all at joined neighbors and sloping rims. It found two more bugs, and the code hasn't changed, so bugs 1 and 2 are still open. This writes the new inputs. The rim slopes down by 17° toward an upright neighbor, which is 7 mm tall, is joined to the gum, and neither touches the tooth nor leans over it.
+
+```python
+import math
+
+def ring(r, z, lift=0):
+    for i in range(64):
+        x, y = r * math.cos(i * math.tau / 64), r * math.sin(i * math.tau / 64)
+        yield "%.6f %.6f %.6f\n" % (x, y, z - 0.3 * x + (lift if min(i, 64 - i) <= 6 else 0))
+
+def write_mesh(name, *outlines):
+    with open(name, "w") as file:
+        for outline in outlines:
+            rings = [list(ring(*point)) for point in outline]
+            for a, b in zip(rings, rings[1:]):
+                for i in range(64):
+                    for corners in (a[i - 1], a[i], b[i]), (a[i - 1], b[i], b[i - 1]):
+                        if len({tuple(map(float, c.split())) for c in corners}) == 3:
+                            file.write("v %sv %sv %sf -3 -2 -1\n" % corners)
+
+for name, lift in ("alone", 0), ("neighbor", 7):
+    gum = [(10, -1), (9.5, -1, lift), (5.7, -1, lift), (5.5, -1)]
+    write_mesh(f"hollow_{name}.obj", gum + [(5.1, -1), (5, 0), (2, -0.3), (2.4, -3), (0, -3)])
+    write_mesh(f"seam_{name}.obj", gum + [(4.7, -1), (5, 0)], [(4.98, 0.01), (4, 0.2), (3.5, 4), (0, 4)])
+
+open("sloped.pts", "w").writelines(ring(5, 0))
+```
+
+### Bug 3: beside a neighbor, a hollow tooth is all gray and the gum is judged, with no warning
+**Input.** `find hollow_neighbor.obj sloped.pts -o out.ply --axis 0,0,1 --allowance 0.05`. The tooth is cut off at the rim, with a dished face and an undercut cavity. The mesh is one piece with no flaws, and the rim runs exactly along its edges.
+
+**Right answer.** An overhang of 302.423 mm²·°, a depth of 0.51 mm and `block out`, as with hollow_alone.obj, which only lacks the neighbor. README.md says that all that the crown covers is judged, however low, and that the rest is gray, however high. At the least, rule 7 asks for a warning.
+
+**What it did.** It printed `Overhang    0.000` and `seats (unsure)`, with a different direction, exit 0 and nothing on standard error. Without `--allowance`, the report gives no doubt at all. All 320 triangles that the crown covers are gray, and all 640 of the root, gum and neighbor are judged. That follows the letter of NOTES.md's line on finding the top, but breaks rules 4 and 7, and the spec's "Triangles below the rim never affect the choice".
+
+It also happened in one of the 200 arches below, with a level rim and a leaning neighbor, where the only warning was about far surface. Another arch with a hollow tooth was refused as inside out, though it faces outward.
+
+### Bug 4: beside a neighbor, a stump that isn't joined to its root has the root judged, with no warning
+**Input.** The same command with seam_neighbor.obj. A clean stump, 4 mm tall, is parted from its root by a seam of 0.02 mm at the rim. The rim lies on the root's edge.
+
+**Right answer.** No overhang and a gray root, as with seam_alone.obj, which `seats`. By README.md the root is gray either way: as the side without the tooth's top, or as a loose piece that's lower than the rim.
+
+**What it did.** No triangle at all is gray, and the root is red. It printed an overhang of 518.845, a direction tilted by 4.00° in place of 0.29°, and `undercut at the rim (unsure)`, with exit 0 and nothing on standard error.
+
+### More gaps that could hurt, for the owner to decide
+Each was run with `--allowance 0.05`.
+- **A hole within 0.5 mm of the rim gets a sure `seats`.** A dent just above the rim is 0.16 mm deep, and gets `undercut at the rim`. If the scan missed the dent, it `seats`, with no `(unsure)` or warning.
+- **A mesh in inches or meters gets a sure `seats`.** That's the first review's tooth with an undercut of 0.59 mm, scaled along with its rim. Should a rim that's far too small for a tooth get a warning?
+- **The least overhang can cost a verdict.** A wall from (4,0) to (4.04,3) is 0.04 mm deep along the axis, and `seats` there. The search tilts by 0.76° to lower the overhang from 57.797 to 57.794, which doubles the depth and gets `block out`. `--prefer 0,0,1` isn't taken.
+- **A neighbor that isn't fused can make everything go by height,** though README.md doesn't list that cause. Bug 3's tooth does so with a level rim, and so did two stumps 1 mm tall with sloping rims. There's a warning, but the cavity is gray, and it `seats (unsure)`.
+- **A rim that's nearer to joined gum than to the tooth has the root judged in silence.** In a groove 0.1 mm wide between them, a rim 0.04 mm from a clean tooth gets `seats`. At 0.06 mm it gets a sure `undercut at the rim`.
+- **Other teeth can bring on bug 2's refusal.** A right tooth is refused as inside out under an open scan of the opposing tooth, or beside a loose neighbor that's flipped. Flipping the first, as advised, is accepted in silence.
+- **A double-sided mesh gets no warning.** With a flipped copy of each triangle, a clean tooth is tilted by 13° and gets a sure `undercut at the rim`.
+- **Long, thin triangles make depths slow.** With 3,600 around a tooth and one row to each wall, it takes about 1 s. With 20,000 around, or 240,000 in all, it takes 15 to 40 s, where README.md's slowest is 7 s.
+
+### Tried, with nothing else found
+- 200 made-up arches with gum and two neighbors, meshed on a grid, with up to about 1.6 million triangles and known sides. Besides the two under bug 3, 30 went by height with the warning. At least 20 of those had a touching neighbor or a tunnel in the mesh.
+- 3,000 coarse, blocky teeth, with rims through corners, along edges and across large triangles. No center over 0.1 mm from the rim was on the wrong side.
+- 3,000 leaning teeth with as little as 0.02° of taper one way. The search always found a direction with no overhang.
+- 500 teeth with ledges and parallel walls kept their depths within 0.004 mm when turned and moved. Spikes, two overlaid scans and a large loose dome each took under 3 s.
+- 1,000 valid spellings of one mesh, with either byte order, doubles, CRLF, many solids, and names that look like keywords. Each gave the same report and model.
+- Saving when killed, over a file size limit, through dangling and looping links, with closed or full standard streams, on one core, and from eight runs at once. No model was left damaged.
