@@ -1,7 +1,7 @@
 # Notes
 
 ## Open questions
-- **What should `--prefer` do with a direction that's as good, but tilted further than permitted?** The ticket would take it, and rule 1 forbids that. So it's `not taken`, with its true overhang, exit 0 and a warning that gives its tilt. If it has less overhang than the direction that I get, "Tried" doesn't count it either, since that would break rule 2. It could be refused with exit 2 instead.
+None.
 
 ## Rules that must always hold
 1. The direction that I get is never tilted further than I permitted.
@@ -32,6 +32,7 @@
 - Red and purple triangles that share an edge are in one undercut, whatever else shares it. A shared corner or a black triangle between them doesn't join them.
 - The count of undercuts has commas, as the other counts do.
 - Of directions with equal overhang, the one whose worst lean is greatest wins, and then the one tried first. But a preferred one that's permitted wins any tie.
+- A preferred direction that's tilted too far is `not taken`, with its true overhang and exit 0, and isn't refused.
 - A preferred direction on the edge of the permitted tilt is permitted. Its angle is allowed 0.000000000001° for the rounding of the arithmetic.
 - If rounding to six decimals would take the direction past the permitted tilt, the vector in the report and the model's header is moved 0.00005° toward the axis first. Under a permitted tilt of 0.00005°, it may be that far from the axis. The colors use the direction before it's rounded.
 - The order of a triangle's corners says which way it faces. Stored normals are ignored, and a mesh that's inside out above the rim is refused, as is one with no surface there. If everything went by height, either refusal says so.
