@@ -992,3 +992,44 @@ test "a bridge's second tooth takes the first's direction, though that's on the 
       == [mine.x.round_to(6), mine.y.round_to(6), mine.z.round_to(6)]
   })
 }
+
+// The rim `square(4, 0)`, with a point every millimeter.
+fn dotted_rim() -> List<mesh.Point> {
+  corners = lathe.square(4, 0)
+  List.filled_by(32, i => corners[i / 8].mix(corners[(i / 8 + 1) % 4], F32(i % 8) / 8.0))
+}
+
+// Its undercut is at -X, which that rim reaches last but one.
+fn far_ledged_tooth() -> List<Triangle> {
+  lathe.square_root() + lathe.capped([
+    lathe.square(4, 0),
+    lathe.square(3, 0.5),
+    lathe.oblong(-2.3, 2.7, 2.7, 3.5),
+    lathe.oblong(-2.85, 2.6, 2.6, 4.5),
+    lathe.square(2.5, 6.5),
+  ])
+}
+
+fn ends_are_apart(distance: Str) -> CommandResult {
+  refusal(
+    "rim: the rim's ends are {distance} mm apart, so it may be cut short. If it's whole, close it "
+      + "by repeating the first point at the end."
+  )
+}
+
+test "a rim that's cut short is refused" with scenarios {
+  with_tool(() => {
+    write_tooth(far_ledged_tooth(), dotted_rim()[..10])
+    expect run_command("find in.stl rim -o out.ply --axis 0,0,1 --max-tilt 0 --allowance 0.05")
+      == ends_are_apart("8.062")
+    expect read_file_bytes("out.ply") is none
+  })
+}
+
+test "a rim with a long last step is closed by repeating its first point" with scenarios {
+  with_tool(() => {
+    run = find_upright(far_ledged_tooth(), dotted_rim()[..25] + [dotted_rim()[0]])
+    expect figures_of(run) == "174.269: 2 6.05, 20 107.67, 2 17.56, 10 56.30, 0 0.00, 10 124.54"
+    expect run.stderr == ""
+  })
+}
