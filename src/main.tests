@@ -3,6 +3,7 @@ import random
 import server/scenarios {
   CommandResult, check_all_or_nothing, read_file, read_file_bytes, run_command, write_file,
 }
+import sim
 import vectors { vec3 }
 import ./lathe
 import ./made_up
@@ -1031,5 +1032,35 @@ test "a rim with a long last step is closed by repeating its first point" with s
     run = find_upright(far_ledged_tooth(), dotted_rim()[..25] + [dotted_rim()[0]])
     expect figures_of(run) == "174.269: 2 6.05, 20 107.67, 2 17.56, 10 56.30, 0 0.00, 10 124.54"
     expect run.stderr == ""
+  })
+}
+
+test "whatever it has lost, a rim gets an answer just if its ends are close" (
+  seed: u16,
+  is_wrapped: Bool,
+) with scenarios {
+  var rng = random.new(seed)
+  (size, first) = (sim.one_of([12, 40, 200]), 360.0 * rng.float())
+  var points = List.filled_by(size, i => {
+    (plain.toward(90.0, first + 360.0 * (F64(i) + rng.float() / 2.0) / F64(size)) * 3.0).to_f32()
+  })
+
+  points.truncate(size - rng.below(sim.one_of([4, size / 2])))
+  if Sim.below(4) == 0 { points.push(points[0]) }
+  apart = (points[points.size - 1].to_f64() - points[0].to_f64()).length()
+  steps = List.filled_by(points.size - 1, i => F64((points[i + 1] - points[i]).length()))
+  with_tool(() => {
+    write_tooth(lathe.quad(lathe.square(4, 0)), points)
+    if not is_wrapped {
+      write_file("rim", points.map(p => "{p.x} {p.y} {p.z}\n").join(""))
+    }
+
+    run = run_command("find in.stl rim -o out.ply")
+    if apart > 1.0 and steps.all(step => apart > 2.0 * step) {
+      expect run == ends_are_apart(max(apart, 1.001).to_fixed(3))
+      expect read_file_bytes("out.ply") is none
+    } else {
+      expect run.exit_code == 0
+    }
   })
 }
