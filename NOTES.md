@@ -15,6 +15,7 @@ None.
 9. `--allowance` never changes the report's first five lines, or the line about `--prefer`.
 10. I'm told `taken` just if my direction was chosen, and then every figure, color and depth is for that direction.
 11. Naming a direction never leaves me with more overhang than I'd have had without it.
+12. A rim whose ends are over 1 mm apart, and over twice its longest other step, never gets an answer.
 
 ## Other rules
 - Triangles are joined where they share an edge, with its ends at equal coordinates, however many share it. 0 and -0 are equal.
@@ -38,10 +39,11 @@ None.
 - The order of a triangle's corners says which way it faces. Stored normals are ignored, and a mesh that's inside out above the rim is refused, as is one with no surface there. If everything went by height, either refusal says so.
 - The warning about flipped triangles counts an edge only if it has just two triangles, which are both judged and have an area.
 - A rim is refused if it has under 3 points, encloses almost nothing for its length (as shuffled points do), or is over 60° from square to the axis. So is one that, seen from above, meets itself and makes a second loop of over 1% of its area.
+- The distance between a rim's ends is allowed 0.00001 mm for rounding, so that one that's exactly at its limit passes. It's checked before the rim's shape.
 - A rim's distance is measured to the triangles that have an area. Of points that are equally far, the message names the first.
 - A face with more than 3 corners is split into a fan. Up to 256 evenly spaced corners are tried, and if the fan from each would fold over, the file is refused.
 - An OBJ file is refused if it has a statement that isn't known to hold no surface, or anything but a weight or a color after a vertex. So is a PLY file with triangle strips, or a text one with a record that ends inside a line. A name or a comment runs to the end of its line, whatever it holds.
-- OBJ files and rim files without BEGIN and END record no length, so one that's cut short may pass for whole. So may a text PLY file that's cut inside its last number.
+- An OBJ file records no length, so one that's cut short may pass for whole. So may a text PLY file that's cut inside its last number.
 - A binary mesh file may be read more than once. If its size or modification time changes meanwhile, `find` starts again, and reads it whole.
 - The model has the mesh's triangles in their order, each with three vertices of its own. It replaces an earlier model, but `sample` never replaces a file. If only rim.pts is in its way, `sample` fails after writing tooth.stl.
 - The model can't be written to a pipe, or to any device but /dev/null.

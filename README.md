@@ -27,6 +27,7 @@ The direction points away from the tooth, so the crown goes on against it. A tri
 ## Your own tooth
 - **The mesh** is one tooth in millimeters, as .stl, .obj or .ply, text or binary. It may include gum and neighbors.
 - **The rim** is a text file of `x y z` lines that go once around the tooth, in order. Commas, `#` comments and the `BEGIN` and `END` lines of a .pts file are allowed. Each point has to be within 0.25 mm of the mesh, or the rim is refused.
+- **A rim that seems cut short is refused,** even with `BEGIN` and `END`. That's one whose last point is over 1 mm from its first, if that's also over twice the longest step between its other points. A smaller loss still passes, and is closed with a straight line. To close a rim yourself, repeat its first point at the end.
 
 | Option | Default | |
 |-|-|-|
@@ -134,7 +135,7 @@ Besides the parts that are named above:
 - The rim's distance from the mesh, the count of flipped edges, and printing the warnings and the line about `--axis`.
 - The SIMD code finds the same triangles lower than the rim as a plain version does.
 - How well refining does, and which of two directions with equal overhang wins in the search.
-- Refusing a rim that's out of order, or a mesh that's inside out.
+- Refusing a rim that's out of order or cut short, or a mesh that's inside out.
 - Reading each format, where the fast readers give what the plain ones do, and refusing damaged files.
 - The model has each triangle once, in its class's color, and the rest of the report is right.
 - A crash or a failing disk leaves the old model or the whole new one, and `sample` never replaces a file.

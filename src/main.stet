@@ -86,7 +86,12 @@ fn read_mesh(file: cli.File) -> List<Triangle> {
 fn read_rim(file: cli.File, tooth_axis: Axis) -> Rim {
   bytes = read_input(file)
   points = rim_file.read(bytes) catch e { fail bad_file(file, e.message()) }
-  Rim(points, tooth_axis.unit) catch problem { fail bad_file(file, problem.message) }
+  Rim(points, tooth_axis.unit) catch e {
+    fail match e {
+      rim.Problem(problem) => bad_file(file, problem.message)
+      rim.EndsApart(ends) => bad_file(file, ends.message())
+    }
+  }
 }
 
 // The files that `find` reads.

@@ -18,10 +18,25 @@ const station_count = 256
 // A shaky line may cross itself, but the loop that it makes has less than this share of its area.
 const max_kink_share = 0.01
 
+// A rim's ends may always be so many millimeters apart, however short its steps are.
+const max_opening = 1.0
+
+// Lengths closer than this, in millimeters, differ only by how the points were rounded to F32s.
+const length_tolerance = 0.00001
+
 pub table Problem | message: Str {
   too_few_points  | "a rim needs at least 3 points"
   not_a_loop      | "the rim's points have to go once around the tooth, in order"
   along_the_axis  | "the rim is over 60 degrees from level, so give the tooth's axis with --axis"
+}
+
+// The rim's last point is so far from its first that some may have been lost.
+pub data EndsApart { distance: F64 }
+
+pub fn EndsApart.message(self) -> Text {
+  shown = max(@distance, max_opening + 0.001)  // It mustn't be rounded down to the limit.
+  "the rim's ends are {shown.to_fixed(3)} mm apart, so it may be cut short. If it's whole, close "
+    + "it by repeating the first point at the end."
 }
 
 data Segment { start: Vector, span: Vector }
@@ -95,6 +110,14 @@ pub fn Rim.new(points: [Point], axis: Vector) -> Rim {
     start = points[i].to_f64()
     Segment { start, span: points[(i + 1) % points.size].to_f64() - start }
   })
+
+  steps = segments.map(segment => segment.span.length())
+  opening = steps[steps.size - 1]
+  if steps[..steps.size - 1].all(
+    step => opening > max(max_opening, 2.0 * step) + length_tolerance
+  ) {
+    fail EndsApart { distance: opening }
+  }
 
   var enclosed = Vector.zero(), length = 0.0
   for segment in segments {

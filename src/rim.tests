@@ -72,6 +72,21 @@ test "a rim that can't end a crown is refused" {
   expect Rim.new(square(), vec3(0.0, 1.0, 0.0)) fails :along_the_axis
 }
 
+// Three sides of an oblong, in steps of at most `step`. Its ends are `apart`.
+fn horseshoe(step: F64, apart: F64) -> List<Point> {
+  left = List.filled_by(6, i => vec3(20.1, 10.3 - step * F64(i), 0.0))
+  right = left.reversed().map(point => point + vec3(apart, 0.0, 0.0))
+  (left + [left[5].mix(right[0], 1.0 / 3.0), left[5].mix(right[0], 2.0 / 3.0)] + right).map(
+    point => point.to_f32()
+  )
+}
+
+test "a rim's ends may be 1 mm apart, or twice its longest step, and no more" {
+  (step, apart) = each((0.4, 1.0), (0.5, 1.0), (0.6, 1.2), (0.7, 1.4), (1.1, 2.2))
+  expect Rim.new(horseshoe(step, apart), z_axis) succeeds
+  expect Rim.new(horseshoe(step, apart + 0.0001), z_axis) fails EndsApart { .. }
+}
+
 test "a rim with two points swapped, or that goes around twice, is refused" {
   var swapped = saddle()
   swapped.swap(0, 40)

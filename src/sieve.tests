@@ -56,13 +56,14 @@ test "it agrees with the plain version along a rim's one long, steep segment" {
     (plain.toward(90.0, 300.0 * share) * 4.0 + z_axis * climb * share).to_f32()
   })
 
-  expect Rim(points, z_axis) succeeds
+  closed = if drop_at == size - 1 { points + [points[0]] } else { points }
+  expect Rim(closed, z_axis) succeeds
   (start, end) = (points[drop_at].to_f64(), points[(drop_at + 1) % size].to_f64())
   triangles = List.filled_by(40, i => {
     plain.facing(z_axis, start.mix(end, F64(i) / 40.0) + z_axis * (0.1 * F64(i % 2) - 0.05))
   })
 
-  expect_agreement(points, triangles)
+  expect_agreement(closed, triangles)
 }
 
 test "a triangle that's as near to a higher part of the rim as to a lower one" {
