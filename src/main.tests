@@ -448,7 +448,6 @@ test "whichever triangles are flipped, the warning counts the judged edges that 
 
   with_tool(() => {
     run = find_upright(tooth.triangles, tooth.rim)
-    inside_out = "in.stl: {survey.Problem.inside_out.message}"
     if run == if is_fused { refusal_by_height(inside_out) } else { refusal(inside_out) } { return }
     count = count_flipped(tooth.triangles, grays_in_model(tooth.triangles.size))
     expect run.exit_code == 0 and run.stderr.contains("flipped") == (count > 0)
@@ -1062,5 +1061,20 @@ test "whatever it has lost, a rim gets an answer just if its ends are close" (
     } else {
       expect run.exit_code == 0
     }
+  })
+}
+
+const inside_out =
+  "in.stl: the triangles above the rim face into the tooth, so flip the mesh's normals"
+
+test "a tooth whose cavity has no floor is accepted, and refused when it's flipped" with scenarios {
+  levels: List<(F32, F32)> = [(3.25, -7), (4, 0), (3.85, 1), (2.75, 1), (3, -3)]
+  tooth = lathe.flipped(lathe.quad(lathe.square(3.25, -7)))
+    + lathe.skin(levels.map(((half, z)) => lathe.square(half, z)))
+  with_tool(() => {
+    expect find_upright(lathe.flipped(tooth), lathe.square(4, 0)) == refusal(inside_out)
+    run = find_upright(tooth, lathe.square(4, 0))
+    expect figures_of(run) == "329.665: 8 92.18, 8 31.75, 0 0.00, 8 29.04, 0 0.00, 10 246.41"
+    expect run.stderr == ""
   })
 }
