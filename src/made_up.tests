@@ -92,6 +92,40 @@ pub fn any_tooth(seed: Int, is_fused: Bool) -> Tooth {
   }
 }
 
+// Returns a tooth and its rim. It has a cavity of any width, and holes of any size that are over
+// 0.3 mm from the rim.
+pub fn any_holed_tooth(seed: Int) -> (List<Triangle>, List<Point>) {
+  var rng = random.new(seed)
+  (around, rows) = (sim.one_of([4, 7, 16]), sim.one_of([1, 2, 3]))
+  (height, cavity) = (sim.one_of([0.5, 1.0, 4.0]), sim.one_of([1.0, 3.0, 3.5]))
+  floor = -6.0 * rng.float()
+  crown: Outline = [(4.0, 0.0), (3.8, 0.3), (3.6, height), (cavity - 0.3, height), (cavity, floor)]
+  root: Outline = match Sim.below(3) {
+    0 => []
+    1 => [(0.0, -7.0), (3.5, -7.0), (4.0, 0.0)]
+    else => [(7.0, 1.0), (5.0, -2.0), (4.0, -1.0), (4.0, 0.0)]
+  }
+
+  var triangles = lathe.skin(rings_of(crown + [(0.0, floor)], around, rows))
+  band = 2 * around * rows
+  var inner = triangles.split_off(band)
+  inner.truncate(band * (2 + rng.below(3)))
+  hole = vec3(0.0, 0.0, height) + any_offset(edit rng) * 4.0
+  reach = 4.0 * rng.float()
+  triangles.append(inner.filter(triangle => (triangle.center() - hole).length() > reach))
+
+  // A trimmed mesh may be so ragged that the rim only meets its tips.
+  if root.is_empty() and rows > 1 and Sim.below(2) == 0 {
+    for i in 0..around { _ = triangles.remove(i) }
+  }
+
+  if not root.is_empty() { triangles.append(lathe.skin(rings_of(root, around, rows))) }
+
+  var points = ring(4.0 + sim.one_of([0.0, 0.15]), 0.0, around)
+  if Sim.below(2) == 0 { points.reverse() }
+  (triangles, points)
+}
+
 fn scalloped(p: Point, depth: F32) -> Point {
   vec3(p.x, p.y, p.z + depth * (p.x * p.x - p.y * p.y))
 }

@@ -1078,3 +1078,14 @@ test "a tooth whose cavity has no floor is accepted, and refused when it's flipp
     expect run.stderr == ""
   })
 }
+
+test "whatever holes are clear of its rim, a tooth is accepted one way out and refused the other" (
+  seed: u16,
+) with scenarios {
+  (triangles, points) = made_up.any_holed_tooth(seed)
+  with_tool(() => {
+    run = find_upright(triangles, points)
+    expect run.exit_code == 0 and run.stderr == ""
+    expect find_upright(lathe.flipped(triangles), points) == refusal(inside_out)
+  })
+}
