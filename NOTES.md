@@ -16,6 +16,7 @@ None.
 10. I'm told `taken` just if my direction was chosen, and then every figure, color and depth is for that direction.
 11. Naming a direction never leaves me with more overhang than I'd have had without it.
 12. A rim whose ends are over 1 mm apart, and over twice its longest other step, never gets an answer.
+13. Where the crown's side is found, a hole that's clear of the rim never gets a right tooth refused as inside out, or an inside-out one accepted.
 
 ## Other rules
 - Triangles are joined where they share an edge, with its ends at equal coordinates, however many share it. 0 and -0 are equal.

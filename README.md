@@ -62,6 +62,8 @@ All that the crown covers is judged, however low. The rest is gray, however high
 
 `find` warns on standard error if everything went by height, and if judged triangles are flipped against their neighbors, since a flipped overhang is shown as a wall. It can't tell that a whole loose piece is flipped. If it refuses a mesh in which everything went by height, the refusal says so.
 
+A mesh is refused as inside out if the crown's side faces inward. That's told from its edges along the rim, so holes elsewhere don't matter. But if everything went by height, much of that side is flipped against the rest, or loose pieces over the rim outweigh it, it's guessed from all that's judged, and a large hole can mislead that.
+
 ## Undercuts
 With `--allowance`, `find` also measures depths, along the direction that it would have chosen anyway. A point is *open* if the line from it along that direction meets no judged surface, and gray and black triangles cast no shadow. A triangle's *depth* is the straight distance from its center to the nearest open point.
 
@@ -135,7 +137,7 @@ Besides the parts that are named above:
 - The rim's distance from the mesh, the count of flipped edges, and printing the warnings and the line about `--axis`.
 - The SIMD code finds the same triangles lower than the rim as a plain version does.
 - How well refining does, and which of two directions with equal overhang wins in the search.
-- Refusing a rim that's out of order or cut short, or a mesh that's inside out.
+- Refusing a rim that's out of order or cut short, or a mesh that's inside out, with or without holes.
 - Reading each format, where the fast readers give what the plain ones do, and refusing damaged files.
 - The model has each triangle once, in its class's color, and the rest of the report is right.
 - A crash or a failing disk leaves the old model or the whole new one, and `sample` never replaces a file.

@@ -126,24 +126,24 @@ pub fn Edges.is_any_shared(self) -> Bool {
   false
 }
 
-// Counts the edges that have just two triangles, which are both judged and run along it the same
-// way.
-pub fn Edges.count_flipped(self, below: Marks) -> Size {
+// Returns a half-edge for each edge that has just two triangles, which are both judged and run
+// along it the same way.
+pub fn Edges.flipped(self, below: Marks) -> List<HalfEdge> {
   parallel.fold(
     @welded.faces.size,
     16,
-    Size(0),
-    (edit count, t) => {
+    List<HalfEdge>(),
+    (edit found, t) => {
       if below.has(t) { return }
       for half in 3 * t..3 * t + 3 {
         other = @next(half)
         if @ends(half).0 != @ends(other).0 or other <= half or @next(other) != half { continue }
         if not below.has(other / 3)
             and [t, other / 3].all(each => @welded.triangle(each).has_area()) {
-          count += 1
+          found.push(half)
         }
       }
     },
-    (edit count, take more) => { count += more },
+    (edit found, take more) => found.append(more),
   )
 }

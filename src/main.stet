@@ -179,6 +179,7 @@ fn find_in(tooth: Mesh, margin: Rim, inputs: Inputs, options: Find) {
     cone,
     options.max_taper,
     options.prefer?.unit,
+    crown: found.facing,
   ) catch survey.Problem(problem) {
     fail bad_file(inputs.mesh, output.refusal(problem, found))
   }

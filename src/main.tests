@@ -1089,3 +1089,21 @@ test "whatever holes are clear of its rim, a tooth is accepted one way out and r
     expect find_upright(lathe.flipped(triangles), points) == refusal(inside_out)
   })
 }
+
+test "a flipped band along the rim doesn't decide which way the rest faces" with scenarios {
+  crown = lathe.square_tooth([(4, 0), (3.8, 0.3), (3, 5)])
+  banded = lathe.square_root() + lathe.flipped(crown[..8]) + crown[8..]
+  with_tool(() => {
+    expect find_upright(banded, lathe.square(4, 0)).stderr == flipped_warning("4 edges")
+    expect find_upright(lathe.flipped(banded), lathe.square(4, 0)) == refusal(inside_out)
+  })
+}
+
+test "a loose stump that's inside out is refused, though its shoulder isn't" with scenarios {
+  shoulder = lathe.square_root() + lathe.skin([lathe.square(4, 0), lathe.square(3.5, 0.2)])
+  stump = lathe.square_tooth([(3.49, 0.2), (3, 5)])
+  with_tool(() => {
+    expect find_upright(shoulder + stump, lathe.square(4, 0)).exit_code == 0
+    expect find_upright(shoulder + lathe.flipped(stump), lathe.square(4, 0)) == refusal(inside_out)
+  })
+}

@@ -11,7 +11,8 @@ data Region { piece: Size, side: Size }
 pub type Parting {
   region_of: List<u32>,
   regions: List<Region>,
-  unparted: Set<Size>,  // the sides from which there's a way around the rim
+  unparted: Set<Size>,                         // the sides from which there's a way around the rim
+  pub readonly along_the_rim: List<HalfEdge>,  // those at which the rim ends their side
 }
 
 // `crossed` has the half-edges whose spokes the rim crosses an odd number of times. `forks` has the
@@ -85,7 +86,18 @@ pub fn Parting.new(edges: Edges, crossings: [Crossing]) -> Parting {
   }
 
   regions = List.filled_by(count, r => Region { piece: pieces.find(r), side: sides.find(2 * r) })
-  Parting { region_of, regions, unparted }
+  var parting = Parting { region_of, regions, unparted, along_the_rim: [] }
+  parting.along_the_rim = Set.of(crossings.flat_map(crossing => edges.ring(crossing.half)))
+    .keys()
+    .filter(half => parting.ends_at(half, edges, cuts))
+  parting
+}
+
+// Whether the rim ends a side at this half-edge, which is of an edge that it crosses a spoke of.
+fn Parting.ends_at(self, half: HalfEdge, edges: Edges, cuts: Cuts) -> Bool {
+  others = edges.sheets(half).filter(other => other != half)
+  if others.is_empty() { return cuts.crossed.has(half) }
+  others.all(other => @side_of(other / 3) != @side_of(half / 3))
 }
 
 pub fn Parting.size(self) -> Size { @region_of.size }

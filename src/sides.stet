@@ -3,6 +3,7 @@ import parallel
 import ./batch { Marks, lanes }
 import ./cut
 import ./edges { Edges }
+import ./facing { Facing }
 import ./heights
 import ./locator { Locator, max_gap }
 import ./mesh { Triangle }
@@ -21,6 +22,7 @@ pub type Sides {
   pub readonly below: Marks,
   pub readonly is_parted: Bool,  // If not, every triangle went by its height.
   pub readonly flipped_edges: Size,
+  pub readonly facing: Facing,  // of the crown's side
 }
 
 // Fails if the rim isn't on the mesh.
@@ -35,20 +37,29 @@ pub fn Sides.new(tooth: Mesh, sieve: Sieve) -> Sides {
   welded = Welded.of(tooth)
   (edges, surface) =
     parallel.both_complete(() => Edges(welded), () => Locator(welded, sieve.rim, _ => true))
-  outside = outside_the_crown(edges, surface, sieve.rim, lower)
-  is_parted = outside is not none
-  below = outside else lower
-  Sides { flipped_edges: edges.count_flipped(below), below, is_parted }
+  crown = find_crown(edges, surface, sieve.rim, lower)
+  is_parted = crown is not none
+  Crown { outside, turn } = (crown else Crown { outside: lower, turn: none })
+  flipped = edges.flipped(outside)
+  Sides {
+    below: outside,
+    is_parted,
+    flipped_edges: flipped.size,
+    facing: turn.map(known => Facing.of(known, flipped, edges, sieve.rim)) else :unknown,
+  }
 }
 
+// `turn` is that of the crown's side, if that's most of the tooth.
+data Crown { outside: Marks, turn: F64? }
+
 // Returns none if the rim doesn't part the surface. `lower` marks what's lower than the rim.
-fn outside_the_crown(edges: Edges, surface: Locator, rim: Rim, lower: Marks) -> Marks? {
+fn find_crown(edges: Edges, surface: Locator, rim: Rim, lower: Marks) -> Crown? {
   if not surface.has_surface() { return none }
   if surface.point_off_the_mesh(rim) is some(off) { fail off }
   if not edges.is_any_shared() { return none }
 
   whole = Division(edges, surface, rim, lower)
-  if whole.touched is [only] and whole.outside(only, rim, lower) is some(marks) { return marks }
+  if whole.touched is [only] and whole.crown(only, rim, lower) is some(crown) { return crown }
 
   // A loose piece may be nearer than the tooth, to some of the rim or to all of it. So the rim is
   // laid again, on just the piece that seems to be the tooth.
@@ -62,8 +73,8 @@ fn outside_the_crown(edges: Edges, surface: Locator, rim: Rim, lower: Marks) -> 
     own = Locator(edges.welded, rim, triangle => whole.parting.piece_of(triangle) == piece)
     if not own.has_surface() { continue }
     alone = Division(edges, own, rim, lower)
-    if alone.is_as_near_as(whole) and alone.outside(alone.touched[0], rim, lower) is some(marks) {
-      return marks
+    if alone.is_as_near_as(whole) and alone.crown(alone.touched[0], rim, lower) is some(crown) {
+      return crown
     }
   }
 
@@ -73,13 +84,20 @@ fn outside_the_crown(edges: Edges, surface: Locator, rim: Rim, lower: Marks) -> 
 // The areas that tell whether a side has the tooth's top.
 data Tally {
   piece: Size,
+  area: F64 = 0.0,
   raised: F64 = 0.0,   // what's higher than the rim
   top: F64 = 0.0,      // what's higher than the rim and within its outline, the nearer the more
   covered: F64 = 0.0,  // what's within the outline, seen from above, less what faces down
 }
 
 // A mesh with the rim laid on it. `touched` has the pieces that it lies on.
-type Division { parting: Parting, touched: List<Size>, gaps: List<F64>, by_side: Map<Size, Tally> }
+type Division {
+  parting: Parting,
+  touched: List<Size>,
+  gaps: List<F64>,
+  by_side: Map<Size, Tally>,
+  turns: Map<Size, F64>,
+}
 
 fn Division.new(edges: Edges, surface: Locator, rim: Rim, lower: Marks) -> Division {
   laid = cut.lay(edges, surface, rim)
@@ -87,6 +105,7 @@ fn Division.new(edges: Edges, surface: Locator, rim: Rim, lower: Marks) -> Divis
   touched = Set.of(laid.triangles.map(triangle => parting.piece_of(triangle))).keys()
   Division {
     by_side: tally_sides(edges.welded, parting, rim, lower),
+    turns: facing.turns(edges, parting, laid.triangles, rim),
     touched,
     gaps: laid.gaps,
     parting,
@@ -111,6 +130,7 @@ fn tally_sides(welded: Welded, parting: Parting, rim: Rim, lower: Marks) -> Map<
       area = triangle.area_vector()
       raised = if lower.has(i) { 0.0 } else { area.length() }
       edit tally = part.get_or_insert(parting.side_of(i), Tally { piece: parting.piece_of(i) })
+      tally.area += area.length()
       tally.raised += raised
       if outline.has(triangle.center()) {
         away = (triangle.center() - rim.center) / rim.radius
@@ -126,6 +146,7 @@ fn tally_sides(welded: Welded, parting: Parting, rim: Rim, lower: Marks) -> Map<
   for part in parts {
     for side, more in part {
       edit tally = by_side.get_or_insert(side, Tally { piece: more.piece })
+      tally.area += more.area
       tally.raised += more.raised
       tally.top += more.top
       tally.covered += more.covered
@@ -164,7 +185,7 @@ fn Division.crown_side(self, piece: Size, rim: Rim) -> Size? {
 }
 
 // Marks this piece but for the crown's side, and what's lower than the rim of any other piece.
-fn Division.outside(self, piece: Size, rim: Rim, lower: Marks) -> Marks? {
+fn Division.crown(self, piece: Size, rim: Rim, lower: Marks) -> Crown? {
   crown = try @crown_side(piece, rim)
   if not @parting.is_parted(crown) { return none }
   var below = Marks { bits: List.filled(lower.bits.size, 0) }
@@ -175,5 +196,9 @@ fn Division.outside(self, piece: Size, rim: Rim, lower: Marks) -> Marks? {
     )
   }
 
-  below
+  loose_top = @by_side.values().sum(tally => if tally.piece == piece { 0.0 } else { tally.top })
+  Crown {
+    outside: below,
+    turn: if loose_top < @by_side[crown].area { @turns.get(crown) } else { none },
+  }
 }

@@ -9,6 +9,7 @@ import masks
 import ./batch { Batch, Marks, batch_size, lanes }
 import ./classes { Class, MaxTaper, Position, class_of_lean, position_of, with_depth }
 import ./depths { Depths }
+import ./facing { Facing }
 import ./lean { Cap, Strip, Surface }
 import ./mesh { Triangle, Vector }
 import ./mesh_file { Mesh }
@@ -300,7 +301,10 @@ inline fn Bulk.add(edit self, more: Bulk) {
 }
 
 // On such a surface, overhangs would look like good walls, and good walls like overhangs.
-fn Bulk.is_inside_out(self, rim: Rim) -> Bool {
+// The sums are only a last resort, since a hole can change their signs.
+fn Bulk.is_inside_out(self, rim: Rim, crown: Facing) -> Bool {
+  if crown != :unknown { return crown == :inward }
+
   // The area vectors of a surface that caps the rim add up to the rim's own, whatever its shape.
   if @covered.abs() > rim.area / 2.0 { return @covered < 0.0 }
 
@@ -317,6 +321,7 @@ pub fn Survey.new(
   max_taper: MaxTaper,
   preferred: Vector? = none,
   patch_size: Size = usual_patch_size,
+  crown: Facing = :unknown,
 ) -> Survey {
   require patch_size > 0 and patch_size % lanes == 0
 
@@ -354,7 +359,7 @@ pub fn Survey.new(
   // About half of a patch is usually kept.
   plan = Plan(below, rim, cone, preferred, patch_size / 2, tooth)
   spans = spans_of(tooth.size, patch_size)
-  Survey.join(plan, plan.measure_all(tooth, spans), spans, tooth.size, max_taper)
+  Survey.join(plan, plan.measure_all(tooth, spans), spans, tooth.size, max_taper, crown)
 }
 
 fn Plan.measure_all(self, tooth: Mesh, spans: [Span]) -> List<Patch> {
@@ -374,6 +379,7 @@ fn Survey.join(
   spans: [Span],
   mesh_size: Size,
   max_taper: MaxTaper,
+  crown: Facing,
 ) -> Survey {
   claim if succeeds {
     result.mesh_size == mesh_size and identical(result.max_taper, max_taper)
@@ -425,7 +431,7 @@ fn Survey.join(
     strips.push(take patch.strip)
   }
 
-  if bulk.is_inside_out(plan.rim) { fail Problem.inside_out }
+  if bulk.is_inside_out(plan.rim, crown) { fail Problem.inside_out }
 
   surface = Surface.join(strips, plan.cap, plan.strip_size)
   search = choose_direction(surface, plan.cone, plan.preferred)

@@ -46,7 +46,8 @@ pub fn surveyed(
 // The rim parts the surface, if it can.
 pub fn surveyed_by_sides(triangles: [Triangle], rim: Rim, cone: Cone) -> Survey {
   tooth = Mesh.of(copy triangles)
-  Survey(tooth, Sides(tooth, Sieve(rim)).below, rim, cone, 10.0)
+  found = Sides(tooth, Sieve(rim))
+  Survey(tooth, found.below, rim, cone, 10.0, crown: found.facing)
 }
 
 pub fn classes(survey: Survey, triangles: [Triangle]) -> List<Class> {
