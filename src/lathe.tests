@@ -48,6 +48,11 @@ pub fn square_tooth(levels: [(F32, F32)]) -> List<Triangle> {
   capped(levels.map(((half, z)) => square(half, z)))
 }
 
+// As `square_tooth`, with the top open too.
+pub fn square_tube(levels: [(F32, F32)]) -> List<Triangle> {
+  skin(levels.map(((half, z)) => square(half, z)))
+}
+
 // A closed root, up to the rim `square(4, 0)`.
 pub fn square_root() -> List<Triangle> {
   flipped(quad(square(3, -3))) + skin([square(3, -3), square(4, 0)])
@@ -59,4 +64,9 @@ pub fn guttered_crown() -> List<Triangle> { square_tooth([(4, 0), (2.75, -0.5), 
 // Gum that stands higher than that rim, and the neck of the tooth.
 pub fn square_gum() -> List<Triangle> {
   skin([square(5.5, 1), square(5, 0.75), square(4.5, -1), square(3.75, -1), square(4, 0)])
+}
+
+// Lowers what's toward +X, and leaves upright walls upright.
+pub fn sloped(point: Point, slope: F32) -> Point {
+  vec3(point.x, point.y, point.z - slope * point.x)
 }

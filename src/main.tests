@@ -1068,9 +1068,8 @@ const inside_out =
   "in.stl: the triangles above the rim face into the tooth, so flip the mesh's normals"
 
 test "a tooth whose cavity has no floor is accepted, and refused when it's flipped" with scenarios {
-  levels: List<(F32, F32)> = [(3.25, -7), (4, 0), (3.85, 1), (2.75, 1), (3, -3)]
   tooth = lathe.flipped(lathe.quad(lathe.square(3.25, -7)))
-    + lathe.skin(levels.map(((half, z)) => lathe.square(half, z)))
+    + lathe.square_tube([(3.25, -7), (4, 0), (3.85, 1), (2.75, 1), (3, -3)])
   with_tool(() => {
     expect find_upright(lathe.flipped(tooth), lathe.square(4, 0)) == refusal(inside_out)
     run = find_upright(tooth, lathe.square(4, 0))
@@ -1105,5 +1104,35 @@ test "a loose stump that's inside out is refused, though its shoulder isn't" wit
   with_tool(() => {
     expect find_upright(shoulder + stump, lathe.square(4, 0)).exit_code == 0
     expect find_upright(shoulder + lathe.flipped(stump), lathe.square(4, 0)) == refusal(inside_out)
+  })
+}
+
+// A wall and a top, which stand on the +X edge of gum whose border is `square(half, -1)`.
+fn upright_neighbor(half: F32, x: F32, top: F32, far: F32) -> List<Triangle> {
+  edge = [vec3(x, half, top), vec3(x, -half, top)]
+  lathe.quad([vec3(half, half, -1), vec3(half, -half, -1), edge[1], edge[0]])
+    + lathe.quad([edge[0], edge[1], vec3(far, -half, top), vec3(far, half, top)])
+}
+
+// Surveys a tooth on a root with gum and a neighbor, all sloped down toward that neighbor.
+fn find_on_a_slope(tooth: [Triangle], options: Str = "") -> CommandResult {
+  gray = lathe.square_tube([(4.6, -1), (3.75, -1), (4, 0)]) + upright_neighbor(4.6, 4.7, 7, 9)
+  write_tooth(
+    lathe.moved(gray + tooth, point => lathe.sloped(point, 0.3)),
+    lathe.square(4, 0).map(point => lathe.sloped(point, 0.3)),
+  )
+  run_command("find in.stl rim -o out.ply --axis 0,0,1 --max-tilt 0 {options}")
+}
+
+fn expect_gray_first(gray: Size, judged: Size) {
+  expect grays_in_model(gray + judged) == List.filled(gray, true) + List.filled(judged, false)
+}
+
+test "beside a neighbor, a hollow tooth is judged" with scenarios {
+  with_tool(() => {
+    run = find_on_a_slope(lathe.square_tooth([(4, 0), (1.5, -0.3), (1.9, -3)]))
+    expect figures_of(run) == "312.818: 8 37.14, 0 0.00, 0 0.00, 10 72.86, 0 0.00, 20 176.27"
+    expect run.stderr == ""
+    expect_gray_first(20, 18)
   })
 }
