@@ -126,6 +126,56 @@ pub fn any_holed_tooth(seed: Int) -> (List<Triangle>, List<Point>) {
   (triangles, points)
 }
 
+// From the rim inward. Some have nothing that's higher than the rim.
+fn any_stump() -> Outline {
+  match Sim.below(6) {
+    0 => [(4.0, 0.0), (3.0, 0.4), (2.5, 5.0), (0.0, 5.0)]
+    1 => [(4.0, 0.0), (3.0, 0.2), (3.1, 0.8), (0.0, 0.8)]
+    2 => [(4.0, 0.0), (3.0, 0.5), (2.7, 3.0), (1.5, 3.0), (1.2, 0.0), (1.6, -2.5), (0.0, -2.5)]
+    3 => [(4.0, 0.0), (0.0, -0.5)]
+    4 => [(4.0, 0.0), (1.5, -0.3), (1.9, -3.0), (0.0, -3.0)]
+    else => [(4.0, 0.0), (2.6, -0.3), (2.8, -3.0)]
+  }
+}
+
+// Gum from its border in to the last ring of `inner`, perhaps with a neighbor on its +X side. That
+// stands upright or leans over the rim, and the scan may have missed its top.
+fn any_gum(inner: Outline, around: Size) -> List<Triangle> {
+  level = sim.one_of([-1.0, 1.0])
+  (height, reach) = (sim.one_of([0.0, 7.0, 7.0]), sim.one_of([4.8, 3.0]))
+  var rings = [9.0, 8.5, 4.8, 4.7].map(radius => ring(radius, level, around))[..].list()
+  for i in 0..around {
+    if height == 0.0 or min(i, around - i) > around / 8 { continue }
+    rings[1][i] = ring(8.5, height, around)[i]
+    rings[2][i] = ring(reach, height, around)[i]
+  }
+
+  lathe.skin(rings[sim.one_of([0, 2])..] + rings_of(inner, around, 1))
+}
+
+// A stump or a hollow on a root, which is closed or goes on into gum. The whole scene may slope.
+pub fn any_scene(seed: Int) -> Tooth {
+  var rng = random.new(seed)
+  (around, rows) = (sim.one_of([8, 16]), sim.one_of([1, 2]))
+  crown = lathe.skin(rings_of(any_stump(), around, rows))
+  other = if Sim.below(4) == 0 {
+    lathe.skin(rings_of([(0.0, -5.0), (3.0, -5.0), (4.0, 0.0)], around, rows))
+  } else {
+    any_gum([(4.5, -1.0), (3.75, -1.0), (4.0, 0.0)], around)
+  }
+
+  var known = crown.map(each => (each, Side.crown)) + other.map(each => (each, Side.other))
+  rng.shuffle(edit known)
+  var points = ring(4.0, 0.0, around)
+  if Sim.below(2) == 0 { points.reverse() }
+  slope = F32(sim.one_of([0.0, 0.3, 0.45, -0.3]))
+  Tooth {
+    triangles: lathe.moved(known.map(each => each.0), point => lathe.sloped(point, slope)),
+    sides: known.map(each => each.1),
+    rim: points.map(point => lathe.sloped(point, slope)),
+  }
+}
+
 fn scalloped(p: Point, depth: F32) -> Point {
   vec3(p.x, p.y, p.z + depth * (p.x * p.x - p.y * p.y))
 }

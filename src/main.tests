@@ -1136,3 +1136,15 @@ test "beside a neighbor, a hollow tooth is judged" with scenarios {
     expect_gray_first(20, 18)
   })
 }
+
+test "whatever is around it, just the tooth is judged, and it's refused when it's flipped" (
+  seed: u16,
+) with scenarios {
+  scene = made_up.any_scene(seed)
+  with_tool(() => {
+    run = find_upright(scene.triangles, scene.rim)
+    expect run.exit_code == 0 and run.stderr == ""
+    expect grays_in_model(scene.sides.size) == scene.sides.map(side => side == :other)
+    expect find_upright(lathe.flipped(scene.triangles), scene.rim) == refusal(inside_out)
+  })
+}
