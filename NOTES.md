@@ -17,11 +17,16 @@ None.
 11. Naming a direction never leaves me with more overhang than I'd have had without it.
 12. A rim whose ends are over 1 mm apart, and over twice its longest other step, never gets an answer.
 13. Where the crown's side is found, a hole that's clear of the rim never gets a right tooth refused as inside out, or an inside-out one accepted.
+14. A root, socket or joined neighbor is never judged in place of the tooth without my being told, within the limits that README.md gives.
 
 ## Other rules
 - Triangles are joined where they share an edge, with its ends at equal coordinates, however many share it. 0 and -0 are equal.
 - A triangle that the rim crosses isn't split, and goes by the side of its center. One whose center is within 0.1 mm of the rim may go either way.
-- The side with the top is the one with the most area that's higher than the rim and within its outline, seen from above, where area counts for less the further it is from the rim's middle. If only the other side's top faces up, the rim counts as not parting the surface. If neither has a tenth of what the rim encloses, it's the only one that faces up inside the rim or rises above it. If both or neither do, the rim counts as not parting the surface.
+- A side is gum, and never the crown's, if it spreads outside the rim's outline by a fifth of what that encloses, either lower than the rim, or higher and flatter than 45°. A closed bulge isn't gum.
+- A side has a top if what's higher than the rim and within its outline comes to a tenth of what that encloses, where area counts for less the further it is from the rim's middle. It also has to have less such area outside the outline than within, or be four fifths closed.
+- A side is hidden if other surface is over it across a tenth of the outline. What's more than 1 mm over the rim's highest point hides nothing.
+- The crown's side is the one with the most top, where one that isn't hidden comes first. If it faces inward, and a side that faces outward could be the tooth too, the rim counts as not parting the surface.
+- If no side has a top, the crown's is the only one that isn't hidden or gum, and is a hollow or a rising wall. A hollow that faces inward only counts if its own piece goes on under or around it, and a wall only if no loose piece has a top. With two such sides or none, the rim counts as not parting the surface.
 - A rim that lies on several unjoined pieces is laid on the one with the most top, and the others are loose. If that piece is anywhere over 0.25 mm further from the rim than the nearest one is, as with a tooth in two halves, the rim counts as not parting the surface.
 - Where the rim runs along an edge at which the surface branches, it parts every branch, and only the one with the top is the crown's.
 - By height, a triangle is below the rim if its center is lower than the nearest point of the rim, measured along the normal of the rim's loop. One that's level with it, within 0.001 mm, is above it if it faces up, and otherwise below.

@@ -55,10 +55,11 @@ The rest of the report, the model and any depths are for the direction that you 
 All that the crown covers is judged, however low. The rest is gray, however high, and the report calls it "below the rim".
 
 - **The rim parts the surface that it lies on,** along edges or across triangles. Where it's off the surface, it counts as lying on the nearest. The side with the tooth's top is the crown's, and a mesh that was trimmed at the rim has only that side. A triangle goes by its center, and within 0.1 mm of the rim it may go either way. So may a few at the border of a hole that the rim crosses.
+- **The top is what's over the rim's outline,** whether it's a stump or a hollow. A side that spreads out around the rim is gum, and has no top, however tall its neighbors are.
 - **A rim may have a kink,** where it crosses itself in a loop of up to 1% of its area. Each crossing changes sides, so the inside of a kink on the crown's side is gray, with no warning.
 - **Triangles are joined where they share an edge,** with its ends at exactly equal coordinates.
 - **A loose piece goes by height:** it's gray where it's lower than the nearest point of the rim. So trim off a neighbor that isn't joined to the tooth's gum.
-- **If the rim doesn't part the surface, everything goes by height,** and an overhang in a gutter or a deep cavity is gray. That happens where a neighbor is fused to the tooth, no triangles are joined, or the rim strays onto other surface. Holes elsewhere don't cause it.
+- **If the rim doesn't part the surface, everything goes by height,** and an overhang in a gutter or a deep cavity is gray. That happens where a neighbor is fused to the tooth, no triangles are joined, the rim strays onto other surface, or the mesh can't settle which side is the crown's, as with a hollow tooth in gum that rises steeply from the rim. Holes elsewhere only cause it if they take nearly all of the top.
 
 `find` warns on standard error if everything went by height, and if judged triangles are flipped against their neighbors, since a flipped overhang is shown as a wall. It can't tell that a whole loose piece is flipped. If it refuses a mesh in which everything went by height, the refusal says so.
 

@@ -53,10 +53,26 @@ test "a loose piece goes by height, though it has more top than the tooth" {
   expect_parted(square_gum(), guttered_crown() + opposing, square(4, 0))
 }
 
-test "a crown's side may be all hollow, unless gum could as well be the top" {
+test "a crown's side may be all hollow, unless gum could as well be a flaring wall" {
   hollow = lathe.square_tooth([(4, 0), (2, -1)])
-  expect_parted(each(square_root(), []), hollow, square(4, 0))
-  expect_by_height(square_gum() + hollow)
+  flat_gum = lathe.square_tube([(5, 0.1), (4, 0)])
+  expect_parted(each(square_root(), [], square_gum(), flat_gum), hollow, square(4, 0))
+  expect_by_height(lathe.square_tube([(4.3, 3), (4, 0)]) + hollow)
+}
+
+test "a root isn't taken for a hollow under walls that flare, or with nothing over it" {
+  expect_parted(square_root(), lathe.square_tube([(4, 0), (each(4.3, 6), 3)]), square(4, 0))
+  expect_by_height(square_root() + each([], lathe.square_tube([(4, 0), (6, 1)])))
+}
+
+test "a socket isn't taken for a hollow, though the tooth in it is too far from the rim" {
+  die = lathe.moved(each(square_root(), []) + guttered_crown(), point => point * 0.85)
+  expect_by_height(lathe.square_tooth([(6, -1), (4, 0), (3, -4)]) + die)
+}
+
+test "an opposing tooth leaves a hollow parted" {
+  hollow = lathe.square_tooth([(4, 0), (2, -1)])
+  expect_parted(square_root(), hollow + lathe.flipped(lathe.quad(square(5, 3))), square(4, 0))
 }
 
 test "a scrap that's only joined through the other side is still the crown's" {
@@ -120,8 +136,6 @@ fn stub_under_neighbor(folds: Size) -> (List<Triangle>, List<Triangle>) {
 }
 
 test "a neighbor isn't taken for the top, though more of it leans over the rim" {
-  (gray, stub) = stub_under_neighbor(1)
+  (gray, stub) = stub_under_neighbor(each(1, 9))
   expect_parted(gray, stub, square(4, 0))
-  (folded, _) = stub_under_neighbor(9)
-  expect_by_height(folded + stub)
 }
