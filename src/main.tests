@@ -1148,3 +1148,51 @@ test "whatever is around it, just the tooth is judged, and it's refused when it'
     expect find_upright(lathe.flipped(scene.triangles), scene.rim) == refusal(inside_out)
   })
 }
+
+test "beside a neighbor, a stump is judged alone, though a seam parts it from its root"
+    with scenarios {
+  with_tool(() => {
+    run = find_on_a_slope(
+      lathe.square_tooth([(3.98, 0.01), (3, 0.5), (2.5, 4)]),
+      "--allowance 0.05",
+    )
+    expect_clean(run, "8 77.82, 0 0.00, 10 57.67, 0 0.00, 20 176.27")
+    expect_gray_first(20, 18)
+  })
+}
+
+// `figures` are those from the good walls on.
+fn expect_clean(run: CommandResult, figures: Str) {
+  (classed, ending) = run.stdout.cut_text("\nDeepest")
+  expect figures_of(CommandResult { stdout: classed }) == "0.000: 0 0.00, 0 0.00, 0 0.00, {figures}"
+  expect ending == "     0.00 mm\nUndercuts   0\nVerdict     seats\n"
+  expect run.exit_code == 0 and run.stderr == ""
+}
+
+// Gum with a socket, and the root of the die that stands in it, 0.1 mm away.
+fn socket_and_root() -> List<Triangle> {
+  lathe.square_tooth([(6, -1), (4.1, 0), (2.6, -5.1)])
+    + lathe.flipped(lathe.square_tooth([(4, 0), (2.5, -5)]))
+}
+
+test "a die's undercut is judged, whether the rim is nearer to it or to its socket" with scenarios {
+  crown = lathe.square_tooth([(4, 0), (3, 0.5), (2.75, 3), (1.5, 3), (1.25, 0), (1.65, -2.5)])
+  points = lathe.square(each(4.06, 4.05, 4), 0)
+  with_tool(() => {
+    run = find_upright(socket_and_root() + crown, points)
+    expect figures_of(run) == "266.971: 8 29.37, 16 90.90, 0 0.00, 18 63.44, 0 0.00, 28 416.98"
+    expect run.stderr == ""
+    expect_gray_first(28, 42)
+  })
+}
+
+test "a clean die seats, and the neighbor that's joined to its socket is gray" with scenarios {
+  crown = lathe.square_tooth([(4, 0), (3, 0.5), (2.5, 5)])
+  points = lathe.square(each(4.06, 4.05, 4), 0)
+  with_tool(() => {
+    write_tooth(socket_and_root() + upright_neighbor(6, 5, 6, 10) + crown, points)
+    run = run_command("find in.stl rim -o out.ply --axis 0,0,1 --max-tilt 0 --allowance 0.05")
+    expect_clean(run, "8 99.61, 0 0.00, 10 56.30, 0 0.00, 32 561.83")
+    expect_gray_first(32, 18)
+  })
+}
