@@ -7,6 +7,7 @@ import vectors { vec3 }
 import ./lathe
 import ./mesh { Point, Triangle }
 import ./plain
+import ./rim { Rim }
 
 pub type Side = crown | other | either
 
@@ -153,20 +154,31 @@ fn any_gum(inner: Outline, around: Size) -> List<Triangle> {
   lathe.skin(rings[sim.one_of([0, 2])..] + rings_of(inner, around, 1))
 }
 
+// The tooth is joined to its root, or parted from it by a seam, or is a die in a loose socket.
+pub type Setting = joined | seam | socket
+
 // A stump or a hollow on a root, which is closed or goes on into gum. The whole scene may slope.
-pub fn any_scene(seed: Int) -> Tooth {
+pub fn any_scene(seed: Int, setting: Setting) -> Tooth {
   var rng = random.new(seed)
   (around, rows) = (sim.one_of([8, 16]), sim.one_of([1, 2]))
-  crown = lathe.skin(rings_of(any_stump(), around, rows))
-  other = if Sim.below(4) == 0 {
-    lathe.skin(rings_of([(0.0, -5.0), (3.0, -5.0), (4.0, 0.0)], around, rows))
+  var stump = any_stump()
+  if setting == :seam { stump[0] = (3.98, 0.01) }
+  crown = lathe.skin(rings_of(stump, around, rows))
+  root = lathe.skin(rings_of([(0.0, -5.0), (3.0, -5.0), (4.0, 0.0)], around, rows))
+  other = if setting == :socket {
+    // Its mouth is level with the rim, or higher.
+    mouth: Outline = if Sim.below(2) == 0 { [] } else { [(4.2, 0.6)] }
+    root + any_gum(mouth + [(4.1, 0.0), (3.1, -5.1), (0.0, -5.1)], around)
+  } else if Sim.below(4) == 0 {
+    root
   } else {
     any_gum([(4.5, -1.0), (3.75, -1.0), (4.0, 0.0)], around)
   }
 
   var known = crown.map(each => (each, Side.crown)) + other.map(each => (each, Side.other))
   rng.shuffle(edit known)
-  var points = ring(4.0, 0.0, around)
+  var points =
+    ring(if setting == :joined { 4.0 } else { sim.one_of([3.98, 4.04, 4.06, 4.2]) }, 0.0, around)
   if Sim.below(2) == 0 { points.reverse() }
   slope = F32(sim.one_of([0.0, 0.3, 0.45, -0.3]))
   Tooth {
@@ -174,6 +186,13 @@ pub fn any_scene(seed: Int) -> Tooth {
     sides: known.map(each => each.1),
     rim: points.map(point => lathe.sloped(point, slope)),
   }
+}
+
+// Whether the crown's side rises clear of the rim.
+pub fn Tooth.has_stump(self) -> Bool {
+  margin = Rim(@rim, vec3(0.0, 0.0, 1.0))
+  crown = List.filled_by(@sides.size, i => i).filter(i => @sides[i] == :crown)
+  crown.any(i => @triangles[i].center().dot(margin.up) > margin.highest + 0.1)
 }
 
 fn scalloped(p: Point, depth: F32) -> Point {

@@ -1139,13 +1139,21 @@ test "beside a neighbor, a hollow tooth is judged" with scenarios {
 
 test "whatever is around it, just the tooth is judged, and it's refused when it's flipped" (
   seed: u16,
+  setting: made_up.Setting,
 ) with scenarios {
-  scene = made_up.any_scene(seed)
+  scene = made_up.any_scene(seed, setting)
   with_tool(() => {
     run = find_upright(scene.triangles, scene.rim)
     expect run.exit_code == 0 and run.stderr == ""
     expect grays_in_model(scene.sides.size) == scene.sides.map(side => side == :other)
-    expect find_upright(lathe.flipped(scene.triangles), scene.rim) == refusal(inside_out)
+
+    // A loose hollow that's inside out looks like a loose root, so it can't be told from one.
+    flipped = find_upright(lathe.flipped(scene.triangles), scene.rim)
+    if setting == :seam and not scene.has_stump() {
+      expect flipped.stderr.contains("everything went by height")
+    } else {
+      expect flipped == refusal(inside_out)
+    }
   })
 }
 
