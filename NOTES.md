@@ -25,9 +25,12 @@ None.
 - A side is gum, and never the crown's, if it spreads outside the rim's outline by a fifth of what that encloses, either lower than the rim, or higher and flatter than 45°. A closed bulge isn't gum.
 - A side has a top if what's higher than the rim and within its outline comes to a tenth of what that encloses, where area counts for less the further it is from the rim's middle. It also has to have less such area outside the outline than within, or be four fifths closed.
 - A side is hidden if other surface is over it across a tenth of the outline. What's more than 1 mm over the rim's highest point hides nothing.
-- The crown's side is the one with the most top, where one that isn't hidden comes first. If it faces inward, and a side that faces outward could be the tooth too, the rim counts as not parting the surface.
+- A socket's mouth is never the crown's side. That's a side that isn't four fifths closed, if its piece has another that's hidden across over twice what it covers itself, plus a tenth of the outline.
+- The crown's side is the one with the most top, but a closed stump on a piece that's nearest to the rim comes first, and then a side that isn't hidden.
 - If no side has a top, the crown's is the only one that isn't hidden or gum, and is a hollow or a rising wall. A hollow that faces inward only counts if its own piece goes on under or around it, and a wall only if no loose piece has a top. With two such sides or none, the rim counts as not parting the surface.
-- A rim that lies on several unjoined pieces is laid on the one with the most top, and the others are loose. If that piece is anywhere over 0.25 mm further from the rim than the nearest one is, as with a tooth in two halves, the rim counts as not parting the surface.
+- So it does if the side that's found faces inward and one that faces outward could be the tooth too, or if it's an open band that hides under a quarter of a hollow on another piece.
+- The rim is laid on each piece that's nowhere over 0.25 mm further from it than the nearest surface is. If there's none, as with a tooth in two halves, it counts as not parting the surface.
+- Such a piece that isn't the crown's is all gray if it's within 0.25 mm of each of the rim's points. But it goes by height if its area is under a tenth of what the rim encloses, or it has walls that face outward, aren't a mouth, and either have a top or stand on nothing lower than the rim.
 - Where the rim runs along an edge at which the surface branches, it parts every branch, and only the one with the top is the crown's.
 - By height, a triangle is below the rim if its center is lower than the nearest point of the rim, measured along the normal of the rim's loop. One that's level with it, within 0.001 mm, is above it if it faces up, and otherwise below.
 - `find` warns if it judged surface that's more than twice the rim's radius from the rim's middle.

@@ -58,12 +58,18 @@ All that the crown covers is judged, however low. The rest is gray, however high
 - **The top is what's over the rim's outline,** whether it's a stump or a hollow. A side that spreads out around the rim is gum, and has no top, however tall its neighbors are.
 - **A rim may have a kink,** where it crosses itself in a loop of up to 1% of its area. Each crossing changes sides, so the inside of a kink on the crown's side is gray, with no warning.
 - **Triangles are joined where they share an edge,** with its ends at exactly equal coordinates.
-- **A loose piece goes by height:** it's gray where it's lower than the nearest point of the rim. So trim off a neighbor that isn't joined to the tooth's gum.
-- **If the rim doesn't part the surface, everything goes by height,** and an overhang in a gutter or a deep cavity is gray. That happens where a neighbor is fused to the tooth, no triangles are joined, the rim strays onto other surface, or the mesh can't settle which side is the crown's, as with a hollow tooth in gum that rises steeply from the rim. Holes elsewhere only cause it if they take nearly all of the top.
+- **A die's socket is gray, and so is a root behind a seam.** If the rim is within 0.25 mm of two unjoined pieces all the way around, it belongs to the one with the tooth's top, whichever is nearer. Where the other is a socket or a root, it's gray however high, with the gum and neighbors that are joined to it.
+- **Any other loose piece goes by height,** such as a second scan of the tooth, or a socket that's further from the rim: it's gray where it's lower than the nearest point of the rim. So trim off a neighbor that isn't joined to the tooth's gum.
+- **If the rim doesn't part the surface, everything goes by height,** and an overhang in a gutter or a deep cavity is gray. That happens where a neighbor is fused to the tooth, no triangles are joined, the rim strays onto other surface, or two sides could equally be the crown's, as with a hollow tooth in gum that only rises steeply from the rim. Holes elsewhere only cause it if they take most of the top.
+
+**A root, gum or neighbor that faces outward is never judged in the tooth's place,** if the axis points the right way. At worst the mesh is refused as inside out, or goes by height with the warning. But these can still be judged with no warning:
+- The root or gum of an inside-out mesh, if it could pass for a tooth. A root does if the tooth neither covers a tenth of it nor rises from it as a wall, and so may gum that only rises steeply from the rim of a hollow tooth.
+- A socket, if what stands in it covers under a tenth of the rim's outline, up to 1 mm over the rim's highest point, and is too far from the rim to have it.
+- The groove and the root beyond a rim that's nearer to gum than to the tooth, if the two are joined.
 
 `find` warns on standard error if everything went by height, and if judged triangles are flipped against their neighbors, since a flipped overhang is shown as a wall. It can't tell that a whole loose piece is flipped. If it refuses a mesh in which everything went by height, the refusal says so.
 
-A mesh is refused as inside out if the crown's side faces inward. That's told from its edges along the rim, so holes elsewhere don't matter. But if everything went by height, much of that side is flipped against the rest, or loose pieces over the rim outweigh it, it's guessed from all that's judged, and a large hole can mislead that.
+A mesh is refused as inside out if the crown's side faces inward. That's told from its edges along the rim, so holes elsewhere don't matter. But if everything went by height, much of that side is flipped against the rest, or it faces outward but loose pieces over the rim outweigh it, it's guessed from all that's judged, and a large hole can mislead that.
 
 ## Undercuts
 With `--allowance`, `find` also measures depths, along the direction that it would have chosen anyway. A point is *open* if the line from it along that direction meets no judged surface, and gray and black triangles cast no shadow. A triangle's *depth* is the straight distance from its center to the nearest open point.
@@ -131,7 +137,7 @@ If one of these fails, that's a bug, and `find` stops with a panic and no answer
 ## What's only tested
 Besides the parts that are named above:
 - SIMD angles agree with a plain version within 0.001°, on generated triangles and at every tenth of a degree. test/angles.py checks the built program too, to 0.001° from -90° to 45°. Above that, the output only shows an angle to two decimals.
-- Which triangles are on the crown's side, which are loose, and whether the rim parts the surface, on generated teeth whose sides are known.
+- Which triangles are on the crown's side, which are loose, and whether the rim parts the surface, on generated teeth whose sides are known, with sockets, seams, neighbors and sloping rims.
 - Depths agree with a plain search among triangles that cross, with the known depths of generated teeth however they're turned, and, within the noise, with those of two noisy scans of 500,000 triangles (test/depths.py). Nothing gray changes one.
 - Each red or purple triangle is in exactly one undercut, as a plain version finds them, with its figures and in its order.
 - Choosing between `block out` and `undercut at the rim`, and finding the holes that make a verdict unsure.

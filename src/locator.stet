@@ -98,6 +98,21 @@ pub fn Locator.nearest(self, point: Vector) -> Spot {
   best
 }
 
+// Returns the triangles that come within `reach` of the point.
+pub fn Locator.within(self, point: Vector, reach: F64) -> List<Size> {
+  var found = List<Size>()
+  for at, cell in @filled_cells {
+    if squared_distance(@boxes[at], point) > reach * reach { continue }
+    for i in @cells.get(cell) {
+      t = @welded.triangle(i)
+      closest = shapes.closest_point_on_triangle(point, t.a.to_f64(), t.b.to_f64(), t.c.to_f64())
+      if (closest - point).length() <= reach { found.push(i) }
+    }
+  }
+
+  found
+}
+
 // The rim's farthest point from the surface, counting from 1.
 pub data OffTheMesh { number: Size, distance: F64 }
 

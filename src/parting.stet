@@ -106,6 +106,11 @@ pub inline fn Parting.piece_of(self, triangle: Size) -> Size {
   @regions[@region_of[triangle]].piece
 }
 
+// Returns each piece that has any of these triangles, once.
+pub fn Parting.pieces_of(self, triangles: [Size]) -> List<Size> {
+  Set.of(triangles.map(triangle => @piece_of(triangle))).keys()
+}
+
 // No two pieces have a side with the same number.
 pub inline fn Parting.side_of(self, triangle: Size) -> Size { @regions[@region_of[triangle]].side }
 

@@ -1,19 +1,21 @@
 // Decides which triangles are below the rim, which means outside the crown.
 import parallel
 import ./batch { Marks }
-import ./cut
+import ./cut { Cut }
 import ./edges { Edges }
 import ./facing { Facing }
 import ./heights
 import ./locator { Locator, max_gap }
 import ./mesh { Triangle }
 import ./mesh_file { Mesh }
-import ./outline { Outline }
 import ./parting { Parting }
 import ./rim { Rim }
 import ./sieve { Sieve }
 import ./tops { Tops }
 import ./welded { Welded }
+
+// A piece is only tried along the whole rim if it's near so many of the rim's points.
+const probe_count = 8
 
 pub type Sides {
   pub readonly below: Marks,
@@ -46,7 +48,7 @@ pub fn Sides.new(tooth: Mesh, sieve: Sieve) -> Sides {
   }
 }
 
-// `turn` is that of the crown's side, if that's most of the tooth.
+// `turn` is that of the crown's side, unless the mesh may still be inside out for its loose pieces.
 data Crown { outside: Marks, turn: F64? }
 
 // Returns none if the rim doesn't part the surface. `lower` marks what's lower than the rim.
@@ -55,76 +57,87 @@ fn find_crown(edges: Edges, surface: Locator, rim: Rim, lower: Marks) -> Crown? 
   if surface.point_off_the_mesh(rim) is some(off) { fail off }
   if not edges.is_any_shared() { return none }
 
-  whole = Division(edges, surface, rim, lower)
-  if whole.touched.size == 1 and whole.crown(lower) is some(crown) { return crown }
+  Division { parting, stations, nearest, close } = Division(edges, surface, rim)
+  if stations.is_empty() { return none }
+  tops = Tops(edges, parting, stations, rim, lower)
+  crown = try tops.crown(nearest)
+  if not parting.is_parted(crown.number) { return none }
 
-  // A loose piece may be nearer than the tooth, to some of the rim or to all of it. So the rim is
-  // laid again, on just the piece that seems to be the tooth.
-  var pieces = List<Size>()
-  likeliest = pieces_by_top(edges.welded, whole.parting, rim, lower)
-  if whole.touched.size > 1 {
-    pieces.push(likeliest.filter(piece => whole.touched.has(piece))[0])
-  }
-
-  pieces.push_unique(likeliest[0])
-  for piece in pieces.filter(each => whole.touched != [each]) {
-    own = Locator(edges.welded, rim, triangle => whole.parting.piece_of(triangle) == piece)
-    if not own.has_surface() { continue }
-    alone = Division(edges, own, rim, lower)
-    if alone.is_as_near_as(whole) and alone.crown(lower) is some(crown) { return crown }
-  }
-
-  none
-}
-
-// Returns the pieces, from the one with the most area over the rim's outline.
-fn pieces_by_top(welded: Welded, parting: Parting, rim: Rim, lower: Marks) -> List<Size> {
-  outline = Outline(rim)
-  var by_piece = Map<Size, F64>()
+  gray = close.filter(piece => tops.is_socket_or_root(piece))
+  var outside = Marks { bits: List.filled(lower.bits.size, 0) }
   for i in 0..parting.size() {
-    triangle = welded.triangle(i)
-    edit top = by_piece.get_or_insert(parting.piece_of(i), 0.0)
-    if lower.has(i) or not outline.has(triangle.center()) { continue }
-    top += triangle.area()
-      / (1.0 + ((triangle.center() - rim.center) / rim.radius).length_squared())
+    piece = parting.piece_of(i)
+    outside.add(
+      i,
+      if piece == crown.piece {
+        parting.side_of(i) != crown.number
+      } else {
+        lower.has(i) or gray.has(piece)
+      },
+    )
   }
 
-  by_piece.keys().sorted_by(piece => -by_piece[piece])
+  is_outweighed = crown.turn > 0.0 and tops.loose.top >= crown.tally.area
+  Crown { outside, turn: if is_outweighed { none } else { crown.turn } }
 }
 
-// A mesh with the rim laid on it. `touched` has the pieces that it lies on.
-type Division { parting: Parting, touched: List<Size>, gaps: List<F64>, tops: Tops }
+// A mesh with the rim laid on each piece that follows it all the way around.
+data Division {
+  parting: Parting,
+  stations: List<Size>,  // the triangles that it lies on
+  nearest: List<Size>,   // the pieces that are somewhere the nearest to it
+  close: List<Size>,     // those that it's laid on, and that none of its points is too far from
+}
 
-fn Division.new(edges: Edges, surface: Locator, rim: Rim, lower: Marks) -> Division {
-  laid = cut.lay(edges, surface, rim)
-  parting = Parting(edges, laid.crossings)
-  touched = Set.of(laid.triangles.map(triangle => parting.piece_of(triangle))).keys()
-  Division {
-    tops: Tops(edges, parting, laid.triangles, rim, lower),
-    touched,
-    gaps: laid.gaps,
-    parting,
+fn Division.new(edges: Edges, surface: Locator, rim: Rim) -> Division {
+  whole = cut.lay(edges, surface, rim)
+  first = Parting(edges, whole.crossings)
+  nearest = first.pieces_of(whole.triangles)
+  candidates = pieces_near(surface, first, rim)
+  if nearest.size == 1 and candidates == nearest {
+    return Division { parting: first, stations: whole.triangles, close: nearest, nearest }
   }
+
+  // The tooth may be further from the rim than a socket or a speck is, so each piece gets its turn.
+  var crossings = List<cut.Crossing>(), stations = List<Size>(), close = List<Size>()
+  for piece in candidates {
+    own = Locator(edges.welded, rim, triangle => first.piece_of(triangle) == piece)
+    alone = cut.lay(edges, own, rim)
+    if not is_as_near_as(alone, whole) { continue }
+    if own.point_off_the_mesh(rim) is none { close.push(alone.triangles[0]) }
+    crossings.extend(alone.crossings)
+    stations.extend(alone.triangles)
+  }
+
+  // The pieces are the same, but have new numbers.
+  parting = Parting(edges, crossings)
+  Division {
+    nearest: parting.pieces_of(whole.triangles),
+    close: parting.pieces_of(close),
+    parting,
+    stations,
+  }
+}
+
+// Returns the pieces that are about as near as any to a few of the rim's points.
+fn pieces_near(surface: Locator, parting: Parting, rim: Rim) -> List<Size> {
+  points = rim.points()
+  near_each = parallel.filled_by(probe_count, i => {
+    point = points[points.size * i / probe_count]
+    parting.pieces_of(
+      surface.within(point, (surface.nearest(point).point - point).length() + max_gap)
+    )
+  })
+
+  others = near_each.map(pieces => Set.of(pieces))
+  near_each[0].filter(piece => others.all(pieces => pieces.has(piece)))
 }
 
 // If not, the rim leaves this surface somewhere, and so doesn't part it.
-fn Division.is_as_near_as(self, whole: Division) -> Bool {
-  for station, gap in @gaps {
+fn is_as_near_as(alone: Cut, whole: Cut) -> Bool {
+  for station, gap in alone.gaps {
     if gap > whole.gaps[station] + max_gap { return false }
   }
 
   true
-}
-
-// Marks the crown's piece but for its side, and what's lower than the rim of any other piece.
-fn Division.crown(self, lower: Marks) -> Crown? {
-  crown = try @tops.crown()
-  if not @parting.is_parted(crown.number) { return none }
-  var outside = Marks { bits: List.filled(lower.bits.size, 0) }
-  for i in 0..@parting.size() {
-    is_own = @parting.piece_of(i) == crown.piece
-    outside.add(i, if is_own { @parting.side_of(i) != crown.number } else { lower.has(i) })
-  }
-
-  Crown { outside, turn: if @tops.loose.top < crown.tally.area { crown.turn } else { none } }
 }

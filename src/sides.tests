@@ -139,3 +139,70 @@ test "a neighbor isn't taken for the top, though more of it leans over the rim" 
   (gray, stub) = stub_under_neighbor(each(1, 9))
   expect_parted(gray, stub, square(4, 0))
 }
+
+fn socket(mouth: F32) -> List<Triangle> {
+  lathe.square_tooth([(5, 2), (mouth, 0.2), (mouth, -1), (3.2, -4)])
+}
+
+test "a socket is gray if it's within 0.25 mm of the rim, and otherwise goes by height" {
+  expect_parted(square_root() + socket(4.24), guttered_crown(), square(4, 0))
+  far = socket(4.26)
+  expect_parted(square_root() + far[8..], guttered_crown() + far[..8], square(4, 0))
+}
+
+test "a socket that only follows a part of the rim goes by height" {
+  half = socket(4.1).filter(t => t.center().x > -1.0)
+  expect_parted(
+    square_root() + half.filter(t => t.center().z < 0.0),
+    guttered_crown() + half.filter(t => t.center().z > 0.0),
+    square(4, 0),
+  )
+}
+
+test "a die is told from its socket though that's flipped, and a root is gray with it" {
+  root = lathe.moved(square_root(), point => point * 1.002)
+  expect_parted(root + lathe.flipped(socket(4.1)), guttered_crown(), square(each(4, 4.09), 0))
+}
+
+test "a root's cut face isn't taken for the top of the stump that stands on it" {
+  stump = lathe.square_tooth([(3.98, 0.02), (3, 0.2), (2.5, each(0.5, 4))])
+  expect_parted(square_gum() + lathe.quad(square(4, 0)), stump, square(4, 0))
+}
+
+test "a second scan of the tooth goes by height, and so does a loose ring or band" {
+  larger = lathe.moved(square_root() + guttered_crown(), point => point * 1.02)
+  extra = each(larger, lathe.square_tube([(4.1, 0.05), each((4.1, 0.15), (4.3, 2))]))
+  rim = Rim(square(4, 0), z_axis)
+  expect_parted(
+    square_root() + extra.filter(t => rim.is_below(t)),
+    guttered_crown() + extra.filter(t => not rim.is_below(t)),
+    square(4, 0),
+  )
+}
+
+test "a hollow tooth isn't taken for the socket of a loose band that stands on its rim" {
+  band = lathe.square_tube([(3.95, 0.05), (3.8, each(0.6, 3))])
+  expect_by_height(square_root() + lathe.square_tooth([(4, 0), (2, -1)]) + band)
+}
+
+test "a socket's mouth isn't taken for the tooth, whichever way the mesh faces" {
+  crown = each(guttered_crown(), lathe.square_tooth([(4, 0), (2, -1)]))
+  (gray, points) =
+    (square_root() + lathe.square_tooth([(4.2, 1), (4.1, 0), (3.1, -4)]), square(4.2, 0))
+  expect_parted(gray, crown, points)
+  expect_parted(lathe.flipped(gray), lathe.flipped(crown), points)
+  expect sides_of(lathe.flipped(gray + crown), points).facing == :inward
+}
+
+test "a ragged border tells which way its side faces, though the rim only meets its tips" {
+  levels = [(4.0, 0.0), (3.9, 1.0), (3.2, 1.0), (3.4, -4.0)]
+  rings = levels.map(((radius, z)) => List.filled_by(64, i => {
+    (plain.toward(90.0, 360.0 * F64(i) / 64.0) * radius + z_axis * z).to_f32()
+  }))
+
+  var ragged = lathe.skin(rings)
+  for i in 0..64 { _ = ragged.remove(i) }
+  points = rings[0].map(point => vec3(point.x, point.y, -0.2))
+  expect sides_of(ragged, points).facing == :outward
+  expect sides_of(lathe.flipped(ragged), points).facing == :inward
+}

@@ -37,9 +37,13 @@ fn Tally.add(edit self, more: Tally) {
   @brim += more.brim
 }
 
+// `number` is from the parting, and `turn` from `facing.turns`. `view` is empty if it wasn't
+// needed.
 pub data Side { number: Size, piece: Size, tally: Tally, turn: F64, view: View = View {} }
 
 fn Side.faces_out(self) -> Bool { @turn > 0.0 }
+
+fn Side.is_seen(self) -> Bool { @view.open > least }
 
 fn Side.is_hidden(self) -> Bool { @view.hidden > least }
 
@@ -59,14 +63,19 @@ fn Side.is_gum(self) -> Bool {
   @has_skirt() or (-@tally.brim * @turn > 2.0 * least and not @is_closed())
 }
 
+// Whether it rises as a tooth's walls do, and isn't just a root's cut face.
+fn Side.has_walls(self) -> Bool {
+  @faces_out() and not @is_gum() and @tally.raised > max(@tally.covered, 0.0) + 2.0 * least
+}
+
 // The sides of the pieces that the rim is laid on, and all the other pieces as one.
-pub type Tops { pub readonly sides: List<Side>, pub readonly loose: Tally }
+pub type Tops { sides: List<Side>, pub readonly loose: Tally }
 
 const loose_layer = -1
 
 // `stations` has the triangles that the rim lies on, and `lower` marks what's lower than the rim.
 pub fn Tops.new(edges: Edges, parting: Parting, stations: [Size], rim: Rim, lower: Marks) -> Tops {
-  pieces = Set.of(stations.map(triangle => parting.piece_of(triangle))).keys()
+  pieces = parting.pieces_of(stations)
   var tops = Tops { sides: [], loose: Tally {} }
   turns = facing.turns(edges, parting, stations, rim)
   for (piece, number), tally in tally_sides(edges, parting, pieces, rim, lower) {
@@ -78,7 +87,10 @@ pub fn Tops.new(edges: Edges, parting: Parting, stations: [Size], rim: Rim, lowe
   }
 
   // Most teeth need no closer look.
-  if tops.sides.filter(side => side.has_top()) is [only] and only.faces_out() { return tops }
+  if tops.sides.filter(side => side.has_top()) is [only] and only.faces_out() {
+    if only.is_closed() or pieces.size == 1 { return tops }
+  }
+
   views = overhead.views(edges.welded, rim, triangle => layer_of(triangle, parting, pieces).1)
   for edit side in tops.sides {
     if views.get(side.number) is some(view) { side.view = view }
@@ -135,27 +147,35 @@ fn tally_sides(
 }
 
 // Returns none if no side could be the crown's, or if two could.
-pub fn Tops.crown(self) -> Side? {
-  clear = @sides.filter(side => not side.is_gum() and not side.is_hidden())
-  topped = @sides.filter(side => side.has_top())
-  best =
-    topped.max_by(side => (not side.is_hidden(), side.tally.top)) else return @without_top(clear)
+pub fn Tops.crown(self, nearest: [Size]) -> Side? {
+  candidates = @sides.filter(side => not side.is_gum() and not @is_mouth(side))
+  best = try (with_most_top(candidates, nearest) else @without_top(candidates))
+  has_rival = candidates.any(side => side.number != best.number and side.is_rival_of(best))
+  if has_rival { none } else { best }
+}
 
-  // If the two disagree, either this is a neighbor's or the mesh is inside out.
-  may_be_neighbor = best.tally.flank > least and not best.is_closed()
-  has_rival = clear.any(side => {
-    side.faces_out() and (side.tally.top > least or (side.view.open > least and may_be_neighbor))
+// Whether it's the mouth of a socket, whose other side is hidden by more than this one accounts
+// for.
+fn Tops.is_mouth(self, side: Side) -> Bool {
+  not side.is_closed()
+    and @sides_of(side.piece).any(other => other.view.hidden > 2.0 * side.view.open + least)
+}
+
+// Of two whole stumps, as in two scans of one tooth, it's one whose piece is among the `nearest`.
+fn with_most_top(candidates: [Side], nearest: [Size]) -> Side? {
+  candidates.filter(side => side.has_top()).max_by(side => {
+    is_near_stump = side.has_walls() and side.is_closed() and nearest.has(side.piece)
+    (is_near_stump, not side.is_hidden(), side.tally.top)
   })
-
-  if has_rival and not best.faces_out() { none } else { best }
 }
 
 // With no top, the crown's side may be a hollow, or else walls that flare, unless the top is on a
 // loose piece. A root looks like a hollow that faces inward, and gum like such walls.
-fn Tops.without_top(self, clear: [Side]) -> Side? {
+fn Tops.without_top(self, candidates: [Side]) -> Side? {
+  clear = candidates.filter(side => not side.is_hidden())
   is_settled = clear.any(side => @is_sure_hollow(side))
   likely = clear.filter(side => {
-    if side.view.open > least {
+    if side.is_seen() {
       side.faces_out() or @is_sure_hollow(side)
     } else {
       side.tally.raised > least and @loose.top <= least and (side.faces_out() or not is_settled)
@@ -167,6 +187,32 @@ fn Tops.without_top(self, clear: [Side]) -> Side? {
 
 // A hollow can't be a root if its own piece goes on under it, or around it.
 fn Tops.is_sure_hollow(self, side: Side) -> Bool {
-  side.view.open > least
-    and @sides.any(other => other.piece == side.piece and (other.is_hidden() or other.has_skirt()))
+  side.is_seen() and @sides_of(side.piece).any(other => other.is_hidden() or other.has_skirt())
 }
+
+// Whether this side could be the tooth after all.
+fn Side.is_rival_of(self, best: Side) -> Bool {
+  if not @faces_out() { return false }
+  may_be_hollow = @is_seen() and not @has_walls() and not best.is_closed()
+
+  // `best` may be a loose band, since a tooth would hide more of its socket.
+  if may_be_hollow and @piece != best.piece and @view.open > 3.0 * @view.hidden { return true }
+
+  // If `best` faces inward, either it's a neighbor or the mesh is inside out.
+  not best.faces_out()
+    and not @is_hidden()
+    and (@tally.top > least or (may_be_hollow and best.tally.flank > least))
+}
+
+// This is for a piece that the rim is laid on, and that isn't the crown's. It may also be a scrap,
+// a loose band of the tooth's wall, or another scan of the tooth.
+pub fn Tops.is_socket_or_root(self, piece: Size) -> Bool {
+  own = @sides_of(piece)
+  is_sunken = own.sum(side => side.tally.area - side.tally.raised) > least
+  own.sum(side => side.tally.area) > least
+    and not own.any(
+      side => side.has_walls() and not @is_mouth(side) and (side.has_top() or not is_sunken)
+    )
+}
+
+fn Tops.sides_of(self, piece: Size) -> List<Side> { @sides.filter(side => side.piece == piece) }
