@@ -98,7 +98,7 @@ A hole can make depths too small. So the verdict ends in `(unsure)` if a judged 
 - **Noise has a depth too.** On a nearly parallel wall, it reaches about five times the noise's standard deviation, so 0.005 mm of noise needs an allowance of 0.03. It can also leave small undercuts around the border of a real one, and each is counted.
 
 ## Speed
-On four cores, a tooth of 150,000 to 500,000 triangles takes about 80 ms and 25 MB, of which 50 ms and 11 MB go to finding the crown's side. A million triangles take about 0.2 s and 52 MB, and eight million 2.5 s and 340 MB. Triangles in random order take half as long again. Unjoined ones take up to three times the time and six times the memory. These figures are for made-up teeth: `bench/make_batch.py` writes 50 of them, and `bench/time_batch.py` times programs on them and compares their output.
+On four cores, a tooth of 150,000 to 500,000 triangles takes about 80 ms and 25 MB, of which 50 ms and 11 MB go to finding the crown's side. A million triangles take about 0.2 s and 52 MB, and eight million 2.5 s and 340 MB. Triangles in random order take half as long again. Unjoined ones take up to three times the time and six times the memory. A die in its socket takes about half as long again as a tooth of that size. These figures are for made-up teeth: `bench/make_batch.py` writes 50 of them, and `bench/time_batch.py` times programs on them and compares their output.
 
 With `--allowance`, those teeth take 0.7 s and 140 MB on average, and at most 1.5 s and 250 MB. A million triangles take 2.2 s and 480 MB, and eight million 16 s and 3.5 GB. With 500,000 triangles that are all judged and have 0.005 mm of noise, it takes 2 s and up to 400 MB, or 3 s if the walls are parallel, and 5 s if those have four times the noise. The slowest that was tried, at 7 s, was hollow, with half of its surface about 1 mm deep.
 

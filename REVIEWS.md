@@ -1,4 +1,5 @@
 # Reviews
+Bugs 1 to 4 have since been fixed, a rim that's cut short is refused, and the question about `--prefer` is settled.
 
 ## 2027-01-08, at 48eea2d
 Two bugs were found. The shapes below are outlines of (radius, height) points in mm, turned around Z. This writes the bugs' inputs:
