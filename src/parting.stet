@@ -87,17 +87,27 @@ pub fn Parting.new(edges: Edges, crossings: [Crossing]) -> Parting {
 
   regions = List.filled_by(count, r => Region { piece: pieces.find(r), side: sides.find(2 * r) })
   var parting = Parting { region_of, regions, unparted, along_the_rim: [] }
-  parting.along_the_rim = Set.of(crossings.flat_map(crossing => edges.ring(crossing.half)))
-    .keys()
-    .filter(half => parting.ends_at(half, edges, cuts))
+  var seen = BitSet()
+  for crossing in crossings {
+    if seen.has(crossing.half) { continue }
+    for half in edges.ring(crossing.half) { seen.add(half) }
+    ending = parting.ending_at(crossing.half, edges, cuts)
+    parting.along_the_rim.append(ending)
+  }
+
   parting
 }
 
-// Whether the rim ends a side at this half-edge, which is of an edge that it crosses a spoke of.
-fn Parting.ends_at(self, half: HalfEdge, edges: Edges, cuts: Cuts) -> Bool {
-  others = edges.sheets(half).filter(other => other != half)
-  if others.is_empty() { return cuts.crossed.has(half) }
-  others.all(other => @side_of(other / 3) != @side_of(half / 3))
+// Returns the half-edges of this edge at which the rim ends a side.
+fn Parting.ending_at(self, edge: HalfEdge, edges: Edges, cuts: Cuts) -> List<HalfEdge> {
+  sheets = edges.sheets(edge)
+  if sheets.size <= 1 {
+    return edges.ring(edge).filter(half => cuts.crossed.has(half))
+  }
+
+  var by_side = Map<Size, Int>()
+  for sheet in sheets { by_side.increment(@side_of(sheet / 3)) }
+  edges.ring(edge).filter(half => by_side.get(@side_of(half / 3)) == 1)
 }
 
 pub fn Parting.size(self) -> Size { @region_of.size }
