@@ -30,6 +30,10 @@ fn Grid.new(rim: Rim) -> Grid {
   Grid { origin, along, across, up: rim.up, spacing }
 }
 
+inline fn first_line(from: F64) -> Int { from.ceil().to_int_clamped(0, lines_across) }
+
+inline fn last_line(to: F64) -> Int { to.floor().to_int_clamped(-1, lines_across - 1) }
+
 // Passes on each line that the triangle meets, and at what height.
 inline fn Grid.each_hit(self, triangle: Triangle, visit: fn(Int, Int, F64)) {
   [a, b, c] = [
@@ -40,10 +44,8 @@ inline fn Grid.each_hit(self, triangle: Triangle, visit: fn(Int, Int, F64)) {
   normal = (b - a).cross(c - a)
   if normal.z == 0.0 { return }
   (low, high) = (a.min(b).min(c), a.max(b).max(c))
-  for x in low.x.ceil().to_int_clamped(0, lines_across)..=high.x.floor()
-      .to_int_clamped(-1, lines_across - 1) {
-    for y in low.y.ceil().to_int_clamped(0, lines_across)..=high.y.floor()
-        .to_int_clamped(-1, lines_across - 1) {
+  for x in first_line(low.x)..=last_line(high.x) {
+    for y in first_line(low.y)..=last_line(high.y) {
       offset = vec3(F64(x), F64(y), 0.0) - a
       (of_b, of_c) = (offset.cross(c - a).z / normal.z, (b - a).cross(offset).z / normal.z)
       if of_b >= 0.0 and of_c >= 0.0 and of_b + of_c <= 1.0 {
