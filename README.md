@@ -63,7 +63,7 @@ All that the crown covers is judged, however low. The rest is gray, however high
 - **If the rim doesn't part the surface, everything goes by height,** and an overhang in a gutter or a deep cavity is gray. That happens where a neighbor is fused to the tooth, no triangles are joined, the rim strays onto other surface, or two sides could equally be the crown's, as with a hollow tooth in gum that only rises steeply from the rim. Holes elsewhere only cause it if they take most of the top.
 
 **A root, gum or neighbor that faces outward is never judged in the tooth's place,** if the axis points the right way. At worst the mesh is refused as inside out, or goes by height with the warning. But these can still be judged with no warning:
-- The root or gum of an inside-out mesh, if it could pass for a tooth. A root does if the tooth neither covers a tenth of it nor rises from it as a wall, and so may gum that only rises steeply from the rim of a hollow tooth.
+- The root or gum of an inside-out mesh, if it could pass for a tooth. A root does if the tooth neither covers a tenth of it nor rises from it as a wall, and so may a narrow band of gum, or a socket's mouth, that rises from the rim of a hollow or flat tooth.
 - A socket, if what stands in it covers under a tenth of the rim's outline, up to 1 mm over the rim's highest point, and is too far from the rim to have it.
 - The groove and the root beyond a rim that's nearer to gum than to the tooth, if the two are joined.
 
