@@ -22,10 +22,10 @@ None.
 ## Other rules
 - Triangles are joined where they share an edge, with its ends at equal coordinates, however many share it. 0 and -0 are equal.
 - A triangle that the rim crosses isn't split, and goes by the side of its center. One whose center is within 0.1 mm of the rim may go either way.
-- A side is gum, and never the crown's, if it spreads outside the rim's outline by a fifth of what that encloses, either lower than the rim, or higher and flatter than 45°. A closed bulge isn't gum.
+- A side is gum, and never the crown's, if it spreads outside the rim's outline by a tenth of what that encloses lower than the rim, or by a fifth that's higher and flatter than 45°. One that's four fifths closed is only gum if a fifth is lower.
 - A side has a top if what's higher than the rim and within its outline comes to a tenth of what that encloses, where area counts for less the further it is from the rim's middle. It also has to have less such area outside the outline than within, or be four fifths closed.
 - A side is hidden if other surface is over it across a tenth of the outline. What's more than 1 mm over the rim's highest point hides nothing.
-- A socket's mouth is never the crown's side. That's a side that isn't four fifths closed, if its piece has another that's hidden across over twice what it covers itself, plus a tenth of the outline.
+- A socket's mouth is never the crown's side. Where the rim is laid on several pieces, that's a side that isn't four fifths closed, if its piece has another that's hidden across over twice what it covers itself, plus a tenth of the outline.
 - The crown's side is the one with the most top, but a closed stump on a piece that's nearest to the rim comes first, and then a side that isn't hidden.
 - If no side has a top, the crown's is the only one that isn't hidden or gum, and is a hollow or a rising wall. A hollow that faces inward only counts if its own piece goes on under or around it, and a wall only if no loose piece has a top. With two such sides or none, the rim counts as not parting the surface.
 - So it does if the side that's found faces inward and one that faces outward could be the tooth too, or if it's an open band that hides under a quarter of a hollow on another piece.

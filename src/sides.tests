@@ -206,3 +206,15 @@ test "a ragged border tells which way its side faces, though the rim only meets 
   expect sides_of(ragged, points).facing == :outward
   expect sides_of(lathe.flipped(ragged), points).facing == :inward
 }
+
+test "thin walls around a loose core aren't taken for a socket's mouth" {
+  tooth = lathe.square_tube([(4, 0), (3.7, 4)]) + lathe.square_tooth([(3.3, 0.5), (3, 0.6)])
+  expect sides_of(lathe.flipped(square_root() + tooth), square(4, 0)).facing == :inward
+}
+
+test "a neighbor that leans over a hollow isn't taken for the top, though its gum is narrow" {
+  neighbor =
+    lathe.quad([vec3(4.3, 4.3, -0.5), vec3(4.3, -4.3, -0.5), vec3(1, -3, 9), vec3(1, 3, 9)])
+  gum = lathe.square_tube([(4.3, -0.5), (4, 0)])
+  expect_parted(gum + neighbor, lathe.square_tooth([(4, 0), (2, -1)]), square(4, 0))
+}

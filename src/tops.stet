@@ -47,7 +47,10 @@ fn Side.is_seen(self) -> Bool { @view.open > least }
 
 fn Side.is_hidden(self) -> Bool { @view.hidden > least }
 
-fn Side.has_skirt(self) -> Bool { @tally.skirt.abs() > 2.0 * least }
+// A rim that runs inside a ridge may leave a narrow one on a whole stump.
+fn Side.has_skirt(self) -> Bool {
+  @tally.skirt.abs() > if @is_closed() { 2.0 * least } else { least }
+}
 
 // Whether it spans the rim, with no large hole.
 fn Side.is_closed(self) -> Bool { @tally.covered * @turn > 1.0 - 2.0 * least }
@@ -154,10 +157,11 @@ pub fn Tops.crown(self, nearest: [Size]) -> Side? {
   if has_rival { none } else { best }
 }
 
-// Whether it's the mouth of a socket, whose other side is hidden by more than this one accounts
-// for.
+// Whether it's the mouth of a socket, in which another of the pieces stands. The socket's other
+// side is then hidden by more than this one accounts for.
 fn Tops.is_mouth(self, side: Side) -> Bool {
   not side.is_closed()
+    and @sides.any(other => other.piece != side.piece)
     and @sides_of(side.piece).any(other => other.view.hidden > 2.0 * side.view.open + least)
 }
 
