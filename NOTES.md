@@ -33,7 +33,7 @@ None.
 - Such a piece that isn't the crown's is all gray if it's within 0.25 mm of each of the rim's points. But it goes by height if its area is under a tenth of what the rim encloses, or it has walls that face outward, aren't a mouth, and either have a top or stand on nothing lower than the rim.
 - Where the rim runs along an edge at which the surface branches, it parts every branch, and only the one with the top is the crown's.
 - By height, a triangle is below the rim if its center is lower than the nearest point of the rim, measured along the normal of the rim's loop. One that's level with it, within 0.001 mm, is above it if it faces up, and otherwise below.
-- `find` warns if it judged surface that's more than twice the rim's radius from the rim's middle.
+- `find` warns if it judged surface that, seen from above, is more than twice the rim's radius from the rim's middle. Height doesn't count.
 - The best of the directions tried is enough, though one that wasn't tried may have less overhang. A trial may pass over triangles that can't change its result.
 - A lean under -0.01° is an overhang, one up to the taper limit is a good wall, one up to 45° has too much taper, and the rest is top or shoulder. A lean from -0.01° to 0° still counts in the total overhang.
 - A triangle with no area has a class of its own, and doesn't affect the choice.
