@@ -3,7 +3,7 @@ import sim
 import ./lathe
 import ./mesh { Point, Triangle }
 import ./mesh_file { Mesh }
-import ./plain
+import ./plain { z_axis }
 
 // A floor of uneven triangles, which face either way.
 fn floor(cells: Size, edit rng: random.Rng) -> List<Triangle> {
@@ -42,7 +42,7 @@ test "neighbors are cut apart just if the rim encloses one center and not the ot
   })
 
   welded = Welded.of(Mesh.of(triangles))
-  (edges, margin) = (Edges(welded), Rim(points.map(point => point.to_f32()), vec3(0.0, 0.0, 1.0)))
+  (edges, margin) = (Edges(welded), Rim(points.map(point => point.to_f32()), z_axis))
   found = lay(edges, Locator(welded, margin, _ => true), margin).crossings
   for half in 0..edges.size() {
     other = edges.next(half)

@@ -1,6 +1,7 @@
 // Makes up teeth from rings, which run counterclockwise and are listed from the root to the top.
 import vectors { vec3 }
 import ./mesh { Point, Triangle }
+import ./plain
 
 // Joins each ring to the next.
 pub fn skin(rings: [List<Point>]) -> List<Triangle> {
@@ -32,6 +33,29 @@ pub fn moved(triangles: [Triangle], to: fn(Point) -> Point) -> List<Triangle> {
 // Lifts each triangle by a hair more than the last, so that no two share an edge.
 pub fn unjoined(triangles: [Triangle]) -> List<Triangle> {
   List.filled_by(triangles.size, i => moved([triangles[i]], p => p + vec3(0, 0, F32(i) * 1e-6))[0])
+}
+
+// A level ring of `around` points on a circle, starting at +X.
+pub fn circle(radius: F64, z: F64, around: Size) -> List<Point> {
+  List.filled_by(around, i => {
+    (plain.toward(90.0, 360.0 * F64(i) / F64(around)) * radius + vec3(0.0, 0.0, z)).to_f32()
+  })
+}
+
+// A radius and a height for each ring of a round shape.
+pub type Profile = List<(F64, F64)>
+
+// Returns the profile's rings, with enough between them for so many rows of triangles in each step.
+pub fn circles(profile: Profile, around: Size, rows: Size = 1) -> List<List<Point>> {
+  List.filled_by((profile.size - 1) * rows + 1, at => {
+    (from, to, t) = (profile[at / rows], profile[at.ceil_div(rows)], F64(at % rows) / F64(rows))
+    circle(from.0 + (to.0 - from.0) * t, from.1 + (to.1 - from.1) * t, around)
+  })
+}
+
+// Turns the profile around +Z.
+pub fn round(profile: Profile, around: Size, rows: Size = 1) -> List<Triangle> {
+  skin(circles(profile, around, rows))
 }
 
 pub fn oblong(left: F32, right: F32, half: F32, z: F32) -> List<Point> {

@@ -1,7 +1,7 @@
 import sim
 import vectors { vec3 }
 import ./mesh { Triangle }
-import ./plain
+import ./plain { z_axis }
 import ./unskipped
 import ./whole
 
@@ -30,14 +30,14 @@ fn expect_agreement(triangles: [Triangle], direction: Vector) {
 
 test "an overhang counts as its angle times its area" {
   walls = [95.0, 110.0, 80.0].map(tilt => plain.facing(plain.toward(tilt, 30.0)))
-  fit = whole.surface(walls).fit(vec3(0.0, 0.0, 1.0))
+  fit = whole.surface(walls).fit(z_axis)
   expect fit.overhang.is_near((5.0 + 20.0) * 1.5, 0.001)
   expect fit.least_lean.is_near(-20.0, 0.001)
 }
 
 test "a parallel wall has no overhang at all" {
   wall = Triangle { a: vec3(0, 0, 0), b: vec3(3, 7, 0), c: vec3(3, 7, 5) }
-  expect whole.surface([wall]).fit(vec3(0.0, 0.0, 1.0)) == Fit { overhang: 0.0, least_lean: 0.0 }
+  expect whole.surface([wall]).fit(z_axis) == Fit { overhang: 0.0, least_lean: 0.0 }
 }
 
 test "SIMD agrees with the plain version on any finite triangles" (
@@ -116,13 +116,12 @@ test "a hopeful Fit isn't too high where sines and angles agree, and only roundi
   wall = plain.facing(plain.toward(tilt, 0.0))
   scaled = Triangle { a: wall.a * scale, b: wall.b * scale, c: wall.c * scale }
   surface = whole.surface(List.filled(4000, scaled), strip_size: 4096)
-  up = vec3(0.0, 0.0, 1.0)
-  expect surface.hopeful_fits([up])[0].overhang <= surface.fit(up).overhang
+  expect surface.hopeful_fits([z_axis])[0].overhang <= surface.fit(z_axis).overhang
 }
 
 test "a hopeful Fit is close for a shallow overhang" {
   walls = List.filled_by(2000, i => plain.facing(plain.toward(92.0, F64(i))))
-  hopeful = whole.surface(walls).hopeful_fits([vec3(0.0, 0.0, 1.0)])[0]
+  hopeful = whole.surface(walls).hopeful_fits([z_axis])[0]
   expect 0.999 * 6000.0 < hopeful.overhang < 6000.0
   expect -2.0 < hopeful.least_lean < -1.99
 }

@@ -1,9 +1,8 @@
 import vectors { vec3 }
 import ./lathe
 import ./mesh_file { Mesh }
+import ./plain { z_axis }
 import ./sample { Tooth }
-
-const z_axis = vec3(0.0, 0.0, 1.0)
 
 test "it finds what trying every triangle does" (x: i8, y: i8, z: i8, extra: List<[i8; 9]>) {
   tooth = Tooth { detail: 16 }

@@ -4,19 +4,16 @@
 import random
 import sim
 import vectors { vec3 }
-import ./lathe
+import ./lathe { Profile }
 import ./mesh { Point, Triangle }
-import ./plain
+import ./plain { z_axis }
 import ./rim { Rim }
 
 pub type Side = crown | other | either
 
 pub data Tooth { triangles: List<Triangle>, sides: List<Side>, rim: List<Point> }
 
-// Outlines have a radius and a height for each ring.
-type Outline = List<(F64, F64)>
-
-fn any_root() -> Outline {
+fn any_root() -> Profile {
   match Sim.below(5) {
     0 => []
     1 => [(0.0, -6.0), (3.0, -6.0), (4.0, -1.0)]
@@ -26,28 +23,15 @@ fn any_root() -> Outline {
   }
 }
 
-fn any_crown() -> Outline {
-  wall: Outline = [(4.0, 0.0), (2.75, sim.one_of([-0.5, 0.0, 0.4])), (3.0, 0.6), (2.5, 5.0)]
-  top: Outline = match Sim.below(3) {
+fn any_crown() -> Profile {
+  wall: Profile = [(4.0, 0.0), (2.75, sim.one_of([-0.5, 0.0, 0.4])), (3.0, 0.6), (2.5, 5.0)]
+  top: Profile = match Sim.below(3) {
     0 => []
     1 => [(0.0, 5.0)]
     else => [(1.2, 5.0), (1.0, -1.0), (1.2, -5.0), (0.0, -5.0)]
   }
 
   wall + top
-}
-
-fn ring(radius: F64, height: F64, around: Size) -> List<Point> {
-  List.filled_by(around, i => {
-    (plain.toward(90.0, 360.0 * F64(i) / F64(around)) * radius + vec3(0.0, 0.0, height)).to_f32()
-  })
-}
-
-fn rings_of(outline: Outline, around: Size, rows: Size) -> List<List<Point>> {
-  List.filled_by((outline.size - 1) * rows + 1, at => {
-    (from, to, t) = (outline[at / rows], outline[at.ceil_div(rows)], F64(at % rows) / F64(rows))
-    ring(from.0 + (to.0 - from.0) * t, from.1 + (to.1 - from.1) * t, around)
-  })
 }
 
 // If it's fused, a strip joins the foot of the collar to the crown's wall.
@@ -58,11 +42,11 @@ pub fn any_tooth(seed: Int, is_fused: Bool) -> Tooth {
   if is_fused and root.is_empty() { root = [(4.0, -1.0)] }
   level = if root.is_empty() { 0.0 } else { sim.one_of([0.0, -0.2, -0.5, -0.8]) }
 
-  crown = rings_of(any_crown(), around, rows)
+  crown = lathe.circles(any_crown(), around, rows)
   var known = lathe.skin(crown).map(triangle => (triangle, Side.crown))
   if not root.is_empty() {
-    for triangle in lathe.skin(rings_of(root, around, rows)) { known.push((triangle, :other)) }
-    collar = rings_of([(4.0, -1.0), (4.0, 0.0)], around, rows)
+    for triangle in lathe.round(root, around, rows) { known.push((triangle, :other)) }
+    collar = lathe.circles([(4.0, -1.0), (4.0, 0.0)], around, rows)
     for triangle in lathe.skin(collar) {
       over = triangle.center().z - level
       known.push(
@@ -71,7 +55,7 @@ pub fn any_tooth(seed: Int, is_fused: Bool) -> Tooth {
     }
 
     if is_fused {
-      (foot, wall, outside) = (collar[0], crown[2 * rows], ring(5.0, 0.0, around))
+      (foot, wall, outside) = (collar[0], crown[2 * rows], lathe.circle(5.0, 0.0, around))
       strip = lathe.quad([foot[0], foot[1], outside[1], outside[0]])
         + lathe.quad([outside[0], outside[1], wall[1], wall[0]])
       for triangle in strip { known.push((triangle, :either)) }
@@ -83,7 +67,7 @@ pub fn any_tooth(seed: Int, is_fused: Bool) -> Tooth {
   if not is_fused and Sim.below(2) == 0 { _ = known.pop() }
   for _ in 0..Sim.below(3) { known.push(known[rng.below(known.size)]) }
 
-  var points = ring(4.0 + sim.one_of([0.0, 0.15]), level, around)
+  var points = lathe.circle(4.0 + sim.one_of([0.0, 0.15]), level, around)
   if Sim.below(2) == 0 { points.reverse() }
   scallop = F32(sim.one_of([0.0, 0.02]))
   Tooth {
@@ -100,14 +84,14 @@ pub fn any_holed_tooth(seed: Int) -> (List<Triangle>, List<Point>) {
   (around, rows) = (sim.one_of([4, 7, 16]), sim.one_of([1, 2, 3]))
   (height, cavity) = (sim.one_of([0.5, 1.0, 4.0]), sim.one_of([1.0, 3.0, 3.5]))
   floor = -6.0 * rng.float()
-  crown: Outline = [(4.0, 0.0), (3.8, 0.3), (3.6, height), (cavity - 0.3, height), (cavity, floor)]
-  root: Outline = match Sim.below(3) {
+  crown: Profile = [(4.0, 0.0), (3.8, 0.3), (3.6, height), (cavity - 0.3, height), (cavity, floor)]
+  root: Profile = match Sim.below(3) {
     0 => []
     1 => [(0.0, -7.0), (3.5, -7.0), (4.0, 0.0)]
     else => [(7.0, 1.0), (5.0, -2.0), (4.0, -1.0), (4.0, 0.0)]
   }
 
-  var triangles = lathe.skin(rings_of(crown + [(0.0, floor)], around, rows))
+  var triangles = lathe.round(crown + [(0.0, floor)], around, rows)
   band = 2 * around * rows
   var inner = triangles.split_off(band)
   inner.truncate(band * (2 + rng.below(3)))
@@ -120,15 +104,15 @@ pub fn any_holed_tooth(seed: Int) -> (List<Triangle>, List<Point>) {
     for i in 0..around { _ = triangles.remove(i) }
   }
 
-  if not root.is_empty() { triangles.append(lathe.skin(rings_of(root, around, rows))) }
+  if not root.is_empty() { triangles.append(lathe.round(root, around, rows)) }
 
-  var points = ring(4.0 + sim.one_of([0.0, 0.15]), 0.0, around)
+  var points = lathe.circle(4.0 + sim.one_of([0.0, 0.15]), 0.0, around)
   if Sim.below(2) == 0 { points.reverse() }
   (triangles, points)
 }
 
 // From the rim inward. Some have nothing that's higher than the rim.
-fn any_stump() -> Outline {
+fn any_stump() -> Profile {
   match Sim.below(6) {
     0 => [(4.0, 0.0), (3.0, 0.4), (2.5, 5.0), (0.0, 5.0)]
     1 => [(4.0, 0.0), (3.0, 0.2), (3.1, 0.8), (0.0, 0.8)]
@@ -141,17 +125,17 @@ fn any_stump() -> Outline {
 
 // Gum from its border in to the last ring of `inner`, perhaps with a neighbor on its +X side. That
 // stands upright or leans over the rim, and the scan may have missed its top.
-fn any_gum(inner: Outline, around: Size) -> List<Triangle> {
+fn any_gum(inner: Profile, around: Size) -> List<Triangle> {
   level = sim.one_of([-1.0, 1.0])
   (height, reach) = (sim.one_of([0.0, 7.0, 7.0]), sim.one_of([4.8, 3.0]))
-  var rings = [9.0, 8.5, 4.8, 4.7].map(radius => ring(radius, level, around))[..].list()
+  var rings = [9.0, 8.5, 4.8, 4.7].map(radius => lathe.circle(radius, level, around))[..].list()
   for i in 0..around {
     if height == 0.0 or min(i, around - i) > around / 8 { continue }
-    rings[1][i] = ring(8.5, height, around)[i]
-    rings[2][i] = ring(reach, height, around)[i]
+    rings[1][i] = lathe.circle(8.5, height, around)[i]
+    rings[2][i] = lathe.circle(reach, height, around)[i]
   }
 
-  lathe.skin(rings[sim.one_of([0, 2])..] + rings_of(inner, around, 1))
+  lathe.skin(rings[sim.one_of([0, 2])..] + lathe.circles(inner, around))
 }
 
 // The tooth is joined to its root, or parted from it by a seam, or is a die in a loose socket.
@@ -163,11 +147,11 @@ pub fn any_scene(seed: Int, setting: Setting) -> Tooth {
   (around, rows) = (sim.one_of([8, 16]), sim.one_of([1, 2]))
   var stump = any_stump()
   if setting == :seam { stump[0] = (3.98, 0.01) }
-  crown = lathe.skin(rings_of(stump, around, rows))
-  root = lathe.skin(rings_of([(0.0, -5.0), (3.0, -5.0), (4.0, 0.0)], around, rows))
+  crown = lathe.round(stump, around, rows)
+  root = lathe.round([(0.0, -5.0), (3.0, -5.0), (4.0, 0.0)], around, rows)
   other = if setting == :socket {
     // Its mouth is level with the rim, or higher.
-    mouth: Outline = if Sim.below(2) == 0 { [] } else { [(4.2, 0.6)] }
+    mouth: Profile = if Sim.below(2) == 0 { [] } else { [(4.2, 0.6)] }
     root + any_gum(mouth + [(4.1, 0.0), (3.1, -5.1), (0.0, -5.1)], around)
   } else if Sim.below(4) == 0 {
     root
@@ -177,8 +161,11 @@ pub fn any_scene(seed: Int, setting: Setting) -> Tooth {
 
   var known = crown.map(each => (each, Side.crown)) + other.map(each => (each, Side.other))
   rng.shuffle(edit known)
-  var points =
-    ring(if setting == :joined { 4.0 } else { sim.one_of([3.98, 4.04, 4.06, 4.2]) }, 0.0, around)
+  var points = lathe.circle(
+    if setting == :joined { 4.0 } else { sim.one_of([3.98, 4.04, 4.06, 4.2]) },
+    0.0,
+    around,
+  )
   if Sim.below(2) == 0 { points.reverse() }
   slope = F32(sim.one_of([0.0, 0.3, 0.45, -0.3]))
   Tooth {
@@ -190,7 +177,7 @@ pub fn any_scene(seed: Int, setting: Setting) -> Tooth {
 
 // Whether the crown's side rises clear of the rim.
 pub fn Tooth.has_stump(self) -> Bool {
-  margin = Rim(@rim, vec3(0.0, 0.0, 1.0))
+  margin = Rim(@rim, z_axis)
   crown = List.filled_by(@sides.size, i => i).filter(i => @sides[i] == :crown)
   crown.any(i => @triangles[i].center().dot(margin.up) > margin.highest + 0.1)
 }

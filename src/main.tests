@@ -381,7 +381,7 @@ test "whatever its shape, the crown's side is judged and the other is gray" (see
 test "whatever its shape, a tooth that isn't parted goes by height, with a warning" (seed: u16)
     with scenarios {
   tooth = made_up.any_tooth(seed, is_fused: true)
-  margin = Rim(tooth.rim, axis.z_axis.unit)
+  margin = Rim(tooth.rim, plain.z_axis)
   with_tool(() => {
     run = find_upright(tooth.triangles, tooth.rim)
 

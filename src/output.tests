@@ -1,7 +1,7 @@
 import sim
 import vectors { vec3 }
 import ./depths { Depths }
-import ./plain
+import ./plain { z_axis }
 import ./rim { Rim }
 import ./sample { Tooth }
 import ./search { choose_direction, find_direction }
@@ -13,8 +13,8 @@ expect fixed(-0.26, 1) == "-0.3"
 test "the model has every triangle, in order, in the color of its class and with any depth" {
   tooth = Tooth { detail: 32 }
   triangles = tooth.triangles()
-  axis = vec3(0.0, 0.0, 1.0)
-  var surveyed = whole.surveyed(triangles, Rim(tooth.rim(), axis), Cone { axis, max_tilt: 15.0 })
+  cone = Cone { axis: z_axis, max_tilt: 15.0 }
+  var surveyed = whole.surveyed(triangles, Rim(tooth.rim(), z_axis), cone)
   (has_depths, face_size) = each((false, 13), (true, 17))
   mm = List.filled_by(triangles.size, i => F32(i % 7) / 8.0)
   if has_depths {
@@ -91,12 +91,12 @@ test "a preferred direction on the cone's edge is printed within it" (axis_tilt:
   expect (printed.unit - mine).length() < 2e-6
 }
 
-expect is_permitted("0.052335,0,0.998630", Cone { axis: vec3(0.0, 0.0, 1.0), max_tilt: 3.0 })
-expect not is_permitted("0.052337,0,0.998630", Cone { axis: vec3(0.0, 0.0, 1.0), max_tilt: 3.0 })
-expect not is_permitted("0,0,-1", Cone { axis: vec3(0.0, 0.0, 1.0), max_tilt: 90.0 })
+expect is_permitted("0.052335,0,0.998630", Cone { axis: z_axis, max_tilt: 3.0 })
+expect not is_permitted("0.052337,0,0.998630", Cone { axis: z_axis, max_tilt: 3.0 })
+expect not is_permitted("0,0,-1", Cone { axis: z_axis, max_tilt: 90.0 })
 
 test "the report's tilt is the chosen one, and never over the limit beside it" (thousandths: u16) {
-  cone = Cone { axis: vec3(0.0, 0.0, 1.0), max_tilt: F64(thousandths) / 1000.0 }
+  cone = Cone { axis: z_axis, max_tilt: F64(thousandths) / 1000.0 }
   wall = plain.facing(plain.toward(40.0, 0.0), cone.axis * 2.0)
   rim = Rim([vec3(3, 0, 0), vec3(0, 3, 0), vec3(-3, -3, 0)], cone.axis)
   surveyed = whole.surveyed([wall], rim, cone)

@@ -3,13 +3,14 @@ import ./lathe
 import ./locator { Locator }
 import ./mesh { Triangle }
 import ./mesh_file { Mesh }
+import ./plain { z_axis }
 import ./rim { Rim }
 import ./welded { Welded }
 
 // The root has 10 triangles, and the crown has 26.
 fn parting_with(extra: [Triangle]) -> Parting {
   welded = Welded.of(Mesh.of(lathe.square_root() + lathe.guttered_crown() + extra))
-  (edges, margin) = (Edges(welded), Rim(lathe.square(4, 0), vec3(0.0, 0.0, 1.0)))
+  (edges, margin) = (Edges(welded), Rim(lathe.square(4, 0), z_axis))
   Parting(edges, cut.lay(edges, Locator(welded, margin, _ => true), margin).crossings)
 }
 

@@ -3,6 +3,8 @@
 import vectors { vec3 }
 import ./mesh { Triangle, Vector }
 
+pub const z_axis = vec3(0.0, 0.0, 1.0)
+
 fn cross_of(triangle: Triangle) -> Vector {
   (a, b, c) = (triangle.a.to_f64(), triangle.b.to_f64(), triangle.c.to_f64())
   (b - a).cross(c - a)

@@ -1,9 +1,7 @@
 import random
 import sim
 import vectors { vec3 }
-import ./plain
-
-const z_axis = vec3(0.0, 0.0, 1.0)
+import ./plain { z_axis }
 
 // A point on a wall of radius 4, at some height over a rim that rises and dips by 1.
 fn by_saddle(degrees: F64, height: F64) -> Vector {

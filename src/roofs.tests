@@ -3,7 +3,7 @@ import vectors { vec3 }
 import ./casters { View }
 import ./made_up
 import ./mesh { Triangle }
-import ./plain
+import ./plain { z_axis }
 
 test "the roof is the highest of any triangles, even if they cross or one is wild" (
   seed: u16,
@@ -15,7 +15,7 @@ test "the roof is the highest of any triangles, even if they cross or one is wil
   triangles.push(Triangle { a: vec3(far, far, 0), b: vec3(0.5, 0, 0), c: vec3(0, 0.5, 0) })
   triangles.push(triangles[0])
 
-  up = if far > 2.0 { vec3(0.0, 0.0, 1.0) } else { plain.toward(F64(seed), F64(count)) }
+  up = if far > 2.0 { z_axis } else { plain.toward(F64(seed), F64(count)) }
   view = View(up)
   all = triangles.filter_map(triangle => Caster.of(triangle, view))
   roofs = Roofs(all)

@@ -1,10 +1,8 @@
 import vectors { vec3 }
 import ./mesh { Triangle }
-import ./plain
+import ./plain { z_axis }
 import ./unskipped
 import ./whole
-
-const up = vec3(0.0, 0.0, 1.0)
 
 // Returns walls that stand all around `axis`, each with a lean of `taper` degrees.
 fn walls_around(axis: Vector, taper: F64) -> List<Triangle> {
@@ -14,7 +12,7 @@ fn walls_around(axis: Vector, taper: F64) -> List<Triangle> {
   })
 }
 
-fn search_in(triangles: [Triangle], max_tilt: MaxTilt, axis: Vector = up) -> Search {
+fn search_in(triangles: [Triangle], max_tilt: MaxTilt, axis: Vector = z_axis) -> Search {
   find_direction(whole.surface(triangles), Cone { axis, max_tilt })
 }
 
@@ -26,14 +24,14 @@ test "it finds the middle of tapered walls, and the only way along parallel ones
 
 test "a tooth that leans too far gets the edge of the cone, on its own side" {
   search = search_in(walls_around(plain.toward(25.0, 110.0), 3.0), 10.0)
-  expect plain.degrees_between(search.direction(), up).is_near(10.0, 1e-9)
+  expect plain.degrees_between(search.direction(), z_axis).is_near(10.0, 1e-9)
   expect plain.degrees_between(search.direction(), plain.toward(10.0, 110.0)) < 1.5
 }
 
 test "with no tilt permitted, only the axis is tried" {
   search = search_in(walls_around(plain.toward(5.0, 0.0), 3.0), 0.0)
   expect search.tried.size == 1
-  expect search.direction() == up
+  expect search.direction() == z_axis
 }
 
 test "a large overhang outweighs several small ones" {
@@ -98,7 +96,7 @@ test "no trial is recorded as worse than it is, and the first of the best is cho
   }
 
   expect search.best == best
-  expect search.tried[0].fit == unskipped.fit(triangles, up)
+  expect search.tried[0].fit == unskipped.fit(triangles, z_axis)
 
   // The circles follow the sweep's 468 trials, and are all measured exactly.
   for trial in search.tried[min(469, search.tried.size)..] {
@@ -110,13 +108,13 @@ fn preferring(
   direction: Vector,
   triangles: [Triangle],
   max_tilt: MaxTilt,
-  axis: Vector = up,
+  axis: Vector = z_axis,
 ) -> Search {
   choose_direction(whole.surface(triangles), Cone { axis, max_tilt }, direction)
 }
 
 test "a preferred direction wins a tie, though its least lean is worse" {
-  (walls, mine) = (walls_around(up, 6.0), plain.toward(5.0, 70.0))
+  (walls, mine) = (walls_around(z_axis, 6.0), plain.toward(5.0, 70.0))
   (without, search) = (search_in(walls, 15.0), preferring(mine, walls, 15.0))
   expect search.preference == Preference { trial: search.best, outcome: :taken }
   expect search.direction() == mine and search.tried == without.tried + [search.best]

@@ -3,30 +3,28 @@ import sim
 import vectors { vec3 }
 import ./lathe
 import ./made_up
-import ./plain
-
-const up = vec3(0.0, 0.0, 1.0)
+import ./plain { z_axis }
 
 test "under a roof, the way out is up or sideways, whichever is shorter" {
   roof = lathe.quad(lathe.square(2, 1))
-  shade = Shadow(each(roof, lathe.flipped(roof), roof + roof), up)
+  shade = Shadow(each(roof, lathe.flipped(roof), roof + roof), z_axis)
   expect shade.depth_of(vec3(0, 0, 0.5)) == 0.5
   expect shade.depth_of(vec3(1.75, 0, -9)) == 0.25
   expect shade.depth_of(each(vec3(0.0, 0.0, 1.0), vec3(0.0, 0.0, 3.0), vec3(3.0, 0.0, 0.0))) == 0.0
-  expect Shadow([], up).depth_of(up) == 0.0
+  expect Shadow([], z_axis).depth_of(z_axis) == 0.0
 }
 
 test "a slit is a way out, and a crack that rounding could have left isn't" {
   (width, depth) = each((0.01, 0.25), (1e-6, 1.0))
   half = lathe.quad(lathe.square(2, 1))
   roof = half + lathe.moved(half, point => point + vec3(4.0 + F32(width), 0, 0))
-  expect Shadow(roof, up).depth_of(vec3(1.75, 0, 0)).is_near(depth, 1e-9)
+  expect Shadow(roof, z_axis).depth_of(vec3(1.75, 0, 0)).is_near(depth, 1e-9)
 }
 
 test "a wild vertex elsewhere changes no depth" {
   far = F32(each(1e4, 1e12, 3e38))
   wild = Triangle { a: vec3(far, far / 3.0, each(0.0, far)), b: vec3(5, 0, 0), c: vec3(5, 1, 0) }
-  shade = Shadow(lathe.quad(lathe.square(2, 1)) + [wild], up)
+  shade = Shadow(lathe.quad(lathe.square(2, 1)) + [wild], z_axis)
   expect shade.depth_of(vec3(1.75, 0, 0)).is_near(0.25, 1e-9)
   expect shade.depth_of(wild.center()) >= 0.0
 }
@@ -47,14 +45,14 @@ fn Bracket.narrow(edit self, triangles: [Triangle], middle: Vector, half: F64) {
   for triangle in triangles {
     var least = F64.infinity()
     for step in steps {
-      least = min(least, plain.cover([triangle], middle + step, up))
+      least = min(least, plain.cover([triangle], middle + step, z_axis))
     }
 
     cover = max(cover, least)
   }
 
   nearest = (middle.abs() - steps[0]).max(Vector.zero()).length().hypot(cover)
-  @high = min(@high, middle.length().hypot(plain.cover(triangles, middle, up)))
+  @high = min(@high, middle.length().hypot(plain.cover(triangles, middle, z_axis)))
   if nearest > @high - 0.001 or half < 1e-4 {
     @low = min(@low, nearest)
     return
@@ -67,7 +65,9 @@ test "among triangles that cross, the depth is what a plain search finds" (seed:
   var rng = random.new(seed), bracket = Bracket {}
   triangles = made_up.scraps(edit rng, Int(count % 24), size: 1.5)
   bracket.narrow(triangles, Vector.zero(), 3.0)
-  expect bracket.low - 1e-6 <= Shadow(triangles, up).depth_of(Vector.zero()) <= bracket.high + 0.001
+  expect bracket.low - 1e-6
+    <= Shadow(triangles, z_axis).depth_of(Vector.zero())
+    <= bracket.high + 0.001
 }
 
 // A tower has a regular polygon at each whole height, whose sides are so far from the middle.
@@ -84,10 +84,10 @@ fn Tower.rings(self, rows: Size) -> List<List<Vector>> {
   top = @widths.size - 1
   walls = List.filled_by(top * rows + 1, row => {
     radius = @width_at(row, rows) / @outward(0.5).x
-    List.filled_by(@sides, i => @outward(F64(i) + 0.5) * radius + up * (F64(row) / F64(rows)))
+    List.filled_by(@sides, i => @outward(F64(i) + 0.5) * radius + z_axis * (F64(row) / F64(rows)))
   })
 
-  walls + [List.filled(@sides, up * F64(top))]
+  walls + [List.filled(@sides, z_axis * F64(top))]
 }
 
 // At each height, open space begins at the greatest width that's above it.
@@ -112,7 +112,7 @@ test "a tower's depths are those of its outline, however it's turned" (seed: u16
 
   upright = lathe.skin(rings.map(ring => ring.map(point => point.to_f32())))
   turned = lathe.skin(rings.map(ring => ring.map(point => (turn.of(point) + shift).to_f32())))
-  shade = Shadow(turned, turn.of(up))
+  shade = Shadow(turned, turn.of(z_axis))
   for _ in 0..20 {
     i = rng.below(turned.size)
     expect shade.depth_of(turned[i].center()).is_near(tower.depth_of(upright[i].center()), 0.001)

@@ -2,10 +2,8 @@ import random
 import vectors { vec3 }
 import ./lathe { guttered_crown, square, square_gum, square_root }
 import ./mesh { Point, Triangle }
-import ./plain
+import ./plain { z_axis }
 import ./sample { Tooth }
-
-const z_axis = vec3(0.0, 0.0, 1.0)
 
 fn sides_of(triangles: [Triangle], points: [Point]) -> Sides {
   Sides(Mesh.of(copy triangles), Sieve(Rim(points, z_axis)))
@@ -95,17 +93,13 @@ test "a rim of a few points is laid on the surface, though it runs deep under it
 
 test "holes under the rim move no triangle to the other side" (seed: u16) {
   var rng = random.new(seed)
-  tube = lathe.skin(List.filled_by(9, row => List.filled_by(24, i => {
-    (plain.toward(90.0, 15.0 * F64(i)) * 0.5 + z_axis * (0.08 * F64(row - 4))).to_f32()
-  })))
+  tube = lathe.skin(List.filled_by(9, row => lathe.circle(0.5, 0.08 * F64(row - 4), 24)))
 
   // These holes are no wider than the gaps between them, so nothing comes loose.
   (width, level) = (0.1 + 0.1 * rng.float(), 0.02 * rng.float())
   holes = List.filled_by(3, i => plain.toward(90.0, 120.0 * F64(i) + 20.0 * rng.float()) * 0.5)
   triangles = tube.filter(t => holes.all(hole => (t.center() - hole).length() > width))
-  points =
-    List.filled_by(24, i => (plain.toward(90.0, 15.0 * F64(i)) * 0.51 + z_axis * level).to_f32())
-  found = sides_of(triangles, points)
+  found = sides_of(triangles, lathe.circle(0.51, level, 24))
   expect found.is_parted
   for i, triangle in triangles {
     height = triangle.center().z - level
@@ -195,11 +189,7 @@ test "a socket's mouth isn't taken for the tooth, whichever way the mesh faces" 
 }
 
 test "a ragged border tells which way its side faces, though the rim only meets its tips" {
-  levels = [(4.0, 0.0), (3.9, 1.0), (3.2, 1.0), (3.4, -4.0)]
-  rings = levels.map(((radius, z)) => List.filled_by(64, i => {
-    (plain.toward(90.0, 360.0 * F64(i) / 64.0) * radius + z_axis * z).to_f32()
-  }))
-
+  rings = lathe.circles([(4.0, 0.0), (3.9, 1.0), (3.2, 1.0), (3.4, -4.0)], 64)
   var ragged = lathe.skin(rings)
   for i in 0..64 { _ = ragged.remove(i) }
   points = rings[0].map(point => vec3(point.x, point.y, -0.2))

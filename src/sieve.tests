@@ -1,10 +1,8 @@
 import random
 import sim
 import ./mesh { Point, Triangle }
-import ./plain
+import ./plain { z_axis }
 import ./sample { Tooth }
-
-const z_axis = vec3(0.0, 0.0, 1.0)
 
 fn expect_agreement(points: [Point], triangles: [Triangle]) {
   margin = Rim(points, z_axis) catch _ { return }

@@ -2,13 +2,12 @@ import sim
 import vectors { vec3 }
 import ./lathe { flipped }
 import ./mesh { Triangle }
-import ./plain
+import ./plain { z_axis }
 import ./sample { Tooth }
 import ./search { MaxTilt, find_direction }
 import ./unskipped
 import ./whole
 
-const z_axis = vec3(0.0, 0.0, 1.0)
 const tooth = Tooth { detail: 32 }
 
 fn survey_of(triangles: [Triangle], of: Tooth = tooth, max_tilt: MaxTilt = 15.0) -> Survey {
@@ -164,33 +163,25 @@ test "a mesh that can't be surveyed is refused" {
   expect survey_of(flipped(tooth.triangles())) fails :inside_out
 }
 
-// Turns an outline of radii and heights around +Z.
-fn turned_on_a_lathe(outline: [(F64, F64)]) -> List<Triangle> {
-  lathe.skin(outline.map(((radius, height)) => ring(radius, height)))
-}
-
-fn ring(radius: F64, height: F64) -> List<mesh.Point> {
-  List.filled_by(12, i => (plain.toward(90.0, 30.0 * F64(i)) * radius + z_axis * height).to_f32())
-}
-
 test "a narrow tooth with a flat shoulder is refused when it's inside out" {
-  peg = turned_on_a_lathe([(3.0, 0.0), (2.0, 0.0), (2.3, 5.0), (0.0, 5.0)])
+  peg = lathe.round([(3.0, 0.0), (2.0, 0.0), (2.3, 5.0), (0.0, 5.0)], 12)
   cone = Cone { axis: z_axis, max_tilt: 0.0 }
-  expect whole.surveyed(flipped(peg), Rim(ring(3.0, 0.0), z_axis), cone) fails :inside_out
+  expect whole.surveyed(
+    flipped(peg),
+    Rim(lathe.circle(3.0, 0.0, 12), z_axis),
+    cone,
+  ) fails :inside_out
 }
 
 test "whatever its shape, a tooth is accepted one way out and refused the other" {
   (foot, slope) = (each(1.2, 2.0, 3.0), each(-0.2, 0.0, 0.3))
   (flare, height) = (each(-0.4, 0.0, 0.3), each(2.0, 7.0))
   hole = each(0.0, 0.9, 1.0) * (foot + flare)
-  triangles = turned_on_a_lathe([
-    (0.0, -3.0),
-    (3.0, 0.0),
-    (foot, slope),
-    (foot + flare, height),
-    (hole, height),
-  ])
-  (rim, cone) = (Rim(ring(3.0, 0.0), z_axis), Cone { axis: z_axis, max_tilt: 0.0 })
+  triangles = lathe.round(
+    [(0.0, -3.0), (3.0, 0.0), (foot, slope), (foot + flare, height), (hole, height)],
+    12,
+  )
+  (rim, cone) = (Rim(lathe.circle(3.0, 0.0, 12), z_axis), Cone { axis: z_axis, max_tilt: 0.0 })
   expect whole.surveyed(triangles, rim, cone) succeeds
   expect whole.surveyed(flipped(triangles), rim, cone) fails :inside_out
   expect whole.surveyed_by_sides(triangles, rim, cone) succeeds

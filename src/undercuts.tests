@@ -5,18 +5,16 @@ import ./lathe
 import ./made_up
 import ./mesh { Point, Triangle }
 import ./mesh_file { Mesh }
-import ./plain
+import ./plain { z_axis }
 import ./sieve { Sieve }
 import ./welded { Welded }
 import ./whole
 
-const up = vec3(0.0, 0.0, 1.0)
-
 // The depths are measured, unless they're given.
 fn seating_of(triangles: [Triangle], points: [Point], given: List<F32>? = none) -> Seating {
-  (tooth, margin) = (Mesh.of(copy triangles), Rim(points, up))
+  (tooth, margin) = (Mesh.of(copy triangles), Rim(points, z_axis))
   (found, joined) = (Sides(tooth, Sieve(margin)), Welded.of(tooth))
-  var measured = Depths(joined, found.below, up, whole.allowance(0.125))
+  var measured = Depths(joined, found.below, z_axis, whole.allowance(0.125))
   if given is some(mm) { measured.mm = mm }
   Seating(Edges(joined), measured, found, margin)
 }
