@@ -33,11 +33,47 @@ fn write_tooth(triangles: [Triangle], points: [mesh.Point]) {
   write_file("rim", rim_file.write(points))
 }
 
-// Surveys the tooth along +Z.
-fn find_upright(triangles: [Triangle], points: [mesh.Point]) -> CommandResult {
+// Surveys along +Z, and tries no other direction.
+const upright = "--axis 0,0,1 --max-tilt 0"
+
+// Writes the tooth to in.stl and its rim to rim, and has `find` write its model to out.ply.
+fn run_find(
+  triangles: [Triangle],
+  options: Str = upright,
+  points: [mesh.Point] = lathe.square(4, 0),
+) -> CommandResult {
   write_tooth(triangles, points)
-  run_command("find in.stl rim -o out.ply --axis 0,0,1 --max-tilt 0")
+  run_command("find in.stl rim -o out.ply {options}")
 }
+
+// Returns the report of a run that has to give one, with nothing on standard error.
+fn quiet_report(run: CommandResult) -> Text {
+  expect run.exit_code == 0 and run.stderr == ""
+  run.stdout
+}
+
+// Returns the report from the table's first row on.
+fn table_of(run: CommandResult) -> Text {
+  expect run.exit_code == 0
+  run.stdout.cut_text("Triangles         mm²\n").1 else panic("a report has a table")
+}
+
+data Face { class: classes.Class, depth: F32? }
+
+// Reads each triangle's color from out.ply, and its depth if there was an allowance.
+fn faces_in_model() -> List<Face> {
+  model = read_file_bytes("out.ply") else panic("there's no model")
+  (header, some(body)) = model.cut_bytes("end_header\n") else panic("there's no header")
+  has_depths = header.contains("property float quality")
+  size = body.size / (45 + if has_depths { 17 } else { 13 })
+  List.filled_by(size, i => Face {
+    class: classes.Class.all.first_where(class => body[45 * i + 12..][..3] == class.rgb)
+      else panic("it's no class's color"),
+    depth: if has_depths { F32.from_bits(body.load_le32(45 * size + 17 * i + 13)) } else { none },
+  })
+}
+
+fn grays_in_model() -> List<Bool> { faces_in_model().map(face => face.class == :below_rim) }
 
 fn refusal(message: Str, exit_code: u8 = 2) -> CommandResult {
   CommandResult { exit_code, stderr: "crownseat: {message}\n" }
@@ -119,8 +155,8 @@ test "a rim that's beside the tooth is refused, or gets a warning if it lies on 
     with scenarios {
   with_tool(() => {
     beside = rim_file.read("9 1 0\n7 1 0\n7 -1 0\n9 -1 0\n")
-    expect find_upright(stl.read(pyramid()), beside) == rim_is_off("rim", 1, "7.961")
-    run = find_upright(stl.read(pyramid()) + lathe.quad(beside), beside)
+    expect run_find(stl.read(pyramid()), upright, beside) == rim_is_off("rim", 1, "7.961")
+    run = run_find(stl.read(pyramid()) + lathe.quad(beside), upright, beside)
     expect run.exit_code == 0
     expect run.stderr.starts_with(
       "crownseat: warning: 40.59 mm² of the surface above the rim is far"
@@ -245,7 +281,7 @@ fn rim_is_off(name: Str, point: Int, distance: Str) -> CommandResult {
 
 test "a rim that's too high is refused" with scenarios {
   with_tool(() => {
-    expect find_upright(lathe.square_root() + lathe.guttered_crown(), lathe.square(4, 0.5))
+    expect run_find(lathe.square_root() + lathe.guttered_crown(), upright, lathe.square(4, 0.5))
       == rim_is_off("rim", 1, "0.500")
     expect read_file_bytes("out.ply") is none
   })
@@ -270,7 +306,7 @@ test "a rim is refused just if a point is over 0.25 mm from a box's faces, edges
 
   worst = distances.find_max_by(distance => distance) else panic("it has points")
   with_tool(() => {
-    run = find_upright(lathe.square_tooth([(4, -4), (4, 1), (4, 4)]), points)
+    run = run_find(lathe.square_tooth([(4, -4), (4, 1), (4, 4)]), upright, points)
     if distances[worst] <= 0.25 {
       expect run.exit_code == 0
     } else {
@@ -290,7 +326,7 @@ fn figures_of(run: CommandResult) -> Text {
 test "an undercut in a gutter is judged, though the rim is a little wide" with scenarios {
   points = lathe.square(each(4, 4.125), 0)
   with_tool(() => {
-    run = find_upright(lathe.square_root() + lathe.guttered_crown(), points)
+    run = run_find(lathe.square_root() + lathe.guttered_crown(), upright, points)
     expect figures_of(run) == "341.557: 8 12.86, 8 110.55, 0 0.00, 10 61.35, 0 0.00, 10 124.54"
     expect run.stderr == ""
   })
@@ -300,8 +336,7 @@ test "a cavity that's deeper than the rim is judged, in a tooth that points down
   triangles = lathe.square_root()
     + lathe.square_tooth([(4, 0), (3, 0.5), (2.75, 3), (1.5, 3), (1.25, 0), (1.5, -1.5)])
   with_tool(() => {
-    write_tooth(lathe.moved(triangles, point => turned(point, 2)), lathe.square(4, 0))
-    run = run_command("find in.stl rim -o out.ply --axis 0,0,-1 --max-tilt 0")
+    run = run_find(lathe.moved(triangles, point => turned(point, 2)), "--axis 0,0,-1 --max-tilt 0")
     expect figures_of(run) == "158.282: 8 16.73, 16 90.90, 0 0.00, 18 61.55, 0 0.00, 10 124.54"
   })
 }
@@ -311,8 +346,7 @@ test "gum and a neighbor don't tilt a clean tooth's direction" with scenarios {
     lathe.quad([vec3(5.5, 5.5, 1), vec3(5.5, -5.5, 1), vec3(4.5, -5.5, 6), vec3(4.5, 5.5, 6)])
   crown = lathe.square_tooth([(4, 0), (3, 0.5), (2.5, 5)])
   with_tool(() => {
-    write_tooth(lathe.square_gum() + neighbor + crown, lathe.square(4, 0))
-    run = run_command("find in.stl rim -o out.ply --axis 0,0,1")
+    run = run_find(lathe.square_gum() + neighbor + crown, "--axis 0,0,1")
     expect run.stdout.starts_with("Direction   0.000000,0.000000,1.000000\n") and run.stderr == ""
     expect figures_of(run) == "0.000: 0 0.00, 8 99.61, 0 0.00, 10 56.30, 0 0.00, 34 205.43"
   })
@@ -322,7 +356,7 @@ test "a trimmed tooth is judged whole, and loose pieces go by height" with scena
   high = Triangle { a: vec3(0, 0, 6), b: vec3(1, 0, 6), c: vec3(0, 1, 6) }
   low = Triangle { a: vec3(0, 0, -2), b: vec3(2, 0, -2), c: vec3(0, 1, -2) }
   with_tool(() => {
-    run = find_upright(lathe.guttered_crown() + [high, low], lathe.square(4, 0).reversed())
+    run = run_find(lathe.guttered_crown() + [high, low], upright, lathe.square(4, 0).reversed())
     expect figures_of(run) == "341.557: 8 12.86, 8 110.55, 0 0.00, 11 61.85, 0 0.00, 1 1.00"
     expect run.stderr == ""
   })
@@ -339,7 +373,7 @@ test "where a neighbor is fused to the tooth, everything goes by height, with a 
     vec3(4.5, -3, 3.5),
   ]) + lathe.quad([vec3(4.5, -3, 3.5), vec3(4.5, 3, 3.5), vec3(5.5, 5.5, 1), vec3(5.5, -5.5, 1)])
   with_tool(() => {
-    run = find_upright(lathe.square_gum() + crown + bridge, lathe.square(4, 0))
+    run = run_find(lathe.square_gum() + crown + bridge)
     expect figures_of(run) == "1273.961: 4 33.35, 14 89.53, 4 36.40, 18 79.78, 0 0.00, 20 89.46"
     expect run.exit_code == 0 and run.stderr.contains("height")
   })
@@ -349,27 +383,20 @@ test "an inside-out mesh's refusal mentions height just if everything went by it
   joined = lathe.flipped(lathe.square_tooth([(4, 0), (3, 5)]))
   message = "in.stl: the triangles above the rim face into the tooth, so flip the mesh's normals"
   with_tool(() => {
-    expect find_upright(joined, lathe.square(4, 0)) == refusal(message)
-    expect find_upright(lathe.unjoined(joined), lathe.square(4, 0)) == refusal_by_height(message)
+    expect run_find(joined) == refusal(message)
+    expect run_find(lathe.unjoined(joined)) == refusal_by_height(message)
   })
-}
-
-// Returns whether each triangle of the model is gray.
-fn grays_in_model(size: Size) -> List<Bool> {
-  model = read_file_bytes("out.ply") else panic("there's no model")
-  vertices = model.cut_bytes("end_header\n").1 else panic("there's no header")
-  List.filled_by(size, i => vertices[45 * i + 12..][..3] == classes.Class.below_rim.rgb)
 }
 
 test "whatever its shape, the crown's side is judged and the other is gray" (seed: u16)
     with scenarios {
   tooth = made_up.any_tooth(seed, is_fused: false)
   with_tool(() => {
-    run = find_upright(tooth.triangles, tooth.rim)
+    run = run_find(tooth.triangles, upright, tooth.rim)
     expect run.exit_code == 0
 
     // A repeated triangle runs the same way as its copy, which shows at the mesh's border.
-    grays = grays_in_model(tooth.triangles.size)
+    grays = grays_in_model()
     count = count_flipped(tooth.triangles, grays)
     expect run.stderr == if count == 0 { "" } else { flipped_warning(count.with_noun("edge")) }
     for i, is_gray in grays {
@@ -383,7 +410,7 @@ test "whatever its shape, a tooth that isn't parted goes by height, with a warni
   tooth = made_up.any_tooth(seed, is_fused: true)
   margin = Rim(tooth.rim, plain.z_axis)
   with_tool(() => {
-    run = find_upright(tooth.triangles, tooth.rim)
+    run = run_find(tooth.triangles, upright, tooth.rim)
 
     // By height, the undersides of leaning neighbors may outweigh the tooth.
     _ = whole.surveyed(tooth.triangles, margin, Cone {
@@ -395,8 +422,7 @@ test "whatever its shape, a tooth that isn't parted goes by height, with a warni
     }
 
     expect run.exit_code == 0 and run.stderr.contains("height")
-    expect grays_in_model(tooth.triangles.size)
-      == tooth.triangles.map(each => margin.is_below(each))
+    expect grays_in_model() == tooth.triangles.map(each => margin.is_below(each))
   })
 }
 
@@ -408,10 +434,7 @@ fn flipped_warning(edges: Str) -> Text {
 test "an overhang whose triangles are flipped gets a warning" with scenarios {
   crown = lathe.guttered_crown()
   with_tool(() => {
-    run = find_upright(
-      lathe.square_root() + crown[..8] + lathe.flipped(crown[8..10]) + crown[10..],
-      lathe.square(4, 0),
-    )
+    run = run_find(lathe.square_root() + crown[..8] + lathe.flipped(crown[8..10]) + crown[10..])
     expect figures_of(run) == "256.168: 6 9.64, 8 110.55, 2 3.21, 10 61.35, 0 0.00, 10 124.54"
     expect run.exit_code == 0 and run.stderr == flipped_warning("4 edges")
   })
@@ -447,9 +470,9 @@ test "whichever triangles are flipped, the warning counts the judged edges that 
   }
 
   with_tool(() => {
-    run = find_upright(tooth.triangles, tooth.rim)
+    run = run_find(tooth.triangles, upright, tooth.rim)
     if run == if is_fused { refusal_by_height(inside_out) } else { refusal(inside_out) } { return }
-    count = count_flipped(tooth.triangles, grays_in_model(tooth.triangles.size))
+    count = count_flipped(tooth.triangles, grays_in_model())
     expect run.exit_code == 0 and run.stderr.contains("flipped") == (count > 0)
     if count > 0 {
       expect run.stderr.contains(flipped_warning(count.with_noun("edge", "edges")))
@@ -471,20 +494,6 @@ test "an allowance is from 0.01 to 1, and anything else is refused with that ran
   })
 }
 
-data Face { class: classes.Class, depth: F32 }
-
-// Reads a model that was made with an allowance.
-fn faces_in_model() -> List<Face> {
-  model = read_file_bytes("out.ply") else panic("there's no model")
-  body = model.cut_bytes("end_header\n").1 else panic("there's no header")
-  size = body.size / (45 + 17)
-  List.filled_by(size, i => Face {
-    class: classes.Class.all.first_where(class => body[45 * i + 12..][..3] == class.rgb)
-      else panic("it's no class's color"),
-    depth: F32.from_bits(body.load_le32(45 * size + 17 * i + 13)),
-  })
-}
-
 test "an allowance leaves the first five lines, and colors just what's deeper red or purple" (
   seed: u16,
   is_fused: Bool,
@@ -492,9 +501,8 @@ test "an allowance leaves the first five lines, and colors just what's deeper re
   tooth = made_up.any_tooth(seed, is_fused)
   allowance = F64(seed % 30 + 1) / 100.0
   with_tool(() => {
-    write_tooth(tooth.triangles, tooth.rim)
-    without = run_command("find in.stl rim -o out.ply")
-    run = run_command("find in.stl rim -o out.ply --allowance {allowance}")
+    without = run_find(tooth.triangles, "", tooth.rim)
+    run = run_find(tooth.triangles, "--allowance {allowance}", tooth.rim)
     expect (run.exit_code, run.stderr) == (without.exit_code, without.stderr)
     expect run.stdout.lines().first_items(5) == without.stdout.lines().first_items(5)
     if without.exit_code != 0 { return }
@@ -502,9 +510,10 @@ test "an allowance leaves the first five lines, and colors just what's deeper re
     direction =
       Axis.read(run.stdout.lines()[0].trim_prefix("Direction")) else panic("it's a vector")
     for i, face in faces_in_model() {
-      expect (face.class is :overhang | :in_shadow) == (F64(face.depth) > allowance)
+      depth = face.depth else panic("the model has depths")
+      expect (face.class is :overhang | :in_shadow) == (F64(depth) > allowance)
       if face.class is :no_area | :below_rim {
-        expect face.depth == 0.0
+        expect depth == 0.0
       } else {
         lean = plain.lean(tooth.triangles[i], direction.unit)
         expect if face.class is :overhang | :slight_overhang {
@@ -523,12 +532,11 @@ test "nothing gray changes a depth, though it leans over the tooth" with scenari
     lathe.quad([vec3(5.5, 5.5, 1), vec3(5.5, -5.5, 1), vec3(2.5, -5.5, 7), vec3(2.5, 5.5, 7)])
   with_tool(() => {
     seen = [lathe.square_root(), lathe.square_gum() + neighbor].map(gray => {
-      write_tooth(gray + crown, lathe.square(4, 0))
-      expect run_command("find in.stl rim -o out.ply --allowance 0.1").exit_code == 0
+      expect run_find(gray + crown, "--allowance 0.1").exit_code == 0
       copy faces_in_model()[gray.size..]
     })
 
-    expect seen[0] == seen[1] and seen[0].any(face => face.depth > 0.1)
+    expect seen[0] == seen[1] and seen[0].any(face => face.depth is some(depth) and depth > 0.1)
   })
 }
 
@@ -543,17 +551,10 @@ fn ledged_tooth() -> List<Triangle> {
   lopsided_tooth([(3, 3, 0.5), (2.7, 2.55, 3.5), (2.6, 2.85, 4.5), (2.5, 2.5, 6.5)])
 }
 
-// Returns the report from the table's first row on.
-fn seating_of(triangles: [Triangle], allowance: F64, options: Str = "--max-tilt 0") -> Text {
-  write_tooth(triangles, lathe.square(4, 0))
-  run = run_command("find in.stl rim -o out.ply {options} --allowance {allowance}")
-  expect run.exit_code == 0
-  run.stdout.cut_text("Triangles         mm²\n").1 else panic("a report has a table")
-}
-
 test "a ledge's undercut takes in the wall that's in its shadow" with scenarios {
   with_tool(() => {
-    expect seating_of(ledged_tooth(), 0.12) == """
+    run = run_find(ledged_tooth(), "--max-tilt 0 --allowance 0.12")
+    expect table_of(run) == """
       Overhang         red              1        2.82
       Slight overhang  pink             1        2.71
       In shadow        purple           1        8.19
@@ -575,7 +576,9 @@ test "a ledge's undercut takes in the wall that's in its shadow" with scenarios 
 test "a ledge whose triangles are flipped is still an undercut" with scenarios {
   tooth = ledged_tooth()
   with_tool(() => {
-    expect seating_of(tooth[..26] + lathe.flipped(tooth[26..28]) + tooth[28..], 0.12) == """
+    flawed = tooth[..26] + lathe.flipped(tooth[26..28]) + tooth[28..]
+    run = run_find(flawed, "--max-tilt 0 --allowance 0.12")
+    expect table_of(run) == """
       Overhang         red              0        0.00
       Slight overhang  pink             0        0.00
       In shadow        purple           2       11.01
@@ -605,7 +608,8 @@ test "an undercut at the rim decides the verdict, in a tooth that points down" w
   ])
   down = lathe.moved(tooth, point => turned(point, 2))
   with_tool(() => {
-    expect seating_of(down, 0.03, "--axis 0,0,-1 --max-tilt 0") == """
+    run = run_find(down, "--axis 0,0,-1 --max-tilt 0 --allowance 0.03")
+    expect table_of(run) == """
       Overhang         red              4       10.36
       Slight overhang  pink             0        0.00
       In shadow        purple           3       16.27
@@ -630,7 +634,8 @@ test "a leaning tooth seats along the chosen direction, under a gray neighbor" w
     lathe.quad([vec3(5.5, 5.5, 1), vec3(5.5, -5.5, 1), vec3(3.5, -5.5, 7), vec3(3.5, 5.5, 7)])
   crown = lathe.capped([lathe.square(4, 0), lathe.square(3, 0.5), lathe.oblong(-2, 3.5, 2.75, 5)])
   with_tool(() => {
-    expect seating_of(lathe.square_gum() + neighbor + crown, 0.05, "--max-tilt 15") == """
+    run = run_find(lathe.square_gum() + neighbor + crown, "--max-tilt 15 --allowance 0.05")
+    expect table_of(run) == """
       Overhang         red              0        0.00
       Slight overhang  pink             0        0.00
       In shadow        purple           0        0.00
@@ -665,7 +670,8 @@ test "the five deepest undercuts are listed, and a sixth still counts" with scen
     (2.7, 2.01, 9.05),
   ])
   with_tool(() => {
-    expect seating_of(tooth, 0.012) == """
+    run = run_find(tooth, "--max-tilt 0 --allowance 0.012")
+    expect table_of(run) == """
       Overhang         red             12       21.20
       Slight overhang  pink             0        0.00
       In shadow        purple           3        5.92
@@ -690,7 +696,8 @@ test "the five deepest undercuts are listed, and a sixth still counts" with scen
 
 test "a slight overhang seats, but a hole in the top makes that unsure" with scenarios {
   with_tool(() => {
-    expect seating_of(ledged_tooth()[..43], 0.25) == """
+    run = run_find(ledged_tooth()[..43], "--max-tilt 0 --allowance 0.25")
+    expect table_of(run) == """
       Overhang         red              0        0.00
       Slight overhang  pink             2        5.53
       In shadow        purple           0        0.00
@@ -710,7 +717,9 @@ test "a slight overhang seats, but a hole in the top makes that unsure" with sce
 
 test "under a thin lip, the nearest open point is above it" with scenarios {
   with_tool(() => {
-    expect seating_of(lopsided_tooth([(3, 3, 0.5), (2.7, 2.7, 4.7), (2.5, 3.6, 5)]), 0.15) == """
+    tooth = lopsided_tooth([(3, 3, 0.5), (2.7, 2.7, 4.7), (2.5, 3.6, 5)])
+    run = run_find(tooth, "--max-tilt 0 --allowance 0.15")
+    expect table_of(run) == """
       Overhang         red              1        2.56
       Slight overhang  pink             1        2.37
       In shadow        purple           3       27.36
@@ -736,16 +745,10 @@ fn leaning_tooth() -> List<Triangle> {
     + lathe.capped([lathe.square(4, 0), lathe.square(3, 0.5), lathe.oblong(-2, 3.5, 2.75, 5)])
 }
 
-fn report_of(triangles: [Triangle], options: Str) -> Text {
-  write_tooth(triangles, lathe.square(4, 0))
-  run = run_command("find in.stl rim -o out.ply {options}")
-  expect run.exit_code == 0 and run.stderr == ""
-  run.stdout
-}
-
 test "a preferred direction that's as good is taken" with scenarios {
   with_tool(() => {
-    expect report_of(tapered_tooth(), "--axis 0,0,1 --prefer 0.09,0,1") == """
+    run = run_find(tapered_tooth(), "--axis 0,0,1 --prefer 0.09,0,1")
+    expect quiet_report(run) == """
       Direction   0.089638,0.000000,0.995974
       Tilt        5.14° of 15° permitted
       Overhang    0.000 mm²·° (0.000 with no tilt)
@@ -767,7 +770,8 @@ test "a preferred direction that's as good is taken" with scenarios {
 
 test "a preferred direction with more overhang isn't taken" with scenarios {
   with_tool(() => {
-    expect report_of(tapered_tooth(), "--axis 0,0,1 --prefer 0.2,0,1") == """
+    run = run_find(tapered_tooth(), "--axis 0,0,1 --prefer 0.2,0,1")
+    expect quiet_report(run) == """
       Direction   0.000000,0.000000,1.000000
       Tilt        0.00° of 15° permitted
       Overhang    0.000 mm²·° (0.000 with no tilt)
@@ -789,10 +793,9 @@ test "a preferred direction with more overhang isn't taken" with scenarios {
 
 test "a preferred direction may have any length, and point down" with scenarios {
   with_tool(() => {
-    expect report_of(
-      lathe.moved(tapered_tooth(), point => turned(point, 2)),
-      "--axis 0,0,-1 --prefer -1,2,-40",
-    ) == """
+    down = lathe.moved(tapered_tooth(), point => turned(point, 2))
+    run = run_find(down, "--axis 0,0,-1 --prefer -1,2,-40")
+    expect quiet_report(run) == """
       Direction   -0.024961,0.049922,-0.998441
       Tilt        3.20° of 15° permitted
       Overhang    0.000 mm²·° (0.000 with no tilt)
@@ -814,7 +817,8 @@ test "a preferred direction may have any length, and point down" with scenarios 
 
 test "a preferred axis is tried again, and loses on a leaning tooth" with scenarios {
   with_tool(() => {
-    expect report_of(leaning_tooth(), "--axis 0,0,1 --prefer 0,0,1") == """
+    run = run_find(leaning_tooth(), "--axis 0,0,1 --prefer 0,0,1")
+    expect quiet_report(run) == """
       Direction   0.163920,0.000454,0.986474
       Tilt        9.43° of 15° permitted
       Overhang    0.000 mm²·° (165.062 with no tilt)
@@ -836,7 +840,8 @@ test "a preferred axis is tried again, and loses on a leaning tooth" with scenar
 
 test "a leaning tooth seats along a preferred direction" with scenarios {
   with_tool(() => {
-    expect report_of(leaning_tooth(), "--axis 0,0,1 --allowance 0.05 --prefer 0.13,0.02,1") == """
+    run = run_find(leaning_tooth(), "--axis 0,0,1 --allowance 0.05 --prefer 0.13,0.02,1")
+    expect quiet_report(run) == """
       Direction   0.128890,0.019829,0.991461
       Tilt        7.49° of 15° permitted
       Overhang    0.000 mm²·° (165.062 with no tilt)
@@ -864,7 +869,8 @@ test "a leaning tooth seats along a preferred direction" with scenarios {
 
 test "if a preferred direction isn't taken, the depths are the search's" with scenarios {
   with_tool(() => {
-    expect report_of(ledged_tooth(), "--axis 0,0,1 --allowance 0.12 --prefer -0.1,0,1") == """
+    run = run_find(ledged_tooth(), "--axis 0,0,1 --allowance 0.12 --prefer -0.1,0,1")
+    expect quiet_report(run) == """
       Direction   0.049937,-0.001982,0.998750
       Tilt        2.86° of 15° permitted
       Overhang    76.564 mm²·° (92.403 with no tilt)
@@ -893,7 +899,8 @@ test "if a preferred direction isn't taken, the depths are the search's" with sc
 
 test "with no tilt permitted, a preferred axis is taken, overhang and all" with scenarios {
   with_tool(() => {
-    expect report_of(leaning_tooth(), "--axis 0,0,1 --max-tilt 0 --prefer 0,0,2") == """
+    run = run_find(leaning_tooth(), "--axis 0,0,1 --max-tilt 0 --prefer 0,0,2")
+    expect quiet_report(run) == """
       Direction   0.000000,0.000000,1.000000
       Tilt        0.00° of 0° permitted
       Overhang    165.062 mm²·° (165.062 with no tilt)
@@ -931,7 +938,7 @@ test "a preferred direction that's too tilted isn't taken or counted, though it 
   limit = each("0", "3")
   with_tool(() => {
     options = "--axis 0,0,1 --max-tilt {limit}"
-    without = report_of(leaning_tooth(), options)
+    without = quiet_report(run_find(leaning_tooth(), options))
     model = read_file_bytes("out.ply")
     expect run_command("find in.stl rim -o new.ply {options} --prefer 0.16,0,1") == CommandResult {
       stdout: without.replace("\n\n", "\nPreferred   not taken, overhang 0.000 mm²·°\n\n"),
@@ -950,8 +957,7 @@ fn tilt_warning(tilt: Str, limit: Str) -> Text {
 test "a preferred direction that ties is counted, and one that's barely too tilted is shown so"
     with scenarios {
   with_tool(() => {
-    write_tooth(tapered_tooth(), lathe.square(4, 0))
-    run = run_command("find in.stl rim -o out.ply --axis 0,0,1 --max-tilt 0 --prefer 1e-6,0,1")
+    run = run_find(tapered_tooth(), "{upright} --prefer 1e-6,0,1")
     expect run.stdout.contains("2 directions\nPreferred   not taken, overhang 0.000 mm²·°\n")
     expect run.exit_code == 0 and run.stderr == tilt_warning("0.01", "0")
   })
@@ -965,15 +971,15 @@ test "the figures, colors and depths are all the preferred direction's, or all t
   var rng = random.new(seed)
   mine = "{(rng.float() - 0.5) / 3.0},{(rng.float() - 0.5) / 3.0},1"
   with_tool(() => {
-    lines = report_of(tooth, "--allowance 0.1 --axis 0,0,1 --prefer {mine}").lines()
+    lines = quiet_report(run_find(tooth, "--allowance 0.1 --axis 0,0,1 --prefer {mine}")).lines()
     model = read_file_bytes("out.ply")
     is_taken = lines[5] == "Preferred   taken"
     alone = if is_taken { "--axis {mine} --max-tilt 0" } else { "--axis 0,0,1" }
-    expected = report_of(tooth, "--allowance 0.1 {alone}").lines()
+    expected = quiet_report(run_find(tooth, "--allowance 0.1 {alone}")).lines()
     expect read_file_bytes("out.ply") == model
     expect (lines[0], lines[3], lines[6..]) == (expected[0], expected[3], expected[5..])
     expect lines[2].cut('(').0 == expected[2].cut('(').0
-    expect report_of(tooth, "--axis 0,0,1 --prefer {mine}").lines()[..6] == lines[..6]
+    expect quiet_report(run_find(tooth, "--axis 0,0,1 --prefer {mine}")).lines()[..6] == lines[..6]
   })
 }
 
@@ -981,9 +987,9 @@ test "a bridge's second tooth takes the first's direction, though that's on the 
     with scenarios {
   options = "--axis {each("0,0,1", "1,2,100")} --max-tilt {each(1..=5)}"
   with_tool(() => {
-    first = report_of(leaning_tooth(), options).lines()
+    first = quiet_report(run_find(leaning_tooth(), options)).lines()
     direction = first[0].trim_prefix("Direction   ")
-    second = report_of(tapered_tooth(), "{options} --prefer {direction}").lines()
+    second = quiet_report(run_find(tapered_tooth(), "{options} --prefer {direction}")).lines()
     expect second[1] == first[1] and second[5] == "Preferred   taken"
 
     // Six decimals don't make a length of exactly 1, so the last digit may change.
@@ -1019,8 +1025,7 @@ fn ends_are_apart(distance: Str) -> CommandResult {
 
 test "a rim that's cut short is refused" with scenarios {
   with_tool(() => {
-    write_tooth(far_ledged_tooth(), dotted_rim()[..10])
-    expect run_command("find in.stl rim -o out.ply --axis 0,0,1 --max-tilt 0 --allowance 0.05")
+    expect run_find(far_ledged_tooth(), "{upright} --allowance 0.05", dotted_rim()[..10])
       == ends_are_apart("8.062")
     expect read_file_bytes("out.ply") is none
   })
@@ -1028,7 +1033,7 @@ test "a rim that's cut short is refused" with scenarios {
 
 test "a rim with a long last step is closed by repeating its first point" with scenarios {
   with_tool(() => {
-    run = find_upright(far_ledged_tooth(), dotted_rim()[..25] + [dotted_rim()[0]])
+    run = run_find(far_ledged_tooth(), upright, dotted_rim()[..25] + [dotted_rim()[0]])
     expect figures_of(run) == "174.269: 2 6.05, 20 107.67, 2 17.56, 10 56.30, 0 0.00, 10 124.54"
     expect run.stderr == ""
   })
@@ -1071,8 +1076,8 @@ test "a tooth whose cavity has no floor is accepted, and refused when it's flipp
   tooth = lathe.flipped(lathe.quad(lathe.square(3.25, -7)))
     + lathe.square_tube([(3.25, -7), (4, 0), (3.85, 1), (2.75, 1), (3, -3)])
   with_tool(() => {
-    expect find_upright(lathe.flipped(tooth), lathe.square(4, 0)) == refusal(inside_out)
-    run = find_upright(tooth, lathe.square(4, 0))
+    expect run_find(lathe.flipped(tooth)) == refusal(inside_out)
+    run = run_find(tooth)
     expect figures_of(run) == "329.665: 8 92.18, 8 31.75, 0 0.00, 8 29.04, 0 0.00, 10 246.41"
     expect run.stderr == ""
   })
@@ -1083,9 +1088,9 @@ test "whatever holes are clear of its rim, a tooth is accepted one way out and r
 ) with scenarios {
   (triangles, points) = made_up.any_holed_tooth(seed)
   with_tool(() => {
-    run = find_upright(triangles, points)
+    run = run_find(triangles, upright, points)
     expect run.exit_code == 0 and run.stderr == ""
-    expect find_upright(lathe.flipped(triangles), points) == refusal(inside_out)
+    expect run_find(lathe.flipped(triangles), upright, points) == refusal(inside_out)
   })
 }
 
@@ -1093,8 +1098,8 @@ test "a flipped band along the rim doesn't decide which way the rest faces" with
   crown = lathe.square_tooth([(4, 0), (3.8, 0.3), (3, 5)])
   banded = lathe.square_root() + lathe.flipped(crown[..8]) + crown[8..]
   with_tool(() => {
-    expect find_upright(banded, lathe.square(4, 0)).stderr == flipped_warning("4 edges")
-    expect find_upright(lathe.flipped(banded), lathe.square(4, 0)) == refusal(inside_out)
+    expect run_find(banded).stderr == flipped_warning("4 edges")
+    expect run_find(lathe.flipped(banded)) == refusal(inside_out)
   })
 }
 
@@ -1102,8 +1107,8 @@ test "a loose stump that's inside out is refused, though its shoulder isn't" wit
   shoulder = lathe.square_root() + lathe.skin([lathe.square(4, 0), lathe.square(3.5, 0.2)])
   stump = lathe.square_tooth([(3.49, 0.2), (3, 5)])
   with_tool(() => {
-    expect find_upright(shoulder + stump, lathe.square(4, 0)).exit_code == 0
-    expect find_upright(shoulder + lathe.flipped(stump), lathe.square(4, 0)) == refusal(inside_out)
+    expect run_find(shoulder + stump).exit_code == 0
+    expect run_find(shoulder + lathe.flipped(stump)) == refusal(inside_out)
   })
 }
 
@@ -1114,23 +1119,22 @@ fn upright_neighbor(half: F32, x: F32, top: F32, far: F32) -> List<Triangle> {
     + lathe.quad([edge[0], edge[1], vec3(far, -half, top), vec3(far, half, top)])
 }
 
-// Surveys a tooth on a root with gum and a neighbor, all sloped down toward that neighbor.
-fn find_on_a_slope(tooth: [Triangle], options: Str = "") -> CommandResult {
+// Stands the tooth on a root with gum and a neighbor, all sloped down toward that neighbor.
+fn on_a_slope(tooth: [Triangle]) -> List<Triangle> {
   gray = lathe.square_tube([(4.6, -1), (3.75, -1), (4, 0)]) + upright_neighbor(4.6, 4.7, 7, 9)
-  write_tooth(
-    lathe.moved(gray + tooth, point => lathe.sloped(point, 0.3)),
-    lathe.square(4, 0).map(point => lathe.sloped(point, 0.3)),
-  )
-  run_command("find in.stl rim -o out.ply --axis 0,0,1 --max-tilt 0 {options}")
+  lathe.moved(gray + tooth, point => lathe.sloped(point, 0.3))
 }
 
+fn sloped_rim() -> List<mesh.Point> { lathe.square(4, 0).map(point => lathe.sloped(point, 0.3)) }
+
 fn expect_gray_first(gray: Size, judged: Size) {
-  expect grays_in_model(gray + judged) == List.filled(gray, true) + List.filled(judged, false)
+  expect grays_in_model() == List.filled(gray, true) + List.filled(judged, false)
 }
 
 test "beside a neighbor, a hollow tooth is judged" with scenarios {
   with_tool(() => {
-    run = find_on_a_slope(lathe.square_tooth([(4, 0), (1.5, -0.3), (1.9, -3)]))
+    hollow = lathe.square_tooth([(4, 0), (1.5, -0.3), (1.9, -3)])
+    run = run_find(on_a_slope(hollow), upright, sloped_rim())
     expect figures_of(run) == "312.818: 8 37.14, 0 0.00, 0 0.00, 10 72.86, 0 0.00, 20 176.27"
     expect run.stderr == ""
     expect_gray_first(20, 18)
@@ -1143,12 +1147,12 @@ test "whatever is around it, just the tooth is judged, and it's refused when it'
 ) with scenarios {
   scene = made_up.any_scene(seed, setting)
   with_tool(() => {
-    run = find_upright(scene.triangles, scene.rim)
+    run = run_find(scene.triangles, upright, scene.rim)
     expect run.exit_code == 0 and run.stderr == ""
-    expect grays_in_model(scene.sides.size) == scene.sides.map(side => side == :other)
+    expect grays_in_model() == scene.sides.map(side => side == :other)
 
     // A loose hollow that's inside out looks like a loose root, so it can't be told from one.
-    flipped = find_upright(lathe.flipped(scene.triangles), scene.rim)
+    flipped = run_find(lathe.flipped(scene.triangles), upright, scene.rim)
     if setting == :seam and not scene.has_stump() {
       expect flipped.stderr.contains("everything went by height")
     } else {
@@ -1160,10 +1164,8 @@ test "whatever is around it, just the tooth is judged, and it's refused when it'
 test "beside a neighbor, a stump is judged alone, though a seam parts it from its root"
     with scenarios {
   with_tool(() => {
-    run = find_on_a_slope(
-      lathe.square_tooth([(3.98, 0.01), (3, 0.5), (2.5, 4)]),
-      "--allowance 0.05",
-    )
+    stump = lathe.square_tooth([(3.98, 0.01), (3, 0.5), (2.5, 4)])
+    run = run_find(on_a_slope(stump), "{upright} --allowance 0.05", sloped_rim())
     expect_clean(run, "8 77.82, 0 0.00, 10 57.67, 0 0.00, 20 176.27")
     expect_gray_first(20, 18)
   })
@@ -1187,7 +1189,7 @@ test "a die's undercut is judged, whether the rim is nearer to it or to its sock
   crown = lathe.square_tooth([(4, 0), (3, 0.5), (2.75, 3), (1.5, 3), (1.25, 0), (1.65, -2.5)])
   points = lathe.square(each(4.06, 4.05, 4), 0)
   with_tool(() => {
-    run = find_upright(socket_and_root() + crown, points)
+    run = run_find(socket_and_root() + crown, upright, points)
     expect figures_of(run) == "266.971: 8 29.37, 16 90.90, 0 0.00, 18 63.44, 0 0.00, 28 416.98"
     expect run.stderr == ""
     expect_gray_first(28, 42)
@@ -1198,8 +1200,8 @@ test "a clean die seats, and the neighbor that's joined to its socket is gray" w
   crown = lathe.square_tooth([(4, 0), (3, 0.5), (2.5, 5)])
   points = lathe.square(each(4.06, 4.05, 4), 0)
   with_tool(() => {
-    write_tooth(socket_and_root() + upright_neighbor(6, 5, 6, 10) + crown, points)
-    run = run_command("find in.stl rim -o out.ply --axis 0,0,1 --max-tilt 0 --allowance 0.05")
+    triangles = socket_and_root() + upright_neighbor(6, 5, 6, 10) + crown
+    run = run_find(triangles, "{upright} --allowance 0.05", points)
     expect_clean(run, "8 99.61, 0 0.00, 10 56.30, 0 0.00, 32 561.83")
     expect_gray_first(32, 18)
   })
