@@ -82,12 +82,46 @@ pub fn square_root() -> List<Triangle> {
   flipped(quad(square(3, -3))) + skin([square(3, -3), square(4, 0)])
 }
 
+// A crown's side on that rim, with a shoulder and walls that all lean by 6.34 degrees.
+pub fn clean_crown() -> List<Triangle> { square_tooth([(4, 0), (3, 0.5), (2.5, 5)]) }
+
+// Its wall at +X overhangs by 6.34 degrees, which a tilt can clear.
+pub fn leaning_crown() -> List<Triangle> {
+  capped([square(4, 0), square(3, 0.5), oblong(-2, 3.5, 2.75, 5)])
+}
+
 // Its shoulder dips behind that rim, and the foot of its wall is undercut.
 pub fn guttered_crown() -> List<Triangle> { square_tooth([(4, 0), (2.75, -0.5), (3, 0), (2.5, 5)]) }
 
 // Gum that stands higher than that rim, and the neck of the tooth.
 pub fn square_gum() -> List<Triangle> {
   skin([square(5.5, 1), square(5, 0.75), square(4.5, -1), square(3.75, -1), square(4, 0)])
+}
+
+pub fn clean_tooth() -> List<Triangle> { square_root() + clean_crown() }
+
+pub fn leaning_tooth() -> List<Triangle> { square_root() + leaning_crown() }
+
+// Each level is a square with a half width, whose side at +X is moved to the second number.
+pub fn lopsided_tooth(levels: [(F32, F32, F32)]) -> List<Triangle> {
+  rings = [square(4, 0)] + levels.map(((half, right, z)) => oblong(-half, right, half, z))
+  square_root() + capped(rings)
+}
+
+// Its wall at +X has a ledge, with an undercut 0.2 mm deep along +Z.
+pub fn ledged_tooth() -> List<Triangle> {
+  lopsided_tooth([(3, 3, 0.5), (2.7, 2.55, 3.5), (2.6, 2.85, 4.5), (2.5, 2.5, 6.5)])
+}
+
+// Turns the point around +X, with no rounding.
+pub fn turned(point: Point, quarters: Int) -> Point {
+  var place = point
+  for _ in 0..quarters { (place.y, place.z) = (-place.z, place.y) }
+  place
+}
+
+pub fn upside_down(triangles: [Triangle]) -> List<Triangle> {
+  moved(triangles, point => turned(point, 2))
 }
 
 // Lowers what's toward +X, and leaves upright walls upright.

@@ -233,17 +233,10 @@ test "a tooth that's turned gets the same classes, along an axis that's turned w
   })
 }
 
-// Turns the point around +X, with no rounding.
-fn turned(point: mesh.Point, quarters: Int) -> mesh.Point {
-  var moved = point
-  for _ in 0..quarters { (moved.y, moved.z) = (-moved.z, moved.y) }
-  moved
-}
-
 fn write_turned_sample(quarters: Int) {
   tooth = sample.Tooth { detail: 16 }
-  triangles = lathe.moved(tooth.triangles(), point => turned(point, quarters))
-  write_tooth(triangles, tooth.rim().map(point => turned(point, quarters)))
+  triangles = lathe.moved(tooth.triangles(), point => lathe.turned(point, quarters))
+  write_tooth(triangles, tooth.rim().map(point => lathe.turned(point, quarters)))
 }
 
 fn classes_when_turned(quarters: Int, tooth_axis: Str) -> Text {
@@ -336,7 +329,7 @@ test "a cavity that's deeper than the rim is judged, in a tooth that points down
   triangles = lathe.square_root()
     + lathe.square_tooth([(4, 0), (3, 0.5), (2.75, 3), (1.5, 3), (1.25, 0), (1.5, -1.5)])
   with_tool(() => {
-    run = run_find(lathe.moved(triangles, point => turned(point, 2)), "--axis 0,0,-1 --max-tilt 0")
+    run = run_find(lathe.upside_down(triangles), "--axis 0,0,-1 --max-tilt 0")
     expect figures_of(run) == "158.282: 8 16.73, 16 90.90, 0 0.00, 18 61.55, 0 0.00, 10 124.54"
   })
 }
@@ -344,9 +337,8 @@ test "a cavity that's deeper than the rim is judged, in a tooth that points down
 test "gum and a neighbor don't tilt a clean tooth's direction" with scenarios {
   neighbor =
     lathe.quad([vec3(5.5, 5.5, 1), vec3(5.5, -5.5, 1), vec3(4.5, -5.5, 6), vec3(4.5, 5.5, 6)])
-  crown = lathe.square_tooth([(4, 0), (3, 0.5), (2.5, 5)])
   with_tool(() => {
-    run = run_find(lathe.square_gum() + neighbor + crown, "--axis 0,0,1")
+    run = run_find(lathe.square_gum() + neighbor + lathe.clean_crown(), "--axis 0,0,1")
     expect run.stdout.starts_with("Direction   0.000000,0.000000,1.000000\n") and run.stderr == ""
     expect figures_of(run) == "0.000: 0 0.00, 8 99.61, 0 0.00, 10 56.30, 0 0.00, 34 205.43"
   })
@@ -540,20 +532,9 @@ test "nothing gray changes a depth, though it leans over the tooth" with scenari
   })
 }
 
-// Each level is a square with a half width, whose side at +X is moved to the second number.
-fn lopsided_tooth(levels: [(F32, F32, F32)]) -> List<Triangle> {
-  rings =
-    [lathe.square(4, 0)] + levels.map(((half, right, z)) => lathe.oblong(-half, right, half, z))
-  lathe.square_root() + lathe.capped(rings)
-}
-
-fn ledged_tooth() -> List<Triangle> {
-  lopsided_tooth([(3, 3, 0.5), (2.7, 2.55, 3.5), (2.6, 2.85, 4.5), (2.5, 2.5, 6.5)])
-}
-
 test "a ledge's undercut takes in the wall that's in its shadow" with scenarios {
   with_tool(() => {
-    run = run_find(ledged_tooth(), "--max-tilt 0 --allowance 0.12")
+    run = run_find(lathe.ledged_tooth(), "--max-tilt 0 --allowance 0.12")
     expect table_of(run) == """
       Overhang         red              1        2.82
       Slight overhang  pink             1        2.71
@@ -574,7 +555,7 @@ test "a ledge's undercut takes in the wall that's in its shadow" with scenarios 
 }
 
 test "a ledge whose triangles are flipped is still an undercut" with scenarios {
-  tooth = ledged_tooth()
+  tooth = lathe.ledged_tooth()
   with_tool(() => {
     flawed = tooth[..26] + lathe.flipped(tooth[26..28]) + tooth[28..]
     run = run_find(flawed, "--max-tilt 0 --allowance 0.12")
@@ -606,7 +587,7 @@ test "an undercut at the rim decides the verdict, in a tooth that points down" w
     lathe.oblong(-2.6, 2.8, 2.6, 4.5),
     lathe.square(2.5, 6),
   ])
-  down = lathe.moved(tooth, point => turned(point, 2))
+  down = lathe.upside_down(tooth)
   with_tool(() => {
     run = run_find(down, "--axis 0,0,-1 --max-tilt 0 --allowance 0.03")
     expect table_of(run) == """
@@ -632,9 +613,11 @@ test "an undercut at the rim decides the verdict, in a tooth that points down" w
 test "a leaning tooth seats along the chosen direction, under a gray neighbor" with scenarios {
   neighbor =
     lathe.quad([vec3(5.5, 5.5, 1), vec3(5.5, -5.5, 1), vec3(3.5, -5.5, 7), vec3(3.5, 5.5, 7)])
-  crown = lathe.capped([lathe.square(4, 0), lathe.square(3, 0.5), lathe.oblong(-2, 3.5, 2.75, 5)])
   with_tool(() => {
-    run = run_find(lathe.square_gum() + neighbor + crown, "--max-tilt 15 --allowance 0.05")
+    run = run_find(
+      lathe.square_gum() + neighbor + lathe.leaning_crown(),
+      "--max-tilt 15 --allowance 0.05",
+    )
     expect table_of(run) == """
       Overhang         red              0        0.00
       Slight overhang  pink             0        0.00
@@ -654,7 +637,7 @@ test "a leaning tooth seats along the chosen direction, under a gray neighbor" w
 }
 
 test "the five deepest undercuts are listed, and a sixth still counts" with scenarios {
-  tooth = lopsided_tooth([
+  tooth = lathe.lopsided_tooth([
     (3, 3.9, 0.05),
     (2.98, 3.96, 0.65),
     (2.95, 3.51, 1.55),
@@ -696,7 +679,7 @@ test "the five deepest undercuts are listed, and a sixth still counts" with scen
 
 test "a slight overhang seats, but a hole in the top makes that unsure" with scenarios {
   with_tool(() => {
-    run = run_find(ledged_tooth()[..43], "--max-tilt 0 --allowance 0.25")
+    run = run_find(lathe.ledged_tooth()[..43], "--max-tilt 0 --allowance 0.25")
     expect table_of(run) == """
       Overhang         red              0        0.00
       Slight overhang  pink             2        5.53
@@ -717,7 +700,7 @@ test "a slight overhang seats, but a hole in the top makes that unsure" with sce
 
 test "under a thin lip, the nearest open point is above it" with scenarios {
   with_tool(() => {
-    tooth = lopsided_tooth([(3, 3, 0.5), (2.7, 2.7, 4.7), (2.5, 3.6, 5)])
+    tooth = lathe.lopsided_tooth([(3, 3, 0.5), (2.7, 2.7, 4.7), (2.5, 3.6, 5)])
     run = run_find(tooth, "--max-tilt 0 --allowance 0.15")
     expect table_of(run) == """
       Overhang         red              1        2.56
@@ -738,16 +721,9 @@ test "under a thin lip, the nearest open point is above it" with scenarios {
   })
 }
 
-fn tapered_tooth() -> List<Triangle> { lopsided_tooth([(3, 3, 0.5), (2.5, 2.5, 5)]) }
-
-fn leaning_tooth() -> List<Triangle> {
-  lathe.square_root()
-    + lathe.capped([lathe.square(4, 0), lathe.square(3, 0.5), lathe.oblong(-2, 3.5, 2.75, 5)])
-}
-
 test "a preferred direction that's as good is taken" with scenarios {
   with_tool(() => {
-    run = run_find(tapered_tooth(), "--axis 0,0,1 --prefer 0.09,0,1")
+    run = run_find(lathe.clean_tooth(), "--axis 0,0,1 --prefer 0.09,0,1")
     expect quiet_report(run) == """
       Direction   0.089638,0.000000,0.995974
       Tilt        5.14° of 15° permitted
@@ -770,7 +746,7 @@ test "a preferred direction that's as good is taken" with scenarios {
 
 test "a preferred direction with more overhang isn't taken" with scenarios {
   with_tool(() => {
-    run = run_find(tapered_tooth(), "--axis 0,0,1 --prefer 0.2,0,1")
+    run = run_find(lathe.clean_tooth(), "--axis 0,0,1 --prefer 0.2,0,1")
     expect quiet_report(run) == """
       Direction   0.000000,0.000000,1.000000
       Tilt        0.00° of 15° permitted
@@ -793,7 +769,7 @@ test "a preferred direction with more overhang isn't taken" with scenarios {
 
 test "a preferred direction may have any length, and point down" with scenarios {
   with_tool(() => {
-    down = lathe.moved(tapered_tooth(), point => turned(point, 2))
+    down = lathe.upside_down(lathe.clean_tooth())
     run = run_find(down, "--axis 0,0,-1 --prefer -1,2,-40")
     expect quiet_report(run) == """
       Direction   -0.024961,0.049922,-0.998441
@@ -817,7 +793,7 @@ test "a preferred direction may have any length, and point down" with scenarios 
 
 test "a preferred axis is tried again, and loses on a leaning tooth" with scenarios {
   with_tool(() => {
-    run = run_find(leaning_tooth(), "--axis 0,0,1 --prefer 0,0,1")
+    run = run_find(lathe.leaning_tooth(), "--axis 0,0,1 --prefer 0,0,1")
     expect quiet_report(run) == """
       Direction   0.163920,0.000454,0.986474
       Tilt        9.43° of 15° permitted
@@ -840,7 +816,7 @@ test "a preferred axis is tried again, and loses on a leaning tooth" with scenar
 
 test "a leaning tooth seats along a preferred direction" with scenarios {
   with_tool(() => {
-    run = run_find(leaning_tooth(), "--axis 0,0,1 --allowance 0.05 --prefer 0.13,0.02,1")
+    run = run_find(lathe.leaning_tooth(), "--axis 0,0,1 --allowance 0.05 --prefer 0.13,0.02,1")
     expect quiet_report(run) == """
       Direction   0.128890,0.019829,0.991461
       Tilt        7.49° of 15° permitted
@@ -869,7 +845,7 @@ test "a leaning tooth seats along a preferred direction" with scenarios {
 
 test "if a preferred direction isn't taken, the depths are the search's" with scenarios {
   with_tool(() => {
-    run = run_find(ledged_tooth(), "--axis 0,0,1 --allowance 0.12 --prefer -0.1,0,1")
+    run = run_find(lathe.ledged_tooth(), "--axis 0,0,1 --allowance 0.12 --prefer -0.1,0,1")
     expect quiet_report(run) == """
       Direction   0.049937,-0.001982,0.998750
       Tilt        2.86° of 15° permitted
@@ -899,7 +875,7 @@ test "if a preferred direction isn't taken, the depths are the search's" with sc
 
 test "with no tilt permitted, a preferred axis is taken, overhang and all" with scenarios {
   with_tool(() => {
-    run = run_find(leaning_tooth(), "--axis 0,0,1 --max-tilt 0 --prefer 0,0,2")
+    run = run_find(lathe.leaning_tooth(), "--axis 0,0,1 --max-tilt 0 --prefer 0,0,2")
     expect quiet_report(run) == """
       Direction   0.000000,0.000000,1.000000
       Tilt        0.00° of 0° permitted
@@ -938,7 +914,7 @@ test "a preferred direction that's too tilted isn't taken or counted, though it 
   limit = each("0", "3")
   with_tool(() => {
     options = "--axis 0,0,1 --max-tilt {limit}"
-    without = quiet_report(run_find(leaning_tooth(), options))
+    without = quiet_report(run_find(lathe.leaning_tooth(), options))
     model = read_file_bytes("out.ply")
     expect run_command("find in.stl rim -o new.ply {options} --prefer 0.16,0,1") == CommandResult {
       stdout: without.replace("\n\n", "\nPreferred   not taken, overhang 0.000 mm²·°\n\n"),
@@ -957,7 +933,7 @@ fn tilt_warning(tilt: Str, limit: Str) -> Text {
 test "a preferred direction that ties is counted, and one that's barely too tilted is shown so"
     with scenarios {
   with_tool(() => {
-    run = run_find(tapered_tooth(), "{upright} --prefer 1e-6,0,1")
+    run = run_find(lathe.clean_tooth(), "{upright} --prefer 1e-6,0,1")
     expect run.stdout.contains("2 directions\nPreferred   not taken, overhang 0.000 mm²·°\n")
     expect run.exit_code == 0 and run.stderr == tilt_warning("0.01", "0")
   })
@@ -967,7 +943,7 @@ test "the figures, colors and depths are all the preferred direction's, or all t
   seed: u16,
 ) with scenarios {
   // A loose roof doesn't overhang, so directions that tie have different depths under it.
-  tooth = tapered_tooth() + lathe.quad(lathe.square(2, 6))
+  tooth = lathe.clean_tooth() + lathe.quad(lathe.square(2, 6))
   var rng = random.new(seed)
   mine = "{(rng.float() - 0.5) / 3.0},{(rng.float() - 0.5) / 3.0},1"
   with_tool(() => {
@@ -987,9 +963,9 @@ test "a bridge's second tooth takes the first's direction, though that's on the 
     with scenarios {
   options = "--axis {each("0,0,1", "1,2,100")} --max-tilt {each(1..=5)}"
   with_tool(() => {
-    first = quiet_report(run_find(leaning_tooth(), options)).lines()
+    first = quiet_report(run_find(lathe.leaning_tooth(), options)).lines()
     direction = first[0].trim_prefix("Direction   ")
-    second = quiet_report(run_find(tapered_tooth(), "{options} --prefer {direction}")).lines()
+    second = quiet_report(run_find(lathe.clean_tooth(), "{options} --prefer {direction}")).lines()
     expect second[1] == first[1] and second[5] == "Preferred   taken"
 
     // Six decimals don't make a length of exactly 1, so the last digit may change.
@@ -1197,10 +1173,9 @@ test "a die's undercut is judged, whether the rim is nearer to it or to its sock
 }
 
 test "a clean die seats, and the neighbor that's joined to its socket is gray" with scenarios {
-  crown = lathe.square_tooth([(4, 0), (3, 0.5), (2.5, 5)])
   points = lathe.square(each(4.06, 4.05, 4), 0)
   with_tool(() => {
-    triangles = socket_and_root() + upright_neighbor(6, 5, 6, 10) + crown
+    triangles = socket_and_root() + upright_neighbor(6, 5, 6, 10) + lathe.clean_crown()
     run = run_find(triangles, "{upright} --allowance 0.05", points)
     expect_clean(run, "8 99.61, 0 0.00, 10 56.30, 0 0.00, 32 561.83")
     expect_gray_first(32, 18)
