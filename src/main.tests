@@ -65,13 +65,13 @@ pub fn faces_in_model() -> List<Face> {
   })
 }
 
-fn grays_in_model() -> List<Bool> { faces_in_model().map(face => face.class == :below_rim) }
+pub fn grays_in_model() -> List<Bool> { faces_in_model().map(face => face.class == :below_rim) }
 
 pub fn refusal(message: Str, exit_code: u8 = 2) -> CommandResult {
   CommandResult { exit_code, stderr: "crownseat: {message}\n" }
 }
 
-fn refusal_by_height(message: Str) -> CommandResult {
+pub fn refusal_by_height(message: Str) -> CommandResult {
   refusal(
     "{message}. But the rim doesn't part the surface, so everything went by height, which may be "
       + "the cause. Check for a fused neighbor, or triangles that aren't joined."
@@ -313,15 +313,6 @@ test "where a neighbor is fused to the tooth, everything goes by height, with a 
   })
 }
 
-test "an inside-out mesh's refusal mentions height just if everything went by it" with scenarios {
-  joined = lathe.flipped(lathe.square_tooth([(4, 0), (3, 5)]))
-  message = "in.stl: the triangles above the rim face into the tooth, so flip the mesh's normals"
-  with_tool(() => {
-    expect run_find(joined) == refusal(message)
-    expect run_find(lathe.unjoined(joined)) == refusal_by_height(message)
-  })
-}
-
 test "whatever its shape, the crown's side is judged and the other is gray" (seed: u16)
     with scenarios {
   tooth = made_up.any_tooth(seed, is_fused: false)
@@ -360,22 +351,13 @@ test "whatever its shape, a tooth that isn't parted goes by height, with a warni
   })
 }
 
-fn flipped_warning(edges: Str) -> Text {
+pub fn flipped_warning(edges: Str) -> Text {
   "crownseat: warning: triangles are flipped against their neighbors along {edges}, so an overhang "
     + "may be shown as a wall. Repair the mesh's normals.\n"
 }
 
-test "an overhang whose triangles are flipped gets a warning" with scenarios {
-  crown = lathe.guttered_crown()
-  with_tool(() => {
-    run = run_find(lathe.square_root() + crown[..8] + lathe.flipped(crown[8..10]) + crown[10..])
-    expect figures_of(run) == "256.168: 6 9.64, 8 110.55, 2 3.21, 10 61.35, 0 0.00, 10 124.54"
-    expect run.exit_code == 0 and run.stderr == flipped_warning("4 edges")
-  })
-}
-
 // Compares the edges of all the triangles by their coordinates.
-fn count_flipped(triangles: [Triangle], grays: [Bool]) -> Int {
+pub fn count_flipped(triangles: [Triangle], grays: [Bool]) -> Int {
   var by_edge = Map<(Text, Text), List<(Bool, Bool)>>()
   for i, triangle in triangles {
     names = triangle.corners().map(p => "{p.x + 0.0} {p.y + 0.0} {p.z + 0.0}")
@@ -392,70 +374,8 @@ fn count_flipped(triangles: [Triangle], grays: [Bool]) -> Int {
   )
 }
 
-test "whichever triangles are flipped, the warning counts the judged edges that show it" (
-  seed: u16,
-  is_fused: Bool,
-  flips: [u16; 2],
-) with scenarios {
-  var tooth = made_up.any_tooth(seed, is_fused)
-  for flip in flips {
-    edit triangle = tooth.triangles[Int(flip) % tooth.triangles.size]
-    swap(edit triangle.b, edit triangle.c)
-  }
-
-  with_tool(() => {
-    run = run_find(tooth.triangles, upright, tooth.rim)
-    if run == if is_fused { refusal_by_height(inside_out) } else { refusal(inside_out) } { return }
-    count = count_flipped(tooth.triangles, grays_in_model())
-    expect run.exit_code == 0 and run.stderr.contains("flipped") == (count > 0)
-    if count > 0 {
-      expect run.stderr.contains(flipped_warning(count.with_noun("edge", "edges")))
-    }
-  })
-}
-
-const inside_out =
+pub const inside_out =
   "in.stl: the triangles above the rim face into the tooth, so flip the mesh's normals"
-
-test "a tooth whose cavity has no floor is accepted, and refused when it's flipped" with scenarios {
-  tooth = lathe.flipped(lathe.quad(lathe.square(3.25, -7)))
-    + lathe.square_tube([(3.25, -7), (4, 0), (3.85, 1), (2.75, 1), (3, -3)])
-  with_tool(() => {
-    expect run_find(lathe.flipped(tooth)) == refusal(inside_out)
-    run = run_find(tooth)
-    expect figures_of(run) == "329.665: 8 92.18, 8 31.75, 0 0.00, 8 29.04, 0 0.00, 10 246.41"
-    expect run.stderr == ""
-  })
-}
-
-test "whatever holes are clear of its rim, a tooth is accepted one way out and refused the other" (
-  seed: u16,
-) with scenarios {
-  (triangles, points) = made_up.any_holed_tooth(seed)
-  with_tool(() => {
-    run = run_find(triangles, upright, points)
-    expect run.exit_code == 0 and run.stderr == ""
-    expect run_find(lathe.flipped(triangles), upright, points) == refusal(inside_out)
-  })
-}
-
-test "a flipped band along the rim doesn't decide which way the rest faces" with scenarios {
-  crown = lathe.square_tooth([(4, 0), (3.8, 0.3), (3, 5)])
-  banded = lathe.square_root() + lathe.flipped(crown[..8]) + crown[8..]
-  with_tool(() => {
-    expect run_find(banded).stderr == flipped_warning("4 edges")
-    expect run_find(lathe.flipped(banded)) == refusal(inside_out)
-  })
-}
-
-test "a loose stump that's inside out is refused, though its shoulder isn't" with scenarios {
-  shoulder = lathe.square_root() + lathe.skin([lathe.square(4, 0), lathe.square(3.5, 0.2)])
-  stump = lathe.square_tooth([(3.49, 0.2), (3, 5)])
-  with_tool(() => {
-    expect run_find(shoulder + stump).exit_code == 0
-    expect run_find(shoulder + lathe.flipped(stump)) == refusal(inside_out)
-  })
-}
 
 // A wall and a top, which stand on the +X edge of gum whose border is `square(half, -1)`.
 fn upright_neighbor(half: F32, x: F32, top: F32, far: F32) -> List<Triangle> {
