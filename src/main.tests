@@ -1,6 +1,15 @@
-// These tests run the real main on a simulated machine.
+// Helpers for the tests in command/, which run the real main on a simulated machine, with a file
+// for each subject.
+//
+// A test wraps its steps in `with_tool`, and calls `run_find` with a tooth from lathe.tests or
+// made_up.tests. One that's about files or options can call `run_command` on the pyramid instead.
 import server/scenarios { CommandResult, read_file_bytes, run_command, write_file }
 import ./lathe
+
+// The machine starts with the pyramid in in.stl, and its rim in rim.
+pub fn with_tool(scene: fn()) {
+  scenarios.run(main, autostart: false, files: [("in.stl", pyramid()), ("rim", pyramid_rim)], scene)
+}
 
 // A pyramid on a square rim. Its walls lean by 5.7 degrees, but it's sheared so that one overhangs.
 pub fn pyramid() -> Text {
@@ -14,11 +23,7 @@ pub fn pyramid() -> Text {
   text + "endsolid\n"
 }
 
-pub const square = "1 1 0\n-1 1 0\n-1 -1 0\n1 -1 0\n"
-
-pub fn with_tool(scene: fn()) {
-  scenarios.run(main, autostart: false, files: [("in.stl", pyramid()), ("rim", square)], scene)
-}
+pub const pyramid_rim = "1 1 0\n-1 1 0\n-1 -1 0\n1 -1 0\n"
 
 pub fn write_tooth(triangles: [Triangle], points: [mesh.Point]) {
   write_file("in.stl", stl.write(triangles))
@@ -42,6 +47,13 @@ pub fn run_find(
 pub fn quiet_report(run: CommandResult) -> Text {
   expect run.exit_code == 0 and run.stderr == ""
   run.stdout
+}
+
+// Returns the report's overhang, and each class's triangles and area.
+pub fn figures_of(run: CommandResult) -> Text {
+  lines = run.stdout.lines()
+  rows = lines[7..].map(line => line.words().list().last_items(2).join(" "))
+  "{lines[2].words().list()[1]}: {rows.join(", ")}"
 }
 
 pub data Face { class: classes.Class, depth: F32? }
@@ -72,15 +84,11 @@ pub fn refusal_by_height(message: Str) -> CommandResult {
   )
 }
 
+pub const inside_out =
+  "in.stl: the triangles above the rim face into the tooth, so flip the mesh's normals"
+
 pub fn rim_is_off(name: Str, point: Int, distance: Str) -> CommandResult {
   refusal("{name}: point {point} is {distance} mm away from the mesh, and has to be within 0.25 mm")
-}
-
-// Returns the report's overhang, and each class's triangles and area.
-pub fn figures_of(run: CommandResult) -> Text {
-  lines = run.stdout.lines()
-  rows = lines[7..].map(line => line.words().list().last_items(2).join(" "))
-  "{lines[2].words().list()[1]}: {rows.join(", ")}"
 }
 
 pub fn flipped_warning(edges: Str) -> Text {
@@ -88,7 +96,8 @@ pub fn flipped_warning(edges: Str) -> Text {
     + "may be shown as a wall. Repair the mesh's normals.\n"
 }
 
-// Compares the edges of all the triangles by their coordinates.
+// The plain version of that warning's count. It compares the edges of all the triangles by their
+// coordinates.
 pub fn count_flipped(triangles: [Triangle], grays: [Bool]) -> Int {
   var by_edge = Map<(Text, Text), List<(Bool, Bool)>>()
   for i, triangle in triangles {
@@ -105,6 +114,3 @@ pub fn count_flipped(triangles: [Triangle], grays: [Bool]) -> Int {
     (_, users) => users is [(true, one_way), (true, other_way)] and one_way == other_way
   )
 }
-
-pub const inside_out =
-  "in.stl: the triangles above the rim face into the tooth, so flip the mesh's normals"

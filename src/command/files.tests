@@ -3,13 +3,13 @@ import server/scenarios {
   CommandResult, check_all_or_nothing, read_file, read_file_bytes, run_command, write_file,
 }
 import ../lathe
-import ../main { pyramid, refusal, refusal_by_height, rim_is_off, square, with_tool }
+import ../main { pyramid, refusal, refusal_by_height, rim_is_off, pyramid_rim, with_tool }
 import ../stl
 
 test "a tooth gives the same report in every format" with scenarios {
   with_tool(() => {
     expected = run_command("find in.stl rim -o out.ply")
-    vertices = square.lines().map(line => "v {line}\n").join("")
+    vertices = pyramid_rim.lines().map(line => "v {line}\n").join("")
     write_file("IN.OBJ", "{vertices}v 2 0 10\nf 1 2 5\nf 2 3 5\nf 3 4 5\nf 4 1 5\n")
     expect run_command("find IN.OBJ rim -o out.ply") == expected
     expect run_command("find out.ply rim -o again.ply") == expected
@@ -32,7 +32,7 @@ test "the sample can be surveyed, and never replaces a file" with scenarios {
 test "bad input is refused, and nothing is written" with scenarios {
   with_tool(() => {
     write_file("short", "0 0 0\n1 1 0\n")
-    write_file("high", square.replace(" 0", " 50"))
+    write_file("high", pyramid_rim.replace(" 0", " 50"))
     write_file("cut.stl", pyramid()[..60])
     expect run_command("find no.stl rim -o out") == refusal("no.stl: no such file or folder")
     expect run_command("find in.stl short -o out")
@@ -61,7 +61,7 @@ test "an input is never overwritten" with scenarios {
     expect run_command("find in.stl rim -o ./in.stl") == refusal("--out is one of the inputs")
     expect run_command("find in.stl rim -o rim") == refusal("--out is one of the inputs")
     expect read_file("in.stl") == pyramid()
-    expect read_file("rim") == square
+    expect read_file("rim") == pyramid_rim
   })
 }
 
