@@ -30,9 +30,9 @@ pub fn moved(triangles: [Triangle], to: fn(Point) -> Point) -> List<Triangle> {
   triangles.map(t => Triangle { a: to(t.a), b: to(t.b), c: to(t.c) })
 }
 
-// Lifts each triangle by a hair more than the last, so that no two share an edge.
-pub fn unjoined(triangles: [Triangle]) -> List<Triangle> {
-  List.filled_by(triangles.size, i => moved([triangles[i]], p => p + vec3(0, 0, F32(i) * 1e-6))[0])
+// Lifts each triangle by `step` more than the last, so that no two share an edge.
+pub fn unjoined(triangles: [Triangle], step: F32 = 1e-6) -> List<Triangle> {
+  List.filled_by(triangles.size, i => moved([triangles[i]], p => p + vec3(0, 0, F32(i) * step))[0])
 }
 
 // A level ring of `around` points on a circle, starting at +X.

@@ -73,6 +73,17 @@ pub fn faces_in_model() -> List<Face> {
 
 pub fn grays_in_model() -> List<Bool> { faces_in_model().map(face => face.class == :below_rim) }
 
+// The model has as many triangles in each color as the report's table says.
+pub fn expect_model_matches(report: Str) {
+  faces = faces_in_model()
+  rows = report.cut_text("\nClass ").1 else panic("a report has a table")
+  for class in classes.Class.all {
+    row = rows.lines().first_where(line => line.starts_with("{class.label} "))
+    listed = row.map(line => line.words().list().last_items(2)[0].to_int()) else 0
+    expect listed == faces.count(face => face.class == class)
+  }
+}
+
 pub fn refusal(message: Str, exit_code: u8 = 2) -> CommandResult {
   CommandResult { exit_code, stderr: "crownseat: {message}\n" }
 }

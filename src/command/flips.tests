@@ -1,5 +1,5 @@
 // Tests meshes that are inside out, or have some triangles flipped.
-import server/scenarios
+import server/scenarios { read_file_bytes }
 import ../lathe
 import ../made_up
 import ../main {
@@ -12,6 +12,15 @@ test "an inside-out mesh's refusal mentions height just if everything went by it
   with_tool(() => {
     expect run_find(joined) == refusal(inside_out)
     expect run_find(lathe.unjoined(joined)) == refusal_by_height(inside_out)
+  })
+}
+
+test "an inside-out tooth whose triangles aren't joined is refused, and nothing is written"
+    with scenarios {
+  with_tool(() => {
+    loose = lathe.unjoined(lathe.flipped(lathe.clean_crown()), step: 0.001)
+    expect run_find(loose) == refusal_by_height(inside_out)
+    expect read_file_bytes("out.ply") is none
   })
 }
 

@@ -4,8 +4,8 @@ import server/scenarios { CommandResult }
 import ../lathe
 import ../made_up
 import ../main {
-  count_flipped, figures_of, flipped_warning, grays_in_model, inside_out, refusal,
-  refusal_by_height, run_find, upright, with_tool,
+  count_flipped, expect_model_matches, figures_of, flipped_warning, grays_in_model, inside_out,
+  refusal, refusal_by_height, run_find, upright, with_tool,
 }
 import ../mesh { Triangle }
 import ../plain
@@ -49,6 +49,32 @@ test "a trimmed tooth is judged whole, and loose pieces go by height" with scena
     run = run_find(lathe.guttered_crown() + [high, low], upright, lathe.square(4, 0).reversed())
     expect figures_of(run) == "341.557: 8 12.86, 8 110.55, 0 0.00, 11 61.85, 0 0.00, 1 1.00"
     expect run.stderr == ""
+  })
+}
+
+test "a loose wall that's far from the rim is judged, with a warning" with scenarios {
+  wall = lathe.quad([vec3(12, 2, 1), vec3(12, -2, 1), vec3(11.5, -2, 5), vec3(11.5, 2, 5)])
+  with_tool(() => {
+    run = run_find(lathe.clean_tooth() + wall)
+    expect run.stdout == """
+      Direction   0.000000,0.000000,1.000000
+      Tilt        0.00° of 0° permitted
+      Overhang    114.887 mm²·° (114.887 with no tilt)
+      Least lean  -7.13°
+      Tried       1 direction
+
+      Class            Color    Triangles         mm²
+      Overhang         red              2       16.12
+      Good wall        blue             8       99.61
+      Too much taper   yellow           0        0.00
+      Top or shoulder  ivory           10       56.30
+      No area          black            0        0.00
+      Below the rim    gray            10      124.54
+
+      """
+    expect run.exit_code == 0
+    expect run.stderr.contains("warning: 16.12 mm² of the surface above the rim is far outside it")
+    expect_model_matches(run.stdout)
   })
 }
 

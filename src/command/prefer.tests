@@ -3,7 +3,7 @@ import random
 import server/scenarios { CommandResult, read_file_bytes, run_command }
 import ../axis { Axis }
 import ../lathe
-import ../main { quiet_report, run_find, upright, with_tool }
+import ../main { expect_model_matches, quiet_report, run_find, upright, with_tool }
 
 test "a preferred direction that's as good is taken" with scenarios {
   with_tool(() => {
@@ -211,6 +211,32 @@ test "a preferred direction that's too tilted isn't taken or counted, though it 
     }
 
     expect read_file_bytes("new.ply") == model
+  })
+}
+
+test "with a preferred direction that's too tilted, the report and the model are the axis's"
+    with scenarios {
+  with_tool(() => {
+    run = run_find(lathe.leaning_tooth(), "{upright} --prefer 0.16,0,1")
+    expect run.stdout == """
+      Direction   0.000000,0.000000,1.000000
+      Tilt        0.00° of 0° permitted
+      Overhang    165.062 mm²·° (165.062 with no tilt)
+      Least lean  -6.34°
+      Tried       1 direction
+      Preferred   not taken, overhang 0.000 mm²·°
+
+      Class            Color    Triangles         mm²
+      Overhang         red              2       26.03
+      Good wall        blue             4       51.83
+      Too much taper   yellow           2       26.51
+      Top or shoulder  ivory           10       61.55
+      No area          black            0        0.00
+      Below the rim    gray            10      124.54
+
+      """
+    expect run.exit_code == 0 and run.stderr == tilt_warning("9.09", "0")
+    expect_model_matches(run.stdout)
   })
 }
 

@@ -1,4 +1,4 @@
-// Tests the rims that `find` refuses: those that are off the mesh, or cut short.
+// Tests the rims that `find` refuses: those that are off the mesh, out of order or cut short.
 import random
 import sim
 import vectors { vec3 }
@@ -59,6 +59,16 @@ test "a rim is refused just if a point is over 0.25 mm from a box's faces, edges
       expect run == rim_is_off("rim", worst + 1, max(distances[worst], 0.251).to_fixed(3))
       expect read_file_bytes("out.ply") is none
     }
+  })
+}
+
+test "a rim that's out of order is refused" with scenarios {
+  var points = lathe.square(4, 0)
+  points.swap(1, 2)
+  with_tool(() => {
+    expect run_find(lathe.clean_tooth(), upright, points)
+      == refusal("rim: the rim's points have to go once around the tooth, in order")
+    expect read_file_bytes("out.ply") is none
   })
 }
 
