@@ -8,7 +8,7 @@ import ./tiling { Span, end_of, spans_of }
 
 pub spec fn are_marks_of(marks: Marks, triangles: [Triangle], sieve: Sieve) -> Bool {
   triangles.size <= marks.bits.size * lanes < triangles.size + lanes
-    and every i in 0..triangles.size { marks.is_set(i) == sieve.is_below(triangles[i]) }
+    and every i in 0..triangles.size { marks.is_set(i) == sieve.is_lower(triangles[i]) }
 }
 
 spec fn are_marks_in(marks: Marks, span: Span, all: [Triangle], sieve: Sieve) -> Bool {
@@ -22,7 +22,7 @@ fn lower_in(tooth: Mesh, sieve: Sieve, span: Span) -> Marks {
     if succeeds and tooth.holds(all) { are_marks_in(result, span, all, sieve) }
   }
 
-  sieve.below(tooth.batch(span.start, span.end - span.start))
+  sieve.mark_lower(tooth.batch(span.start, span.end - span.start))
 }
 
 fn lower_in_each(tooth: Mesh, sieve: Sieve, spans: [Span]) -> List<Marks> {

@@ -131,7 +131,7 @@ spec fn is_survey_of(surveyed: Survey, tooth: Mesh, margin: Rim, options: Find) 
           )
             and every i in 0..all.size {
               (surveyed.class_of(i, all[i]) == :below_rim) == found.below.is_set(i)
-                and (found.is_parted or found.below.is_set(i) == made.is_below(all[i]))
+                and (found.is_parted or found.below.is_set(i) == made.is_lower(all[i]))
             }
         }
       }

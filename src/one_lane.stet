@@ -2,10 +2,10 @@
 // going by height.
 part of sieve
 
-pub spec fn Sieve.is_below(self, triangle: Triangle) -> Bool {
+pub spec fn Sieve.is_lower(self, triangle: Triangle) -> Bool {
   opaque
 
-  // Between these heights, it's only tested that the sieve agrees with `Rim.is_below`.
+  // Between these heights, it's only tested that the sieve agrees with `Rim.is_lower`.
   spec height = triangle.center().dot(@rim.up)
   claim if height < @rim.lowest - 0.001 {
     result
@@ -95,9 +95,9 @@ spec fn Sieve.is_among_segments(self, place: Place, arcs: u32) -> Bool {
 spec fn Sieve.is_under_rim(self, triangle: Triangle) -> Bool {
   opaque
 
-  @known_below(triangle) == true
+  @known_lower(triangle) == true
 }
 
 // To a proof, these two are none if the call would panic.
 fn Sieve.known_lead(self, place: Place, arcs: u32) -> F32? { @lead(place, arcs) }
-fn Sieve.known_below(self, triangle: Triangle) -> Bool? { @rim.is_below(triangle) }
+fn Sieve.known_lower(self, triangle: Triangle) -> Bool? { @rim.is_lower(triangle) }

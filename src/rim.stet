@@ -1,4 +1,4 @@
-// The closed line where the crown ends, and which triangles are below it by height.
+// The closed line where the crown ends, and which triangles are lower than it.
 //
 // A real rim rises and dips around the tooth, so no plane divides the mesh. Each triangle is
 // compared with the part of the rim that's nearest to it.
@@ -178,9 +178,10 @@ fn Rim.offset_to(self, point: Vector) -> Vector {
 
 pub fn Rim.distance_to(self, point: Vector) -> F64 { @offset_to(point).length() }
 
-// A triangle is where its center is. If that's level with the rim, it's above if it faces up, as a
-// flat shoulder does, and otherwise below, as a flat base is.
-pub fn Rim.is_below(self, triangle: Triangle) -> Bool {
+// Whether the triangle's center is lower than the nearest point of the rim. If it's level with
+// that, it counts as higher if it faces up, as a flat shoulder does, and otherwise as lower, as a
+// flat base does.
+pub fn Rim.is_lower(self, triangle: Triangle) -> Bool {
   center = triangle.center()
   if center.dot(@up) > @highest + level_tolerance { return false }
   if center.dot(@up) < @lowest - level_tolerance { return true }

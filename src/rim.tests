@@ -15,27 +15,27 @@ fn saddle() -> List<Point> {
 
 fn square() -> List<Point> { [vec3(0, 0, 2), vec3(5, 0, 2), vec3(5, 5, 2), vec3(0, 5, 2)] }
 
-test "below follows a rim that rises and dips, whichever way its points run" {
+test "lower follows a rim that rises and dips, whichever way its points run" {
   rim = Rim.new(if each(true, false) { saddle() } else { saddle().reversed() }, z_axis)
   for degrees in 0..360 by 7 {
     outward = plain.toward(90.0, F64(degrees))
     for height in [-5.0, -0.5, -0.02, 0.02, 0.5, 5.0] {
-      expect rim.is_below(plain.facing(outward, by_saddle(F64(degrees), height))) == (height < 0.0)
+      expect rim.is_lower(plain.facing(outward, by_saddle(F64(degrees), height))) == (height < 0.0)
     }
   }
 }
 
-test "for an upper tooth, below is toward its root" {
+test "for an upper tooth, lower is toward its root" {
   rim = Rim.new(saddle(), -z_axis)
-  expect rim.is_below(plain.facing(z_axis, by_saddle(10.0, 0.5)))
-  expect not rim.is_below(plain.facing(z_axis, by_saddle(10.0, -0.5)))
+  expect rim.is_lower(plain.facing(z_axis, by_saddle(10.0, 0.5)))
+  expect not rim.is_lower(plain.facing(z_axis, by_saddle(10.0, -0.5)))
 }
 
-test "level with the rim, a shoulder is above it and a base is below it" {
+test "level with the rim, a shoulder counts as higher and a base as lower" {
   rim = Rim.new(square(), z_axis)
   center = vec3(1.0, 1.0, each(1.9995, 2.0, 2.0005))
-  expect not rim.is_below(plain.facing(z_axis, center))
-  expect rim.is_below(plain.facing(-z_axis, center))
+  expect not rim.is_lower(plain.facing(z_axis, center))
+  expect rim.is_lower(plain.facing(-z_axis, center))
 }
 
 test "a rim may repeat its first point" {

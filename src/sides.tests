@@ -18,7 +18,7 @@ fn expect_parted(gray: [Triangle], judged: [Triangle], points: [Point]) {
 fn expect_by_height(triangles: [Triangle]) {
   (found, rim) = (sides_of(triangles, square(4, 0)), Rim(square(4, 0), z_axis))
   expect not found.is_parted
-  for i, triangle in triangles { expect found.below.has(i) == rim.is_below(triangle) }
+  for i, triangle in triangles { expect found.below.has(i) == rim.is_lower(triangle) }
 }
 
 // Moves the corners a hair toward the center, so that nothing is joined to it.
@@ -168,8 +168,8 @@ test "a second scan of the tooth goes by height, and so does a loose ring or ban
   extra = each(larger, lathe.square_tube([(4.1, 0.05), each((4.1, 0.15), (4.3, 2))]))
   rim = Rim(square(4, 0), z_axis)
   expect_parted(
-    square_root() + extra.filter(t => rim.is_below(t)),
-    guttered_crown() + extra.filter(t => not rim.is_below(t)),
+    square_root() + extra.filter(t => rim.is_lower(t)),
+    guttered_crown() + extra.filter(t => not rim.is_lower(t)),
     square(4, 0),
   )
 }

@@ -1,8 +1,8 @@
-// Tells which triangles are lower than the rim, as `Rim.is_below` does, but with SIMD.
+// Tells which triangles are lower than the rim, as `Rim.is_lower` does, but with SIMD.
 //
 // Most triangles are higher or lower than the whole rim. Most of the rest are higher or lower than
 // every arc that may hold their nearest point, and the others are compared with each segment of
-// those arcs. That's done in F32, so whatever rounding could sway is left to `Rim.is_below`.
+// those arcs. That's done in F32, so whatever rounding could sway is left to `Rim.is_lower`.
 part one_lane, proofs/stages
 
 import masks
@@ -147,10 +147,10 @@ inline fn Sieve.locate(self, bundle: Bundle) -> Located {
   Located { x, y, z, under, in_band: masks.bitmask_x16(k => not (height[k] > ceiling)) & ~under }
 }
 
-simd fn Sieve.by_whole_rim(self, batch: Batch, edit below: Marks) -> Band {
-  proved require below.bits.size == batch.bundles.size
-  claim below.bits.size == batch.bundles.size
-  claim every i in 0..batch.size { below.is_set(i) == @is_under_all(batch.triangles()[i]) }
+simd fn Sieve.by_whole_rim(self, batch: Batch, edit lower: Marks) -> Band {
+  proved require lower.bits.size == batch.bundles.size
+  claim lower.bits.size == batch.bundles.size
+  claim every i in 0..batch.size { lower.is_set(i) == @is_under_all(batch.triangles()[i]) }
   claim @is_band_of(batch, batch.size, result.size, result.indexes, result.x, result.y, result.z)
 
   room = batch.bundles.size * lanes
@@ -158,14 +158,14 @@ simd fn Sieve.by_whole_rim(self, batch: Batch, edit below: Marks) -> Band {
   var xs = List.filled(room, F32(0)), ys = List.filled(room, F32(0)), zs = List.filled(room, F32(0))
   for b, bundle in batch.bundles {
     invariant every i in 0..min(b * lanes, batch.size) {
-      below.is_set(i) == @is_under_all(batch.triangles()[i])
+      lower.is_set(i) == @is_under_all(batch.triangles()[i])
     }
 
     invariant @is_band_of(batch, b * lanes, size, indexes, xs, ys, zs)
 
     Located { x, y, z, under, in_band } = @locate(bundle)
     used = batch.used_lanes(b)
-    below.bits[b] = used & under
+    lower.bits[b] = used & under
     between = used & in_band
     prove every k in 0..lanes {
       has_bit(between, k) == (has_bit(used, k) and has_bit(in_band, k))
@@ -269,9 +269,9 @@ inline fn Sieve.compare_with_arcs(
   Comparison { under, unsure, arcs }
 }
 
-simd fn Sieve.by_arcs(self, band: Band, edit below: Marks) -> List<Doubt> {
-  claim below.bits.size == old below.bits.size
-  claim @has_marked_by_arcs(band, band.size, old below, below)
+simd fn Sieve.by_arcs(self, band: Band, edit lower: Marks) -> List<Doubt> {
+  claim lower.bits.size == old lower.bits.size
+  claim @has_marked_by_arcs(band, band.size, old lower, lower)
   claim @are_doubts_of(band, band.size, result, result.size)
 
   var doubts = List.filled(band.size + 1, Doubt { at: 0, arcs: 0 }), doubt_count: Size = 0
@@ -286,11 +286,11 @@ simd fn Sieve.by_arcs(self, band: Band, edit below: Marks) -> List<Doubt> {
 
     Comparison { under, unsure, arcs } = @compare_with_arcs(x, y, z, edit squared)
     for k in 0..min(lanes, band.size - first) {
-      invariant @has_marked_by_arcs(band, first + k, old below, below)
+      invariant @has_marked_by_arcs(band, first + k, old lower, lower)
       invariant @are_doubts_of(band, first + k, doubts, doubt_count)
 
       prove identical(band.place(first + k), vec3(x[k], y[k], z[k]))
-      below.add(band.indexes[first + k], (under >> k) & 1 == 1)
+      lower.add(band.indexes[first + k], (under >> k) & 1 == 1)
       doubts[doubt_count] = Doubt { at: first + k, arcs: arcs[k] }
       doubt_count += Int((unsure >> k) & 1)
     }
@@ -300,13 +300,14 @@ simd fn Sieve.by_arcs(self, band: Band, edit below: Marks) -> List<Doubt> {
   doubts
 }
 
-// Returns how much further the place is from any segment that it may not be below, than from any
-// that it may not be above.
+// Returns how much further the place is from any segment that it may not be lower than, than from
+// any that it may not be higher than.
 simd fn Sieve.lead(self, place: Place, near_arcs: u32) -> F32 {
   leeway = @tolerance + slack_at(place)
 
-  // The squared distances to the nearest segments that the place may not be above, or below.
-  var not_above = [F32.infinity(); lanes], not_below = [F32.infinity(); lanes]
+  // The squared distances to the nearest segments that the place may not be higher than, or lower
+  // than.
+  var not_higher = [F32.infinity(); lanes], not_lower = [F32.infinity(); lanes]
   var arcs = u64(near_arcs)
   while arcs != 0 {
     for row in @rows[masks.first_set_bit(arcs) * @rows_per_arc..].first_items(@rows_per_arc) {
@@ -318,16 +319,16 @@ simd fn Sieve.lead(self, place: Place, near_arcs: u32) -> F32 {
         }
 
         offset = segment.offset_to(place)
-        not_above[k] = if offset.z > leeway {
-          not_above[k]
+        not_higher[k] = if offset.z > leeway {
+          not_higher[k]
         } else {
-          lesser(dot(offset, offset), not_above[k])
+          lesser(dot(offset, offset), not_higher[k])
         }
 
-        not_below[k] = if offset.z < -leeway {
-          not_below[k]
+        not_lower[k] = if offset.z < -leeway {
+          not_lower[k]
         } else {
-          lesser(dot(offset, offset), not_below[k])
+          lesser(dot(offset, offset), not_lower[k])
         }
       }
     }
@@ -335,45 +336,45 @@ simd fn Sieve.lead(self, place: Place, near_arcs: u32) -> F32 {
     arcs = masks.clear_first_set_bit(arcs)
   }
 
-  least_of(not_below).sqrt() - least_of(not_above).sqrt()
+  least_of(not_lower).sqrt() - least_of(not_higher).sqrt()
 }
 
 // Returns the indexes of the triangles that are still in doubt.
-simd fn Sieve.by_segments(self, band: Band, doubts: [Doubt], edit below: Marks) -> List<Size> {
+simd fn Sieve.by_segments(self, band: Band, doubts: [Doubt], edit lower: Marks) -> List<Size> {
   proved require every doubt in doubts { doubt.at < band.size }
-  claim below.bits.size == old below.bits.size
-  claim @has_marked_by_segments(band, doubts, doubts.size, old below, below, result)
+  claim lower.bits.size == old lower.bits.size
+  claim @has_marked_by_segments(band, doubts, doubts.size, old lower, lower, result)
 
   var left = List<Size>()
   for d, doubt in doubts {
-    invariant below.bits.size == old below.bits.size
-    invariant @has_marked_by_segments(band, doubts, d, old below, below, left)
+    invariant lower.bits.size == old lower.bits.size
+    invariant @has_marked_by_segments(band, doubts, d, old lower, lower, left)
 
     place = vec3(band.x[doubt.at], band.y[doubt.at], band.z[doubt.at])
     slack = slack_at(place)
 
     // If either kind of segment is clearly the further, the nearest one isn't of that kind.
     lead = @lead(place, doubt.arcs)
-    below.add(band.indexes[doubt.at], lead > slack)
+    lower.add(band.indexes[doubt.at], lead > slack)
     if not (lead.abs() > slack) { left.push(band.indexes[doubt.at]) }
   }
 
   left
 }
 
-// Marks the triangles that are below the rim.
-pub fn Sieve.below(self, batch: Batch) -> Marks {
+// Marks the triangles that are lower than the rim.
+pub fn Sieve.mark_lower(self, batch: Batch) -> Marks {
   // Each triangle gets its own mark, whatever its lane and its neighbors are.
   claim result.bits.size == batch.bundles.size
-  claim every i in 0..batch.size { result.is_set(i) == @is_below(batch.triangles()[i]) }
+  claim every i in 0..batch.size { result.is_set(i) == @is_lower(batch.triangles()[i]) }
 
-  var below = Marks { bits: List.filled(batch.bundles.size, 0) }
-  band = @by_whole_rim(batch, edit below)
-  doubts = @by_arcs(band, edit below)
-  spec after_arcs = below
+  var lower = Marks { bits: List.filled(batch.bundles.size, 0) }
+  band = @by_whole_rim(batch, edit lower)
+  doubts = @by_arcs(band, edit lower)
+  spec after_arcs = lower
   prove every i in 0..batch.size {
     triangle = batch.triangles()[i]
-    below.is_set(i)
+    lower.is_set(i)
       == (@is_under_all(triangle) or (@is_in_band(triangle) and @is_under_arcs(@place(triangle))))
   }
 
@@ -386,11 +387,11 @@ pub fn Sieve.below(self, batch: Batch) -> Marks {
     }
   }
 
-  left = @by_segments(band, doubts, edit below)
-  spec after_segments = below
+  left = @by_segments(band, doubts, edit lower)
+  spec after_segments = lower
   prove every i in 0..batch.size {
     triangle = batch.triangles()[i]
-    below.is_set(i)
+    lower.is_set(i)
       == (after_arcs.is_set(i)
         or (@is_in_band(triangle)
           and @is_among_arcs(@place(triangle))
@@ -407,13 +408,13 @@ pub fn Sieve.below(self, batch: Batch) -> Marks {
 
   for done, i in left {
     invariant every j in 0..batch.size {
-      below.is_set(j)
+      lower.is_set(j)
         == (after_segments.is_set(j)
           or (left[..done].has(j) and @is_under_rim(batch.triangles()[j])))
     }
 
-    below.add(i, @rim.is_below(batch.triangle(i)))
+    lower.add(i, @rim.is_lower(batch.triangle(i)))
   }
 
-  below
+  lower
 }

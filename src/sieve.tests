@@ -6,8 +6,8 @@ import ./sample { Tooth }
 
 fn expect_agreement(points: [Point], triangles: [Triangle]) {
   margin = Rim(points, z_axis) catch _ { return }
-  below = Sieve(margin).below(Batch.of(triangles))
-  for i, triangle in triangles { expect below.has(i) == margin.is_below(triangle) }
+  lower = Sieve(margin).mark_lower(Batch.of(triangles))
+  for i, triangle in triangles { expect lower.has(i) == margin.is_lower(triangle) }
 }
 
 test "it agrees with the plain version on the sample" {

@@ -34,7 +34,7 @@ test "in a narrow cone, the root moves nothing and the worst wall isn't ruled ou
   rim = Rim(good.rim(), z_axis)
   search = survey_of(good.triangles(), good, each(1.5, 2.0, 4.0)).search
   leans = good.triangles()
-    .filter(triangle => not rim.is_below(triangle))
+    .filter(triangle => not rim.is_lower(triangle))
     .map(triangle => plain.lean(triangle, search.direction()))
   expect plain.degrees_between(search.direction(), plain.toward(1.0, 0.0)) < 0.01
   expect leans.min_by(lean => lean) is some(least)
@@ -120,11 +120,11 @@ test "the search sees what isn't below the rim, and only that is judged" {
   rim = Rim(tooth.rim(), z_axis)
   survey = survey_of(triangles)
   found = whole.classes(survey, triangles)
-  above = whole.surface(triangles.filter(triangle => not rim.is_below(triangle)))
+  above = whole.surface(triangles.filter(triangle => not rim.is_lower(triangle)))
   expected = find_direction(above, survey.search.cone)
   expect survey.search.best == expected.best
   expect survey.search.tried.map(trial => trial.tilt) == expected.tried.map(trial => trial.tilt)
-  expect found.map(class => class == :below_rim) == triangles.map(each => rim.is_below(each))
+  expect found.map(class => class == :below_rim) == triangles.map(each => rim.is_lower(each))
 }
 
 type Clutter { at: u16, tilt: u8, bearing: u16, depth: u8 }

@@ -129,7 +129,7 @@ test "whatever its shape, a tooth that isn't parted goes by height, with a warni
     }
 
     expect run.exit_code == 0 and run.stderr.contains("height")
-    expect grays_in_model() == tooth.triangles.map(each => margin.is_below(each))
+    expect grays_in_model() == tooth.triangles.map(each => margin.is_lower(each))
   })
 }
 
