@@ -116,7 +116,7 @@ The rules below are proved for each run of `find` that gives an answer, supposin
 
 The rules are:
 
-- **Nothing gray changes the direction.** With the same options, two meshes that differ only in their gray triangles get exactly the same direction and the same trials (`Survey.new`, `nothing_below_the_rim_matters`).
+- **Nothing gray changes the direction.** With the same options, two meshes that differ only in their gray triangles get exactly the same direction and the same trials (`Survey.new`, `nothing_gray_matters`).
 - **When everything goes by height, a triangle that's under the whole rim is gray, and one that's over it isn't.** That's for a center that clears the rim's lowest or highest point by over 0.001 mm (`Sides.new`, `Sieve.is_lower`). Finding those points, and the answer between them, is only tested.
 - **Each triangle has exactly one class.** A judged one gets the class of its own lean along the chosen direction, by your taper limit, and of its depth if you gave an allowance. A lean under -0.01° is always red or pink (`Survey.class_of`, `Survey.judge`). Each piece of the model's file counts its triangles once, in their classes (`Model.piece`). Adding up the pieces is only tested.
 - **A judged triangle is red or purple just if its depth is over your allowance,** and the verdict is `seats` just if no depth is (`nothing_deep_looks_safe`, `Seating.new`, `find_in`).

@@ -1,7 +1,7 @@
 // Builds a surface from runs of a mesh, which different cores can measure.
 //
-// Where the runs end, and what was known when they were measured, both depend on the triangles
-// below the rim. Joining them leaves no trace of either.
+// Where the runs end, and what was known when they were measured, both depend on the gray
+// triangles. Joining them leaves no trace of either.
 part of lean
 
 // What may matter in a cap, of one run of a surface's triangles.

@@ -16,7 +16,7 @@ pub table Class   | label: Str        | color: Str | rgb: [u8; 3] {
   tapered_wall    | "Too much taper"  | "yellow"   | [250, 195, 40]
   top             | "Top or shoulder" | "ivory"    | [240, 235, 220]
   no_area         | "No area"         | "black"    | [0, 0, 0]
-  below_rim       | "Below the rim"   | "gray"     | [130, 130, 130]
+  gray            | "Below the rim"   | "gray"     | [130, 130, 130]
 }
 
 pub fn class_of_lean(lean: F64, max_taper: MaxTaper) -> Class {
@@ -30,7 +30,7 @@ pub fn class_of_lean(lean: F64, max_taper: MaxTaper) -> Class {
 
   // Nothing is shown as safe unless it's known to let the crown pass.
   claim result == :overhang or lean >= -0.01
-  claim result != :below_rim and result != :no_area
+  claim result != :gray and result != :no_area
 
   if lean > steepest_top { return :top }
   if lean > max_taper { return :tapered_wall }
@@ -42,25 +42,20 @@ pub inline fn Class.needs_depth(self) -> Bool { self is :slight_overhang | :in_s
 
 // What becomes of a class, once it's known whether the triangle is deeper than the allowance.
 pub table with_depth(class: Class, is_deep: Bool) -> Class {
-  :no_area or :below_rim | _     => class
-  :overhang              | true  => :overhang
-  :overhang              | false => :slight_overhang
-  _                      | true  => :in_shadow
-  _                      | false => class
+  :no_area or :gray | _     => class
+  :overhang         | true  => :overhang
+  :overhang         | false => :slight_overhang
+  _                 | true  => :in_shadow
+  _                 | false => class
 }
 
 // A class's position in `Class.all`. Choosing among numbers vectorizes, and among cases doesn't.
 pub type Position = u32 where it < 8
 
-pub inline fn position_of(
-  is_below_rim: Bool,
-  area: F64,
-  lean: F64,
-  max_taper: MaxTaper,
-) -> Position {
-  // Only a triangle that's below the rim, or has no area, is left unjudged.
-  claim (Int(result) == Int(Class.below_rim)) == is_below_rim
-  claim if not is_below_rim {
+pub inline fn position_of(is_gray: Bool, area: F64, lean: F64, max_taper: MaxTaper) -> Position {
+  // Only a triangle that's gray, or has no area, is left unjudged.
+  claim (Int(result) == Int(Class.gray)) == is_gray
+  claim if not is_gray {
     Int(result) == Int(if area > 0.0 { class_of_lean(lean, max_taper) } else { Class.no_area })
   }
 
@@ -72,8 +67,8 @@ pub inline fn position_of(
 
   wall = if lean > max_taper { u32(Int(Class.tapered_wall)) } else { steep }
   judged = if lean > steepest_top { u32(Int(Class.top)) } else { wall }
-  above = if area > 0.0 { judged } else { u32(Int(Class.no_area)) }
-  if is_below_rim { u32(Int(Class.below_rim)) } else { above }
+  unless_gray = if area > 0.0 { judged } else { u32(Int(Class.no_area)) }
+  if is_gray { u32(Int(Class.gray)) } else { unless_gray }
 }
 
 expect class_of_lean(-0.011, 10.0) == :overhang

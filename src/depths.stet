@@ -28,21 +28,21 @@ pub Allowance is FromText {
 // `mm` has each triangle's depth, which is 0 if it isn't judged.
 pub data Depths { allowance: Allowance, mm: List<F32> }
 
-pub inline fn is_judged(welded: Welded, below: Marks, i: Size) -> Bool {
-  not below.has(i) and welded.triangle(i).has_area()
+pub inline fn is_judged(welded: Welded, gray: Marks, i: Size) -> Bool {
+  not gray.has(i) and welded.triangle(i).has_area()
 }
 
-pub fn Depths.new(welded: Welded, below: Marks, direction: Vector, allowance: Allowance) -> Depths {
+pub fn Depths.new(welded: Welded, gray: Marks, direction: Vector, allowance: Allowance) -> Depths {
   claim identical(result.allowance, allowance)
 
   var judged = List<Triangle>()
   for i in 0..welded.faces.size {
-    if is_judged(welded, below, i) { judged.push(welded.triangle(i)) }
+    if is_judged(welded, gray, i) { judged.push(welded.triangle(i)) }
   }
 
   shade = Shadow(judged, direction)
   mm = parallel.filled_by(welded.faces.size, i => {
-    if not is_judged(welded, below, i) { return F32(0) }
+    if not is_judged(welded, gray, i) { return F32(0) }
     F32((shade.depth_of(welded.triangle(i).center()) * steps_per_mm).round() / steps_per_mm)
   })
 

@@ -128,17 +128,17 @@ pub fn Edges.is_any_shared(self) -> Bool {
 
 // Returns a half-edge for each edge that has just two triangles, which are both judged and run
 // along it the same way.
-pub fn Edges.flipped(self, below: Marks) -> List<HalfEdge> {
+pub fn Edges.flipped(self, gray: Marks) -> List<HalfEdge> {
   parallel.fold(
     @welded.faces.size,
     16,
     List<HalfEdge>(),
     (edit found, t) => {
-      if below.has(t) { return }
+      if gray.has(t) { return }
       for half in 3 * t..3 * t + 3 {
         other = @next(half)
         if @ends(half).0 != @ends(other).0 or other <= half or @next(other) != half { continue }
-        if not below.has(other / 3)
+        if not gray.has(other / 3)
             and [t, other / 3].all(each => @welded.triangle(each).has_area()) {
           found.push(half)
         }

@@ -124,14 +124,14 @@ spec fn is_survey_of(surveyed: Survey, tooth: Mesh, margin: Rim, options: Find) 
       identical(made.rim, margin) and every all: List<Triangle> {
         if tooth.holds(all) {
           surveyed.has_searched(
-            survey.above_rim(all, found.below),
+            survey.not_gray(all, found.gray),
             cone,
             options.prefer?.unit,
             survey.usual_patch_size,
           )
             and every i in 0..all.size {
-              (surveyed.class_of(i, all[i]) == :below_rim) == found.below.is_set(i)
-                and (found.is_parted or found.below.is_set(i) == made.is_lower(all[i]))
+              (surveyed.class_of(i, all[i]) == :gray) == found.gray.is_set(i)
+                and (found.is_parted or found.gray.is_set(i) == made.is_lower(all[i]))
             }
         }
       }
@@ -139,8 +139,8 @@ spec fn is_survey_of(surveyed: Survey, tooth: Mesh, margin: Rim, options: Find) 
 }
 
 fn find_in(tooth: Mesh, margin: Rim, inputs: Inputs, options: Find) {
-  // The report and the model come from a search of what's above this rim, and their classes from
-  // this rim and this taper limit.
+  // The report and the model come from a search of what this rim doesn't make gray, and their
+  // classes from this rim and this taper limit.
   claim before output.report(surveyed, _) { is_survey_of(surveyed, tooth, margin, options) }
   claim before output.Model.new(surveyed) { is_survey_of(surveyed, tooth, margin, options) }
 
@@ -174,7 +174,7 @@ fn find_in(tooth: Mesh, margin: Rim, inputs: Inputs, options: Find) {
   cone = Cone { axis: options.tooth_axis().unit, max_tilt: options.max_tilt }
   var surveyed = Survey(
     tooth,
-    found.below,
+    found.gray,
     margin,
     cone,
     options.max_taper,
@@ -193,7 +193,7 @@ fn find_in(tooth: Mesh, margin: Rim, inputs: Inputs, options: Find) {
   if options.allowance is some(allowance) {
     // The mesh is joined again here, so that a run with no allowance needn't keep it.
     joined = Welded.of(tooth)
-    measured = Depths(joined, found.below, surveyed.search.direction(), allowance)
+    measured = Depths(joined, found.gray, surveyed.search.direction(), allowance)
     ending = output.seating_text(Seating(Edges(joined), measured, found, margin))
     prove is_survey_of(surveyed, tooth, margin, options)
     surveyed.add_depths(measured)

@@ -71,7 +71,7 @@ pub fn faces_in_model() -> List<Face> {
   })
 }
 
-pub fn grays_in_model() -> List<Bool> { faces_in_model().map(face => face.class == :below_rim) }
+pub fn grays_in_model() -> List<Bool> { faces_in_model().map(face => face.class == :gray) }
 
 // The model has as many triangles in each color as the report's table says.
 pub fn expect_model_matches(report: Str) {

@@ -1,4 +1,5 @@
-// Decides which triangles are below the rim, which means outside the crown.
+// Decides which triangles are gray: those that the crown doesn't cover, however high they are. The
+// report calls them "below the rim".
 import parallel
 import ./batch { Marks }
 import ./cut { Cut }
@@ -18,7 +19,7 @@ import ./welded { Welded }
 const probe_count = 8
 
 pub type Sides {
-  pub readonly below: Marks,
+  pub readonly gray: Marks,
   pub readonly is_parted: Bool,  // If not, every triangle went by its height.
   pub readonly flipped_edges: Size,
   pub readonly facing: Facing,  // of the crown's side
@@ -28,7 +29,7 @@ pub type Sides {
 pub fn Sides.new(tooth: Mesh, sieve: Sieve) -> Sides {
   claim every all: List<Triangle> {
     if succeeds and tooth.holds(all) and not result.is_parted {
-      heights.are_marks_of(result.below, all, sieve)
+      heights.are_marks_of(result.gray, all, sieve)
     }
   }
 
@@ -38,10 +39,10 @@ pub fn Sides.new(tooth: Mesh, sieve: Sieve) -> Sides {
     parallel.both_complete(() => Edges(welded), () => Locator(welded, sieve.rim, _ => true))
   crown = find_crown(edges, surface, sieve.rim, lower)
   is_parted = crown is not none
-  Crown { outside, turn } = (crown else Crown { outside: lower, turn: none })
-  flipped = edges.flipped(outside)
+  Crown { gray, turn } = (crown else Crown { gray: lower, turn: none })
+  flipped = edges.flipped(gray)
   Sides {
-    below: outside,
+    gray,
     is_parted,
     flipped_edges: flipped.size,
     facing: turn.map(known => Facing.of(known, flipped, edges, sieve.rim)) else :unknown,
@@ -49,7 +50,7 @@ pub fn Sides.new(tooth: Mesh, sieve: Sieve) -> Sides {
 }
 
 // `turn` is that of the crown's side, unless the mesh may still be inside out for its loose pieces.
-data Crown { outside: Marks, turn: F64? }
+data Crown { gray: Marks, turn: F64? }
 
 // Returns none if the rim doesn't part the surface. `lower` marks what's lower than the rim.
 fn find_crown(edges: Edges, surface: Locator, rim: Rim, lower: Marks) -> Crown? {
@@ -63,22 +64,22 @@ fn find_crown(edges: Edges, surface: Locator, rim: Rim, lower: Marks) -> Crown? 
   crown = try tops.crown(nearest)
   if not parting.is_parted(crown.number) { return none }
 
-  gray = close.filter(piece => tops.is_socket_or_root(piece))
-  var outside = Marks { bits: List.filled(lower.bits.size, 0) }
+  sockets_and_roots = close.filter(piece => tops.is_socket_or_root(piece))
+  var gray = Marks { bits: List.filled(lower.bits.size, 0) }
   for i in 0..parting.size() {
     piece = parting.piece_of(i)
-    outside.add(
+    gray.add(
       i,
       if piece == crown.piece {
         parting.side_of(i) != crown.number
       } else {
-        lower.has(i) or gray.has(piece)
+        lower.has(i) or sockets_and_roots.has(piece)
       },
     )
   }
 
   is_outweighed = crown.turn > 0.0 and tops.loose.top >= crown.tally.area
-  Crown { outside, turn: if is_outweighed { none } else { crown.turn } }
+  Crown { gray, turn: if is_outweighed { none } else { crown.turn } }
 }
 
 // A mesh with the rim laid on each piece that follows it all the way around.

@@ -12,13 +12,13 @@ fn sides_of(triangles: [Triangle], points: [Point]) -> Sides {
 fn expect_parted(gray: [Triangle], judged: [Triangle], points: [Point]) {
   found = sides_of(gray + judged, points)
   expect found.is_parted
-  for i in 0..gray.size + judged.size { expect found.below.has(i) == (i < gray.size) }
+  for i in 0..gray.size + judged.size { expect found.gray.has(i) == (i < gray.size) }
 }
 
 fn expect_by_height(triangles: [Triangle]) {
   (found, rim) = (sides_of(triangles, square(4, 0)), Rim(square(4, 0), z_axis))
   expect not found.is_parted
-  for i, triangle in triangles { expect found.below.has(i) == rim.is_lower(triangle) }
+  for i, triangle in triangles { expect found.gray.has(i) == rim.is_lower(triangle) }
 }
 
 // Moves the corners a hair toward the center, so that nothing is joined to it.
@@ -87,8 +87,8 @@ test "a rim of a few points is laid on the surface, though it runs deep under it
   expect found.is_parted
 
   // The base and the root's first two rows, and all from the wall's third row on.
-  for i in 0..32 * 7 { expect found.below.has(i) }
-  for i in 32 * 19..triangles.size { expect not found.below.has(i) }
+  for i in 0..32 * 7 { expect found.gray.has(i) }
+  for i in 32 * 19..triangles.size { expect not found.gray.has(i) }
 }
 
 test "holes under the rim move no triangle to the other side" (seed: u16) {
@@ -103,7 +103,7 @@ test "holes under the rim move no triangle to the other side" (seed: u16) {
   expect found.is_parted
   for i, triangle in triangles {
     height = triangle.center().z - level
-    if height.abs() > 0.1 { expect found.below.has(i) == (height < 0.0) }
+    if height.abs() > 0.1 { expect found.gray.has(i) == (height < 0.0) }
   }
 }
 

@@ -1,4 +1,4 @@
-// Surveys a tooth: chooses the direction from what's above the rim, and classes every triangle.
+// Surveys a tooth: chooses the direction from what isn't gray, and classes every triangle.
 //
 // The mesh is never needed whole. It's read a batch at a time, and patches of it are measured on
 // different cores.
@@ -20,24 +20,24 @@ import ./tiling { Span, end_of, is_tiled, spans_of }
 const sample_count = 8
 pub const usual_patch_size = 8 * batch_size
 
-pub table Problem | message: Str {
-  nothing_above   | "the mesh has no surface above the rim"
-  inside_out      | "the triangles above the rim face into the tooth, so flip the mesh's normals"
+pub table Problem  | message: Str {
+  nothing_to_judge | "the mesh has no surface above the rim"
+  inside_out       | "the triangles above the rim face into the tooth, so flip the mesh's normals"
 }
 
 // What's needed to measure any patch of a mesh.
 type Plan {
-  below: read Marks,
+  gray: read Marks,
   rim: read Rim,
   cone: Cone,
   preferred: Vector?,
   cap: Cap,  // all the directions that may be measured
   strip_size: Size,
-  known_sine: F32 = 1.0,  // from the axis, of some triangle that's above the rim
+  known_sine: F32 = 1.0,  // from the axis, of some triangle that isn't gray
 }
   claim identical(@cap.center, @cone.axis)
 
-// Sums over the surface above the rim. Both change their signs if it's turned inside out.
+// Sums over the judged surface. Both change their signs if it's turned inside out.
 data Bulk {
   covered: F64 = 0.0,  // its area, seen from above
   volume: F64 = 0.0,   // of the space between it and the rim's center
@@ -49,10 +49,10 @@ type Patch { strip: Strip, bulk: Bulk = Bulk {}, stray_area: F64 = 0.0 }
 pub type Survey {
   pub readonly search: Search,
   pub readonly mesh_size: Size,
-  pub readonly stray_area: F64,  // how much of the surface above the rim is far outside it
+  pub readonly stray_area: F64,  // how much of the judged surface is far outside the rim
   pub readonly max_taper: MaxTaper,
   pub readonly depths: Depths? = none,
-  below: Marks,
+  gray: Marks,
 }
 
 // From here on, the classes go by depth too.
@@ -62,8 +62,7 @@ pub fn Survey.add_depths(edit self, take measured: Depths) {
   // The search stays as it was, and so does what's gray.
   claim identical(self, Survey { ..old self, depths: old measured })
   claim every index: Int, triangle: Triangle {
-    (@class_of(index, triangle) == :below_rim)
-      == ((old self).class_of(index, triangle) == :below_rim)
+    (@class_of(index, triangle) == :gray) == ((old self).class_of(index, triangle) == :gray)
   }
 
   @depths = measured
@@ -76,7 +75,7 @@ pub spec fn Survey.class_of(self, index: Int, triangle: Triangle) -> Class {
 }
 
 spec fn Survey.class_by_lean(self, index: Int, triangle: Triangle) -> Class {
-  if @below.is_set(index) { return :below_rim }
+  if @gray.is_set(index) { return :gray }
   if not (lean.area_of(triangle) > 0.0) { return :no_area }
   class_of_lean(F64(lean.degrees_of(triangle, @search.direction())), @max_taper)
 }
@@ -86,7 +85,7 @@ spec fn Survey.class_by_lean(self, index: Int, triangle: Triangle) -> Class {
 pub proof fn nothing_deep_looks_safe(surveyed: Survey, index: Size, triangle: Triangle) {
   spec class = surveyed.class_of(index, triangle)
 
-  require surveyed.class_of(index, triangle) != :below_rim and lean.area_of(triangle) > 0.0
+  require surveyed.class_of(index, triangle) != :gray and lean.area_of(triangle) > 0.0
 
   claim if surveyed.depths is some(measured) and index < measured.mm.size {
     (class is :overhang | :in_shadow) == (F64(measured.mm[index]) > measured.allowance.mm)
@@ -97,15 +96,15 @@ pub proof fn nothing_deep_looks_safe(surveyed: Survey, index: Size, triangle: Tr
   }
 }
 
-// Returns the triangles from `start` up to `end` that aren't marked as below the rim.
-spec fn above_in(all: [Triangle], below: Marks, start: Int, end: Int) -> [Triangle] {
+// Returns the triangles from `start` up to `end` that aren't marked as gray.
+spec fn not_gray_in(all: [Triangle], gray: Marks, start: Int, end: Int) -> [Triangle] {
   if not (0 <= start < end <= all.size) { return [] }
-  earlier = above_in(all, below, start, end - 1)
-  if below.is_set(end - 1) { earlier } else { earlier + [all[end - 1]] }
+  earlier = not_gray_in(all, gray, start, end - 1)
+  if gray.is_set(end - 1) { earlier } else { earlier + [all[end - 1]] }
 }
 
-pub spec fn above_rim(all: [Triangle], below: Marks) -> [Triangle] {
-  above_in(all, below, 0, all.size)
+pub spec fn not_gray(all: [Triangle], gray: Marks) -> [Triangle] {
+  not_gray_in(all, gray, 0, all.size)
 }
 
 // Whether the search saw these triangles, and nothing else of the mesh.
@@ -126,27 +125,27 @@ fn known_search(surface: Surface, cone: Cone, preferred: Vector?) -> Search? {
   choose_direction(surface, cone, preferred)
 }
 
-// Two meshes that are alike above the rim get the same direction, and the same trials, to the last
-// bit. Any number of triangles may be below the rim, anywhere in either.
-pub proof fn nothing_below_the_rim_matters(
+// Two meshes that are alike but for what's gray get the same direction, and the same trials, to the
+// last bit. Any number of triangles may be gray, anywhere in either.
+pub proof fn nothing_gray_matters(
   a: Survey,
   mesh_a: [Triangle],
-  below_a: Marks,
+  gray_a: Marks,
   b: Survey,
   mesh_b: [Triangle],
-  below_b: Marks,
+  gray_b: Marks,
   cone: Cone,
   preferred: Vector?,
 ) {
-  require a.has_searched(above_rim(mesh_a, below_a), cone, preferred, usual_patch_size)
-  require b.has_searched(above_rim(mesh_b, below_b), cone, preferred, usual_patch_size)
-  require identical(above_rim(mesh_a, below_a), above_rim(mesh_b, below_b))
+  require a.has_searched(not_gray(mesh_a, gray_a), cone, preferred, usual_patch_size)
+  require b.has_searched(not_gray(mesh_b, gray_b), cone, preferred, usual_patch_size)
+  require identical(not_gray(mesh_a, gray_a), not_gray(mesh_b, gray_b))
   claim identical(a.search, b.search)
 
   lean.one_surface(
     a.search.surface,
     b.search.surface,
-    above_rim(mesh_a, below_a),
+    not_gray(mesh_a, gray_a),
     cone.cap_with(preferred),
     usual_patch_size / 2,
   )
@@ -179,7 +178,7 @@ pub proof fn preferring_adds_no_overhang(
 
 // Looks at a few triangles first, since one steep wall rules out all that face the crown.
 fn Plan.new(
-  below: Marks,
+  gray: Marks,
   rim: Rim,
   cone: Cone,
   preferred: Vector?,
@@ -188,7 +187,7 @@ fn Plan.new(
 ) -> Plan {
   claim if succeeds {
     identical(result, Plan {
-      below,
+      gray,
       rim,
       cone,
       preferred,
@@ -199,31 +198,31 @@ fn Plan.new(
   }
 
   claim every all: List<Triangle> {
-    if succeeds and tooth.holds(all) { is_known_sine(result.known_sine, all, below, cone) }
+    if succeeds and tooth.holds(all) { is_known_sine(result.known_sine, all, gray, cone) }
   }
 
-  var plan = Plan { below, rim, cone, preferred, cap: cone.cap_with(preferred), strip_size }
+  var plan = Plan { gray, rim, cone, preferred, cap: cone.cap_with(preferred), strip_size }
   var sample = Strip(plan.cap, plan.known_sine, 0)
   for i in 0..sample_count {
     invariant sample.is_for(plan.cap, 1.0)
     invariant every all: List<Triangle> {
-      if tooth.holds(all) { is_known_sine(sample.least_sine, all, below, cone) }
+      if tooth.holds(all) { is_known_sine(sample.least_sine, all, gray, cone) }
     }
 
     first = tooth.size * i / sample_count / lanes * lanes
     size = min(lanes, tooth.size - first)
-    (few, left_out) = (tooth.batch(first, size), below.part(first, size))
-    spec above = left_out.unmarked(few.triangles())
+    (few, left_out) = (tooth.batch(first, size), gray.part(first, size))
+    spec searched = left_out.unmarked(few.triangles())
     prove every all: List<Triangle> {
       if tooth.holds(all) {
-        is_known_sine(lean.least_sine_of(above, cone.axis.to_f32()), all, below, cone)
+        is_known_sine(lean.least_sine_of(searched, cone.axis.to_f32()), all, gray, cone)
       }
     } by {
-      unmarked_are_above(left_out, all, below, first, size)
-      known_from_part(all, first, first + size, below, cone)
+      unmarked_are_not_gray(left_out, all, gray, first, size)
+      known_from_part(all, first, first + size, gray, cone)
     }
 
-    proof lean.least_sine_of_both(sample.triangles, above, cone.axis.to_f32())
+    proof lean.least_sine_of_both(sample.triangles, searched, cone.axis.to_f32())
     sample.add(few, left_out)
   }
 
@@ -243,7 +242,7 @@ fn Plan.measure(self, tooth: Mesh, span: Span) -> Patch {
   while first < end {
     invariant every all: List<Triangle> {
       if tooth.holds(all) {
-        identical(patch.strip.triangles, above_in(all, @below, start, first))
+        identical(patch.strip.triangles, not_gray_in(all, @gray, start, first))
       }
     }
 
@@ -251,41 +250,41 @@ fn Plan.measure(self, tooth: Mesh, span: Span) -> Patch {
 
     size = min(batch_size, end - first)
     triangles = tooth.batch(first, size)
-    below = @below.part(first, size)
+    gray = @gray.part(first, size)
     prove every all: List<Triangle> {
       if tooth.holds(all) {
         identical(
-          above_in(all, @below, start, first + size),
-          above_in(all, @below, start, first) + below.unmarked(triangles.triangles()),
+          not_gray_in(all, @gray, start, first + size),
+          not_gray_in(all, @gray, start, first) + gray.unmarked(triangles.triangles()),
         )
       }
     } by {
-      unmarked_are_above(below, all, @below, first, size)
-      above_in_two(all, start, first, first + size, @below)
+      unmarked_are_not_gray(gray, all, @gray, first, size)
+      not_gray_in_two(all, start, first, first + size, @gray)
     }
 
-    patch.strip.add(triangles, below)
-    patch.add_areas(triangles, below, @rim)
+    patch.strip.add(triangles, gray)
+    patch.add_areas(triangles, gray, @rim)
     first += size
   }
 
   patch
 }
 
-simd fn Patch.add_areas(edit self, triangles: Batch, below: Marks, rim: Rim) {
+simd fn Patch.add_areas(edit self, triangles: Batch, gray: Marks, rim: Rim) {
   var covered = [0.0; lanes], volume = [0.0; lanes]
   for b, bundle in triangles.bundles {
-    above = triangles.used_lanes(b) & ~below.bits[b]
-    if above == 0 { continue }
+    searched = triangles.used_lanes(b) & ~gray.bits[b]
+    if searched == 0 { continue }
     for k in 0..lanes {
       area = bundle.triangle(k).area_vector()
       seen_from_above = area.dot(rim.up)
       prism = area.dot(bundle.corner(0, k).to_f64() - rim.center)
-      covered[k] += if (above >> k) & 1 == 1 { seen_from_above } else { 0.0 }
-      volume[k] += if (above >> k) & 1 == 1 { prism * (1.0 / 3.0) } else { 0.0 }
+      covered[k] += if (searched >> k) & 1 == 1 { seen_from_above } else { 0.0 }
+      volume[k] += if (searched >> k) & 1 == 1 { prism * (1.0 / 3.0) } else { 0.0 }
     }
 
-    var strays = u64(above & masks.bitmask_x16(k => rim.is_far_from(bundle.triangle(k))))
+    var strays = u64(searched & masks.bitmask_x16(k => rim.is_far_from(bundle.triangle(k))))
     while strays != 0 {
       @stray_area += bundle.triangle(masks.first_set_bit(strays)).area()
       strays = masks.clear_first_set_bit(strays)
@@ -308,14 +307,14 @@ fn Bulk.is_inside_out(self, rim: Rim, crown: Facing) -> Bool {
   // The area vectors of a surface that caps the rim add up to the rim's own, whatever its shape.
   if @covered.abs() > rim.area / 2.0 { return @covered < 0.0 }
 
-  // Its top may be open, or its shoulder below the rim. A scrap that's far smaller than any tooth
-  // on this rim has no inside.
+  // Its top may be open, or its shoulder lower than the rim. A scrap that's far smaller than any
+  // tooth on this rim has no inside.
   @volume < -rim.area * rim.radius / 50.0
 }
 
 pub fn Survey.new(
   tooth: Mesh,
-  below: Marks,
+  gray: Marks,
   rim: Rim,
   cone: Cone,
   max_taper: MaxTaper,
@@ -333,31 +332,29 @@ pub fn Survey.new(
     identical(result.search.cone, cone) and result.depths is none
   }
 
-  // The search's claims about overhangs are about all of the triangles that aren't below the rim.
+  // The search's claims about overhangs are about all of the triangles that aren't gray.
   claim every all: List<Triangle> {
     if succeeds and tooth.holds(all) {
-      result.search.surface.source is some(source) and identical(source, above_rim(all, below))
+      result.search.surface.source is some(source) and identical(source, not_gray(all, gray))
     }
   }
 
-  // The search sees the triangles that aren't below the rim, and nothing else of the mesh.
+  // The search sees the triangles that aren't gray, and nothing else of the mesh.
   claim every all: List<Triangle> {
     if succeeds and tooth.holds(all) {
-      result.has_searched(above_rim(all, below), cone, preferred, patch_size)
+      result.has_searched(not_gray(all, gray), cone, preferred, patch_size)
     }
   }
 
-  // A triangle of the mesh is classed below the rim just if it's marked so.
+  // A triangle of the mesh is classed as gray just if it's marked so.
   claim every all: List<Triangle> {
     if succeeds and tooth.holds(all) {
-      every i in 0..all.size {
-        (result.class_of(i, all[i]) == :below_rim) == below.is_set(i)
-      }
+      every i in 0..all.size { (result.class_of(i, all[i]) == :gray) == gray.is_set(i) }
     }
   }
 
   // About half of a patch is usually kept.
-  plan = Plan(below, rim, cone, preferred, patch_size / 2, tooth)
+  plan = Plan(gray, rim, cone, preferred, patch_size / 2, tooth)
   spans = spans_of(tooth.size, patch_size)
   Survey.join(plan, plan.measure_all(tooth, spans), spans, tooth.size, max_taper, crown)
 }
@@ -385,15 +382,13 @@ fn Survey.join(
     result.mesh_size == mesh_size and identical(result.max_taper, max_taper)
   }
 
-  claim if succeeds {
-    identical(result.below, plan.below) and result.depths is none
-  }
+  claim if succeeds { identical(result.gray, plan.gray) and result.depths is none }
 
   claim every all: List<Triangle> {
     if succeeds
         and plan.are_patches_of(patches, spans, all)
-        and is_known_sine(plan.known_sine, all, plan.below, plan.cone) {
-      result.search.surface.is_made_of(above_rim(all, plan.below), plan.cap, plan.strip_size)
+        and is_known_sine(plan.known_sine, all, plan.gray, plan.cone) {
+      result.search.surface.is_made_of(not_gray(all, plan.gray), plan.cap, plan.strip_size)
     }
   }
 
@@ -404,13 +399,13 @@ fn Survey.join(
 
   claim if succeeds { identical(result.search.cone, plan.cone) }
 
-  if patches.all(patch => patch.strip.size == 0) { fail Problem.nothing_above }
+  if patches.all(patch => patch.strip.size == 0) { fail Problem.nothing_to_judge }
 
   var strips = List<Strip>(), bulk = Bulk {}, stray_area = 0.0
   for i, patch in take patches {
     invariant every all: List<Triangle> {
       if plan.are_patches_of(old patches, spans, all) {
-        identical(lean.triangles_of(strips), above_in(all, plan.below, 0, end_of(spans, i)))
+        identical(lean.triangles_of(strips), not_gray_in(all, plan.gray, 0, end_of(spans, i)))
           and strips.all(strip => strip.is_for(plan.cap, plan.known_sine))
       }
     }
@@ -418,12 +413,12 @@ fn Survey.join(
     prove every all: List<Triangle> {
       if plan.are_patches_of(old patches, spans, all) {
         identical(
-          above_in(all, plan.below, 0, end_of(spans, i + 1)),
+          not_gray_in(all, plan.gray, 0, end_of(spans, i + 1)),
           lean.triangles_of(strips) + patch.strip.triangles,
         )
       }
     } by {
-      above_in_two(all, 0, end_of(spans, i), end_of(spans, i + 1), plan.below)
+      not_gray_in_two(all, 0, end_of(spans, i), end_of(spans, i + 1), plan.gray)
     }
 
     bulk.add(patch.bulk)
@@ -435,7 +430,7 @@ fn Survey.join(
 
   surface = Surface.join(strips, plan.cap, plan.strip_size)
   search = choose_direction(surface, plan.cone, plan.preferred)
-  Survey { search, mesh_size, stray_area, below: plan.below, max_taper }
+  Survey { search, mesh_size, stray_area, gray: plan.gray, max_taper }
 }
 
 // The class and the area of each triangle of a bundle.
@@ -458,12 +453,12 @@ pub simd fn Survey.judge(self, first: Size, triangles: Batch) -> List<Verdicts> 
   var verdicts = List<Verdicts>()
   verdicts.reserve(triangles.bundles.size)
   for b, bundle in triangles.bundles {
-    below = @below.bits[first / lanes + b]
+    gray = @gray.bits[first / lanes + b]
     measures = lean.measure(bundle, direction)
     var class = [Position(0); lanes]
     for k in 0..lanes {
       class[k] =
-        position_of((below >> k) & 1 == 1, measures.area[k], F64(measures.lean[k]), @max_taper)
+        position_of((gray >> k) & 1 == 1, measures.area[k], F64(measures.lean[k]), @max_taper)
     }
 
     if @depths is some(measured) {

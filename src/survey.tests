@@ -23,9 +23,9 @@ test "a well prepared tooth is seated along its own axis, though its root overha
   expect not found.has(:overhang) and not found.has(:tapered_wall)
 
   // The mesh starts with the base, a fan and a row of pairs, and then the root's four rows.
-  below = 32 * (1 + 2 + 4 * 2)
-  expect found[..below].all(class => class == :below_rim)
-  expect not found[below..].has(:below_rim)
+  gray = 32 * (1 + 2 + 4 * 2)
+  expect found[..gray].all(class => class == :gray)
+  expect not found[gray..].has(:gray)
 }
 
 // A wide cone rules out no wall, whatever is known about the others, so it hides mistakes in that.
@@ -46,9 +46,9 @@ fn lifted(triangle: Triangle, height: F32) -> Triangle {
   Triangle { a: triangle.a + up, b: triangle.b + up, c: triangle.c + up }
 }
 
-test "in any cone, a survey finds what measuring all that's above the rim does" (size: u8) {
-  above = unskipped.any_walls(1 + Int(size)).map(wall => lifted(wall, 5.0))
-  var triangles = copy above
+test "in any cone, a survey finds what measuring all that's judged does" (size: u8) {
+  judged = unskipped.any_walls(1 + Int(size)).map(wall => lifted(wall, 5.0))
+  var triangles = copy judged
   for wall in unskipped.any_walls(Sim.below(200)) {
     triangles.insert(Sim.below(triangles.size + 1), lifted(wall, -5.0))
   }
@@ -57,23 +57,23 @@ test "in any cone, a survey finds what measuring all that's above the rim does" 
   rim = Rim([vec3(50, 0, 0), vec3(0, 50, 0), vec3(-50, -50, 0)], z_axis)
   cone = Cone { axis: z_axis, max_tilt: sim.one_of([0.0, 0.1, 1.0, 2.0, 5.0, 15.0, 90.0]) }
   search = whole.surveyed(triangles, rim, cone).search
-  expect search.best == find_direction(whole.surface(above), cone).best
-  expect search.best.fit == unskipped.fit(above, search.direction())
+  expect search.best == find_direction(whole.surface(judged), cone).best
+  expect search.best.fit == unskipped.fit(judged, search.direction())
 }
 
 test "wherever a preferred direction points, it's measured in full and leaves the search as it was" (
   size: u8,
   bearing: u16,
 ) {
-  above = unskipped.any_walls(1 + Int(size)).map(wall => lifted(wall, 5.0))
-  triangles = unskipped.any_walls(Sim.below(50)).map(wall => lifted(wall, -5.0)) + above
+  judged = unskipped.any_walls(1 + Int(size)).map(wall => lifted(wall, 5.0))
+  triangles = unskipped.any_walls(Sim.below(50)).map(wall => lifted(wall, -5.0)) + judged
   rim = Rim([vec3(50, 0, 0), vec3(0, 50, 0), vec3(-50, -50, 0)], z_axis)
   cone = Cone { axis: z_axis, max_tilt: sim.one_of([0.0, 0.1, 2.0, 15.0, 90.0]) }
   without = whole.surveyed(triangles, rim, cone).search
   for tilt in [0.0, 1.0, cone.max_tilt, cone.max_tilt + 1e-6, 40.0, 120.0, 180.0] {
     preferred = plain.toward(tilt, F64(bearing))
     search = whole.surveyed(triangles, rim, cone, preferred: preferred).search
-    fit = unskipped.fit(above, preferred)
+    fit = unskipped.fit(judged, preferred)
     is_taken = tilt <= cone.max_tilt and fit.overhang <= without.best.fit.overhang
     expect search.preference is some(mine)
       and mine.trial.fit == fit
@@ -110,33 +110,33 @@ test "each triangle gets the class that its plain lean calls for" {
       :tapered_wall => 9.999 < angle < 45.001
       :top => 44.999 < angle
       :no_area => triangles[i] == speck
-      :below_rim => triangles[i].center().dot(plain.toward(tooth.lean, 0.0)) < 0.6
+      :gray => triangles[i].center().dot(plain.toward(tooth.lean, 0.0)) < 0.6
     }
   }
 }
 
-test "the search sees what isn't below the rim, and only that is judged" {
+test "the search sees what isn't gray, and only that is judged" {
   triangles = tooth.triangles()
   rim = Rim(tooth.rim(), z_axis)
   survey = survey_of(triangles)
   found = whole.classes(survey, triangles)
-  above = whole.surface(triangles.filter(triangle => not rim.is_lower(triangle)))
-  expected = find_direction(above, survey.search.cone)
+  judged = whole.surface(triangles.filter(triangle => not rim.is_lower(triangle)))
+  expected = find_direction(judged, survey.search.cone)
   expect survey.search.best == expected.best
   expect survey.search.tried.map(trial => trial.tilt) == expected.tried.map(trial => trial.tilt)
-  expect found.map(class => class == :below_rim) == triangles.map(each => rim.is_lower(each))
+  expect found.map(class => class == :gray) == triangles.map(each => rim.is_lower(each))
 }
 
 type Clutter { at: u16, tilt: u8, bearing: u16, depth: u8 }
 
-test "adding and removing triangles below the rim changes no trial" (clutter: List<Clutter>) {
+test "adding and removing gray triangles changes no trial" (clutter: List<Clutter>) {
   small = Tooth { detail: 16 }
   max_tilt = sim.one_of([2.0, 15.0])
   original = survey_of(small.triangles(), small, max_tilt)
   found = whole.classes(original, small.triangles())
   var changed = List<Triangle>()
   for i, triangle in small.triangles() {
-    if found[i] != :below_rim { changed.push(triangle) }
+    if found[i] != :gray { changed.push(triangle) }
   }
 
   for piece in clutter {
@@ -150,7 +150,7 @@ test "adding and removing triangles below the rim changes no trial" (clutter: Li
   expect search.tried == original.search.tried
 }
 
-test "a neighbor is noticed where it stands above the rim, and gum below it isn't" {
+test "a neighbor is noticed where it's higher than the rim, and gum that's lower isn't" {
   height = each(-3.0, 3.0)
   neighbor = plain.facing(z_axis, vec3(0.0, 13.0, height))
   stray = survey_of(tooth.triangles() + [neighbor]).stray_area
@@ -158,8 +158,8 @@ test "a neighbor is noticed where it stands above the rim, and gum below it isn'
 }
 
 test "a mesh that can't be surveyed is refused" {
-  expect survey_of([]) fails :nothing_above
-  expect survey_of(tooth.triangles()[..100]) fails :nothing_above
+  expect survey_of([]) fails :nothing_to_judge
+  expect survey_of(tooth.triangles()[..100]) fails :nothing_to_judge
   expect survey_of(flipped(tooth.triangles())) fails :inside_out
 }
 

@@ -46,7 +46,7 @@ pub fn Seating.new(edges: Edges, measured: Depths, found: Sides, rim: Rim) -> Se
   Seating {
     deepest: measured.mm.max() else panic("a surveyed mesh has triangles"),
     undercuts,
-    is_sure: found.is_parted and not has_hole(edges, found.below, rim),
+    is_sure: found.is_parted and not has_hole(edges, found.gray, rim),
   }
 }
 
@@ -104,9 +104,9 @@ fn undercuts_of(edges: Edges, measured: Depths, rim: Rim) -> List<Undercut> {
 }
 
 // A mesh that was trimmed at the rim has a border there, which is no hole.
-fn has_hole(edges: Edges, below: Marks, rim: Rim) -> Bool {
+fn has_hole(edges: Edges, gray: Marks, rim: Rim) -> Bool {
   for half in 0..edges.size() {
-    if edges.next(half) != half or not is_judged(edges.welded, below, half / 3) { continue }
+    if edges.next(half) != half or not is_judged(edges.welded, gray, half / 3) { continue }
     (from, to) = edges.ends(half)
     middle = (edges.welded.points[from].to_f64() + edges.welded.points[to].to_f64()) / 2.0
     if rim.distance_to(middle) > rim_width { return true }

@@ -14,7 +14,7 @@ import ./whole
 fn seating_of(triangles: [Triangle], points: [Point], given: List<F32>? = none) -> Seating {
   (tooth, margin) = (Mesh.of(copy triangles), Rim(points, z_axis))
   (found, joined) = (Sides(tooth, Sieve(margin)), Welded.of(tooth))
-  var measured = Depths(joined, found.below, z_axis, whole.allowance(0.125))
+  var measured = Depths(joined, found.gray, z_axis, whole.allowance(0.125))
   if given is some(mm) { measured.mm = mm }
   Seating(Edges(joined), measured, found, margin)
 }

@@ -47,7 +47,7 @@ pub fn surveyed(
 pub fn surveyed_by_sides(triangles: [Triangle], rim: Rim, cone: Cone) -> Survey {
   tooth = Mesh.of(copy triangles)
   found = Sides(tooth, Sieve(rim))
-  Survey(tooth, found.below, rim, cone, 10.0, crown: found.facing)
+  Survey(tooth, found.gray, rim, cone, 10.0, crown: found.facing)
 }
 
 pub fn classes(survey: Survey, triangles: [Triangle]) -> List<Class> {

@@ -39,7 +39,7 @@ test "an allowance leaves the first five lines, and colors just what's deeper re
     for i, face in faces_in_model() {
       depth = face.depth else panic("the model has depths")
       expect (face.class is :overhang | :in_shadow) == (F64(depth) > allowance)
-      if face.class is :no_area | :below_rim {
+      if face.class is :no_area | :gray {
         expect depth == 0.0
       } else {
         lean = plain.lean(tooth.triangles[i], direction.unit)
