@@ -202,8 +202,8 @@ pub data Cut {
   crossings: List<Crossing>,  // each spoke, as often as it's crossed
 }
 
-pub fn lay(edges: Edges, surface: Locator, margin: Rim) -> Cut {
-  points = margin.points()
+pub fn lay(edges: Edges, surface: Locator, rim: Rim) -> Cut {
+  points = rim.points()
   segments = List.filled_by(points.size, i => (points[i], points[(i + 1) % points.size]))
   var length = 0.0, places = List<Vector>()
   for (start, end) in segments { length += (end - start).length() }

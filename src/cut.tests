@@ -42,8 +42,8 @@ test "neighbors are cut apart just if the rim encloses one center and not the ot
   })
 
   welded = Welded.of(Mesh.of(triangles))
-  (edges, margin) = (Edges(welded), Rim(points.map(point => point.to_f32()), z_axis))
-  found = lay(edges, Locator(welded, margin, _ => true), margin).crossings
+  (edges, rim) = (Edges(welded), Rim(points.map(point => point.to_f32()), z_axis))
+  found = lay(edges, Locator(welded, rim, _ => true), rim).crossings
   for half in 0..edges.size() {
     other = edges.next(half)
     (here, there) = (depths[half / 3], depths[other / 3])

@@ -6,7 +6,7 @@ part of lean
 inline fn cutoff_for(least_lean: F32) -> F32 {
   claim if least_lean <= 90.0 { result >= 0.0 }
 
-  (if least_lean > 0.0 { least_lean } else { 0.0 }) * F32(pi / 180) + F32(margin)
+  (if least_lean > 0.0 { least_lean } else { 0.0 }) * F32(pi / 180) + F32(sine_tolerance)
 }
 
 // A Fit that's being added up, lane by lane.

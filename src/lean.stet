@@ -23,7 +23,7 @@ import ./mesh { Triangle, Vector }
 import ./runs { Runs }
 
 // A triangle is only ruled out by this much of a sine, which is several times a lean's error.
-const margin = 1e-4
+const sine_tolerance = 1e-4
 
 // So many blocks are measured side by side, since each step has to wait for the one before it. A
 // surface's strips hold whole groups.

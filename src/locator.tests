@@ -25,8 +25,8 @@ test "it finds what trying every triangle does" (x: i8, y: i8, z: i8, extra: Lis
 
 fn off_the_crown(height: F32, extra: [Triangle] = []) -> OffTheMesh? {
   welded = Welded.of(Mesh.of(lathe.guttered_crown() + extra))
-  margin = Rim(lathe.square(4, height), z_axis)
-  Locator(welded, margin, _ => true).point_off_the_mesh(margin)
+  rim = Rim(lathe.square(4, height), z_axis)
+  Locator(welded, rim, _ => true).point_off_the_mesh(rim)
 }
 
 expect off_the_crown(0.25) is none

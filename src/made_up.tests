@@ -177,9 +177,9 @@ pub fn any_scene(seed: Int, setting: Setting) -> Tooth {
 
 // Whether the crown's side rises clear of the rim.
 pub fn Tooth.has_stump(self) -> Bool {
-  margin = Rim(@rim, z_axis)
+  rim = Rim(@rim, z_axis)
   crown = List.filled_by(@sides.size, i => i).filter(i => @sides[i] == :crown)
-  crown.any(i => @triangles[i].center().dot(margin.up) > margin.highest + 0.1)
+  crown.any(i => @triangles[i].center().dot(rim.up) > rim.highest + 0.1)
 }
 
 fn scalloped(p: Point, depth: F32) -> Point {

@@ -105,23 +105,23 @@ fn find(inputs: Inputs, options: Find) {
       and io.is_same_file(path, inputs.rim.path()) returned false
   }
 
-  margin = read_rim(inputs.rim, options.tooth_axis())
+  rim = read_rim(inputs.rim, options.tooth_axis())
   {
-    return find_in(mesh_file.open(inputs.mesh.path(), inputs.mesh.text()), margin, inputs, options)
+    return find_in(mesh_file.open(inputs.mesh.path(), inputs.mesh.text()), rim, inputs, options)
   } catch NeedsPlainReader(_) {}
 
   // Nothing has been saved or printed yet, so it's safe to start again.
   listed = Mesh.of(read_mesh(inputs.mesh))
-  find_in(listed, margin, inputs, options) catch NeedsPlainReader(_) {
+  find_in(listed, rim, inputs, options) catch NeedsPlainReader(_) {
     panic("a list of triangles needs no reader")
   }
 }
 
-spec fn is_survey_of(surveyed: Survey, tooth: Mesh, margin: Rim, options: Find) -> Bool {
+spec fn is_survey_of(surveyed: Survey, tooth: Mesh, rim: Rim, options: Find) -> Bool {
   cone = Cone { axis: options.tooth_axis().unit, max_tilt: options.max_tilt }
   identical(surveyed.max_taper, options.max_taper)
     and any Sides.new(_, made) returned found {
-      identical(made.rim, margin) and every all: List<Triangle> {
+      identical(made.rim, rim) and every all: List<Triangle> {
         if tooth.holds(all) {
           surveyed.has_searched(
             survey.not_gray(all, found.gray),
@@ -138,11 +138,11 @@ spec fn is_survey_of(surveyed: Survey, tooth: Mesh, margin: Rim, options: Find) 
     }
 }
 
-fn find_in(tooth: Mesh, margin: Rim, inputs: Inputs, options: Find) {
+fn find_in(tooth: Mesh, rim: Rim, inputs: Inputs, options: Find) {
   // The report and the model come from a search of what this rim doesn't make gray, and their
   // classes from this rim and this taper limit.
-  claim before output.report(surveyed, _) { is_survey_of(surveyed, tooth, margin, options) }
-  claim before output.Model.new(surveyed) { is_survey_of(surveyed, tooth, margin, options) }
+  claim before output.report(surveyed, _) { is_survey_of(surveyed, tooth, rim, options) }
+  claim before output.Model.new(surveyed) { is_survey_of(surveyed, tooth, rim, options) }
 
   // The classes and the verdict come from this allowance, and from the same depths.
   claim before output.Model.new(surveyed) {
@@ -167,7 +167,7 @@ fn find_in(tooth: Mesh, margin: Rim, inputs: Inputs, options: Find) {
     }
   }
 
-  found = Sides(tooth, Sieve(margin)) catch OffTheMesh(off) {
+  found = Sides(tooth, Sieve(rim)) catch OffTheMesh(off) {
     fail bad_file(inputs.rim, off.message())
   }
 
@@ -175,7 +175,7 @@ fn find_in(tooth: Mesh, margin: Rim, inputs: Inputs, options: Find) {
   var surveyed = Survey(
     tooth,
     found.gray,
-    margin,
+    rim,
     cone,
     options.max_taper,
     options.prefer?.unit,
@@ -194,13 +194,13 @@ fn find_in(tooth: Mesh, margin: Rim, inputs: Inputs, options: Find) {
     // The mesh is joined again here, so that a run with no allowance needn't keep it.
     joined = Welded.of(tooth)
     measured = Depths(joined, found.gray, surveyed.search.direction(), allowance)
-    ending = output.seating_text(Seating(Edges(joined), measured, found, margin))
-    prove is_survey_of(surveyed, tooth, margin, options)
+    ending = output.seating_text(Seating(Edges(joined), measured, found, rim))
+    prove is_survey_of(surveyed, tooth, rim, options)
     surveyed.add_depths(measured)
-    prove is_survey_of(surveyed, tooth, margin, options)
+    prove is_survey_of(surveyed, tooth, rim, options)
   }
 
-  prove is_survey_of(surveyed, tooth, margin, options)
+  prove is_survey_of(surveyed, tooth, rim, options)
   model = output.Model(surveyed)
   totals = saving.save(out, model.size(), (start, end) => model.piece(start, end, tooth))
   io.write_stdout(output.report(surveyed, totals) + ending)

@@ -162,7 +162,7 @@ fn Cap.cutoff(self, known_sine: F32) -> F32 {
   // No sine is near these limits, which only give the proofs a range.
   sine = if known_sine < -4.0 { -4.0 } else { lesser(known_sine, 4.0) }
   most_known_sine = F64(sine) + @radius
-  F32(max(most_known_sine, 0.0) + @radius + margin)
+  F32(max(most_known_sine, 0.0) + @radius + sine_tolerance)
 }
 
 fn narrowed(strips: [List<Block>], center: Vec3<F32>, cutoff: F32) -> List<Block> {

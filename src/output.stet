@@ -9,7 +9,7 @@ import ./mesh { Triangle, Vector }
 import ./mesh_file { Mesh }
 import ./search { Cone, Preference, Search, Tilt }
 import ./sides { Sides }
-import ./survey { Problem, Survey, Verdicts }
+import ./survey { Problem, Survey, ClassedBundle }
 import ./undercuts { Seating, Undercut }
 
 const most_listed = 5
@@ -271,15 +271,15 @@ pub fn Model.piece(self, start: Size, end: Size, tooth: Mesh) -> Piece {
 
       size = min(batch_size, last - first)
       triangles = tooth.batch(first, size)
-      verdicts = @survey.judge(first, triangles)
-      put_vertices(edit buffer[vertices_at + first * triangle_size - origin..], triangles, verdicts)
+      classed = @survey.judge(first, triangles)
+      put_vertices(edit buffer[vertices_at + first * triangle_size - origin..], triangles, classed)
       prove every all: List<Triangle> {
-        if tooth.holds(all) { are_counts_of(verdicts, @survey, all, own, first, size) }
+        if tooth.holds(all) { are_counts_of(classed, @survey, all, own, first, size) }
       } by {
-        counted_verdicts(verdicts, @survey, all, triangles, own, first, size)
+        counted_classes(classed, @survey, all, triangles, own, first, size)
       }
 
-      totals.add(verdicts, max(own - first, 0), size)
+      totals.add(classed, max(own - first, 0), size)
       first += size
     }
   }
@@ -299,17 +299,16 @@ pub fn Model.piece(self, start: Size, end: Size, tooth: Mesh) -> Piece {
 }
 
 // Adds the triangles from `from` up to `to`.
-simd fn Totals.add(edit self, verdicts: [Verdicts], from: Size, to: Size) {
+simd fn Totals.add(edit self, classed: [ClassedBundle], from: Size, to: Size) {
   claim every class in 0..Class.all.size {
     @counts[class]
-      == (old @counts)[class]
-        + count_verdicts(verdicts, from, min(to, verdicts.size * lanes), class)
+      == (old @counts)[class] + count_classed(classed, from, min(to, classed.size * lanes), class)
   }
 
   for class in 0..Class.all.size {
     var areas = [0.0; lanes], count = 0
-    for b, bundle in verdicts {
-      invariant count == count_verdicts(verdicts, from, min(to, b * lanes), class)
+    for b, bundle in classed {
+      invariant count == count_classed(classed, from, min(to, b * lanes), class)
 
       found = masks.bitmask_x16(k => bundle.class[k] == u32(class))
         & batch.lanes_before(to - b * lanes)
@@ -318,7 +317,7 @@ simd fn Totals.add(edit self, verdicts: [Verdicts], from: Size, to: Size) {
         areas[k] += if (found >> k) & 1 == 1 { bundle.area[k] } else { 0.0 }
       }
 
-      proof counted_lanes(verdicts, from, to, class, b, found, lanes)
+      proof counted_lanes(classed, from, to, class, b, found, lanes)
       count += found.count_ones()
     }
 
@@ -337,12 +336,12 @@ fn color_words() -> [u32; 8] {
 }
 
 // Each triangle is stored as a whole row, and whatever comes next overwrites the end of that.
-simd fn put_vertices(edit out: [u8], triangles: Batch, verdicts: [Verdicts]) {
+simd fn put_vertices(edit out: [u8], triangles: Batch, classed: [ClassedBundle]) {
   for b, bundle in triangles.bundles {
     // A triangle's 45 bytes are its first 12 words. Each color moves what follows it back a byte.
     var words = [[u32(0); lanes]; lanes]
     for k in 0..lanes {
-      color = colors[verdicts[b].class[k]]
+      color = colors[classed[b].class[k]]
       for corner in 0..3 {
         for axis in 0..3 {
           words[4 * corner + axis][k] = bundle.rows[3 * corner + axis][k].bits()

@@ -15,7 +15,7 @@ const lines_across = 64
 const headroom = 1.0
 
 // Shares of the outline: where nothing else is over a layer, and where something is.
-pub data View { open: F64 = 0.0, hidden: F64 = 0.0 }
+pub data Visibility { open: F64 = 0.0, hidden: F64 = 0.0 }
 
 // Line (x, y) goes through `origin + along * x + across * y`.
 data Grid { origin: Vector, along: Vector, across: Vector, up: Vector, spacing: F64 }
@@ -69,8 +69,12 @@ fn Hits.add(edit self, line: (Int, Int), layer: Int, height: F64) {
   highest = max(highest, height)
 }
 
-// Returns a view of each layer that has some surface within the outline.
-pub fn views(welded: Welded, rim: Rim, layer_of: pure fn(Size) -> Int) -> Map<Int, View> {
+// Returns the visibility of each layer that has some surface within the outline.
+pub fn visibilities(
+  welded: Welded,
+  rim: Rim,
+  layer_of: pure fn(Size) -> Int,
+) -> Map<Int, Visibility> {
   grid = Grid(rim)
   hits = parallel.fold(
     welded.faces.size,
@@ -87,13 +91,13 @@ pub fn views(welded: Welded, rim: Rim, layer_of: pure fn(Size) -> Int) -> Map<In
   )
 
   (outline, share) = (Outline(rim), grid.spacing * grid.spacing / rim.area)
-  var found = Map<Int, View>()
+  var found = Map<Int, Visibility>()
   for (x, y), layers in hits.by_line {
     if not outline.has(grid.origin + grid.along * F64(x) + grid.across * F64(y)) { continue }
     highest = layers.values().max() else panic("a line is only listed for a hit")
     for layer, height in layers {
-      edit view = found.get_or_insert(layer, View {})
-      if height < highest - level_tolerance { view.hidden += share } else { view.open += share }
+      edit seen = found.get_or_insert(layer, Visibility {})
+      if height < highest - level_tolerance { seen.hidden += share } else { seen.open += share }
     }
   }
 

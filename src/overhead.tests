@@ -12,7 +12,7 @@ test "a layer is hidden where another is over it, unless that's high over the ri
   ]
   owners = List.filled_by(layers.size, at => layers[at].map(_ => at)).join([])
   welded = Welded.of(Mesh.of(layers.join([])))
-  found = views(welded, Rim(lathe.square(4, 0), z_axis), i => owners[i])
+  found = visibilities(welded, Rim(lathe.square(4, 0), z_axis), i => owners[i])
   expect found.size == 3
   for layer, (open, hidden) in [(32.0, 32.0), (28.0, 0.0), (4.0, 0.0)] {
     expect (64.0 * found[layer].open - open).abs() < 0.5

@@ -10,8 +10,8 @@ import ./welded { Welded }
 // The root has 10 triangles, and the crown has 26.
 fn parting_with(extra: [Triangle]) -> Parting {
   welded = Welded.of(Mesh.of(lathe.square_root() + lathe.guttered_crown() + extra))
-  (edges, margin) = (Edges(welded), Rim(lathe.square(4, 0), z_axis))
-  Parting(edges, cut.lay(edges, Locator(welded, margin, _ => true), margin).crossings)
+  (edges, rim) = (Edges(welded), Rim(lathe.square(4, 0), z_axis))
+  Parting(edges, cut.lay(edges, Locator(welded, rim, _ => true), rim).crossings)
 }
 
 test "a tooth has two sides, and what only shares a corner with it is a piece of its own" {

@@ -114,7 +114,7 @@ fn Surface.fits_by_sines(self, directions: [Vector]) -> List<Fit> {
     // The sum may have been rounded up, by a share of itself or by F32's least steps.
     Fit {
       overhang: max(-rough.sines_by_area.to_degrees() * (1.0 - 2e-5) - 1e-20, 0.0),
-      least_lean: min(F64(rough.least_sine) + margin, 1.0).asin().to_degrees(),
+      least_lean: min(F64(rough.least_sine) + sine_tolerance, 1.0).asin().to_degrees(),
     }
   })
 }

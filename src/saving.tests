@@ -10,8 +10,8 @@ import ./whole
 // Saves a small model to `out`, from several cores at once. Exits with 1 if it reads back wrongly.
 fn save_in_three_pieces() -> u8 {
   triangles = List.filled_by(5, i => plain.facing(plain.toward(20.0 * F64(i), 0.0), z_axis * 2.0))
-  margin = Rim([vec3(0, 0, 0), vec3(3, 0, 0), vec3(0, 3, 0)], z_axis)
-  surveyed = whole.surveyed(triangles, margin, Cone { axis: z_axis, max_tilt: 0.0 })
+  rim = Rim([vec3(0, 0, 0), vec3(3, 0, 0), vec3(0, 3, 0)], z_axis)
+  surveyed = whole.surveyed(triangles, rim, Cone { axis: z_axis, max_tilt: 0.0 })
   (model, listed) = (Model(surveyed), Mesh.of(triangles))
   _ = save("out", model.size(), 200, (start, end) => { model.piece(start, end, listed) })
 

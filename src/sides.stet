@@ -78,7 +78,7 @@ fn find_crown(edges: Edges, surface: Locator, rim: Rim, lower: Marks) -> Crown? 
     )
   }
 
-  is_outweighed = crown.turn > 0.0 and tops.loose.top >= crown.tally.area
+  is_outweighed = crown.turn > 0.0 and tops.loose.top >= crown.areas.area
   Crown { gray, turn: if is_outweighed { none } else { crown.turn } }
 }
 

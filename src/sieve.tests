@@ -5,9 +5,9 @@ import ./plain { z_axis }
 import ./sample { Tooth }
 
 fn expect_agreement(points: [Point], triangles: [Triangle]) {
-  margin = Rim(points, z_axis) catch _ { return }
-  lower = Sieve(margin).mark_lower(Batch.of(triangles))
-  for i, triangle in triangles { expect lower.has(i) == margin.is_lower(triangle) }
+  rim = Rim(points, z_axis) catch _ { return }
+  lower = Sieve(rim).mark_lower(Batch.of(triangles))
+  for i, triangle in triangles { expect lower.has(i) == rim.is_lower(triangle) }
 }
 
 test "it agrees with the plain version on the sample" {

@@ -434,10 +434,10 @@ fn Survey.join(
 }
 
 // The class and the area of each triangle of a bundle.
-pub data Verdicts { class: [Position; lanes], area: [F64; lanes] }
+pub data ClassedBundle { class: [Position; lanes], area: [F64; lanes] }
 
 // `first` is where the batch starts in the mesh.
-pub simd fn Survey.judge(self, first: Size, triangles: Batch) -> List<Verdicts> {
+pub simd fn Survey.judge(self, first: Size, triangles: Batch) -> List<ClassedBundle> {
   require first % lanes == 0
 
   // Each triangle gets its one class.
@@ -450,8 +450,8 @@ pub simd fn Survey.judge(self, first: Size, triangles: Batch) -> List<Verdicts> 
   }
 
   direction = @search.direction()
-  var verdicts = List<Verdicts>()
-  verdicts.reserve(triangles.bundles.size)
+  var classed = List<ClassedBundle>()
+  classed.reserve(triangles.bundles.size)
   for b, bundle in triangles.bundles {
     gray = @gray.bits[first / lanes + b]
     measures = lean.measure(bundle, direction)
@@ -468,8 +468,8 @@ pub simd fn Survey.judge(self, first: Size, triangles: Batch) -> List<Verdicts> 
       }
     }
 
-    verdicts.push(Verdicts { class, area: measures.area })
+    classed.push(ClassedBundle { class, area: measures.area })
   }
 
-  verdicts
+  classed
 }

@@ -8,7 +8,7 @@ import ./batch { Marks, lanes }
 import ./edges { Edges }
 import ./facing
 import ./outline { Outline }
-import ./overhead { View }
+import ./overhead { Visibility }
 import ./parting { Parting }
 import ./rim { Rim }
 import ./tiling { spans_of }
@@ -17,7 +17,7 @@ import ./tiling { spans_of }
 const least = 0.1
 
 // A side's areas, as shares of what the rim encloses.
-pub data Tally {
+pub data Areas {
   area: F64 = 0.0,
   raised: F64 = 0.0,   // what's higher than the rim
   top: F64 = 0.0,      // what's higher and within its outline, the nearer the more
@@ -27,7 +27,7 @@ pub data Tally {
   brim: F64 = 0.0,     // the same, of what's outside and higher, and slopes by under 45 degrees
 }
 
-fn Tally.add(edit self, more: Tally) {
+fn Areas.add(edit self, more: Areas) {
   @area += more.area
   @raised += more.raised
   @top += more.top
@@ -37,55 +37,61 @@ fn Tally.add(edit self, more: Tally) {
   @brim += more.brim
 }
 
-// `number` is from the parting, and `turn` from `facing.turns`. `view` is empty if it wasn't
+// `number` is from the parting, and `turn` from `facing.turns`. `visibility` is empty if it wasn't
 // needed.
-pub data Side { number: Size, piece: Size, tally: Tally, turn: F64, view: View = View {} }
+pub data Side {
+  number: Size,
+  piece: Size,
+  areas: Areas,
+  turn: F64,
+  visibility: Visibility = Visibility {},
+}
 
 fn Side.faces_out(self) -> Bool { @turn > 0.0 }
 
-fn Side.is_seen(self) -> Bool { @view.open > least }
+fn Side.is_seen(self) -> Bool { @visibility.open > least }
 
-fn Side.is_hidden(self) -> Bool { @view.hidden > least }
+fn Side.is_hidden(self) -> Bool { @visibility.hidden > least }
 
 // A rim that runs inside a ridge may leave a narrow one on a whole stump.
 fn Side.has_skirt(self) -> Bool {
-  @tally.skirt.abs() > if @is_closed() { 2.0 * least } else { least }
+  @areas.skirt.abs() > if @is_closed() { 2.0 * least } else { least }
 }
 
 // Whether it spans the rim, with no large hole.
-fn Side.is_closed(self) -> Bool { @tally.covered * @turn > 1.0 - 2.0 * least }
+fn Side.is_closed(self) -> Bool { @areas.covered * @turn > 1.0 - 2.0 * least }
 
 // A neighbor may be over the outline too. But it's mostly outside it, and isn't closed, as a
 // bulging or leaning tooth is.
 fn Side.has_top(self) -> Bool {
-  @tally.top > least and (@tally.top > @tally.flank or @is_closed()) and not @is_gum()
+  @areas.top > least and (@areas.top > @areas.flank or @is_closed()) and not @is_gum()
 }
 
 // Gum spreads away from the rim, lower or flatter than a wall that flares.
 fn Side.is_gum(self) -> Bool {
-  @has_skirt() or (-@tally.brim * @turn > 2.0 * least and not @is_closed())
+  @has_skirt() or (-@areas.brim * @turn > 2.0 * least and not @is_closed())
 }
 
 // Whether it rises as a tooth's walls do, and isn't just a root's cut face.
 fn Side.has_walls(self) -> Bool {
-  @faces_out() and not @is_gum() and @tally.raised > max(@tally.covered, 0.0) + 2.0 * least
+  @faces_out() and not @is_gum() and @areas.raised > max(@areas.covered, 0.0) + 2.0 * least
 }
 
 // The sides of the pieces that the rim is laid on, and all the other pieces as one.
-pub type Tops { sides: List<Side>, pub readonly loose: Tally }
+pub type Tops { sides: List<Side>, pub readonly loose: Areas }
 
 const loose_layer = -1
 
 // `stations` has the triangles that the rim lies on, and `lower` marks what's lower than the rim.
 pub fn Tops.new(edges: Edges, parting: Parting, stations: [Size], rim: Rim, lower: Marks) -> Tops {
   pieces = parting.pieces_of(stations)
-  var tops = Tops { sides: [], loose: Tally {} }
+  var tops = Tops { sides: [], loose: Areas {} }
   turns = facing.turns(edges, parting, stations, rim)
-  for (piece, number), tally in tally_sides(edges, parting, pieces, rim, lower) {
+  for (piece, number), areas in areas_by_side(edges, parting, pieces, rim, lower) {
     if number == loose_layer {
-      tops.loose = tally
+      tops.loose = areas
     } else {
-      tops.sides.push(Side { number, piece, tally, turn: turns.get(number) else 0.0 })
+      tops.sides.push(Side { number, piece, areas, turn: turns.get(number) else 0.0 })
     }
   }
 
@@ -94,9 +100,10 @@ pub fn Tops.new(edges: Edges, parting: Parting, stations: [Size], rim: Rim, lowe
     if only.is_closed() or pieces.size == 1 { return tops }
   }
 
-  views = overhead.views(edges.welded, rim, triangle => layer_of(triangle, parting, pieces).1)
+  visibilities =
+    overhead.visibilities(edges.welded, rim, triangle => layer_of(triangle, parting, pieces).1)
   for edit side in tops.sides {
-    if views.get(side.number) is some(view) { side.view = view }
+    if visibilities.get(side.number) is some(visibility) { side.visibility = visibility }
   }
 
   tops
@@ -108,42 +115,42 @@ inline fn layer_of(triangle: Size, parting: Parting, pieces: [Size]) -> (Int, In
   if pieces.has(piece) { (piece, parting.side_of(triangle)) } else { (loose_layer, loose_layer) }
 }
 
-fn tally_sides(
+fn areas_by_side(
   edges: Edges,
   parting: Parting,
   pieces: [Size],
   rim: Rim,
   lower: Marks,
-) -> Map<(Int, Int), Tally> {
+) -> Map<(Int, Int), Areas> {
   (outline, scale) = (Outline(rim), 1.0 / rim.area)
   parts = parallel.map(spans_of(parting.size(), 1024 * lanes), span => {
-    var part = Map<(Int, Int), Tally>()
+    var part = Map<(Int, Int), Areas>()
     for i in span.start..span.end {
       triangle = edges.welded.triangle(i)
       area = triangle.area_vector() * scale
       (size, covered, is_lower) = (area.length(), area.dot(rim.up), lower.has(i))
       raised = if is_lower { 0.0 } else { size }
-      edit tally = part.get_or_insert(layer_of(i, parting, pieces), Tally {})
-      tally.area += size
-      tally.raised += raised
-      tally.covered += covered
+      edit areas = part.get_or_insert(layer_of(i, parting, pieces), Areas {})
+      areas.area += size
+      areas.raised += raised
+      areas.covered += covered
       away = (triangle.center() - rim.center).length_squared() / (rim.radius * rim.radius)
       if outline.has(triangle.center()) {
-        tally.top += raised / (1.0 + away)
+        areas.top += raised / (1.0 + away)
       } else if is_lower {
-        tally.skirt += covered
+        areas.skirt += covered
       } else {
-        tally.flank += raised / (1.0 + away)
-        if 2.0 * covered * covered > size * size { tally.brim += covered }
+        areas.flank += raised / (1.0 + away)
+        if 2.0 * covered * covered > size * size { areas.brim += covered }
       }
     }
 
     part
   })
 
-  var by_side = Map<(Int, Int), Tally>()
+  var by_side = Map<(Int, Int), Areas>()
   for part in parts {
-    for side, more in part { by_side.get_or_insert(side, Tally {}).add(more) }
+    for side, more in part { by_side.get_or_insert(side, Areas {}).add(more) }
   }
 
   by_side
@@ -162,14 +169,15 @@ pub fn Tops.crown(self, nearest: [Size]) -> Side? {
 fn Tops.is_mouth(self, side: Side) -> Bool {
   not side.is_closed()
     and @sides.any(other => other.piece != side.piece)
-    and @sides_of(side.piece).any(other => other.view.hidden > 2.0 * side.view.open + least)
+    and @sides_of(side.piece)
+      .any(other => other.visibility.hidden > 2.0 * side.visibility.open + least)
 }
 
 // Of two whole stumps, as in two scans of one tooth, it's one whose piece is among the `nearest`.
 fn with_most_top(candidates: [Side], nearest: [Size]) -> Side? {
   candidates.filter(side => side.has_top()).max_by(side => {
     is_near_stump = side.has_walls() and side.is_closed() and nearest.has(side.piece)
-    (is_near_stump, not side.is_hidden(), side.tally.top)
+    (is_near_stump, not side.is_hidden(), side.areas.top)
   })
 }
 
@@ -182,7 +190,7 @@ fn Tops.without_top(self, candidates: [Side]) -> Side? {
     if side.is_seen() {
       side.faces_out() or @is_sure_hollow(side)
     } else {
-      side.tally.raised > least and @loose.top <= least and (side.faces_out() or not is_settled)
+      side.areas.raised > least and @loose.top <= least and (side.faces_out() or not is_settled)
     }
   })
 
@@ -200,20 +208,22 @@ fn Side.is_rival_of(self, best: Side) -> Bool {
   may_be_hollow = @is_seen() and not @has_walls() and not best.is_closed()
 
   // `best` may be a loose band, since a tooth would hide more of its socket.
-  if may_be_hollow and @piece != best.piece and @view.open > 3.0 * @view.hidden { return true }
+  if may_be_hollow and @piece != best.piece and @visibility.open > 3.0 * @visibility.hidden {
+    return true
+  }
 
   // If `best` faces inward, either it's a neighbor or the mesh is inside out.
   not best.faces_out()
     and not @is_hidden()
-    and (@tally.top > least or (may_be_hollow and best.tally.flank > least))
+    and (@areas.top > least or (may_be_hollow and best.areas.flank > least))
 }
 
 // This is for a piece that the rim is laid on, and that isn't the crown's. It may also be a scrap,
 // a loose band of the tooth's wall, or another scan of the tooth.
 pub fn Tops.is_socket_or_root(self, piece: Size) -> Bool {
   own = @sides_of(piece)
-  is_sunken = own.sum(side => side.tally.area - side.tally.raised) > least
-  own.sum(side => side.tally.area) > least
+  is_sunken = own.sum(side => side.areas.area - side.areas.raised) > least
+  own.sum(side => side.areas.area) > least
     and not own.any(
       side => side.has_walls() and not @is_mouth(side) and (side.has_top() or not is_sunken)
     )

@@ -12,11 +12,11 @@ import ./whole
 
 // The depths are measured, unless they're given.
 fn seating_of(triangles: [Triangle], points: [Point], given: List<F32>? = none) -> Seating {
-  (tooth, margin) = (Mesh.of(copy triangles), Rim(points, z_axis))
-  (found, joined) = (Sides(tooth, Sieve(margin)), Welded.of(tooth))
+  (tooth, rim) = (Mesh.of(copy triangles), Rim(points, z_axis))
+  (found, joined) = (Sides(tooth, Sieve(rim)), Welded.of(tooth))
   var measured = Depths(joined, found.gray, z_axis, whole.allowance(0.125))
   if given is some(mm) { measured.mm = mm }
-  Seating(Edges(joined), measured, found, margin)
+  Seating(Edges(joined), measured, found, rim)
 }
 
 fn distance_to_loop(points: [Point], point: Vector) -> F64 {

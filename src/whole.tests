@@ -52,7 +52,7 @@ pub fn surveyed_by_sides(triangles: [Triangle], rim: Rim, cone: Cone) -> Survey 
 
 pub fn classes(survey: Survey, triangles: [Triangle]) -> List<Class> {
   var all = survey.judge(0, Batch.of(triangles))
-    .flat_map(verdicts => verdicts.class.map(position => Class.all[position]))
+    .flat_map(classed => classed.class.map(position => Class.all[position]))
   all.truncate(triangles.size)
   all
 }

@@ -115,13 +115,13 @@ test "where a neighbor is fused to the tooth, everything goes by height, with a 
 test "whatever its shape, a tooth that isn't parted goes by height, with a warning" (seed: u16)
     with scenarios {
   tooth = made_up.any_tooth(seed, is_fused: true)
-  margin = Rim(tooth.rim, plain.z_axis)
+  rim = Rim(tooth.rim, plain.z_axis)
   with_tool(() => {
     run = run_find(tooth.triangles, upright, tooth.rim)
 
     // By height, the undersides of leaning neighbors may outweigh the tooth.
-    _ = whole.surveyed(tooth.triangles, margin, Cone {
-      axis: margin.up,
+    _ = whole.surveyed(tooth.triangles, rim, Cone {
+      axis: rim.up,
       max_tilt: 0.0,
     }) catch survey.Problem(_) {
       expect run == refusal_by_height("in.stl: {survey.Problem.inside_out.message}")
@@ -129,7 +129,7 @@ test "whatever its shape, a tooth that isn't parted goes by height, with a warni
     }
 
     expect run.exit_code == 0 and run.stderr.contains("height")
-    expect grays_in_model() == tooth.triangles.map(each => margin.is_lower(each))
+    expect grays_in_model() == tooth.triangles.map(each => rim.is_lower(each))
   })
 }
 
