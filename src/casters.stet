@@ -1,32 +1,20 @@
 // Triangles as they're seen from above, where up is the direction that the crown comes off.
 import vectors { vec2, vec3 }
 import ./cells { Place, Ramp }
-import ./mesh { Triangle, Vector }
+import ./frame { Frame }
+import ./mesh { Triangle }
 
 // Lengths under this, in millimeters, are only the rounding of F64s.
 pub const hair = 1e-11
-
-// Three unit vectors at right angles.
-pub type View { across: Vector, along: Vector, up: Vector }
-
-pub fn View.new(up: Vector) -> View {
-  across = up.unit_perpendicular() else panic("a direction has a length")
-  View { across, along: up.cross(across), up }
-}
-
-// Returns the point's place as x and y, and its height as z.
-pub inline fn View.of(self, point: Vector) -> Vector {
-  vec3(point.dot(@across), point.dot(@along), point.dot(@up))
-}
 
 // A triangle that casts a shadow. Its corners run counterclockwise, whichever way it faces.
 pub data Caster { corners: [Place; 3], height: Ramp }
 
 // Returns none if it's seen edge on.
-pub fn Caster.of(triangle: Triangle, view: View) -> Caster? {
-  var a = view.of(triangle.a.to_f64())
-  var b = view.of(triangle.b.to_f64())
-  var c = view.of(triangle.c.to_f64())
+pub fn Caster.of(triangle: Triangle, frame: Frame) -> Caster? {
+  var a = frame.of(triangle.a.to_f64())
+  var b = frame.of(triangle.b.to_f64())
+  var c = frame.of(triangle.c.to_f64())
 
   // Measuring from a very distant corner would round the other two together.
   if b.length_squared() < a.length_squared() { swap(edit a, edit b) }
@@ -53,11 +41,11 @@ pub inline fn Caster.side(self, k: Size) -> Ramp {
 }
 
 test "a triangle casts the same shadow whichever way it faces, and none if it's edge on" {
-  view = View { across: vec3(1, 0, 0), along: vec3(0, 1, 0), up: vec3(0, 0, 1) }
+  frame = Frame { east: vec3(1, 0, 0), north: vec3(0, 1, 0), up: vec3(0, 0, 1) }
   roof = Triangle { a: vec3(0, 0, 1), b: vec3(4, 0, 3), c: vec3(0, 3, 1) }
-  caster = Caster.of(each(roof, Triangle { a: roof.b, b: roof.a, c: roof.c }), view)
+  caster = Caster.of(each(roof, Triangle { a: roof.b, b: roof.a, c: roof.c }), frame)
     else panic("it's seen from above")
   expect caster.height.at(vec2(1.0, 1.0)) == 1.5
   expect caster.side(each(0..3)).at(vec2(1.0, 1.0)).is_near(1.0, 1e-12)
-  expect Caster.of(Triangle { ..roof, c: vec3(1, 0, 9) }, view) is none
+  expect Caster.of(Triangle { ..roof, c: vec3(1, 0, 9) }, frame) is none
 }

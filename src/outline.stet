@@ -1,4 +1,5 @@
 // What the rim encloses, seen from above.
+import ./frame { Frame }
 import ./mesh { Vector }
 import ./rim { Rim }
 
@@ -8,8 +9,8 @@ const row_count = 256
 pub type Outline { center: Vector, along: Vector, across: Vector, rows: List<List<F64>> }
 
 pub fn Outline.new(rim: Rim) -> Outline {
-  along = rim.up.unit_perpendicular() else panic("up is a unit vector")
-  across = rim.up.cross(along) * (F64(row_count / 2) / rim.radius)
+  Frame { east, north, .. } = Frame(rim.up)
+  (along, across) = (east, north * (F64(row_count / 2) / rim.radius))
   places =
     rim.points().map(point => ((point - rim.center).dot(along), (point - rim.center).dot(across)))
   rows = List.filled_by(row_count, row => {

@@ -2,6 +2,7 @@
 // which. It doesn't matter how that's cut into triangles, or which way they face.
 import parallel
 import vectors { vec3 }
+import ./frame { Frame }
 import ./mesh { Triangle, Vector }
 import ./outline { Outline }
 import ./rim { Rim, level_tolerance }
@@ -21,13 +22,14 @@ pub data Visibility { open: F64 = 0.0, hidden: F64 = 0.0 }
 data Grid { origin: Vector, along: Vector, across: Vector, up: Vector, spacing: F64 }
 
 fn Grid.new(rim: Rim) -> Grid {
-  // It's askew, so that a straight ledge can't lie between two of its rows.
-  first = rim.up.unit_perpendicular() else panic("up is a unit vector")
+  Frame { east, north, up } = Frame(rim.up)
   spacing = 2.0 * rim.radius / F64(lines_across)
-  along = (first * 0.96 + rim.up.cross(first) * 0.28) * spacing
-  across = rim.up.cross(along)
+
+  // It's askew, so that a straight ledge can't lie between two of its rows.
+  along = (east * 0.96 + north * 0.28) * spacing
+  across = up.cross(along)
   origin = rim.center - (along + across) * (F64(lines_across - 1) / 2.0)
-  Grid { origin, along, across, up: rim.up, spacing }
+  Grid { origin, along, across, up, spacing }
 }
 
 inline fn first_line(from: F64) -> Int { from.ceil().to_int_clamped(0, lines_across) }

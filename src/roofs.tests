@@ -1,6 +1,6 @@
 import sim
 import vectors { vec3 }
-import ./casters { View }
+import ./frame { Frame }
 import ./made_up
 import ./mesh { Triangle }
 import ./plain { z_axis }
@@ -16,12 +16,12 @@ test "the roof is the highest of any triangles, even if they cross or one is wil
   triangles.push(triangles[0])
 
   up = if far > 2.0 { z_axis } else { plain.toward(F64(seed), F64(count)) }
-  view = View(up)
-  all = triangles.filter_map(triangle => Caster.of(triangle, view))
+  frame = Frame(up)
+  all = triangles.filter_map(triangle => Caster.of(triangle, frame))
   roofs = Roofs(all)
   for _ in 0..50 {
     start = made_up.any_offset(edit rng) - up * 20.0
-    seen = view.of(start)
+    seen = frame.of(start)
     found = height_of(roofs.at(seen.xy()), all).at(seen.xy()) - seen.z
     expect max(found, 0.0).is_near(plain.cover(triangles, start, up), 1e-7)
   }

@@ -2,6 +2,7 @@
 // ever smaller circles around the best direction so far. One that the designer prefers comes last.
 import math { tau }
 import vectors { Vec2, vec2 }
+import ./frame { Frame }
 import ./lean { Cap, Fit, Surface }
 import ./mesh { Triangle, Vector }
 
@@ -101,14 +102,10 @@ spec fn Cone.has_aimed(self, tilt: Tilt, direction: Vector) -> Bool {
 // To a proof, this is none if the call would panic.
 fn Cone.known_direction(self, tilt: Tilt) -> Vector? { @direction(tilt) }
 
-// Bearings start here.
-fn Cone.east(self) -> Vector {
-  @axis.unit_perpendicular() else panic("the axis is a unit vector")
-}
-
+// Bearings start at the east of the axis's frame.
 pub fn Cone.direction(self, tilt: Tilt) -> Vector {
-  east = @east()
-  sideways = east * tilt.bearing.cos() + @axis.cross(east) * tilt.bearing.sin()
+  Frame { east, north, .. } = Frame(@axis)
+  sideways = east * tilt.bearing.cos() + north * tilt.bearing.sin()
   angle = tilt.degrees.to_radians()
   @axis * angle.cos() + sideways * angle.sin()
 }
@@ -120,11 +117,8 @@ fn Cone.degrees_to(self, direction: Vector) -> F64 {
 
 // The direction may be outside the cone.
 fn Cone.tilt_of(self, direction: Vector) -> Tilt {
-  east = @east()
-  Tilt {
-    degrees: @degrees_to(direction),
-    bearing: direction.dot(@axis.cross(east)).atan2(direction.dot(east)),
-  }
+  Frame { east, north, .. } = Frame(@axis)
+  Tilt { degrees: @degrees_to(direction), bearing: direction.dot(north).atan2(direction.dot(east)) }
 }
 
 fn Cone.permits(self, direction: Vector) -> Bool { 0.0 <= @degrees_to(direction) <= @max_tilt }

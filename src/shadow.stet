@@ -1,7 +1,8 @@
 // The space that some triangles shade, and how far a point is from the open space outside it.
 import vectors { Vec3, vec2 }
-import ./casters { Caster, View }
+import ./casters { Caster }
 import ./cells { Cell, Ramp, squared_distance }
+import ./frame { Frame }
 import ./mesh { Triangle, Vector }
 import ./roofs { Column, Roofs, height_of }
 
@@ -11,12 +12,12 @@ const touching = 1e-6
 // This is farther than any two points of a mesh are apart.
 const beyond_all = 1e40
 
-pub type Shadow { view: View, all: List<Caster>, roofs: Roofs }
+pub type Shadow { frame: Frame, all: List<Caster>, roofs: Roofs }
 
 pub fn Shadow.new(triangles: [Triangle], direction: Vector) -> Shadow {
-  view = View(direction)
-  all = triangles.filter_map(triangle => Caster.of(triangle, view))
-  Shadow { view, roofs: Roofs(all), all }
+  frame = Frame(direction)
+  all = triangles.filter_map(triangle => Caster.of(triangle, frame))
+  Shadow { frame, roofs: Roofs(all), all }
 }
 
 // A search for the open point that's nearest to `point`. Its distances are all squared.
@@ -87,7 +88,7 @@ fn Probe.search(edit self, within: Roofs, across: F64) {
 
 // Returns the distance to the nearest point that has no triangle over it.
 pub fn Shadow.depth_of(self, point: Vector) -> F64 {
-  seen = @view.of(point)
+  seen = @frame.of(point)
   roof = height_of(@roofs.at(seen.xy()), @all)
   if (roof.at(seen.xy()) - seen.z).abs() <= touching { return 0.0 }
 

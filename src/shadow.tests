@@ -107,7 +107,7 @@ test "a tower's depths are those of its outline, however it's turned" (seed: u16
   widths = List.filled_by(5, _ => [2.0, 3.0, 3.0, 3.02, 3.3][rng.below(5)])
   tower = Tower { sides: sim.one_of([3, 4, 17, 60]), widths }
   rings = tower.rings(rows: sim.one_of([1, 3]))
-  turn = View(plain.toward(sim.one_of([0.0, 0.001, 12.0, 160.0]), F64(seed)))
+  turn = Frame(plain.toward(sim.one_of([0.0, 0.001, 12.0, 160.0]), F64(seed)))
   shift = made_up.any_offset(edit rng) * sim.one_of([0.0, 50.0])
 
   upright = lathe.skin(rings.map(ring => ring.map(point => point.to_f32())))

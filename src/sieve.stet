@@ -8,6 +8,7 @@ part one_lane, proofs/stages
 import masks
 import vectors { Vec3, vec3 }
 import ./batch { Batch, Bundle, Marks, lanes, least_of, lesser }
+import ./frame { Frame }
 import ./mesh { Triangle, Vector }
 import ./rim { Rim, level_tolerance }
 
@@ -85,8 +86,8 @@ inline fn slack_at(place: Place) -> F32 {
 pub fn Sieve.new(take rim: Rim) -> Sieve {
   claim identical(result.rim, rim)
 
-  east = rim.up.unit_perpendicular() else panic("up is a unit vector")
-  axes = [east / rim.radius, rim.up.cross(east) / rim.radius, rim.up / rim.radius]
+  Frame { east, north, up } = Frame(rim.up)
+  axes = [east / rim.radius, north / rim.radius, up / rim.radius]
   var places = rim.points().map(point => place_of(point, rim.center, axes))
   places.push(places[0])
   segments = List.filled_by(places.size - 1, i => Segment(places[i], places[i + 1]))
