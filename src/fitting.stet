@@ -254,11 +254,11 @@ pub fn Surface.fits(self, directions: [Vector]) -> List<Fit> {
   claim result.size == directions.size
   claim every i, direction in directions { @is_exact(result[i], direction) }
 
-  starts = share_starts(directions.size, directions.size.ceil_div(4))
-  shares = parallel.filled_by(starts.size - 1, i => @few_fits(directions[starts[i]..starts[i + 1]]))
+  spans = spans_of(directions.size, max(directions.size.ceil_div(4), 1))
+  shares = parallel.map(spans, span => @few_fits(directions[span.start..span.end]))
   var fits = List<Fit>()
   for s, share in shares {
-    invariant fits.size == starts[s]
+    invariant fits.size == end_of(spans, s)
     invariant every i, fit in fits { @is_exact(fit, directions[i]) }
 
     fits.extend(share)

@@ -22,7 +22,7 @@ fn lower_in(tooth: Mesh, sieve: Sieve, span: Span) -> Marks {
     if succeeds and tooth.holds(all) { are_marks_in(result, span, all, sieve) }
   }
 
-  sieve.mark_lower(tooth.batch(span.start, span.end - span.start))
+  sieve.mark_lower(tooth.batch(span.start, span.size()))
 }
 
 fn lower_in_each(tooth: Mesh, sieve: Sieve, spans: [Span]) -> List<Marks> {

@@ -21,6 +21,7 @@ import vectors { Vec3, vec3 }
 import ./batch { Batch, Bundle, Lane, Marks, lanes, least_of, lesser, sum_of }
 import ./mesh { Triangle, Vector }
 import ./runs { Runs }
+import ./tiling { Span, end_of, is_tiled, spans_of }
 
 // A triangle is only ruled out by this much of a sine, which is several times a lean's error.
 const sine_tolerance = 1e-4

@@ -7,6 +7,7 @@ import io
 import parallel
 import system { Disk }
 import ./batch { Batch }
+import ./indexed { Face, Vertices, page_size }
 import ./mesh { Point, Triangle }
 import ./obj
 import ./ply
@@ -14,7 +15,7 @@ import ./reading
 import ./runs { Runs }
 import ./scanning
 import ./stl
-import ./indexed { Face, Vertices, page_size }
+import ./tiling { Span, spans_of }
 
 // How far a line, or the lines of an STL file's triangle, may run on past a core's share of a text.
 const overlap = 4096
@@ -80,18 +81,18 @@ fn Source.read_records(self, section: ply.Section, first: Size, count: Size) -> 
 
 fn open_ply(take source: Source, head: [u8]) -> Mesh {
   layout = ply.Layout.of_file(head, source.stat.size) else fail NeedsPlainReader {}
-  count = layout.vertices.count
-  pages = cores.map(starts_by(page_size, count), first => {
-    records = source.read_records(layout.vertices, first, min(page_size, count - first))
+  pages = cores.map(spans_of(layout.vertices.count, page_size), span => {
+    records = source.read_records(layout.vertices, span.start, span.size())
     layout.points_of(records) else fail NeedsPlainReader {}
   })
 
   Mesh { size: layout.faces.count, layout: :ply_faces(source, layout, Vertices(pages)) }
 }
 
-// Returns the text from `start` to `end` and a little beyond, as whole lines with a cursor's
-// padding. The first line may have begun earlier.
-fn Source.read_lines(self, start: Size, end: Size) -> List<u8> {
+// Returns the span of the text and a little beyond, as whole lines with a cursor's padding.
+// The first line may have begun earlier.
+fn Source.read_lines(self, span: Span) -> List<u8> {
+  Span { start, end } = span
   size = min(end + overlap, @stat.size) - start
   var text = @read(start, size, scanning.padding)
   if text[..size].has(0) or scanning.has_lone_return(text[..size]) { fail NeedsPlainReader {} }
@@ -104,15 +105,10 @@ fn Source.read_lines(self, start: Size, end: Size) -> List<u8> {
   text
 }
 
-pub fn starts_by(step: Size, size: Size) -> List<Size> {
-  List.filled_by(size.ceil_div(step), i => i * step)
-}
-
 fn open_text_stl(source: Source, stride: Size) -> Mesh {
-  excerpts = cores.map(starts_by(stride, source.stat.size), start => {
-    end = min(start + stride, source.stat.size)
-    text = source.read_lines(start, end)
-    stl.scan(text, end - start, is_first: start == 0) catch _ { fail NeedsPlainReader {} }
+  excerpts = cores.map(spans_of(source.stat.size, stride), span => {
+    text = source.read_lines(span)
+    stl.scan(text, span.size(), is_first: span.start == 0) catch _ { fail NeedsPlainReader {} }
   })
 
   // Each share has to go on exactly where the last one stopped.
@@ -130,11 +126,10 @@ fn open_text_stl(source: Source, stride: Size) -> Mesh {
 
 fn open_obj(source: Source, stride: Size) -> Mesh {
   // A line belongs to the share that has the newline before it.
-  excerpts = cores.map(starts_by(stride, source.stat.size), start => {
-    end = min(start + stride, source.stat.size)
-    text = source.read_lines(start, end)
-    first = if start == 0 { reading.text_start(text) } else { text.find_or_end('\n') + 1 }
-    obj.scan(text, first, end - start + 1) else fail NeedsPlainReader {}
+  excerpts = cores.map(spans_of(source.stat.size, stride), span => {
+    text = source.read_lines(span)
+    first = if span.start == 0 { reading.text_start(text) } else { text.find_or_end('\n') + 1 }
+    obj.scan(text, first, span.size() + 1) else fail NeedsPlainReader {}
   })
 
   var points = Runs<Point>(), faces = Runs<Face>()
@@ -144,9 +139,8 @@ fn open_obj(source: Source, stride: Size) -> Mesh {
     faces.push(take excerpt.faces)
   }
 
-  pages = parallel.map(starts_by(page_size, points.size()), first => {
-    points.part(first, min(page_size, points.size() - first))
-  })
+  pages =
+    parallel.map(spans_of(points.size(), page_size), span => points.part(span.start, span.size()))
 
   Mesh { size: faces.size(), layout: :faces(faces, Vertices(pages)) }
 }

@@ -174,19 +174,6 @@ fn narrowed(strips: [List<Block>], center: Vec3<F32>, cutoff: F32) -> List<Block
   take packer.blocks
 }
 
-// Returns where each share of `size` items starts, and then `size`.
-fn share_starts(size: Size, share_size: Size) -> List<Size> {
-  claim are_starts(result, size)
-
-  var starts: List<Size> = [0], start: Size = 0
-  while start < size {
-    start = min(start + max(share_size, 1), size)
-    starts.push(start)
-  }
-
-  starts
-}
-
 // Returns a part of the surface that has the same Fit as the whole for each direction in `cap`.
 // `known_lean` is that of any one of its triangles, at the cap's center.
 pub fn Surface.within(self, cap: Cap, known_lean: F64) -> Surface {
@@ -194,11 +181,8 @@ pub fn Surface.within(self, cap: Cap, known_lean: F64) -> Surface {
 
   known_sine = F32(known_lean.to_radians().sin())
   (center, cutoff) = (cap.center.to_f32(), cap.cutoff(known_sine))
-  starts = share_starts(@strips.size, @strips.size / 8)
-  strips = parallel.filled_by(
-    starts.size - 1,
-    i => narrowed(@strips[starts[i]..starts[i + 1]], center, cutoff),
-  )
+  spans = spans_of(@strips.size, max(@strips.size / 8, 1))
+  strips = parallel.map(spans, span => narrowed(@strips[span.start..span.end], center, cutoff))
 
   proof if @source is some(triangles) {
     prove every along: Vec3<F32> {
@@ -206,7 +190,7 @@ pub fn Surface.within(self, cap: Cap, known_lean: F64) -> Surface {
         has_overhangs_of(strips, facets_of(triangles), along)
       }
     } by {
-      narrowed_strips(strips, @strips, starts, facets_of(triangles), cap, known_sine, along)
+      narrowed_strips(strips, @strips, spans, facets_of(triangles), cap, known_sine, along)
     }
   }
 

@@ -7,6 +7,7 @@ import io
 import system { Disk, FileId }
 import unix { FileInfo }
 import ./output { Piece, Totals }
+import ./tiling { spans_of }
 
 // The system copies a piece fastest if it starts at a multiple of a large power of two.
 const usual_piece_size = 1 << 18
@@ -21,7 +22,7 @@ pub fn save<E: Copy>(
   piece_size: Size = usual_piece_size,
   make: concurrent fn(Size, Size) -> Piece fails E | io.Error,
 ) -> Totals {
-  starts = List.filled_by(size.ceil_div(piece_size), i => i * piece_size)
+  spans = spans_of(size, piece_size)
   var parts = List<Totals>(), has_begun = false
   if place_of_plain_file(path) is some((folder, name)) {
     {
@@ -31,9 +32,9 @@ pub fn save<E: Copy>(
 
         // This only saves time. If there's no room, the writes will say so.
         _ = Disk.reserve(file, 0, size)
-        parts = cores.map(starts, start => {
-          piece = make(start, min(start + piece_size, size))
-          write_at(file, start, piece.bytes(), path)
+        parts = cores.map(spans, span => {
+          piece = make(span.start, span.end)
+          write_at(file, span.start, piece.bytes(), path)
           piece.totals
         })
 
@@ -48,8 +49,8 @@ pub fn save<E: Copy>(
 
   // This knows about links and devices, and explains why a file can't be made.
   io.save_with(path, add => {
-    for start in starts {
-      piece = make(start, min(start + piece_size, size))
+    for span in spans {
+      piece = make(span.start, span.end)
       add(piece.bytes())
       parts.push(piece.totals)
     }

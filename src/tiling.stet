@@ -1,15 +1,14 @@
-// Divides a mesh among the cores.
+// Cuts a range into spans, so that the cores can share the work on it.
 import ./batch { lanes }
 
-// The indexes of a run of the mesh's triangles.
 pub data Span { start: Size, end: Size }
 
-// Whether the spans follow each other from 0 to `size`, and each starts a bundle.
+pub inline fn Span.size(self) -> Size { @end - @start }
+
+// Whether the spans follow each other from 0 to `size`.
 pub spec fn is_tiled(size: Int, spans: [Span]) -> Bool {
   size == end_of(spans, spans.size) and every i in 0..spans.size {
-    spans[i].start == end_of(spans, i)
-      and spans[i].start % lanes == 0
-      and spans[i].start <= spans[i].end <= size
+    spans[i].start == end_of(spans, i) and spans[i].start <= spans[i].end <= size
   }
 }
 
@@ -17,9 +16,15 @@ pub spec fn end_of(spans: [Span], count: Int) -> Int {
   if 0 < count <= spans.size { spans[count - 1].end } else { 0 }
 }
 
+// Each span has `span_size` items, but for the last, which may have fewer.
 pub fn spans_of(size: Size, span_size: Size) -> List<Span> {
-  proved require span_size % lanes == 0
+  require span_size > 0
   claim is_tiled(size, result)
+
+  // Spans of triangles have to start at whole bundles.
+  claim if span_size % lanes == 0 {
+    every span in result { span.start % lanes == 0 }
+  }
 
   var spans = List<Span>(), start: Size = 0
   while start < size {

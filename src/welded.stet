@@ -3,7 +3,8 @@ import cores
 import ./batch { Batch, batch_size }
 import ./indexed { Face }
 import ./mesh { Point, Triangle }
-import ./mesh_file { Mesh, starts_by }
+import ./mesh_file { Mesh }
+import ./tiling { spans_of }
 
 const corners_ahead = 24  // How far ahead a slot is fetched into the cache.
 const free_slot = u32.max_value()
@@ -94,12 +95,11 @@ fn Welder.add(edit self, corners: [Corner]) {
 }
 
 pub fn Welded.of(tooth: Mesh) -> Frozen<Welded> {
-  step = 2 * batch_size
   welder = cores.fold(
-    starts_by(step, tooth.size),
+    spans_of(tooth.size, 2 * batch_size),
     :in_order,
     Welder(tooth.size),
-    first => corners_of(tooth.batch(first, min(step, tooth.size - first))),
+    span => corners_of(tooth.batch(span.start, span.size())),
     (edit so_far, take corners) => so_far.add(corners),
   )
 

@@ -11,13 +11,6 @@ spec fn has_overhangs_of(strips: [List<Block>], facets: [Facet], along: Vec3<F32
   }
 }
 
-spec fn are_starts(starts: [Size], size: Int) -> Bool {
-  starts.size > 0
-    and starts[0] == 0
-    and starts[starts.size - 1] == size
-    and every i in 1..starts.size { starts[i - 1] <= starts[i] <= size }
-}
-
 spec fn is_narrowed(
   blocks: [Block],
   strips: [List<Block>],
@@ -169,7 +162,7 @@ proof fn overhangs_in_two(
 proof fn narrowed_strips(
   narrow: [List<Block>],
   wide: [List<Block>],
-  starts: [Size],
+  spans: [Span],
   facets: [Facet],
   cap: Cap,
   known_sine: F32,
@@ -177,9 +170,9 @@ proof fn narrowed_strips(
 ) {
   spec (center, cutoff) = (cap.center.to_f32(), cap.cutoff(known_sine))
 
-  require are_starts(starts, wide.size), narrow.size == starts.size - 1
+  require is_tiled(wide.size, spans), narrow.size == spans.size
   require every i, strip in narrow {
-    is_narrowed(strip, wide[starts[i]..starts[i + 1]], center, cutoff)
+    is_narrowed(strip, wide[spans[i].start..spans[i].end], center, cutoff)
   }
 
   require are_units(facets), cap.has(along), has_overhangs_of(wide, facets, along)
@@ -199,37 +192,37 @@ proof fn narrowed_strips(
     prove every i, strip in narrow {
       identical(
         overhangs_in(strip, k, along),
-        overhangs_in_all(wide[starts[i]..starts[i + 1]], k, along),
+        overhangs_in_all(wide[spans[i].start..spans[i].end], k, along),
       )
     }
 
-    same_in_shares(narrow, wide, starts, narrow.size, k, along)
+    same_in_spans(narrow, wide, spans, narrow.size, k, along)
   }
 }
 
-proof fn same_in_shares(
+proof fn same_in_spans(
   narrow: [List<Block>],
   wide: [List<Block>],
-  starts: [Size],
+  spans: [Span],
   count: Int,
   k: Lane,
   along: Vec3<F32>,
 ) {
-  require are_starts(starts, wide.size), 0 <= count <= narrow.size, narrow.size == starts.size - 1
+  require is_tiled(wide.size, spans), 0 <= count <= narrow.size, narrow.size == spans.size
   require every i, strip in narrow {
     identical(
       overhangs_in(strip, k, along),
-      overhangs_in_all(wide[starts[i]..starts[i + 1]], k, along),
+      overhangs_in_all(wide[spans[i].start..spans[i].end], k, along),
     )
   }
 
   claim identical(
     overhangs_in_all(narrow[..count], k, along),
-    overhangs_in_all(wide[..starts[count]], k, along),
+    overhangs_in_all(wide[..end_of(spans, count)], k, along),
   )
 
   if count > 0 {
-    same_in_shares(narrow, wide, starts, count - 1, k, along)
-    overhangs_in_two(wide, starts[count - 1], starts[count], k, along)
+    same_in_spans(narrow, wide, spans, count - 1, k, along)
+    overhangs_in_two(wide, spans[count - 1].start, spans[count - 1].end, k, along)
   }
 }
