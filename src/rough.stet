@@ -93,8 +93,7 @@ pub fn Surface.hopeful_fits(self, directions: [Vector]) -> List<Fit> {
   claim result.size == directions.size
   claim every i, direction in directions { @is_estimate(result[i], direction) }
 
-  fits = @fits_by_sines(directions)
-  fits
+  @fits_by_sines(directions)
 }
 
 fn Surface.fits_by_sines(self, directions: [Vector]) -> List<Fit> {
