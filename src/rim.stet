@@ -12,6 +12,9 @@ pub const level_tolerance = 0.001
 // almost nothing, and even an oval that's ten times as long as it's wide encloses a quarter.
 const min_roundness = 0.05
 
+// A rim may be up to 60 degrees from square to the axis, and this is that angle's cosine.
+const min_level_cosine = 0.5
+
 // A rim is checked for crossings at so many evenly spaced places, about 0.1 mm apart on a tooth.
 const station_count = 256
 
@@ -103,37 +106,68 @@ fn has_two_loops(stations: [Vector], spacing: F64, kink_area: F64) -> Bool {
   false
 }
 
-// The points may run either way around. `axis` is a unit vector that says which side is up.
-pub fn Rim.new(points: [Point], axis: Vector) -> Rim {
-  if points.size < 3 { fail Problem.too_few_points }
+// The rim's points, joined in order and closed, before it's known that they make a rim.
+data Loop {
+  segments: List<Segment>,
+  steps: List<F64>,  // their lengths, of which the last closes the loop
+  enclosed: Vector,  // its normal, with the length of the area inside it
+}
+
+fn Loop.new(points: [Point]) -> Loop {
   segments = List.filled_by(points.size, i => {
     start = points[i].to_f64()
     Segment { start, span: points[(i + 1) % points.size].to_f64() - start }
   })
 
-  steps = segments.map(segment => segment.span.length())
-  opening = steps[steps.size - 1]
-  if steps[..steps.size - 1].all(
-    step => opening > max(max_opening, 2.0 * step) + length_tolerance
-  ) {
-    fail EndsApart { distance: opening }
-  }
-
-  var enclosed = Vector.zero(), length = 0.0
+  var enclosed = Vector.zero()
   for segment in segments {
     enclosed += (segment.start - segments[0].start).cross(segment.span) * 0.5
-    length += segment.span.length()
   }
 
-  area = enclosed.length()
-  if area <= min_roundness * length * length / (4.0 * pi) { fail Problem.not_a_loop }
-  up = enclosed / area.copysign(enclosed.dot(axis))
-  if up.dot(axis) < 0.5 { fail Problem.along_the_axis }
+  Loop { steps: segments.map(segment => segment.span.length()), segments, enclosed }
+}
 
-  spacing = length / F64(station_count)
-  if has_two_loops(stations_along(segments, spacing, up), spacing, max_kink_share * area) {
-    fail Problem.not_a_loop
-  }
+fn Loop.length(self) -> F64 { @steps.sum() }
+
+fn Loop.area(self) -> F64 { @enclosed.length() }
+
+// Returns the unit normal that's on the axis's side.
+fn Loop.up(self, axis: Vector) -> Vector { @enclosed / @area().copysign(@enclosed.dot(axis)) }
+
+// Returns how far the last point is from the first.
+fn Loop.opening(self) -> F64 { @steps[@steps.size - 1] }
+
+fn Loop.seems_cut_short(self) -> Bool {
+  @steps[..@steps.size - 1].all(
+    step => @opening() > max(max_opening, 2.0 * step) + length_tolerance
+  )
+}
+
+fn Loop.encloses_too_little(self) -> Bool {
+  length = @length()
+  @area() <= min_roundness * length * length / (4.0 * pi)
+}
+
+fn Loop.crosses_itself(self, up: Vector) -> Bool {
+  spacing = @length() / F64(station_count)
+  has_two_loops(stations_along(@segments, spacing, up), spacing, max_kink_share * @area())
+}
+
+// Fails with the first reason why the points can't end a crown.
+fn checked_loop(points: [Point], axis: Vector) -> Loop {
+  if points.size < 3 { fail Problem.too_few_points }
+  line = Loop(points)
+  if line.seems_cut_short() { fail EndsApart { distance: line.opening() } }
+  if line.encloses_too_little() { fail Problem.not_a_loop }
+  if line.up(axis).dot(axis) < min_level_cosine { fail Problem.along_the_axis }
+  if line.crosses_itself(line.up(axis)) { fail Problem.not_a_loop }
+  line
+}
+
+// The points may run either way around. `axis` is a unit vector that says which side is up.
+pub fn Rim.new(points: [Point], axis: Vector) -> Rim {
+  line = checked_loop(points, axis)
+  (segments, up) = (line.segments, line.up(axis))
 
   var center = Vector.zero()
   for segment in segments { center += segment.start / F64(segments.size) }
@@ -146,7 +180,7 @@ pub fn Rim.new(points: [Point], axis: Vector) -> Rim {
   }
 
   arcs = segments.chunks(segments.size.isqrt()).map(run => Arc.new(run))
-  Rim { up, area, center, radius, lowest, highest, arcs }
+  Rim { up, area: line.area(), center, radius, lowest, highest, arcs }
 }
 
 pub fn Rim.points(self) -> List<Vector> {
