@@ -22,7 +22,7 @@ import ./search { Cone, MaxTilt }
 import ./sides { Sides }
 import ./sieve { Sieve }
 import ./stl
-import ./survey { Survey }
+import ./survey { NothingToJudge, Survey }
 import ./undercuts { Seating }
 import ./welded { Welded }
 
@@ -171,6 +171,10 @@ fn find_in(tooth: Mesh, rim: Rim, inputs: Inputs, options: Find) {
     fail bad_file(inputs.rim, off.message())
   }
 
+  if found.facing.is_inside_out {
+    fail bad_file(inputs.mesh, output.refusal(:inside_out, found))
+  }
+
   cone = Cone { axis: options.tooth_axis().unit, max_tilt: options.max_tilt }
   var surveyed = Survey(
     tooth,
@@ -179,9 +183,8 @@ fn find_in(tooth: Mesh, rim: Rim, inputs: Inputs, options: Find) {
     cone,
     options.max_taper,
     options.prefer?.unit,
-    crown: found.facing,
-  ) catch survey.Problem(problem) {
-    fail bad_file(inputs.mesh, output.refusal(problem, found))
+  ) catch NothingToJudge(_) {
+    fail bad_file(inputs.mesh, output.refusal(:nothing_to_judge, found))
   }
 
   out = options.out.path()

@@ -9,7 +9,7 @@ import ./mesh { Triangle, Vector }
 import ./mesh_file { Mesh }
 import ./search { Cone, Preference, Search, Tilt }
 import ./sides { Sides }
-import ./survey { Problem, Survey, ClassedBundle }
+import ./survey { Survey, ClassedBundle }
 import ./undercuts { Seating, Undercut }
 
 const most_listed = 5
@@ -138,6 +138,12 @@ pub fn seating_text(seating: Seating) -> Text {
 
 const went_by_height = "the rim doesn't part the surface, so everything went by height"
 const height_advice = "Check for a fused neighbor, or triangles that aren't joined."
+
+// Why a mesh gets no answer.
+pub table Problem  | message: Str {
+  nothing_to_judge | "the mesh has no surface above the rim"
+  inside_out       | "the triangles above the rim face into the tooth, so flip the mesh's normals"
+}
 
 pub fn refusal(problem: Problem, sides: Sides) -> Text {
   if sides.is_parted { return problem.message }

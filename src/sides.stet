@@ -4,7 +4,7 @@ import parallel
 import ./batch { Marks }
 import ./cut { Cut }
 import ./edges { Edges }
-import ./facing { Facing }
+import ./facing { Evidence, Facing }
 import ./heights
 import ./locator { Locator, max_gap }
 import ./mesh { Triangle }
@@ -22,7 +22,7 @@ pub type Sides {
   pub readonly gray: Marks,
   pub readonly is_parted: Bool,  // If not, every triangle went by its height.
   pub readonly flipped_edges: Size,
-  pub readonly facing: Facing,  // of the crown's side
+  pub readonly facing: Facing,
 }
 
 // Fails if the rim isn't on the mesh.
@@ -38,19 +38,15 @@ pub fn Sides.new(tooth: Mesh, sieve: Sieve) -> Sides {
   (edges, surface) =
     parallel.both_complete(() => Edges(welded), () => Locator(welded, sieve.rim, _ => true))
   crown = find_crown(edges, surface, sieve.rim, lower)
-  is_parted = crown is not none
-  Crown { gray, turn } = (crown else Crown { gray: lower, turn: none })
+  (is_parted, evidence) = (crown is not none, crown?.evidence)
+  gray = crown?.gray else lower
   flipped = edges.flipped(gray)
-  Sides {
-    gray,
-    is_parted,
-    flipped_edges: flipped.size,
-    facing: turn.map(known => Facing.of(known, flipped, edges, sieve.rim)) else :unknown,
-  }
+  facing = Facing(evidence, flipped, edges, gray, sieve.rim)
+  Sides { gray, is_parted, flipped_edges: flipped.size, facing }
 }
 
-// `turn` is that of the crown's side, unless the mesh may still be inside out for its loose pieces.
-data Crown { gray: Marks, turn: F64? }
+// What comes of finding the crown's side.
+data Crown { gray: Marks, evidence: Evidence }
 
 // Returns none if the rim doesn't part the surface. `lower` marks what's lower than the rim.
 fn find_crown(edges: Edges, surface: Locator, rim: Rim, lower: Marks) -> Crown? {
@@ -78,8 +74,8 @@ fn find_crown(edges: Edges, surface: Locator, rim: Rim, lower: Marks) -> Crown? 
     )
   }
 
-  is_outweighed = crown.turn > 0.0 and tops.loose.top >= crown.areas.area
-  Crown { gray, turn: if is_outweighed { none } else { crown.turn } }
+  evidence = Evidence { turn: crown.turn, area: crown.areas.area, loose_top: tops.loose.top }
+  Crown { gray, evidence }
 }
 
 // A mesh with the rim laid on each piece that follows it all the way around.

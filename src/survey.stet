@@ -1,7 +1,6 @@
 // Surveys a tooth: chooses the direction from what isn't gray, and classes every triangle.
 //
-// The mesh is never needed whole. It's read a batch at a time, and patches of it are measured on
-// different cores.
+// It reads the mesh a batch at a time, and measures patches of it on different cores.
 part proofs/patches
 
 import cores
@@ -9,7 +8,6 @@ import masks
 import ./batch { Batch, Marks, batch_size, lanes }
 import ./classes { Class, MaxTaper, Position, class_of_lean, position_of, with_depth }
 import ./depths { Depths }
-import ./facing { Facing }
 import ./lean { Cap, Strip, Surface }
 import ./mesh { Triangle, Vector }
 import ./mesh_file { Mesh }
@@ -20,10 +18,8 @@ import ./tiling { Span, end_of, is_tiled, spans_of }
 const sample_count = 8
 pub const usual_patch_size = 8 * batch_size
 
-pub table Problem  | message: Str {
-  nothing_to_judge | "the mesh has no surface above the rim"
-  inside_out       | "the triangles above the rim face into the tooth, so flip the mesh's normals"
-}
+// No triangle that has an area is left, once the gray ones are set aside.
+pub type NothingToJudge {}
 
 // What's needed to measure any patch of a mesh.
 type Plan {
@@ -37,14 +33,8 @@ type Plan {
 }
   claim identical(@cap.center, @cone.axis)
 
-// Sums over the judged surface. Both change their signs if it's turned inside out.
-data Bulk {
-  covered: F64 = 0.0,  // its area, seen from above
-  volume: F64 = 0.0,   // of the space between it and the rim's center
-}
-
 // What a run of the mesh's triangles adds to a survey.
-type Patch { strip: Strip, bulk: Bulk = Bulk {}, stray_area: F64 = 0.0 }
+type Patch { strip: Strip, stray_area: F64 = 0.0 }
 
 pub type Survey {
   pub readonly search: Search,
@@ -264,52 +254,23 @@ fn Plan.measure(self, tooth: Mesh, span: Span) -> Patch {
     }
 
     patch.strip.add(triangles, gray)
-    patch.add_areas(triangles, gray, @rim)
+    patch.add_strays(triangles, gray, @rim)
     first += size
   }
 
   patch
 }
 
-simd fn Patch.add_areas(edit self, triangles: Batch, gray: Marks, rim: Rim) {
-  var covered = [0.0; lanes], volume = [0.0; lanes]
+simd fn Patch.add_strays(edit self, triangles: Batch, gray: Marks, rim: Rim) {
   for b, bundle in triangles.bundles {
     searched = triangles.used_lanes(b) & ~gray.bits[b]
     if searched == 0 { continue }
-    for k in 0..lanes {
-      area = bundle.triangle(k).area_vector()
-      seen_from_above = area.dot(rim.up)
-      prism = area.dot(bundle.corner(0, k).to_f64() - rim.center)
-      covered[k] += if (searched >> k) & 1 == 1 { seen_from_above } else { 0.0 }
-      volume[k] += if (searched >> k) & 1 == 1 { prism * (1.0 / 3.0) } else { 0.0 }
-    }
-
     var strays = u64(searched & masks.bitmask_x16(k => rim.is_far_from(bundle.triangle(k))))
     while strays != 0 {
       @stray_area += bundle.triangle(masks.first_set_bit(strays)).area()
       strays = masks.clear_first_set_bit(strays)
     }
   }
-
-  for k in 0..lanes { @bulk.add(Bulk { covered: covered[k], volume: volume[k] }) }
-}
-
-inline fn Bulk.add(edit self, more: Bulk) {
-  @covered += more.covered
-  @volume += more.volume
-}
-
-// On such a surface, overhangs would look like good walls, and good walls like overhangs.
-// The sums are only a last resort, since a hole can change their signs.
-fn Bulk.is_inside_out(self, rim: Rim, crown: Facing) -> Bool {
-  if crown != :unknown { return crown == :inward }
-
-  // The area vectors of a surface that caps the rim add up to the rim's own, whatever its shape.
-  if @covered.abs() > rim.area / 2.0 { return @covered < 0.0 }
-
-  // Its top may be open, or its shoulder lower than the rim. A scrap that's far smaller than any
-  // tooth on this rim has no inside.
-  @volume < -rim.area * rim.radius / 50.0
 }
 
 pub fn Survey.new(
@@ -320,7 +281,6 @@ pub fn Survey.new(
   max_taper: MaxTaper,
   preferred: Vector? = none,
   patch_size: Size = usual_patch_size,
-  crown: Facing = :unknown,
 ) -> Survey {
   require patch_size > 0 and patch_size % lanes == 0
 
@@ -356,7 +316,7 @@ pub fn Survey.new(
   // About half of a patch is usually kept.
   plan = Plan(gray, rim, cone, preferred, patch_size / 2, tooth)
   spans = spans_of(tooth.size, patch_size)
-  Survey.join(plan, plan.measure_all(tooth, spans), spans, tooth.size, max_taper, crown)
+  Survey.join(plan, plan.measure_all(tooth, spans), spans, tooth.size, max_taper)
 }
 
 fn Plan.measure_all(self, tooth: Mesh, spans: [Span]) -> List<Patch> {
@@ -376,7 +336,6 @@ fn Survey.join(
   spans: [Span],
   mesh_size: Size,
   max_taper: MaxTaper,
-  crown: Facing,
 ) -> Survey {
   claim if succeeds {
     result.mesh_size == mesh_size and identical(result.max_taper, max_taper)
@@ -399,9 +358,9 @@ fn Survey.join(
 
   claim if succeeds { identical(result.search.cone, plan.cone) }
 
-  if patches.all(patch => patch.strip.size == 0) { fail Problem.nothing_to_judge }
+  if patches.all(patch => patch.strip.size == 0) { fail NothingToJudge {} }
 
-  var strips = List<Strip>(), bulk = Bulk {}, stray_area = 0.0
+  var strips = List<Strip>(), stray_area = 0.0
   for i, patch in take patches {
     invariant every all: List<Triangle> {
       if plan.are_patches_of(old patches, spans, all) {
@@ -421,12 +380,9 @@ fn Survey.join(
       not_gray_in_two(all, 0, end_of(spans, i), end_of(spans, i + 1), plan.gray)
     }
 
-    bulk.add(patch.bulk)
     stray_area += patch.stray_area
     strips.push(take patch.strip)
   }
-
-  if bulk.is_inside_out(plan.rim, crown) { fail Problem.inside_out }
 
   surface = Surface.join(strips, plan.cap, plan.strip_size)
   search = choose_direction(surface, plan.cone, plan.preferred)

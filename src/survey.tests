@@ -1,6 +1,5 @@
 import sim
 import vectors { vec3 }
-import ./lathe { flipped }
 import ./mesh { Triangle }
 import ./plain { z_axis }
 import ./sample { Tooth }
@@ -53,7 +52,6 @@ test "in any cone, a survey finds what measuring all that's judged does" (size: 
     triangles.insert(Sim.below(triangles.size + 1), lifted(wall, -5.0))
   }
 
-  // The rim is so wide that walls which all face down don't count as a mesh that's inside out.
   rim = Rim([vec3(50, 0, 0), vec3(0, 50, 0), vec3(-50, -50, 0)], z_axis)
   cone = Cone { axis: z_axis, max_tilt: sim.one_of([0.0, 0.1, 1.0, 2.0, 5.0, 15.0, 90.0]) }
   search = whole.surveyed(triangles, rim, cone).search
@@ -157,33 +155,7 @@ test "a neighbor is noticed where it's higher than the rim, and gum that's lower
   expect stray == if height > 0.0 { plain.area(neighbor) } else { 0.0 }
 }
 
-test "a mesh that can't be surveyed is refused" {
-  expect survey_of([]) fails :nothing_to_judge
-  expect survey_of(tooth.triangles()[..100]) fails :nothing_to_judge
-  expect survey_of(flipped(tooth.triangles())) fails :inside_out
-}
-
-test "a narrow tooth with a flat shoulder is refused when it's inside out" {
-  peg = lathe.round([(3.0, 0.0), (2.0, 0.0), (2.3, 5.0), (0.0, 5.0)], 12)
-  cone = Cone { axis: z_axis, max_tilt: 0.0 }
-  expect whole.surveyed(
-    flipped(peg),
-    Rim(lathe.circle(3.0, 0.0, 12), z_axis),
-    cone,
-  ) fails :inside_out
-}
-
-test "whatever its shape, a tooth is accepted one way out and refused the other" {
-  (foot, slope) = (each(1.2, 2.0, 3.0), each(-0.2, 0.0, 0.3))
-  (flare, height) = (each(-0.4, 0.0, 0.3), each(2.0, 7.0))
-  hole = each(0.0, 0.9, 1.0) * (foot + flare)
-  triangles = lathe.round(
-    [(0.0, -3.0), (3.0, 0.0), (foot, slope), (foot + flare, height), (hole, height)],
-    12,
-  )
-  (rim, cone) = (Rim(lathe.circle(3.0, 0.0, 12), z_axis), Cone { axis: z_axis, max_tilt: 0.0 })
-  expect whole.surveyed(triangles, rim, cone) succeeds
-  expect whole.surveyed(flipped(triangles), rim, cone) fails :inside_out
-  expect whole.surveyed_by_sides(triangles, rim, cone) succeeds
-  expect whole.surveyed_by_sides(flipped(triangles), rim, cone) fails Problem.inside_out
+test "a mesh with nothing to judge is refused" {
+  expect survey_of([]) fails NothingToJudge {}
+  expect survey_of(tooth.triangles()[..100]) fails NothingToJudge {}
 }

@@ -2,15 +2,16 @@
 import ./batch { Batch, Marks, lanes }
 import ./classes { Class }
 import ./depths { Allowance }
+import ./facing { Facing }
 import ./heights
 import ./lean { Cap, Strip, Surface }
 import ./mesh { Triangle, Vector }
 import ./mesh_file { Mesh }
 import ./rim { Rim }
 import ./search { Cone }
-import ./sides { Sides }
 import ./sieve { Sieve }
 import ./survey { Survey }
+import ./welded { Welded }
 
 // Returns a surface from which nothing has been ruled out.
 pub fn surface(triangles: [Triangle], strip_size: Size = 37) -> Surface {
@@ -43,11 +44,10 @@ pub fn surveyed(
   Survey(tooth, heights.lower_than_rim(tooth, Sieve(rim)), rim, cone, 10.0, preferred, patch_size)
 }
 
-// The rim parts the surface, if it can.
-pub fn surveyed_by_sides(triangles: [Triangle], rim: Rim, cone: Cone) -> Survey {
+// Returns the guess that's made when every triangle goes by its height.
+pub fn facing_by_height(triangles: [Triangle], rim: Rim) -> Facing {
   tooth = Mesh.of(copy triangles)
-  found = Sides(tooth, Sieve(rim))
-  Survey(tooth, found.gray, rim, cone, 10.0, crown: found.facing)
+  facing.guess(Welded.of(tooth), heights.lower_than_rim(tooth, Sieve(rim)), rim)
 }
 
 pub fn classes(survey: Survey, triangles: [Triangle]) -> List<Class> {

@@ -10,8 +10,6 @@ import ../main {
 import ../mesh { Triangle }
 import ../plain
 import ../rim { Rim }
-import ../search { Cone }
-import ../survey
 import ../whole
 
 test "an undercut in a gutter is judged, though the rim is a little wide" with scenarios {
@@ -120,11 +118,8 @@ test "whatever its shape, a tooth that isn't parted goes by height, with a warni
     run = run_find(tooth.triangles, upright, tooth.rim)
 
     // By height, the undersides of leaning neighbors may outweigh the tooth.
-    _ = whole.surveyed(tooth.triangles, rim, Cone {
-      axis: rim.up,
-      max_tilt: 0.0,
-    }) catch survey.Problem(_) {
-      expect run == refusal_by_height("in.stl: {survey.Problem.inside_out.message}")
+    if whole.facing_by_height(tooth.triangles, rim).is_inside_out {
+      expect run == refusal_by_height(inside_out)
       return
     }
 
