@@ -13,8 +13,26 @@ import ./parting { Parting }
 import ./rim { Rim }
 import ./tiling { spans_of }
 
-// Surface that's less than this share of what the rim encloses may be just a ragged edge.
-const least = 0.1
+// These limits are shares of what the rim encloses. Most are a tenth, since less surface than that
+// may be just a ragged edge.
+const min_top = 0.1           // A top has more area than this, as `Areas.top` counts it.
+const min_closed = 0.8        // A side that covers more than this has no large hole.
+const min_rise = 0.1          // A side rises if more than this is higher than the rim.
+const min_wall = 0.2          // Its walls are what rises beyond what it covers, if that's more.
+const min_flank = 0.1         // A side with more flank than this may be a neighbor.
+const min_open = 0.1          // A side is seen if nothing is over more than this.
+const min_hidden = 0.1        // It's hidden if something is over more than this.
+const min_sunken = 0.1        // A piece is sunken if more than this is lower than the rim.
+const max_scrap = 0.1         // A piece with no more area than this is a scrap.
+const max_skirt = 0.1         // A side with more skirt than this is gum.
+const max_closed_skirt = 0.2  // A rim that runs inside a ridge may leave so much on a whole stump.
+const max_brim = 0.2          // A side with more brim than this is gum, unless it's closed.
+
+// A socket's mouth could itself hide up to so many times what's seen of it.
+const max_mouth_shade = 2.0
+
+// A tooth hides at least a quarter of its socket, and so leaves at most so many times that open.
+const max_open_per_hidden = 3.0
 
 // A side's areas, as shares of what the rim encloses.
 pub data Areas {
@@ -49,32 +67,31 @@ pub data Side {
 
 fn Side.faces_out(self) -> Bool { @turn > 0.0 }
 
-fn Side.is_seen(self) -> Bool { @visibility.open > least }
+fn Side.is_seen(self) -> Bool { @visibility.open > min_open }
 
-fn Side.is_hidden(self) -> Bool { @visibility.hidden > least }
+fn Side.is_hidden(self) -> Bool { @visibility.hidden > min_hidden }
 
-// A rim that runs inside a ridge may leave a narrow one on a whole stump.
 fn Side.has_skirt(self) -> Bool {
-  @areas.skirt.abs() > if @is_closed() { 2.0 * least } else { least }
+  @areas.skirt.abs() > if @is_closed() { max_closed_skirt } else { max_skirt }
 }
 
 // Whether it spans the rim, with no large hole.
-fn Side.is_closed(self) -> Bool { @areas.covered * @turn > 1.0 - 2.0 * least }
+fn Side.is_closed(self) -> Bool { @areas.covered * @turn > min_closed }
 
 // A neighbor may be over the outline too. But it's mostly outside it, and isn't closed, as a
 // bulging or leaning tooth is.
 fn Side.has_top(self) -> Bool {
-  @areas.top > least and (@areas.top > @areas.flank or @is_closed()) and not @is_gum()
+  @areas.top > min_top and (@areas.top > @areas.flank or @is_closed()) and not @is_gum()
 }
 
 // Gum spreads away from the rim, lower or flatter than a wall that flares.
 fn Side.is_gum(self) -> Bool {
-  @has_skirt() or (-@areas.brim * @turn > 2.0 * least and not @is_closed())
+  @has_skirt() or (-@areas.brim * @turn > max_brim and not @is_closed())
 }
 
 // Whether it rises as a tooth's walls do, and isn't just a root's cut face.
 fn Side.has_walls(self) -> Bool {
-  @faces_out() and not @is_gum() and @areas.raised > max(@areas.covered, 0.0) + 2.0 * least
+  @faces_out() and not @is_gum() and @areas.raised > max(@areas.covered, 0.0) + min_wall
 }
 
 // The sides of the pieces that the rim is laid on, and all the other pieces as one.
@@ -141,7 +158,8 @@ fn areas_by_side(
         areas.skirt += covered
       } else {
         areas.flank += raised / (1.0 + away)
-        if 2.0 * covered * covered > size * size { areas.brim += covered }
+        is_flatter_than_45_degrees = 2.0 * covered * covered > size * size
+        if is_flatter_than_45_degrees { areas.brim += covered }
       }
     }
 
@@ -170,7 +188,7 @@ fn Tops.is_mouth(self, side: Side) -> Bool {
   not side.is_closed()
     and @sides.any(other => other.piece != side.piece)
     and @sides_of(side.piece)
-      .any(other => other.visibility.hidden > 2.0 * side.visibility.open + least)
+      .any(other => other.visibility.hidden > max_mouth_shade * side.visibility.open + min_hidden)
 }
 
 // Of two whole stumps, as in two scans of one tooth, it's one whose piece is among the `nearest`.
@@ -190,7 +208,9 @@ fn Tops.without_top(self, candidates: [Side]) -> Side? {
     if side.is_seen() {
       side.faces_out() or @is_sure_hollow(side)
     } else {
-      side.areas.raised > least and @loose.top <= least and (side.faces_out() or not is_settled)
+      side.areas.raised > min_rise
+        and @loose.top <= min_top
+        and (side.faces_out() or not is_settled)
     }
   })
 
@@ -208,22 +228,24 @@ fn Side.is_rival_of(self, best: Side) -> Bool {
   may_be_hollow = @is_seen() and not @has_walls() and not best.is_closed()
 
   // `best` may be a loose band, since a tooth would hide more of its socket.
-  if may_be_hollow and @piece != best.piece and @visibility.open > 3.0 * @visibility.hidden {
+  if may_be_hollow
+      and @piece != best.piece
+      and @visibility.open > max_open_per_hidden * @visibility.hidden {
     return true
   }
 
   // If `best` faces inward, either it's a neighbor or the mesh is inside out.
   not best.faces_out()
     and not @is_hidden()
-    and (@areas.top > least or (may_be_hollow and best.areas.flank > least))
+    and (@areas.top > min_top or (may_be_hollow and best.areas.flank > min_flank))
 }
 
 // This is for a piece that the rim is laid on, and that isn't the crown's. It may also be a scrap,
 // a loose band of the tooth's wall, or another scan of the tooth.
 pub fn Tops.is_socket_or_root(self, piece: Size) -> Bool {
   own = @sides_of(piece)
-  is_sunken = own.sum(side => side.areas.area - side.areas.raised) > least
-  own.sum(side => side.areas.area) > least
+  is_sunken = own.sum(side => side.areas.area - side.areas.raised) > min_sunken
+  own.sum(side => side.areas.area) > max_scrap
     and not own.any(
       side => side.has_walls() and not @is_mouth(side) and (side.has_top() or not is_sunken)
     )
