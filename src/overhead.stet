@@ -64,24 +64,25 @@ inline fn Grid.place_of(self, point: Vector) -> Vector {
 }
 
 // For each line, the greatest height at which it meets each layer.
-type Hits { by_line: Map<(Int, Int), Map<Int, F64>> = Map() }
+type Hits<L: Key + Plain> { by_line: Map<(Int, Int), Map<L, F64>> = Map() }
 
-fn Hits.add(edit self, line: (Int, Int), layer: Int, height: F64) {
+fn Hits.add(edit self, line: (Int, Int), layer: L, height: F64) {
   edit highest = @by_line.get_or_insert(line, Map()).get_or_insert(layer, height)
   highest = max(highest, height)
 }
 
-// Returns the visibility of each layer that has some surface within the outline.
-pub fn visibilities(
+// Returns the visibility of each layer that has some surface within the outline. A layer is any set
+// of triangles that `layer_of` gives one name.
+pub fn visibilities<L: Key + Plain>(
   welded: Welded,
   rim: Rim,
-  layer_of: pure fn(Size) -> Int,
-) -> Map<Int, Visibility> {
+  layer_of: pure fn(Size) -> L,
+) -> Map<L, Visibility> {
   grid = Grid(rim)
   hits = parallel.fold(
     welded.faces.size,
     8,
-    Hits {},
+    Hits<L> {},
     (edit some_hits, i) => grid.each_hit(welded.triangle(i), (x, y, height) => {
       if height <= rim.highest + headroom { some_hits.add((x, y), layer_of(i), height) }
     }),
@@ -93,7 +94,7 @@ pub fn visibilities(
   )
 
   (outline, share) = (Outline(rim), grid.spacing * grid.spacing / rim.area)
-  var found = Map<Int, Visibility>()
+  var found = Map<L, Visibility>()
   for (x, y), layers in hits.by_line {
     if not outline.has(grid.origin + grid.along * F64(x) + grid.across * F64(y)) { continue }
     highest = layers.values().max() else panic("a line is only listed for a hit")

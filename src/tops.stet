@@ -65,6 +65,8 @@ pub data Side {
   visibility: Visibility = Visibility {},
 }
 
+fn Side.layer(self) -> Layer { :side(@piece, @number) }
+
 fn Side.faces_out(self) -> Bool { @turn > 0.0 }
 
 fn Side.is_seen(self) -> Bool { @visibility.open > min_open }
@@ -97,18 +99,19 @@ fn Side.has_walls(self) -> Bool {
 // The sides of the pieces that the rim is laid on, and all the other pieces as one.
 pub type Tops { sides: List<Side>, pub readonly loose: Areas }
 
-const loose_layer = -1
+// What a triangle counts toward: one side of a piece that the rim is laid on, or all the rest.
+type Layer = side(piece: Size, number: Size) | loose
 
 // `stations` has the triangles that the rim lies on, and `lower` marks what's lower than the rim.
 pub fn Tops.new(edges: Edges, parting: Parting, stations: [Size], rim: Rim, lower: Marks) -> Tops {
   pieces = parting.pieces_of(stations)
   var tops = Tops { sides: [], loose: Areas {} }
   turns = facing.turns(edges, parting, stations, rim)
-  for (piece, number), areas in areas_by_side(edges, parting, pieces, rim, lower) {
-    if number == loose_layer {
-      tops.loose = areas
-    } else {
-      tops.sides.push(Side { number, piece, areas, turn: turns.get(number) else 0.0 })
+  for layer, areas in areas_by_layer(edges, parting, pieces, rim, lower) {
+    match layer {
+      :side(piece, number) =>
+        tops.sides.push(Side { number, piece, areas, turn: turns.get(number) else 0.0 })
+      :loose => tops.loose = areas
     }
   }
 
@@ -118,30 +121,29 @@ pub fn Tops.new(edges: Edges, parting: Parting, stations: [Size], rim: Rim, lowe
   }
 
   visibilities =
-    overhead.visibilities(edges.welded, rim, triangle => layer_of(triangle, parting, pieces).1)
+    overhead.visibilities(edges.welded, rim, triangle => layer_of(triangle, parting, pieces))
   for edit side in tops.sides {
-    if visibilities.get(side.number) is some(visibility) { side.visibility = visibility }
+    if visibilities.get(side.layer()) is some(visibility) { side.visibility = visibility }
   }
 
   tops
 }
 
-// Returns the triangle's piece and side.
-inline fn layer_of(triangle: Size, parting: Parting, pieces: [Size]) -> (Int, Int) {
+inline fn layer_of(triangle: Size, parting: Parting, pieces: [Size]) -> Layer {
   piece = parting.piece_of(triangle)
-  if pieces.has(piece) { (piece, parting.side_of(triangle)) } else { (loose_layer, loose_layer) }
+  if pieces.has(piece) { :side(piece, parting.side_of(triangle)) } else { :loose }
 }
 
-fn areas_by_side(
+fn areas_by_layer(
   edges: Edges,
   parting: Parting,
   pieces: [Size],
   rim: Rim,
   lower: Marks,
-) -> Map<(Int, Int), Areas> {
+) -> Map<Layer, Areas> {
   (outline, scale) = (Outline(rim), 1.0 / rim.area)
   parts = parallel.map(spans_of(parting.size(), 1024 * lanes), span => {
-    var part = Map<(Int, Int), Areas>()
+    var part = Map<Layer, Areas>()
     for i in span.start..span.end {
       triangle = edges.welded.triangle(i)
       area = triangle.area_vector() * scale
@@ -166,12 +168,12 @@ fn areas_by_side(
     part
   })
 
-  var by_side = Map<(Int, Int), Areas>()
+  var by_layer = Map<Layer, Areas>()
   for part in parts {
-    for side, more in part { by_side.get_or_insert(side, Areas {}).add(more) }
+    for layer, more in part { by_layer.get_or_insert(layer, Areas {}).add(more) }
   }
 
-  by_side
+  by_layer
 }
 
 // Returns none if no side could be the crown's, or if two could.
