@@ -12,7 +12,7 @@ import ./mesh_file { Mesh }
 import ./parting { Parting }
 import ./rim { Rim }
 import ./sieve { Sieve }
-import ./tops { Tops }
+import ./tops
 import ./welded { Welded }
 
 // A piece is only tried along the whole rim if it's near so many of the rim's points.
@@ -56,11 +56,11 @@ fn find_crown(edges: Edges, surface: Locator, rim: Rim, lower: Marks) -> Crown? 
 
   Division { parting, stations, nearest, close } = Division(edges, surface, rim)
   if stations.is_empty() { return none }
-  tops = Tops(edges, parting, stations, rim, lower)
-  crown = try tops.crown(nearest)
+  found = try tops.find(edges, parting, stations, nearest, rim, lower)
+  crown = found.crown
   if not parting.is_parted(crown.number) { return none }
 
-  sockets_and_roots = close.filter(piece => tops.is_socket_or_root(piece))
+  sockets_and_roots = close.filter(piece => found.is_socket_or_root(piece))
   var gray = Marks { bits: List.filled(lower.bits.size, 0) }
   for i in 0..parting.size() {
     piece = parting.piece_of(i)
@@ -74,7 +74,7 @@ fn find_crown(edges: Edges, surface: Locator, rim: Rim, lower: Marks) -> Crown? 
     )
   }
 
-  evidence = Evidence { turn: crown.turn, area: crown.areas.area, loose_top: tops.loose.top }
+  evidence = Evidence { turn: crown.turn, area: crown.areas.area, loose_top: found.loose.top }
   Crown { gray, evidence }
 }
 

@@ -174,6 +174,11 @@ test "a second scan of the tooth goes by height, and so does a loose ring or ban
   )
 }
 
+test "beside an obvious crown, a loose collar goes by height, though the crown hides its foot" {
+  collar = lathe.square_tube([(3.72, 0.005), (4, 0.005), (4.1, 0.005), (4.2, 2)])
+  expect_parted(square_root(), lathe.clean_crown() + collar, square(4, 0))
+}
+
 test "a hollow tooth isn't taken for the socket of a loose band that stands on its rim" {
   band = lathe.square_tube([(3.95, 0.05), (3.8, each(0.6, 3))])
   expect_by_height(square_root() + lathe.square_tooth([(4, 0), (2, -1)]) + band)

@@ -55,23 +55,12 @@ fn Areas.add(edit self, more: Areas) {
   @brim += more.brim
 }
 
-// `number` is from the parting, and `turn` from `facing.turns`. `visibility` is empty if it wasn't
-// needed.
-pub data Side {
-  number: Size,
-  piece: Size,
-  areas: Areas,
-  turn: F64,
-  visibility: Visibility = Visibility {},
-}
+// `number` is from the parting, and `turn` from `facing.turns`.
+pub data Side { number: Size, piece: Size, areas: Areas, turn: F64 }
 
 fn Side.layer(self) -> Layer { :side(@piece, @number) }
 
 fn Side.faces_out(self) -> Bool { @turn > 0.0 }
-
-fn Side.is_seen(self) -> Bool { @visibility.open > min_open }
-
-fn Side.is_hidden(self) -> Bool { @visibility.hidden > min_hidden }
 
 fn Side.has_skirt(self) -> Bool {
   @areas.skirt.abs() > if @is_closed() { max_closed_skirt } else { max_skirt }
@@ -96,37 +85,57 @@ fn Side.has_walls(self) -> Bool {
   @faces_out() and not @is_gum() and @areas.raised > max(@areas.covered, 0.0) + min_wall
 }
 
-// The sides of the pieces that the rim is laid on, and all the other pieces as one.
-pub type Tops { sides: List<Side>, pub readonly loose: Areas }
-
 // What a triangle counts toward: one side of a piece that the rim is laid on, or all the rest.
 type Layer = side(piece: Size, number: Size) | loose
 
-// `stations` has the triangles that the rim lies on, and `lower` marks what's lower than the rim.
-pub fn Tops.new(edges: Edges, parting: Parting, stations: [Size], rim: Rim, lower: Marks) -> Tops {
+pub type Tops {
+  pub readonly crown: Side,
+  pub readonly loose: Areas,  // of all the pieces that the rim isn't laid on
+  sides: List<Side>,          // of those that it is
+  mouths: Set<Size>,          // the numbers of the sides that were found to be a socket's mouth
+}
+
+// Returns none if no side could be the crown's, or if two could. `stations` has the triangles that
+// the rim lies on, `nearest` has the pieces that are somewhere the nearest to it, and `lower` marks
+// what's lower than it.
+pub fn find(
+  edges: Edges,
+  parting: Parting,
+  stations: [Size],
+  nearest: [Size],
+  rim: Rim,
+  lower: Marks,
+) -> Tops? {
   pieces = parting.pieces_of(stations)
-  var tops = Tops { sides: [], loose: Areas {} }
   turns = facing.turns(edges, parting, stations, rim)
+  var sides = List<Side>(), loose = Areas {}
   for layer, areas in areas_by_layer(edges, parting, pieces, rim, lower) {
     match layer {
       :side(piece, number) =>
-        tops.sides.push(Side { number, piece, areas, turn: turns.get(number) else 0.0 })
-      :loose => tops.loose = areas
+        sides.push(Side { number, piece, areas, turn: turns.get(number) else 0.0 })
+      :loose => loose = areas
     }
   }
 
-  // Most teeth need no closer look.
-  if tops.sides.filter(side => side.has_top()) is [only] and only.faces_out() {
-    if only.is_closed() or pieces.size == 1 { return tops }
+  // With no look from above, no side is found to be a mouth. At worst, another piece then goes by
+  // height where it would have been all gray, so more is judged and never less.
+  if obvious_crown(sides, pieces.size) is some(crown) {
+    return Tops { crown, loose, sides, mouths: Set() }
   }
 
-  visibilities =
-    overhead.visibilities(edges.welded, rim, triangle => layer_of(triangle, parting, pieces))
-  for edit side in tops.sides {
-    if visibilities.get(side.layer()) is some(visibility) { side.visibility = visibility }
-  }
+  by_layer = overhead.visibilities(edges.welded, rim, i => layer_of(i, parting, pieces))
+  look = Look { sides, loose, by_layer }
+  mouths = Set.of(sides.filter(side => look.is_mouth(side)).map(side => side.number))
+  crown = try look.crown(mouths, nearest)
+  Tops { crown, loose, sides, mouths }
+}
 
-  tops
+// Most teeth need no look from above, since `Look.crown` would choose this side whatever it saw.
+// It's the only one with a top. It's closed or on the only piece, so it's no mouth and no loose
+// band, and it faces outward, so it has no other rival.
+fn obvious_crown(sides: [Side], piece_count: Size) -> Side? {
+  [only] = sides.filter(side => side.has_top()) else return none
+  if only.faces_out() and (only.is_closed() or piece_count == 1) { only } else { none }
 }
 
 inline fn layer_of(triangle: Size, parting: Parting, pieces: [Size]) -> Layer {
@@ -176,38 +185,50 @@ fn areas_by_layer(
   by_layer
 }
 
-// Returns none if no side could be the crown's, or if two could.
-pub fn Tops.crown(self, nearest: [Size]) -> Side? {
-  candidates = @sides.filter(side => not side.is_gum() and not @is_mouth(side))
-  best = try (with_most_top(candidates, nearest) else @without_top(candidates))
-  has_rival = candidates.any(side => side.number != best.number and side.is_rival_of(best))
-  if has_rival { none } else { best }
+// The sides, once they've been looked at from above.
+type Look { sides: [Side], loose: Areas, by_layer: Map<Layer, Visibility> }
+
+// A side that has no surface within the outline is neither open nor hidden.
+fn Look.visibility(self, side: Side) -> Visibility {
+  @by_layer.get(side.layer()) else Visibility {}
 }
+
+fn Look.is_seen(self, side: Side) -> Bool { @visibility(side).open > min_open }
+
+fn Look.is_hidden(self, side: Side) -> Bool { @visibility(side).hidden > min_hidden }
 
 // Whether it's the mouth of a socket, in which another of the pieces stands. The socket's other
 // side is then hidden by more than this one accounts for.
-fn Tops.is_mouth(self, side: Side) -> Bool {
+fn Look.is_mouth(self, side: Side) -> Bool {
+  own_shade = max_mouth_shade * @visibility(side).open
   not side.is_closed()
     and @sides.any(other => other.piece != side.piece)
-    and @sides_of(side.piece)
-      .any(other => other.visibility.hidden > max_mouth_shade * side.visibility.open + min_hidden)
+    and sides_of(@sides, side.piece)
+      .any(other => @visibility(other).hidden > own_shade + min_hidden)
+}
+
+fn Look.crown(self, mouths: Set<Size>, nearest: [Size]) -> Side? {
+  candidates = @sides.filter(side => not side.is_gum() and not mouths.has(side.number))
+  best = try (@with_most_top(candidates, nearest) else @without_top(candidates))
+  has_rival = candidates.any(side => side.number != best.number and @is_rival(side, best))
+  if has_rival { none } else { best }
 }
 
 // Of two whole stumps, as in two scans of one tooth, it's one whose piece is among the `nearest`.
-fn with_most_top(candidates: [Side], nearest: [Size]) -> Side? {
+fn Look.with_most_top(self, candidates: [Side], nearest: [Size]) -> Side? {
   candidates.filter(side => side.has_top()).max_by(side => {
     is_near_stump = side.has_walls() and side.is_closed() and nearest.has(side.piece)
-    (is_near_stump, not side.is_hidden(), side.areas.top)
+    (is_near_stump, not @is_hidden(side), side.areas.top)
   })
 }
 
 // With no top, the crown's side may be a hollow, or else walls that flare, unless the top is on a
 // loose piece. A root looks like a hollow that faces inward, and gum like such walls.
-fn Tops.without_top(self, candidates: [Side]) -> Side? {
-  clear = candidates.filter(side => not side.is_hidden())
+fn Look.without_top(self, candidates: [Side]) -> Side? {
+  clear = candidates.filter(side => not @is_hidden(side))
   is_settled = clear.any(side => @is_sure_hollow(side))
   likely = clear.filter(side => {
-    if side.is_seen() {
+    if @is_seen(side) {
       side.faces_out() or @is_sure_hollow(side)
     } else {
       side.areas.raised > min_rise
@@ -220,37 +241,36 @@ fn Tops.without_top(self, candidates: [Side]) -> Side? {
 }
 
 // A hollow can't be a root if its own piece goes on under it, or around it.
-fn Tops.is_sure_hollow(self, side: Side) -> Bool {
-  side.is_seen() and @sides_of(side.piece).any(other => other.is_hidden() or other.has_skirt())
+fn Look.is_sure_hollow(self, side: Side) -> Bool {
+  @is_seen(side)
+    and sides_of(@sides, side.piece).any(other => @is_hidden(other) or other.has_skirt())
 }
 
-// Whether this side could be the tooth after all.
-fn Side.is_rival_of(self, best: Side) -> Bool {
-  if not @faces_out() { return false }
-  may_be_hollow = @is_seen() and not @has_walls() and not best.is_closed()
+// Whether the side could be the tooth after all, in place of `best`.
+fn Look.is_rival(self, side: Side, best: Side) -> Bool {
+  if not side.faces_out() { return false }
+  may_be_hollow = @is_seen(side) and not side.has_walls() and not best.is_closed()
 
   // `best` may be a loose band, since a tooth would hide more of its socket.
-  if may_be_hollow
-      and @piece != best.piece
-      and @visibility.open > max_open_per_hidden * @visibility.hidden {
+  Visibility { open, hidden } = @visibility(side)
+  if may_be_hollow and side.piece != best.piece and open > max_open_per_hidden * hidden {
     return true
   }
 
   // If `best` faces inward, either it's a neighbor or the mesh is inside out.
   not best.faces_out()
-    and not @is_hidden()
-    and (@areas.top > min_top or (may_be_hollow and best.areas.flank > min_flank))
+    and not @is_hidden(side)
+    and (side.areas.top > min_top or (may_be_hollow and best.areas.flank > min_flank))
 }
 
 // This is for a piece that the rim is laid on, and that isn't the crown's. It may also be a scrap,
 // a loose band of the tooth's wall, or another scan of the tooth.
 pub fn Tops.is_socket_or_root(self, piece: Size) -> Bool {
-  own = @sides_of(piece)
+  own = sides_of(@sides, piece)
+  is_scrap = own.sum(side => side.areas.area) <= max_scrap
   is_sunken = own.sum(side => side.areas.area - side.areas.raised) > min_sunken
-  own.sum(side => side.areas.area) > max_scrap
-    and not own.any(
-      side => side.has_walls() and not @is_mouth(side) and (side.has_top() or not is_sunken)
-    )
+  walls = own.filter(side => side.has_walls() and not @mouths.has(side.number))
+  not is_scrap and not walls.any(side => side.has_top() or not is_sunken)
 }
 
-fn Tops.sides_of(self, piece: Size) -> List<Side> { @sides.filter(side => side.piece == piece) }
+fn sides_of(sides: [Side], piece: Size) -> List<Side> { sides.filter(side => side.piece == piece) }
