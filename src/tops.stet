@@ -18,10 +18,10 @@ import ./tiling { spans_of }
 const min_top = 0.1           // A top has more area than this, as `Areas.top` counts it.
 const min_closed = 0.8        // A side that covers more than this has no large hole.
 const min_rise = 0.1          // A side rises if more than this is higher than the rim.
-const min_wall = 0.2          // Its walls are what rises beyond what it covers, if that's more.
+const min_wall = 0.2          // It has walls if what rises is so much more than what it covers.
 const min_flank = 0.1         // A side with more flank than this may be a neighbor.
-const min_open = 0.1          // A side is seen if nothing is over more than this.
-const min_hidden = 0.1        // It's hidden if something is over more than this.
+const min_open = 0.1          // A side is seen if more of it than this has nothing over it.
+const min_hidden = 0.1        // It's hidden if more of it than this has something over it.
 const min_sunken = 0.1        // A piece is sunken if more than this is lower than the rim.
 const max_scrap = 0.1         // A piece with no more area than this is a scrap.
 const max_skirt = 0.1         // A side with more skirt than this is gum.
