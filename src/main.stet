@@ -53,6 +53,8 @@ Find is cli.Cli {
 
 fn Find.tooth_axis(self) -> Axis { @axis else axis.z_axis }
 
+fn Find.cone(self) -> Cone { Cone { axis: @tooth_axis().unit, max_tilt: @max_tilt } }
+
 data Sample {
   out: cli.File,                // the folder for tooth.stl and rim.pts
   detail: sample.Detail = 160,  // how many points go around the tooth
@@ -167,53 +169,84 @@ fn find_in(tooth: Mesh, rim: Rim, inputs: Inputs, options: Find) {
     }
   }
 
-  found = Sides(tooth, Sieve(rim)) catch OffTheMesh(off) {
-    fail bad_file(inputs.rim, off.message())
-  }
-
-  if found.facing.is_inside_out {
-    fail bad_file(inputs.mesh, output.refusal(:inside_out, found))
-  }
-
-  cone = Cone { axis: options.tooth_axis().unit, max_tilt: options.max_tilt }
-  var surveyed = Survey(
-    tooth,
-    found.gray,
-    rim,
-    cone,
-    options.max_taper,
-    options.prefer?.unit,
-  ) catch NothingToJudge(_) {
-    fail bad_file(inputs.mesh, output.refusal(:nothing_to_judge, found))
-  }
-
+  var (sides, surveyed) = survey_by_leans(tooth, rim, inputs, options)
   out = options.out.path()
   if io.is_same_file(out, inputs.mesh.path()) or io.is_same_file(out, inputs.rim.path()) {
     fail BadInput { message: "--out is one of the inputs" }
   }
 
-  var ending = ""
-  if options.allowance is some(allowance) {
-    // The mesh is joined again here, so that a run with no allowance needn't keep it.
-    joined = Welded.of(tooth)
-    measured = Depths(joined, found.gray, surveyed.search.direction(), allowance)
-    ending = output.seating_text(Seating(Edges(joined), measured, found, rim))
-    prove is_survey_of(surveyed, tooth, rim, options)
-    surveyed.add_depths(measured)
-    prove is_survey_of(surveyed, tooth, rim, options)
-  }
-
-  prove is_survey_of(surveyed, tooth, rim, options)
+  ending = add_undercuts(edit surveyed, tooth, sides, rim, options.allowance)
   model = output.Model(surveyed)
   totals = saving.save(out, model.size(), (start, end) => model.piece(start, end, tooth))
   io.write_stdout(output.report(surveyed, totals) + ending)
+  print_warnings(surveyed, sides, options)
+}
+
+// Fails if the rim is off the mesh, or if the mesh is inside out or has nothing to judge.
+fn survey_by_leans(tooth: Mesh, rim: Rim, inputs: Inputs, options: Find) -> (Sides, Survey) {
+  // The claims of `find_in` rest on these, and on those of `add_undercuts`.
+  claim if succeeds { is_survey_of(result.1, tooth, rim, options) }
+  claim if succeeds {
+    result.1.depths is none and identical(result.1.search.cone, options.cone())
+  }
+
+  sides = Sides(tooth, Sieve(rim)) catch OffTheMesh(off) {
+    fail bad_file(inputs.rim, off.message())
+  }
+
+  if sides.facing.is_inside_out {
+    fail bad_file(inputs.mesh, output.refusal(:inside_out, sides))
+  }
+
+  (cone, preferred) = (options.cone(), options.prefer?.unit)
+  surveyed = Survey(
+    tooth, sides.gray, rim, cone, options.max_taper, preferred,
+  ) catch NothingToJudge(_) {
+    fail bad_file(inputs.mesh, output.refusal(:nothing_to_judge, sides))
+  }
+
+  (sides, surveyed)
+}
+
+// With an allowance, this gives the survey its depths, and returns what they add to the report.
+fn add_undercuts(
+  edit surveyed: Survey,
+  tooth: Mesh,
+  sides: Sides,
+  rim: Rim,
+  allowance: Allowance?,
+) -> Text {
+  claim if succeeds { surveyed.is_deepened(old surveyed) }
+  claim if succeeds and (old surveyed).depths is none {
+    identical(surveyed.depths?.allowance, allowance)
+  }
+
+  claim every Seating.new(_, measured, _, _) returned _ {
+    if succeeds { surveyed.depths is some(used) and identical(used, measured) }
+  }
+
+  claim every Depths.new(_, _, along, _) returned _ {
+    identical(along, (old surveyed).search.direction())
+  }
+
+  allowed = allowance else return ""
+
+  // The mesh is joined again here, so that a run with no allowance needn't keep it.
+  joined = Welded.of(tooth)
+  measured = Depths(joined, sides.gray, surveyed.search.direction(), allowed)
+  seating = Seating(Edges(joined), measured, sides, rim)
+  surveyed.add_depths(measured)
+  output.seating_text(seating)
+}
+
+fn print_warnings(surveyed: Survey, sides: Sides, options: Find) {
   if options.axis is none {
     io.print_error(
       "crownseat: took the tooth to point along +Z. For one that points down, give --axis 0,0,-1"
     )
   }
 
-  for text in output.warnings(surveyed, found) { io.print_error("crownseat: warning: {text}") }
+  for text in output.warnings(surveyed, sides) { io.print_error("crownseat: warning: {text}") }
 }
 
 // Never replaces a file, since a real scan could have the same name.

@@ -58,6 +58,14 @@ pub fn Survey.add_depths(edit self, take measured: Depths) {
   @depths = measured
 }
 
+// Whether it differs from `earlier` only in its depths, so that it has the same search, and the
+// same triangles are gray.
+pub spec fn Survey.is_deepened(self, earlier: Survey) -> Bool {
+  identical(self, Survey { ..earlier, depths: @depths }) and every index: Int, triangle: Triangle {
+    (@class_of(index, triangle) == :gray) == (earlier.class_of(index, triangle) == :gray)
+  }
+}
+
 // The one class of the triangle that's at `index` in the mesh.
 pub spec fn Survey.class_of(self, index: Int, triangle: Triangle) -> Class {
   by_lean = @class_by_lean(index, triangle)
