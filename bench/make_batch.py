@@ -1,4 +1,4 @@
-"""Makes up the batch of 50 scanned teeth that TICKET.md describes: make_batch.py FOLDER
+"""Makes up 50 teeth like scanned ones, for time_batch.py to time: make_batch.py FOLDER
 
 Each tooth is NN.stl, NN.ply or NN.obj, with its rim in NN.pts. They take about 1 GB.
 """
