@@ -3,7 +3,7 @@
 set -eu
 
 "$PROGRAM" sample -o demo
-"$PROGRAM" find demo/tooth.stl demo/rim.pts -o demo/seated.ply > report
+"$PROGRAM" find demo/tooth.stl demo/rim.pts -o demo/seated.ply --axis 0,0,1 > report
 grep -q '^Overhang  *red  *[1-9]' report
 test "$(head -n 1 demo/seated.ply)" = ply
 
